@@ -1,0 +1,12 @@
+# Notes
+
+## Open questions
+- **Is a fault that might happen an undecided branch?** SPEC.md doesn't say. Nearly any step on a missing answer could fault (a sum may overflow, a field may be read from a number), so treating it as one would leave nothing to batch. We decided that it isn't. A script that ends in a fault may therefore have asked for keys that come after the fault. Its result is the same either way, and a script that doesn't fault never asks for a spare key.
+
+## Rules that must always hold
+1. My script gives the same result, or the same fault, as if it had run alone with immediate answers.
+2. My data sources are never asked for the same key twice in one run, whichever scripts want it.
+3. A lookup behind a branch that isn't decided yet is never sent.
+4. Lookups that don't depend on each other share a round, even in a loop, and even after a branch that isn't decided yet. Each source gets one batch in a round.
+5. A parked script takes little memory, however many lookups it's waiting for.
+6. If I return a batch wrongly, it's refused and changes nothing.

@@ -1,0 +1,3 @@
+// A bytecode runtime for scripts that batch their lookups.
+
+pub module
