@@ -61,6 +61,7 @@ fn Heap.shape_of(edit self, fields: [(Text, Value)]) -> u32 {
   u32(@shapes.size - 1)
 }
 
+// allow(may-not-terminate): a word only refers to cells that `store` made for the parts of one Value.
 pub fn Heap.load(self, word: Word) -> Value {
   match word {
     :nothing => :nothing
