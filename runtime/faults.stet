@@ -1,0 +1,24 @@
+// Why a script ended without a result. A fault ends only the script that has it.
+
+pub type Kind = nothing | bool | int | text | list | record
+
+pub type Fault = wrong_kind(Need, Kind) | overflow | divided_by_zero | no_such_item(Int)
+
+// What an operation needed, in place of the kind of value that it got.
+pub table Need | words: Str {
+  int          | "an int"
+  list         | "a list"
+  record       | "a record"
+  comparable   | "a value that can be compared"
+}
+
+pub Fault is Shown {
+  fn text(self) -> Text {
+    match self {
+      :wrong_kind(need, found) => "needed {need.words}, but found {found.name}"
+      :overflow => "a number doesn't fit in 64 bits"
+      :divided_by_zero => "divided by zero"
+      :no_such_item(at) => "a list has no item at {at}"
+    }
+  }
+}

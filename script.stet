@@ -1,0 +1,73 @@
+// The calls that build a script. A script is plain data, which `Run.load` compiles to bytecode.
+
+pub module
+
+import ./lookahead { Value }
+
+pub data Script { parameters: List<Text>, body: List<Statement> }
+
+pub type Statement = let(Text, Expr) | assign(Text, Expr) | emit(Expr)
+
+// Operands are evaluated from left to right, each time that the script reaches the expression.
+pub type Expr =
+  | constant(Value)
+  | variable(Text)
+  | field_of(Expr, Text)
+  | size_of(Expr)
+  | binary(Operator, Expr, Expr)
+
+pub type Operator =
+  | add
+  | subtract
+  | multiply
+  | divide
+  | remainder
+  | less
+  | at_most
+  | greater
+  | at_least
+  | equal
+  | item
+
+// Declares a variable, which lasts until the end of its block. It can't have another one's name.
+pub fn let(name: Str, take value: Expr) -> Statement { :let(name, value) }
+
+pub fn assign(name: Str, take value: Expr) -> Statement { :assign(name, value) }
+
+// Adds a value to the script's result.
+pub fn emit(take value: Expr) -> Statement { :emit(value) }
+
+pub fn nothing() -> Expr { :constant(:nothing) }
+pub fn bool(truth: Bool) -> Expr { :constant(:bool(truth)) }
+pub fn int(number: Int) -> Expr { :constant(:int(number)) }
+pub fn text(contents: Str) -> Expr { :constant(:text(contents)) }
+
+// Reads a variable or a parameter.
+pub fn get(name: Str) -> Expr { :variable(name) }
+
+// Reads a record's field, and gives `nothing` if it has none with that name.
+pub fn Expr.field(take self, name: Str) -> Expr { :field_of(self, name) }
+
+// Counts a list's items.
+pub fn Expr.size(take self) -> Expr { :size_of(self) }
+
+// Reads a list's item. The first is at 0.
+pub fn Expr.item(take self, take at: Expr) -> Expr { :binary(:item, self, at) }
+
+// Arithmetic is on 64-bit integers, and an overflow is a fault. Division rounds toward 0.
+pub fn Expr.plus(take self, take other: Expr) -> Expr { :binary(:add, self, other) }
+pub fn Expr.minus(take self, take other: Expr) -> Expr { :binary(:subtract, self, other) }
+pub fn Expr.times(take self, take other: Expr) -> Expr { :binary(:multiply, self, other) }
+pub fn Expr.divided_by(take self, take other: Expr) -> Expr { :binary(:divide, self, other) }
+pub fn Expr.remainder(take self, take other: Expr) -> Expr { :binary(:remainder, self, other) }
+
+// These compare integers.
+pub fn Expr.less_than(take self, take other: Expr) -> Expr { :binary(:less, self, other) }
+pub fn Expr.at_most(take self, take other: Expr) -> Expr { :binary(:at_most, self, other) }
+pub fn Expr.greater_than(take self, take other: Expr) -> Expr { :binary(:greater, self, other) }
+pub fn Expr.at_least(take self, take other: Expr) -> Expr { :binary(:at_least, self, other) }
+
+// Values of different kinds are never equal. Comparing two lists or two records is a fault.
+pub fn Expr.equals(take self, take other: Expr) -> Expr { :binary(:equal, self, other) }
+
+pub fn Expr.is_nothing(take self) -> Expr { @equals(nothing()) }
