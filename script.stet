@@ -12,6 +12,7 @@ pub type Statement = let(Text, Expr) | assign(Text, Expr) | emit(Expr)
 pub type Expr =
   | constant(Value)
   | variable(Text)
+  | lookup(Text, Expr)
   | field_of(Expr, Text)
   | size_of(Expr)
   | binary(Operator, Expr, Expr)
@@ -44,6 +45,9 @@ pub fn text(contents: Str) -> Expr { :constant(:text(contents)) }
 
 // Reads a variable or a parameter.
 pub fn get(name: Str) -> Expr { :variable(name) }
+
+// Gives the host's answer for a key, which is an int or a text, from the data source of that name.
+pub fn lookup(source: Str, take key: Expr) -> Expr { :lookup(source, key) }
 
 // Reads a record's field, and gives `nothing` if it has none with that name.
 pub fn Expr.field(take self, name: Str) -> Expr { :field_of(self, name) }

@@ -25,6 +25,8 @@ pub type Op =
   | at_least(Binary)
   | equal(Binary)
   | item(Binary)
+  // The number is the data source's.
+  | lookup(Unary, u32)
   | emit(Register)
   | stop
 

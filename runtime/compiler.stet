@@ -2,7 +2,8 @@
 
 import ../script { Expr, Operator, Script, Statement }
 import ./bytecode { Binary, Op, Program, Register, Unary }
-import ./heap { Heap, Word }
+import ./heap { Word }
+import ./world { World }
 
 pub type InvalidScript = unknown_name(Text) | name_in_use(Text)
 
@@ -26,43 +27,47 @@ type Compiler {
   variables: Map<Text, Register> = Map(),
 }
 
-pub fn compile(script: Script, edit heap: Heap) -> Program fails InvalidScript {
+pub fn compile(script: Script, edit world: World) -> Program fails InvalidScript {
   var compiler = Compiler {}
   for name in script.parameters { compiler.declare(name, compiler.push()) }
-  for statement in script.body { compiler.statement(statement, edit heap) }
+  for statement in script.body { compiler.statement(statement, edit world) }
   compiler.code.push(:stop)
 
   Compiler { code, registers, frame, .. } = take compiler
   Program { code, registers, frame, parameter_count: script.parameters.size }
 }
 
-fn Compiler.statement(edit self, statement: Statement, edit heap: Heap) fails InvalidScript {
+fn Compiler.statement(edit self, statement: Statement, edit world: World) fails InvalidScript {
   match statement {
-    :let(name, value) => @declare(name, @push_value(value, edit heap))
-    :assign(name, value) => @compute(value, @variable(name), edit heap)
-    :emit(value) => @code.push(:emit(@peek_operand(value, edit heap)))
+    :let(name, value) => @declare(name, @push_value(value, edit world))
+    :assign(name, value) => @compute(value, @variable(name), edit world)
+    :emit(value) => @code.push(:emit(@peek_operand(value, edit world)))
   }
 }
 
 // Only the last instruction to run writes `to`, so that can be a variable that `expr` reads.
-fn Compiler.compute(edit self, expr: Expr, to: Register, edit heap: Heap) fails InvalidScript {
+fn Compiler.compute(edit self, expr: Expr, to: Register, edit world: World) fails InvalidScript {
   match expr {
     :constant(_) | :variable(_) => {
-      from = @peek_operand(expr, edit heap)
+      from = @peek_operand(expr, edit world)
       @code.push(:move(Unary { to, from }))
     }
+    :lookup(source, key) => {
+      from = @peek_operand(key, edit world)
+      @code.push(:lookup(Unary { to, from }, world.source_number(source)))
+    }
     :field_of(record, name) => {
-      from = @peek_operand(record, edit heap)
-      @code.push(:field(Unary { to, from }, heap.intern(name)))
+      from = @peek_operand(record, edit world)
+      @code.push(:field(Unary { to, from }, world.heap.intern(name)))
     }
     :size_of(list) => {
-      from = @peek_operand(list, edit heap)
+      from = @peek_operand(list, edit world)
       @code.push(:size(Unary { to, from }))
     }
     :binary(operator, first, second) => {
       depth = @depth
-      left = @operand(first, edit heap)
-      right = @operand(second, edit heap)
+      left = @operand(first, edit world)
+      right = @operand(second, edit world)
       @depth = depth
       @code.push(binary_op(operator, Binary { to, left, right }))
     }
@@ -86,25 +91,25 @@ fn binary_op(operator: Operator, registers: Binary) -> Op {
 }
 
 // Returns a register that holds the value. If that takes a new one, it's left on the stack.
-fn Compiler.operand(edit self, expr: Expr, edit heap: Heap) -> Register fails InvalidScript {
+fn Compiler.operand(edit self, expr: Expr, edit world: World) -> Register fails InvalidScript {
   match expr {
-    :constant(value) => @constant(heap.store(value))
+    :constant(value) => @constant(world.heap.store(value))
     :variable(name) => @variable(name)
-    else => @push_value(expr, edit heap)
+    else => @push_value(expr, edit world)
   }
 }
 
 // The same, for a value that only the next instruction reads.
-fn Compiler.peek_operand(edit self, expr: Expr, edit heap: Heap) -> Register fails InvalidScript {
+fn Compiler.peek_operand(edit self, expr: Expr, edit world: World) -> Register fails InvalidScript {
   depth = @depth
-  register = @operand(expr, edit heap)
+  register = @operand(expr, edit world)
   @depth = depth
   register
 }
 
-fn Compiler.push_value(edit self, expr: Expr, edit heap: Heap) -> Register fails InvalidScript {
+fn Compiler.push_value(edit self, expr: Expr, edit world: World) -> Register fails InvalidScript {
   // The register isn't taken until it's written, so the partial results can use it too.
-  @compute(expr, @next_free(), edit heap)
+  @compute(expr, @next_free(), edit world)
   @push()
 }
 

@@ -9,6 +9,7 @@ pub table Need | words: Str {
   int          | "an int"
   list         | "a list"
   record       | "a record"
+  key          | "an int or a text as a key"
   comparable   | "a value that can be compared"
 }
 

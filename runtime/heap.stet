@@ -13,8 +13,16 @@ pub data Span { start: u32, size: u32 }
 // which is stored once for all the records that have it.
 pub data Record { start: u32, shape: u32 }
 
-// What a register or a cell holds.
-pub type Word = nothing | bool(Bool) | int(Int) | text(TextId) | list(Span) | record(Record)
+// What a register or a cell holds. Only a register can hold a placeholder, which stands for a value
+// that depends on an answer that hasn't come.
+pub type Word =
+  | placeholder
+  | nothing
+  | bool(Bool)
+  | int(Int)
+  | text(TextId)
+  | list(Span)
+  | record(Record)
 
 pub type Heap { cells: List<Word>, texts: Set<Text>, shapes: Set<List<TextId>> }
 
@@ -64,6 +72,7 @@ fn Heap.shape_of(edit self, fields: [(Text, Value)]) -> u32 {
 // allow(may-not-terminate): a word only refers to cells that `store` made for the parts of one Value.
 pub fn Heap.load(self, word: Word) -> Value {
   match word {
+    :placeholder => panic("a placeholder never leaves the registers")
     :nothing => :nothing
     :bool(truth) => :bool(truth)
     :int(number) => :int(number)

@@ -1,13 +1,53 @@
 // The interpreter.
+//
+// A script takes each turn in two parts. `advance` runs it exactly as it would run alone, up to the
+// first lookup that has no answer. Then `look_ahead` carries on from there with placeholders, only
+// to find the other keys that the script is going to want. All that the second part computes is
+// thrown away, so it can't affect a result, and a parked script has nothing to remember but its
+// place and its frame.
 
-import ./bytecode { Binary, Program }
+import ./bytecode { Address, Binary, Program }
 import ./faults { Fault, Need }
 import ./heap { Heap, Word }
+import ./ledger { StoredKey }
+import ./world { World }
 
-pub fn execute(edit program: Program, heap: Heap, edit emitted: List<Word>) fails Fault {
+// How far a script has got.
+pub data Place { at: Address }
+
+pub type Pause = finished | blocked
+
+// Runs a script whose frame is in the program's registers. If it's blocked, `place` is left at the
+// lookup that it's waiting for.
+pub fn advance(
+  edit program: Program,
+  edit world: World,
+  edit place: Place,
+  edit emitted: List<Word>,
+) -> Pause fails Fault {
+  interpret(edit program, edit world, edit place, edit emitted, false)
+}
+
+// Asks for every key that a blocked script is already sure to want. This overwrites its registers.
+pub fn look_ahead(edit program: Program, edit world: World, blocked_at: Place) {
+  var place = blocked_at, unused = List<Word>()
+
+  // The script will never get past a fault that's found here, so there's nothing more to ask for.
+  // It's for `advance` to report, since a step on a placeholder may turn out to fault first.
+  _ = interpret(edit program, edit world, edit place, edit unused, true) catch _ { return }
+}
+
+// This is inlined so that each of its two callers gets a loop with no tests of `is_ahead`.
+inline fn interpret(
+  edit program: Program,
+  edit world: World,
+  edit place: Place,
+  edit emitted: List<Word>,
+  is_ahead: Bool,
+) -> Pause fails Fault {
   code = program.code[..]
   edit registers = program.registers[..]
-  var at = 0
+  var at = place.at
   loop {
     match code[at] {
       :move(op) => registers[op.to] = registers[op.from]
@@ -16,7 +56,7 @@ pub fn execute(edit program: Program, heap: Heap, edit emitted: List<Word>) fail
         other => mismatch(:list, other)
       }
       :field(op, name) => registers[op.to] = match registers[op.from] {
-        :record(record) => heap.field(record, name)
+        :record(record) => world.heap.field(record, name)
         other => mismatch(:record, other)
       }
       :add(op) => on_ints(edit registers, op, (a, b) => fitted(a.checked_add(b)))
@@ -29,12 +69,35 @@ pub fn execute(edit program: Program, heap: Heap, edit emitted: List<Word>) fail
       :greater(op) => on_ints(edit registers, op, (a, b) => :bool(a > b))
       :at_least(op) => on_ints(edit registers, op, (a, b) => :bool(a >= b))
       :equal(op) => registers[op.to] = equal(registers[op.left], registers[op.right])
-      :item(op) => registers[op.to] = item(heap, registers[op.left], registers[op.right])
-      :emit(from) => emitted.push(registers[from])
-      :stop => return
+      :item(op) => registers[op.to] = item(world.heap, registers[op.left], registers[op.right])
+      :lookup(op, source) => {
+        answer = look_up(edit world, source, registers[op.from])
+        if answer is :placeholder and not is_ahead {
+          place = Place { at }
+          return :blocked
+        }
+
+        registers[op.to] = answer
+      }
+      :emit(from) => if not is_ahead { emitted.push(registers[from]) }
+      :stop => return :finished
     }
 
     at += 1
+  }
+}
+
+inline fn look_up(edit world: World, source: u32, word: Word) -> Word fails Fault {
+  key: StoredKey = match word {
+    :int(number) => :int(number)
+    :text(id) => :text(id)
+    else => return mismatch(:key, word)
+  }
+
+  match world.ledgers.value_at(source).ask(key) {
+    :known(answer) => answer
+    :awaited => :placeholder
+    :failed => panic("nothing fails a key yet")
   }
 }
 
@@ -62,6 +125,7 @@ fn remainder(a: Int, b: Int) -> Word fails Fault {
 
 fn equal(left: Word, right: Word) -> Word fails Fault {
   match (left, right) {
+    (:placeholder, _) | (_, :placeholder) => :placeholder
     (:list(_), :list(_)) | (:record(_), :record(_)) => mismatch(:comparable, left)
     else => :bool(left == right)
   }
@@ -74,9 +138,11 @@ fn item(heap: Heap, left: Word, right: Word) -> Word fails Fault {
   heap.item(list, at)
 }
 
-// Handles an operand that isn't what its instruction needs.
+// Handles an operand that isn't what its instruction needs. Placeholders spread by this route, so
+// they cost the usual one nothing.
 fn mismatch(need: Need, found: Word) -> Word fails Fault {
   fail :wrong_kind(need, match found {
+    :placeholder => return :placeholder
     :nothing => :nothing
     :bool(_) => :bool
     :int(_) => :int

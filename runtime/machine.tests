@@ -1,12 +1,13 @@
-import ../script { Expr, Script, Statement, assign, emit, get, int, let, nothing, text }
+import ../script { Expr, Script, Statement, assign, emit, get, int, let, lookup, nothing, text }
 import ./compiler
 import ./values { Value }
 
 fn run(take body: List<Statement>) -> List<Value> {
-  var heap = Heap.new(), emitted = List<Word>()
-  var program = compiler.compile(Script { parameters: [], body }, edit heap)
-  execute(edit program, heap, edit emitted)
-  emitted.map(word => heap.load(word))
+  var world = World {}, place = Place { at: 0 }, emitted = List<Word>()
+  var program = compiler.compile(Script { parameters: [], body }, edit world)
+  pause = advance(edit program, edit world, edit place, edit emitted)
+  expect pause == :finished
+  emitted.map(word => world.heap.load(word))
 }
 
 fn evaluate(take expr: Expr) -> Value { run([emit(expr)])[0] }
@@ -51,6 +52,7 @@ test "a value of the wrong kind is a fault" {
   expect evaluate(text("1").plus(nothing())) fails Fault.wrong_kind(:int, :text)
   expect evaluate(int(1).plus(nothing())) fails Fault.wrong_kind(:int, :nothing)
   expect evaluate(nothing().field("a")) fails Fault.wrong_kind(:record, :nothing)
+  expect evaluate(lookup("bags", bag)) fails Fault.wrong_kind(:key, :record)
   expect evaluate(bag.size()) fails Fault.wrong_kind(:list, :record)
   expect evaluate(bag.equals(bag)) fails Fault.wrong_kind(:comparable, :record)
 }
@@ -69,4 +71,23 @@ test "a name has to be declared once, before it's used" {
   expect run([let("a", get("a"))]) fails compiler.InvalidScript.unknown_name("a")
   expect run([assign("a", int(1))]) fails compiler.InvalidScript.unknown_name("a")
   expect run([let("a", int(1)), let("a", int(2))]) fails compiler.InvalidScript.name_in_use("a")
+}
+
+test "looking ahead finds the keys that don't depend on a placeholder, and emits nothing" {
+  var world = World {}, place = Place { at: 0 }, emitted = List<Word>()
+  body: List<Statement> = [
+    emit(int(0)),
+    let("a", lookup("bags", int(1))),
+    emit(lookup("bags", get("a").field("next").plus(int(1)))),
+    assign("a", int(2).times(int(3))),
+    emit(lookup("bags", get("a"))),
+    emit(int(1).divided_by(int(0))),
+    emit(lookup("bags", int(7))),
+  ]
+
+  var program = compiler.compile(Script { parameters: [], body }, edit world)
+  expect advance(edit program, edit world, edit place, edit emitted) == :blocked
+  look_ahead(edit program, edit world, place)
+  expect world.ledgers["bags"].send() == [:int(1), :int(6)]
+  expect emitted == [:int(0)]
 }
