@@ -1,7 +1,133 @@
 // A bytecode runtime for scripts that batch their lookups.
+//
+// Build scripts with the calls in lookahead/script, load them into a Run and start any number of
+// jobs. Then answer each round's batches until the run is done.
 
 pub module
 
+import ./runtime/compiler
+import ./runtime/faults
+import ./runtime/machine { Place }
+import ./runtime/parking { Job, Lot }
 import ./runtime/values
+import ./runtime/world { World }
+import ./script { Script }
 
 pub type Value = values.Value
+pub type Key = values.Key
+pub type Fault = faults.Fault
+pub type Need = faults.Need
+pub type Kind = faults.Kind
+pub type InvalidScript = compiler.InvalidScript
+
+// Jobs that share their lookups. It keeps every answer and result until it's dropped. It can't be
+// copied, since both copies would ask for the same keys.
+pub unique type Run { world: World, lots: List<Lot>, jobs: List<Job> }
+
+// These two only mean something to the run that returned them.
+pub type ScriptId { number: u32 }
+pub type JobId { number: u32 }
+
+// The keys that a round wants from one data source. No other batch of the run has any of them.
+pub type Batch { pub readonly source: Text, pub readonly keys: List<Key>, first: Size }
+
+// A finished job's result is the values that it emitted.
+pub type Outcome = running | finished(List<Value>) | faulted(Fault)
+
+pub data WrongArgumentCount { expected: Size, given: Size }
+
+pub type Refusal = not_from_this_run | already_returned | wrong_answer_count
+
+pub fn Run.new() -> Run { Run { world: World {}, lots: [], jobs: [] } }
+
+// Compiles a script, which any number of jobs can then share.
+pub fn Run.load(edit self, script: Script) -> ScriptId fails InvalidScript {
+  @lots.push(Lot.new(compiler.compile(script, edit @world)))
+  ScriptId { number: u32(@lots.size - 1) }
+}
+
+// Adds a job, which takes its first turn in the next round.
+pub fn Run.start(edit self, script: ScriptId, arguments: [Value]) -> JobId
+    fails WrongArgumentCount {
+  edit lot = @lots.get(script.number) else panic("a ScriptId is for the run that returned it")
+  expected = lot.program.parameter_count
+  if arguments.size != expected { fail WrongArgumentCount { expected, given: arguments.size } }
+
+  number = u32(@jobs.size)
+  lot.add(number, Place { at: 0 }, arguments.map(argument => @world.heap.store(argument)))
+  @jobs.push(Job {})
+  JobId { number }
+}
+
+// Runs every job as far as it can go, and returns one batch for each source that has new keys.
+// Earlier batches may still be out, and their keys aren't asked for again.
+pub fn Run.next_round(edit self) -> List<Batch> {
+  for edit lot in @lots { lot.take_turns(edit @world, edit @jobs) }
+
+  var batches = List<Batch>()
+  for source in 0..@world.ledgers.size {
+    first = @world.ledgers.value_at(source).sent
+    stored = @world.ledgers.value_at(source).send()
+    if stored.is_empty() { continue }
+    keys = stored.map(key => @world.load_key(key))
+    batches.push(Batch { source: @world.ledgers.key_at(source), keys, first })
+  }
+
+  batches
+}
+
+// Returns a batch, with an answer for each of its keys, in the same order.
+pub fn Run.answer(edit self, batch: Batch, answers: [Value]) fails Refusal {
+  claim if fails { identical(self, old self) }
+
+  source = @source_awaiting(batch)
+  if answers.size != batch.keys.size { fail :wrong_answer_count }
+
+  edit ledger = @world.ledgers.value_at(source)
+  for at, value in answers {
+    ledger.settle(batch.first + at, :known(@world.heap.store(value)))
+  }
+
+  for edit lot in @lots { lot.wake() }
+}
+
+// Returns the number of a batch's source, if this run sent those keys and is waiting for them.
+fn Run.source_awaiting(self, batch: Batch) -> Size fails Refusal {
+  source = @world.ledgers.position(batch.source) else fail :not_from_this_run
+  ledger = @world.ledgers.value_at(source)
+  if batch.first > ledger.sent - batch.keys.size { fail :not_from_this_run }
+  for at, key in batch.keys {
+    if @world.load_key(ledger.key_at(batch.first + at)) != key { fail :not_from_this_run }
+    if ledger.answer_at(batch.first + at) is not :awaited { fail :already_returned }
+  }
+
+  source
+}
+
+// Whether every job has finished or faulted.
+pub fn Run.is_done(self) -> Bool { @lots.all(lot => lot.is_empty()) }
+
+pub fn Run.outcome(self, id: JobId) -> Outcome {
+  job = @jobs.get(id.number) else panic("a JobId is for the run that returned it")
+  match job.status {
+    :running => :running
+    :finished => :finished(job.emitted.map(word => @world.heap.load(word)))
+    :faulted(fault) => :faulted(fault.value)
+  }
+}
+
+WrongArgumentCount is Shown {
+  fn text(self) -> Text {
+    "the script takes {@expected.with_noun("argument", "arguments")}, but was given {@given}"
+  }
+}
+
+Refusal is Shown {
+  fn text(self) -> Text {
+    match self {
+      :not_from_this_run => "this run didn't send that batch"
+      :already_returned => "that batch has already been returned"
+      :wrong_answer_count => "a batch needs exactly one answer for each of its keys"
+    }
+  }
+}

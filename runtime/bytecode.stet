@@ -39,3 +39,15 @@ pub data Program {
   frame: List<Register>,
   parameter_count: Size,
 }
+
+pub fn Program.save(self, edit saved: [Word]) {
+  require saved.size == @frame.size
+
+  for at, register in @frame { saved[at] = @registers[register] }
+}
+
+pub fn Program.restore(edit self, saved: [Word]) {
+  require saved.size == @frame.size
+
+  for at, register in @frame { @registers[register] = saved[at] }
+}

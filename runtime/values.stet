@@ -9,3 +9,6 @@ pub type Value =
   | text(Text)
   | list(List<Value>)
   | record(List<(Text, Value)>)
+
+// What a script looks up in a data source.
+pub type Key = int(Int) | text(Text)

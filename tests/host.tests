@@ -1,0 +1,52 @@
+// A small host for the example tests.
+
+import lookahead { Batch, Key, Outcome, Run, Value }
+import lookahead/script { Script, Statement }
+
+// Each round is written as in "bags 1 2, stores north".
+pub data Played { rounds: List<Text>, outcome: Outcome }
+
+// Runs one job to its end.
+pub fn play(take body: List<Statement>) -> Played {
+  var run = Run.new()
+  job = run.start(run.load(Script { parameters: [], body }), [])
+  rounds = finish(edit run)
+  Played { rounds, outcome: run.outcome(job) }
+}
+
+pub fn finish(edit run: Run) -> List<Text> {
+  var rounds = List<Text>()
+  while not run.is_done() {
+    batches = run.next_round()
+    expect run.is_done() == batches.is_empty()
+    if not batches.is_empty() { rounds.push(describe(batches)) }
+    for batch in batches { run.answer(batch, answers(batch)) }
+  }
+
+  rounds
+}
+
+pub fn answers(batch: Batch) -> List<Value> { batch.keys.map(key => fetch(batch.source, key)) }
+
+fn fetch(source: Str, key: Key) -> Value {
+  match (source, key) {
+    ("tenfold", :int(n)) => :int(n * 10)
+    ("is_odd", :int(n)) => :bool(n % 2 == 1)
+    ("count_to", :int(n)) => :list(List.filled_by(n, at => :int(at + 1)))
+    ("length", :text(text)) => :int(text.size)
+    else => :nothing
+  }
+}
+
+pub fn describe(batches: [Batch]) -> Text {
+  batches.map(batch => "{batch.source} {batch.keys.map(key_text).join(" ")}").join(", ")
+}
+
+fn key_text(key: Key) -> Text {
+  match key {
+    :int(n) => "{n}"
+    :text(text) => text
+  }
+}
+
+pub fn finished(numbers: [Int]) -> Outcome { :finished(numbers.map(n => :int(n))) }
