@@ -91,6 +91,17 @@ pub fn Run.answer(edit self, batch: Batch, answers: [Value]) fails Refusal {
   for edit lot in @lots { lot.wake() }
 }
 
+// Returns a batch that the host couldn't fetch. Its keys aren't asked for again, and a job faults
+// if it reaches a lookup of one. To retry, keep the batch and `answer` it later instead.
+pub fn Run.give_up(edit self, batch: Batch) fails Refusal {
+  claim if fails { identical(self, old self) }
+
+  source = @source_awaiting(batch)
+  edit ledger = @world.ledgers.value_at(source)
+  for at in 0..batch.keys.size { ledger.settle(batch.first + at, :failed) }
+  for edit lot in @lots { lot.wake() }
+}
+
 // Returns the number of a batch's source, if this run sent those keys and is waiting for them.
 fn Run.source_awaiting(self, batch: Batch) -> Size fails Refusal {
   source = @world.ledgers.position(batch.source) else fail :not_from_this_run

@@ -1,8 +1,15 @@
 // Why a script ended without a result. A fault ends only the script that has it.
 
+import ./values { Key }
+
 pub type Kind = nothing | bool | int | text | list | record
 
-pub type Fault = wrong_kind(Need, Kind) | overflow | divided_by_zero | no_such_item(Int)
+pub type Fault =
+  | wrong_kind(Need, Kind)
+  | overflow
+  | divided_by_zero
+  | no_such_item(Int)
+  | lookup_failed(Text, Key)
 
 // What an operation needed, in place of the kind of value that it got.
 pub table Need | words: Str {
@@ -20,6 +27,8 @@ pub Fault is Shown {
       :overflow => "a number doesn't fit in 64 bits"
       :divided_by_zero => "divided by zero"
       :no_such_item(at) => "a list has no item at {at}"
+      :lookup_failed(source, :int(key)) => "{source} gave no answer for {key}"
+      :lookup_failed(source, :text(key)) => "{source} gave no answer for {key}"
     }
   }
 }

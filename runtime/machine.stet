@@ -97,7 +97,7 @@ inline fn look_up(edit world: World, source: u32, word: Word) -> Word fails Faul
   match world.ledgers.value_at(source).ask(key) {
     :known(answer) => answer
     :awaited => :placeholder
-    :failed => panic("nothing fails a key yet")
+    :failed => fail :lookup_failed(world.ledgers.key_at(source), world.load_key(key))
   }
 }
 

@@ -96,3 +96,20 @@ test "a job needs an argument for each parameter" {
   expect run.start(script, []) fails WrongArgumentCount { expected: 1, given: 0 }
   expect run.is_done()
 }
+
+test "giving up on a batch faults only the jobs that need it" {
+  var run = Run.new()
+  script = run.load(twice)
+  unlucky = run.start(script, [:int(1)])
+  lost = run.next_round()[0]
+  lucky = run.start(script, [:int(2)])
+  run.give_up(lost)
+  expect run.give_up(lost) fails Refusal.already_returned
+  expect run.answer(lost, [:int(5)]) fails Refusal.already_returned
+
+  late = run.start(script, [:int(1)])
+  expect finish(edit run) == ["tenfold 2", "tenfold 20"]
+  expect run.outcome(unlucky) == :faulted(:lookup_failed("tenfold", :int(1)))
+  expect run.outcome(late) == run.outcome(unlucky)
+  expect run.outcome(lucky) == finished([200])
+}
