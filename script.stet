@@ -6,7 +6,12 @@ import ./lookahead { Value }
 
 pub data Script { parameters: List<Text>, body: List<Statement> }
 
-pub type Statement = let(Text, Expr) | assign(Text, Expr) | emit(Expr)
+pub type Statement =
+  | let(Text, Expr)
+  | assign(Text, Expr)
+  | emit(Expr)
+  | branch(Expr, List<Statement>, List<Statement>)
+  | stop
 
 // Operands are evaluated from left to right, each time that the script reaches the expression.
 pub type Expr =
@@ -16,6 +21,7 @@ pub type Expr =
   | field_of(Expr, Text)
   | size_of(Expr)
   | binary(Operator, Expr, Expr)
+  | choice(Expr, Expr, Expr)
 
 pub type Operator =
   | add
@@ -37,6 +43,18 @@ pub fn assign(name: Str, take value: Expr) -> Statement { :assign(name, value) }
 
 // Adds a value to the script's result.
 pub fn emit(take value: Expr) -> Statement { :emit(value) }
+
+// The condition has to be a bool.
+pub fn when(
+  take condition: Expr,
+  take then: List<Statement>,
+  take otherwise: List<Statement> = [],
+) -> Statement {
+  :branch(condition, then, otherwise)
+}
+
+// Finishes the script, with what it has emitted so far.
+pub fn stop() -> Statement { :stop }
 
 pub fn nothing() -> Expr { :constant(:nothing) }
 pub fn bool(truth: Bool) -> Expr { :constant(:bool(truth)) }
@@ -75,3 +93,14 @@ pub fn Expr.at_least(take self, take other: Expr) -> Expr { :binary(:at_least, s
 pub fn Expr.equals(take self, take other: Expr) -> Expr { :binary(:equal, self, other) }
 
 pub fn Expr.is_nothing(take self) -> Expr { @equals(nothing()) }
+
+// Evaluates only one of the two values, so a lookup in the other is never sent.
+pub fn choose(take condition: Expr, take then: Expr, take otherwise: Expr) -> Expr {
+  :choice(condition, then, otherwise)
+}
+
+// These two evaluate `other` only if `self` doesn't settle the answer, and then give its value.
+pub fn Expr.and_also(take self, take other: Expr) -> Expr { choose(self, other, bool(false)) }
+pub fn Expr.or_else(take self, take other: Expr) -> Expr { choose(self, bool(true), other) }
+
+pub fn Expr.is_false(take self) -> Expr { choose(self, bool(false), bool(true)) }

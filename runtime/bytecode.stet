@@ -28,10 +28,39 @@ pub type Op =
   // The number is the data source's.
   | lookup(Unary, u32)
   | emit(Register)
+  | jump(Address)
+  | jump_unless(Register, Address)
   | stop
 
+// The register that an op may write.
+pub fn Op.written(self) -> Register? {
+  match self {
+    :move(op) | :size(op) | :field(op, _) | :lookup(op, _) => op.to
+    :add(op) | :subtract(op) | :multiply(op) | :divide(op) | :remainder(op) | :item(op) => op.to
+    :less(op) | :at_most(op) | :greater(op) | :at_least(op) | :equal(op) => op.to
+    :emit(_) | :jump(_) | :jump_unless(_, _) | :stop => none
+  }
+}
+
+// Where an op may jump to.
+pub fn Op.target(self) -> Address? {
+  match self {
+    :jump(target) | :jump_unless(_, target) => target
+    else => none
+  }
+}
+
+pub fn Op.is_branch(self) -> Bool { self is :jump_unless(_, _) }
+
+// How to look past an undecided branch: put placeholders in the registers that the code behind it
+// may write, and go on from the first op that's sure to run whichever way it goes.
+pub data Skip { to: Address, unknown: List<Register> }
+
 pub data Program {
+  // The last op is always `stop`.
   code: List<Op>,
+  // Each branch has a Skip, at the same address.
+  skips: List<Skip?>,
   // A constant has a register of its own, which is set here and never written, so no instruction
   // has to load it.
   registers: List<Word>,

@@ -1,8 +1,9 @@
 // Compiles a script to bytecode.
 
 import ../script { Expr, Operator, Script, Statement }
-import ./bytecode { Binary, Op, Program, Register, Unary }
+import ./bytecode { Address, Binary, Op, Program, Register, Unary }
 import ./heap { Word }
+import ./skips { skip_for }
 import ./world { World }
 
 pub type InvalidScript = unknown_name(Text) | name_in_use(Text)
@@ -16,6 +17,9 @@ pub InvalidScript is Shown {
   }
 }
 
+// The target of a forward jump, until `land` sets it.
+const unset: Address = 0
+
 // The frame is used as a stack, so its size follows how deeply a script nests, and not its length.
 type Compiler {
   code: List<Op> = [],
@@ -27,14 +31,28 @@ type Compiler {
   variables: Map<Text, Register> = Map(),
 }
 
+data Scope { depth: Size, variable_count: Size }
+
 pub fn compile(script: Script, edit world: World) -> Program fails InvalidScript {
   var compiler = Compiler {}
   for name in script.parameters { compiler.declare(name, compiler.push()) }
-  for statement in script.body { compiler.statement(statement, edit world) }
+  compiler.block(script.body, edit world)
   compiler.code.push(:stop)
 
   Compiler { code, registers, frame, .. } = take compiler
-  Program { code, registers, frame, parameter_count: script.parameters.size }
+  skips = List.filled_by(code.size, at => if code[at].is_branch() {
+    some(skip_for(code, at))
+  } else {
+    none
+  })
+
+  Program { code, skips, registers, frame, parameter_count: script.parameters.size }
+}
+
+fn Compiler.block(edit self, body: [Statement], edit world: World) fails InvalidScript {
+  scope = @scope()
+  for statement in body { @statement(statement, edit world) }
+  @end_scope(scope)
 }
 
 fn Compiler.statement(edit self, statement: Statement, edit world: World) fails InvalidScript {
@@ -42,6 +60,17 @@ fn Compiler.statement(edit self, statement: Statement, edit world: World) fails 
     :let(name, value) => @declare(name, @push_value(value, edit world))
     :assign(name, value) => @compute(value, @variable(name), edit world)
     :emit(value) => @code.push(:emit(@peek_operand(value, edit world)))
+    :branch(condition, then, otherwise) => {
+      var over = @add_jump(:jump_unless(@peek_operand(condition, edit world), unset))
+      @block(then, edit world)
+      if not otherwise.is_empty() {
+        over = @begin_otherwise(over)
+        @block(otherwise, edit world)
+      }
+
+      @land(over)
+    }
+    :stop => @code.push(:stop)
   }
 }
 
@@ -71,7 +100,37 @@ fn Compiler.compute(edit self, expr: Expr, to: Register, edit world: World) fail
       @depth = depth
       @code.push(binary_op(operator, Binary { to, left, right }))
     }
+    :choice(condition, then, otherwise) => {
+      branch = @add_jump(:jump_unless(@peek_operand(condition, edit world), unset))
+      @compute(then, to, edit world)
+      over = @begin_otherwise(branch)
+      @compute(otherwise, to, edit world)
+      @land(over)
+    }
   }
+}
+
+// Adds an op whose target is `unset`, and returns its position for `land`.
+fn Compiler.add_jump(edit self, op: Op) -> Size {
+  @code.push(op)
+  @code.size - 1
+}
+
+// Points a jump at the op that will be added next.
+fn Compiler.land(edit self, jump: Size) {
+  here = Address(@code.size)
+  @code[jump] = match @code[jump] {
+    :jump(_) => :jump(here)
+    :jump_unless(condition, _) => :jump_unless(condition, here)
+    else => panic("only a jump is landed")
+  }
+}
+
+// Ends a branch's first arm with a jump over the second, and returns that jump.
+fn Compiler.begin_otherwise(edit self, branch: Size) -> Size {
+  over = @add_jump(:jump(unset))
+  @land(branch)
+  over
 }
 
 fn binary_op(operator: Operator, registers: Binary) -> Op {
@@ -132,6 +191,16 @@ fn Compiler.constant(edit self, word: Word) -> Register {
 fn Compiler.add_register(edit self, word: Word) -> Register {
   @registers.push(word)
   Register(@registers.size - 1)
+}
+
+fn Compiler.scope(self) -> Scope { Scope { depth: @depth, variable_count: @variables.size } }
+
+// Frees the registers and the names that have been taken since the scope began.
+fn Compiler.end_scope(edit self, scope: Scope) {
+  @depth = scope.depth
+  while @variables.size > scope.variable_count {
+    @variables.swap_remove(@variables.key_at(@variables.size - 1))
+  }
 }
 
 fn Compiler.declare(edit self, name: Str, register: Register) fails InvalidScript {

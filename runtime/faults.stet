@@ -13,6 +13,7 @@ pub type Fault =
 
 // What an operation needed, in place of the kind of value that it got.
 pub table Need | words: Str {
+  bool         | "a bool"
   int          | "an int"
   list         | "a list"
   record       | "a record"

@@ -6,7 +6,7 @@
 // thrown away, so it can't affect a result, and a parked script has nothing to remember but its
 // place and its frame.
 
-import ./bytecode { Address, Binary, Program }
+import ./bytecode { Address, Binary, Program, Skip }
 import ./faults { Fault, Need }
 import ./heap { Heap, Word }
 import ./ledger { StoredKey }
@@ -49,7 +49,9 @@ inline fn interpret(
   edit registers = program.registers[..]
   var at = place.at
   loop {
-    match code[at] {
+    here = at
+    at += 1
+    match code[here] {
       :move(op) => registers[op.to] = registers[op.from]
       :size(op) => registers[op.to] = match registers[op.from] {
         :list(list) => :int(list.size)
@@ -73,18 +75,31 @@ inline fn interpret(
       :lookup(op, source) => {
         answer = look_up(edit world, source, registers[op.from])
         if answer is :placeholder and not is_ahead {
-          place = Place { at }
+          place = Place { at: here }
           return :blocked
         }
 
         registers[op.to] = answer
       }
       :emit(from) => if not is_ahead { emitted.push(registers[from]) }
+      :jump(target) => at = target
+      :jump_unless(condition, target) => match registers[condition] {
+        :bool(truth) => if not truth { at = target }
+        other => {
+          _ = mismatch(:bool, other)
+          at = skip(program.skips[here], edit registers)
+        }
+      }
       :stop => return :finished
     }
-
-    at += 1
   }
+}
+
+// Passes over all that's behind an undecided branch, and returns the address to go on from.
+fn skip(entry: Skip?, edit registers: [Word]) -> Address {
+  Skip { to, unknown } = entry else panic("every branch has a Skip")
+  for register in unknown { registers[register] = :placeholder }
+  to
 }
 
 inline fn look_up(edit world: World, source: u32, word: Word) -> Word fails Fault {
