@@ -22,7 +22,7 @@ pub type InvalidScript = compiler.InvalidScript
 
 // Jobs that share their lookups. It keeps every answer and result until it's dropped. It can't be
 // copied, since both copies would ask for the same keys.
-pub unique type Run { world: World, lots: List<Lot>, jobs: List<Job> }
+pub unique type Run { world: World, lots: List<Lot>, jobs: List<Job>, max_loop_passes: Int }
 
 // These two only mean something to the run that returned them.
 pub type ScriptId { number: u32 }
@@ -38,7 +38,14 @@ pub data WrongArgumentCount { expected: Size, given: Size }
 
 pub type Refusal = not_from_this_run | already_returned | wrong_answer_count
 
-pub fn Run.new() -> Run { Run { world: World {}, lots: [], jobs: [] } }
+// A job faults if its loops complete more than `max_loop_passes` passes in all. That's what ends an
+// endless loop, even one that's only met while looking ahead, so choose a number that you can
+// afford.
+pub fn Run.new(max_loop_passes: Int) -> Run {
+  require max_loop_passes >= 0
+
+  Run { world: World {}, lots: [], jobs: [], max_loop_passes }
+}
 
 // Compiles a script, which any number of jobs can then share.
 pub fn Run.load(edit self, script: Script) -> ScriptId fails InvalidScript {
@@ -54,7 +61,8 @@ pub fn Run.start(edit self, script: ScriptId, arguments: [Value]) -> JobId
   if arguments.size != expected { fail WrongArgumentCount { expected, given: arguments.size } }
 
   number = u32(@jobs.size)
-  lot.add(number, Place { at: 0 }, arguments.map(argument => @world.heap.store(argument)))
+  start = Place { at: 0, passes_left: @max_loop_passes }
+  lot.add(number, start, arguments.map(argument => @world.heap.store(argument)))
   @jobs.push(Job {})
   JobId { number }
 }

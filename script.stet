@@ -11,6 +11,11 @@ pub type Statement =
   | assign(Text, Expr)
   | emit(Expr)
   | branch(Expr, List<Statement>, List<Statement>)
+  | for_each(Text, Expr, List<Statement>)
+  | for_range(Text, Expr, Expr, List<Statement>)
+  | repeat_while(Expr, List<Statement>)
+  | next_pass
+  | leave_loop
   | stop
 
 // Operands are evaluated from left to right, each time that the script reaches the expression.
@@ -52,6 +57,29 @@ pub fn when(
 ) -> Statement {
   :branch(condition, then, otherwise)
 }
+
+// Runs the body for each item of a list, which is in a new variable.
+pub fn for_each(name: Str, take list: Expr, take body: List<Statement>) -> Statement {
+  :for_each(name, list, body)
+}
+
+// Runs the body for each int that's at least `from` and less than `to`. Those are evaluated once.
+pub fn for_range(
+  name: Str,
+  take from: Expr,
+  take to: Expr,
+  take body: List<Statement>,
+) -> Statement {
+  :for_range(name, from, to, body)
+}
+
+pub fn repeat_while(take condition: Expr, take body: List<Statement>) -> Statement {
+  :repeat_while(condition, body)
+}
+
+// These two are `continue` and `break`, for the innermost loop.
+pub fn next_pass() -> Statement { :next_pass }
+pub fn leave_loop() -> Statement { :leave_loop }
 
 // Finishes the script, with what it has emitted so far.
 pub fn stop() -> Statement { :stop }

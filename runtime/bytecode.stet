@@ -30,27 +30,38 @@ pub type Op =
   | emit(Register)
   | jump(Address)
   | jump_unless(Register, Address)
+  // Moves the first item out of the list in `from`, or jumps if it's empty.
+  | next_item(Unary, Address)
+  // Gives the number in `left` and counts it up, or jumps if it has reached `right`.
+  | next_number(Binary, Address)
+  // Ends a loop's pass. It's the only op that jumps backward.
+  | repeat(Address)
   | stop
 
-// The register that an op may write.
-pub fn Op.written(self) -> Register? {
+// The registers that an op may write.
+pub fn Op.written(self) -> List<Register> {
   match self {
-    :move(op) | :size(op) | :field(op, _) | :lookup(op, _) => op.to
-    :add(op) | :subtract(op) | :multiply(op) | :divide(op) | :remainder(op) | :item(op) => op.to
-    :less(op) | :at_most(op) | :greater(op) | :at_least(op) | :equal(op) => op.to
-    :emit(_) | :jump(_) | :jump_unless(_, _) | :stop => none
+    :move(op) | :size(op) | :field(op, _) | :lookup(op, _) => [op.to]
+    :add(op) | :subtract(op) | :multiply(op) | :divide(op) | :remainder(op) | :item(op) => [op.to]
+    :less(op) | :at_most(op) | :greater(op) | :at_least(op) | :equal(op) => [op.to]
+    :next_item(op, _) => [op.to, op.from]
+    :next_number(op, _) => [op.to, op.left]
+    :emit(_) | :jump(_) | :jump_unless(_, _) | :repeat(_) | :stop => []
   }
 }
 
 // Where an op may jump to.
 pub fn Op.target(self) -> Address? {
   match self {
-    :jump(target) | :jump_unless(_, target) => target
+    :jump(target) | :jump_unless(_, target) | :repeat(target) => target
+    :next_item(_, target) | :next_number(_, target) => target
     else => none
   }
 }
 
-pub fn Op.is_branch(self) -> Bool { self is :jump_unless(_, _) }
+pub fn Op.is_branch(self) -> Bool {
+  self is :jump_unless(_, _) | :next_item(_, _) | :next_number(_, _)
+}
 
 // How to look past an undecided branch: put placeholders in the registers that the code behind it
 // may write, and go on from the first op that's sure to run whichever way it goes.

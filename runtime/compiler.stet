@@ -6,13 +6,14 @@ import ./heap { Word }
 import ./skips { skip_for }
 import ./world { World }
 
-pub type InvalidScript = unknown_name(Text) | name_in_use(Text)
+pub type InvalidScript = unknown_name(Text) | name_in_use(Text) | not_in_a_loop
 
 pub InvalidScript is Shown {
   fn text(self) -> Text {
     match self {
       :unknown_name(name) => "no variable is named {name} where it's used"
       :name_in_use(name) => "{name} is declared where that name is already in use"
+      :not_in_a_loop => "next_pass and leave_loop have to be inside a loop"
     }
   }
 }
@@ -29,7 +30,12 @@ type Compiler {
   depth: Size = 0,
   constants: Map<Word, Register> = Map(),
   variables: Map<Text, Register> = Map(),
+  // The loops around the statement that's being compiled, with the innermost last.
+  loops: List<OpenLoop> = [],
 }
+
+// The jumps that are waiting for the end of a loop.
+data OpenLoop { to_next_pass: List<Size> = [], to_exit: List<Size> }
 
 data Scope { depth: Size, variable_count: Size }
 
@@ -70,8 +76,53 @@ fn Compiler.statement(edit self, statement: Statement, edit world: World) fails 
 
       @land(over)
     }
+    :for_each(name, list, body) => {
+      scope = @scope()
+      from = @push_value(list, edit world)
+      to = @push()
+      @declare(name, to)
+      head = @add_jump(:next_item(Unary { to, from }, unset))
+      @loop_body(head, head, body, edit world)
+      @end_scope(scope)
+    }
+    :for_range(name, first, end, body) => {
+      scope = @scope()
+      left = @push_value(first, edit world)
+      right = @push_value(end, edit world)
+      to = @push()
+      @declare(name, to)
+      head = @add_jump(:next_number(Binary { to, left, right }, unset))
+      @loop_body(head, head, body, edit world)
+      @end_scope(scope)
+    }
+    :repeat_while(condition, body) => {
+      head = @code.size
+      exit = @add_jump(:jump_unless(@peek_operand(condition, edit world), unset))
+      @loop_body(head, exit, body, edit world)
+    }
+    :next_pass => {
+      edit open = @loops.last() else fail :not_in_a_loop
+      open.to_next_pass.push(@code.size)
+      @code.push(:jump(unset))
+    }
+    :leave_loop => {
+      edit open = @loops.last() else fail :not_in_a_loop
+      open.to_exit.push(@code.size)
+      @code.push(:jump(unset))
+    }
     :stop => @code.push(:stop)
   }
+}
+
+// Compiles the rest of a loop whose passes begin at `head`, and whose test is the jump at `exit`.
+fn Compiler.loop_body(edit self, head: Size, exit: Size, body: [Statement], edit world: World)
+    fails InvalidScript {
+  @loops.push(OpenLoop { to_exit: [exit] })
+  @block(body, edit world)
+  open = @loops.remove(@loops.size - 1)
+  for jump in open.to_next_pass { @land(jump) }
+  @code.push(:repeat(Address(head)))
+  for jump in open.to_exit { @land(jump) }
 }
 
 // Only the last instruction to run writes `to`, so that can be a variable that `expr` reads.
@@ -122,6 +173,8 @@ fn Compiler.land(edit self, jump: Size) {
   @code[jump] = match @code[jump] {
     :jump(_) => :jump(here)
     :jump_unless(condition, _) => :jump_unless(condition, here)
+    :next_item(op, _) => :next_item(op, here)
+    :next_number(op, _) => :next_number(op, here)
     else => panic("only a jump is landed")
   }
 }

@@ -10,6 +10,7 @@ pub type Fault =
   | divided_by_zero
   | no_such_item(Int)
   | lookup_failed(Text, Key)
+  | too_many_passes
 
 // What an operation needed, in place of the kind of value that it got.
 pub table Need | words: Str {
@@ -28,6 +29,7 @@ pub Fault is Shown {
       :overflow => "a number doesn't fit in 64 bits"
       :divided_by_zero => "divided by zero"
       :no_such_item(at) => "a list has no item at {at}"
+      :too_many_passes => "its loops made more passes than the run's max_loop_passes"
       :lookup_failed(source, :int(key)) => "{source} gave no answer for {key}"
       :lookup_failed(source, :text(key)) => "{source} gave no answer for {key}"
     }

@@ -89,6 +89,12 @@ pub fn Heap.load(self, word: Word) -> Value {
   }
 }
 
+pub fn Span.without_first(self) -> Span {
+  require @size > 0
+
+  Span { start: @start + 1, size: @size - 1 }
+}
+
 pub fn Heap.item(self, list: Span, at: Int) -> Word {
   require 0 <= at < list.size
 

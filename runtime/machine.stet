@@ -13,7 +13,7 @@ import ./ledger { StoredKey }
 import ./world { World }
 
 // How far a script has got.
-pub data Place { at: Address }
+pub data Place { at: Address, passes_left: Int }
 
 pub type Pause = finished | blocked
 
@@ -47,7 +47,7 @@ inline fn interpret(
 ) -> Pause fails Fault {
   code = program.code[..]
   edit registers = program.registers[..]
-  var at = place.at
+  var at = place.at, passes_left = place.passes_left
   loop {
     here = at
     at += 1
@@ -75,7 +75,7 @@ inline fn interpret(
       :lookup(op, source) => {
         answer = look_up(edit world, source, registers[op.from])
         if answer is :placeholder and not is_ahead {
-          place = Place { at: here }
+          place = Place { at: here, passes_left }
           return :blocked
         }
 
@@ -85,18 +85,38 @@ inline fn interpret(
       :jump(target) => at = target
       :jump_unless(condition, target) => match registers[condition] {
         :bool(truth) => if not truth { at = target }
-        other => {
-          _ = mismatch(:bool, other)
-          at = skip(program.skips[here], edit registers)
+        other => at = skip(:bool, other, program.skips[here], edit registers)
+      }
+      :next_item(op, exit) => match registers[op.from] {
+        :list(rest) if rest.size == 0 => at = exit
+        :list(rest) => {
+          registers[op.to] = world.heap.item(rest, 0)
+          registers[op.from] = :list(rest.without_first())
         }
+        other => at = skip(:list, other, program.skips[here], edit registers)
+      }
+      :next_number(op, exit) => match (registers[op.left], registers[op.right]) {
+        (:int(next), :int(end)) if next >= end => at = exit
+        (:int(next), :int(_)) => {
+          registers[op.to] = :int(next)
+          registers[op.left] = :int(next + 1)
+        }
+        (:int(_), other) | (other, _) => at = skip(:int, other, program.skips[here], edit registers)
+      }
+      :repeat(head) => {
+        if passes_left == 0 { fail :too_many_passes }
+        passes_left -= 1
+        at = head
       }
       :stop => return :finished
     }
   }
 }
 
-// Passes over all that's behind an undecided branch, and returns the address to go on from.
-fn skip(entry: Skip?, edit registers: [Word]) -> Address {
+// Handles a branch whose operand isn't what it needs. If that's a placeholder, this passes over all
+// that's behind the branch, and returns the address to go on from.
+fn skip(need: Need, found: Word, entry: Skip?, edit registers: [Word]) -> Address fails Fault {
+  _ = mismatch(need, found)
   Skip { to, unknown } = entry else panic("every branch has a Skip")
   for register in unknown { registers[register] = :placeholder }
   to

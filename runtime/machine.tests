@@ -3,7 +3,7 @@ import ./compiler
 import ./values { Value }
 
 fn run(take body: List<Statement>) -> List<Value> {
-  var world = World {}, place = Place { at: 0 }, emitted = List<Word>()
+  var world = World {}, place = Place { at: 0, passes_left: 0 }, emitted = List<Word>()
   var program = compiler.compile(Script { parameters: [], body }, edit world)
   pause = advance(edit program, edit world, edit place, edit emitted)
   expect pause == :finished
@@ -74,7 +74,7 @@ test "a name has to be declared once, before it's used" {
 }
 
 test "looking ahead finds the keys that don't depend on a placeholder, and emits nothing" {
-  var world = World {}, place = Place { at: 0 }, emitted = List<Word>()
+  var world = World {}, place = Place { at: 0, passes_left: 0 }, emitted = List<Word>()
   body: List<Statement> = [
     emit(int(0)),
     let("a", lookup("bags", int(1))),

@@ -7,8 +7,8 @@ import lookahead/script { Script, Statement }
 pub data Played { rounds: List<Text>, outcome: Outcome }
 
 // Runs one job to its end.
-pub fn play(take body: List<Statement>) -> Played {
-  var run = Run.new()
+pub fn play(take body: List<Statement>, max_loop_passes: Int = 1000) -> Played {
+  var run = Run.new(max_loop_passes)
   job = run.start(run.load(Script { parameters: [], body }), [])
   rounds = finish(edit run)
   Played { rounds, outcome: run.outcome(job) }

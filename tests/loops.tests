@@ -1,0 +1,116 @@
+import lookahead { InvalidScript }
+import lookahead/script {
+  Expr, assign, bool, emit, for_each, for_range, get, int, leave_loop, let, lookup, next_pass,
+  repeat_while, stop, when,
+}
+import ./host { finished, play }
+
+fn tenfold(name: Str) -> Expr { lookup("tenfold", get(name)) }
+fn is_odd(name: Str) -> Expr { lookup("is_odd", get(name)) }
+
+test "the lookups of a loop's passes share a round, even when they're added up" {
+  played = play([
+    let("total", int(0)),
+    for_each("n", lookup("count_to", int(3)), [
+      assign("total", get("total").plus(lookup("tenfold", tenfold("n")))),
+    ]),
+    emit(get("total")),
+  ])
+
+  expect played.rounds == ["count_to 3", "tenfold 1 2 3", "tenfold 10 20 30"]
+  expect played.outcome == finished([600])
+}
+
+test "nested loops take a round for each level" {
+  played = play([
+    for_range("n", int(2), int(4), [
+      for_each("m", lookup("count_to", get("n")), [emit(tenfold("m"))]),
+    ]),
+  ])
+
+  expect played.rounds == ["count_to 2 3", "tenfold 1 2 3"]
+  expect played.outcome == finished([10, 20, 10, 20, 30])
+}
+
+test "an undecided branch in one pass doesn't hold up the next" {
+  played = play([for_range("n", int(1), int(5), [when(is_odd("n"), [emit(tenfold("n"))])])])
+  expect played.rounds == ["is_odd 1 2 3 4", "tenfold 1 3"]
+}
+
+test "an undecided next_pass holds up only the rest of its pass" {
+  played = play([
+    let("n", int(0)),
+    repeat_while(get("n").less_than(int(4)), [
+      assign("n", get("n").plus(int(1))),
+      when(is_odd("n"), [next_pass()]),
+      emit(tenfold("n")),
+    ]),
+  ])
+
+  expect played.rounds == ["is_odd 1 2 3 4", "tenfold 2 4"]
+  expect played.outcome == finished([20, 40])
+}
+
+test "an undecided leave_loop holds up the rest of its loop, and what that assigns" {
+  played = play([
+    let("last", int(0)),
+    for_range("n", int(2), int(9), [assign("last", get("n")), when(is_odd("n"), [leave_loop()])]),
+    emit(tenfold("last")),
+    emit(lookup("tenfold", int(7))),
+  ])
+
+  expect played.rounds == ["is_odd 2, tenfold 7", "is_odd 3", "tenfold 3"]
+  expect played.outcome == finished([30, 70])
+}
+
+test "a stop in a later pass is behind an undecided leave_loop, and so is what follows the loop" {
+  played = play([
+    for_range("n", int(2), int(9), [
+      when(get("n").equals(int(3)), [stop()]),
+      when(is_odd("n"), [leave_loop()]),
+    ]),
+    emit(lookup("tenfold", int(7))),
+  ])
+
+  expect played.rounds == ["is_odd 2"]
+}
+
+test "a loop whose test is undecided is passed over" {
+  played = play([
+    let("n", int(1)),
+    repeat_while(get("n").less_than(int(50)), [assign("n", tenfold("n"))]),
+    emit(get("n")),
+    emit(lookup("tenfold", int(7))),
+  ])
+
+  expect played.rounds == ["tenfold 1 7", "tenfold 10"]
+  expect played.outcome == finished([100, 70])
+}
+
+test "assigning to a loop's variable or its bound doesn't change its passes" {
+  played = play([
+    let("end", int(Int.max_value())),
+    for_range("n", get("end").minus(int(2)), get("end"), [
+      emit(get("n")),
+      assign("n", int(0)),
+      assign("end", int(0)),
+    ]),
+  ])
+
+  expect played.outcome == finished([Int.max_value() - 2, Int.max_value() - 1])
+}
+
+test "passes are counted as they would be alone, however often they're looked at" {
+  body = [for_range("n", int(0), int(5), [emit(lookup("tenfold", tenfold("n")))])]
+  expect play(body, max_loop_passes: 5).outcome == finished([0, 100, 200, 300, 400])
+  expect play(body, max_loop_passes: 4).outcome == :faulted(:too_many_passes)
+}
+
+test "an endless loop after a fault doesn't hide it" {
+  played = play([emit(int(1).divided_by(lookup("tenfold", int(0)))), repeat_while(bool(true), [])])
+  expect played.outcome == :faulted(:divided_by_zero)
+}
+
+test "next_pass and leave_loop need a loop" {
+  expect play([each(next_pass(), leave_loop())]) fails InvalidScript.not_in_a_loop
+}
