@@ -50,12 +50,13 @@ pub fn Op.written(self) -> List<Register> {
   }
 }
 
-// Where an op may jump to.
-pub fn Op.target(self) -> Address? {
+// The ops that may run straight after this one, if it's at the address `at`.
+pub fn Op.successors(self, at: Address) -> List<Address> {
   match self {
-    :jump(target) | :jump_unless(_, target) | :repeat(target) => target
-    :next_item(_, target) | :next_number(_, target) => target
-    else => none
+    :stop => []
+    :jump(target) | :repeat(target) => [target]
+    :jump_unless(_, target) | :next_item(_, target) | :next_number(_, target) => [at + 1, target]
+    else => [at + 1]
   }
 }
 

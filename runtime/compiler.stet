@@ -47,7 +47,7 @@ pub fn compile(script: Script, edit world: World) -> Program fails InvalidScript
 
   Compiler { code, registers, frame, .. } = take compiler
   skips = List.filled_by(code.size, at => if code[at].is_branch() {
-    some(skip_for(code, at))
+    some(skip_for(code, Address(at)))
   } else {
     none
   })

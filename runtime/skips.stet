@@ -2,24 +2,26 @@
 
 import ./bytecode { Address, Op, Register, Skip }
 
-// The ops behind a branch are those that may run after it and before its ways are sure to meet.
-// They start as the ones that it jumps over, and grow to take in wherever those jump to. So a jump
-// to the next pass puts the rest of this pass behind the branch, and a jump out of a loop takes in
-// the loop's `repeat`, and with it the whole loop.
-pub fn skip_for(code: [Op], branch: Size) -> Skip {
-  var written = Set<Register>()
-  var start = branch, end = branch + 1  // The ops that are known to be behind it.
-  var low = branch, high = branch       // Those of them that have been read.
-  while high < end or low > start {
-    at = if high < end { high } else { low - 1 }
-    (low, high) = (min(low, at), max(high, at + 1))
+// Follows every way on from a branch until they've all met. The ops that are passed on the way are
+// the ones behind the branch. So a jump to the next pass puts the rest of this pass behind it, and
+// a jump out of a loop puts the loop's `repeat` there, and with it all the later passes.
+pub fn skip_for(code: [Op], branch: Address) -> Skip {
+  var written = Set<Register>(), seen = Set.of([branch]), ways = Heap<Address>(), at = branch
+  loop {
     op = code[at]
 
     // If the script may stop here, all the rest of it is behind the branch.
     if op is :stop { return Skip { to: Address(code.size - 1), unknown: [] } }
-    written.extend(op.written())
-    if op.target() is some(target) { (start, end) = (min(start, target), max(end, target)) }
-  }
 
-  Skip { to: Address(end), unknown: written.into_list() }
+    written.extend(op.written())
+    for next in op.successors(at) {
+      if seen.add(next) { ways.push(next, is_earlier) }
+    }
+
+    // The way that's furthest back goes first, so that none runs past the meeting point.
+    at = ways.pop(is_earlier) else panic("every op can reach a stop")
+    if ways.is_empty() { return Skip { to: at, unknown: written.into_list() } }
+  }
 }
+
+fn is_earlier(a: Address, b: Address) -> Bool { a < b }

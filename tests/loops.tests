@@ -51,6 +51,17 @@ test "an undecided next_pass holds up only the rest of its pass" {
   expect played.outcome == finished([20, 40])
 }
 
+test "an arm that wasn't taken isn't behind an undecided next_pass in the other" {
+  played = play([
+    for_range("n", int(1), int(9), [
+      when(get("n").at_most(int(3)), [when(is_odd("n"), [next_pass()])], [leave_loop()]),
+      emit(tenfold("n")),
+    ]),
+  ])
+
+  expect played.rounds == ["is_odd 1 2 3", "tenfold 2"]
+}
+
 test "an undecided leave_loop holds up the rest of its loop, and what that assigns" {
   played = play([
     let("last", int(0)),
