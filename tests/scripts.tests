@@ -1,0 +1,131 @@
+// Makes random scripts that take one int. Most are well typed, so that they get a long way, but
+// every kind of fault comes up.
+
+import lookahead/script {
+  Expr, Operator, Script, Statement, assign, bool, choose, emit, for_each, for_range, get, int,
+  leave_loop, let, lookup, next_pass, nothing, repeat_while, stop, when,
+}
+import random { Rng }
+
+type Writer { rng: Rng, names: List<Text> }
+
+pub fn random_script(edit rng: Rng) -> Script {
+  var writer = Writer { rng: random.new(rng.next()), names: ["argument"] }
+  var body = writer.statements(3 + rng.below(4), depth: 3, is_in_loop: false)
+  for name in writer.names { body.push(emit(lookup("ints", get(name)))) }
+  Script { parameters: ["argument"], body }
+}
+
+fn Writer.statements(edit self, count: Int, depth: Int, is_in_loop: Bool) -> List<Statement> {
+  List.filled_by(count, _ => @statement(depth, is_in_loop))
+}
+
+fn Writer.block(edit self, depth: Int, is_in_loop: Bool) -> List<Statement> {
+  outer = @names.size
+  body = @statements(@rng.below(4), depth - 1, is_in_loop)
+  @names.truncate(outer)
+  body
+}
+
+fn Writer.statement(edit self, depth: Int, is_in_loop: Bool) -> Statement {
+  match @rng.below(if depth > 0 { 20 } else { 10 }) {
+    0 | 1 => {
+      value = @number(2)
+      let(@declare(), value)
+    }
+    2..=4 => assign(@name(), @number(2))
+    5 | 6 if is_in_loop => {
+      jump = if @rng.chance(0.5) { next_pass() } else { leave_loop() }
+      if @rng.chance(0.7) { when(@condition(1), [jump]) } else { jump }
+    }
+    7 if @rng.chance(0.2) => if @rng.chance(0.8) { when(@condition(1), [stop()]) } else { stop() }
+    5..=9 => emit(if @rng.chance(0.9) { @number(2) } else { @anything(1) })
+    10..=12 => when(@condition(2), @block(depth, is_in_loop))
+    13 | 14 => when(@condition(2), @block(depth, is_in_loop), @block(depth, is_in_loop))
+    15 => {
+      name = @name()
+      step = assign(name, get(name).plus(int(3)))
+      repeat_while(get(name).less_than(@number(1)), [step] + @block(depth, true))
+    }
+    else => @for_loop(depth)
+  }
+}
+
+fn Writer.for_loop(edit self, depth: Int) -> Statement {
+  list = @list(1)
+  from = if @rng.chance(0.8) { int(@rng.below(3)) } else { @number(1) }
+  to = if @rng.chance(0.7) { int(@rng.below(14)) } else { @number(1) }
+  name = @declare()
+  body = @block(depth, true)
+  @names.pop()
+  if @rng.chance(0.4) { for_each(name, list, body) } else { for_range(name, from, to, body) }
+}
+
+fn Writer.declare(edit self) -> Text {
+  name = "v{@names.size}"
+  @names.push(name)
+  name
+}
+
+fn Writer.name(edit self) -> Text { @names[@rng.below(@names.size)] }
+
+const arithmetic: List<Operator> = [:add, :add, :add, :subtract, :multiply]
+const comparisons: List<Operator> = [:less, :at_most, :greater, :at_least, :equal]
+
+fn Writer.number(edit self, depth: Int) -> Expr {
+  if @rng.chance(0.004) { return @anything(depth) }
+  match @rng.below(if depth > 0 { 14 } else { 4 }) {
+    0 => int(@rng.below(20))
+    1..=3 => get(@name())
+    4..=7 => lookup("ints", @key(depth - 1))
+    8 => lookup("rows", @key(depth - 1)).field("n")
+    9 => choose(@condition(depth - 1), @number(depth - 1), @number(depth - 1))
+    10 => if @rng.chance(0.8) { @list(depth - 1).size() } else { @list(depth - 1).item(int(0)) }
+    else => @operation(arithmetic, depth)
+  }
+}
+
+fn Writer.operation(edit self, operators: [Operator], depth: Int) -> Expr {
+  :binary(operators[@rng.below(operators.size)], @number(depth - 1), @number(depth - 1))
+}
+
+fn Writer.key(edit self, depth: Int) -> Expr {
+  if @rng.chance(0.05) { lookup("rows", @number(depth)).field("name") } else { @number(depth) }
+}
+
+fn Writer.condition(edit self, depth: Int) -> Expr {
+  if @rng.chance(0.004) { return @anything(depth) }
+  match @rng.below(if depth > 0 { 11 } else { 8 }) {
+    0 => bool(@rng.chance(0.5))
+    1..=4 => lookup("flags", @key(depth - 1))
+    5..=7 => @operation(comparisons, depth)
+    8 => @condition(depth - 1).and_also(@condition(depth - 1))
+    9 => @condition(depth - 1).or_else(@condition(depth - 1))
+    else => @condition(depth - 1).is_false()
+  }
+}
+
+fn Writer.list(edit self, depth: Int) -> Expr {
+  if @rng.chance(0.004) { return @anything(depth) }
+  if @rng.chance(0.7) { return lookup("lists", @key(depth)) }
+  :constant(:list(List.filled_by(@rng.below(5), _ => :int(@rng.below(20)))))
+}
+
+fn Writer.anything(edit self, depth: Int) -> Expr {
+  match @rng.below(9) {
+    0 => nothing()
+    1 => {
+      extreme = int(if @rng.chance(0.5) { Int.max_value() } else { Int.min_value() })
+      :binary(Operator.all[@rng.below(Operator.all.size)], extreme, @number(0).minus(int(9)))
+    }
+    2 => lookup("down", @key(depth))
+    3 => lookup("rows", @key(depth))
+    4 => @list(depth)
+    5 => @condition(depth)
+    6 | 7 => @operation([:divide, :remainder], depth)
+    else => {
+      operator = Operator.all[@rng.below(Operator.all.size)]
+      :binary(operator, @anything(depth - 1), @anything(depth - 1))
+    }
+  }
+}
