@@ -3,6 +3,7 @@ import random
 import ./alone { Alone, run_alone }
 import ./data { Data, Request, requests_in }
 import ./scripts { random_script }
+import ./sure { sure_requests }
 
 const max_passes = 150
 
@@ -56,6 +57,27 @@ test "a key is only sent if the script will want it, whatever the missing answer
     }
 
     for request in requests { so_far[request] = data.fetch(request) }
+    for batch in batches { data.serve(edit run, batch) }
+  }
+}
+
+test "each round has every key that the script is sure to want by then" (seed: u64) {
+  var rng = random.new(seed), run = Run.new(max_passes), so_far = Map<Request, Value>()
+  data = Data { seed }
+  var script = random_script(edit rng)
+  while run_alone(script, [:int(1)], data, max_passes).outcome is :faulted(_) {
+    script = random_script(edit rng)
+  }
+
+  _ = run.start(run.load(script), [:int(1)])
+  while not run.is_done() {
+    batches = run.next_round()
+    requests = batches.flat_map(requests_in)
+    expect Set.of(requests) == sure_requests(script, [:int(1)], so_far)
+    for request in requests {
+      so_far[request] = data.fetch(request) else panic("it doesn't fault")
+    }
+
     for batch in batches { data.serve(edit run, batch) }
   }
 }

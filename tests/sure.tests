@@ -1,0 +1,116 @@
+// The plain version of a round. It walks a script's tree from the top, with none for each value
+// that isn't known, and lists the unanswered lookups that the script is sure to make.
+//
+// It's only for a script that doesn't fault when it's run alone.
+
+import lookahead { Fault, Value }
+import lookahead/script { Expr, Script, Statement }
+import ./alone { Flow, apply, as_bool, as_int, as_key, as_list, field_of }
+import ./data { Request }
+
+type Scout {
+  answers: Map<Request, Value>,
+  variables: Map<Text, Value?> = Map(),
+  wanted: Set<Request> = Set(),
+}
+
+// The ways that a statement might end.
+type Flows = Set<Flow>
+
+fn only(flow: Flow) -> Flows { Set.of([flow]) }
+
+pub fn sure_requests(
+  script: Script,
+  arguments: [Value],
+  take answers: Map<Request, Value>,
+) -> Set<Request> {
+  var scout = Scout { answers }
+  for at, name in script.parameters { scout.variables[name] = arguments[at] }
+  _ = scout.block(script.body, is_sure: true)
+  scout.wanted
+}
+
+// Code that isn't sure to run asks for nothing, and makes whatever it assigns unknown.
+fn Scout.block(edit self, body: [Statement], is_sure: Bool) -> Flows fails Fault {
+  var flows = only(:onward)
+  for statement in body {
+    if not flows.swap_remove(:onward) { break }
+    flows.add_all(@statement(statement, is_sure and flows.is_empty()))
+  }
+
+  flows
+}
+
+fn Scout.statement(edit self, statement: Statement, is_sure: Bool) -> Flows fails Fault {
+  match statement {
+    :let(name, value) | :assign(name, value) => @variables[name] = @evaluate(value, is_sure)
+    :emit(value) => _ = @evaluate(value, is_sure)
+    :branch(condition, then, otherwise) => return match @evaluate(condition, is_sure) {
+      some(truth) => if as_bool(truth) { @block(then, true) } else { @block(otherwise, true) }
+      none => @block(then, false).union(@block(otherwise, false))
+    }
+    :for_each(name, list, body) => {
+      items = @evaluate(list, is_sure) else return @unsure_loop(body)
+      for item in as_list(items) {
+        @variables[name] = item
+        if @pass(body) is some(flows) { return flows }
+      }
+    }
+    :for_range(name, from, to, body) => {
+      (some(first), some(end)) =
+        (@evaluate(from, is_sure), @evaluate(to, is_sure)) else return @unsure_loop(body)
+      for n in as_int(first)..as_int(end) {
+        @variables[name] = some(:int(n))
+        if @pass(body) is some(flows) { return flows }
+      }
+    }
+    :repeat_while(condition, body) => loop {
+      truth = @evaluate(condition, is_sure) else return @unsure_loop(body)
+      if not as_bool(truth) { break }
+      if @pass(body) is some(flows) { return flows }
+    }
+    :next_pass => return only(:next_pass)
+    :leave_loop => return only(:leave_loop)
+    :stop => return only(:stop)
+  }
+
+  only(:onward)
+}
+
+// Returns how the loop might end, unless it's sure to go on to its next pass.
+fn Scout.pass(edit self, body: [Statement]) -> Flows? fails Fault {
+  flows = @block(body, true)
+  if flows.has(:stop) { return only(:stop) }
+  if flows == only(:leave_loop) { return only(:onward) }
+  if flows.has(:leave_loop) { @unsure_loop(body) } else { none }
+}
+
+fn Scout.unsure_loop(edit self, body: [Statement]) -> Flows fails Fault {
+  if @block(body, false).has(:stop) { only(:stop) } else { only(:onward) }
+}
+
+fn Scout.evaluate(edit self, expr: Expr, is_sure: Bool) -> Value? fails Fault {
+  if not is_sure { return none }
+  match expr {
+    :constant(value) => value
+    :variable(name) => @variables[name]
+    :lookup(source, key) => {
+      request = Request { source, key: as_key(try @evaluate(key, true)) }
+      if not @answers.has(request) { @wanted.add(request) }
+      @answers.get(request)
+    }
+    :field_of(record, name) => field_of(try @evaluate(record, true), name)
+    :size_of(list) => some(:int(as_list(try @evaluate(list, true)).size))
+    :binary(operator, first, second) => {
+      (left, right) = (@evaluate(first, true), @evaluate(second, true))
+      apply(operator, try left, try right)
+    }
+    :choice(condition, then, otherwise) => {
+      if as_bool(try @evaluate(condition, true)) {
+        @evaluate(then, true)
+      } else {
+        @evaluate(otherwise, true)
+      }
+    }
+  }
+}
