@@ -126,6 +126,7 @@ fn Compiler.loop_body(edit self, head: Size, exit: Size, body: [Statement], edit
 }
 
 // Only the last instruction to run writes `to`, so that can be a variable that `expr` reads.
+// allow(may-not-terminate): each time that this comes back to itself, it's for a part of `expr`.
 fn Compiler.compute(edit self, expr: Expr, to: Register, edit world: World) fails InvalidScript {
   match expr {
     :constant(_) | :variable(_) => {
