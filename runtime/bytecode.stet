@@ -73,6 +73,8 @@ pub data Program {
   code: List<Op>,
   // Each branch has a Skip, at the same address.
   skips: List<Skip?>,
+  // No lookup can be reached from this address or a later one.
+  lookups_end: Address,
   // A constant has a register of its own, which is set here and never written, so no instruction
   // has to load it.
   registers: List<Word>,

@@ -52,7 +52,18 @@ pub fn compile(script: Script, edit world: World) -> Program fails InvalidScript
     none
   })
 
-  Program { code, skips, registers, frame, parameter_count: script.parameters.size }
+  lookups_end = end_of_lookups(code)
+  Program { code, skips, lookups_end, registers, frame, parameter_count: script.parameters.size }
+}
+
+// Returns the address after the last lookup, or after the outermost loop around it.
+fn end_of_lookups(code: [Op]) -> Address {
+  var end = 0
+  for at, op in code {
+    if op is :lookup(_, _) or (op is :repeat(head) and head < end) { end = at + 1 }
+  }
+
+  Address(end)
 }
 
 fn Compiler.block(edit self, body: [Statement], edit world: World) fails InvalidScript {

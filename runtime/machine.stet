@@ -107,6 +107,7 @@ inline fn interpret(
         if passes_left == 0 { fail :too_many_passes }
         passes_left -= 1
         at = head
+        if is_ahead and head >= program.lookups_end { return :finished }
       }
       :stop => return :finished
     }

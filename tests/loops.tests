@@ -1,9 +1,9 @@
-import lookahead { InvalidScript }
+import lookahead { InvalidScript, Run }
 import lookahead/script {
-  Expr, assign, bool, emit, for_each, for_range, get, int, leave_loop, let, lookup, next_pass,
-  repeat_while, stop, when,
+  Expr, Script, assign, bool, emit, for_each, for_range, get, int, leave_loop, let, lookup,
+  next_pass, repeat_while, stop, when,
 }
-import ./host { finished, play }
+import ./host { finish, finished, play }
 
 fn tenfold(name: Str) -> Expr { lookup("tenfold", get(name)) }
 fn is_odd(name: Str) -> Expr { lookup("is_odd", get(name)) }
@@ -118,10 +118,22 @@ test "passes are counted as they would be alone, however often they're looked at
 }
 
 test "an endless loop after a fault doesn't hide it" {
-  played = play([emit(int(1).divided_by(lookup("tenfold", int(0)))), repeat_while(bool(true), [])])
+  played = play([
+    emit(int(1).divided_by(lookup("tenfold", int(0)))),
+    repeat_while(bool(true), [emit(lookup("tenfold", int(0)))]),
+  ])
+
   expect played.outcome == :faulted(:divided_by_zero)
 }
 
 test "next_pass and leave_loop need a loop" {
   expect play([each(next_pass(), leave_loop())]) fails InvalidScript.not_in_a_loop
+}
+
+test "a loop after the last lookup isn't run until the answers have come" {
+  var run = Run.new(Int.max_value())
+  body = [emit(int(1).divided_by(lookup("tenfold", int(0)))), repeat_while(bool(true), [])]
+  job = run.start(run.load(Script { parameters: [], body }), [])
+  expect finish(edit run) == ["tenfold 0"]
+  expect run.outcome(job) == :faulted(:divided_by_zero)
 }
