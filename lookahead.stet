@@ -5,9 +5,9 @@
 
 pub module
 
+import ./runtime/bytecode { Place }
 import ./runtime/compiler
 import ./runtime/faults
-import ./runtime/machine { Place }
 import ./runtime/parking { Job, Lot }
 import ./runtime/values
 import ./runtime/world { World }

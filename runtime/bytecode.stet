@@ -7,6 +7,9 @@ pub type Register = u32
 // A position in the code.
 pub type Address = u32
 
+// How far a job has got.
+pub data Place { at: Address, passes_left: Int }
+
 pub data Unary { to: Register, from: Register }
 pub data Binary { to: Register, left: Register, right: Register }
 

@@ -6,14 +6,12 @@
 // thrown away, so it can't affect a result, and a parked script has nothing to remember but its
 // place and its frame.
 
-import ./bytecode { Address, Binary, Program, Skip }
+import ./bytecode { Address, Binary, Place, Program, Skip }
+import ./dead_ends { DeadEnd, Trail }
 import ./faults { Fault, Need }
 import ./heap { Heap, Word }
 import ./ledger { StoredKey }
 import ./world { World }
-
-// How far a script has got.
-pub data Place { at: Address, passes_left: Int }
 
 pub type Pause = finished | blocked
 
@@ -25,16 +23,26 @@ pub fn advance(
   edit place: Place,
   edit emitted: List<Word>,
 ) -> Pause fails Fault {
-  interpret(edit program, edit world, edit place, edit emitted, false)
+  var unused = Trail.new(none)
+  interpret(edit program, edit world, edit place, edit emitted, edit unused, false)
 }
 
 // Asks for every key that a blocked script is already sure to want. This overwrites its registers.
-pub fn look_ahead(edit program: Program, edit world: World, blocked_at: Place) {
-  var place = blocked_at, unused = List<Word>()
+pub fn look_ahead(
+  edit program: Program,
+  edit world: World,
+  blocked_at: Place,
+  edit dead_end: Box<DeadEnd>?,
+) {
+  var place = blocked_at, unused = List<Word>(), trail = Trail.new(dead_end.take())
 
   // The script will never get past a fault that's found here, so there's nothing more to ask for.
   // It's for `advance` to report, since a step on a placeholder may turn out to fault first.
-  _ = interpret(edit program, edit world, edit place, edit unused, true) catch _ { return }
+  _ = interpret(edit program, edit world, edit place, edit unused, edit trail, true) catch _ {
+    :finished
+  }
+
+  dead_end = trail.dead_end()
 }
 
 // This is inlined so that each of its two callers gets a loop with no tests of `is_ahead`.
@@ -43,6 +51,7 @@ inline fn interpret(
   edit world: World,
   edit place: Place,
   edit emitted: List<Word>,
+  edit trail: Trail,
   is_ahead: Bool,
 ) -> Pause fails Fault {
   code = program.code[..]
@@ -79,6 +88,10 @@ inline fn interpret(
           return :blocked
         }
 
+        if answer is :placeholder and registers[op.from] is not :placeholder {
+          trail.note_open_key()
+        }
+
         registers[op.to] = answer
       }
       :emit(from) => if not is_ahead { emitted.push(registers[from]) }
@@ -107,7 +120,9 @@ inline fn interpret(
         if passes_left == 0 { fail :too_many_passes }
         passes_left -= 1
         at = head
-        if is_ahead and head >= program.lookups_end { return :finished }
+        if not is_ahead { continue }
+        if head >= program.lookups_end { return :finished }
+        if trail.note_pass(Place { at, passes_left }, program.frame, registers) { return :finished }
       }
       :stop => return :finished
     }

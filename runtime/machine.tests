@@ -87,7 +87,8 @@ test "looking ahead finds the keys that don't depend on a placeholder, and emits
 
   var program = compiler.compile(Script { parameters: [], body }, edit world)
   expect advance(edit program, edit world, edit place, edit emitted) == :blocked
-  look_ahead(edit program, edit world, place)
+  var dead_end: Box<DeadEnd>? = none
+  look_ahead(edit program, edit world, place, edit dead_end)
   expect world.ledgers["bags"].send() == [:int(1), :int(6)]
   expect emitted == [:int(0)]
 }

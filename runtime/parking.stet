@@ -1,9 +1,10 @@
 // Where jobs wait between rounds. A job is one call of a script.
 
-import ./bytecode { Program }
+import ./bytecode { Place, Program }
+import ./dead_ends { DeadEnd }
 import ./faults { Fault }
 import ./heap { Word }
-import ./machine { Place }
+import ./machine
 import ./world { World }
 
 pub data Job { emitted: List<Word> = [], status: Status = :running }
@@ -11,7 +12,7 @@ pub data Job { emitted: List<Word> = [], status: Status = :running }
 // A fault is boxed since it's large and rare, and every job has a Status.
 pub type Status = running | finished | faulted(Box<Fault>)
 
-data Parked { job: u32, place: Place }
+data Parked { job: u32, place: Place, dead_end: Box<DeadEnd>? = none }
 
 // A script and its unfinished jobs, which take turns in its one set of registers.
 pub type Lot {
@@ -43,7 +44,7 @@ pub fn Lot.take_turns(edit self, edit world: World, edit jobs: [Job]) {
   width = @program.frame.size
   var kept = @up_to_date
   for at in @up_to_date..@parked.size {
-    var parked = @parked[at]
+    edit parked = @parked[at]
     edit job = jobs[parked.job]
     @program.restore(@frames.chunk(at, width))
     pause = machine.advance(
@@ -59,10 +60,10 @@ pub fn Lot.take_turns(edit self, edit world: World, edit jobs: [Job]) {
     match pause {
       :finished => job.status = :finished
       :blocked => {
-        @parked[kept] = parked
         @program.save(edit @frames.chunk(kept, width))
+        machine.look_ahead(edit @program, edit world, parked.place, edit parked.dead_end)
+        @parked.swap(kept, at)
         kept += 1
-        machine.look_ahead(edit @program, edit world, parked.place)
       }
     }
   }

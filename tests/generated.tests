@@ -1,8 +1,9 @@
 import lookahead { Batch, JobId, Run, Value }
-import random
+import random { Rng }
+import lookahead/script { Script }
 import ./alone { Alone, run_alone }
 import ./data { Data, Request, requests_in }
-import ./scripts { random_script }
+import ./scripts { random_chain, random_script }
 import ./sure { sure_requests }
 
 const max_passes = 150
@@ -62,14 +63,22 @@ test "a key is only sent if the script will want it, whatever the missing answer
 }
 
 test "each round has every key that the script is sure to want by then" (seed: u64) {
-  var rng = random.new(seed), run = Run.new(max_passes), so_far = Map<Request, Value>()
+  expect_full_rounds(seed, max_passes, random_script)
+}
+
+test "so does each round of a long chain of lookups" (seed: u64) {
+  expect_full_rounds(seed, 1000, random_chain)
+}
+
+fn expect_full_rounds(seed: u64, max_loop_passes: Int, write: fn(edit Rng) -> Script) {
+  var rng = random.new(seed), run = Run.new(max_loop_passes), so_far = Map<Request, Value>()
   data = Data { seed }
-  var script = random_script(edit rng)
-  while run_alone(script, [:int(1)], data, max_passes).outcome is :faulted(_) {
-    script = random_script(edit rng)
+  var script = write(edit rng)
+  while run_alone(script, [:int(1)], data, max_loop_passes).outcome is :faulted(_) {
+    script = write(edit rng)
   }
 
-  _ = run.start(run.load(script), [:int(1)])
+  job = run.start(run.load(script), [:int(1)])
   while not run.is_done() {
     batches = run.next_round()
     requests = batches.flat_map(requests_in)
@@ -80,6 +89,8 @@ test "each round has every key that the script is sure to want by then" (seed: u
 
     for batch in batches { data.serve(edit run, batch) }
   }
+
+  expect run.outcome(job) == run_alone(script, [:int(1)], data, max_loop_passes).outcome
 }
 
 test "most random scripts finish, and the rest have every kind of fault" {

@@ -16,6 +16,27 @@ pub fn random_script(edit rng: Rng) -> Script {
   Script { parameters: ["argument"], body }
 }
 
+// A long loop in which each pass needs an answer from the one before, so that looking ahead meets
+// dead ends. Some of its later passes, and what follows it, may still have keys to find.
+pub fn random_chain(edit rng: Rng) -> Script {
+  var writer = Writer { rng: random.new(rng.next()), names: ["argument", "other"] }
+  link = lookup("ints", get("link").plus(get("n").times(int(20))))
+  var pass: List<Statement> = [assign("link", link)]
+  for _ in 0..2 {
+    is_due = get("n").remainder(int(1 + rng.below(150))).equals(int(rng.below(100)))
+    pass.push(when(is_due, writer.block(depth: 2, is_in_loop: true)))
+  }
+
+  var body: List<Statement> = [
+    let("other", lookup("ints", lookup("ints", get("argument")))),
+    let("link", int(0)),
+    for_range("n", int(0), int(80 + rng.below(80)), pass),
+  ]
+
+  body.append(writer.statements(2, depth: 2, is_in_loop: false))
+  Script { parameters: ["argument"], body }
+}
+
 fn Writer.statements(edit self, count: Int, depth: Int, is_in_loop: Bool) -> List<Statement> {
   List.filled_by(count, _ => @statement(depth, is_in_loop))
 }
