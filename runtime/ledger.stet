@@ -7,7 +7,12 @@ pub type Answer = awaited | failed | known(Word)
 
 // Keys stay in the order that they were first wanted, and are never removed. The first `sent` of
 // them have gone to the host, so the next batch is simply the rest.
-pub type Ledger { answers: Map<StoredKey, Answer>, pub readonly sent: Size }
+pub type Ledger {
+  answers: Map<StoredKey, Answer>,
+  pub readonly sent: Size,
+  // The position after the key that was last asked for.
+  likely_next: Size = 0,
+}
   claim @sent <= @answers.size
   // A key that has been sent stays sent.
   claim every pub method {
@@ -32,7 +37,7 @@ pub fn Ledger.key_at(self, at: Size) -> StoredKey { @answers.key_at(at) }
 pub fn Ledger.answer_at(self, at: Size) -> Answer { @answers.value_at(at) }
 
 // Returns what's known of a key. A key that's new goes into the next batch.
-pub fn Ledger.ask(edit self, key: StoredKey) -> Answer {
+pub inline fn Ledger.ask(edit self, key: StoredKey) -> Answer {
   claim result == ((old @answers).get(key) else :awaited)
   claim every other: StoredKey {
     @answers.has(other) == (other == key or (old @answers).has(other))
@@ -40,7 +45,12 @@ pub fn Ledger.ask(edit self, key: StoredKey) -> Answer {
 
   claim @sent == old @sent
 
-  @answers.get_or_insert(key, :awaited)
+  // Jobs come back for their keys in the order that they first asked, so this guess is usually
+  // right, and it saves a hash and a cache miss.
+  is_likely = @likely_next < @answers.size and @answers.key_at(@likely_next) == key
+  at = if is_likely { @likely_next } else { @answers.position_or_insert(key, :awaited) }
+  @likely_next = at + 1
+  @answers.value_at(at)
 }
 
 // Returns the next batch, whose first key is at the position that `sent` had before the call.
