@@ -1,3 +1,101 @@
 # lookahead
+A bytecode runtime for scripts that batch their lookups. You write a script as if every lookup were answered at once. The runtime keeps going past the ones that aren't, and gives you one batch of keys for each data source in each round. It does no input or output itself, so fetch the batches however you like.
 
-A bytecode runtime for scripts that batch their lookups. SPEC.md describes it.
+## Using it
+Add the package with `stet add PATH_TO_THIS_FOLDER grocer/lookahead`.
+
+```stet
+import grocer/lookahead { Key, Run, Value }
+import grocer/lookahead/script { Script, emit, for_each, get, lookup }
+
+// A real host would make one query for a whole batch.
+fn fetch(source: Str, key: Key) -> Value {
+  match (source, key) {
+    ("stores", :text("north")) => :list([:int(1), :int(2)])
+    ("couriers", :int(id)) => :record([("name", :text("Courier {id}"))])
+    else => :nothing
+  }
+}
+
+fn main() {
+  var run = Run.new(max_loop_passes: 100_000)
+  names = run.load(Script {
+    parameters: ["store"],
+    body: [
+      for_each("id", lookup("stores", get("store")), [
+        emit(lookup("couriers", get("id")).field("name")),
+      ]),
+    ],
+  })
+
+  job = run.start(names, [:text("north")])  // Start as many jobs as you like.
+  while not run.is_done() {
+    for batch in run.next_round() {
+      Console.print("{batch.source}: {batch.keys}")
+      run.answer(batch, batch.keys.map(key => fetch(batch.source, key)))
+    }
+  }
+
+  Console.print("{run.outcome(job)}")
+}
+```
+```
+stores: [text("north")]
+couriers: [int(1), int(2)]
+finished([text("Courier 1"), text("Courier 2")])
+```
+demo/main.stet is a fuller dispatch script. Build it with `stet build demo/main.stet -o tmp/demo`.
+
+| The host's call | What it does |
+|-|-|
+| `Run.new(max_loop_passes)` | Begins a run. A job faults if its loops complete more passes than that, in all. |
+| `load(script)` | Compiles a script. Load it once, and share it among its jobs. |
+| `start(script, arguments)` | Adds a job, at any time. |
+| `next_round()` | Runs every job as far as it can go, and returns the new batches. Slow batches may still be out. |
+| `answer(batch, values)` | Returns a batch, with a value for each key. Use `:nothing` for a key that has no row. |
+| `give_up(batch)` | Returns a batch that you couldn't fetch. Only the jobs that need it fault. |
+| `is_done()`, `outcome(job)` | Whether every job has ended, and one job's result or fault. |
+
+A value is nothing, a bool, an int, a text, a list or a record, and a key is an int or a text. A job's result is the list of values that it emitted. script.stet describes the calls that build a script:
+
+- **Statements:** `let`, `assign`, `emit`, `when`, `for_each`, `for_range`, `repeat_while`, `next_pass`, `leave_loop` and `stop`.
+- **Expressions:** `nothing`, `bool`, `int`, `text`, `get`, `lookup` and `choose`.
+- **Their methods:** `field`, `item`, `size`, `plus`, `minus`, `times`, `divided_by`, `remainder`, `less_than`, `at_most`, `greater_than`, `at_least`, `equals`, `is_nothing`, `is_false`, `and_also` and `or_else`.
+
+## What shares a round
+A lookup is sent as soon as its key is known and no undecided branch can keep the script from reaching it.
+
+| If an undecided branch | Then it holds up |
+|-|-|
+| only chooses between two arms | those arms |
+| may `next_pass` | the rest of that pass too |
+| may `leave_loop`, or is a loop's own test | the rest of that loop |
+| may `stop` | the rest of the script |
+
+A variable that the held code may assign isn't known either. A fault that might happen holds nothing up, so a job that ends in a fault may have asked for keys that come after it.
+
+## How it works
+In each round, a job runs exactly as it would alone, up to its first unanswered lookup, and is parked there. Then a copy of its registers runs on, with placeholders for what's missing, only to find more keys. That copy is thrown away, so a parked job is just a place and a few registers, however many lookups it's waiting for. The price is that a round may cost a job as much as running the rest of its script once.
+
+These times are from test/large.stet, on one core, and leave out the host's fetching.
+
+| Load | Rounds | Keys | Time |
+|-|-:|-:|-:|
+| 100,000 dispatch jobs over 100 stores, each with 50 couriers | 3 | 9,100 | 0.33 s |
+| 10,000 of them, each with a store of its own | 3 | 910,000 | 0.14 s |
+| 1,000 jobs, each a chain of 1,000 lookups | 1,000 | 1,000,000 | 0.38 s |
+
+A million of those dispatch jobs, all parked, take about 110 bytes each, and their script takes 2 KB. A run keeps every answer and result until it's dropped, so begin a new one for each wave of work.
+
+## What's proved, and what's tested
+**Proved,** for calls that return:
+- Each source's ledger of keys hands out every key that it's asked for in its next batch, and never hands one out twice. An answer that it has recorded never changes. Passing those keys to and from the host is only tested.
+- A call of `answer` or `give_up` that's refused changes nothing. Which calls are refused is only tested.
+
+**Only tested,** with examples, and with random scripts against two plain interpreters in tests/:
+- Each job gets the result or the fault that it would get alone, even when jobs start late and batches come back out of order.
+- The host never sees a key twice in a run.
+- A key is sent only if the script will want it, or else fault, whatever the missing answers are.
+- Each round has all the keys that the table above allows.
+
+That a parked job doesn't grow with its lookups is tested by one example, and the bytes were measured by hand. The interpreter's indexes are checked at run time.
