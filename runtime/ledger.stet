@@ -14,9 +14,11 @@ pub type Ledger {
   likely_next: Size = 0,
 }
   claim @sent <= @answers.size
-  // A key that has been sent stays sent.
+  // No key is lost or moved, and one that has been sent stays sent.
   claim every pub method {
-    @sent >= old @sent and every at in 0..old @sent { @key_at(at) == (old self).key_at(at) }
+    @sent >= old @sent
+      and @answers.size >= old @answers.size
+      and every at in 0..old @answers.size { @key_at(at) == (old self).key_at(at) }
   }
 
   // An answer is final.
@@ -69,9 +71,7 @@ pub fn Ledger.send(edit self) -> List<StoredKey> {
   }
 
   // A Map's keys all differ, since each one leads back to its own position.
-  prove every at in 0..@answers.size { @answers.position(@answers.key_at(at)) == at } by {
-    map_row(@answers, at)
-  }
+  prove every at in 0..@answers.size { @answers.position(@answers.key_at(at)) == at }
 
   first = @sent
   @sent = @answers.size
