@@ -36,13 +36,17 @@ fn main() {
     }
   }
 
-  Console.print("{run.outcome(job)}")
+  match run.outcome(job) {
+    :finished(values) => Console.print("result: {values}")
+    :faulted(fault) => Console.print("fault: {fault}")
+    :running => panic("the run is done")
+  }
 }
 ```
 ```
-stores: [text("north")]
-couriers: [int(1), int(2)]
-finished([text("Courier 1"), text("Courier 2")])
+stores: ["north"]
+couriers: [1, 2]
+result: ["Courier 1", "Courier 2"]
 ```
 demo/main.stet is a fuller dispatch script. Build it with `stet build demo/main.stet -o tmp/demo`.
 
@@ -89,7 +93,7 @@ A million of those dispatch jobs, all parked, take about 110 bytes each, and the
 
 ## What's proved, and what's tested
 **Proved,** for calls that return:
-- Each source's ledger of keys hands out every key that it's asked for in its next batch, and never hands one out twice. An answer that it has recorded never changes. Passing those keys to and from the host is only tested.
+- Each source's ledger of keys puts each new key in its next batch, and never hands out a key twice. An answer that it has recorded never changes. Passing those keys to and from the host is only tested.
 - A call of `answer` or `give_up` that's refused changes nothing. Which calls are refused is only tested.
 
 **Only tested,** with examples, and with random scripts against two plain interpreters in tests/:

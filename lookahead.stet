@@ -135,13 +135,13 @@ pub fn Run.outcome(self, id: JobId) -> Outcome {
   }
 }
 
-WrongArgumentCount is Shown {
+pub WrongArgumentCount is Shown {
   fn text(self) -> Text {
     "the script takes {@expected.with_noun("argument", "arguments")}, but was given {@given}"
   }
 }
 
-Refusal is Shown {
+pub Refusal is Shown {
   fn text(self) -> Text {
     match self {
       :not_from_this_run => "this run didn't send that batch"

@@ -30,8 +30,7 @@ pub Fault is Shown {
       :divided_by_zero => "divided by zero"
       :no_such_item(at) => "a list has no item at {at}"
       :too_many_passes => "its loops made more passes than the run's max_loop_passes"
-      :lookup_failed(source, :int(key)) => "{source} gave no answer for {key}"
-      :lookup_failed(source, :text(key)) => "{source} gave no answer for {key}"
+      :lookup_failed(source, key) => "{source} gave no answer for {key}"
     }
   }
 }

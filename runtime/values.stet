@@ -12,3 +12,26 @@ pub type Value =
 
 // What a script looks up in a data source.
 pub type Key = int(Int) | text(Text)
+
+// These two are for people to read. A text is quoted, but nothing in it is escaped.
+pub Value is Shown {
+  fn text(self) -> Text {
+    match self {
+      :nothing => "nothing"
+      :bool(truth) => "{truth}"
+      :int(number) => "{number}"
+      :text(text) => "\"{text}\""
+      :list(items) => "[{items.map(item => "{item}").join(", ")}]"
+      :record(fields) => "\{{fields.map(((name, field)) => "{name}: {field}").join(", ")}}"
+    }
+  }
+}
+
+pub Key is Shown {
+  fn text(self) -> Text {
+    match self {
+      :int(number) => "{number}"
+      :text(text) => "\"{text}\""
+    }
+  }
+}

@@ -90,6 +90,15 @@ test "a batch that's returned wrongly is refused" {
   expect run.outcome(job) == finished([100])
 }
 
+test "another run's batch is refused if this one has no such source, or has sent nothing" {
+  var run = Run.new(0), other = Run.new(0)
+  _ = other.start(other.load(twice), [:int(1)])
+  stray = other.next_round()[0]
+  expect run.give_up(stray) fails Refusal.not_from_this_run
+  _ = run.load(twice)
+  expect run.give_up(stray) fails Refusal.not_from_this_run
+}
+
 test "a job needs an argument for each parameter" {
   var run = Run.new(0)
   script = run.load(twice)
