@@ -1,7 +1,7 @@
 // Made-up data sources for the generated tests.
 
 import lookahead { Batch, Key, Run, Value }
-import random
+import random { Rng }
 
 pub data Request { source: Text, key: Key }
 
@@ -24,7 +24,30 @@ pub fn Data.fetch(self, request: Request) -> Value? {
       1..=30 => :record([("name", :text("n{rng.below(5)}")), ("n", :int(rng.below(20)))])
       else => :record([("n", :int(rng.below(20))), ("name", :text("n{rng.below(5)}"))])
     }
+    "teams" => :list(List.filled_by(rng.below(12), _ => any_id(edit rng)))
+    "links" => {
+      cost: Value = match rng.below(150) {
+        0 => :nothing
+        1 => :int(Int.max_value() - rng.below(20))
+        2 => :int(1 << rng.below(63))
+        else => :int(rng.below(20))
+      }
+
+      next = if rng.chance(0.3) { Value.nothing } else { any_id(edit rng) }
+      :record([("cost", cost), ("next", next), ("is_open", :bool(rng.chance(0.8)))])
+    }
     else => none
+  }
+}
+
+// Ids are seldom equal, and come in every size and kind.
+fn any_id(edit rng: Rng) -> Value {
+  n = rng.below(3000)
+  match rng.below(10) {
+    0 => :int(-n)
+    1 => :int((1 << rng.below(63)) - 1 + n % 3)
+    2 => :text("{"é".repeat(n % 12)}{n}")
+    else => :int(n)
   }
 }
 

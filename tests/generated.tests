@@ -71,7 +71,7 @@ test "so does each round of a long chain of lookups" (seed: u64) {
 }
 
 fn expect_full_rounds(seed: u64, max_loop_passes: Int, write: fn(edit Rng) -> Script) {
-  var rng = random.new(seed), run = Run.new(max_loop_passes), so_far = Map<Request, Value>()
+  var rng = random.new(seed), run = Run.new(max_loop_passes), so_far = Map<Request, Value?>()
   data = Data { seed }
   var script = write(edit rng)
   while run_alone(script, [:int(1)], data, max_loop_passes).outcome is :faulted(_) {
@@ -82,11 +82,8 @@ fn expect_full_rounds(seed: u64, max_loop_passes: Int, write: fn(edit Rng) -> Sc
   while not run.is_done() {
     batches = run.next_round()
     requests = batches.flat_map(requests_in)
-    expect Set.of(requests) == sure_requests(script, [:int(1)], so_far)
-    for request in requests {
-      so_far[request] = data.fetch(request) else panic("it doesn't fault")
-    }
-
+    expect Set.of(requests) == sure_requests(script, [:int(1)], so_far, max_loop_passes)
+    for request in requests { so_far[request] = data.fetch(request) }
     for batch in batches { data.serve(edit run, batch) }
   }
 

@@ -37,6 +37,65 @@ pub fn random_chain(edit rng: Rng) -> Script {
   Script { parameters: ["argument"], body }
 }
 
+// A loop over a team, in which each pass follows a chain of links of its own, as a dispatch script
+// does. What it carries from pass to pass may or may not depend on the answers.
+pub fn random_dispatch(edit rng: Rng) -> Script {
+  var writer = Writer { rng: random.new(rng.next()), names: ["argument", "least", "other"] }
+  pass = writer.dispatch_pass()
+  team = lookup("teams", get("argument"))
+  var body: List<Statement> = [
+    let("least", int(Int.max_value())),
+    let("other", int(0)),
+    if rng.chance(0.7) {
+      for_each("id", team, pass)
+    } else {
+      for_range("id", get("argument"), team.size().times(int(3)), pass)
+    },
+  ]
+
+  body.append([emit(get("least")), emit(get("other"))])
+  body.append(writer.statements(rng.below(3), depth: 1, is_in_loop: false))
+  if rng.chance(0.15) { body = [for_range("again", int(0), int(2), body)] }
+  Script { parameters: ["argument"], body }
+}
+
+fn Writer.dispatch_pass(edit self) -> List<Statement> {
+  outer = @names.size
+  var pass: List<Statement> = [let("first", lookup("links", get("id")))]
+  if @rng.chance(0.6) {
+    pass.push(when(get("first").field("is_open").is_false(), [next_pass()]))
+  }
+
+  pass.append([let("score", int(0)), let("next", get("first").field("next"))])
+  @names.push("score")
+  @maybe_add(edit pass)
+
+  var step: List<Statement> = [let("link", lookup("links", get("next")))]
+  @maybe_add(edit step)
+  step.push(assign("score", get("score").plus(get("link").field("cost"))))
+  step.push(assign("next", get("link").field("next")))
+  pass.push(repeat_while(get("next").is_nothing().is_false(), step))
+  @maybe_add(edit pass)
+
+  is_better = get("score").less_than(get("least"))
+  pass.push(match @rng.below(6) {
+    0 => when(get("score").less_than(int(30)), [emit(get("id"))])
+    1 => assign("other", get("other").plus(get("score")))
+    2 => emit(lookup("ints", get("score")))
+    3 => when(is_better, [assign("least", get("score")), assign("other", get("id"))])
+    else => when(is_better, [assign("least", get("score"))])
+  })
+
+  @names.truncate(outer)
+  pass
+}
+
+fn Writer.maybe_add(edit self, edit body: List<Statement>) {
+  if @rng.chance(0.25) {
+    body.push(when(bool(true), @block(depth: 2, is_in_loop: true)))
+  }
+}
+
 fn Writer.statements(edit self, count: Int, depth: Int, is_in_loop: Bool) -> List<Statement> {
   List.filled_by(count, _ => @statement(depth, is_in_loop))
 }

@@ -1,7 +1,6 @@
 // The plain version of a round. It walks a script's tree from the top, with none for each value
-// that isn't known, and lists the unanswered lookups that the script is sure to make.
-//
-// It's only for a script that doesn't fault when it's run alone.
+// that isn't known, and lists the unanswered lookups that the script is sure to make, in order. It
+// stops at a fault that needs no missing answer.
 
 import lookahead { Fault, Value }
 import lookahead/script { Expr, Script, Statement }
@@ -9,7 +8,9 @@ import ./alone { Flow, apply, as_bool, as_int, as_key, as_list, field_of }
 import ./data { Request }
 
 type Scout {
-  answers: Map<Request, Value>,
+  // A request that the host gave up on has none.
+  answers: read Map<Request, Value?>,
+  passes_left: Int,
   variables: Map<Text, Value?> = Map(),
   wanted: Set<Request> = Set(),
 }
@@ -22,11 +23,12 @@ fn only(flow: Flow) -> Flows { Set.of([flow]) }
 pub fn sure_requests(
   script: Script,
   arguments: [Value],
-  take answers: Map<Request, Value>,
+  answers: Map<Request, Value?>,
+  max_passes: Int,
 ) -> Set<Request> {
-  var scout = Scout { answers }
+  var scout = Scout { answers, passes_left: max_passes }
   for at, name in script.parameters { scout.variables[name] = arguments[at] }
-  _ = scout.block(script.body, is_sure: true)
+  _ = scout.block(script.body, is_sure: true) catch _ { only(:stop) }
   scout.wanted
 }
 
@@ -57,9 +59,9 @@ fn Scout.statement(edit self, statement: Statement, is_sure: Bool) -> Flows fail
       }
     }
     :for_range(name, from, to, body) => {
-      (some(first), some(end)) =
-        (@evaluate(from, is_sure), @evaluate(to, is_sure)) else return @unsure_loop(body)
-      for n in as_int(first)..as_int(end) {
+      (first, end) = (@evaluate(from, is_sure), @evaluate(to, is_sure))
+      start = as_int(first else return @unsure_loop(body))
+      for n in start..as_int(end else return @unsure_loop(body)) {
         @variables[name] = some(:int(n))
         if @pass(body) is some(flows) { return flows }
       }
@@ -82,7 +84,10 @@ fn Scout.pass(edit self, body: [Statement]) -> Flows? fails Fault {
   flows = @block(body, true)
   if flows.has(:stop) { return only(:stop) }
   if flows == only(:leave_loop) { return only(:onward) }
-  if flows.has(:leave_loop) { @unsure_loop(body) } else { none }
+  if flows.has(:leave_loop) { return @unsure_loop(body) }
+  @passes_left -= 1
+  if @passes_left < 0 { fail :too_many_passes }
+  none
 }
 
 fn Scout.unsure_loop(edit self, body: [Statement]) -> Flows fails Fault {
@@ -96,13 +101,25 @@ fn Scout.evaluate(edit self, expr: Expr, is_sure: Bool) -> Value? fails Fault {
     :variable(name) => @variables[name]
     :lookup(source, key) => {
       request = Request { source, key: as_key(try @evaluate(key, true)) }
-      if not @answers.has(request) { @wanted.add(request) }
-      @answers.get(request)
+      if @answers.get(request) is some(answer) {
+        return some(answer else fail :lookup_failed(source, request.key))
+      }
+
+      @wanted.add(request)
+      none
     }
     :field_of(record, name) => field_of(try @evaluate(record, true), name)
     :size_of(list) => some(:int(as_list(try @evaluate(list, true)).size))
     :binary(operator, first, second) => {
       (left, right) = (@evaluate(first, true), @evaluate(second, true))
+
+      // A left operand of the wrong kind is a fault whatever the right one is.
+      match operator {
+        :equal => {}
+        :item => _ = as_list(try left)
+        else => _ = as_int(try left)
+      }
+
       apply(operator, try left, try right)
     }
     :choice(condition, then, otherwise) => {

@@ -1,0 +1,83 @@
+// Compares a whole run with a plain one, which walks every job's script from the top in each round.
+// They have to agree on every batch, down to the order of its keys, and on when each job ends.
+
+import lookahead { Batch, JobId, Key, Outcome, Run, Value }
+import random { Rng }
+import lookahead/script { Script }
+import ./alone { run_alone }
+import ./data { Data, Request, requests_in }
+import ./scripts { random_chain, random_dispatch, random_script }
+import ./sure { sure_requests }
+
+data PlainJob { id: JobId, script: Size, argument: Value, outcome: Outcome = :running }
+
+type PlainRun {
+  scripts: List<Script>,
+  max_passes: Int,
+  jobs: List<PlainJob> = [],
+  sent: Set<Request> = Set(),
+  answers: Map<Request, Value?> = Map(),
+}
+
+// Returns the new keys of each source.
+fn PlainRun.next_round(edit self, data: Data) -> Map<Text, List<Key>> {
+  var batches = Map<Text, List<Key>>()
+  for number, script in @scripts {
+    for edit job in @jobs {
+      if job.script != number or job.outcome is not :running { continue }
+      wanted = sure_requests(script, [job.argument], @answers, @max_passes)
+      if wanted.is_empty() {
+        job.outcome = run_alone(script, [job.argument], data, @max_passes).outcome
+      }
+
+      for request in wanted {
+        if @sent.add(request) { batches.get_or_insert(request.source, []).push(request.key) }
+      }
+    }
+  }
+
+  batches
+}
+
+// Jobs start at any time, some of them are alike, and batches come back late and in any order.
+fn expect_plain_rounds(seed: u64, job_count: Int, max_passes: Int, write: fn(edit Rng) -> Script) {
+  var rng = random.new(seed), run = Run.new(max_passes), out = List<Batch>()
+  data = Data { seed }
+  var plain = PlainRun { scripts: List.filled_by(2, _ => write(edit rng)), max_passes }
+  ids = plain.scripts.map(script => run.load(script))
+  while plain.jobs.size < job_count or not run.is_done() {
+    while plain.jobs.size < job_count and rng.chance(0.7) {
+      (script, argument) = (rng.below(ids.size), Value.int(rng.below(job_count)))
+      plain.jobs.push(PlainJob { id: run.start(ids[script], [argument]), script, argument })
+    }
+
+    expect_same_outcomes(run, plain)
+    batches = run.next_round()
+    expect Map.of(batches, batch => (batch.source, batch.keys)) == plain.next_round(data)
+    expect_same_outcomes(run, plain)
+
+    out.append(batches)
+    while not out.is_empty() and rng.chance(0.8) {
+      batch = out.remove(rng.below(out.size))
+      for request in requests_in(batch) { plain.answers[request] = data.fetch(request) }
+      data.serve(edit run, batch)
+    }
+  }
+}
+
+fn expect_same_outcomes(run: Run, plain: PlainRun) {
+  for job in plain.jobs { expect run.outcome(job.id) == job.outcome }
+  expect run.is_done() == plain.jobs.all(job => job.outcome is not :running)
+}
+
+test "random scripts have the plain run's rounds" (seed: u64) {
+  expect_plain_rounds(seed, 8, 150, random_script)
+}
+
+test "so do dispatch scripts, even if they run out of passes" (seed: u64, max_passes: u8) {
+  expect_plain_rounds(seed, 6, 10 + Int(max_passes), random_dispatch)
+}
+
+test "so do long chains of lookups" (seed: u64, max_passes: u8) {
+  expect_plain_rounds(seed, 1, 100 + Int(max_passes), random_chain)
+}
