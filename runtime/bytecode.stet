@@ -1,6 +1,7 @@
 // The instructions of a register machine.
 
-import ./heap { TextId, Word }
+import ./heap { TextId }
+import ./words { Word }
 
 pub type Register = u32
 
@@ -33,8 +34,10 @@ pub type Op =
   | emit(Register)
   | jump(Address)
   | jump_unless(Register, Address)
-  // Moves the first item out of the list in `from`, or jumps if it's empty.
-  | next_item(Unary, Address)
+  // Begins a loop over the list in `to`, by setting `left` and `right` to the ends of its items.
+  | open_list(Binary)
+  // Gives the item at `left` and counts that up, or jumps if it has reached `right`.
+  | next_item(Binary, Address)
   // Gives the number in `left` and counts it up, or jumps if it has reached `right`.
   | next_number(Binary, Address)
   // Ends a loop's pass. It's the only op that jumps backward.
@@ -47,8 +50,8 @@ pub fn Op.written(self) -> List<Register> {
     :move(op) | :size(op) | :field(op, _) | :lookup(op, _) => [op.to]
     :add(op) | :subtract(op) | :multiply(op) | :divide(op) | :remainder(op) | :item(op) => [op.to]
     :less(op) | :at_most(op) | :greater(op) | :at_least(op) | :equal(op) => [op.to]
-    :next_item(op, _) => [op.to, op.from]
-    :next_number(op, _) => [op.to, op.left]
+    :open_list(op) => [op.left, op.right]
+    :next_item(op, _) | :next_number(op, _) => [op.to, op.left]
     :emit(_) | :jump(_) | :jump_unless(_, _) | :repeat(_) | :stop => []
   }
 }

@@ -2,8 +2,8 @@
 
 import ../script { Expr, Operator, Script, Statement }
 import ./bytecode { Address, Binary, Op, Program, Register, Unary }
-import ./heap { Word }
 import ./skips { skip_for }
+import ./words { Word }
 import ./world { World }
 
 pub type InvalidScript = unknown_name(Text) | name_in_use(Text) | not_in_a_loop
@@ -89,10 +89,12 @@ fn Compiler.statement(edit self, statement: Statement, edit world: World) fails 
     }
     :for_each(name, list, body) => {
       scope = @scope()
-      from = @push_value(list, edit world)
+      left = @push_value(list, edit world)
+      right = @push()
+      @code.push(:open_list(Binary { to: left, left, right }))
       to = @push()
       @declare(name, to)
-      head = @add_jump(:next_item(Unary { to, from }, unset))
+      head = @add_jump(:next_item(Binary { to, left, right }, unset))
       @loop_body(head, head, body, edit world)
       @end_scope(scope)
     }
@@ -244,7 +246,7 @@ fn Compiler.push(edit self) -> Register {
 }
 
 fn Compiler.next_free(edit self) -> Register {
-  if @depth == @frame.size { @frame.push(@add_register(:nothing)) }
+  if @depth == @frame.size { @frame.push(@add_register(words.nothing)) }
   @frame[@depth]
 }
 

@@ -6,7 +6,7 @@
 // The state is about √n passes ahead, so it's near enough to reach and far enough to last.
 
 import ./bytecode { Place, Register }
-import ./heap { Word }
+import ./words { Word }
 
 // A shorter stretch isn't worth a second frame's memory.
 const min_barren_passes = 64

@@ -2,64 +2,54 @@
 // register only has to hold a small, plain reference.
 
 import ./values { Value }
+import ./words { Cells, Word }
 
 // Equal texts have the same id, so comparing or hashing one never reads its bytes.
-pub type TextId = distinct u32
+pub type TextId = u32
 
-// The `size` cells of the heap that begin at `start`.
-pub data Span { start: u32, size: u32 }
+// A list is a cell with its size, and then its items. A record is a cell with the number of its
+// shape, and then its values. A shape is a list of names, which is stored once for all the records
+// that have it.
+pub type Heap { cells: Cells, texts: Set<Text>, shapes: Set<List<TextId>> }
 
-// A record's values are the cells that begin at `start`. Its shape is the list of their names,
-// which is stored once for all the records that have it.
-pub data Record { start: u32, shape: u32 }
-
-// What a register or a cell holds. Only a register can hold a placeholder, which stands for a value
-// that depends on an answer that hasn't come.
-pub type Word =
-  | placeholder
-  | nothing
-  | bool(Bool)
-  | int(Int)
-  | text(TextId)
-  | list(Span)
-  | record(Record)
-
-pub type Heap { cells: List<Word>, texts: Set<Text>, shapes: Set<List<TextId>> }
-
-pub fn Heap.new() -> Heap { Heap { cells: [], texts: Set(), shapes: Set() } }
+pub fn Heap.new() -> Heap { Heap { cells: Cells.new(), texts: Set(), shapes: Set() } }
 
 pub fn Heap.intern(edit self, text: Str) -> TextId {
-  if @texts.position(text) is some(known) { return TextId(u32(known)) }
+  if @texts.position(text) is some(known) { return u32(known) }
   @texts.add(text)
-  TextId(u32(@texts.size - 1))
+  u32(@texts.size - 1)
 }
 
-pub fn Heap.text(self, id: TextId) -> Str { @texts.key_at(Int(id)) }
+pub fn Heap.text(self, id: Int) -> Str { @texts.key_at(id) }
 
-pub fn Heap.store(edit self, value: Value) -> Word {
+pub inline fn Heap.store(edit self, value: Value) -> Word {
   match value {
-    :nothing => :nothing
-    :bool(truth) => :bool(truth)
-    :int(number) => :int(number)
-    :text(text) => :text(@intern(text))
-    :list(items) => {
-      start = @allocate(items.size)
-      for at, item in items { @cells[Int(start) + at] = @store(item) }
-      :list(Span { start, size: u32(items.size) })
-    }
-    :record(fields) => {
-      start = @allocate(fields.size)
-      for at, (_, field) in fields { @cells[Int(start) + at] = @store(field) }
-      :record(Record { start, shape: @shape_of(fields) })
-    }
+    :nothing => words.nothing
+    :bool(truth) => words.bool(truth)
+    :int(number) => words.int(number)
+    :text(text) => Word { tag: :text, bits: @intern(text) }
+    :list(items) => Word { tag: :list, bits: @store_list(items) }
+    :record(fields) => Word { tag: :record, bits: @store_record(fields) }
   }
 }
 
+fn Heap.store_list(edit self, items: [Value]) -> Size {
+  list = @allocate(items.size, header: items.size)
+  for at, item in items { @cells.set(list + 1 + at, @store(item)) }
+  list
+}
+
+fn Heap.store_record(edit self, fields: [(Text, Value)]) -> Size {
+  record = @allocate(fields.size, header: @shape_of(fields))
+  for at, (_, field) in fields { @cells.set(record + 1 + at, @store(field)) }
+  record
+}
+
 // Reserves cells that are side by side, before anything that's nested in them is stored.
-fn Heap.allocate(edit self, count: Size) -> u32 {
-  end = u32.of(@cells.size + count) else panic("a run holds fewer than 2^32 items and fields")
-  @cells.grow_by(count, :nothing)
-  end - u32(count)
+inline fn Heap.allocate(edit self, count: Size, header: Int) -> Size {
+  address = @cells.grow_by(1 + count)
+  @cells.set(address, words.int(header))
+  address
 }
 
 fn Heap.shape_of(edit self, fields: [(Text, Value)]) -> u32 {
@@ -71,17 +61,17 @@ fn Heap.shape_of(edit self, fields: [(Text, Value)]) -> u32 {
 
 // allow(may-not-terminate): a word only refers to cells that `store` made for the parts of one Value.
 pub fn Heap.load(self, word: Word) -> Value {
-  match word {
+  match word.tag {
     :placeholder => panic("a placeholder never leaves the registers")
     :nothing => :nothing
-    :bool(truth) => :bool(truth)
-    :int(number) => :int(number)
-    :text(id) => :text(@text(id))
-    :list(list) => :list(List.filled_by(list.size, at => @load(@item(list, at))))
-    :record(record) => {
+    :bool => :bool(word.bits != 0)
+    :int => :int(word.bits)
+    :text => :text(@text(word.bits))
+    :list => :list(List.filled_by(@size_of(word.bits), at => @load(@part(word.bits, at))))
+    :record => {
       var fields = List<(Text, Value)>()
-      for at, name in @shapes.key_at(record.shape) {
-        fields.push((@text(name), @load(@cells[Int(record.start) + at])))
+      for at, name in @shapes.key_at(@shape(word.bits)) {
+        fields.push((@text(name), @load(@part(word.bits, at))))
       }
 
       :record(fields)
@@ -89,20 +79,15 @@ pub fn Heap.load(self, word: Word) -> Value {
   }
 }
 
-pub fn Span.without_first(self) -> Span {
-  require @size > 0
+pub inline fn Heap.size_of(self, list: Int) -> Int { @cells.get_count(list) }
 
-  Span { start: @start + 1, size: @size - 1 }
-}
+pub inline fn Heap.shape(self, record: Int) -> Int { @cells.get_count(record) }
 
-pub fn Heap.item(self, list: Span, at: Int) -> Word {
-  require 0 <= at < list.size
-
-  @cells[Int(list.start) + at]
-}
+// Returns an item of the list at that address, or a value of the record.
+pub inline fn Heap.part(self, address: Int, at: Int) -> Word { @cells.get(address + 1 + at) }
 
 // Returns `nothing` if the record has no such field.
-pub fn Heap.field(self, record: Record, name: TextId) -> Word {
-  at = @shapes.key_at(record.shape).find(name) else return :nothing
-  @cells[Int(record.start) + at]
+pub fn Heap.field(self, record: Int, name: TextId) -> Word {
+  at = @shapes.key_at(@shape(record)).find(name) else return words.nothing
+  @part(record, at)
 }

@@ -14,11 +14,10 @@ test "two texts have the same id only if they're equal" (a: Text, b: Text) {
 test "a field is the first one with its name, or nothing" {
   var heap = Heap.new()
   word = heap.store(:record([("a", :list([:int(7)])), ("b", :int(1)), ("b", :int(2))]))
-  :record(record) = word else panic("a record was stored")
   b = heap.intern("b")
   c = heap.intern("c")
-  expect heap.field(record, b) == :int(1)
-  expect heap.field(record, c) == :nothing
+  expect heap.field(word.bits, b) == words.int(1)
+  expect heap.field(word.bits, c) == words.nothing
 }
 
 test "records with the same names share a shape" {

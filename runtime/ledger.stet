@@ -1,6 +1,7 @@
 // Every key that a run has wanted from one data source, and what has become of it.
 
-import ./heap { TextId, Word }
+import ./heap { TextId }
+import ./words { Word }
 
 pub type StoredKey = int(Int) | text(TextId)
 pub type Answer = awaited | failed | known(Word)

@@ -9,8 +9,9 @@
 import ./bytecode { Address, Binary, Place, Program, Skip }
 import ./dead_ends { DeadEnd, Trail }
 import ./faults { Fault, Need }
-import ./heap { Heap, Word }
+import ./heap { Heap }
 import ./ledger { StoredKey }
+import ./words { Word }
 import ./world { World }
 
 pub type Pause = finished | blocked
@@ -62,33 +63,41 @@ inline fn interpret(
     at += 1
     match code[here] {
       :move(op) => registers[op.to] = registers[op.from]
-      :size(op) => registers[op.to] = match registers[op.from] {
-        :list(list) => :int(list.size)
-        other => mismatch(:list, other)
+      :size(op) => {
+        list = registers[op.from]
+        registers[op.to] = if list.tag is :list {
+          words.int(world.heap.size_of(list.bits))
+        } else {
+          mismatch(:list, list)
+        }
       }
-      :field(op, name) => registers[op.to] = match registers[op.from] {
-        :record(record) => world.heap.field(record, name)
-        other => mismatch(:record, other)
+      :field(op, name) => {
+        record = registers[op.from]
+        registers[op.to] = if record.tag is :record {
+          world.heap.field(record.bits, name)
+        } else {
+          mismatch(:record, record)
+        }
       }
       :add(op) => on_ints(edit registers, op, (a, b) => fitted(a.checked_add(b)))
       :subtract(op) => on_ints(edit registers, op, (a, b) => fitted(a.checked_sub(b)))
       :multiply(op) => on_ints(edit registers, op, (a, b) => fitted(a.checked_mul(b)))
       :divide(op) => on_ints(edit registers, op, quotient)
       :remainder(op) => on_ints(edit registers, op, remainder)
-      :less(op) => on_ints(edit registers, op, (a, b) => :bool(a < b))
-      :at_most(op) => on_ints(edit registers, op, (a, b) => :bool(a <= b))
-      :greater(op) => on_ints(edit registers, op, (a, b) => :bool(a > b))
-      :at_least(op) => on_ints(edit registers, op, (a, b) => :bool(a >= b))
+      :less(op) => on_ints(edit registers, op, (a, b) => words.bool(a < b))
+      :at_most(op) => on_ints(edit registers, op, (a, b) => words.bool(a <= b))
+      :greater(op) => on_ints(edit registers, op, (a, b) => words.bool(a > b))
+      :at_least(op) => on_ints(edit registers, op, (a, b) => words.bool(a >= b))
       :equal(op) => registers[op.to] = equal(registers[op.left], registers[op.right])
       :item(op) => registers[op.to] = item(world.heap, registers[op.left], registers[op.right])
       :lookup(op, source) => {
         answer = look_up(edit world, source, registers[op.from])
-        if answer is :placeholder and not is_ahead {
+        if answer.tag is :placeholder and not is_ahead {
           place = Place { at: here, passes_left }
           return :blocked
         }
 
-        if answer is :placeholder and registers[op.from] is not :placeholder {
+        if answer.tag is :placeholder and registers[op.from].tag is not :placeholder {
           trail.note_open_key()
         }
 
@@ -96,25 +105,39 @@ inline fn interpret(
       }
       :emit(from) => if not is_ahead { emitted.push(registers[from]) }
       :jump(target) => at = target
-      :jump_unless(condition, target) => match registers[condition] {
-        :bool(truth) => if not truth { at = target }
-        other => at = skip(:bool, other, program.skips[here], edit registers)
-      }
-      :next_item(op, exit) => match registers[op.from] {
-        :list(rest) if rest.size == 0 => at = exit
-        :list(rest) => {
-          registers[op.to] = world.heap.item(rest, 0)
-          registers[op.from] = :list(rest.without_first())
+      :jump_unless(condition, target) => {
+        truth = registers[condition]
+        if truth.tag is not :bool {
+          at = skip(:bool, truth, program.skips[here], edit registers)
+        } else if truth.bits == 0 {
+          at = target
         }
-        other => at = skip(:list, other, program.skips[here], edit registers)
       }
-      :next_number(op, exit) => match (registers[op.left], registers[op.right]) {
-        (:int(next), :int(end)) if next >= end => at = exit
-        (:int(next), :int(_)) => {
-          registers[op.to] = :int(next)
-          registers[op.left] = :int(next + 1)
+      :open_list(op) => {
+        list = registers[op.to]
+        if list.tag is :list {
+          registers[op.left] = words.int(list.bits)
+          registers[op.right] = words.int(list.bits + world.heap.size_of(list.bits))
+        } else {
+          registers[op.left] = mismatch(:list, list)
+          registers[op.right] = words.placeholder
         }
-        (:int(_), other) | (other, _) => at = skip(:int, other, program.skips[here], edit registers)
+      }
+      :next_item(op, exit) | :next_number(op, exit) => {
+        (next, end) = (registers[op.left], registers[op.right])
+        if not are_ints(next, end) {
+          at = skip(:int, first_non_int(next, end), program.skips[here], edit registers)
+        } else if next.bits >= end.bits {
+          at = exit
+        } else {
+          registers[op.to] = if code[here] is :next_item(_, _) {
+            world.heap.part(next.bits, 0)
+          } else {
+            next
+          }
+
+          registers[op.left] = words.int(next.bits + 1)
+        }
       }
       :repeat(head) => {
         if passes_left == 0 { fail :too_many_passes }
@@ -134,33 +157,41 @@ inline fn interpret(
 fn skip(need: Need, found: Word, entry: Skip?, edit registers: [Word]) -> Address fails Fault {
   _ = mismatch(need, found)
   Skip { to, unknown } = entry else panic("every branch has a Skip")
-  for register in unknown { registers[register] = :placeholder }
+  for register in unknown { registers[register] = words.placeholder }
   to
 }
 
 inline fn look_up(edit world: World, source: u32, word: Word) -> Word fails Fault {
-  key: StoredKey = match word {
-    :int(number) => :int(number)
-    :text(id) => :text(id)
+  key: StoredKey = match word.tag {
+    :int => :int(word.bits)
+    :text => :text(u32(word.bits))
     else => return mismatch(:key, word)
   }
 
   match world.ledgers.value_at(source).ask(key) {
     :known(answer) => answer
-    :awaited => :placeholder
+    :awaited => words.placeholder
     :failed => fail :lookup_failed(world.ledgers.key_at(source), world.load_key(key))
   }
 }
 
 inline fn on_ints(edit registers: [Word], op: Binary, f: fn(Int, Int) -> Word fails Fault)
     fails Fault {
-  registers[op.to] = match (registers[op.left], registers[op.right]) {
-    (:int(a), :int(b)) => f(a, b)
-    (:int(_), other) | (other, _) => mismatch(:int, other)
+  (left, right) = (registers[op.left], registers[op.right])
+  registers[op.to] = if are_ints(left, right) {
+    f(left.bits, right.bits)
+  } else {
+    mismatch(:int, first_non_int(left, right))
   }
 }
 
-fn fitted(number: Int?) -> Word fails Fault { :int(number else fail :overflow) }
+fn are_ints(left: Word, right: Word) -> Bool { left.tag is :int and right.tag is :int }
+
+fn first_non_int(left: Word, right: Word) -> Word {
+  if left.tag is :int { right } else { left }
+}
+
+fn fitted(number: Int?) -> Word fails Fault { words.int(number else fail :overflow) }
 
 fn quotient(a: Int, b: Int) -> Word fails Fault {
   if b == 0 { fail :divided_by_zero }
@@ -171,34 +202,34 @@ fn remainder(a: Int, b: Int) -> Word fails Fault {
   if b == 0 { fail :divided_by_zero }
 
   // The least Int divided by -1 overflows, though its remainder doesn't.
-  :int(if b == -1 { 0 } else { a % b })
+  words.int(if b == -1 { 0 } else { a % b })
 }
 
 fn equal(left: Word, right: Word) -> Word fails Fault {
-  match (left, right) {
-    (:placeholder, _) | (_, :placeholder) => :placeholder
-    (:list(_), :list(_)) | (:record(_), :record(_)) => mismatch(:comparable, left)
-    else => :bool(left == right)
+  match (left.tag, right.tag) {
+    (:placeholder, _) | (_, :placeholder) => words.placeholder
+    (:list, :list) | (:record, :record) => mismatch(:comparable, left)
+    else => words.bool(left == right)
   }
 }
 
-fn item(heap: Heap, left: Word, right: Word) -> Word fails Fault {
-  :list(list) = left else return mismatch(:list, left)
-  :int(at) = right else return mismatch(:int, right)
-  if not 0 <= at < list.size { fail :no_such_item(at) }
-  heap.item(list, at)
+fn item(heap: Heap, list: Word, at: Word) -> Word fails Fault {
+  if list.tag is not :list { return mismatch(:list, list) }
+  if at.tag is not :int { return mismatch(:int, at) }
+  if not 0 <= at.bits < heap.size_of(list.bits) { fail :no_such_item(at.bits) }
+  heap.part(list.bits, at.bits)
 }
 
 // Handles an operand that isn't what its instruction needs. Placeholders spread by this route, so
 // they cost the usual one nothing.
 fn mismatch(need: Need, found: Word) -> Word fails Fault {
-  fail :wrong_kind(need, match found {
-    :placeholder => return :placeholder
+  fail :wrong_kind(need, match found.tag {
+    :placeholder => return words.placeholder
     :nothing => :nothing
-    :bool(_) => :bool
-    :int(_) => :int
-    :text(_) => :text
-    :list(_) => :list
-    :record(_) => :record
+    :bool => :bool
+    :int => :int
+    :text => :text
+    :list => :list
+    :record => :record
   })
 }

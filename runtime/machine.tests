@@ -90,5 +90,5 @@ test "looking ahead finds the keys that don't depend on a placeholder, and emits
   var dead_end: Box<DeadEnd>? = none
   look_ahead(edit program, edit world, place, edit dead_end)
   expect world.ledgers["bags"].send() == [:int(1), :int(6)]
-  expect emitted == [:int(0)]
+  expect emitted == [words.int(0)]
 }

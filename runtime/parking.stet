@@ -3,8 +3,8 @@
 import ./bytecode { Place, Program }
 import ./dead_ends { DeadEnd }
 import ./faults { Fault }
-import ./heap { Word }
 import ./machine
+import ./words { Word }
 import ./world { World }
 
 pub data Job { emitted: List<Word> = [], status: Status = :running }
@@ -33,7 +33,7 @@ pub fn Lot.add(edit self, job: u32, start: Place, arguments: [Word]) {
 
   @parked.push(Parked { job, place: start })
   @frames.extend(arguments)
-  @frames.grow_by(@program.frame.size - arguments.size, :nothing)
+  @frames.grow_by(@program.frame.size - arguments.size, words.nothing)
 }
 
 // Notes that answers have come, so that every job should have another turn.
