@@ -8,6 +8,7 @@ pub module
 import ./runtime/bytecode { Place }
 import ./runtime/compiler
 import ./runtime/faults
+import ./runtime/ledger { awaited, failed }
 import ./runtime/parking { Job, Lot }
 import ./runtime/values
 import ./runtime/world { World }
@@ -74,10 +75,10 @@ pub fn Run.next_round(edit self) -> List<Batch> {
 
   var batches = List<Batch>()
   for source in 0..@world.ledgers.size {
-    first = @world.ledgers.value_at(source).sent
-    stored = @world.ledgers.value_at(source).send()
-    if stored.is_empty() { continue }
-    keys = stored.map(key => @world.load_key(key))
+    first = @world.ledgers.value_at(source).send()
+    ledger = @world.ledgers.value_at(source)
+    if first == ledger.sent { continue }
+    keys = List.filled_by(ledger.sent - first, at => @world.load_key(ledger.key_at(first + at)))
     batches.push(Batch { source: @world.ledgers.key_at(source), keys, first })
   }
 
@@ -92,9 +93,7 @@ pub fn Run.answer(edit self, batch: Batch, answers: [Value]) fails Refusal {
   if answers.size != batch.keys.size { fail :wrong_answer_count }
 
   edit ledger = @world.ledgers.value_at(source)
-  for at, value in answers {
-    ledger.settle(batch.first + at, :known(@world.heap.store(value)))
-  }
+  for at, value in answers { ledger.settle(batch.first + at, @world.heap.store(value)) }
 
   for edit lot in @lots { lot.wake() }
 }
@@ -106,7 +105,7 @@ pub fn Run.give_up(edit self, batch: Batch) fails Refusal {
 
   source = @source_awaiting(batch)
   edit ledger = @world.ledgers.value_at(source)
-  for at in 0..batch.keys.size { ledger.settle(batch.first + at, :failed) }
+  for at in 0..batch.keys.size { ledger.settle(batch.first + at, failed) }
   for edit lot in @lots { lot.wake() }
 }
 
@@ -116,8 +115,8 @@ fn Run.source_awaiting(self, batch: Batch) -> Size fails Refusal {
   ledger = @world.ledgers.value_at(source)
   if batch.first > ledger.sent - batch.keys.size { fail :not_from_this_run }
   for at, key in batch.keys {
-    if @world.load_key(ledger.key_at(batch.first + at)) != key { fail :not_from_this_run }
-    if ledger.answer_at(batch.first + at) is not :awaited { fail :already_returned }
+    if not @world.is_same_key(ledger.key_at(batch.first + at), key) { fail :not_from_this_run }
+    if ledger.answer_at(batch.first + at) != awaited { fail :already_returned }
   }
 
   source

@@ -1,90 +1,82 @@
 // Every key that a run has wanted from one data source, and what has become of it.
 
-import ./heap { TextId }
-import ./words { Word }
+import ./index { Index }
+import ./words { Cells, Word }
 
-pub type StoredKey = int(Int) | text(TextId)
-pub type Answer = awaited | failed | known(Word)
+// These two placeholders are the answers of keys that the host has given no value for.
+pub const awaited = words.placeholder
+pub const failed = Word { tag: :placeholder, bits: -1 }
 
 // Keys stay in the order that they were first wanted, and are never removed. The first `sent` of
 // them have gone to the host, so the next batch is simply the rest.
 pub type Ledger {
-  answers: Map<StoredKey, Answer>,
+  // Each key, and then its answer.
+  entries: Cells,
+  index: Index<Word>,
   pub readonly sent: Size,
-  // The position after the key that was last asked for.
+  // The position after the key that was last found.
   likely_next: Size = 0,
 }
-  claim @sent <= @answers.size
+  claim @sent <= @size()
   // No key is lost or moved, and one that has been sent stays sent.
   claim every pub method {
     @sent >= old @sent
-      and @answers.size >= old @answers.size
-      and every at in 0..old @answers.size { @key_at(at) == (old self).key_at(at) }
+      and @size() >= (old self).size()
+      and every at in 0..(old self).size() { @key_at(at) == (old self).key_at(at) }
   }
 
   // An answer is final.
   claim every pub method {
-    every at in 0..old @answers.size {
-      (old self).answer_at(at) is :awaited or @answer_at(at) == (old self).answer_at(at)
+    every at in 0..(old self).size() {
+      (old self).answer_at(at) == awaited or @answer_at(at) == (old self).answer_at(at)
     }
   }
 
 pub fn Ledger.new() -> Ledger {
-  claim result.sent == 0 and result.answers.is_empty()
+  claim result.sent == 0 and result.size() == 0
 
-  Ledger { answers: Map(), sent: 0 }
+  Ledger { entries: Cells.new(), index: Index.new(), sent: 0 }
 }
 
-pub fn Ledger.key_at(self, at: Size) -> StoredKey { @answers.key_at(at) }
+pub fn Ledger.size(self) -> Size { @entries.size() / 2 }
 
-pub fn Ledger.answer_at(self, at: Size) -> Answer { @answers.value_at(at) }
+pub inline fn Ledger.key_at(self, at: Size) -> Word { @entries.get(2 * at) }
+
+pub inline fn Ledger.answer_at(self, at: Size) -> Word { @entries.get(2 * at + 1) }
 
 // Returns what's known of a key. A key that's new goes into the next batch.
-pub inline fn Ledger.ask(edit self, key: StoredKey) -> Answer {
-  claim result == ((old @answers).get(key) else :awaited)
-  claim every other: StoredKey {
-    @answers.has(other) == (other == key or (old @answers).has(other))
-  }
-
+pub inline fn Ledger.ask(edit self, key: Word) -> Word {
   claim @sent == old @sent
 
-  // Jobs come back for their keys in the order that they first asked, so this guess is usually
+  // Jobs come back for their keys in the order that they first asked, so this guess is often
   // right, and it saves a hash and a cache miss.
-  is_likely = @likely_next < @answers.size and @answers.key_at(@likely_next) == key
-  at = if is_likely { @likely_next } else { @answers.position_or_insert(key, :awaited) }
+  var at = @likely_next
+  if at >= @size() or @key_at(at) != key {
+    at = @index.position_or_insert(key, known => @entries.get(2 * known))
+    if at == @size() {
+      @entries.push(key)
+      @entries.push(awaited)
+      return awaited
+    }
+  }
+
   @likely_next = at + 1
-  @answers.value_at(at)
+  @answer_at(at)
 }
 
-// Returns the next batch, whose first key is at the position that `sent` had before the call.
-pub fn Ledger.send(edit self) -> List<StoredKey> {
-  // The batch has all the keys that were left to send.
-  claim @sent == @answers.size and result.size == @sent - old @sent
-  claim every at, key in result { key == @key_at(old @sent + at) }
+// Sends the keys that are left, and returns the position of the first.
+pub fn Ledger.send(edit self) -> Size {
+  claim result == old @sent and @sent == @size()
 
-  // None of them was sent before, or is in the batch twice.
-  claim every key in result {
-    every at in 0..old @sent { key != (old self).key_at(at) }
-  }
-
-  claim every at, key in result {
-    every before in 0..at { key != result[before] }
-  }
-
-  // A Map's keys all differ, since each one leads back to its own position.
-  prove every at in 0..@answers.size { @answers.position(@answers.key_at(at)) == at }
-
-  first = @sent
-  @sent = @answers.size
-  List.filled_by(@sent - first, at => @answers.key_at(first + at))
+  replace(edit @sent, @size())
 }
 
-pub fn Ledger.settle(edit self, at: Size, answer: Answer) {
-  require at < @sent, @answer_at(at) is :awaited
+pub inline fn Ledger.settle(edit self, at: Size, answer: Word) {
+  require at < @sent, @answer_at(at) == awaited
   claim @answer_at(at) == answer and @sent == old @sent
-  claim every other in 0..@answers.size {
+  claim every other in 0..@size() {
     other == at or @answer_at(other) == (old self).answer_at(other)
   }
 
-  @answers.value_at(at) = answer
+  @entries.set(2 * at + 1, answer)
 }

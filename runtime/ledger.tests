@@ -1,28 +1,63 @@
+import ./words { int }
+
+fn Ledger.send_keys(edit self) -> List<Word> {
+  first = @send()
+  List.filled_by(@sent - first, at => @key_at(first + at))
+}
+
 test "a key is sent once, however often it's wanted" {
   var ledger = Ledger.new()
-  for n in [4, 2, 4] { expect ledger.ask(:int(n)) == :awaited }
-  expect ledger.send() == [:int(4), :int(2)]
+  for n in [4, 2, 4] { expect ledger.ask(int(n)) == awaited }
+  expect ledger.send_keys() == [int(4), int(2)]
 
-  for n in [2, 9] { expect ledger.ask(:int(n)) == :awaited }
-  expect ledger.send() == [:int(9)]
-  expect ledger.send() == []
+  for n in [2, 9] { expect ledger.ask(int(n)) == awaited }
+  expect ledger.send_keys() == [int(9)]
+  expect ledger.send_keys() == []
 }
 
 test "a number and a text with the same bits are different keys" {
   var ledger = Ledger.new()
-  _ = ledger.ask(:int(0))
-  _ = ledger.ask(:text(0))
-  expect ledger.send().size == 2
+  _ = ledger.ask(int(0))
+  _ = ledger.ask(Word { tag: :text, bits: 0 })
+  expect ledger.send_keys().size == 2
 }
 
 test "an answer or a failure is kept for whoever asks later" {
   var ledger = Ledger.new()
-  for n in 0..3 { _ = ledger.ask(:int(n)) }
-  _ = ledger.send()
-  ledger.settle(2, :known(words.int(20)))
-  ledger.settle(0, :failed)
-  expect ledger.ask(:int(0)) == :failed
-  expect ledger.ask(:int(1)) == :awaited
-  expect ledger.ask(:int(2)) == :known(words.int(20))
-  expect ledger.send() == []
+  for n in 0..3 { _ = ledger.ask(int(n)) }
+  _ = ledger.send_keys()
+  ledger.settle(2, int(20))
+  ledger.settle(0, failed)
+  expect ledger.ask(int(0)) == failed
+  expect ledger.ask(int(1)) == awaited
+  expect ledger.ask(int(2)) == int(20)
+  expect ledger.send_keys() == []
+}
+
+// Keys are ints or texts, near each other or far apart.
+data Wanted { is_text: Bool, near: u8, far: i8 }
+type Step = ask(List<Wanted>) | send | settle(u8, Word)
+
+test "a ledger agrees with a Map, and sends each key once, in its next batch" (steps: List<Step>) {
+  var ledger = Ledger.new(), answers = Map<Word, Word>(), sent = List<Word>()
+  for step in steps {
+    match step {
+      :ask(keys) => for wanted in keys {
+        bits = Int(wanted.near % 4) + Int(wanted.far) * (1 << 27)
+        key = Word { tag: if wanted.is_text { :text } else { :int }, bits }
+        expect ledger.ask(key) == answers.get_or_insert(key, awaited)
+      }
+      :send => {
+        sent.append(ledger.send_keys())
+        expect sent == answers.keys()
+      }
+      :settle(at, answer) => if at < sent.size and answers.value_at(at) == awaited {
+        ledger.settle(at, answer)
+        answers.value_at(at) = answer
+      }
+    }
+
+    expect List.filled_by(ledger.size(), at => (ledger.key_at(at), ledger.answer_at(at)))
+      == answers.map((key, answer) => (key, answer))
+  }
 }

@@ -10,7 +10,7 @@ import ./bytecode { Address, Binary, Place, Program, Skip }
 import ./dead_ends { DeadEnd, Trail }
 import ./faults { Fault, Need }
 import ./heap { Heap }
-import ./ledger { StoredKey }
+import ./ledger
 import ./words { Word }
 import ./world { World }
 
@@ -161,18 +161,14 @@ fn skip(need: Need, found: Word, entry: Skip?, edit registers: [Word]) -> Addres
   to
 }
 
-inline fn look_up(edit world: World, source: u32, word: Word) -> Word fails Fault {
-  key: StoredKey = match word.tag {
-    :int => :int(word.bits)
-    :text => :text(u32(word.bits))
-    else => return mismatch(:key, word)
+inline fn look_up(edit world: World, source: u32, key: Word) -> Word fails Fault {
+  if key.tag is not :int | :text { return mismatch(:key, key) }
+  answer = world.ledgers.value_at(source).ask(key)
+  if answer == ledger.failed {
+    fail :lookup_failed(world.ledgers.key_at(source), world.load_key(key))
   }
 
-  match world.ledgers.value_at(source).ask(key) {
-    :known(answer) => answer
-    :awaited => words.placeholder
-    :failed => fail :lookup_failed(world.ledgers.key_at(source), world.load_key(key))
-  }
+  answer
 }
 
 inline fn on_ints(edit registers: [Word], op: Binary, f: fn(Int, Int) -> Word fails Fault)

@@ -89,6 +89,7 @@ test "looking ahead finds the keys that don't depend on a placeholder, and emits
   expect advance(edit program, edit world, edit place, edit emitted) == :blocked
   var dead_end: Box<DeadEnd>? = none
   look_ahead(edit program, edit world, place, edit dead_end)
-  expect world.ledgers["bags"].send() == [:int(1), :int(6)]
+  bags = world.ledgers["bags"]
+  expect List.filled_by(bags.size(), at => bags.key_at(at)) == [words.int(1), words.int(6)]
   expect emitted == [words.int(0)]
 }

@@ -18,7 +18,7 @@ test "a parked job is four words, however many lookups it's waiting for" {
   var world = World {}
   passes = each(1, 10_000)
   lot = park(edit world, passes, get("n"))
-  expect world.ledgers["a"].send().size == passes
+  expect world.ledgers["a"].size() == passes
   expect lot.frames.size == 4 and lot.parked[0].dead_end is none
 }
 

@@ -1,6 +1,7 @@
 // What a register holds, and a list that packs those tightly.
 
 import hint
+import ./index { Hashed, mix }
 
 pub type Tag = nothing | bool | int | text | list | record | placeholder
 
@@ -14,6 +15,13 @@ pub const placeholder = Word { tag: :placeholder, bits: 0 }
 
 pub fn bool(truth: Bool) -> Word { Word { tag: :bool, bits: Int(truth) } }
 pub fn int(number: Int) -> Word { Word { tag: :int, bits: number } }
+
+// Hosts tend to number things in runs, so nearby numbers get nearby slots, and share cache lines.
+pub Word is Hashed {
+  inline fn hash(self) -> u64 {
+    mix(u64.wrap(@bits >> 8), u64(Int(@tag))) +% u64(@bits & 255)
+  }
+}
 
 // A cell has a tag in its low 3 bits, and 29 signed bits above them.
 const tag_bits = 3

@@ -1,0 +1,78 @@
+// A hash table that finds where a key is in its owner's list. It takes 4 bytes a slot, since it
+// doesn't hold the keys.
+
+import hint
+
+pub trait Hashed { hash(self) -> u64 }
+
+// The hashes have no secret seed, so someone could choose keys that collide. A key that finds this
+// many slots taken goes in a Map, which has one.
+const max_probes = 24
+
+const first_slot_count = 8
+
+pub type Index<K: Key + Plain> {
+  // The count is a power of two. A slot is 0 if it's empty. Otherwise the bits that could number a
+  // slot hold a position plus 1, and those above are from the key's hash.
+  slots: List<u32>,
+  crowded: Map<K, Size>,
+  // How many keys it has. Their positions are the numbers below this.
+  pub readonly size: Size,
+}
+
+pub fn Index.new() -> Index<K> {
+  Index { slots: List.filled(first_slot_count, 0), crowded: Map(), size: 0 }
+}
+
+// Returns a key's position. A new key gets the next one, and the caller has to put it there.
+pub inline fn Index.position_or_insert<K: Key + Plain + Hashed>(
+  edit self,
+  key: K,
+  key_at: fn(Size) -> K,
+) -> Size {
+  if @size * 8 >= @slots.size * 5 { @grow(key_at) }
+  @probe(key, at => key_at(at) == key)
+}
+
+inline fn Index.probe<K: Key + Plain + Hashed>(edit self, key: K, is_at: fn(Size) -> Bool) -> Size {
+  (hash, mask) = (key.hash(), u64(@slots.size - 1))
+  mark = u32((hash >> 32) & ~mask)
+  var at = hash
+  for _ in 0..max_probes {
+    edit slot = @slots[Int(at & mask)]
+    if slot == 0 {
+      @size += 1
+      slot = mark | u32(@size)
+      return @size - 1
+    }
+
+    number = u64(slot ^ mark)
+    if number <= mask and is_at(Int(number) - 1) { return Int(number) - 1 }
+    at = at +% ((hash >> 32) | 1)
+  }
+
+  @crowd(key)
+}
+
+fn Index.crowd(edit self, key: K) -> Size {
+  hint.no_inline()
+  position = @crowded.get_or_insert(key, @size)
+  if position == @size { @size += 1 }
+  position
+}
+
+fn Index.grow<K: Key + Plain + Hashed>(edit self, key_at: fn(Size) -> K) {
+  hint.no_inline()
+  (count, slot_count) = (@size, @slots.size * 2)
+
+  // The old slots are freed before the new ones are made.
+  self = Index { slots: [], crowded: Map(), size: 0 }
+  @slots = List.filled(slot_count, 0)
+  for at in 0..count { _ = @probe(key_at(at), _ => false) }
+}
+
+// Spreads the bits of two numbers over one.
+pub inline fn mix(a: u64, b: u64) -> u64 {
+  (left, right) = (a ^ 0x9e37_79b9_7f4a_7c15, b ^ 0xd6e8_feb8_6659_fd93)
+  (left *% right) ^ left.mul_high(right)
+}
