@@ -9,7 +9,7 @@ import ./runtime/bytecode { Place }
 import ./runtime/compiler
 import ./runtime/faults
 import ./runtime/ledger { awaited, failed }
-import ./runtime/parking { Job, Lot }
+import ./runtime/parking { Lot }
 import ./runtime/values
 import ./runtime/world { World }
 import ./script { Script }
@@ -23,11 +23,19 @@ pub type InvalidScript = compiler.InvalidScript
 
 // Jobs that share their lookups. It keeps every answer and result until it's dropped. It can't be
 // copied, since both copies would ask for the same keys.
-pub unique type Run { world: World, lots: List<Lot>, jobs: List<Job>, max_loop_passes: Int }
+pub unique type Run {
+  world: World = World {},
+  lots: List<Lot> = [],
+  max_loop_passes: Int,
+  job_count: u32 = 0,
+  // How many jobs had been started before the last round. The others are running, even if they
+  // share a task that has ended.
+  jobs_seen: u32 = 0,
+}
 
 // These two only mean something to the run that returned them.
 pub type ScriptId { number: u32 }
-pub type JobId { number: u32 }
+pub type JobId { number: u32, script: u32, task: u32 }
 
 // The keys that a round wants from one data source. No other batch of the run has any of them.
 pub type Batch { pub readonly source: Text, pub readonly keys: List<Key>, first: Size }
@@ -45,7 +53,7 @@ pub type Refusal = not_from_this_run | already_returned | wrong_answer_count
 pub fn Run.new(max_loop_passes: Int) -> Run {
   require max_loop_passes >= 0
 
-  Run { world: World {}, lots: [], jobs: [], max_loop_passes }
+  Run { max_loop_passes }
 }
 
 // Compiles a script, which any number of jobs can then share.
@@ -58,20 +66,20 @@ pub fn Run.load(edit self, script: Script) -> ScriptId fails InvalidScript {
 pub fn Run.start(edit self, script: ScriptId, arguments: [Value]) -> JobId
     fails WrongArgumentCount {
   edit lot = @lots.get(script.number) else panic("a ScriptId is for the run that returned it")
-  expected = lot.program.parameter_count
+  expected = lot.tasks.parameter_count
   if arguments.size != expected { fail WrongArgumentCount { expected, given: arguments.size } }
 
-  number = u32(@jobs.size)
   start = Place { at: 0, passes_left: @max_loop_passes }
-  lot.add(number, start, arguments.map(argument => @world.heap.store(argument)))
-  @jobs.push(Job {})
-  JobId { number }
+  task = lot.add(start, arguments.map(argument => @world.heap.store(argument)))
+  @job_count += 1
+  JobId { number: @job_count - 1, script: script.number, task }
 }
 
 // Runs every job as far as it can go, and returns one batch for each source that has new keys.
 // Earlier batches may still be out, and their keys aren't asked for again.
 pub fn Run.next_round(edit self) -> List<Batch> {
-  for edit lot in @lots { lot.take_turns(edit @world, edit @jobs) }
+  @jobs_seen = @job_count
+  for edit lot in @lots { lot.take_turns(edit @world) }
 
   var batches = List<Batch>()
   for source in 0..@world.ledgers.size {
@@ -123,14 +131,17 @@ fn Run.source_awaiting(self, batch: Batch) -> Size fails Refusal {
 }
 
 // Whether every job has finished or faulted.
-pub fn Run.is_done(self) -> Bool { @lots.all(lot => lot.is_empty()) }
+pub fn Run.is_done(self) -> Bool {
+  @jobs_seen == @job_count and @lots.all(lot => lot.is_empty())
+}
 
 pub fn Run.outcome(self, id: JobId) -> Outcome {
-  job = @jobs.get(id.number) else panic("a JobId is for the run that returned it")
-  match job.status {
+  if id.number >= @job_count { panic("a JobId is for the run that returned it") }
+  if id.number >= @jobs_seen { return :running }
+  match @lots[id.script].tasks.ending(id.task) {
     :running => :running
-    :finished => :finished(job.emitted.map(word => @world.heap.load(word)))
-    :faulted(fault) => :faulted(fault.value)
+    :finished(list) => :finished(@world.heap.load_items(list.bits))
+    :faulted(fault) => :faulted(fault)
   }
 }
 

@@ -45,6 +45,12 @@ fn Heap.store_record(edit self, fields: [(Text, Value)]) -> Size {
   record
 }
 
+pub fn Heap.list_of(edit self, items: [Word]) -> Word {
+  list = @allocate(items.size, header: items.size)
+  for at, item in items { @cells.set(list + 1 + at, item) }
+  Word { tag: :list, bits: list }
+}
+
 // Reserves cells that are side by side, before anything that's nested in them is stored.
 inline fn Heap.allocate(edit self, count: Size, header: Int) -> Size {
   address = @cells.grow_by(1 + count)
@@ -67,7 +73,7 @@ pub fn Heap.load(self, word: Word) -> Value {
     :bool => :bool(word.bits != 0)
     :int => :int(word.bits)
     :text => :text(@text(word.bits))
-    :list => :list(List.filled_by(@size_of(word.bits), at => @load(@part(word.bits, at))))
+    :list => :list(@load_items(word.bits))
     :record => {
       var fields = List<(Text, Value)>()
       for at, name in @shapes.key_at(@shape(word.bits)) {
@@ -77,6 +83,10 @@ pub fn Heap.load(self, word: Word) -> Value {
       :record(fields)
     }
   }
+}
+
+pub fn Heap.load_items(self, list: Int) -> List<Value> {
+  List.filled_by(@size_of(list), at => @load(@part(list, at)))
 }
 
 pub inline fn Heap.size_of(self, list: Int) -> Int { @cells.get_count(list) }

@@ -34,6 +34,9 @@ pub inline fn Index.position_or_insert<K: Key + Plain + Hashed>(
   @probe(key, at => key_at(at) == key)
 }
 
+// Gives the next position to a key that needn't be found again.
+pub fn Index.pass_over(edit self) { @size += 1 }
+
 inline fn Index.probe<K: Key + Plain + Hashed>(edit self, key: K, is_at: fn(Size) -> Bool) -> Size {
   (hash, mask) = (key.hash(), u64(@slots.size - 1))
   mark = u32((hash >> 32) & ~mask)
@@ -68,7 +71,10 @@ fn Index.grow<K: Key + Plain + Hashed>(edit self, key_at: fn(Size) -> K) {
   // The old slots are freed before the new ones are made.
   self = Index { slots: [], crowded: Map(), size: 0 }
   @slots = List.filled(slot_count, 0)
-  for at in 0..count { _ = @probe(key_at(at), _ => false) }
+  for at in 0..count {
+    _ = @probe(key_at(at), _ => false)
+    @size = at + 1
+  }
 }
 
 // Spreads the bits of two numbers over one.

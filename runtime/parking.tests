@@ -8,9 +8,8 @@ fn park(edit world: World, passes: Int, take key: Expr) -> Lot {
     for_range("n", int(0), int(passes), [assign("last", lookup("a", key))]),
   ]
   var lot = Lot.new(compiler.compile(Script { parameters: [], body }, edit world))
-  var jobs: List<Job> = [Job {}]
-  lot.add(0, Place { at: 0, passes_left: passes }, [])
-  lot.take_turns(edit world, edit jobs)
+  _ = lot.add(Place { at: 0, passes_left: passes }, [])
+  lot.take_turns(edit world)
   lot
 }
 

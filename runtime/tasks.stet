@@ -1,0 +1,80 @@
+// The work that one script's jobs need, and how it ended.
+//
+// A job's result follows from its arguments and the run's answers, which never change. So jobs
+// with equal arguments are run once, as one task.
+
+import ./faults { Fault }
+import ./index { Hashed, Index, mix }
+import ./words { Cells, Word }
+
+// A finished task's result is a list in the heap.
+pub type Ending = running | finished(Word) | faulted(Fault)
+
+pub type Tasks {
+  pub readonly parameter_count: Size,
+  arguments: Cells = Cells.new(),
+  index: Index<Digest> = Index.new(),
+  // For each task, `nothing` while it runs, and then its result or a position in `faults`.
+  endings: Cells = Cells.new(),
+  faults: List<Fault> = [],
+}
+
+// Stands for a task's arguments in the index.
+data Digest { bits: u64 }
+
+Digest is Hashed {
+  fn hash(self) -> u64 { @bits }
+}
+
+inline fn digest(count: Size, argument: fn(Int) -> Word) -> Digest {
+  var bits: u64 = 0
+  for at in 0..count {
+    word = argument(at)
+    bits = mix(u64.wrap(word.bits), bits +% u64(Int(word.tag)))
+  }
+
+  Digest { bits }
+}
+
+pub fn Tasks.new(parameter_count: Size) -> Tasks { Tasks { parameter_count } }
+
+pub fn Tasks.size(self) -> Size { @endings.size() }
+
+pub fn Tasks.argument(self, task: Size, at: Int) -> Word {
+  @arguments.get(task * @parameter_count + at)
+}
+
+// Returns the number of the task that has these arguments.
+pub fn Tasks.find_or_add(edit self, arguments: [Word]) -> Size {
+  require arguments.size == @parameter_count
+
+  count = arguments.size
+  task = @index.position_or_insert(
+    digest(count, at => arguments[at]),
+    known => digest(count, at => @arguments.get(known * count + at)),
+  )
+
+  if task < @size() {
+    if count.all_below(at => @argument(task, at) == arguments[at]) { return task }
+    @index.pass_over()
+  }
+
+  for word in arguments { @arguments.push(word) }
+  @endings.grow_by(1)
+}
+
+pub fn Tasks.finish(edit self, task: Size, result: Word) { @endings.set(task, result) }
+
+pub fn Tasks.fault(edit self, task: Size, take fault: Fault) {
+  @endings.set(task, words.int(@faults.size))
+  @faults.push(fault)
+}
+
+pub fn Tasks.ending(self, task: Size) -> Ending {
+  word = @endings.get(task)
+  match word.tag {
+    :nothing => :running
+    :int => :faulted(@faults[word.bits])
+    else => :finished(word)
+  }
+}
