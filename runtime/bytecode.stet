@@ -1,6 +1,6 @@
 // The instructions of a register machine.
 
-import ./heap { TextId }
+import ./texts { TextId }
 import ./words { Word }
 
 pub type Register = u32

@@ -152,7 +152,7 @@ fn Compiler.compute(edit self, expr: Expr, to: Register, edit world: World) fail
     }
     :field_of(record, name) => {
       from = @peek_operand(record, edit world)
-      @code.push(:field(Unary { to, from }, world.heap.intern(name)))
+      @code.push(:field(Unary { to, from }, world.heap.texts.intern(name)))
     }
     :size_of(list) => {
       from = @peek_operand(list, edit world)

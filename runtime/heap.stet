@@ -1,33 +1,31 @@
 // A run's texts, lists and records. They never change and are shared by all of its scripts, so a
 // register only has to hold a small, plain reference.
 
+import ./texts { TextId, Texts }
 import ./values { Value }
 import ./words { Cells, Word }
 
-// Equal texts have the same id, so comparing or hashing one never reads its bytes.
-pub type TextId = u32
+const guess_count = 16
 
 // A list is a cell with its size, and then its items. A record is a cell with the number of its
 // shape, and then its values. A shape is a list of names, which is stored once for all the records
 // that have it.
-pub type Heap { cells: Cells, texts: Set<Text>, shapes: Set<List<TextId>> }
-
-pub fn Heap.new() -> Heap { Heap { cells: Cells.new(), texts: Set(), shapes: Set() } }
-
-pub fn Heap.intern(edit self, text: Str) -> TextId {
-  if @texts.position(text) is some(known) { return u32(known) }
-  @texts.add(text)
-  u32(@texts.size - 1)
+pub type Heap {
+  cells: Cells = Cells.new(),
+  pub texts: Texts = Texts.new(),
+  shapes: Set<List<TextId>> = Set(),
+  // The shapes of some recent records, since those of a batch tend to be alike.
+  guesses: [u32; guess_count] = [0; guess_count],
 }
 
-pub fn Heap.text(self, id: Int) -> Str { @texts.key_at(id) }
+pub fn Heap.new() -> Heap { Heap {} }
 
 pub inline fn Heap.store(edit self, value: Value) -> Word {
   match value {
     :nothing => words.nothing
     :bool(truth) => words.bool(truth)
     :int(number) => words.int(number)
-    :text(text) => Word { tag: :text, bits: @intern(text) }
+    :text(text) => Word { tag: :text, bits: @texts.intern(text) }
     :list(items) => Word { tag: :list, bits: @store_list(items) }
     :record(fields) => Word { tag: :record, bits: @store_record(fields) }
   }
@@ -58,8 +56,20 @@ inline fn Heap.allocate(edit self, count: Size, header: Int) -> Size {
   address
 }
 
-fn Heap.shape_of(edit self, fields: [(Text, Value)]) -> u32 {
-  names = fields.map(((name, _)) => @intern(name))
+inline fn Heap.shape_of(edit self, fields: [(Text, Value)]) -> u32 {
+  slot = (fields.size * 5 + (fields.last()?.0.size else 0)) % guess_count
+  if not @has_shape(fields, @guesses[slot]) { @guesses[slot] = @find_shape(fields) }
+  @guesses[slot]
+}
+
+inline fn Heap.has_shape(self, fields: [(Text, Value)], shape: u32) -> Bool {
+  if shape >= @shapes.size { return false }
+  names = @shapes.key_at(shape)
+  names.size == fields.size and names.size.all_below(at => @texts.is_equal(names[at], fields[at].0))
+}
+
+fn Heap.find_shape(edit self, fields: [(Text, Value)]) -> u32 {
+  names = fields.map(((name, _)) => @texts.intern(name))
   if @shapes.position(names) is some(known) { return u32(known) }
   @shapes.put(names)
   u32(@shapes.size - 1)
@@ -72,12 +82,12 @@ pub fn Heap.load(self, word: Word) -> Value {
     :nothing => :nothing
     :bool => :bool(word.bits != 0)
     :int => :int(word.bits)
-    :text => :text(@text(word.bits))
+    :text => :text(@texts.get(word.bits))
     :list => :list(@load_items(word.bits))
     :record => {
       var fields = List<(Text, Value)>()
       for at, name in @shapes.key_at(@shape(word.bits)) {
-        fields.push((@text(name), @load(@part(word.bits, at))))
+        fields.push((@texts.get(name), @load(@part(word.bits, at))))
       }
 
       :record(fields)

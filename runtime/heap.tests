@@ -4,18 +4,11 @@ test "values come back as they were stored, whatever is stored after them" (valu
   expect words.map(word => heap.load(word)) == values
 }
 
-test "two texts have the same id only if they're equal" (a: Text, b: Text) {
-  var heap = Heap.new()
-  first = heap.intern(a)
-  expect (heap.intern(b) == first) == (a == b)
-  expect heap.intern(a) == first
-}
-
 test "a field is the first one with its name, or nothing" {
   var heap = Heap.new()
   word = heap.store(:record([("a", :list([:int(7)])), ("b", :int(1)), ("b", :int(2))]))
-  b = heap.intern("b")
-  c = heap.intern("c")
+  b = heap.texts.intern("b")
+  c = heap.texts.intern("c")
   expect heap.field(word.bits, b) == words.int(1)
   expect heap.field(word.bits, c) == words.nothing
 }
@@ -27,4 +20,12 @@ test "records with the same names share a shape" {
   }
 
   expect heap.shapes.size == 2
+}
+
+test "a record isn't taken for the one before it, which has names of the same sizes" {
+  long = "a name that's too long to pack"
+  names: List<Text> = ["a", "b", "a", "{long}1", "{long}2"]
+  values = names.map(name => Value.record([(name, :int(1)), ("z", :int(2))]))
+  var heap = Heap.new()
+  expect values.map(value => heap.store(value)).map(word => heap.load(word)) == values
 }

@@ -13,12 +13,12 @@ pub fn World.source_number(edit self, name: Str) -> u32 {
 }
 
 pub fn World.load_key(self, key: Word) -> Key {
-  if key.tag is :int { :int(key.bits) } else { :text(@heap.text(key.bits)) }
+  if key.tag is :int { :int(key.bits) } else { :text(@heap.texts.get(key.bits)) }
 }
 
 pub fn World.is_same_key(self, stored: Word, key: Key) -> Bool {
   match key {
     :int(number) => stored == words.int(number)
-    :text(text) => stored.tag is :text and @heap.text(stored.bits) == text
+    :text(text) => stored.tag is :text and @heap.texts.is_equal(stored.bits, text)
   }
 }

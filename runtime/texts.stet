@@ -1,0 +1,75 @@
+// A run's texts. Equal texts have the same id, so a script never reads a text's bytes.
+
+import hint
+import ./index { Hashed, Index, mix }
+
+pub type TextId = u32
+
+const entry_size = 16
+const max_short = entry_size - 1
+
+// A short text's bytes, padded with zeros, and then its size in the last byte. A longer text has
+// its position in `long` in place of the bytes.
+data Entry { low: u64, high: u64 }
+
+const long_mark: u64 = entry_size << 56
+
+Entry is Hashed {
+  inline fn hash(self) -> u64 { mix(mix(@low, @high), 0) }
+}
+
+pub type Texts { entries: List<u8>, index: Index<Entry>, long: Set<Text> }
+
+pub fn Texts.new() -> Texts { Texts { entries: [], index: Index.new(), long: Set() } }
+
+pub inline fn Texts.intern(edit self, text: Str) -> TextId {
+  entry = if text.size <= max_short { short_entry(text) } else { @long_entry(text) }
+  id = @index.position_or_insert(entry, known => entry_at(@entries, known))
+  if id * entry_size == @entries.size {
+    @entries.put_le64(entry.low)
+    @entries.put_le64(entry.high)
+  }
+
+  u32(id)
+}
+
+pub fn Texts.get(self, id: Int) -> Str {
+  entry = entry_at(@entries, id)
+  if entry.high == long_mark { return @long.key_at(Int(entry.low)) }
+  bytes = @entries.chunk(id, entry_size)[..Int(entry.high >> 56)]
+  bytes.utf8() else panic("these bytes came from a text")
+}
+
+pub inline fn Texts.is_equal(self, id: Int, text: Str) -> Bool {
+  if text.size <= max_short {
+    entry_at(@entries, id) == short_entry(text)
+  } else {
+    @get(id) == text
+  }
+}
+
+inline fn entry_at(entries: [u8], id: Int) -> Entry {
+  bytes = entries.chunk(id, entry_size)
+  Entry { low: bytes.load_le64(0), high: bytes.load_le64(8) }
+}
+
+inline fn short_entry(bytes: [u8]) -> Entry {
+  require bytes.size <= max_short
+
+  size = u64(bytes.size) << 56
+  if bytes.size < 8 { return Entry { low: bytes.load_le64_padded(), high: size } }
+
+  // The last 8 bytes overlap the first 8. This shifts in two steps, since it may drop all of them.
+  rest = bytes.load_le64(bytes.size - 8) >> 8 >> (8 * (max_short - bytes.size))
+  Entry { low: bytes.load_le64(0), high: rest | size }
+}
+
+fn Texts.long_entry(edit self, text: Str) -> Entry {
+  hint.no_inline()
+  position = @long.position(text) else {
+    @long.add(text)
+    @long.size - 1
+  }
+
+  Entry { low: u64(position), high: long_mark }
+}
