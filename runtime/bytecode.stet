@@ -1,8 +1,9 @@
 // The instructions of a register machine.
 
-import ./texts { TextId }
 import ./words { Word }
 
+// The frame's registers come first. They hold the parameters, and then variables and partial
+// results. Each constant has one after those, which is never written, so no op has to load it.
 pub type Register = u32
 
 // A position in the code.
@@ -11,63 +12,79 @@ pub type Address = u32
 // How far a job has got.
 pub data Place { at: Address, passes_left: Int }
 
-pub data Unary { to: Register, from: Register }
-pub data Binary { to: Register, left: Register, right: Register }
-
-pub type Op =
-  | move(Unary)
-  | size(Unary)
-  | field(Unary, TextId)
-  | add(Binary)
-  | subtract(Binary)
-  | multiply(Binary)
-  | divide(Binary)
-  | remainder(Binary)
-  | less(Binary)
-  | at_most(Binary)
-  | greater(Binary)
-  | at_least(Binary)
-  | equal(Binary)
-  | item(Binary)
-  // The number is the data source's.
-  | lookup(Unary, u32)
-  | emit(Register)
-  | jump(Address)
-  | jump_unless(Register, Address)
-  // Begins a loop over the list in `to`, by setting `left` and `right` to the ends of its items.
-  | open_list(Binary)
-  // Gives the item at `left` and counts that up, or jumps if it has reached `right`.
-  | next_item(Binary, Address)
-  // Gives the number in `left` and counts it up, or jumps if it has reached `right`.
-  | next_number(Binary, Address)
-  // Ends a loop's pass. It's the only op that jumps backward.
-  | repeat(Address)
+pub type Opcode =
+  // These work out `to` from `left`, and from `right` if they need it.
+  | move
+  | size
+  | add
+  | subtract
+  | multiply
+  | divide
+  | remainder
+  | less
+  | at_most
+  | greater
+  | at_least
+  | equal
+  | item
+  // The operand is the id of the field's name.
+  | field
+  // The operand is the data source's number.
+  | lookup
+  | emit
+  // Begins a loop over the list in `left`, by setting `left` and `right` to the ends of its items.
+  | open_list
   | stop
+  // These jump to the operand. Only `repeat`, which ends a loop's pass, jumps backward.
+  | jump
+  | repeat
+  // The rest are branches, which may jump to the operand.
+  | if_true
+  | if_false
+  | if_less
+  | if_at_most
+  | if_greater
+  | if_at_least
+  | if_equal
+  | if_unequal
+  // These give the item at `left` or the number in it, and count that up. They jump if it has
+  // reached `right`.
+  | next_item
+  | next_number
+
+pub data Op {
+  code: Opcode,
+  to: Register = 0,
+  left: Register = 0,
+  right: Register = 0,
+  operand: u32 = 0,
+  // How much of the frame may be read from here on. Only a lookup and a `repeat` have this.
+  in_use: u32 = 0,
+}
+
+pub fn Op.is_branch(self) -> Bool { Int(@code) >= Int(Opcode.if_true) }
 
 // The registers that an op may write.
 pub fn Op.written(self) -> List<Register> {
-  match self {
-    :move(op) | :size(op) | :field(op, _) | :lookup(op, _) => [op.to]
-    :add(op) | :subtract(op) | :multiply(op) | :divide(op) | :remainder(op) | :item(op) => [op.to]
-    :less(op) | :at_most(op) | :greater(op) | :at_least(op) | :equal(op) => [op.to]
-    :open_list(op) => [op.left, op.right]
-    :next_item(op, _) | :next_number(op, _) => [op.to, op.left]
-    :emit(_) | :jump(_) | :jump_unless(_, _) | :repeat(_) | :stop => []
+  match @code {
+    :move | :size | :field | :item | :lookup => [@to]
+    :add | :subtract | :multiply | :divide | :remainder => [@to]
+    :less | :at_most | :greater | :at_least | :equal => [@to]
+    :open_list => [@left, @right]
+    :next_item | :next_number => [@to, @left]
+    :emit | :stop | :jump | :repeat | :if_true | :if_false | :if_equal | :if_unequal => []
+    :if_less | :if_at_most | :if_greater | :if_at_least => []
   }
 }
 
 // The ops that may run straight after this one, if it's at the address `at`.
 pub fn Op.successors(self, at: Address) -> List<Address> {
-  match self {
+  match @code {
     :stop => []
-    :jump(target) | :repeat(target) => [target]
-    :jump_unless(_, target) | :next_item(_, target) | :next_number(_, target) => [at + 1, target]
+    :jump | :repeat => [@operand]
+    _ if @is_branch() => [at + 1, @operand]
     else => [at + 1]
   }
-}
-
-pub fn Op.is_branch(self) -> Bool {
-  self is :jump_unless(_, _) | :next_item(_, _) | :next_number(_, _)
 }
 
 // How to look past an undecided branch: put placeholders in the registers that the code behind it
@@ -81,22 +98,7 @@ pub data Program {
   skips: List<Skip?>,
   // No lookup can be reached from this address or a later one.
   lookups_end: Address,
-  // A constant has a register of its own, which is set here and never written, so no instruction
-  // has to load it.
-  registers: List<Word>,
-  // The other registers, which hold the parameters first, and then variables and partial results.
-  frame: List<Register>,
+  frame_size: Size,
+  constants: List<Word>,
   parameter_count: Size,
-}
-
-pub fn Program.save(self, edit saved: [Word]) {
-  require saved.size == @frame.size
-
-  for at, register in @frame { saved[at] = @registers[register] }
-}
-
-pub fn Program.restore(edit self, saved: [Word]) {
-  require saved.size == @frame.size
-
-  for at, register in @frame { @registers[register] = saved[at] }
 }

@@ -1,7 +1,7 @@
 // Compiles a script to bytecode.
 
 import ../script { Expr, Operator, Script, Statement }
-import ./bytecode { Address, Binary, Op, Program, Register, Unary }
+import ./bytecode { Address, Op, Opcode, Program, Register }
 import ./skips { skip_for }
 import ./words { Word }
 import ./world { World }
@@ -18,17 +18,14 @@ pub InvalidScript is Shown {
   }
 }
 
-// The target of a forward jump, until `land` sets it.
-const unset: Address = 0
-
 // The frame is used as a stack, so its size follows how deeply a script nests, and not its length.
 type Compiler {
   code: List<Op> = [],
-  registers: List<Word> = [],
-  frame: List<Register> = [],
+  frame_size: Size = 0,
   // How many of the frame's registers are in use.
   depth: Size = 0,
-  constants: Map<Word, Register> = Map(),
+  // Until the frame's size is known, these have the highest registers, counting down.
+  constants: Set<Word> = Set(),
   variables: Map<Text, Register> = Map(),
   // The loops around the statement that's being compiled, with the innermost last.
   loops: List<OpenLoop> = [],
@@ -43,24 +40,46 @@ pub fn compile(script: Script, edit world: World) -> Program fails InvalidScript
   var compiler = Compiler {}
   for name in script.parameters { compiler.declare(name, compiler.push()) }
   compiler.block(script.body, edit world)
-  compiler.code.push(:stop)
+  compiler.code.push(Op { code: :stop })
 
-  Compiler { code, registers, frame, .. } = take compiler
+  frame_size = compiler.frame_size
+  code = compiler.code.map(op => Op {
+    ..op,
+    left: final_register(op.left, frame_size),
+    right: final_register(op.right, frame_size),
+  })
+
   skips = List.filled_by(code.size, at => if code[at].is_branch() {
     some(skip_for(code, Address(at)))
   } else {
     none
   })
 
-  lookups_end = end_of_lookups(code)
-  Program { code, skips, lookups_end, registers, frame, parameter_count: script.parameters.size }
+  Program {
+    lookups_end: end_of_lookups(code),
+    code,
+    skips,
+    frame_size,
+    constants: compiler.constants.keys(),
+    parameter_count: script.parameters.size,
+  }
+}
+
+// Moves a constant's register to just after the frame.
+fn final_register(register: Register, frame_size: Size) -> Register {
+  // An op has 0 for a register that it doesn't use, even if there's no frame.
+  if register < max(frame_size, 1) {
+    register
+  } else {
+    u32(frame_size) + (u32.max_value() - register)
+  }
 }
 
 // Returns the address after the last lookup, or after the outermost loop around it.
 fn end_of_lookups(code: [Op]) -> Address {
   var end = 0
   for at, op in code {
-    if op is :lookup(_, _) or (op is :repeat(head) and head < end) { end = at + 1 }
+    if op.code is :lookup or (op.code is :repeat and op.operand < end) { end = at + 1 }
   }
 
   Address(end)
@@ -76,9 +95,13 @@ fn Compiler.statement(edit self, statement: Statement, edit world: World) fails 
   match statement {
     :let(name, value) => @declare(name, @push_value(value, edit world))
     :assign(name, value) => @compute(value, @variable(name), edit world)
-    :emit(value) => @code.push(:emit(@peek_operand(value, edit world)))
+    :emit(value) => @code.push(Op { code: :emit, left: @peek_operand(value, edit world) })
+    :branch(condition, [:next_pass], []) => {
+      @note_next_pass(@jump_if(condition, true, edit world))
+    }
+    :branch(condition, [:leave_loop], []) => @note_exit(@jump_if(condition, true, edit world))
     :branch(condition, then, otherwise) => {
-      var over = @add_jump(:jump_unless(@peek_operand(condition, edit world), unset))
+      var over = @jump_if(condition, false, edit world)
       @block(then, edit world)
       if not otherwise.is_empty() {
         over = @begin_otherwise(over)
@@ -91,40 +114,44 @@ fn Compiler.statement(edit self, statement: Statement, edit world: World) fails 
       scope = @scope()
       left = @push_value(list, edit world)
       right = @push()
-      @code.push(:open_list(Binary { to: left, left, right }))
-      to = @push()
-      @declare(name, to)
-      head = @add_jump(:next_item(Binary { to, left, right }, unset))
-      @loop_body(head, head, body, edit world)
+      @code.push(Op { code: :open_list, left, right })
+      @for_loop(name, Op { code: :next_item, left, right }, body, edit world)
       @end_scope(scope)
     }
     :for_range(name, first, end, body) => {
       scope = @scope()
       left = @push_value(first, edit world)
       right = @push_value(end, edit world)
-      to = @push()
-      @declare(name, to)
-      head = @add_jump(:next_number(Binary { to, left, right }, unset))
-      @loop_body(head, head, body, edit world)
+      @for_loop(name, Op { code: :next_number, left, right }, body, edit world)
       @end_scope(scope)
     }
     :repeat_while(condition, body) => {
       head = @code.size
-      exit = @add_jump(:jump_unless(@peek_operand(condition, edit world), unset))
-      @loop_body(head, exit, body, edit world)
+      @loop_body(head, @jump_if(condition, false, edit world), body, edit world)
     }
-    :next_pass => {
-      edit open = @loops.last() else fail :not_in_a_loop
-      open.to_next_pass.push(@code.size)
-      @code.push(:jump(unset))
-    }
-    :leave_loop => {
-      edit open = @loops.last() else fail :not_in_a_loop
-      open.to_exit.push(@code.size)
-      @code.push(:jump(unset))
-    }
-    :stop => @code.push(:stop)
+    :next_pass => @note_next_pass(@add_jump(Op { code: :jump }))
+    :leave_loop => @note_exit(@add_jump(Op { code: :jump }))
+    :stop => @code.push(Op { code: :stop })
   }
+}
+
+fn Compiler.note_next_pass(edit self, jump: Size) fails InvalidScript {
+  edit open = @loops.last() else fail :not_in_a_loop
+  open.to_next_pass.push(jump)
+}
+
+fn Compiler.note_exit(edit self, jump: Size) fails InvalidScript {
+  edit open = @loops.last() else fail :not_in_a_loop
+  open.to_exit.push(jump)
+}
+
+// Compiles a loop whose passes begin with `next`, which sets the variable of that name.
+fn Compiler.for_loop(edit self, name: Str, next: Op, body: [Statement], edit world: World)
+    fails InvalidScript {
+  to = @push()
+  @declare(name, to)
+  head = @add_jump(Op { ..next, to })
+  @loop_body(head, head, body, edit world)
 }
 
 // Compiles the rest of a loop whose passes begin at `head`, and whose test is the jump at `exit`.
@@ -134,8 +161,42 @@ fn Compiler.loop_body(edit self, head: Size, exit: Size, body: [Statement], edit
   @block(body, edit world)
   open = @loops.remove(@loops.size - 1)
   for jump in open.to_next_pass { @land(jump) }
-  @code.push(:repeat(Address(head)))
+  @code.push(Op { code: :repeat, operand: Address(head), in_use: u32(@depth) })
   for jump in open.to_exit { @land(jump) }
+}
+
+// Adds a branch that jumps if the condition is `truth`, and returns its position for `land`.
+// allow(may-not-terminate): each time that this comes back to itself, it's for a part of `condition`.
+fn Compiler.jump_if(edit self, condition: Expr, truth: Bool, edit world: World) -> Size
+    fails InvalidScript {
+  match condition {
+    :choice(opposite, :constant(:bool(false)), :constant(:bool(true))) => {
+      @jump_if(opposite, not truth, edit world)
+    }
+    :binary(operator, first, second) if branch_for(operator, truth) is some(code) => {
+      (left, right) = @peek_operands(first, second, edit world)
+      @add_jump(Op { code, left, right })
+    }
+    else => {
+      left = @peek_operand(condition, edit world)
+      @add_jump(Op { code: if truth { :if_true } else { :if_false }, left })
+    }
+  }
+}
+
+// The branch that makes a comparison, and jumps if its answer is `truth`.
+table branch_for(operator: Operator, truth: Bool) -> Opcode? {
+  :less     | true  => :if_less
+  :less     | false => :if_at_least
+  :at_most  | true  => :if_at_most
+  :at_most  | false => :if_greater
+  :greater  | true  => :if_greater
+  :greater  | false => :if_at_most
+  :at_least | true  => :if_at_least
+  :at_least | false => :if_less
+  :equal    | true  => :if_equal
+  :equal    | false => :if_unequal
+  _         | _     => none
 }
 
 // Only the last instruction to run writes `to`, so that can be a variable that `expr` reads.
@@ -143,30 +204,24 @@ fn Compiler.loop_body(edit self, head: Size, exit: Size, body: [Statement], edit
 fn Compiler.compute(edit self, expr: Expr, to: Register, edit world: World) fails InvalidScript {
   match expr {
     :constant(_) | :variable(_) => {
-      from = @peek_operand(expr, edit world)
-      @code.push(:move(Unary { to, from }))
+      @code.push(Op { code: :move, to, left: @peek_operand(expr, edit world) })
     }
     :lookup(source, key) => {
-      from = @peek_operand(key, edit world)
-      @code.push(:lookup(Unary { to, from }, world.source_number(source)))
+      left = @peek_operand(key, edit world)
+      in_use = u32(@depth + Int(left == @depth))
+      @code.push(Op { code: :lookup, to, left, operand: world.source_number(source), in_use })
     }
     :field_of(record, name) => {
-      from = @peek_operand(record, edit world)
-      @code.push(:field(Unary { to, from }, world.heap.texts.intern(name)))
+      left = @peek_operand(record, edit world)
+      @code.push(Op { code: :field, to, left, operand: world.heap.texts.intern(name) })
     }
-    :size_of(list) => {
-      from = @peek_operand(list, edit world)
-      @code.push(:size(Unary { to, from }))
-    }
+    :size_of(list) => @code.push(Op { code: :size, to, left: @peek_operand(list, edit world) })
     :binary(operator, first, second) => {
-      depth = @depth
-      left = @operand(first, edit world)
-      right = @operand(second, edit world)
-      @depth = depth
-      @code.push(binary_op(operator, Binary { to, left, right }))
+      (left, right) = @peek_operands(first, second, edit world)
+      @code.push(Op { code: opcode_for(operator), to, left, right })
     }
     :choice(condition, then, otherwise) => {
-      branch = @add_jump(:jump_unless(@peek_operand(condition, edit world), unset))
+      branch = @jump_if(condition, false, edit world)
       @compute(then, to, edit world)
       over = @begin_otherwise(branch)
       @compute(otherwise, to, edit world)
@@ -175,45 +230,34 @@ fn Compiler.compute(edit self, expr: Expr, to: Register, edit world: World) fail
   }
 }
 
-// Adds an op whose target is `unset`, and returns its position for `land`.
+// Adds an op that jumps forward, and returns its position for `land`.
 fn Compiler.add_jump(edit self, op: Op) -> Size {
   @code.push(op)
   @code.size - 1
 }
 
 // Points a jump at the op that will be added next.
-fn Compiler.land(edit self, jump: Size) {
-  here = Address(@code.size)
-  @code[jump] = match @code[jump] {
-    :jump(_) => :jump(here)
-    :jump_unless(condition, _) => :jump_unless(condition, here)
-    :next_item(op, _) => :next_item(op, here)
-    :next_number(op, _) => :next_number(op, here)
-    else => panic("only a jump is landed")
-  }
-}
+fn Compiler.land(edit self, jump: Size) { @code[jump].operand = Address(@code.size) }
 
 // Ends a branch's first arm with a jump over the second, and returns that jump.
 fn Compiler.begin_otherwise(edit self, branch: Size) -> Size {
-  over = @add_jump(:jump(unset))
+  over = @add_jump(Op { code: :jump })
   @land(branch)
   over
 }
 
-fn binary_op(operator: Operator, registers: Binary) -> Op {
-  match operator {
-    :add => :add(registers)
-    :subtract => :subtract(registers)
-    :multiply => :multiply(registers)
-    :divide => :divide(registers)
-    :remainder => :remainder(registers)
-    :less => :less(registers)
-    :at_most => :at_most(registers)
-    :greater => :greater(registers)
-    :at_least => :at_least(registers)
-    :equal => :equal(registers)
-    :item => :item(registers)
-  }
+table opcode_for(operator: Operator) -> Opcode {
+  :add       => :add
+  :subtract  => :subtract
+  :multiply  => :multiply
+  :divide    => :divide
+  :remainder => :remainder
+  :less      => :less
+  :at_most   => :at_most
+  :greater   => :greater
+  :at_least  => :at_least
+  :equal     => :equal
+  :item      => :item
 }
 
 // Returns a register that holds the value. If that takes a new one, it's left on the stack.
@@ -233,6 +277,18 @@ fn Compiler.peek_operand(edit self, expr: Expr, edit world: World) -> Register f
   register
 }
 
+fn Compiler.peek_operands(
+  edit self,
+  first: Expr,
+  second: Expr,
+  edit world: World,
+) -> (Register, Register) fails InvalidScript {
+  depth = @depth
+  registers = (@operand(first, edit world), @operand(second, edit world))
+  @depth = depth
+  registers
+}
+
 fn Compiler.push_value(edit self, expr: Expr, edit world: World) -> Register fails InvalidScript {
   // The register isn't taken until it's written, so the partial results can use it too.
   @compute(expr, @next_free(), edit world)
@@ -246,18 +302,13 @@ fn Compiler.push(edit self) -> Register {
 }
 
 fn Compiler.next_free(edit self) -> Register {
-  if @depth == @frame.size { @frame.push(@add_register(words.nothing)) }
-  @frame[@depth]
+  @frame_size = max(@frame_size, @depth + 1)
+  Register(@depth)
 }
 
 fn Compiler.constant(edit self, word: Word) -> Register {
-  if not @constants.has(word) { @constants[word] = @add_register(word) }
-  @constants[word]
-}
-
-fn Compiler.add_register(edit self, word: Word) -> Register {
-  @registers.push(word)
-  Register(@registers.size - 1)
+  @constants.add(word)
+  u32.max_value() - u32(@constants.position(word) else panic("it has just been added"))
 }
 
 fn Compiler.scope(self) -> Scope { Scope { depth: @depth, variable_count: @variables.size } }

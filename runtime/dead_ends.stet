@@ -5,7 +5,7 @@
 // job remembers a state from which that found nothing, and turns back when it gets there again.
 // The state is about √n passes ahead, so it's near enough to reach and far enough to last.
 
-import ./bytecode { Place, Register }
+import ./bytecode { Place }
 import ./words { Word }
 
 // A shorter stretch isn't worth a second frame's memory.
@@ -38,13 +38,8 @@ pub fn Trail.new(take known: Box<DeadEnd>?) -> Trail {
 pub fn Trail.note_open_key(edit self) { @barren_passes = 0 }
 
 // Notes the start of a pass, and returns whether there's nothing to find beyond it.
-pub inline fn Trail.note_pass(
-  edit self,
-  place: Place,
-  frame: [Register],
-  registers: [Word],
-) -> Bool {
-  if @known is some(known) and known.value.covers(place, frame, registers) {
+pub inline fn Trail.note_pass(edit self, place: Place, frame: [Word]) -> Bool {
+  if @known is some(known) and known.value.covers(place, frame) {
     @has_reached_known = true
     return true
   }
@@ -52,20 +47,15 @@ pub inline fn Trail.note_pass(
   @barren_passes += 1
   if @barren_passes == @lead {
     @noted_place = place
-    @noted_frame = frame.map(register => registers[register])
+    @noted_frame = frame.list()
   }
 
   false
 }
 
 // With more passes left, a job might get further than it did before.
-fn DeadEnd.covers(self, place: Place, frame: [Register], registers: [Word]) -> Bool {
-  if place.passes_left > @place.passes_left or place.at != @place.at { return false }
-  for at, register in frame {
-    if registers[register] != @frame[at] { return false }
-  }
-
-  true
+fn DeadEnd.covers(self, place: Place, frame: [Word]) -> Bool {
+  place.passes_left <= @place.passes_left and place.at == @place.at and frame == @frame
 }
 
 // Returns what's worth remembering, once the look ahead has ended.

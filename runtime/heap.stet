@@ -1,6 +1,7 @@
 // A run's texts, lists and records. They never change and are shared by all of its scripts, so a
 // register only has to hold a small, plain reference.
 
+import hint
 import ./texts { TextId, Texts }
 import ./values { Value }
 import ./words { Cells, Word }
@@ -106,8 +107,17 @@ pub inline fn Heap.shape(self, record: Int) -> Int { @cells.get_count(record) }
 // Returns an item of the list at that address, or a value of the record.
 pub inline fn Heap.part(self, address: Int, at: Int) -> Word { @cells.get(address + 1 + at) }
 
-// Returns `nothing` if the record has no such field.
-pub fn Heap.field(self, record: Int, name: TextId) -> Word {
-  at = @shapes.key_at(@shape(record)).find(name) else return words.nothing
-  @part(record, at)
+// Where the records of one shape have a field. `at` is -1 if they don't.
+pub data FieldHint { shape: Int = -1, at: Int = -1 }
+
+// Returns `nothing` if the record has no such field. Each hint is for one name.
+pub inline fn Heap.field(self, record: Int, name: TextId, edit known: FieldHint) -> Word {
+  shape = @shape(record)
+  if shape != known.shape { known = @find_field(shape, name) }
+  if known.at < 0 { words.nothing } else { @part(record, known.at) }
+}
+
+fn Heap.find_field(self, shape: Int, name: TextId) -> FieldHint {
+  hint.no_inline()
+  FieldHint { shape, at: @shapes.key_at(shape).find(name) else -1 }
 }

@@ -9,8 +9,9 @@ test "a field is the first one with its name, or nothing" {
   word = heap.store(:record([("a", :list([:int(7)])), ("b", :int(1)), ("b", :int(2))]))
   b = heap.texts.intern("b")
   c = heap.texts.intern("c")
-  expect heap.field(word.bits, b) == words.int(1)
-  expect heap.field(word.bits, c) == words.nothing
+  var for_b = FieldHint {}, for_c = FieldHint {}
+  expect heap.field(word.bits, b, edit for_b) == words.int(1)
+  expect heap.field(word.bits, c, edit for_c) == words.nothing
 }
 
 test "records with the same names share a shape" {

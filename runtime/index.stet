@@ -24,6 +24,35 @@ pub fn Index.new() -> Index<K> {
   Index { slots: List.filled(first_slot_count, 0), crowded: Map(), size: 0 }
 }
 
+pub inline fn Index.position<K: Key + Plain + Hashed>(
+  self,
+  key: K,
+  key_at: fn(Size) -> K,
+) -> Size? {
+  (hash, mask) = (key.hash(), u64(@slots.size - 1))
+  mark = u32((hash >> 32) & ~mask)
+  var at = hash
+  for _ in 0..max_probes {
+    slot = @slots[Int(at & mask)]
+    if slot == 0 { return none }
+    number = u64(slot ^ mark)
+    if number <= mask and key_at(Int(number) - 1) == key { return Int(number) - 1 }
+    at = at +% ((hash >> 32) | 1)
+  }
+
+  @crowded_position(key)
+}
+
+fn Index.crowded_position(self, key: K) -> Size? {
+  hint.no_inline()
+  @crowded.get(key)
+}
+
+// Starts to fetch the memory that a search for this key will read first.
+pub inline fn Index.prefetch<K: Key + Plain + Hashed>(self, key: K) {
+  @slots.prefetch(Int(key.hash() & u64(@slots.size - 1)))
+}
+
 // Returns a key's position. A new key gets the next one, and the caller has to put it there.
 pub inline fn Index.position_or_insert<K: Key + Plain + Hashed>(
   edit self,

@@ -8,6 +8,7 @@ Grouped is Hashed {
 fn expect_same_as_set(keys: [Grouped]) -> Index<Grouped> {
   var index = Index<Grouped>.new(), set = Set<Grouped>()
   for key in keys + keys {
+    expect index.position(key, at => set.key_at(at)) == set.position(key)
     position = index.position_or_insert(key, at => set.key_at(at))
     set.add(key)
     expect set.position(key) == position and index.size == set.size

@@ -14,8 +14,6 @@ pub type Ledger {
   entries: Cells,
   index: Index<Word>,
   pub readonly sent: Size,
-  // The position after the key that was last found.
-  likely_next: Size = 0,
 }
   claim @sent <= @size()
   // No key is lost or moved, and one that has been sent stays sent.
@@ -44,24 +42,26 @@ pub inline fn Ledger.key_at(self, at: Size) -> Word { @entries.get(2 * at) }
 
 pub inline fn Ledger.answer_at(self, at: Size) -> Word { @entries.get(2 * at + 1) }
 
-// Returns what's known of a key. A key that's new goes into the next batch.
-pub inline fn Ledger.ask(edit self, key: Word) -> Word {
+// Returns none if the key is new. `guess` is where to look first, and is left just after the key.
+// Jobs come back for their keys in the order that they first asked, so that's often right, and it
+// saves a hash and a cache miss.
+pub inline fn Ledger.find(self, key: Word, edit guess: u32) -> Word? {
+  var at: Size = guess
+  if at >= @size() or @key_at(at) != key { at = try @index.position(key, known => @key_at(known)) }
+  guess = u32(at + 1)
+  @answer_at(at)
+}
+
+pub inline fn Ledger.prefetch(self, key: Word) { @index.prefetch(key) }
+
+// A key that's new goes into the next batch.
+pub inline fn Ledger.ask(edit self, key: Word) {
   claim @sent == old @sent
 
-  // Jobs come back for their keys in the order that they first asked, so this guess is often
-  // right, and it saves a hash and a cache miss.
-  var at = @likely_next
-  if at >= @size() or @key_at(at) != key {
-    at = @index.position_or_insert(key, known => @entries.get(2 * known))
-    if at == @size() {
-      @entries.push(key)
-      @entries.push(awaited)
-      return awaited
-    }
+  if @index.position_or_insert(key, known => @entries.get(2 * known)) == @size() {
+    @entries.push(key)
+    @entries.push(awaited)
   }
-
-  @likely_next = at + 1
-  @answer_at(at)
 }
 
 // Sends the keys that are left, and returns the position of the first.

@@ -5,32 +5,41 @@ fn Ledger.send_keys(edit self) -> List<Word> {
   List.filled_by(@sent - first, at => @key_at(first + at))
 }
 
+fn Ledger.want(edit self, key: Word) -> Word {
+  var guess: u32 = 1
+  known = @find(key, edit guess)
+  size = @size()
+  @ask(key)
+  expect @size() == size + Int(known is none)
+  known else awaited
+}
+
 test "a key is sent once, however often it's wanted" {
   var ledger = Ledger.new()
-  for n in [4, 2, 4] { expect ledger.ask(int(n)) == awaited }
+  for n in [4, 2, 4] { expect ledger.want(int(n)) == awaited }
   expect ledger.send_keys() == [int(4), int(2)]
 
-  for n in [2, 9] { expect ledger.ask(int(n)) == awaited }
+  for n in [2, 9] { expect ledger.want(int(n)) == awaited }
   expect ledger.send_keys() == [int(9)]
   expect ledger.send_keys() == []
 }
 
 test "a number and a text with the same bits are different keys" {
   var ledger = Ledger.new()
-  _ = ledger.ask(int(0))
-  _ = ledger.ask(Word { tag: :text, bits: 0 })
+  _ = ledger.want(int(0))
+  _ = ledger.want(Word { tag: :text, bits: 0 })
   expect ledger.send_keys().size == 2
 }
 
 test "an answer or a failure is kept for whoever asks later" {
   var ledger = Ledger.new()
-  for n in 0..3 { _ = ledger.ask(int(n)) }
+  for n in 0..3 { _ = ledger.want(int(n)) }
   _ = ledger.send_keys()
   ledger.settle(2, int(20))
   ledger.settle(0, failed)
-  expect ledger.ask(int(0)) == failed
-  expect ledger.ask(int(1)) == awaited
-  expect ledger.ask(int(2)) == int(20)
+  expect ledger.want(int(0)) == failed
+  expect ledger.want(int(1)) == awaited
+  expect ledger.want(int(2)) == int(20)
   expect ledger.send_keys() == []
 }
 
@@ -45,7 +54,7 @@ test "a ledger agrees with a Map, and sends each key once, in its next batch" (s
       :ask(keys) => for wanted in keys {
         bits = Int(wanted.near % 4) + Int(wanted.far) * (1 << 27)
         key = Word { tag: if wanted.is_text { :text } else { :int }, bits }
-        expect ledger.ask(key) == answers.get_or_insert(key, awaited)
+        expect ledger.want(key) == answers.get_or_insert(key, awaited)
       }
       :send => {
         sent.append(ledger.send_keys())

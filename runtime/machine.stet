@@ -1,178 +1,235 @@
-// The interpreter.
-//
-// A script takes each turn in two parts. `advance` runs it exactly as it would run alone, up to the
-// first lookup that has no answer. Then `look_ahead` carries on from there with placeholders, only
-// to find the other keys that the script is going to want. All that the second part computes is
-// thrown away, so it can't affect a result, and a parked script has nothing to remember but its
-// place and its frame.
+// The interpreter. It only reads the world, and lists the new keys that it wants.
 
-import ./bytecode { Address, Binary, Place, Program, Skip }
-import ./dead_ends { DeadEnd, Trail }
-import ./faults { Fault, Need }
-import ./heap { Heap }
+import hint
+import ./bytecode { Address, Op, Place, Program, Skip }
+import ./dead_ends { Trail }
+import ./faults { Fault, Kind, Need }
+import ./heap { FieldHint, Heap }
 import ./ledger
-import ./words { Word }
-import ./world { World }
+import ./words { Tag, Word }
+import ./world { Request, World }
 
 pub type Pause = finished | blocked
 
-// Runs a script whose frame is in the program's registers. If it's blocked, `place` is left at the
-// lookup that it's waiting for.
-pub fn advance(
-  edit program: Program,
-  edit world: World,
-  edit place: Place,
-  edit emitted: List<Word>,
-) -> Pause fails Fault {
-  var unused = Trail.new(none)
-  interpret(edit program, edit world, edit place, edit emitted, edit unused, false)
+// What an op found when it last ran.
+data Hint { field: FieldHint = FieldHint {}, next_key: u32 = 0 }
+
+// The requests aren't searched for repeats until there are this many.
+const first_request_limit = 1 << 14
+
+// Runs one script's jobs, one after another.
+pub type Machine {
+  pub registers: List<Word>,
+  pub place: Place = Place { at: 0, passes_left: 0 },
+  // There's one for each op.
+  hints: List<Hint>,
+  // In the order that they were met. The same one may be here more than once.
+  pub requests: List<Request> = [],
+  request_limit: Size = first_request_limit,
 }
 
-// Asks for every key that a blocked script is already sure to want. This overwrites its registers.
-pub fn look_ahead(
-  edit program: Program,
-  edit world: World,
-  blocked_at: Place,
-  edit dead_end: Box<DeadEnd>?,
-) {
-  var place = blocked_at, unused = List<Word>(), trail = Trail.new(dead_end.take())
+pub fn Machine.new(program: Program) -> Machine {
+  // There's always a register 0, which an op names in place of those that it doesn't use.
+  var registers = List.filled(program.frame_size, words.nothing)
+  registers.extend(program.constants)
+  registers.grow_to(1, words.nothing)
+  Machine { registers, hints: List.filled(program.code.size, Hint {}) }
+}
 
-  // The script will never get past a fault that's found here, so there's nothing more to ask for.
-  // It's for `advance` to report, since a step on a placeholder may turn out to fault first.
-  _ = interpret(edit program, edit world, edit place, edit unused, edit trail, true) catch _ {
-    :finished
-  }
+// Runs the script exactly as it would run alone. If it's blocked, `place` is left at the lookup
+// that it's waiting for.
+pub fn Machine.advance(edit self, program: Program, world: World, edit emitted: List<Word>) -> Pause
+    fails Fault {
+  var unused = Trail.new(none)
+  @interpret(program, world, edit emitted, edit unused, false)
+}
 
-  dead_end = trail.dead_end()
+// Runs it with placeholders, and emits nothing, up to the next key that has no answer.
+pub fn Machine.explore(edit self, program: Program, world: World, edit trail: Trail) -> Pause
+    fails Fault {
+  var unused = List<Word>()
+  @interpret(program, world, edit unused, edit trail, true)
+}
+
+// Gives a placeholder to the lookup that it's blocked at.
+pub inline fn Machine.step_over(edit self, program: Program) {
+  @registers[program.code[@place.at].to] = words.placeholder
+  @place.at += 1
 }
 
 // This is inlined so that each of its two callers gets a loop with no tests of `is_ahead`.
-inline fn interpret(
-  edit program: Program,
-  edit world: World,
-  edit place: Place,
+inline fn Machine.interpret(
+  edit self,
+  program: Program,
+  world: World,
   edit emitted: List<Word>,
   edit trail: Trail,
   is_ahead: Bool,
 ) -> Pause fails Fault {
   code = program.code[..]
-  edit registers = program.registers[..]
-  var at = place.at, passes_left = place.passes_left
+  edit registers = @registers[..]
+  edit hints = @hints[..code.size]
+  var at: Size = @place.at, passes_left = @place.passes_left
   loop {
     here = at
+    op = code[here]
+    left = registers[op.left]
     at += 1
-    match code[here] {
-      :move(op) => registers[op.to] = registers[op.from]
-      :size(op) => {
-        list = registers[op.from]
-        registers[op.to] = if list.tag is :list {
-          words.int(world.heap.size_of(list.bits))
-        } else {
-          mismatch(:list, list)
-        }
+    match op.code {
+      :move => registers[op.to] = left
+      :size => registers[op.to] = if left.tag is :list {
+        words.int(world.heap.size_of(left.bits))
+      } else {
+        mismatch(:list, left)
       }
-      :field(op, name) => {
-        record = registers[op.from]
-        registers[op.to] = if record.tag is :record {
-          world.heap.field(record.bits, name)
-        } else {
-          mismatch(:record, record)
-        }
+      :field => registers[op.to] = if left.tag is :record {
+        world.heap.field(left.bits, op.operand, edit hints[here].field)
+      } else {
+        mismatch(:record, left)
       }
-      :add(op) => on_ints(edit registers, op, (a, b) => fitted(a.checked_add(b)))
-      :subtract(op) => on_ints(edit registers, op, (a, b) => fitted(a.checked_sub(b)))
-      :multiply(op) => on_ints(edit registers, op, (a, b) => fitted(a.checked_mul(b)))
-      :divide(op) => on_ints(edit registers, op, quotient)
-      :remainder(op) => on_ints(edit registers, op, remainder)
-      :less(op) => on_ints(edit registers, op, (a, b) => words.bool(a < b))
-      :at_most(op) => on_ints(edit registers, op, (a, b) => words.bool(a <= b))
-      :greater(op) => on_ints(edit registers, op, (a, b) => words.bool(a > b))
-      :at_least(op) => on_ints(edit registers, op, (a, b) => words.bool(a >= b))
-      :equal(op) => registers[op.to] = equal(registers[op.left], registers[op.right])
-      :item(op) => registers[op.to] = item(world.heap, registers[op.left], registers[op.right])
-      :lookup(op, source) => {
-        answer = look_up(edit world, source, registers[op.from])
-        if answer.tag is :placeholder and not is_ahead {
-          place = Place { at: here, passes_left }
-          return :blocked
+      :add => on_ints(edit registers, op, (a, b) => fitted(a.checked_add(b)))
+      :subtract => on_ints(edit registers, op, (a, b) => fitted(a.checked_sub(b)))
+      :multiply => on_ints(edit registers, op, (a, b) => fitted(a.checked_mul(b)))
+      :divide => on_ints(edit registers, op, quotient)
+      :remainder => on_ints(edit registers, op, remainder)
+      :less => on_ints(edit registers, op, (a, b) => words.bool(a < b))
+      :at_most => on_ints(edit registers, op, (a, b) => words.bool(a <= b))
+      :greater => on_ints(edit registers, op, (a, b) => words.bool(a > b))
+      :at_least => on_ints(edit registers, op, (a, b) => words.bool(a >= b))
+      :equal => registers[op.to] = equal(left, registers[op.right])
+      :item => registers[op.to] = item(world.heap, left, registers[op.right])
+      :lookup => {
+        if left.tag is not :int | :text {
+          registers[op.to] = mismatch(:key, left)
+          continue
         }
 
-        if answer.tag is :placeholder and registers[op.from].tag is not :placeholder {
-          trail.note_open_key()
+        found = world.ledgers.value_at(op.operand).find(left, edit hints[here].next_key)
+        if found is some(answer) and answer.tag is not :placeholder {
+          registers[op.to] = answer
+          continue
         }
 
-        registers[op.to] = answer
+        @place = Place { at: Address(here), passes_left }
+        @block_on(Request { source: op.operand, key: left }, found, world)
+        return :blocked
       }
-      :emit(from) => if not is_ahead { emitted.push(registers[from]) }
-      :jump(target) => at = target
-      :jump_unless(condition, target) => {
-        truth = registers[condition]
-        if truth.tag is not :bool {
-          at = skip(:bool, truth, program.skips[here], edit registers)
-        } else if truth.bits == 0 {
-          at = target
-        }
-      }
-      :open_list(op) => {
-        list = registers[op.to]
-        if list.tag is :list {
-          registers[op.left] = words.int(list.bits)
-          registers[op.right] = words.int(list.bits + world.heap.size_of(list.bits))
-        } else {
-          registers[op.left] = mismatch(:list, list)
-          registers[op.right] = words.placeholder
-        }
-      }
-      :next_item(op, exit) | :next_number(op, exit) => {
-        (next, end) = (registers[op.left], registers[op.right])
-        if not are_ints(next, end) {
-          at = skip(:int, first_non_int(next, end), program.skips[here], edit registers)
-        } else if next.bits >= end.bits {
-          at = exit
-        } else {
-          registers[op.to] = if code[here] is :next_item(_, _) {
-            world.heap.part(next.bits, 0)
-          } else {
-            next
-          }
-
-          registers[op.left] = words.int(next.bits + 1)
-        }
-      }
-      :repeat(head) => {
-        if passes_left == 0 { fail :too_many_passes }
-        passes_left -= 1
-        at = head
-        if not is_ahead { continue }
-        if head >= program.lookups_end { return :finished }
-        if trail.note_pass(Place { at, passes_left }, program.frame, registers) { return :finished }
+      :emit => if not is_ahead { emitted.push(left) }
+      :open_list => if left.tag is :list {
+        registers[op.left] = words.int(left.bits)
+        registers[op.right] = words.int(left.bits + world.heap.size_of(left.bits))
+      } else {
+        registers[op.right] = mismatch(:list, left)
       }
       :stop => return :finished
+      :jump => at = op.operand
+      :repeat => {
+        if passes_left == 0 { fail :too_many_passes }
+        passes_left -= 1
+        at = op.operand
+        if not is_ahead { continue }
+        if at >= program.lookups_end { return :finished }
+        if trail.note_pass(Place { at: op.operand, passes_left }, registers[..op.in_use]) {
+          return :finished
+        }
+      }
+      :if_true => at = branch(program, here, edit registers, left, true)
+      :if_false => at = branch(program, here, edit registers, left, false)
+      :if_less => at = compare(program, here, edit registers, op, (a, b) => a < b)
+      :if_at_most => at = compare(program, here, edit registers, op, (a, b) => a <= b)
+      :if_greater => at = compare(program, here, edit registers, op, (a, b) => a > b)
+      :if_at_least => at = compare(program, here, edit registers, op, (a, b) => a >= b)
+      :if_equal =>
+        at = branch(program, here, edit registers, equal(left, registers[op.right]), true)
+      :if_unequal =>
+        at = branch(program, here, edit registers, equal(left, registers[op.right]), false)
+      :next_item => at = next_pass(program, here, edit registers, op, n => world.heap.part(n, 0))
+      :next_number => at = next_pass(program, here, edit registers, op, words.int)
     }
   }
 }
 
+// Handles a lookup that has no value to give. `found` is what the ledger has for its key.
+inline fn Machine.block_on(edit self, request: Request, found: Word?, world: World) fails Fault {
+  if found == ledger.failed {
+    hint.cold_path()
+    fail :lookup_failed(world.ledgers.key_at(request.source), world.load_key(request.key))
+  }
+
+  if found is none {
+    @requests.push(request)
+    if @requests.size >= @request_limit { @drop_repeats() }
+  }
+}
+
+// Keeps a loop that wants the same keys over and over from filling the memory.
+fn Machine.drop_repeats(edit self) {
+  hint.no_inline()
+  @requests = Set.of(@requests).into_list()
+  @request_limit = max(first_request_limit, 4 * @requests.size)
+}
+
+// These three run the branch at `here`, and return the address to go on from.
+inline fn branch(
+  program: Program,
+  here: Size,
+  edit registers: [Word],
+  condition: Word,
+  truth: Bool,
+) -> Size fails Fault {
+  if condition.tag is not :bool { return skip(program, here, edit registers, :bool, condition) }
+  if (condition.bits != 0) == truth { program.code[here].operand } else { here + 1 }
+}
+
+inline fn compare(
+  program: Program,
+  here: Size,
+  edit registers: [Word],
+  op: Op,
+  f: fn(Int, Int) -> Bool,
+) -> Size fails Fault {
+  (left, right) = (registers[op.left], registers[op.right])
+  if not are_ints(left, right) {
+    return skip(program, here, edit registers, :int, first_non_int(left, right))
+  }
+
+  if f(left.bits, right.bits) { op.operand } else { here + 1 }
+}
+
+inline fn next_pass(
+  program: Program,
+  here: Size,
+  edit registers: [Word],
+  op: Op,
+  item_at: fn(Int) -> Word,
+) -> Size fails Fault {
+  (next, end) = (registers[op.left], registers[op.right])
+  if not are_ints(next, end) {
+    return skip(program, here, edit registers, :int, first_non_int(next, end))
+  }
+
+  if next.bits >= end.bits { return op.operand }
+  registers[op.left].bits = next.bits + 1
+  registers[op.to] = item_at(next.bits)
+  here + 1
+}
+
 // Handles a branch whose operand isn't what it needs. If that's a placeholder, this passes over all
 // that's behind the branch, and returns the address to go on from.
-fn skip(need: Need, found: Word, entry: Skip?, edit registers: [Word]) -> Address fails Fault {
+inline fn skip(
+  program: Program,
+  here: Size,
+  edit registers: [Word],
+  need: Need,
+  found: Word,
+) -> Size fails Fault {
   _ = mismatch(need, found)
-  Skip { to, unknown } = entry else panic("every branch has a Skip")
+  Skip { to, unknown } = program.skips[here] else panic("every branch has a Skip")
   for register in unknown { registers[register] = words.placeholder }
   to
 }
 
-inline fn look_up(edit world: World, source: u32, key: Word) -> Word fails Fault {
-  if key.tag is not :int | :text { return mismatch(:key, key) }
-  answer = world.ledgers.value_at(source).ask(key)
-  if answer == ledger.failed {
-    fail :lookup_failed(world.ledgers.key_at(source), world.load_key(key))
-  }
-
-  answer
-}
-
-inline fn on_ints(edit registers: [Word], op: Binary, f: fn(Int, Int) -> Word fails Fault)
-    fails Fault {
+inline fn on_ints(edit registers: [Word], op: Op, f: fn(Int, Int) -> Word fails Fault) fails Fault {
   (left, right) = (registers[op.left], registers[op.right])
   registers[op.to] = if are_ints(left, right) {
     f(left.bits, right.bits)
@@ -201,7 +258,7 @@ fn remainder(a: Int, b: Int) -> Word fails Fault {
   words.int(if b == -1 { 0 } else { a % b })
 }
 
-fn equal(left: Word, right: Word) -> Word fails Fault {
+inline fn equal(left: Word, right: Word) -> Word fails Fault {
   match (left.tag, right.tag) {
     (:placeholder, _) | (_, :placeholder) => words.placeholder
     (:list, :list) | (:record, :record) => mismatch(:comparable, left)
@@ -218,14 +275,21 @@ fn item(heap: Heap, list: Word, at: Word) -> Word fails Fault {
 
 // Handles an operand that isn't what its instruction needs. Placeholders spread by this route, so
 // they cost the usual one nothing.
-fn mismatch(need: Need, found: Word) -> Word fails Fault {
-  fail :wrong_kind(need, match found.tag {
-    :placeholder => return words.placeholder
+inline fn mismatch(need: Need, found: Word) -> Word fails Fault {
+  if found.tag is :placeholder { return words.placeholder }
+  hint.cold_path()
+  fail :wrong_kind(need, kind_of(found.tag))
+}
+
+fn kind_of(tag: Tag) -> Kind {
+  hint.no_inline()
+  match tag {
+    :placeholder => panic("a placeholder may be of any kind")
     :nothing => :nothing
     :bool => :bool
     :int => :int
     :text => :text
     :list => :list
     :record => :record
-  })
+  }
 }

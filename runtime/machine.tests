@@ -1,11 +1,17 @@
-import ../script { Expr, Script, Statement, assign, emit, get, int, let, lookup, nothing, text }
+import ../script {
+  Expr, Operator, Script, Statement, assign, bool, choose, emit, get, int, let, lookup, nothing,
+  text,
+}
 import ./compiler
+import ./dead_ends { DeadEnd }
+import ./scouting
 import ./values { Value }
 
 fn run(take body: List<Statement>) -> List<Value> {
-  var world = World {}, place = Place { at: 0, passes_left: 0 }, emitted = List<Word>()
-  var program = compiler.compile(Script { parameters: [], body }, edit world)
-  pause = advance(edit program, edit world, edit place, edit emitted)
+  var world = World {}, emitted = List<Word>()
+  program = compiler.compile(Script { parameters: [], body }, edit world)
+  var machine = Machine.new(program)
+  pause = machine.advance(program, world, edit emitted)
   expect pause == :finished
   emitted.map(word => world.heap.load(word))
 }
@@ -37,6 +43,15 @@ test "comparisons" {
   expect evaluate(int(n).greater_than(int(2))) == :bool(n > 2)
   expect evaluate(int(n).at_least(int(2))) == :bool(n >= 2)
   expect evaluate(int(n).equals(int(2))) == :bool(n == 2)
+}
+
+test "a branch on a comparison agrees with its value" {
+  operator = each(Operator.less, :at_most, :greater, :at_least, :equal)
+  plain = Expr.binary(operator, int(each(1, 2, 3)), int(2))
+  condition = each(plain, plain.is_false(), plain.is_false().is_false())
+  expect evaluate(choose(condition, int(1), int(0)))
+    == :int(Int(evaluate(condition) == :bool(true)))
+  expect evaluate(choose(plain, bool(true), bool(false))) == evaluate(plain)
 }
 
 test "lists, records and texts" {
@@ -74,7 +89,7 @@ test "a name has to be declared once, before it's used" {
 }
 
 test "looking ahead finds the keys that don't depend on a placeholder, and emits nothing" {
-  var world = World {}, place = Place { at: 0, passes_left: 0 }, emitted = List<Word>()
+  var world = World {}, emitted = List<Word>()
   body: List<Statement> = [
     emit(int(0)),
     let("a", lookup("bags", int(1))),
@@ -85,11 +100,24 @@ test "looking ahead finds the keys that don't depend on a placeholder, and emits
     emit(lookup("bags", int(7))),
   ]
 
-  var program = compiler.compile(Script { parameters: [], body }, edit world)
-  expect advance(edit program, edit world, edit place, edit emitted) == :blocked
+  program = compiler.compile(Script { parameters: [], body }, edit world)
+  var machine = Machine.new(program)
+  expect machine.advance(program, world, edit emitted) == :blocked
   var dead_end: Box<DeadEnd>? = none
-  look_ahead(edit program, edit world, place, edit dead_end)
+  scouting.look_ahead(edit machine, program, world, edit dead_end)
+  world.ask(machine.requests)
   bags = world.ledgers["bags"]
   expect List.filled_by(bags.size(), at => bags.key_at(at)) == [words.int(1), words.int(6)]
   expect emitted == [words.int(0)]
+}
+
+test "a loop that wants one key over and over doesn't list it each time" {
+  var world = World {}, emitted = List<Word>(), dead_end: Box<DeadEnd>? = none
+  body: List<Statement> = [:repeat_while(bool(true), [emit(lookup("bags", int(1)))])]
+  program = compiler.compile(Script { parameters: [], body }, edit world)
+  var machine = Machine.new(program)
+  machine.place.passes_left = 3 * first_request_limit
+  expect machine.advance(program, world, edit emitted) == :blocked
+  scouting.look_ahead(edit machine, program, world, edit dead_end)
+  expect 0 < machine.requests.size < first_request_limit
 }

@@ -2,14 +2,15 @@
 
 import ./bytecode { Place, Program }
 import ./dead_ends { DeadEnd }
-import ./machine
+import ./machine { Machine }
+import ./scouting
 import ./tasks { Tasks }
 import ./words { Word }
 import ./world { World }
 
 data Parked { task: u32, place: Place, emitted: List<Word> = [], dead_end: Box<DeadEnd>? = none }
 
-// A script and its tasks, which take turns in its one set of registers.
+// A script and its tasks.
 pub type Lot {
   program: Program,
   pub readonly tasks: Tasks,
@@ -34,7 +35,7 @@ pub fn Lot.add(edit self, start: Place, arguments: [Word]) -> u32 {
 
   @parked.push(Parked { task, place: start })
   @frames.extend(arguments)
-  @frames.grow_by(@program.frame.size - arguments.size, words.nothing)
+  @frames.grow_by(@program.frame_size - arguments.size, words.nothing)
   task
 }
 
@@ -43,17 +44,13 @@ pub fn Lot.wake(edit self) { @up_to_date = 0 }
 
 // Gives a turn to each task that's new or awake. Those that end are dropped, and the rest close up.
 pub fn Lot.take_turns(edit self, edit world: World) {
-  width = @program.frame.size
-  var kept = @up_to_date
+  width = @program.frame_size
+  var machine = Machine.new(@program), kept = @up_to_date
   for at in @up_to_date..@parked.size {
     edit parked = @parked[at]
-    @program.restore(@frames.chunk(at, width))
-    pause = machine.advance(
-      edit @program,
-      edit world,
-      edit parked.place,
-      edit parked.emitted,
-    ) catch fault {
+    machine.registers[..width].copy_from(@frames.chunk(at, width))
+    machine.place = parked.place
+    pause = machine.advance(@program, world, edit parked.emitted) catch fault {
       @tasks.fault(parked.task, fault)
       continue
     }
@@ -61,8 +58,11 @@ pub fn Lot.take_turns(edit self, edit world: World) {
     match pause {
       :finished => @tasks.finish(parked.task, world.heap.list_of(parked.emitted))
       :blocked => {
-        @program.save(edit @frames.chunk(kept, width))
-        machine.look_ahead(edit @program, edit world, parked.place, edit parked.dead_end)
+        parked.place = machine.place
+        @frames.chunk(kept, width).copy_from(machine.registers[..width])
+        scouting.look_ahead(edit machine, @program, world, edit parked.dead_end)
+        world.ask(machine.requests)
+        machine.requests.clear()
         @parked.swap(kept, at)
         kept += 1
       }

@@ -11,7 +11,7 @@ pub fn skip_for(code: [Op], branch: Address) -> Skip {
     op = code[at]
 
     // If the script may stop here, all the rest of it is behind the branch.
-    if op is :stop { return Skip { to: Address(code.size - 1), unknown: [] } }
+    if op.code is :stop { return Skip { to: Address(code.size - 1), unknown: [] } }
 
     written.extend(op.written())
     for next in op.successors(at) {
