@@ -8,7 +8,7 @@ pub module
 import ./runtime/bytecode { Place }
 import ./runtime/compiler
 import ./runtime/faults
-import ./runtime/ledger { awaited, failed }
+import ./runtime/ledger { Bells, failed, is_awaited, round_bell }
 import ./runtime/parking { Lot }
 import ./runtime/values
 import ./runtime/world { World }
@@ -31,6 +31,8 @@ pub unique type Run {
   // How many jobs had been started before the last round. The others are running, even if they
   // share a task that has ended.
   jobs_seen: u32 = 0,
+  // The bells of the batches that have been returned since the last round.
+  rung: Bells = 0,
 }
 
 // These two only mean something to the run that returned them.
@@ -79,14 +81,12 @@ pub fn Run.start(edit self, script: ScriptId, arguments: [Value]) -> JobId
 // Earlier batches may still be out, and their keys aren't asked for again.
 pub fn Run.next_round(edit self) -> List<Batch> {
   @jobs_seen = @job_count
-  for edit lot in @lots { lot.take_turns(edit @world) }
+  rung = replace(edit @rung, 0) | round_bell
+  for edit lot in @lots { lot.take_turns(edit @world, rung) }
 
   var batches = List<Batch>()
   for source in 0..@world.ledgers.size {
-    first = @world.ledgers.value_at(source).send()
-    ledger = @world.ledgers.value_at(source)
-    if first == ledger.sent { continue }
-    keys = List.filled_by(ledger.sent - first, at => @world.load_key(ledger.key_at(first + at)))
+    (keys, first) = @world.send(source) else continue
     batches.push(Batch { source: @world.ledgers.key_at(source), keys, first })
   }
 
@@ -101,9 +101,9 @@ pub fn Run.answer(edit self, batch: Batch, answers: [Value]) fails Refusal {
   if answers.size != batch.keys.size { fail :wrong_answer_count }
 
   edit ledger = @world.ledgers.value_at(source)
-  for at, value in answers { ledger.settle(batch.first + at, @world.heap.store(value)) }
-
-  for edit lot in @lots { lot.wake() }
+  for at, value in answers {
+    @rung |= ledger.settle(batch.first + at, @world.heap.store(value))
+  }
 }
 
 // Returns a batch that the host couldn't fetch. Its keys aren't asked for again, and a job faults
@@ -113,8 +113,7 @@ pub fn Run.give_up(edit self, batch: Batch) fails Refusal {
 
   source = @source_awaiting(batch)
   edit ledger = @world.ledgers.value_at(source)
-  for at in 0..batch.keys.size { ledger.settle(batch.first + at, failed) }
-  for edit lot in @lots { lot.wake() }
+  for at in 0..batch.keys.size { @rung |= ledger.settle(batch.first + at, failed) }
 }
 
 // Returns the number of a batch's source, if this run sent those keys and is waiting for them.
@@ -124,7 +123,7 @@ fn Run.source_awaiting(self, batch: Batch) -> Size fails Refusal {
   if batch.first > ledger.sent - batch.keys.size { fail :not_from_this_run }
   for at, key in batch.keys {
     if not @world.is_same_key(ledger.key_at(batch.first + at), key) { fail :not_from_this_run }
-    if ledger.answer_at(batch.first + at) != awaited { fail :already_returned }
+    if not is_awaited(ledger.answer_at(batch.first + at)) { fail :already_returned }
   }
 
   source

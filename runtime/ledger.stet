@@ -3,9 +3,22 @@
 import ./index { Index }
 import ./words { Cells, Word }
 
-// These two placeholders are the answers of keys that the host has given no value for.
-pub const awaited = words.placeholder
+// Each batch has a bell, which rings when it's returned and wakes the tasks that await it. A set of
+// bells is a bit for each. Batches that are far apart share one, which only costs a needless turn.
+pub type Bells = u64
+pub type Bell = Int where 0 <= it < bell_count
+pub const bell_count = 63
+
+// This one rings in every round, for the tasks that are new.
+pub const round_bell: Bells = 1 << bell_count
+
+// The answer of a key that's awaited is a placeholder, whose bits are its batch's bell. So is that
+// of a key that the host gave up on, but it has no bell.
 pub const failed = Word { tag: :placeholder, bits: -1 }
+
+pub fn is_awaited(answer: Word) -> Bool { answer.tag is :placeholder and answer.bits >= 0 }
+
+pub fn bells_of(awaited: Word) -> Bells { u64(1) << awaited.bits }
 
 // Keys stay in the order that they were first wanted, and are never removed. The first `sent` of
 // them have gone to the host, so the next batch is simply the rest.
@@ -14,6 +27,8 @@ pub type Ledger {
   entries: Cells,
   index: Index<Word>,
   pub readonly sent: Size,
+  // The next batch's bell.
+  bell: Bell,
 }
   claim @sent <= @size()
   // No key is lost or moved, and one that has been sent stays sent.
@@ -26,14 +41,14 @@ pub type Ledger {
   // An answer is final.
   claim every pub method {
     every at in 0..(old self).size() {
-      (old self).answer_at(at) == awaited or @answer_at(at) == (old self).answer_at(at)
+      is_awaited((old self).answer_at(at)) or @answer_at(at) == (old self).answer_at(at)
     }
   }
 
-pub fn Ledger.new() -> Ledger {
+pub fn Ledger.new(bell: Bell) -> Ledger {
   claim result.sent == 0 and result.size() == 0
 
-  Ledger { entries: Cells.new(), index: Index.new(), sent: 0 }
+  Ledger { entries: Cells.new(), index: Index.new(), sent: 0, bell }
 }
 
 pub fn Ledger.size(self) -> Size { @entries.size() / 2 }
@@ -52,6 +67,9 @@ pub inline fn Ledger.find(self, key: Word, edit guess: u32) -> Word? {
   @answer_at(at)
 }
 
+// The answer that a new key gets.
+pub fn Ledger.awaited(self) -> Word { Word { tag: :placeholder, bits: @bell } }
+
 pub inline fn Ledger.prefetch(self, key: Word) { @index.prefetch(key) }
 
 // A key that's new goes into the next batch.
@@ -60,23 +78,27 @@ pub inline fn Ledger.ask(edit self, key: Word) {
 
   if @index.position_or_insert(key, known => @entries.get(2 * known)) == @size() {
     @entries.push(key)
-    @entries.push(awaited)
+    @entries.push(@awaited())
   }
 }
 
 // Sends the keys that are left, and returns the position of the first.
-pub fn Ledger.send(edit self) -> Size {
+pub fn Ledger.send(edit self, next_bell: Bell) -> Size {
   claim result == old @sent and @sent == @size()
 
+  @bell = next_bell
   replace(edit @sent, @size())
 }
 
-pub inline fn Ledger.settle(edit self, at: Size, answer: Word) {
-  require at < @sent, @answer_at(at) == awaited
+// Returns the bell to ring.
+pub inline fn Ledger.settle(edit self, at: Size, answer: Word) -> Bells {
+  require at < @sent, is_awaited(@answer_at(at))
   claim @answer_at(at) == answer and @sent == old @sent
   claim every other in 0..@size() {
     other == at or @answer_at(other) == (old self).answer_at(other)
   }
 
+  bells = bells_of(@answer_at(at))
   @entries.set(2 * at + 1, answer)
+  bells
 }

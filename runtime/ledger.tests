@@ -1,7 +1,9 @@
 import ./words { int }
 
+const awaited = words.placeholder
+
 fn Ledger.send_keys(edit self) -> List<Word> {
-  first = @send()
+  first = @send(0)
   List.filled_by(@sent - first, at => @key_at(first + at))
 }
 
@@ -15,7 +17,7 @@ fn Ledger.want(edit self, key: Word) -> Word {
 }
 
 test "a key is sent once, however often it's wanted" {
-  var ledger = Ledger.new()
+  var ledger = Ledger.new(0)
   for n in [4, 2, 4] { expect ledger.want(int(n)) == awaited }
   expect ledger.send_keys() == [int(4), int(2)]
 
@@ -25,18 +27,18 @@ test "a key is sent once, however often it's wanted" {
 }
 
 test "a number and a text with the same bits are different keys" {
-  var ledger = Ledger.new()
+  var ledger = Ledger.new(0)
   _ = ledger.want(int(0))
   _ = ledger.want(Word { tag: :text, bits: 0 })
   expect ledger.send_keys().size == 2
 }
 
 test "an answer or a failure is kept for whoever asks later" {
-  var ledger = Ledger.new()
+  var ledger = Ledger.new(0)
   for n in 0..3 { _ = ledger.want(int(n)) }
   _ = ledger.send_keys()
-  ledger.settle(2, int(20))
-  ledger.settle(0, failed)
+  _ = ledger.settle(2, int(20))
+  _ = ledger.settle(0, failed)
   expect ledger.want(int(0)) == failed
   expect ledger.want(int(1)) == awaited
   expect ledger.want(int(2)) == int(20)
@@ -48,7 +50,7 @@ data Wanted { is_text: Bool, near: u8, far: i8 }
 type Step = ask(List<Wanted>) | send | settle(u8, Word)
 
 test "a ledger agrees with a Map, and sends each key once, in its next batch" (steps: List<Step>) {
-  var ledger = Ledger.new(), answers = Map<Word, Word>(), sent = List<Word>()
+  var ledger = Ledger.new(0), answers = Map<Word, Word>(), sent = List<Word>()
   for step in steps {
     match step {
       :ask(keys) => for wanted in keys {
@@ -61,7 +63,7 @@ test "a ledger agrees with a Map, and sends each key once, in its next batch" (s
         expect sent == answers.keys()
       }
       :settle(at, answer) => if at < sent.size and answers.value_at(at) == awaited {
-        ledger.settle(at, answer)
+        _ = ledger.settle(at, answer)
         answers.value_at(at) = answer
       }
     }
@@ -69,4 +71,12 @@ test "a ledger agrees with a Map, and sends each key once, in its next batch" (s
     expect List.filled_by(ledger.size(), at => (ledger.key_at(at), ledger.answer_at(at)))
       == answers.map((key, answer) => (key, answer))
   }
+}
+
+test "a key keeps its own batch's bell" {
+  var ledger = Ledger.new(5)
+  ledger.ask(int(1))
+  _ = ledger.send(next_bell: 62)
+  for n in [1, 2] { ledger.ask(int(n)) }
+  expect bells_of(ledger.answer_at(0)) == 1 << 5 and bells_of(ledger.answer_at(1)) == 1 << 62
 }

@@ -5,8 +5,8 @@ import ./bytecode { Address, Op, Place, Program, Skip }
 import ./dead_ends { Trail }
 import ./faults { Fault, Kind, Need }
 import ./heap { FieldHint, Heap }
-import ./ledger
-import ./words { Tag, Word }
+import ./ledger { Bells }
+import ./words { Cells, Tag, Word }
 import ./world { Request, World }
 
 pub type Pause = finished | blocked
@@ -21,6 +21,8 @@ const first_request_limit = 1 << 14
 pub type Machine {
   pub registers: List<Word>,
   pub place: Place = Place { at: 0, passes_left: 0 },
+  // The bells of the keys that it has been blocked on since it was resumed.
+  pub readonly awaits: Bells = 0,
   // There's one for each op.
   hints: List<Hint>,
   // In the order that they were met. The same one may be here more than once.
@@ -34,6 +36,13 @@ pub fn Machine.new(program: Program) -> Machine {
   registers.extend(program.constants)
   registers.grow_to(1, words.nothing)
   Machine { registers, hints: List.filled(program.code.size, Hint {}) }
+}
+
+// Takes up a job whose frame begins at the cell `first`.
+pub fn Machine.resume(edit self, place: Place, saved: Cells, first: Size, frame_size: Size) {
+  for at, edit register in @registers[..frame_size] { register = saved.get(first + at) }
+  @place = place
+  @awaits = 0
 }
 
 // Runs the script exactly as it would run alone. If it's blocked, `place` is left at the lookup
@@ -156,6 +165,7 @@ inline fn Machine.block_on(edit self, request: Request, found: Word?, world: Wor
     fail :lookup_failed(world.ledgers.key_at(request.source), world.load_key(request.key))
   }
 
+  @awaits |= ledger.bells_of(found else world.ledgers.value_at(request.source).awaited())
   if found is none {
     @requests.push(request)
     if @requests.size >= @request_limit { @drop_repeats() }

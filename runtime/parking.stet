@@ -2,30 +2,49 @@
 
 import ./bytecode { Place, Program }
 import ./dead_ends { DeadEnd }
+import ./faults { Fault }
+import ./ledger { Bells }
 import ./machine { Machine }
 import ./scouting
 import ./tasks { Tasks }
-import ./words { Word }
-import ./world { World }
+import ./words { Cells, Word }
+import ./world { Request, World }
 
-data Parked { task: u32, place: Place, emitted: List<Word> = [], dead_end: Box<DeadEnd>? = none }
+const row_capacity = 32
 
-// A script and its tasks.
-pub type Lot {
-  program: Program,
-  pub readonly tasks: Tasks,
-  parked: List<Parked> = [],
-  // The frames of the parked tasks, end to end and in the same order.
-  frames: List<Word> = [],
-  // This many tasks, at the front, have had a turn since the last answers came.
-  up_to_date: Size = 0,
+data Parked {
+  task: u32,
+  place: Place,
+  // It can't get further, or find more keys, until one of these rings.
+  awaits: Bells,
+  frame_size: u32,
+  emitted: List<Word> = [],
+  dead_end: Box<DeadEnd>? = none,
 }
+
+// A few tasks that take their turns together.
+type Row {
+  parked: List<Parked> = [],
+  // The part of each one's frame that's in use, end to end and in the same order.
+  saved: Cells = Cells.new(),
+  awaits: Bells = 0,
+}
+
+// What a row's turn has to pass on to the rest of the run.
+data Report {
+  requests: List<Request> = [],
+  finished: List<(u32, List<Word>)> = [],
+  faulted: List<(u32, Fault)> = [],
+}
+
+// A script and its tasks. Those that haven't ended are in rows, in the order that they started.
+pub type Lot { program: Program, pub readonly tasks: Tasks, rows: List<Row> = [] }
 
 pub fn Lot.new(take program: Program) -> Lot {
   Lot { tasks: Tasks.new(program.parameter_count), program }
 }
 
-pub fn Lot.is_empty(self) -> Bool { @parked.is_empty() }
+pub fn Lot.is_empty(self) -> Bool { @rows.is_empty() }
 
 // Returns the number of the task that will give a new job its result.
 pub fn Lot.add(edit self, start: Place, arguments: [Word]) -> u32 {
@@ -33,43 +52,69 @@ pub fn Lot.add(edit self, start: Place, arguments: [Word]) -> u32 {
   task = u32(@tasks.find_or_add(arguments))
   if task < count { return task }
 
-  @parked.push(Parked { task, place: start })
-  @frames.extend(arguments)
-  @frames.grow_by(@program.frame_size - arguments.size, words.nothing)
+  if (@rows.last()?.parked.size else row_capacity) == row_capacity { @rows.push(Row {}) }
+  edit row = @rows[@rows.size - 1]
+  row.parked.push(Parked {
+    task,
+    place: start,
+    awaits: ledger.round_bell,
+    frame_size: u32(arguments.size),
+  })
+
+  row.awaits |= ledger.round_bell
+  for word in arguments { row.saved.push(word) }
   task
 }
 
-// Notes that answers have come, so that every task should have another turn.
-pub fn Lot.wake(edit self) { @up_to_date = 0 }
+// Gives a turn to each task that awaits a bell that has rung.
+pub fn Lot.take_turns(edit self, edit world: World, rung: Bells) {
+  for edit row in @rows {
+    if row.awaits & rung == 0 { continue }
+    report = row.take_turns(@program, world, rung)
+    world.ask(report.requests)
+    for (task, emitted) in report.finished { @tasks.finish(task, world.heap.list_of(emitted)) }
+    for (task, fault) in report.faulted { @tasks.fault(task, fault) }
+  }
 
-// Gives a turn to each task that's new or awake. Those that end are dropped, and the rest close up.
-pub fn Lot.take_turns(edit self, edit world: World) {
-  width = @program.frame_size
-  var machine = Machine.new(@program), kept = @up_to_date
-  for at in @up_to_date..@parked.size {
+  @rows.retain(row => not row.parked.is_empty())
+}
+
+// Tasks that end are dropped, and the rest close up.
+fn Row.take_turns(edit self, program: Program, world: World, rung: Bells) -> Report {
+  var machine = Machine.new(program), report = Report {}
+  var saved = Cells.new(), next = 0, kept = 0, awaits: Bells = 0
+  for at in 0..@parked.size {
     edit parked = @parked[at]
-    machine.registers[..width].copy_from(@frames.chunk(at, width))
-    machine.place = parked.place
-    pause = machine.advance(@program, world, edit parked.emitted) catch fault {
-      @tasks.fault(parked.task, fault)
-      continue
+    (first, end) = (next, next + parked.frame_size)
+    next = end
+    if parked.awaits & rung == 0 {
+      for cell in first..end { saved.push(@saved.get(cell)) }
+    } else {
+      machine.resume(parked.place, @saved, first, parked.frame_size)
+      pause = machine.advance(program, world, edit parked.emitted) catch fault {
+        report.faulted.push((parked.task, fault))
+        continue
+      }
+
+      if pause is :finished {
+        report.finished.push((parked.task, parked.emitted.take()))
+        continue
+      }
+
+      parked.place = machine.place
+      parked.frame_size = program.code[machine.place.at].in_use
+      for word in machine.registers[..parked.frame_size] { saved.push(word) }
+      scouting.look_ahead(edit machine, program, world, edit parked.dead_end)
+      parked.awaits = machine.awaits
     }
 
-    match pause {
-      :finished => @tasks.finish(parked.task, world.heap.list_of(parked.emitted))
-      :blocked => {
-        parked.place = machine.place
-        @frames.chunk(kept, width).copy_from(machine.registers[..width])
-        scouting.look_ahead(edit machine, @program, world, edit parked.dead_end)
-        world.ask(machine.requests)
-        machine.requests.clear()
-        @parked.swap(kept, at)
-        kept += 1
-      }
-    }
+    awaits |= parked.awaits
+    @parked.swap(kept, at)
+    kept += 1
   }
 
   @parked.truncate(kept)
-  @frames.truncate(kept * width)
-  @up_to_date = kept
+  (@saved, @awaits) = (saved, awaits)
+  report.requests = take machine.requests
+  report
 }

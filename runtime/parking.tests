@@ -9,7 +9,7 @@ fn park(edit world: World, passes: Int, take key: Expr) -> Lot {
   ]
   var lot = Lot.new(compiler.compile(Script { parameters: [], body }, edit world))
   _ = lot.add(Place { at: 0, passes_left: passes }, [])
-  lot.take_turns(edit world)
+  lot.take_turns(edit world, ledger.round_bell)
   lot
 }
 
@@ -18,11 +18,22 @@ test "a parked job is four words, however many lookups it's waiting for" {
   passes = each(1, 10_000)
   lot = park(edit world, passes, get("n"))
   expect world.ledgers["a"].size() == passes
-  expect lot.frames.size == 4 and lot.parked[0].dead_end is none
+  expect lot.rows[0].saved.size() == 4 and lot.rows[0].parked[0].dead_end is none
 }
 
 test "only a long chain of lookups remembers a dead end" {
   var world = World {}
-  expect park(edit world, 50, get("last")).parked[0].dead_end is none
-  expect park(edit world, 100, get("last")).parked[0].dead_end is not none
+  expect park(edit world, 50, get("last")).rows[0].parked[0].dead_end is none
+  expect park(edit world, 100, get("last")).rows[0].parked[0].dead_end is not none
+}
+
+test "a task only has a turn when a batch that it awaits has been returned" {
+  var world = World {}
+  var lot = park(edit world, 1, get("n"))
+  _ = world.send(0)
+  bell = world.ledgers["a"].settle(0, words.int(7))
+  lot.take_turns(edit world, ~bell)
+  expect not lot.is_empty()
+  lot.take_turns(edit world, bell)
+  expect lot.is_empty()
 }

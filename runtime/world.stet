@@ -1,15 +1,29 @@
 // What all the scripts of a run share.
 
 import ./heap { Heap }
-import ./ledger { Ledger }
+import ./ledger { Bell, Ledger, bell_count }
 import ./values { Key }
 import ./words { Word }
 
 // A source's number is its position in `ledgers`.
-pub data World { heap: Heap = Heap.new(), ledgers: Map<Text, Ledger> = Map() }
+pub data World { heap: Heap = Heap.new(), ledgers: Map<Text, Ledger> = Map(), last_bell: Bell = 0 }
 
 pub fn World.source_number(edit self, name: Str) -> u32 {
-  u32(@ledgers.position_or_insert(name, Ledger.new()))
+  u32(@ledgers.position(name) else @ledgers.position_or_insert(name, Ledger.new(@next_bell())))
+}
+
+fn World.next_bell(edit self) -> Bell {
+  @last_bell = (@last_bell + 1) % bell_count
+  @last_bell
+}
+
+// Returns a source's next batch and the position of its first key, or none if it has no new keys.
+pub fn World.send(edit self, source: Size) -> (List<Key>, Size)? {
+  if @ledgers.value_at(source).sent == @ledgers.value_at(source).size() { return none }
+  bell = @next_bell()
+  first = @ledgers.value_at(source).send(bell)
+  ledger = @ledgers.value_at(source)
+  (List.filled_by(ledger.sent - first, at => @load_key(ledger.key_at(first + at))), first)
 }
 
 // A key that a script wants, and that its source's ledger didn't have.
