@@ -9,7 +9,7 @@ import ./runtime/bytecode { Place }
 import ./runtime/compiler
 import ./runtime/faults
 import ./runtime/ledger { Bells, failed, is_awaited, round_bell }
-import ./runtime/parking { Lot }
+import ./runtime/parking { Lot, room_for_notes }
 import ./runtime/values
 import ./runtime/world { World }
 import ./script { Script }
@@ -82,7 +82,8 @@ pub fn Run.start(edit self, script: ScriptId, arguments: [Value]) -> JobId
 pub fn Run.next_round(edit self) -> List<Batch> {
   @jobs_seen = @job_count
   rung = replace(edit @rung, 0) | round_bell
-  for edit lot in @lots { lot.take_turns(edit @world, rung) }
+  room = room_for_notes(@world.key_count(), @lots.sum(Lot.parked_count))
+  for edit lot in @lots { lot.take_turns(edit @world, rung, room) }
 
   var batches = List<Batch>()
   for source in 0..@world.ledgers.size {

@@ -91,6 +91,19 @@ pub fn Op.successors(self, at: Address) -> List<Address> {
 // may write, and go on from the first op that's sure to run whichever way it goes.
 pub data Skip { to: Address, unknown: List<Register> }
 
+// A `for_each` or a `for_range` that's in no other loop, so a job runs it at most once.
+pub data OuterLoop {
+  head: Address,
+  // The address of its `repeat`.
+  end: Address,
+  // The next register is the counter's limit, and those after that belong to one pass.
+  counter: Register,
+  // The variables from outside that it may write.
+  carried: List<Register>,
+}
+
+pub fn OuterLoop.first_local(self) -> Size { Int(@counter) + 2 }
+
 pub data Program {
   // The last op is always `stop`.
   code: List<Op>,
@@ -98,7 +111,14 @@ pub data Program {
   skips: List<Skip?>,
   // No lookup can be reached from this address or a later one.
   lookups_end: Address,
+  // In the order of their addresses.
+  outer_loops: List<OuterLoop>,
   frame_size: Size,
   constants: List<Word>,
   parameter_count: Size,
+}
+
+pub fn Program.outer_loop_around(self, at: Address) -> read OuterLoop? {
+  outer = try @outer_loops.get(@outer_loops.partition_point(earlier => earlier.end < at))
+  if outer.head < at { outer } else { none }
 }

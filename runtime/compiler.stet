@@ -1,7 +1,7 @@
 // Compiles a script to bytecode.
 
 import ../script { Expr, Operator, Script, Statement }
-import ./bytecode { Address, Op, Opcode, Program, Register }
+import ./bytecode { Address, Op, Opcode, OuterLoop, Program, Register }
 import ./skips { skip_for }
 import ./words { Word }
 import ./world { World }
@@ -29,6 +29,7 @@ type Compiler {
   variables: Map<Text, Register> = Map(),
   // The loops around the statement that's being compiled, with the innermost last.
   loops: List<OpenLoop> = [],
+  outer_loops: List<OuterLoop> = [],
 }
 
 // The jumps that are waiting for the end of a loop.
@@ -59,6 +60,7 @@ pub fn compile(script: Script, edit world: World) -> Program fails InvalidScript
     lookups_end: end_of_lookups(code),
     code,
     skips,
+    outer_loops: compiler.outer_loops,
     frame_size,
     constants: compiler.constants.keys(),
     parameter_count: script.parameters.size,
@@ -152,6 +154,15 @@ fn Compiler.for_loop(edit self, name: Str, next: Op, body: [Statement], edit wor
   @declare(name, to)
   head = @add_jump(Op { ..next, to })
   @loop_body(head, head, body, edit world)
+  if not @loops.is_empty() { return }
+
+  carried = Set.of(@code[head..].flat_map(Op.written).filter(register => register < next.left))
+  @outer_loops.push(OuterLoop {
+    head: Address(head),
+    end: Address(@code.size - 1),
+    counter: next.left,
+    carried: carried.keys(),
+  })
 }
 
 // Compiles the rest of a loop whose passes begin at `head`, and whose test is the jump at `exit`.

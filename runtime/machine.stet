@@ -9,7 +9,10 @@ import ./ledger { Bells }
 import ./words { Cells, Tag, Word }
 import ./world { Request, World }
 
-pub type Pause = finished | blocked
+pub type Pause = finished | blocked | pass_ended
+
+// Stands for a loop's head, when there's no loop to pause in.
+pub const no_loop = Address.max_value()
 
 // What an op found when it last ran.
 data Hint { field: FieldHint = FieldHint {}, next_key: u32 = 0 }
@@ -21,8 +24,8 @@ const first_request_limit = 1 << 14
 pub type Machine {
   pub registers: List<Word>,
   pub place: Place = Place { at: 0, passes_left: 0 },
-  // The bells of the keys that it has been blocked on since it was resumed.
-  pub readonly awaits: Bells = 0,
+  // The bells of the keys that it has been blocked on.
+  pub awaits: Bells = 0,
   // There's one for each op.
   hints: List<Hint>,
   // In the order that they were met. The same one may be here more than once.
@@ -42,7 +45,6 @@ pub fn Machine.new(program: Program) -> Machine {
 pub fn Machine.resume(edit self, place: Place, saved: Cells, first: Size, frame_size: Size) {
   for at, edit register in @registers[..frame_size] { register = saved.get(first + at) }
   @place = place
-  @awaits = 0
 }
 
 // Runs the script exactly as it would run alone. If it's blocked, `place` is left at the lookup
@@ -50,14 +52,20 @@ pub fn Machine.resume(edit self, place: Place, saved: Cells, first: Size, frame_
 pub fn Machine.advance(edit self, program: Program, world: World, edit emitted: List<Word>) -> Pause
     fails Fault {
   var unused = Trail.new(none)
-  @interpret(program, world, edit emitted, edit unused, false)
+  @interpret(program, world, edit emitted, edit unused, no_loop, false)
 }
 
-// Runs it with placeholders, and emits nothing, up to the next key that has no answer.
-pub fn Machine.explore(edit self, program: Program, world: World, edit trail: Trail) -> Pause
-    fails Fault {
+// Runs it with placeholders, and emits nothing, up to the next key that has no answer or the
+// next end of a pass of the loop at `head`.
+pub fn Machine.explore(
+  edit self,
+  program: Program,
+  world: World,
+  edit trail: Trail,
+  head: Address,
+) -> Pause fails Fault {
   var unused = List<Word>()
-  @interpret(program, world, edit unused, edit trail, true)
+  @interpret(program, world, edit unused, edit trail, head, true)
 }
 
 // Gives a placeholder to the lookup that it's blocked at.
@@ -73,6 +81,7 @@ inline fn Machine.interpret(
   world: World,
   edit emitted: List<Word>,
   edit trail: Trail,
+  head: Address,
   is_ahead: Bool,
 ) -> Pause fails Fault {
   code = program.code[..]
@@ -140,6 +149,11 @@ inline fn Machine.interpret(
         if at >= program.lookups_end { return :finished }
         if trail.note_pass(Place { at: op.operand, passes_left }, registers[..op.in_use]) {
           return :finished
+        }
+
+        if at == head {
+          @place = Place { at: head, passes_left }
+          return :pass_ended
         }
       }
       :if_true => at = branch(program, here, edit registers, left, true)

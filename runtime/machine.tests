@@ -18,6 +18,13 @@ fn run(take body: List<Statement>) -> List<Value> {
 
 fn evaluate(take expr: Expr) -> Value { run([emit(expr)])[0] }
 
+fn look_ahead(edit machine: Machine, program: Program, world: World) {
+  var dead_end: Box<DeadEnd>? = none, saved = Cells.new()
+  cells = Cells.new()
+  notes = scouting.Notes { cells, first: 0, end: 0 }
+  scouting.look_ahead(edit machine, program, world, edit dead_end, notes, edit saved, room: 0)
+}
+
 const bag: Expr = :constant(:record([("items", :list([:text("milk"), :text("eggs")]))]))
 
 test "arithmetic" {
@@ -103,8 +110,7 @@ test "looking ahead finds the keys that don't depend on a placeholder, and emits
   program = compiler.compile(Script { parameters: [], body }, edit world)
   var machine = Machine.new(program)
   expect machine.advance(program, world, edit emitted) == :blocked
-  var dead_end: Box<DeadEnd>? = none
-  scouting.look_ahead(edit machine, program, world, edit dead_end)
+  look_ahead(edit machine, program, world)
   world.ask(machine.requests)
   bags = world.ledgers["bags"]
   expect List.filled_by(bags.size(), at => bags.key_at(at)) == [words.int(1), words.int(6)]
@@ -112,12 +118,12 @@ test "looking ahead finds the keys that don't depend on a placeholder, and emits
 }
 
 test "a loop that wants one key over and over doesn't list it each time" {
-  var world = World {}, emitted = List<Word>(), dead_end: Box<DeadEnd>? = none
+  var world = World {}, emitted = List<Word>()
   body: List<Statement> = [:repeat_while(bool(true), [emit(lookup("bags", int(1)))])]
   program = compiler.compile(Script { parameters: [], body }, edit world)
   var machine = Machine.new(program)
   machine.place.passes_left = 3 * first_request_limit
   expect machine.advance(program, world, edit emitted) == :blocked
-  scouting.look_ahead(edit machine, program, world, edit dead_end)
+  look_ahead(edit machine, program, world)
   expect 0 < machine.requests.size < first_request_limit
 }

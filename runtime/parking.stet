@@ -5,12 +5,20 @@ import ./dead_ends { DeadEnd }
 import ./faults { Fault }
 import ./ledger { Bells }
 import ./machine { Machine }
-import ./scouting
+import ./scouting { Notes }
 import ./tasks { Tasks }
 import ./words { Cells, Word }
 import ./world { Request, World }
 
 const row_capacity = 32
+
+const note_cells_per_key = 16
+
+// How many cells of notes a task may keep. They only save time, so they're paid for by the run's
+// keys: however many tasks are waiting for the same ones, that takes no more memory.
+pub fn room_for_notes(key_count: Int, task_count: Int) -> u32 {
+  u32.of(note_cells_per_key * key_count / max(task_count, 1)) else u32.max_value()
+}
 
 data Parked {
   task: u32,
@@ -18,6 +26,7 @@ data Parked {
   // It can't get further, or find more keys, until one of these rings.
   awaits: Bells,
   frame_size: u32,
+  notes_size: u32 = 0,
   emitted: List<Word> = [],
   dead_end: Box<DeadEnd>? = none,
 }
@@ -25,7 +34,7 @@ data Parked {
 // A few tasks that take their turns together.
 type Row {
   parked: List<Parked> = [],
-  // The part of each one's frame that's in use, end to end and in the same order.
+  // For each in turn, the part of its frame that's in use and then its scout's notes.
   saved: Cells = Cells.new(),
   awaits: Bells = 0,
 }
@@ -43,6 +52,8 @@ pub type Lot { program: Program, pub readonly tasks: Tasks, rows: List<Row> = []
 pub fn Lot.new(take program: Program) -> Lot {
   Lot { tasks: Tasks.new(program.parameter_count), program }
 }
+
+pub fn Lot.parked_count(self) -> Int { @rows.sum(row => row.parked.size) }
 
 pub fn Lot.is_empty(self) -> Bool { @rows.is_empty() }
 
@@ -66,11 +77,11 @@ pub fn Lot.add(edit self, start: Place, arguments: [Word]) -> u32 {
   task
 }
 
-// Gives a turn to each task that awaits a bell that has rung.
-pub fn Lot.take_turns(edit self, edit world: World, rung: Bells) {
+// Gives a turn to each task that awaits a bell that has rung. Each may keep `room` cells of notes.
+pub fn Lot.take_turns(edit self, edit world: World, rung: Bells, room: u32) {
   for edit row in @rows {
     if row.awaits & rung == 0 { continue }
-    report = row.take_turns(@program, world, rung)
+    report = row.take_turns(@program, world, rung, room)
     world.ask(report.requests)
     for (task, emitted) in report.finished { @tasks.finish(task, world.heap.list_of(emitted)) }
     for (task, fault) in report.faulted { @tasks.fault(task, fault) }
@@ -80,16 +91,17 @@ pub fn Lot.take_turns(edit self, edit world: World, rung: Bells) {
 }
 
 // Tasks that end are dropped, and the rest close up.
-fn Row.take_turns(edit self, program: Program, world: World, rung: Bells) -> Report {
+fn Row.take_turns(edit self, program: Program, world: World, rung: Bells, room: u32) -> Report {
   var machine = Machine.new(program), report = Report {}
   var saved = Cells.new(), next = 0, kept = 0, awaits: Bells = 0
   for at in 0..@parked.size {
     edit parked = @parked[at]
-    (first, end) = (next, next + parked.frame_size)
+    (first, end) = (next, next + parked.frame_size + parked.notes_size)
     next = end
     if parked.awaits & rung == 0 {
       for cell in first..end { saved.push(@saved.get(cell)) }
     } else {
+      machine.awaits = 0
       machine.resume(parked.place, @saved, first, parked.frame_size)
       pause = machine.advance(program, world, edit parked.emitted) catch fault {
         report.faulted.push((parked.task, fault))
@@ -101,10 +113,21 @@ fn Row.take_turns(edit self, program: Program, world: World, rung: Bells) -> Rep
         continue
       }
 
+      notes = Notes { cells: @saved, first: first + parked.frame_size, end }
       parked.place = machine.place
       parked.frame_size = program.code[machine.place.at].in_use
       for word in machine.registers[..parked.frame_size] { saved.push(word) }
-      scouting.look_ahead(edit machine, program, world, edit parked.dead_end)
+      frame_end = saved.size()
+      scouting.look_ahead(
+        edit machine,
+        program,
+        world,
+        edit parked.dead_end,
+        notes,
+        edit saved,
+        room,
+      )
+      parked.notes_size = u32(saved.size() - frame_end)
       parked.awaits = machine.awaits
     }
 

@@ -2,14 +2,14 @@ import ../script { Expr, Script, assign, for_range, get, int, let, lookup }
 import ./compiler
 
 // Parks one job in a loop that looks up `key` in each pass, and keeps the answer in "last".
-fn park(edit world: World, passes: Int, take key: Expr) -> Lot {
+fn park(edit world: World, passes: Int, take key: Expr, room: u32 = 0) -> Lot {
   body = [
     let("last", int(0)),
     for_range("n", int(0), int(passes), [assign("last", lookup("a", key))]),
   ]
   var lot = Lot.new(compiler.compile(Script { parameters: [], body }, edit world))
   _ = lot.add(Place { at: 0, passes_left: passes }, [])
-  lot.take_turns(edit world, ledger.round_bell)
+  lot.take_turns(edit world, ledger.round_bell, room)
   lot
 }
 
@@ -32,8 +32,20 @@ test "a task only has a turn when a batch that it awaits has been returned" {
   var lot = park(edit world, 1, get("n"))
   _ = world.send(0)
   bell = world.ledgers["a"].settle(0, words.int(7))
-  lot.take_turns(edit world, ~bell)
+  lot.take_turns(edit world, ~bell, room: 0)
   expect not lot.is_empty()
-  lot.take_turns(edit world, bell)
+  lot.take_turns(edit world, bell, room: 0)
   expect lot.is_empty()
+}
+
+test "notes take no more than their room" {
+  var world = World {}
+  room = each(2, 3, 50, 1000)
+  lot = park(edit world, 10_000, get("n"), u32(room))
+  expect world.ledgers["a"].size() == 10_000
+  expect room - 3 <= lot.rows[0].saved.size() - 4 <= room
+}
+
+test "tasks that wait for the same few keys have no room for notes" {
+  expect room_for_notes(key_count: 9100, task_count: 1_000_000) == 0
 }

@@ -1,33 +1,198 @@
 // Looks ahead of a blocked script.
 //
 // A script takes each turn in two parts. It runs exactly as it would alone, up to the first lookup
-// that has no answer. Then `look_ahead` carries on from there with placeholders, only to find the
-// other keys that the script is going to want. All that the second part computes is thrown away, so
-// it can't affect a result, and a parked script has nothing to remember but its place and its
-// frame.
+// that has no answer. Then a Scout carries on from there with placeholders, only to find the other
+// keys that the script is going to want. Nothing that it computes can affect a result.
+//
+// Most of that work is in the passes of one outer loop, and would be the same as in the last round.
+// Once all that the loop carries from pass to pass is a placeholder, its passes are independent. A
+// pass that met only answered keys will find nothing ever again, and any other will do as it did up
+// to its first open key. So a scout leaves notes with a *lead* for each of those, and the next one
+// goes straight from lead to lead. It finds just what it would have without them, in the same
+// order.
+//
+// The notes are cells, in this order:
+// - The address of the loop's head, or `nothing` if they're not to be used.
+// - The *frontier*, which is the loop's counter at the first pass that they don't cover.
+// - A count that's no less than the passes, of all loops, that it takes to get there.
+// - The leads. Each is a lookup's address, the loop's counter and the pass's registers.
 
-import ./bytecode { Program }
+import ./bytecode { Address, OuterLoop, Program }
 import ./dead_ends { DeadEnd, Trail }
-import ./machine { Machine }
+import ./machine { Machine, no_loop }
+import ./words { Cells }
 import ./world { World }
 
-// Asks for every key that a blocked script is already sure to want. This overwrites its registers.
+const header_size = 3
+
+// The cells from `first` to `end`.
+pub data Notes { cells: read Cells, first: Size, end: Size }
+
+// Why a scout has paused. A fault counts as the end, since the script will never get past it. It's
+// for the exact run to report, since a step on a placeholder may turn out to fault first.
+type Step = blocked | pass_ended | finished | out_of_passes
+
+type Scout {
+  program: read Program,
+  world: read World,
+  trail: Trail,
+  // The new notes have to end by this cell.
+  limit: Size,
+  // Old notes only give a bound on the passes, so with them a scout may run out too soon.
+  has_used_notes: Bool = false,
+}
+
+// Asks for every key that a blocked script is already sure to want. This overwrites its registers,
+// so its frame has to be the last thing in `saved`. At most `room` cells of notes are added after
+// it.
 pub fn look_ahead(
   edit machine: Machine,
   program: Program,
   world: World,
   edit dead_end: Box<DeadEnd>?,
+  notes: Notes,
+  edit saved: Cells,
+  room: Size,
 ) {
-  var trail = Trail.new(dead_end.take())
-  loop {
-    machine.step_over(program)
-    trail.note_open_key()
-
-    // The script will never get past a fault that's found here, so there's nothing more to ask for.
-    // It's for `advance` to report, since a step on a placeholder may turn out to fault first.
-    pause = machine.explore(program, world, edit trail) catch _ { break }
-    if pause is :finished { break }
+  (place, header) = (machine.place, saved.size())
+  var scout = Scout { program, world, trail: Trail.new(dead_end.take()), limit: header + room }
+  var step = Step.blocked
+  if room >= header_size and program.outer_loop_around(place.at) is some(outer) {
+    step = scout.go_through(edit machine, outer, notes, edit saved)
   }
 
-  dead_end = trail.dead_end()
+  step = scout.finish(edit machine, step)
+
+  if step is :out_of_passes and saved.size() > header { saved.set(header, words.nothing) }
+  if step is :out_of_passes and scout.has_used_notes {
+    frame_size = program.code[place.at].in_use
+    machine.resume(place, saved, header - frame_size, frame_size)
+    scout.trail = Trail.new(none)
+    step = scout.finish(edit machine, :blocked)
+  }
+
+  dead_end = scout.trail.dead_end(step is :out_of_passes)
+}
+
+// Goes through a loop for as long as notes can cover it.
+fn Scout.go_through(
+  edit self,
+  edit machine: Machine,
+  outer: OuterLoop,
+  notes: Notes,
+  edit saved: Cells,
+) -> Step {
+  first_step = @finish_pass(edit machine, :blocked, outer.head)
+  if first_step is not :pass_ended or not is_independent(machine, outer) { return first_step }
+
+  header = saved.grow_by(header_size)
+  (start, passes_left) = (machine.registers[outer.counter].bits, machine.place.passes_left)
+  var next = notes.end, frontier = start
+  if notes.first < notes.end and notes.cells.get(notes.first) == words.int(outer.head) {
+    passes = notes.cells.get_count(notes.first + 2)
+    if passes <= passes_left {
+      machine.place.passes_left -= passes
+      @has_used_notes = true
+      frontier = max(start, notes.cells.get_count(notes.first + 1))
+      next = notes.first + header_size
+    }
+  }
+
+  loop {
+    var pass = frontier
+    if next < notes.end and notes.cells.get_count(next + 1) <= frontier {
+      (at, counter) = (Address(notes.cells.get_count(next)), notes.cells.get_count(next + 1))
+      (first, count) = (next + 2, @program.code[at].in_use - outer.first_local())
+      next = first + count
+      if counter <= start { continue }  // The script has got to this pass by now.
+
+      pass = counter - 1
+      machine.place.at = at
+      machine.registers[outer.counter].bits = counter
+      for k, edit local in machine.registers[outer.first_local()..][..count] {
+        local = notes.cells.get(first + k)
+      }
+    } else {
+      machine.registers[outer.counter].bits = frontier
+      next = notes.end
+    }
+
+    passes = passes_left - machine.place.passes_left
+    if @note_pass(edit machine, outer, edit saved) is some(step) {
+      saved.set(header, words.int(outer.head))
+      saved.set(header + 1, words.int(pass))
+      saved.set(header + 2, words.int(passes))
+      return step
+    }
+
+    frontier = max(frontier, pass + 1)
+  }
+}
+
+// Runs to the end of a pass, and adds its lead if it has one. If notes can't cover the pass, this
+// returns how it ended.
+inline fn Scout.note_pass(
+  edit self,
+  edit machine: Machine,
+  outer: OuterLoop,
+  edit saved: Cells,
+) -> Step? {
+  var step = @explore(edit machine, outer.head), is_covered = true
+  if step is :blocked {
+    is_covered = @add_lead(machine, outer, edit saved)
+    step = @finish_pass(edit machine, step, outer.head)
+  }
+
+  if is_covered and step is :pass_ended and is_independent(machine, outer) { none } else { step }
+}
+
+inline fn Scout.add_lead(self, machine: Machine, outer: OuterLoop, edit saved: Cells) -> Bool {
+  at = machine.place.at
+  if at > outer.end or not is_independent(machine, outer) { return false }
+  locals = machine.registers[outer.first_local()..@program.code[at].in_use]
+  if saved.size() + 2 + locals.size > @limit { return false }
+
+  saved.push(words.int(at))
+  saved.push(machine.registers[outer.counter])
+  for local in locals { saved.push(local) }
+  true
+}
+
+inline fn is_independent(machine: Machine, outer: OuterLoop) -> Bool {
+  outer.carried.all(register => machine.registers[register].tag is :placeholder)
+}
+
+// Goes on from a step to the end of the script.
+fn Scout.finish(edit self, edit machine: Machine, step: Step) -> Step {
+  next = if step is :pass_ended { @explore(edit machine, no_loop) } else { step }
+  @finish_pass(edit machine, next, no_loop)
+}
+
+// Steps over open keys until the loop at `head` ends a pass, or else the script ends.
+inline fn Scout.finish_pass(
+  edit self,
+  edit machine: Machine,
+  first_step: Step,
+  head: Address,
+) -> Step {
+  var step = first_step
+  while step is :blocked {
+    machine.step_over(@program)
+    @trail.note_open_key()
+    step = @explore(edit machine, head)
+  }
+
+  step
+}
+
+inline fn Scout.explore(edit self, edit machine: Machine, head: Address) -> Step {
+  pause = machine.explore(@program, @world, edit @trail, head) catch fault {
+    return if fault is :too_many_passes { :out_of_passes } else { :finished }
+  }
+
+  match pause {
+    :blocked => :blocked
+    :pass_ended => :pass_ended
+    :finished => :finished
+  }
 }

@@ -12,6 +12,12 @@ pub fn World.source_number(edit self, name: Str) -> u32 {
   u32(@ledgers.position(name) else @ledgers.position_or_insert(name, Ledger.new(@next_bell())))
 }
 
+pub fn World.key_count(self) -> Int {
+  var count = 0
+  for _, ledger in @ledgers { count += ledger.size() }
+  count
+}
+
 fn World.next_bell(edit self) -> Bell {
   @last_bell = (@last_bell + 1) % bell_count
   @last_bell
