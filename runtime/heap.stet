@@ -112,6 +112,7 @@ pub data FieldHint { shape: Int = -1, at: Int = -1 }
 
 // Returns `nothing` if the record has no such field. Each hint is for one name.
 pub inline fn Heap.field(self, record: Int, name: TextId, edit known: FieldHint) -> Word {
+  @cells.prefetch_after(record)
   shape = @shape(record)
   if shape != known.shape { known = @find_field(shape, name) }
   if known.at < 0 { words.nothing } else { @part(record, known.at) }

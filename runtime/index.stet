@@ -34,6 +34,7 @@ pub inline fn Index.position<K: Key + Plain + Hashed>(
   var at = hash
   for _ in 0..max_probes {
     slot = @slots[Int(at & mask)]
+    @slots.prefetch(Int((at +% 48) & mask))
     if slot == 0 { return none }
     number = u64(slot ^ mark)
     if number <= mask and key_at(Int(number) - 1) == key { return Int(number) - 1 }

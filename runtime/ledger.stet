@@ -64,6 +64,7 @@ pub inline fn Ledger.find(self, key: Word, edit guess: u32) -> Word? {
   var at: Size = guess
   if at >= @size() or @key_at(at) != key { at = try @index.position(key, known => @key_at(known)) }
   guess = u32(at + 1)
+  @entries.prefetch_after(2 * at)
   @answer_at(at)
 }
 

@@ -19,7 +19,7 @@ pub fn int(number: Int) -> Word { Word { tag: :int, bits: number } }
 // Hosts tend to number things in runs, so nearby numbers get nearby slots, and share cache lines.
 pub Word is Hashed {
   inline fn hash(self) -> u64 {
-    mix(u64.wrap(@bits >> 8), u64(Int(@tag))) +% u64(@bits & 255)
+    mix(u64.wrap(@bits >> 12), u64(Int(@tag))) +% u64(@bits & 4095)
   }
 }
 
@@ -57,6 +57,9 @@ pub inline fn Cells.get_count(self, at: Int) -> Int {
   hint.cold_path()
   @get(at).bits
 }
+
+// Starts to fetch the memory a little after a cell.
+pub inline fn Cells.prefetch_after(self, at: Int) { @cells.prefetch(at +% 32) }
 
 pub inline fn Cells.push(edit self, word: Word) { @cells.push(@pack(@cells.size, word)) }
 
