@@ -7,6 +7,7 @@
 
 import ./bytecode { Place }
 import ./faults { Fault }
+import ./registers { Registers }
 import ./words { Word }
 
 // A shorter stretch isn't worth a second frame's memory.
@@ -24,9 +25,9 @@ pub type DeadEnd { place: Place, frame: List<Word>, runs_out: Bool, next_distanc
 pub type Trail {
   known: Box<DeadEnd>?,
   has_reached_known: Bool = false,
-  // The passes since the last key that had no answer.
-  barren_passes: Int = 0,
-  // The state is noted when `barren_passes` reaches `distance`.
+  // The passes that were left at the last key that had no answer.
+  barren_from: Int,
+  // The state is noted this many passes after that.
   distance: Int,
   noted_place: Place = Place { at: 0, passes_left: 0 },
   noted_frame: List<Word> = [],
@@ -34,41 +35,50 @@ pub type Trail {
 
 pub fn Trail.new(take known: Box<DeadEnd>?) -> Trail {
   distance = known?.value.next_distance else first_distance
-  Trail { known, distance }
+  Trail { known, barren_from: 0, distance }
 }
 
-pub fn Trail.note_open_key(edit self) { @barren_passes = 0 }
+// Begins a new stretch.
+pub fn Trail.restart(edit self, passes_left: Int) { @barren_from = passes_left }
+
+// A pass has to be noted if it ends with no more passes left than this, before it's counted.
+pub inline fn Trail.watched_passes(self, passes_left: Int) -> Int {
+  if @known is not none { return Int.max_value() }
+  if @barren_from - passes_left < @distance { max(@barren_from - @distance + 1, 0) } else { 0 }
+}
 
 // Notes the start of a pass, and returns whether there's nothing to find beyond it.
-pub inline fn Trail.note_pass(edit self, place: Place, frame: [Word]) -> Bool fails Fault {
-  if @known is some(known) and known.value.covers(place, frame) {
+pub fn Trail.note_pass(edit self, place: Place, registers: Registers, frame_size: Size) -> Bool
+    fails Fault {
+  if @known is some(known) and known.value.covers(place, registers) {
     @has_reached_known = true
     if known.value.runs_out { fail :too_many_passes }
     return true
   }
 
-  @barren_passes += 1
-  if @barren_passes == @distance {
+  if @barren_from - place.passes_left == @distance {
     @noted_place = place
-    @noted_frame = frame.list()
+    @noted_frame.clear()
+    for at in 0..frame_size { @noted_frame.push(registers.get(at)) }
   }
 
   false
 }
 
-fn DeadEnd.covers(self, place: Place, frame: [Word]) -> Bool {
+fn DeadEnd.covers(self, place: Place, registers: Registers) -> Bool {
   if @runs_out and place.passes_left > @place.passes_left { return false }
-  place.at == @place.at and frame == @frame
+  place.at == @place.at and @frame.size.all_below(at => registers.get(at) == @frame[at])
 }
 
 // Returns what's worth remembering, once the look ahead has ended.
-pub fn Trail.dead_end(take self, has_run_out: Bool) -> Box<DeadEnd>? {
+pub fn Trail.dead_end(take self, passes_left: Int, has_run_out: Bool) -> Box<DeadEnd>? {
   if @has_reached_known { return take @known }
-  if @barren_passes < max(min_barren_passes, @distance) { return none }
+  barren_passes = @barren_from - passes_left
+  if barren_passes <= max(min_barren_passes, @distance) { return none }
   Box.of(DeadEnd {
     place: @noted_place,
     frame: take @noted_frame,
     runs_out: has_run_out,
-    next_distance: @barren_passes.isqrt(),
+    next_distance: barren_passes.isqrt(),
   })
 }

@@ -1,10 +1,9 @@
 // A run's texts, lists and records. They never change and are shared by all of its scripts, so a
 // register only has to hold a small, plain reference.
 
-import hint
 import ./texts { TextId, Texts }
 import ./values { Value }
-import ./words { Cells, Word }
+import ./words { Cells, Packed, Word, huge, packed_int }
 
 const guess_count = 16
 
@@ -107,18 +106,35 @@ pub inline fn Heap.shape(self, record: Int) -> Int { @cells.get_count(record) }
 // Returns an item of the list at that address, or a value of the record.
 pub inline fn Heap.part(self, address: Int, at: Int) -> Word { @cells.get(address + 1 + at) }
 
-// Where the records of one shape have a field. `at` is -1 if they don't.
-pub data FieldHint { shape: Int = -1, at: Int = -1 }
+pub inline fn Heap.packed_size(self, list: Int) -> Packed { @cells.get_packed(list) }
 
-// Returns `nothing` if the record has no such field. Each hint is for one name.
-pub inline fn Heap.field(self, record: Int, name: TextId, edit known: FieldHint) -> Word {
-  @cells.prefetch_after(record)
-  shape = @shape(record)
-  if shape != known.shape { known = @find_field(shape, name) }
-  if known.at < 0 { words.nothing } else { @part(record, known.at) }
+pub inline fn Heap.packed_part(self, address: Int, at: Int) -> Packed {
+  @cells.get_packed(address + 1 + at)
 }
 
-fn Heap.find_field(self, shape: Int, name: TextId) -> FieldHint {
-  hint.no_inline()
-  FieldHint { shape, at: @shapes.key_at(shape).find(name) else -1 }
+// Returns `nothing` if the record has no such field.
+pub fn Heap.field(self, record: Int, name: TextId) -> Word {
+  at = @shapes.key_at(@shape(record)).find(name) else return words.nothing
+  @part(record, at)
+}
+
+// The first cell of the records of one shape, and how far past it they have some field. That's 0 if
+// they don't have it.
+pub data FieldHint { header: Packed = huge, offset: u32 = 0 }
+
+pub fn Heap.hint_for(self, record: Int, name: TextId) -> FieldHint {
+  shape = @shape(record)
+  FieldHint {
+    header: packed_int(shape),
+    offset: u32((@shapes.key_at(shape).find(name) else -1) + 1),
+  }
+}
+
+const packed_nothing = words.nothing.pack()
+
+// Returns the hint's field, or `huge` if the record has another shape.
+pub inline fn Heap.hinted_field(self, record: Int, known: FieldHint) -> Packed {
+  @cells.prefetch_after(record)
+  if @cells.get_packed(record) != known.header { return huge }
+  if known.offset == 0 { packed_nothing } else { @cells.get_packed(record + known.offset) }
 }

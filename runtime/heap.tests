@@ -9,9 +9,12 @@ test "a field is the first one with its name, or nothing" {
   word = heap.store(:record([("a", :list([:int(7)])), ("b", :int(1)), ("b", :int(2))]))
   b = heap.texts.intern("b")
   c = heap.texts.intern("c")
-  var for_b = FieldHint {}, for_c = FieldHint {}
-  expect heap.field(word.bits, b, edit for_b) == words.int(1)
-  expect heap.field(word.bits, c, edit for_c) == words.nothing
+  expect heap.field(word.bits, b) == words.int(1)
+  expect heap.field(word.bits, c) == words.nothing
+  for name in [b, c] {
+    expect heap.hinted_field(word.bits, heap.hint_for(word.bits, name))
+      == heap.field(word.bits, name).pack()
+  }
 }
 
 test "records with the same names share a shape" {

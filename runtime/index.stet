@@ -11,6 +11,9 @@ const max_probes = 24
 
 const first_slot_count = 8
 
+// A search prefetches the slot this far on, for the keys that are numbered just after its own.
+const slots_ahead = 48
+
 pub type Index<K: Key + Plain> {
   // The count is a power of two. A slot is 0 if it's empty. Otherwise the bits that could number a
   // slot hold a position plus 1, and those above are from the key's hash.
@@ -24,29 +27,30 @@ pub fn Index.new() -> Index<K> {
   Index { slots: List.filled(first_slot_count, 0), crowded: Map(), size: 0 }
 }
 
-pub inline fn Index.position<K: Key + Plain + Hashed>(
-  self,
-  key: K,
-  key_at: fn(Size) -> K,
-) -> Size? {
-  (hash, mask) = (key.hash(), u64(@slots.size - 1))
-  mark = u32((hash >> 32) & ~mask)
-  var at = hash
-  for _ in 0..max_probes {
-    slot = @slots[Int(at & mask)]
-    @slots.prefetch(Int((at +% 48) & mask))
-    if slot == 0 { return none }
-    number = u64(slot ^ mark)
-    if number <= mask and key_at(Int(number) - 1) == key { return Int(number) - 1 }
-    at = at +% ((hash >> 32) | 1)
+pub fn Index.position<K: Key + Plain + Hashed>(self, key: K, key_at: fn(Size) -> K) -> Size? {
+  match @search(key.hash(), at => key_at(at) == key) {
+    :at(position) => position
+    :absent => none
+    :crowded => @crowded.get(key)
   }
-
-  @crowded_position(key)
 }
 
-fn Index.crowded_position(self, key: K) -> Size? {
-  hint.no_inline()
-  @crowded.get(key)
+pub type Search = at(Size) | absent | crowded
+
+// Looks only in the slots.
+pub inline fn Index.search(self, hash: u64, is_at: fn(Size) -> Bool) -> Search {
+  mask = u64(@slots.size - 1)
+  mark = (hash >> 32) & ~mask
+  var at = hash & mask, probes_left = max_probes
+  loop {
+    slot = u64(@slots[Int(at)])
+    @slots.prefetch(Int(at) + slots_ahead)
+    if slot == 0 { return :absent }
+    if (slot ^ mark) <= mask and is_at(Int(slot ^ mark) - 1) { return :at(Int(slot ^ mark) - 1) }
+    probes_left -= 1
+    if probes_left == 0 { return :crowded }
+    at = (at + ((hash >> 32) | 1)) & mask
+  }
 }
 
 // Starts to fetch the memory that a search for this key will read first.

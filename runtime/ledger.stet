@@ -1,7 +1,7 @@
 // Every key that a run has wanted from one data source, and what has become of it.
 
 import ./index { Index }
-import ./words { Cells, Word }
+import ./words { Cells, Packed, Word, bits_of, hash_of, huge, tag_of }
 
 // Each batch has a bell, which rings when it's returned and wakes the tasks that await it. A set of
 // bells is a bit for each. Batches that are far apart share one, which only costs a needless turn.
@@ -15,6 +15,10 @@ pub const round_bell: Bells = 1 << bell_count
 // The answer of a key that's awaited is a placeholder, whose bits are its batch's bell. So is that
 // of a key that the host gave up on, but it has no bell.
 pub const failed = Word { tag: :placeholder, bits: -1 }
+
+// This one is never stored. It's what's found for a key that's new.
+pub const missing = Word { tag: :placeholder, bits: -2 }
+const packed_missing = missing.pack()
 
 pub fn is_awaited(answer: Word) -> Bool { answer.tag is :placeholder and answer.bits >= 0 }
 
@@ -57,15 +61,27 @@ pub inline fn Ledger.key_at(self, at: Size) -> Word { @entries.get(2 * at) }
 
 pub inline fn Ledger.answer_at(self, at: Size) -> Word { @entries.get(2 * at + 1) }
 
-// Returns none if the key is new. `guess` is where to look first, and is left just after the key.
-// Jobs come back for their keys in the order that they first asked, so that's often right, and it
-// saves a hash and a cache miss.
-pub inline fn Ledger.find(self, key: Word, edit guess: u32) -> Word? {
+pub fn Ledger.find(self, key: Word) -> Word {
+  @answer_at(@index.position(key, known => @key_at(known)) else return missing)
+}
+
+// The same, but it may give up and return `huge`. `guess` is where to look first, and is left just
+// after the key. Jobs come back for their keys in the order that they first asked, so that's often
+// right, and it saves a hash and a cache miss.
+pub inline fn Ledger.find_packed(self, key: Packed, edit guess: u32) -> Packed {
   var at: Size = guess
-  if at >= @size() or @key_at(at) != key { at = try @index.position(key, known => @key_at(known)) }
+  if 2 * at >= @entries.size() or @entries.get_packed(2 * at) != key {
+    hash = hash_of(tag_of(key), bits_of(key))
+    at = match @index.search(hash, known => @entries.get_packed(2 * known) == key) {
+      :at(position) => position
+      :absent => return packed_missing
+      :crowded => return huge
+    }
+  }
+
   guess = u32(at + 1)
   @entries.prefetch_after(2 * at)
-  @answer_at(at)
+  @entries.get_packed(2 * at + 1)
 }
 
 // The answer that a new key gets.

@@ -9,11 +9,12 @@ fn Ledger.send_keys(edit self) -> List<Word> {
 
 fn Ledger.want(edit self, key: Word) -> Word {
   var guess: u32 = 1
-  known = @find(key, edit guess)
+  known = @find(key)
+  expect @find_packed(key.pack(), edit guess) == known.pack()
   size = @size()
   @ask(key)
-  expect @size() == size + Int(known is none)
-  known else awaited
+  expect @size() == size + Int(known == missing)
+  if known == missing { awaited } else { known }
 }
 
 test "a key is sent once, however often it's wanted" {

@@ -116,7 +116,7 @@ fn Row.take_turns(edit self, program: Program, world: World, rung: Bells, room: 
       notes = Notes { cells: @saved, first: first + parked.frame_size, end }
       parked.place = machine.place
       parked.frame_size = program.code[machine.place.at].in_use
-      for word in machine.registers[..parked.frame_size] { saved.push(word) }
+      machine.registers.save(0, parked.frame_size, edit saved)
       frame_end = saved.size()
       scouting.look_ahead(
         edit machine,

@@ -19,8 +19,9 @@
 
 import ./bytecode { Address, OuterLoop, Program }
 import ./dead_ends { DeadEnd, Trail }
-import ./machine { Machine, no_loop }
-import ./words { Cells }
+import ./machine { Machine }
+import ./quick { no_loop }
+import ./words { Cells, bits_of, huge, packed_int, unknown }
 import ./world { World }
 
 const header_size = 3
@@ -71,7 +72,7 @@ pub fn look_ahead(
     step = scout.finish(edit machine, :blocked)
   }
 
-  dead_end = scout.trail.dead_end(step is :out_of_passes)
+  dead_end = scout.trail.dead_end(machine.place.passes_left, step is :out_of_passes)
 }
 
 // Goes through a loop for as long as notes can cover it.
@@ -85,13 +86,17 @@ fn Scout.go_through(
   first_step = @finish_pass(edit machine, :blocked, outer.head)
   if first_step is not :pass_ended or not is_independent(machine, outer) { return first_step }
 
+  if machine.registers.packed[outer.counter..][..2].has(huge) { return first_step }
+
   header = saved.grow_by(header_size)
-  (start, passes_left) = (machine.registers[outer.counter].bits, machine.place.passes_left)
+  (start, passes_left) =
+    (bits_of(machine.registers.packed[outer.counter]), machine.place.passes_left)
   var next = notes.end, frontier = start
   if notes.first < notes.end and notes.cells.get(notes.first) == words.int(outer.head) {
     passes = notes.cells.get_count(notes.first + 2)
     if passes <= passes_left {
       machine.place.passes_left -= passes
+      @trail.restart(machine.place.passes_left)
       @has_used_notes = true
       frontier = max(start, notes.cells.get_count(notes.first + 1))
       next = notes.first + header_size
@@ -108,12 +113,15 @@ fn Scout.go_through(
 
       pass = counter - 1
       machine.place.at = at
-      machine.registers[outer.counter].bits = counter
-      for k, edit local in machine.registers[outer.first_local()..][..count] {
-        local = notes.cells.get(first + k)
-      }
+      machine.registers.packed[outer.counter] = packed_int(counter)
+      machine.registers.restore(
+        outer.first_local(),
+        outer.first_local() + count,
+        notes.cells,
+        first,
+      )
     } else {
-      machine.registers[outer.counter].bits = frontier
+      machine.registers.packed[outer.counter] = packed_int(frontier)
       next = notes.end
     }
 
@@ -149,17 +157,17 @@ inline fn Scout.note_pass(
 inline fn Scout.add_lead(self, machine: Machine, outer: OuterLoop, edit saved: Cells) -> Bool {
   at = machine.place.at
   if at > outer.end or not is_independent(machine, outer) { return false }
-  locals = machine.registers[outer.first_local()..@program.code[at].in_use]
-  if saved.size() + 2 + locals.size > @limit { return false }
+  end = @program.code[at].in_use
+  if saved.size() + 2 + end - outer.first_local() > @limit { return false }
 
   saved.push(words.int(at))
-  saved.push(machine.registers[outer.counter])
-  for local in locals { saved.push(local) }
+  machine.registers.save(outer.counter, outer.counter + 1, edit saved)
+  machine.registers.save(outer.first_local(), end, edit saved)
   true
 }
 
 inline fn is_independent(machine: Machine, outer: OuterLoop) -> Bool {
-  outer.carried.all(register => machine.registers[register].tag is :placeholder)
+  outer.carried.all(register => machine.registers.packed[register] == unknown)
 }
 
 // Goes on from a step to the end of the script.
@@ -177,8 +185,8 @@ inline fn Scout.finish_pass(
 ) -> Step {
   var step = first_step
   while step is :blocked {
-    machine.step_over(@program)
-    @trail.note_open_key()
+    machine.step_over()
+    @trail.restart(machine.place.passes_left)
     step = @explore(edit machine, head)
   }
 

@@ -60,7 +60,8 @@ pub fn Tasks.find_or_add(edit self, arguments: [Word]) -> Size {
   }
 
   for word in arguments { @arguments.push(word) }
-  @endings.grow_by(1)
+  @endings.push(words.nothing)
+  @size() - 1
 }
 
 pub fn Tasks.finish(edit self, task: Size, result: Word) { @endings.set(task, result) }

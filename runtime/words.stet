@@ -3,7 +3,8 @@
 import hint
 import ./index { Hashed, mix }
 
-pub type Tag = nothing | bool | int | text | list | record | placeholder
+// The order matters to the tests on packed words, below and in quick.stet.
+pub type Tag = int | text | bool | nothing | list | record | placeholder
 
 // This isn't a variant, so that it can be packed and unpacked with no branch on its tag. The bits
 // are a bool's 0 or 1, an int, a text's id, or the address of a list or a record in the heap. A
@@ -16,19 +17,46 @@ pub const placeholder = Word { tag: :placeholder, bits: 0 }
 pub fn bool(truth: Bool) -> Word { Word { tag: :bool, bits: Int(truth) } }
 pub fn int(number: Int) -> Word { Word { tag: :int, bits: number } }
 
-// Hosts tend to number things in runs, so nearby numbers get nearby slots, and share cache lines.
-pub Word is Hashed {
-  inline fn hash(self) -> u64 {
-    mix(u64.wrap(@bits >> 12), u64(Int(@tag))) +% u64(@bits & 4095)
-  }
+// A word as one number, with its tag in the low 3 bits. An int that needs more than the other 61
+// has no packed form, and `huge` stands in for it.
+pub type Packed = Int
+
+const tag_bits = 3
+const packed_bits = 60
+
+// The one value of the low bits that isn't a Tag. In a cell, the rest is a position in `wide`.
+const wide_tag = 7
+
+pub const huge: Packed = Int.min_value() + wide_tag
+pub const unknown: Packed = placeholder.pack()
+
+pub inline fn Word.pack(self) -> Packed {
+  if -(1 << packed_bits) <= @bits < 1 << packed_bits { packed_int(@bits) | Int(@tag) } else { huge }
 }
 
-// A cell has a tag in its low 3 bits, and 29 signed bits above them.
-const tag_bits = 3
-const narrow_bits = 28
+pub inline fn unpack(packed: Packed) -> Word {
+  Word { tag: Tag.all[tag_of(packed)], bits: bits_of(packed) }
+}
 
-// The one value of a cell's tag that isn't a Tag. The rest of the cell is a position in `wide`.
-const wide_tag = 7
+pub inline fn packed_int(number: Int) -> Packed { number * (1 << tag_bits) }
+pub inline fn packed_bool(truth: Bool) -> Packed { packed_int(Int(truth)) | Int(Tag.bool) }
+pub inline fn tag_of(packed: Packed) -> Int { packed & wide_tag }
+pub inline fn bits_of(packed: Packed) -> Int { packed >> tag_bits }
+pub inline fn has_tag(packed: Packed, tag: Tag) -> Bool { tag_of(packed) == Int(tag) }
+pub inline fn are_ints(a: Packed, b: Packed) -> Bool { has_tag(a | b, :int) }
+pub inline fn is_key(packed: Packed) -> Bool { tag_of(packed) <= Int(Tag.text) }
+
+pub Word is Hashed {
+  inline fn hash(self) -> u64 { hash_of(Int(@tag), @bits) }
+}
+
+// Hosts tend to number things in runs, so nearby numbers get nearby slots, and share cache lines.
+pub inline fn hash_of(tag: Int, bits: Int) -> u64 {
+  mix(u64.wrap(bits >> 12), u64(tag)) +% u64(bits & 4095)
+}
+
+// A cell is a packed word that fits in 32 bits.
+const narrow_bits = 28
 
 // A list of words, in which most take 4 bytes.
 pub type Cells {
@@ -50,20 +78,35 @@ pub inline fn Cells.get(self, at: Int) -> Word {
   @wide[at >> narrow_bits][bits]
 }
 
-// Reads an int that's never negative, such as a size, without unpacking its tag.
-pub inline fn Cells.get_count(self, at: Int) -> Int {
-  cell = @cells[at]
-  if cell & wide_tag != wide_tag { return cell >> tag_bits }
+pub inline fn Cells.get_packed(self, at: Int) -> Packed {
+  cell = Int(@cells[at])
+  if tag_of(cell) != wide_tag { return cell }
   hint.cold_path()
-  @get(at).bits
+  @wide[at >> narrow_bits][bits_of(cell)].pack()
 }
+
+// Reads an int that isn't huge, such as a size.
+pub inline fn Cells.get_count(self, at: Int) -> Int { bits_of(@get_packed(at)) }
 
 // Starts to fetch the memory a little after a cell.
 pub inline fn Cells.prefetch_after(self, at: Int) { @cells.prefetch(at +% 32) }
 
 pub inline fn Cells.push(edit self, word: Word) { @cells.push(@pack(@cells.size, word)) }
 
-// Adds cells that hold `nothing`, and returns the position of the first.
+// The same, for a caller that seldom needs it.
+pub fn Cells.push_any(edit self, word: Word) {
+  hint.no_inline()
+  @push(word)
+}
+
+// Adds a word if it fits in a cell, and returns whether it did.
+pub inline fn Cells.push_narrow(edit self, packed: Packed) -> Bool {
+  cell = i32.wrap(packed)
+  if cell == packed { @cells.push(cell) }
+  cell == packed
+}
+
+// Adds cells that hold 0, and returns the position of the first.
 pub inline fn Cells.grow_by(edit self, count: Size) -> Size {
   first = @cells.size
   @cells.grow_by(count, 0)

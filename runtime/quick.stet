@@ -1,0 +1,328 @@
+// The interpreter's inner loop, which runs the usual case of each op on packed words.
+//
+// It leaves anything else to machine.stet, before it has changed a register: a fault, a huge int, a
+// record of a new shape or an op that allocates. It calls no function, so that its state stays in
+// the processor's registers.
+
+import hint
+import ./bytecode { Address, Opcode, Place, Program, Register }
+import ./heap { FieldHint }
+import ./words {
+  Packed, Tag, are_ints, bits_of, has_tag, huge, is_key, packed_bool, packed_int, tag_of, unknown,
+}
+import ./world { World }
+
+// An op, with what it found when it last ran.
+pub data Step {
+  code: Opcode,
+  to: Register,
+  left: Register,
+  right: Register,
+  operand: u32,
+  next_key: u32 = 0,
+  field: FieldHint = FieldHint {},
+}
+
+pub fn steps_of(program: Program) -> List<Step> {
+  program.code.map(op => Step {
+    code: op.code,
+    to: op.to,
+    left: op.left,
+    right: op.right,
+    operand: op.operand,
+  })
+}
+
+// Stands for a loop's head, when there's no loop to pause in.
+pub const no_loop = Address.max_value()
+
+// Which `repeat` ops end a run.
+pub data Watch {
+  // It pauses after one that goes to this address.
+  head: Address,
+  // It leaves one that goes to this address or beyond, or that has no more passes left than these.
+  end: Address,
+  passes_left: Int,
+}
+
+// Why a run ended. A lookup that has no value gives the ledger's placeholder for its key.
+pub type Exit = unusual | pass_ended | blocked(Packed)
+
+// Leaves `place` at the op that's next.
+pub fn run(
+  edit steps: [Step],
+  edit registers: [Packed],
+  edit place: Place,
+  program: Program,
+  world: World,
+  watch: Watch,
+) -> Exit {
+  hint.no_inline()
+  var at: Size = place.at
+  loop {
+    edit step = steps[at]
+    left = registers[step.left]
+    match step.code {
+      :move => {
+        if left == huge { break }
+        registers[step.to] = left
+      }
+      :size => if has_tag(left, :list) {
+        registers[step.to] = world.heap.packed_size(bits_of(left))
+      } else {
+        if left != unknown { break }
+        registers[step.to] = unknown
+      }
+      :field => if has_tag(left, :record) {
+        value = world.heap.hinted_field(bits_of(left), step.field)
+        if value == huge { break }
+        registers[step.to] = value
+      } else {
+        if left != unknown { break }
+        registers[step.to] = unknown
+      }
+      :item => {
+        right = registers[step.right]
+        if has_tag(left, :list) and has_tag(right, :int) {
+          if not 0 <= right < world.heap.packed_size(bits_of(left)) { break }
+          value = world.heap.packed_part(bits_of(left), bits_of(right))
+          if value == huge { break }
+          registers[step.to] = value
+        } else {
+          if left != unknown { break }
+          registers[step.to] = unknown
+        }
+      }
+      // An int's tag is 0, so its packed form is just a multiple of it.
+      :add => if not on_ints(edit registers, step, left, (a, b) => a.checked_add(b)) { break }
+      :subtract => if not on_ints(edit registers, step, left, (a, b) => a.checked_sub(b)) { break }
+      :multiply => if not on_ints(edit registers, step, left, (a, b) => a.checked_mul(bits_of(b))) {
+        break
+      }
+      :divide => if not on_ints(edit registers, step, left, (a, b) => if b > 0 {
+        some(packed_int(a / b))
+      } else {
+        none
+      }) {
+        break
+      }
+      :remainder => if not on_ints(edit registers, step, left, (a, b) => if b > 0 {
+        some(a % b)
+      } else {
+        none
+      }) {
+        break
+      }
+      :less => if not on_ints(edit registers, step, left, (a, b) => packed_bool(a < b)) { break }
+      :at_most => if not on_ints(edit registers, step, left, (a, b) => packed_bool(a <= b)) {
+        break
+      }
+      :greater => if not on_ints(edit registers, step, left, (a, b) => packed_bool(a > b)) { break }
+      :at_least => if not on_ints(edit registers, step, left, (a, b) => packed_bool(a >= b)) {
+        break
+      }
+      :equal => {
+        right = registers[step.right]
+        if are_comparable(left, right) {
+          registers[step.to] = packed_bool(left == right)
+        } else {
+          if left != unknown and right != unknown { break }
+          registers[step.to] = unknown
+        }
+      }
+      :lookup => if is_key(left) {
+        answer = world.ledgers.value_at(step.operand).find_packed(left, edit step.next_key)
+        if tag_of(answer) >= Int(Tag.placeholder) {
+          if answer == huge { break }
+          place.at = Address(at)
+          return :blocked(answer)
+        }
+
+        registers[step.to] = answer
+      } else {
+        if left != unknown { break }
+        registers[step.to] = unknown
+      }
+      :open_list => if has_tag(left, :list) {
+        registers[step.left] = packed_int(bits_of(left))
+        registers[step.right] = packed_int(bits_of(left)) + world.heap.packed_size(bits_of(left))
+      } else {
+        if left != unknown { break }
+        registers[step.right] = unknown
+      }
+      :emit | :stop => break
+      :jump => {
+        at = step.operand
+        continue
+      }
+      :repeat => {
+        if place.passes_left <= watch.passes_left or step.operand >= watch.end { break }
+        place.passes_left -= 1
+        at = step.operand
+        if at != watch.head { continue }
+        place.at = step.operand
+        return :pass_ended
+      }
+      :if_true => {
+        at = if left == packed_bool(true) {
+          step.operand
+        } else if left == packed_bool(false) {
+          at + 1
+        } else if left == unknown {
+          skip(edit registers, program, at)
+        } else {
+          break
+        }
+
+        continue
+      }
+      :if_false => {
+        at = if left == packed_bool(true) {
+          at + 1
+        } else if left == packed_bool(false) {
+          step.operand
+        } else if left == unknown {
+          skip(edit registers, program, at)
+        } else {
+          break
+        }
+
+        continue
+      }
+      :if_less => {
+        at = compare(edit registers, program, step, at, left, (a, b) => a < b) else break
+        continue
+      }
+      :if_at_most => {
+        at = compare(edit registers, program, step, at, left, (a, b) => a <= b) else break
+        continue
+      }
+      :if_greater => {
+        at = compare(edit registers, program, step, at, left, (a, b) => a > b) else break
+        continue
+      }
+      :if_at_least => {
+        at = compare(edit registers, program, step, at, left, (a, b) => a >= b) else break
+        continue
+      }
+      :if_equal => {
+        at = match_up(edit registers, program, step, at, left, true) else break
+        continue
+      }
+      :if_unequal => {
+        at = match_up(edit registers, program, step, at, left, false) else break
+        continue
+      }
+      :next_item => {
+        at = next_pass(
+          edit registers,
+          program,
+          step,
+          at,
+          left,
+          n => world.heap.packed_part(bits_of(n), 0),
+        ) else break
+        continue
+      }
+      :next_number => {
+        at = next_pass(edit registers, program, step, at, left, n => n) else break
+        continue
+      }
+    }
+
+    at += 1
+  }
+
+  place.at = Address(at)
+  :unusual
+}
+
+// Returns whether it has run the step.
+inline fn on_ints(
+  edit registers: [Packed],
+  step: Step,
+  left: Packed,
+  f: fn(Packed, Packed) -> Packed?,
+) -> Bool {
+  right = registers[step.right]
+  if are_ints(left, right) {
+    registers[step.to] = f(left, right) else return false
+  } else {
+    if not is_undecided(left, right) { return false }
+    registers[step.to] = unknown
+  }
+
+  true
+}
+
+// Whether an op on two ints gives a placeholder, and not a fault.
+inline fn is_undecided(left: Packed, right: Packed) -> Bool {
+  left == unknown or (right == unknown and has_tag(left, :int))
+}
+
+// Whether two words are equal just if their packed forms are.
+inline fn are_comparable(left: Packed, right: Packed) -> Bool {
+  (a, b) = (tag_of(left), tag_of(right))
+  (a | b) < Int(Tag.list) or (a != b and max(a, b) < Int(Tag.placeholder))
+}
+
+// These three run the branch at `at`, and return the address to go on from.
+inline fn compare(
+  edit registers: [Packed],
+  program: Program,
+  step: Step,
+  at: Size,
+  left: Packed,
+  f: fn(Packed, Packed) -> Bool,
+) -> Size? {
+  right = registers[step.right]
+  if are_ints(left, right) {
+    return if f(left, right) { step.operand } else { at + 1 }
+  }
+
+  if is_undecided(left, right) { skip(edit registers, program, at) } else { none }
+}
+
+inline fn match_up(
+  edit registers: [Packed],
+  program: Program,
+  step: Step,
+  at: Size,
+  left: Packed,
+  truth: Bool,
+) -> Size? {
+  right = registers[step.right]
+  if are_comparable(left, right) {
+    return if (left == right) == truth { step.operand } else { at + 1 }
+  }
+
+  if left == unknown or right == unknown { skip(edit registers, program, at) } else { none }
+}
+
+inline fn next_pass(
+  edit registers: [Packed],
+  program: Program,
+  step: Step,
+  at: Size,
+  next: Packed,
+  item_at: fn(Packed) -> Packed,
+) -> Size? {
+  end = registers[step.right]
+  if not are_ints(next, end) {
+    return if is_undecided(next, end) { skip(edit registers, program, at) } else { none }
+  }
+
+  if next >= end { return step.operand }
+  item = item_at(next)
+  if item == huge { return none }
+  registers[step.left] = next + packed_int(1)
+  registers[step.to] = item
+  at + 1
+}
+
+// Passes over all that's behind an undecided branch, and returns the address to go on from.
+pub inline fn skip(edit registers: [Packed], program: Program, branch: Size) -> Size {
+  entry = program.skips[branch] else panic("every branch has a Skip")
+  for register in entry.unknown { registers[register] = unknown }
+  entry.to
+}

@@ -1,0 +1,46 @@
+// A machine's registers.
+
+import ./bytecode { Program }
+import ./words { Cells, Packed, Word, huge, unpack }
+
+pub type Registers {
+  pub packed: List<Packed>,
+  // The word of each register whose packed form is `huge`.
+  huge_words: List<Word>,
+}
+
+pub fn Registers.new(program: Program) -> Registers {
+  // There's always a register 0, which an op names in place of those that it doesn't use.
+  count = max(program.frame_size + program.constants.size, 1)
+  var registers = Registers {
+    packed: List.filled(count, 0),
+    huge_words: List.filled(count, words.nothing),
+  }
+
+  for at, constant in program.constants { registers.set(program.frame_size + at, constant) }
+  registers
+}
+
+pub fn Registers.get(self, at: Int) -> Word {
+  if @packed[at] == huge { @huge_words[at] } else { unpack(@packed[at]) }
+}
+
+pub fn Registers.set(edit self, at: Int, word: Word) {
+  @packed[at] = word.pack()
+  @huge_words[at] = word
+}
+
+// Adds the registers from `first` to `end` to the cells.
+pub inline fn Registers.save(self, first: Size, end: Size, edit cells: Cells) {
+  for at, packed in @packed[first..end] {
+    if not cells.push_narrow(packed) { cells.push_any(@get(first + at)) }
+  }
+}
+
+// Sets them again, from the cells that begin at `from`.
+pub inline fn Registers.restore(edit self, first: Size, end: Size, cells: Cells, from: Size) {
+  for at, edit packed in @packed[first..end] {
+    packed = cells.get_packed(from + at)
+    if packed == huge { @huge_words[first + at] = cells.get(from + at) }
+  }
+}
