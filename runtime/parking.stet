@@ -12,6 +12,10 @@ import ./world { Request, World }
 
 const row_capacity = 32
 
+// This many rows take their turns at once, and then their requests go into the ledgers, in order.
+// That keeps the lists of requests short, and lets later rows see that those keys are taken.
+const rows_at_once = 64
+
 const note_cells_per_key = 16
 
 // How many cells of notes a task may keep. They only save time, so they're paid for by the run's
@@ -31,7 +35,7 @@ data Parked {
   dead_end: Box<DeadEnd>? = none,
 }
 
-// A few tasks that take their turns together.
+// A few tasks that take their turns on one thread.
 type Row {
   parked: List<Parked> = [],
   // For each in turn, the part of its frame that's in use and then its scout's notes.
@@ -45,6 +49,8 @@ data Report {
   finished: List<(u32, List<Word>)> = [],
   faulted: List<(u32, Fault)> = [],
 }
+
+data Turn { row: Row, report: Report = Report {} }
 
 // A script and its tasks. Those that haven't ended are in rows, in the order that they started.
 pub type Lot { program: Program, pub readonly tasks: Tasks, rows: List<Row> = [] }
@@ -79,12 +85,24 @@ pub fn Lot.add(edit self, start: Place, arguments: [Word]) -> u32 {
 
 // Gives a turn to each task that awaits a bell that has rung. Each may keep `room` cells of notes.
 pub fn Lot.take_turns(edit self, edit world: World, rung: Bells, room: u32) {
-  for edit row in @rows {
-    if row.awaits & rung == 0 { continue }
-    report = row.take_turns(@program, world, rung, room)
-    world.ask(report.requests)
-    for (task, emitted) in report.finished { @tasks.finish(task, world.heap.list_of(emitted)) }
-    for (task, fault) in report.faulted { @tasks.fault(task, fault) }
+  var awake = List<Size>()
+  for at, row in @rows {
+    if row.awaits & rung != 0 { awake.push(at) }
+  }
+
+  for group in awake.chunks(rows_at_once) {
+    var turns = group.map(at => Turn { row: replace(edit @rows[at], Row {}) })
+    turns.parallel_each((_, edit turn) => {
+      turn.report = turn.row.take_turns(@program, world, rung, room)
+    })
+
+    for at, turn in take turns {
+      Turn { row, report } = take turn
+      @rows[group[at]] = row
+      world.ask(report.requests)
+      for (task, emitted) in report.finished { @tasks.finish(task, world.heap.list_of(emitted)) }
+      for (task, fault) in report.faulted { @tasks.fault(task, fault) }
+    }
   }
 
   @rows.retain(row => not row.parked.is_empty())
