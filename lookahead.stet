@@ -102,9 +102,7 @@ pub fn Run.answer(edit self, batch: Batch, answers: [Value]) fails Refusal {
   if answers.size != batch.keys.size { fail :wrong_answer_count }
 
   edit ledger = @world.ledgers.value_at(source)
-  for at, value in answers {
-    @rung |= ledger.settle(batch.first + at, @world.heap.store(value))
-  }
+  @world.heap.store_all(answers, (at, word) => { @rung |= ledger.settle(batch.first + at, word) })
 }
 
 // Returns a batch that the host couldn't fetch. Its keys aren't asked for again, and a job faults

@@ -1,6 +1,9 @@
 // A run's texts, lists and records. They never change and are shared by all of its scripts, so a
 // register only has to hold a small, plain reference.
 
+part drafts
+
+import parallel
 import ./texts { TextId, Texts }
 import ./values { Value }
 import ./words { Cells, Packed, Word, huge, packed_int }
@@ -57,9 +60,13 @@ inline fn Heap.allocate(edit self, count: Size, header: Int) -> Size {
 }
 
 inline fn Heap.shape_of(edit self, fields: [(Text, Value)]) -> u32 {
-  slot = (fields.size * 5 + (fields.last()?.0.size else 0)) % guess_count
+  slot = guess_slot(fields)
   if not @has_shape(fields, @guesses[slot]) { @guesses[slot] = @find_shape(fields) }
   @guesses[slot]
+}
+
+inline fn guess_slot(fields: [(Text, Value)]) -> Int {
+  (fields.size * 5 + (fields.last()?.0.size else 0)) % guess_count
 }
 
 inline fn Heap.has_shape(self, fields: [(Text, Value)], shape: u32) -> Bool {

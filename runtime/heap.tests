@@ -33,3 +33,30 @@ test "a record isn't taken for the one before it, which has names of the same si
   var heap = Heap.new()
   expect values.map(value => heap.store(value)).map(word => heap.load(word)) == values
 }
+
+fn expect_all_come_back(edit heap: Heap, values: [Value]) {
+  var stored = List<Word>()
+  heap.store_all(values, (at, word) => {
+    expect at == stored.size
+    stored.push(word)
+  })
+
+  expect stored.map(word => heap.load(word)) == values
+}
+
+test "values that go through drafts come back too, whether or not the heap has met their like" (
+  values: List<Value>,
+) {
+  var heap = Heap.new()
+  few = values.first_items(8)
+  expect_all_come_back(edit heap, List.filled(draft_size, Value.nothing) + few + few)
+  expect_all_come_back(edit heap, List.filled(draft_size, Value.nothing) + few + few)
+}
+
+test "so does a batch that takes several groups of drafts" {
+  var heap = Heap.new()
+  expect_all_come_back(edit heap, List.filled_by(draft_size * (drafts_at_once + 3) + 1, n => {
+    tags = Value.list([:text("tag {n % 300}"), :text("a tag that's too long to pack {n % 300}")])
+    :record([("id", :int(n << 20)), ("more", :record([("tags {n / 5000}", tags)]))])
+  }))
+}

@@ -27,7 +27,11 @@ pub fn Index.new() -> Index<K> {
   Index { slots: List.filled(first_slot_count, 0), crowded: Map(), size: 0 }
 }
 
-pub fn Index.position<K: Key + Plain + Hashed>(self, key: K, key_at: fn(Size) -> K) -> Size? {
+pub inline fn Index.position<K: Key + Plain + Hashed>(
+  self,
+  key: K,
+  key_at: fn(Size) -> K,
+) -> Size? {
   match @search(key.hash(), at => key_at(at) == key) {
     :at(position) => position
     :absent => none

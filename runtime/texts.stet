@@ -23,7 +23,7 @@ pub type Texts { entries: List<u8>, index: Index<Entry>, long: Set<Text> }
 pub fn Texts.new() -> Texts { Texts { entries: [], index: Index.new(), long: Set() } }
 
 pub inline fn Texts.intern(edit self, text: Str) -> TextId {
-  entry = if text.size <= max_short { short_entry(text) } else { @long_entry(text) }
+  entry = if text.size <= max_short { short_entry(text) } else { long_entry(@add_long(text)) }
   id = @index.position_or_insert(entry, known => entry_at(@entries, known))
   if id * entry_size == @entries.size {
     @entries.put_le64(entry.low)
@@ -31,6 +31,16 @@ pub inline fn Texts.intern(edit self, text: Str) -> TextId {
   }
 
   u32(id)
+}
+
+pub inline fn Texts.find(self, text: Str) -> Size? {
+  entry = if text.size <= max_short {
+    short_entry(text)
+  } else {
+    long_entry(try @long.position(text))
+  }
+
+  @index.position(entry, known => entry_at(@entries, known))
 }
 
 pub fn Texts.get(self, id: Int) -> Str {
@@ -64,12 +74,11 @@ inline fn short_entry(bytes: [u8]) -> Entry {
   Entry { low: bytes.load_le64(0), high: rest | size }
 }
 
-fn Texts.long_entry(edit self, text: Str) -> Entry {
-  hint.no_inline()
-  position = @long.position(text) else {
-    @long.add(text)
-    @long.size - 1
-  }
+fn long_entry(position: Size) -> Entry { Entry { low: u64(position), high: long_mark } }
 
-  Entry { low: u64(position), high: long_mark }
+fn Texts.add_long(edit self, text: Str) -> Size {
+  hint.no_inline()
+  if @long.position(text) is some(known) { return known }
+  @long.add(text)
+  @long.size - 1
 }

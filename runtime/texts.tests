@@ -1,6 +1,7 @@
 fn expect_same_as_set(all: [Text]) {
   var texts = Texts.new(), set = Set<Text>()
   for text in all + all {
+    expect texts.find(text) == set.position(text)
     set.add(text)
     expect set.position(text) == Int(texts.intern(text))
   }

@@ -58,6 +58,11 @@ pub inline fn hash_of(tag: Int, bits: Int) -> u64 {
 // A cell is a packed word that fits in 32 bits.
 const narrow_bits = 28
 
+pub inline fn Word.narrow(self) -> i32? {
+  if not -(1 << narrow_bits) <= @bits < 1 << narrow_bits { return none }
+  i32(packed_int(@bits)) | i32(Int(@tag))
+}
+
 // A list of words, in which most take 4 bytes.
 pub type Cells {
   cells: List<i32> = [],
@@ -116,12 +121,14 @@ pub inline fn Cells.grow_by(edit self, count: Size) -> Size {
 // A wide word's room isn't reused, so only set a cell that holds a narrow one.
 pub inline fn Cells.set(edit self, at: Int, word: Word) { @cells[at] = @pack(at, word) }
 
+// Adds cells that came from `narrow`, and returns the position of the first.
+pub fn Cells.extend_narrow(edit self, more: [i32]) -> Size {
+  @cells.extend(more)
+  @cells.size - more.size
+}
+
 inline fn Cells.pack(edit self, at: Int, word: Word) -> i32 {
-  if -(1 << narrow_bits) <= word.bits < 1 << narrow_bits {
-    i32(word.bits * (1 << tag_bits)) | i32(Int(word.tag))
-  } else {
-    @pack_wide(at, word)
-  }
+  word.narrow() else @pack_wide(at, word)
 }
 
 fn Cells.pack_wide(edit self, at: Int, word: Word) -> i32 {
