@@ -46,7 +46,11 @@ pub inline fn Heap.store_all(edit self, values: [Value], stored: fn(Size, Word))
 fn Heap.copy_in(edit self, draft: Draft) -> Size {
   base = @cells.extend_narrow(draft.cells)
   for (at, word) in draft.links { @cells.set(base + at, moved(word, base)) }
-  for (at, value) in draft.leftovers { @cells.set(base + at, @store(value)) }
+  for n, (at, value) in draft.leftovers {
+    if draft.leftovers.get(n + prefetch_lead) is some((_, :text(later))) { @texts.prefetch(later) }
+    @cells.set(base + at, @store(value))
+  }
+
   base
 }
 

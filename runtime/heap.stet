@@ -4,6 +4,7 @@
 part drafts
 
 import parallel
+import ./index { prefetch_lead }
 import ./texts { TextId, Texts }
 import ./values { Value }
 import ./words { Cells, Packed, Word, huge, packed_int }

@@ -11,6 +11,9 @@ const max_probes = 24
 
 const first_slot_count = 8
 
+// How many keys ahead to prefetch, in a loop that adds many.
+pub const prefetch_lead = 16
+
 // A search prefetches the slot this far on, for the keys that are numbered just after its own.
 const slots_ahead = 48
 
@@ -53,13 +56,15 @@ pub inline fn Index.search(self, hash: u64, is_at: fn(Size) -> Bool) -> Search {
     if (slot ^ mark) <= mask and is_at(Int(slot ^ mark) - 1) { return :at(Int(slot ^ mark) - 1) }
     probes_left -= 1
     if probes_left == 0 { return :crowded }
-    at = (at + ((hash >> 32) | 1)) & mask
+    at = (at + stride(hash)) & mask
   }
 }
 
 // Starts to fetch the memory that a search for this key will read first.
 pub inline fn Index.prefetch<K: Key + Plain + Hashed>(self, key: K) {
-  @slots.prefetch(Int(key.hash() & u64(@slots.size - 1)))
+  (hash, mask) = (key.hash(), u64(@slots.size - 1))
+  @slots.prefetch(Int(hash & mask))
+  @slots.prefetch(Int((hash +% stride(hash)) & mask))
 }
 
 // Returns a key's position. A new key gets the next one, and the caller has to put it there.
@@ -68,7 +73,7 @@ pub inline fn Index.position_or_insert<K: Key + Plain + Hashed>(
   key: K,
   key_at: fn(Size) -> K,
 ) -> Size {
-  if @size * 8 >= @slots.size * 5 { @grow(key_at) }
+  if @size * 2 >= @slots.size { @grow(key_at) }
   @probe(key, at => key_at(at) == key)
 }
 
@@ -89,7 +94,7 @@ inline fn Index.probe<K: Key + Plain + Hashed>(edit self, key: K, is_at: fn(Size
 
     number = u64(slot ^ mark)
     if number <= mask and is_at(Int(number) - 1) { return Int(number) - 1 }
-    at = at +% ((hash >> 32) | 1)
+    at = at +% stride(hash)
   }
 
   @crowd(key)
@@ -110,10 +115,14 @@ fn Index.grow<K: Key + Plain + Hashed>(edit self, key_at: fn(Size) -> K) {
   self = Index { slots: [], crowded: Map(), size: 0 }
   @slots = List.filled(slot_count, 0)
   for at in 0..count {
+    if at + prefetch_lead < count { @prefetch(key_at(at + prefetch_lead)) }
     _ = @probe(key_at(at), _ => false)
     @size = at + 1
   }
 }
+
+// How far apart a key's slots are. It's odd, so they're all different.
+inline fn stride(hash: u64) -> u64 { (hash >> 32) | 1 }
 
 // Spreads the bits of two numbers over one.
 pub inline fn mix(a: u64, b: u64) -> u64 {

@@ -14,7 +14,7 @@ const row_capacity = 32
 
 // This many rows take their turns at once, and then their requests go into the ledgers, in order.
 // That keeps the lists of requests short, and lets later rows see that those keys are taken.
-const rows_at_once = 64
+const rows_at_once = 32
 
 const note_cells_per_key = 16
 

@@ -43,6 +43,10 @@ pub inline fn Texts.find(self, text: Str) -> Size? {
   @index.position(entry, known => entry_at(@entries, known))
 }
 
+pub inline fn Texts.prefetch(self, text: Str) {
+  if text.size <= max_short { @index.prefetch(short_entry(text)) }
+}
+
 pub fn Texts.get(self, id: Int) -> Str {
   entry = entry_at(@entries, id)
   if entry.high == long_mark { return @long.key_at(Int(entry.low)) }

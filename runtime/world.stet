@@ -1,6 +1,7 @@
 // What all the scripts of a run share.
 
 import ./heap { Heap }
+import ./index { prefetch_lead }
 import ./ledger { Bell, Ledger, bell_count }
 import ./values { Key }
 import ./words { Word }
@@ -34,9 +35,6 @@ pub fn World.send(edit self, source: Size) -> (List<Key>, Size)? {
 
 // A key that a script wants, and that its source's ledger didn't have.
 pub data Request { source: u32, key: Word }
-
-// How many requests ahead to fetch an index's memory.
-const prefetch_lead = 16
 
 pub fn World.ask(edit self, requests: [Request]) {
   for at, request in requests {
