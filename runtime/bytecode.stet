@@ -104,6 +104,11 @@ pub data OuterLoop {
 
 pub fn OuterLoop.first_local(self) -> Size { Int(@counter) + 2 }
 
+// How to get from a lookup that has no answer straight to the end of its OuterLoop's pass, if the
+// carried variables are placeholders. The ops on the way would only spread placeholders and end
+// `passes` passes, as long as each register in `ints` holds an int or a placeholder.
+pub data Shortcut { ints: List<Register>, passes: Int }
+
 pub data Program {
   // The last op is always `stop`.
   code: List<Op>,
@@ -113,6 +118,8 @@ pub data Program {
   lookups_end: Address,
   // In the order of their addresses.
   outer_loops: List<OuterLoop>,
+  // Some lookups have a Shortcut, at the same address.
+  shortcuts: List<Shortcut?>,
   frame_size: Size,
   constants: List<Word>,
   parameter_count: Size,

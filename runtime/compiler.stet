@@ -2,6 +2,7 @@
 
 import ../script { Expr, Operator, Script, Statement }
 import ./bytecode { Address, Op, Opcode, OuterLoop, Program, Register }
+import ./shortcuts { shortcuts_for }
 import ./skips { skip_for }
 import ./words { Word }
 import ./world { World }
@@ -58,6 +59,7 @@ pub fn compile(script: Script, edit world: World) -> Program fails InvalidScript
 
   Program {
     lookups_end: end_of_lookups(code),
+    shortcuts: shortcuts_for(code, skips, compiler.outer_loops),
     code,
     skips,
     outer_loops: compiler.outer_loops,

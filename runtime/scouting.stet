@@ -21,7 +21,7 @@ import ./bytecode { Address, OuterLoop, Program }
 import ./dead_ends { DeadEnd, Trail }
 import ./machine { Machine }
 import ./quick { no_loop }
-import ./words { Cells, bits_of, huge, packed_int, unknown }
+import ./words { Cells, bits_of, has_tag, huge, packed_int, unknown }
 import ./world { World }
 
 const header_size = 3
@@ -148,6 +148,7 @@ inline fn Scout.note_pass(
   var step = @explore(edit machine, outer.head), is_covered = true
   if step is :blocked {
     is_covered = @add_lead(machine, outer, edit saved)
+    if is_covered and @take_shortcut(edit machine, outer) { return none }
     step = @finish_pass(edit machine, step, outer.head)
   }
 
@@ -163,6 +164,21 @@ inline fn Scout.add_lead(self, machine: Machine, outer: OuterLoop, edit saved: C
   saved.push(words.int(at))
   machine.registers.save(outer.counter, outer.counter + 1, edit saved)
   machine.registers.save(outer.first_local(), end, edit saved)
+  true
+}
+
+// Ends the pass from the lookup that it's blocked at, and returns true, if there's a way to.
+inline fn Scout.take_shortcut(edit self, edit machine: Machine, outer: OuterLoop) -> Bool {
+  shortcut = @program.shortcuts[machine.place.at] else return false
+  if shortcut.passes > machine.place.passes_left { return false }
+  for register in shortcut.ints {
+    packed = machine.registers.packed[register]
+    if not has_tag(packed, :int) and packed != unknown { return false }
+  }
+
+  machine.place.at = outer.head
+  machine.place.passes_left -= shortcut.passes
+  @trail.restart(machine.place.passes_left)
   true
 }
 
