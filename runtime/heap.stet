@@ -55,6 +55,7 @@ pub fn Heap.list_of(edit self, items: [Word]) -> Word {
 
 // Reserves cells that are side by side, before anything that's nested in them is stored.
 inline fn Heap.allocate(edit self, count: Size, header: Int) -> Size {
+  @cells.reserve(1 + count)
   address = @cells.grow_by(1 + count)
   @cells.set(address, words.int(header))
   address

@@ -94,6 +94,7 @@ pub inline fn Ledger.ask(edit self, key: Word) {
   claim @sent == old @sent
 
   if @index.position_or_insert(key, known => @entries.get(2 * known)) == @size() {
+    @entries.reserve(2)
     @entries.push(key)
     @entries.push(@awaited())
   }

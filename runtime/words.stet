@@ -63,12 +63,18 @@ pub inline fn Word.narrow(self) -> i32? {
   i32(packed_int(@bits)) | i32(Int(@tag))
 }
 
+// How many cells `reserve` makes room for. After the last, it leaves the list to grow as any does.
+const first_leap = 64
+const leap_factor = 16
+const last_leap = 1 << 22
+
 // A list of words, in which most take 4 bytes.
 pub type Cells {
   cells: List<i32> = [],
   // The words that don't fit in a cell. There's a list for each 2^28 cells, so that a position in
   // it always does fit.
   wide: List<List<Word>> = [],
+  reserved: Size = 0,
 }
 
 pub fn Cells.new() -> Cells { Cells {} }
@@ -95,6 +101,22 @@ pub inline fn Cells.get_count(self, at: Int) -> Int { bits_of(@get_packed(at)) }
 
 // Starts to fetch the memory a little after a cell.
 pub inline fn Cells.prefetch_after(self, at: Int) { @cells.prefetch(at +% 32) }
+
+// Makes room in a list that may grow large. It leaps, since room that's never written takes no
+// memory, and a new block can be one that an earlier run has freed, where one that grows can't.
+pub inline fn Cells.reserve(edit self, more: Size) {
+  needed = @cells.size + more
+  if @reserved < needed <= last_leap { @leap(needed) }
+}
+
+fn Cells.leap(edit self, needed: Int) {
+  hint.no_inline()
+  while @reserved < needed { @reserved = max(@reserved * leap_factor, first_leap) }
+  var larger = List<i32>()
+  larger.reserve_exact(@reserved)
+  larger.extend(@cells)
+  @cells = larger
+}
 
 pub inline fn Cells.push(edit self, word: Word) { @cells.push(@pack(@cells.size, word)) }
 
@@ -123,6 +145,7 @@ pub inline fn Cells.set(edit self, at: Int, word: Word) { @cells[at] = @pack(at,
 
 // Adds cells that came from `narrow`, and returns the position of the first.
 pub fn Cells.extend_narrow(edit self, more: [i32]) -> Size {
+  @reserve(more.size)
   @cells.extend(more)
   @cells.size - more.size
 }

@@ -1,7 +1,11 @@
 test "cells hold what a plain list would" (pushed: List<Word>, set: List<Word>) {
   var cells = Cells.new()
   first = cells.grow_by(set.size + 1)
-  for word in pushed { cells.push(word) }
+  for word in pushed {
+    cells.reserve(20)
+    cells.push(word)
+  }
+
   for at, word in reverse set { cells.set(first + at, word) }
   expect List.filled_by(cells.size(), at => cells.get(at)) == set + [int(0)] + pushed
 }
