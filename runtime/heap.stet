@@ -3,11 +3,12 @@
 
 part drafts
 
+import hint
 import parallel
 import ./index { prefetch_lead }
 import ./texts { TextId, Texts }
 import ./values { Value }
-import ./words { Cells, Packed, Word, huge, packed_int }
+import ./words { Cells, Packed, Word, bits_of, huge }
 
 const guess_count = 16
 
@@ -131,19 +132,17 @@ pub fn Heap.field(self, record: Int, name: TextId) -> Word {
 // they don't have it.
 pub data FieldHint { header: Packed = huge, offset: u32 = 0 }
 
-pub fn Heap.hint_for(self, record: Int, name: TextId) -> FieldHint {
-  shape = @shape(record)
-  FieldHint {
-    header: packed_int(shape),
-    offset: u32((@shapes.key_at(shape).find(name) else -1) + 1),
-  }
-}
-
 const packed_nothing = words.nothing.pack()
 
-// Returns the hint's field, or `huge` if the record has another shape.
-pub inline fn Heap.hinted_field(self, record: Int, known: FieldHint) -> Packed {
+// The same as `field`, with a hint that's only ever used for this name.
+pub inline fn Heap.hinted_field(self, record: Int, name: TextId, edit known: FieldHint) -> Packed {
   @cells.prefetch_after(record)
-  if @cells.get_packed(record) != known.header { return huge }
+  header = @cells.get_packed(record)
+  if header != known.header {
+    hint.cold_path()
+    at = @shapes.key_at(bits_of(header)).find_where(other => other == name) else -1
+    known = FieldHint { header, offset: u32(at + 1) }
+  }
+
   if known.offset == 0 { packed_nothing } else { @cells.get_packed(record + known.offset) }
 }

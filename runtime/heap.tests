@@ -12,8 +12,10 @@ test "a field is the first one with its name, or nothing" {
   expect heap.field(word.bits, b) == words.int(1)
   expect heap.field(word.bits, c) == words.nothing
   for name in [b, c] {
-    expect heap.hinted_field(word.bits, heap.hint_for(word.bits, name))
-      == heap.field(word.bits, name).pack()
+    var known = FieldHint {}
+    for _ in 0..2 {
+      expect heap.hinted_field(word.bits, name, edit known) == heap.field(word.bits, name).pack()
+    }
   }
 }
 

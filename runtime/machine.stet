@@ -1,6 +1,6 @@
 // The interpreter. It only reads the world, and lists the new keys that it wants.
 //
-// Every op is here in full, but quick.stet runs those that it can.
+// Every op that has operands is here in full, but quick.stet runs those that it can.
 
 import hint
 import ./bytecode { Address, Op, Opcode, Place, Program }
@@ -44,12 +44,16 @@ pub fn Machine.resume(edit self, place: Place, saved: Cells, first: Size, frame_
 // that it's waiting for.
 pub fn Machine.advance(edit self, program: Program, world: World, edit emitted: List<Word>) -> Pause
     fails Fault {
-  watch = Watch { head: no_loop, end: no_loop, passes_left: 0 }
+  watch = Watch { keeps_emitted: true, head: no_loop, end: no_loop, passes_left: 0 }
   loop {
     if @run_quickly(program, world, watch) is some(pause) { return pause }
     op = program.code[@place.at]
-    if op.code is :emit { emitted.push(@registers.get(op.left)) }
-    if @run_op(op, program, world) is some(pause) { return pause }
+    if op.code is :emit {
+      emitted.push(@registers.get(op.left))
+      @place.at += 1
+    } else if @run_op(op, program, world) is some(pause) {
+      return pause
+    }
   }
 }
 
@@ -64,6 +68,7 @@ pub inline fn Machine.explore(
 ) -> Pause fails Fault {
   loop {
     watch = Watch {
+      keeps_emitted: false,
       head,
       end: program.lookups_end,
       passes_left: trail.watched_passes(@place.passes_left),
@@ -116,14 +121,13 @@ inline fn Machine.run_quickly(edit self, program: Program, world: World, watch: 
   }
 }
 
-// Runs the op at `place`, apart from keeping what it emits.
+// Runs the op at `place`, whatever its operands are.
 fn Machine.run_op(edit self, op: Op, program: Program, world: World) -> Pause? fails Fault {
   hint.no_inline()
   (left, right) = (@registers.get(op.left), @registers.get(op.right))
   match op.code {
     :stop => return :finished
-    :emit => @place.at += 1
-    :jump => @place.at = op.operand
+    :emit | :jump => panic("that op never gets here")
     :repeat => @repeat(op)
     :move => @give(op, left)
     :size => @give(
@@ -135,7 +139,6 @@ fn Machine.run_op(edit self, op: Op, program: Program, world: World) -> Pause? f
       },
     )
     :field => if left.tag is :record {
-      @steps[@place.at].field = world.heap.hint_for(left.bits, op.operand)
       @give(op, world.heap.field(left.bits, op.operand))
     } else {
       @give(op, mismatch(:record, left))
@@ -229,7 +232,7 @@ inline fn Machine.block_on(edit self, request: Request, found: Word, world: Worl
 fn Machine.drop_repeats(edit self) {
   hint.no_inline()
   @requests = Set.of(@requests).into_list()
-  @request_limit = max(first_request_limit, 4 * @requests.size)
+  @request_limit = max(first_request_limit, 2 * @requests.size)
 }
 
 fn on_ints(code: Opcode, left: Word, right: Word) -> Word fails Fault {

@@ -16,6 +16,9 @@ const row_capacity = 32
 // That keeps the lists of requests short, and lets later rows see that those keys are taken.
 const rows_at_once = 32
 
+// The most ops for which a machine is so quick to make that it isn't worth keeping.
+const short_script = 64
+
 const note_cells_per_key = 16
 
 // How many cells of notes a task may keep. They only save time, so they're paid for by the run's
@@ -31,9 +34,11 @@ data Parked {
   awaits: Bells,
   frame_size: u32,
   notes_size: u32 = 0,
-  emitted: List<Word> = [],
-  dead_end: Box<DeadEnd>? = none,
+  extras: Box<Extras>? = none,
 }
+
+// Most parked tasks have neither of these.
+data Extras { emitted: List<Word> = [], dead_end: Box<DeadEnd>? = none }
 
 // A few tasks that take their turns on one thread.
 type Row {
@@ -50,10 +55,16 @@ data Report {
   faulted: List<(u32, Fault)> = [],
 }
 
-data Turn { row: Row, report: Report = Report {} }
+data Turn { row: Row, machine: Box<Machine>?, report: Report = Report {} }
 
 // A script and its tasks. Those that haven't ended are in rows, in the order that they started.
-pub type Lot { program: Program, pub readonly tasks: Tasks, rows: List<Row> = [] }
+pub type Lot {
+  program: Program,
+  pub readonly tasks: Tasks,
+  rows: List<Row> = [],
+  // A long script keeps one from round to round, while it has rows.
+  spare: Box<Machine>? = none,
+}
 
 pub fn Lot.new(take program: Program) -> Lot {
   Lot { tasks: Tasks.new(program.parameter_count), program }
@@ -91,13 +102,17 @@ pub fn Lot.take_turns(edit self, edit world: World, rung: Bells, room: u32) {
   }
 
   for group in awake.chunks(rows_at_once) {
-    var turns = group.map(at => Turn { row: replace(edit @rows[at], Row {}) })
-    turns.parallel_each((_, edit turn) => {
-      turn.report = turn.row.take_turns(@program, world, rung, room)
+    var turns =
+      group.map(at => Turn { row: replace(edit @rows[at], Row {}), machine: @spare.take() })
+    turns.parallel_each((at, edit turn) => {
+      var machine = turn.machine.take() else Box.of(Machine.new(@program))
+      turn.report = turn.row.take_turns(edit machine.value, @program, world, rung, room)
+      if at == 0 and @program.code.size > short_script { turn.machine = machine }
     })
 
     for at, turn in take turns {
-      Turn { row, report } = take turn
+      Turn { row, machine, report } = take turn
+      if at == 0 { @spare = machine }
       @rows[group[at]] = row
       world.ask(report.requests)
       for (task, emitted) in report.finished { @tasks.finish(task, world.heap.list_of(emitted)) }
@@ -106,12 +121,19 @@ pub fn Lot.take_turns(edit self, edit world: World, rung: Bells, room: u32) {
   }
 
   @rows.retain(row => not row.parked.is_empty())
+  if @rows.is_empty() { @spare = none }
 }
 
 // Tasks that end are dropped, and the rest close up.
-fn Row.take_turns(edit self, program: Program, world: World, rung: Bells, room: u32) -> Report {
-  var machine = Machine.new(program), report = Report {}
-  var saved = Cells.new(), next = 0, kept = 0, awaits: Bells = 0
+fn Row.take_turns(
+  edit self,
+  edit machine: Machine,
+  program: Program,
+  world: World,
+  rung: Bells,
+  room: u32,
+) -> Report {
+  var report = Report {}, saved = Cells.new(), next = 0, kept = 0, awaits: Bells = 0
   for at in 0..@parked.size {
     edit parked = @parked[at]
     (first, end) = (next, next + parked.frame_size + parked.notes_size)
@@ -119,15 +141,21 @@ fn Row.take_turns(edit self, program: Program, world: World, rung: Bells, room: 
     if parked.awaits & rung == 0 {
       for cell in first..end { saved.push(@saved.get(cell)) }
     } else {
+      var extras = if edit parked.extras is some(boxed) {
+        replace(edit boxed.value, Extras {})
+      } else {
+        Extras {}
+      }
+
       machine.awaits = 0
       machine.resume(parked.place, @saved, first, parked.frame_size)
-      pause = machine.advance(program, world, edit parked.emitted) catch fault {
+      pause = machine.advance(program, world, edit extras.emitted) catch fault {
         report.faulted.push((parked.task, fault))
         continue
       }
 
       if pause is :finished {
-        report.finished.push((parked.task, parked.emitted.take()))
+        report.finished.push((parked.task, take extras.emitted))
         continue
       }
 
@@ -140,13 +168,15 @@ fn Row.take_turns(edit self, program: Program, world: World, rung: Bells, room: 
         edit machine,
         program,
         world,
-        edit parked.dead_end,
+        edit extras.dead_end,
         notes,
         edit saved,
         room,
       )
       parked.notes_size = u32(saved.size() - frame_end)
       parked.awaits = machine.awaits
+      is_bare = extras.emitted.is_empty() and extras.dead_end is none
+      parked.extras = if is_bare { none } else { Box.of(extras) }
     }
 
     awaits |= parked.awaits
@@ -156,6 +186,6 @@ fn Row.take_turns(edit self, program: Program, world: World, rung: Bells, room: 
 
   @parked.truncate(kept)
   (@saved, @awaits) = (saved, awaits)
-  report.requests = take machine.requests
+  report.requests = machine.requests.take()
   report
 }

@@ -18,13 +18,13 @@ test "a parked job is four words, however many lookups it's waiting for" {
   passes = each(1, 10_000)
   lot = park(edit world, passes, get("n"))
   expect world.ledgers["a"].size() == passes
-  expect lot.rows[0].saved.size() == 4 and lot.rows[0].parked[0].dead_end is none
+  expect lot.rows[0].saved.size() == 4 and lot.rows[0].parked[0].extras is none
 }
 
 test "only a long chain of lookups remembers a dead end" {
   var world = World {}
-  expect park(edit world, 50, get("last")).rows[0].parked[0].dead_end is none
-  expect park(edit world, 100, get("last")).rows[0].parked[0].dead_end is not none
+  expect park(edit world, 50, get("last")).rows[0].parked[0].extras is none
+  expect park(edit world, 100, get("last")).rows[0].parked[0].extras?.value.dead_end is not none
 }
 
 test "a task only has a turn when a batch that it awaits has been returned" {

@@ -1,7 +1,7 @@
 // The interpreter's inner loop, which runs the usual case of each op on packed words.
 //
-// It leaves anything else to machine.stet, before it has changed a register: a fault, a huge int, a
-// record of a new shape or an op that allocates. It calls no function, so that its state stays in
+// It leaves anything else to machine.stet, before it has changed a register: a fault, a huge int or
+// an op that allocates. It calls no function, so that its state stays in
 // the processor's registers.
 
 import hint
@@ -36,9 +36,10 @@ pub fn steps_of(program: Program) -> List<Step> {
 // Stands for a loop's head, when there's no loop to pause in.
 pub const no_loop = Address.max_value()
 
-// Which `repeat` ops end a run.
+// Which ops end a run.
 pub data Watch {
-  // It pauses after one that goes to this address.
+  keeps_emitted: Bool,
+  // It pauses after a `repeat` that goes to this address.
   head: Address,
   // It leaves one that goes to this address or beyond, or that has no more passes left than these.
   end: Address,
@@ -74,7 +75,7 @@ pub fn run(
         registers[step.to] = unknown
       }
       :field => if has_tag(left, :record) {
-        value = world.heap.hinted_field(bits_of(left), step.field)
+        value = world.heap.hinted_field(bits_of(left), step.operand, edit step.field)
         if value == huge { break }
         registers[step.to] = value
       } else {
@@ -150,7 +151,8 @@ pub fn run(
         if left != unknown { break }
         registers[step.right] = unknown
       }
-      :emit | :stop => break
+      :emit => if watch.keeps_emitted { break }
+      :stop => break
       :jump => {
         at = step.operand
         continue
