@@ -111,6 +111,7 @@ pub fn Ledger.send(edit self, next_bell: Bell) -> Size {
 // Returns the bell to ring.
 pub inline fn Ledger.settle(edit self, at: Size, answer: Word) -> Bells {
   require at < @sent, is_awaited(@answer_at(at))
+  require answer.tag is not :placeholder or answer == failed
   claim @answer_at(at) == answer and @sent == old @sent
   claim every other in 0..@size() {
     other == at or @answer_at(other) == (old self).answer_at(other)

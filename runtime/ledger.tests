@@ -63,7 +63,8 @@ test "a ledger agrees with a Map, and sends each key once, in its next batch" (s
         sent.append(ledger.send_keys())
         expect sent == answers.keys()
       }
-      :settle(at, answer) => if at < sent.size and answers.value_at(at) == awaited {
+      :settle(at, word) => if at < sent.size and answers.value_at(at) == awaited {
+        answer = if word.tag is :placeholder { failed } else { word }
         _ = ledger.settle(at, answer)
         answers.value_at(at) = answer
       }

@@ -16,6 +16,9 @@ const group_size = 3000
 const weight_limit = 2500
 const rounds_late = 3
 
+// Of each wave's keys in the order that they're sent, as the first, plain runtime gave them.
+const digests: [u64; 3] = [1208831173952485504, 1301724346351797459, 1871241106936410262]
+
 // Runs `body` for each of the store's couriers who's on shift.
 fn for_each_on_shift(take body: List<Statement>) -> Statement {
   start: List<Statement> = [
@@ -203,6 +206,7 @@ fn run_wave(city: City, is_numbered: Bool) {
   Log.line("{in_run.ms()} ms in the run, and {in_host.ms()} ms in the host")
   if Env.args().has("--unchecked") { return }
 
+  if digest != digests[city.wave] { panic("the batches have changed") }
   for n, job in jobs {
     var expected = city.chosen(n % 3, city.store_of(n)).map(name_of)
     if is_numbered { expected.push(:int(n)) }

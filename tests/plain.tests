@@ -40,7 +40,12 @@ fn PlainRun.next_round(edit self, data: Data) -> Map<Text, List<Key>> {
 }
 
 // Jobs start at any time, some of them are alike, and batches come back late and in any order.
-fn expect_plain_rounds(seed: u64, job_count: Int, max_passes: Int, write: fn(edit Rng) -> Script) {
+pub fn expect_plain_rounds(
+  seed: u64,
+  job_count: Int,
+  max_passes: Int,
+  write: fn(edit Rng) -> Script,
+) {
   var rng = random.new(seed), run = Run.new(max_passes), out = List<Batch>()
   data = Data { seed }
   var plain = PlainRun { scripts: List.filled_by(2, _ => write(edit rng)), max_passes }
