@@ -35,19 +35,9 @@ pub type Ledger {
   bell: Bell,
 }
   claim @sent <= @size()
-  // No key is lost or moved, and one that has been sent stays sent.
-  claim every pub method {
-    @sent >= old @sent
-      and @size() >= (old self).size()
-      and every at in 0..(old self).size() { @key_at(at) == (old self).key_at(at) }
-  }
-
-  // An answer is final.
-  claim every pub method {
-    every at in 0..(old self).size() {
-      is_awaited((old self).answer_at(at)) or @answer_at(at) == (old self).answer_at(at)
-    }
-  }
+  // A key that has been sent stays sent. Only `ask` and `settle` change an entry, and their claims
+  // say that no key is lost or moved, and that an answer is final.
+  claim every pub method { @sent >= old @sent and @size() >= (old self).size() }
 
 pub fn Ledger.new(bell: Bell) -> Ledger {
   claim result.sent == 0 and result.size() == 0
@@ -92,6 +82,9 @@ pub inline fn Ledger.prefetch(self, key: Word) { @index.prefetch(key) }
 // A key that's new goes into the next batch.
 pub inline fn Ledger.ask(edit self, key: Word) {
   claim @sent == old @sent
+  tested claim every at in 0..(old self).size() {
+    @key_at(at) == (old self).key_at(at) and @answer_at(at) == (old self).answer_at(at)
+  }
 
   if @index.position_or_insert(key, known => @entries.get(2 * known)) == @size() {
     @entries.reserve(2)
@@ -113,8 +106,9 @@ pub inline fn Ledger.settle(edit self, at: Size, answer: Word) -> Bells {
   require at < @sent, is_awaited(@answer_at(at))
   require answer.tag is not :placeholder or answer == failed
   claim @answer_at(at) == answer and @sent == old @sent
-  claim every other in 0..@size() {
-    other == at or @answer_at(other) == (old self).answer_at(other)
+  tested claim every other in 0..@size() {
+    @key_at(other) == (old self).key_at(other)
+      and (other == at or @answer_at(other) == (old self).answer_at(other))
   }
 
   bells = bells_of(@answer_at(at))

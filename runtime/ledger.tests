@@ -82,3 +82,13 @@ test "a key keeps its own batch's bell" {
   for n in [1, 2] { ledger.ask(int(n)) }
   expect bells_of(ledger.answer_at(0)) == 1 << 5 and bells_of(ledger.answer_at(1)) == 1 << 62
 }
+
+test "a key whose slots are all taken is left to `find`" {
+  var ledger = Ledger.new(0), guess: u32 = 0
+  for n in 0..1000 { ledger.ask(int(n)) }
+  far_keys = List.filled_by(5000, n => int((n + 1) << 12))
+  key = try far_keys.first_where(far => ledger.find_packed(far.pack(), edit guess) == huge)
+  expect ledger.find(key) == missing
+  for _ in 0..2 { ledger.ask(key) }
+  expect ledger.find(key) == awaited and ledger.size() == 1001
+}

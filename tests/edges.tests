@@ -6,6 +6,7 @@ import lookahead/script {
 }
 import ./alone { run_alone }
 import ./data { Data }
+import ./host { finished, play }
 import ./plain { expect_plain_rounds }
 
 const edges: List<Int> = [1 << 28, 1 << 60].flat_map(edge => [-edge - 1, -edge, edge - 1, edge])
@@ -50,6 +51,11 @@ test "they can be items and keys" {
       emit(get("n")),
     ]),
   ])
+}
+
+test "they can be answers" {
+  n = each(1 << 20, 1 << 40, 1 << 59)
+  expect play([emit(lookup("tenfold", int(n)).plus(int(1)))]).outcome == finished([10 * n + 1])
 }
 
 test "a loop can count across a limit while it waits" {
