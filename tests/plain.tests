@@ -3,7 +3,9 @@
 
 import lookahead { Batch, JobId, Key, Outcome, Run, Value }
 import random { Rng }
-import lookahead/script { Script }
+import lookahead/script {
+  Expr, Script, Statement, assign, choose, emit, for_range, get, int, let, lookup, nothing, when,
+}
 import ./alone { run_alone }
 import ./data { Data, Request, requests_in }
 import ./scripts { random_chain, random_dispatch, random_script }
@@ -89,4 +91,32 @@ test "so do long chains of lookups" (seed: u64, max_passes: u8) {
 
 test "so do jobs that fill several rows, over more batches than there are bells" {
   expect_plain_rounds(each(1, 2), 150, 200, random_dispatch)
+}
+
+// Runs `pass` in a loop, once the run has enough keys to have room for notes.
+fn expect_plain_loop(take pass: List<Statement>) {
+  body: List<Statement> = [
+    let("carried", int(0)),
+    for_range("n", int(100), int(120), [assign("carried", lookup("ints", get("n")))]),
+    for_range("n", get("carried").times(int(0)), int(8), pass),
+  ]
+
+  expect_plain_rounds(each(1, 2, 3), 1, 1000, (edit _) => Script { parameters: ["unused"], body })
+}
+
+// A lookup whose key needs the answer to another.
+fn link(take key: Expr) -> Expr { lookup("ints", lookup("ints", key).plus(int(1000))) }
+
+fn is_pass(n: Int) -> Expr { get("n").equals(int(n)) }
+
+test "a pass that faults whatever its answer is hides the later ones" {
+  expect_plain_loop([emit(choose(is_pass(3), nothing(), int(0)).plus(lookup("ints", get("n"))))])
+}
+
+test "a pass that sets a carried variable isn't skipped" {
+  expect_plain_loop([
+    when(is_pass(0), [assign("carried", link(link(get("n"))))]),
+    when(is_pass(2), [assign("carried", int(500))]),
+    when(is_pass(3), [emit(link(get("carried")))]),
+  ])
 }
