@@ -6,7 +6,7 @@
 
 import hint
 import ./bytecode { Address, Opcode, Place, Program, Register }
-import ./heap { FieldHint }
+import ./heap { FieldHint, Heap }
 import ./words {
   Packed, Tag, are_ints, bits_of, has_tag, huge, is_key, packed_bool, packed_int, tag_of, unknown,
 }
@@ -64,73 +64,27 @@ pub fn run(
     edit step = steps[at]
     left = registers[step.left]
     match step.code {
-      :move => {
-        if left == huge { break }
-        registers[step.to] = left
-      }
-      :size => if has_tag(left, :list) {
-        registers[step.to] = world.heap.packed_size(bits_of(left))
-      } else {
-        if left != unknown { break }
-        registers[step.to] = unknown
-      }
-      :field => if has_tag(left, :record) {
-        value = world.heap.hinted_field(bits_of(left), step.operand, edit step.field)
-        if value == huge { break }
-        registers[step.to] = value
-      } else {
-        if left != unknown { break }
-        registers[step.to] = unknown
-      }
-      :item => {
-        right = registers[step.right]
-        if has_tag(left, :list) and has_tag(right, :int) {
-          if not 0 <= right < world.heap.packed_size(bits_of(left)) { break }
-          value = world.heap.packed_part(bits_of(left), bits_of(right))
-          if value == huge { break }
-          registers[step.to] = value
-        } else {
-          if left != unknown { break }
-          registers[step.to] = unknown
-        }
-      }
+      :move => registers[step.to] = usable(left) else break
+      :size => registers[step.to] = size(world.heap, left) else break
+      :field => registers[step.to] = field(world.heap, left, edit step) else break
+      :item => registers[step.to] = item(world.heap, left, registers[step.right]) else break
       // An int's tag is 0, so its packed form is just a multiple of it.
-      :add => if not on_ints(edit registers, step, left, (a, b) => a.checked_add(b)) { break }
-      :subtract => if not on_ints(edit registers, step, left, (a, b) => a.checked_sub(b)) { break }
-      :multiply => if not on_ints(edit registers, step, left, (a, b) => a.checked_mul(bits_of(b))) {
-        break
-      }
-      :divide => if not on_ints(edit registers, step, left, (a, b) => if b > 0 {
-        some(packed_int(a / b))
-      } else {
-        none
-      }) {
-        break
-      }
-      :remainder => if not on_ints(edit registers, step, left, (a, b) => if b > 0 {
-        some(a % b)
-      } else {
-        none
-      }) {
-        break
-      }
-      :less => if not on_ints(edit registers, step, left, (a, b) => packed_bool(a < b)) { break }
-      :at_most => if not on_ints(edit registers, step, left, (a, b) => packed_bool(a <= b)) {
-        break
-      }
-      :greater => if not on_ints(edit registers, step, left, (a, b) => packed_bool(a > b)) { break }
-      :at_least => if not on_ints(edit registers, step, left, (a, b) => packed_bool(a >= b)) {
-        break
-      }
-      :equal => {
-        right = registers[step.right]
-        if are_comparable(left, right) {
-          registers[step.to] = packed_bool(left == right)
-        } else {
-          if left != unknown and right != unknown { break }
-          registers[step.to] = unknown
-        }
-      }
+      :add => registers[step.to] =
+        on_ints(left, registers[step.right], (a, b) => a.checked_add(b)) else break
+      :subtract => registers[step.to] =
+        on_ints(left, registers[step.right], (a, b) => a.checked_sub(b)) else break
+      :multiply => registers[step.to] = on_ints(left, registers[step.right], product) else break
+      :divide => registers[step.to] = on_ints(left, registers[step.right], quotient) else break
+      :remainder => registers[step.to] = on_ints(left, registers[step.right], remainder) else break
+      :less => registers[step.to] =
+        on_ints(left, registers[step.right], (a, b) => packed_bool(a < b)) else break
+      :at_most => registers[step.to] =
+        on_ints(left, registers[step.right], (a, b) => packed_bool(a <= b)) else break
+      :greater => registers[step.to] =
+        on_ints(left, registers[step.right], (a, b) => packed_bool(a > b)) else break
+      :at_least => registers[step.to] =
+        on_ints(left, registers[step.right], (a, b) => packed_bool(a >= b)) else break
+      :equal => registers[step.to] = equal(left, registers[step.right]) else break
       :lookup => if is_key(left) {
         answer = world.ledgers.value_at(step.operand).find_packed(left, edit step.next_key)
         if tag_of(answer) >= Int(Tag.placeholder) {
@@ -141,15 +95,13 @@ pub fn run(
 
         registers[step.to] = answer
       } else {
-        if left != unknown { break }
-        registers[step.to] = unknown
+        registers[step.to] = spread(left) else break
       }
       :open_list => if has_tag(left, :list) {
         registers[step.left] = packed_int(bits_of(left))
         registers[step.right] = packed_int(bits_of(left)) + world.heap.packed_size(bits_of(left))
       } else {
-        if left != unknown { break }
-        registers[step.right] = unknown
+        registers[step.right] = spread(left) else break
       }
       :emit => if watch.keeps_emitted { break }
       :stop => break
@@ -166,29 +118,11 @@ pub fn run(
         return :pass_ended
       }
       :if_true => {
-        at = if left == packed_bool(true) {
-          step.operand
-        } else if left == packed_bool(false) {
-          at + 1
-        } else if left == unknown {
-          skip(edit registers, program, at)
-        } else {
-          break
-        }
-
+        at = branch(edit registers, program, step, at, left, true) else break
         continue
       }
       :if_false => {
-        at = if left == packed_bool(true) {
-          at + 1
-        } else if left == packed_bool(false) {
-          step.operand
-        } else if left == unknown {
-          skip(edit registers, program, at)
-        } else {
-          break
-        }
-
+        at = branch(edit registers, program, step, at, left, false) else break
         continue
       }
       :if_less => {
@@ -239,22 +173,50 @@ pub fn run(
   :unusual
 }
 
-// Returns whether it has run the step.
-inline fn on_ints(
-  edit registers: [Packed],
-  step: Step,
-  left: Packed,
-  f: fn(Packed, Packed) -> Packed?,
-) -> Bool {
-  right = registers[step.right]
-  if are_ints(left, right) {
-    registers[step.to] = f(left, right) else return false
-  } else {
-    if not is_undecided(left, right) { return false }
-    registers[step.to] = unknown
-  }
+// The functions below return none for a case that isn't usual.
+inline fn usable(value: Packed) -> Packed? {
+  if value == huge { none } else { value }
+}
 
-  true
+// Handles an operand that isn't what its op needs.
+inline fn spread(operand: Packed) -> Packed? {
+  if operand == unknown { unknown } else { none }
+}
+
+inline fn size(heap: Heap, list: Packed) -> Packed? {
+  if has_tag(list, :list) { heap.packed_size(bits_of(list)) } else { spread(list) }
+}
+
+inline fn field(heap: Heap, record: Packed, edit step: Step) -> Packed? {
+  if not has_tag(record, :record) { return spread(record) }
+  usable(heap.hinted_field(bits_of(record), step.operand, edit step.field))
+}
+
+inline fn item(heap: Heap, list: Packed, at: Packed) -> Packed? {
+  if not has_tag(list, :list) { return spread(list) }
+  if not has_tag(at, :int) { return spread(at) }
+  if not 0 <= at < heap.packed_size(bits_of(list)) { return none }
+  usable(heap.packed_part(bits_of(list), bits_of(at)))
+}
+
+inline fn equal(left: Packed, right: Packed) -> Packed? {
+  if are_comparable(left, right) { return packed_bool(left == right) }
+  spread(left) else spread(right)
+}
+
+inline fn on_ints(left: Packed, right: Packed, f: fn(Packed, Packed) -> Packed?) -> Packed? {
+  if are_ints(left, right) { return f(left, right) }
+  if is_undecided(left, right) { unknown } else { none }
+}
+
+inline fn product(a: Packed, b: Packed) -> Packed? { a.checked_mul(bits_of(b)) }
+
+inline fn quotient(a: Packed, b: Packed) -> Packed? {
+  if b > 0 { packed_int(a / b) } else { none }
+}
+
+inline fn remainder(a: Packed, b: Packed) -> Packed? {
+  if b > 0 { a % b } else { none }
 }
 
 // Whether an op on two ints gives a placeholder, and not a fault.
@@ -268,7 +230,20 @@ inline fn are_comparable(left: Packed, right: Packed) -> Bool {
   (a | b) < Int(Tag.list) or (a != b and max(a, b) < Int(Tag.placeholder))
 }
 
-// These three run the branch at `at`, and return the address to go on from.
+// These four run the branch at `at`, and return the address to go on from.
+inline fn branch(
+  edit registers: [Packed],
+  program: Program,
+  step: Step,
+  at: Size,
+  condition: Packed,
+  truth: Bool,
+) -> Size? {
+  if condition == packed_bool(truth) { return step.operand }
+  if condition == packed_bool(not truth) { return at + 1 }
+  if condition == unknown { skip(edit registers, program, at) } else { none }
+}
+
 inline fn compare(
   edit registers: [Packed],
   program: Program,
