@@ -8,13 +8,14 @@
 2. My data sources are never asked for the same key twice in one run, whichever scripts want it.
 3. A lookup behind a branch that isn't decided yet is never sent.
 4. Lookups that don't depend on each other share a round, even in a loop, and even after a branch that isn't decided yet. Each source gets one batch in a round.
-5. A parked script takes little memory, however many lookups it's waiting for.
+5. A parked script takes little memory, however many lookups it's waiting for. Notes that only save time are bounded by the run's keys, as README.md says.
 6. If I return a batch wrongly, it's refused and changes nothing.
 
 ## Other rules
 - A script is refused when it's loaded if it uses a name that isn't in scope, declares one that is, or has `next_pass` or `leave_loop` outside a loop.
 - A job that faults has no result: what it emitted before the fault is dropped.
 - A pass counts toward `max_loop_passes` when it reaches the end of its body or a `next_pass`. One that ends in `leave_loop` or `stop` doesn't. The limit has no default, since SPEC.md gives none.
+- A batch's keys are in the order that they're first wanted: by scripts in the order that they were loaded, and then by jobs in the order that they were started.
 - A batch is returned whole and once, by `answer` or by `give_up`. A key that was given up on stays failed for the rest of the run.
 - A ScriptId or a JobId is only for the run that returned it. In another run it means some other script or job, or panics.
-- A run holds fewer than 2^32 jobs, texts, and list items and fields. Scripts and values can nest as deeply as the stack allows, which is over 10,000 levels in a program. Going past either limit panics.
+- A run holds fewer than 2^32 jobs, texts, and keys of any one source. Scripts and values can nest as deeply as the stack allows, which is over 10,000 levels in a program. Going past either limit panics.

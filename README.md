@@ -79,27 +79,36 @@ A lookup is sent as soon as its key is known and no undecided branch can keep th
 A variable that the held code may assign isn't known either. A fault that might happen holds nothing up, so a job that ends in a fault may have asked for keys that come after it.
 
 ## How it works
-In each round, a job runs exactly as it would alone, up to its first unanswered lookup, and is parked there. Then a copy of its registers runs on, with placeholders for what's missing, only to find more keys. That copy is thrown away, so a parked job is just a place and a few registers, however many lookups it's waiting for. The price is that a round may cost a job as much as running the rest of its script once.
+In each round, a job runs exactly as it would alone, up to its first unanswered lookup, and is parked there. Then a copy of its registers runs on, with placeholders for what's missing, only to find more keys. That copy is thrown away, so a parked job is a place and a few registers, however many lookups it's waiting for. A round may cost a job as much as running the rest of its script once, but these usually make it much less:
 
-These times are from test/large.stet, on one core, and leave out the host's fetching.
+- **Jobs with the same script and arguments are run once,** unless an argument is a list or a record.
+- **A job sleeps** until a batch that it's waiting for is returned.
+- **Only the open passes of a `for_each` or a `for_range` are looked at again,** if it's the outermost loop and its passes don't depend on each other. The notes that this takes are paid for by the run's keys: in each round, the jobs get equal shares of 16 packed words for each key, and go without the notes that don't fit.
+- **`next_round` and `answer` use every idle core** when they have enough to do. The batches are the same on any number of cores. Set `STET_CORES=1` to use one.
+
+These times are on 4 cores, and leave out the host's fetching. The first three are from test/waves.stet, and the rest from test/large.stet.
 
 | Load | Rounds | Keys | Time |
 |-|-:|-:|-:|
-| 100,000 dispatch jobs over 100 stores, each with 50 couriers | 3 | 9,100 | 0.33 s |
-| 10,000 of them, each with a store of its own | 3 | 910,000 | 0.14 s |
-| 1,000 jobs, each a chain of 1,000 lookups | 1,000 | 1,000,000 | 0.38 s |
+| A wave of 30,000 jobs of three scripts over 2,000 stores, with late batches | 20 | 640,000 | 0.18 s, or 0.33 s on one core |
+| The same, with large ids that are far apart | 20 | 640,000 | 0.29 s |
+| The same, with no two jobs alike | 20 | 640,000 | 0.41 s |
+| 100,000 dispatch jobs over 100 stores, each with 50 couriers | 3 | 9,100 | 0.006 s |
+| 10,000 of them, each with a store of its own | 3 | 910,000 | 0.13 s |
+| 1,000 jobs, each a chain of 1,000 lookups | 1,000 | 1,000,000 | 0.20 s |
 
-A million of those dispatch jobs, all parked, take about 110 bytes each, and their script takes 2 KB. A run keeps every answer and result until it's dropped, so begin a new one for each wave of work.
+Three of those waves peak at 86 MB, with the host's own answers. A million dispatch jobs, all parked and all different, take about 105 bytes each, and a job that's like another takes only its JobId. A run keeps every argument, answer and result until it's dropped, so begin a new one for each wave of work.
 
 ## What's proved, and what's tested
 **Proved,** for calls that return:
-- Each source's ledger of keys puts each new key in its next batch, and never hands out a key twice. An answer that it has recorded never changes. Passing those keys to and from the host is only tested.
+- A source's count of sent keys never goes down, and each batch takes the positions in its ledger that no earlier batch took. Which keys are at those positions is only tested.
+- A ledger holds the answer that it has just been given for a key.
 - A call of `answer` or `give_up` that's refused changes nothing. Which calls are refused is only tested.
 
-**Only tested,** with examples, and with random scripts against two plain interpreters in tests/:
+**Only tested,** with examples, and with random scripts against plain interpreters in tests/:
 - Each job gets the result or the fault that it would get alone, even when jobs start late and batches come back out of order.
-- The host never sees a key twice in a run.
+- The host never sees a key twice in a run, and an answer never changes.
 - A key is sent only if the script will want it, or else fault, whatever the missing answers are.
-- Each round has all the keys that the table above allows.
+- Each round has all the keys that the table above allows, in the order that running every job from the top would find them.
 
-That a parked job doesn't grow with its lookups is tested by one example, and the bytes were measured by hand. The interpreter's indexes are checked at run time.
+Those tests run on one thread, and test/waves.stet checks its batches and results on several. That a parked job doesn't grow with its lookups, beyond its share of notes, is tested by examples, and the bytes were measured by hand. The interpreter's indexes are checked at run time.

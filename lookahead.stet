@@ -21,8 +21,8 @@ pub type Need = faults.Need
 pub type Kind = faults.Kind
 pub type InvalidScript = compiler.InvalidScript
 
-// Jobs that share their lookups. It keeps every answer and result until it's dropped. It can't be
-// copied, since both copies would ask for the same keys.
+// Jobs that share their lookups. It keeps every argument, answer and result until it's dropped. It
+// can't be copied, since both copies would ask for the same keys.
 pub unique type Run {
   world: World = World {},
   lots: List<Lot> = [],
