@@ -3,7 +3,6 @@
 
 part drafts
 
-import hint
 import parallel
 import ./index { prefetch_lead }
 import ./texts { TextId, Texts }
@@ -139,7 +138,6 @@ pub inline fn Heap.hinted_field(self, record: Int, name: TextId, edit known: Fie
   @cells.prefetch_after(record)
   header = @cells.get_packed(record)
   if header != known.header {
-    hint.cold_path()
     at = @shapes.key_at(bits_of(header)).find_where(other => other == name) else -1
     known = FieldHint { header, offset: u32(at + 1) }
   }

@@ -1,8 +1,6 @@
 // A hash table that finds where a key is in its owner's list. It takes 4 bytes a slot, since it
 // doesn't hold the keys.
 
-import hint
-
 pub trait Hashed { hash(self) -> u64 }
 
 // The hashes have no secret seed, so someone could choose keys that collide. A key that finds this
@@ -101,19 +99,19 @@ inline fn Index.probe<K: Key + Plain + Hashed>(edit self, key: K, is_at: fn(Size
 }
 
 fn Index.crowd(edit self, key: K) -> Size {
-  hint.no_inline()
   position = @crowded.get_or_insert(key, @size)
   if position == @size { @size += 1 }
   position
 }
 
 fn Index.grow<K: Key + Plain + Hashed>(edit self, key_at: fn(Size) -> K) {
-  hint.no_inline()
   (count, slot_count) = (@size, @slots.size * 2)
 
   // The old slots are freed before the new ones are made.
-  self = Index { slots: [], crowded: Map(), size: 0 }
-  @slots = List.filled(slot_count, 0)
+  @slots = []
+  @slots.grow_by(slot_count, 0)
+  @crowded.clear()
+  @size = 0
   for at in 0..count {
     if at + prefetch_lead < count { @prefetch(key_at(at + prefetch_lead)) }
     _ = @probe(key_at(at), _ => false)

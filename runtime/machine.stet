@@ -2,7 +2,6 @@
 //
 // Every op that has operands is here in full, but quick.stet runs those that it can.
 
-import hint
 import ./bytecode { Address, Op, Opcode, Place, Program }
 import ./dead_ends { Trail }
 import ./faults { Fault, Need }
@@ -86,7 +85,6 @@ fn Machine.explore_op(
   edit trail: Trail,
   head: Address,
 ) -> Pause? fails Fault {
-  hint.no_inline()
   op = program.code[@place.at]
   if op.code is not :repeat { return @run_op(op, program, world) }
   @repeat(op)
@@ -123,7 +121,6 @@ inline fn Machine.run_quickly(edit self, program: Program, world: World, watch: 
 
 // Runs the op at `place`, whatever its operands are.
 fn Machine.run_op(edit self, op: Op, program: Program, world: World) -> Pause? fails Fault {
-  hint.no_inline()
   (left, right) = (@registers.get(op.left), @registers.get(op.right))
   match op.code {
     :stop => return :finished
@@ -221,7 +218,6 @@ inline fn Machine.block_on(edit self, request: Request, found: Word, world: Worl
     @requests.push(request)
     if @requests.size >= @request_limit { @drop_repeats() }
   } else if found == ledger.failed {
-    hint.cold_path()
     fail :lookup_failed(world.ledgers.key_at(request.source), world.load_key(request.key))
   } else {
     @awaits |= ledger.bells_of(found)
@@ -230,7 +226,6 @@ inline fn Machine.block_on(edit self, request: Request, found: Word, world: Worl
 
 // Keeps a loop that wants the same keys over and over from filling the memory.
 fn Machine.drop_repeats(edit self) {
-  hint.no_inline()
   @requests = Set.of(@requests).into_list()
   @request_limit = max(first_request_limit, 2 * @requests.size)
 }

@@ -4,7 +4,6 @@
 // an op that allocates. It calls no function, so that its state stays in
 // the processor's registers.
 
-import hint
 import ./bytecode { Address, Opcode, Place, Program, Register }
 import ./heap { FieldHint, Heap }
 import ./words {
@@ -58,7 +57,6 @@ pub fn run(
   world: World,
   watch: Watch,
 ) -> Exit {
-  hint.no_inline()
   var at: Size = place.at
   loop {
     edit step = steps[at]

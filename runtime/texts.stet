@@ -1,6 +1,5 @@
 // A run's texts. Equal texts have the same id, so a script never reads a text's bytes.
 
-import hint
 import ./index { Hashed, Index, mix }
 
 pub type TextId = u32
@@ -81,7 +80,6 @@ inline fn short_entry(bytes: [u8]) -> Entry {
 fn long_entry(position: Size) -> Entry { Entry { low: u64(position), high: long_mark } }
 
 fn Texts.add_long(edit self, text: Str) -> Size {
-  hint.no_inline()
   if @long.position(text) is some(known) { return known }
   @long.add(text)
   @long.size - 1

@@ -1,6 +1,5 @@
 // What a register holds, and a list that packs those tightly.
 
-import hint
 import ./index { Hashed, mix }
 
 // The order matters to the tests on packed words, below and in quick.stet.
@@ -85,14 +84,12 @@ pub inline fn Cells.get(self, at: Int) -> Word {
   cell = @cells[at]
   (tag, bits) = (cell & wide_tag, Int(cell >> tag_bits))
   if tag != wide_tag { return Word { tag: Tag.all[tag], bits } }
-  hint.cold_path()
   @wide[at >> narrow_bits][bits]
 }
 
 pub inline fn Cells.get_packed(self, at: Int) -> Packed {
   cell = Int(@cells[at])
   if tag_of(cell) != wide_tag { return cell }
-  hint.cold_path()
   @wide[at >> narrow_bits][bits_of(cell)].pack()
 }
 
@@ -110,7 +107,6 @@ pub inline fn Cells.reserve(edit self, more: Size) {
 }
 
 fn Cells.leap(edit self, needed: Int) {
-  hint.no_inline()
   while @reserved < needed { @reserved = max(@reserved * leap_factor, first_leap) }
   var larger = List<i32>()
   larger.reserve_exact(@reserved)
@@ -120,11 +116,8 @@ fn Cells.leap(edit self, needed: Int) {
 
 pub inline fn Cells.push(edit self, word: Word) { @cells.push(@pack(@cells.size, word)) }
 
-// The same, for a caller that seldom needs it.
-pub fn Cells.push_any(edit self, word: Word) {
-  hint.no_inline()
-  @push(word)
-}
+// The same, but not inline, for a caller that seldom needs it.
+pub fn Cells.push_any(edit self, word: Word) { @push(word) }
 
 // Adds a word if it fits in a cell, and returns whether it did.
 pub inline fn Cells.push_narrow(edit self, packed: Packed) -> Bool {
@@ -155,7 +148,6 @@ inline fn Cells.pack(edit self, at: Int, word: Word) -> i32 {
 }
 
 fn Cells.pack_wide(edit self, at: Int, word: Word) -> i32 {
-  hint.no_inline()
   @wide.grow_to((at >> narrow_bits) + 1, [])
   edit words = @wide[at >> narrow_bits]
   words.push(word)

@@ -53,9 +53,11 @@ test "they can be items and keys" {
   ])
 }
 
+fn tenfold(n: Int) -> Expr { lookup("tenfold", int(n)) }
+
 test "they can be answers" {
   n = each(1 << 20, 1 << 40, 1 << 59)
-  expect play([emit(lookup("tenfold", int(n)).plus(int(1)))]).outcome == finished([10 * n + 1])
+  expect play([emit(tenfold(n).plus(int(1)))]).outcome == finished([10 * n + 1])
 }
 
 test "a loop can count across a limit while it waits" {
