@@ -6,7 +6,6 @@ import lookahead/script {
 }
 import ./alone { run_alone }
 import ./data { Data }
-import ./host { finished, play }
 import ./plain { expect_plain_rounds }
 
 const edges: List<Int> = [1 << 28, 1 << 60].flat_map(edge => [-edge - 1, -edge, edge - 1, edge])
@@ -53,11 +52,12 @@ test "they can be items and keys" {
   ])
 }
 
-fn tenfold(n: Int) -> Expr { lookup("tenfold", int(n)) }
-
 test "they can be answers" {
-  n = each(1 << 20, 1 << 40, 1 << 59)
-  expect play([emit(tenfold(n).plus(int(1)))]).outcome == finished([10 * n + 1])
+  edge = Value.int(each(edges))
+  var run = Run.new(0)
+  job = run.start(run.load(Script { parameters: [], body: [emit(lookup("ints", int(1)))] }), [])
+  for batch in run.next_round() { run.answer(batch, [edge]) }
+  expect run.next_round().is_empty() and run.outcome(job) == :finished([edge])
 }
 
 test "a loop can count across a limit while it waits" {
