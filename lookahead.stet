@@ -8,7 +8,7 @@ pub module
 import ./runtime/bytecode { Place }
 import ./runtime/compiler
 import ./runtime/faults
-import ./runtime/ledger { Bells, failed, is_awaited, round_bell }
+import ./runtime/ledger { Bells, round_bell }
 import ./runtime/parking { Lot, room_for_notes }
 import ./runtime/values
 import ./runtime/world { World }
@@ -24,7 +24,7 @@ pub type InvalidScript = compiler.InvalidScript
 // Jobs that share their lookups. It keeps every argument, answer and result until it's dropped. It
 // can't be copied, since both copies would ask for the same keys.
 pub unique type Run {
-  world: World = World {},
+  world: World = World.new(),
   lots: List<Lot> = [],
   max_loop_passes: Int,
   job_count: u32 = 0,
@@ -39,15 +39,15 @@ pub unique type Run {
 pub type ScriptId { number: u32 }
 pub type JobId { number: u32, script: u32, task: u32 }
 
-// The keys that a round wants from one data source. No other batch of the run has any of them.
-pub type Batch { pub readonly source: Text, pub readonly keys: List<Key>, first: Size }
+// The `keys` that a round wants from one data `source`. No other batch of the run has any of them.
+pub type Batch = world.Batch
 
 // A finished job's result is the values that it emitted.
 pub type Outcome = running | finished(List<Value>) | faulted(Fault)
 
 pub data WrongArgumentCount { expected: Size, given: Size }
 
-pub type Refusal = not_from_this_run | already_returned | wrong_answer_count
+pub type Refusal = world.Refusal
 
 // A job faults if its loops complete more than `max_loop_passes` passes in all. That's what ends an
 // endless loop, even one that's only met while looking ahead, so choose a number that you can
@@ -84,25 +84,14 @@ pub fn Run.next_round(edit self) -> List<Batch> {
   rung = replace(edit @rung, 0) | round_bell
   room = room_for_notes(@world.key_count(), @lots.sum(Lot.parked_count))
   for edit lot in @lots { lot.take_turns(edit @world, rung, room) }
-
-  var batches = List<Batch>()
-  for source in 0..@world.ledgers.size {
-    (keys, first) = @world.send(source) else continue
-    batches.push(Batch { source: @world.ledgers.key_at(source), keys, first })
-  }
-
-  batches
+  @world.send_all()
 }
 
 // Returns a batch, with an answer for each of its keys, in the same order.
 pub fn Run.answer(edit self, batch: Batch, answers: [Value]) fails Refusal {
   claim if fails { identical(self, old self) }
 
-  source = @source_awaiting(batch)
-  if answers.size != batch.keys.size { fail :wrong_answer_count }
-
-  edit ledger = @world.ledgers.value_at(source)
-  @world.heap.store_all(answers, (at, word) => { @rung |= ledger.settle(batch.first + at, word) })
+  @rung |= @world.answer(batch, answers)
 }
 
 // Returns a batch that the host couldn't fetch. Its keys aren't asked for again, and a job faults
@@ -110,22 +99,7 @@ pub fn Run.answer(edit self, batch: Batch, answers: [Value]) fails Refusal {
 pub fn Run.give_up(edit self, batch: Batch) fails Refusal {
   claim if fails { identical(self, old self) }
 
-  source = @source_awaiting(batch)
-  edit ledger = @world.ledgers.value_at(source)
-  for at in 0..batch.keys.size { @rung |= ledger.settle(batch.first + at, failed) }
-}
-
-// Returns the number of a batch's source, if this run sent those keys and is waiting for them.
-fn Run.source_awaiting(self, batch: Batch) -> Size fails Refusal {
-  source = @world.ledgers.position(batch.source) else fail :not_from_this_run
-  ledger = @world.ledgers.value_at(source)
-  if batch.first > ledger.sent - batch.keys.size { fail :not_from_this_run }
-  for at, key in batch.keys {
-    if not @world.is_same_key(ledger.key_at(batch.first + at), key) { fail :not_from_this_run }
-    if not is_awaited(ledger.answer_at(batch.first + at)) { fail :already_returned }
-  }
-
-  source
+  @rung |= @world.give_up(batch)
 }
 
 // Whether every job has finished or faulted.
@@ -146,15 +120,5 @@ pub fn Run.outcome(self, id: JobId) -> Outcome {
 pub WrongArgumentCount is Shown {
   fn text(self) -> Text {
     "the script takes {@expected.with_noun("argument", "arguments")}, but was given {@given}"
-  }
-}
-
-pub Refusal is Shown {
-  fn text(self) -> Text {
-    match self {
-      :not_from_this_run => "this run didn't send that batch"
-      :already_returned => "that batch has already been returned"
-      :wrong_answer_count => "a batch needs exactly one answer for each of its keys"
-    }
   }
 }
