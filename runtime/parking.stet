@@ -46,6 +46,8 @@ type Row {
   // For each in turn, the part of its frame that's in use and then its scout's notes.
   saved: Cells = Cells.new(),
   awaits: Bells = 0,
+  // The largest `notes_size` of its tasks.
+  most_notes: u32 = 0,
 }
 
 // What a row's turn has to pass on to the rest of the run.
@@ -94,11 +96,12 @@ pub fn Lot.add(edit self, start: Place, arguments: [Word]) -> u32 {
   task
 }
 
-// Gives a turn to each task that awaits a bell that has rung. Each may keep `room` cells of notes.
+// Gives a turn to each task that awaits a bell that has rung. Every task, even one that sleeps on,
+// may keep `room` cells of notes.
 pub fn Lot.take_turns(edit self, edit world: World, rung: Bells, room: u32) {
   var awake = List<Size>()
   for at, row in @rows {
-    if row.awaits & rung != 0 { awake.push(at) }
+    if row.awaits & rung != 0 or row.most_notes > room { awake.push(at) }
   }
 
   for group in awake.chunks(rows_at_once) {
@@ -133,13 +136,18 @@ fn Row.take_turns(
   rung: Bells,
   room: u32,
 ) -> Report {
-  var report = Report {}, saved = Cells.new(), next = 0, kept = 0, awaits: Bells = 0
+  var report = Report {}, saved = Cells.new(), next = 0, kept = 0
+  var awaits: Bells = 0, most_notes: u32 = 0
   for at in 0..@parked.size {
     edit parked = @parked[at]
     (first, end) = (next, next + parked.frame_size + parked.notes_size)
     next = end
     if parked.awaits & rung == 0 {
-      for cell in first..end { saved.push(@saved.get(cell)) }
+      // A task's share shrinks as others start.
+      if parked.notes_size > room { parked.notes_size = 0 }
+      for cell in first..first + parked.frame_size + parked.notes_size {
+        saved.push(@saved.get(cell))
+      }
     } else {
       var extras = if edit parked.extras is some(boxed) {
         replace(edit boxed.value, Extras {})
@@ -180,12 +188,13 @@ fn Row.take_turns(
     }
 
     awaits |= parked.awaits
+    most_notes = max(most_notes, parked.notes_size)
     @parked.swap(kept, at)
     kept += 1
   }
 
   @parked.truncate(kept)
-  (@saved, @awaits) = (saved, awaits)
+  (@saved, @awaits, @most_notes) = (saved, awaits, most_notes)
   report.requests = machine.requests.take()
   report
 }
