@@ -30,6 +30,9 @@ pub const huge: Packed = Int.min_value() + wide_tag
 pub const unknown: Packed = placeholder.pack()
 
 pub inline fn Word.pack(self) -> Packed {
+  claim (result == huge) == not -(1 << packed_bits) <= @bits < 1 << packed_bits
+  claim result == huge or (tag_of(result) == Int(@tag) and bits_of(result) == @bits)
+
   if -(1 << packed_bits) <= @bits < 1 << packed_bits { packed_int(@bits) | Int(@tag) } else { huge }
 }
 
@@ -58,6 +61,8 @@ pub inline fn hash_of(tag: Int, bits: Int) -> u64 {
 const narrow_bits = 28
 
 pub inline fn Word.narrow(self) -> i32? {
+  claim if result is some(cell) { tag_of(cell) == Int(@tag) and bits_of(cell) == @bits }
+
   if not -(1 << narrow_bits) <= @bits < 1 << narrow_bits { return none }
   i32(packed_int(@bits)) | i32(Int(@tag))
 }
@@ -76,11 +81,31 @@ pub type Cells {
   reserved: Size = 0,
 }
 
+// The word at a position. It's none if there's no such cell, or if that points to no wide word.
+pub spec fn Cells.word_at(self, at: Int) -> Word? {
+  opaque
+
+  cell = Int(try @cells.get(at))
+  if tag_of(cell) != wide_tag { return unpack(cell) }
+  (try @wide.get(at >> narrow_bits)).get(bits_of(cell))
+}
+
 pub fn Cells.new() -> Cells { Cells {} }
+
+// Whether it still has each word that `before` had.
+pub spec fn Cells.keeps(self, before: Cells) -> Bool { @keeps_all_but(before, -1) }
+
+pub spec fn Cells.keeps_all_but(self, before: Cells, changed: Int) -> Bool {
+  every at in 0..before.size() {
+    if at != changed and before.word_at(at) is not none { @word_at(at) == before.word_at(at) }
+  }
+}
 
 pub fn Cells.size(self) -> Size { @cells.size }
 
 pub inline fn Cells.get(self, at: Int) -> Word {
+  claim @word_at(at) == result
+
   cell = @cells[at]
   (tag, bits) = (cell & wide_tag, Int(cell >> tag_bits))
   if tag != wide_tag { return Word { tag: Tag.all[tag], bits } }
@@ -88,6 +113,8 @@ pub inline fn Cells.get(self, at: Int) -> Word {
 }
 
 pub inline fn Cells.get_packed(self, at: Int) -> Packed {
+  claim @word_at(at) is some(word) and result == word.pack()
+
   cell = Int(@cells[at])
   if tag_of(cell) != wide_tag { return cell }
   @wide[at >> narrow_bits][bits_of(cell)].pack()
@@ -102,6 +129,8 @@ pub inline fn Cells.prefetch_after(self, at: Int) { @cells.prefetch(at +% 32) }
 // Makes room in a list that may grow large. It leaps, since room that's never written takes no
 // memory, and a new block can be one that an earlier run has freed, where one that grows can't.
 pub inline fn Cells.reserve(edit self, more: Size) {
+  claim @size() == (old self).size() and @keeps(old self)
+
   needed = @cells.size + more
   if @reserved < needed <= last_leap { @leap(needed) }
 }
@@ -114,7 +143,12 @@ fn Cells.leap(edit self, needed: Int) {
   @cells = larger
 }
 
-pub inline fn Cells.push(edit self, word: Word) { @cells.push(@pack(@cells.size, word)) }
+pub inline fn Cells.push(edit self, word: Word) {
+  claim @size() == (old self).size() + 1 and @keeps(old self)
+  claim @word_at((old self).size()) == word
+
+  @cells.push(@pack(@cells.size, word))
+}
 
 // The same, but not inline, for a caller that seldom needs it.
 pub fn Cells.push_any(edit self, word: Word) { @push(word) }
@@ -134,7 +168,12 @@ pub inline fn Cells.grow_by(edit self, count: Size) -> Size {
 }
 
 // A wide word's room isn't reused, so only set a cell that holds a narrow one.
-pub inline fn Cells.set(edit self, at: Int, word: Word) { @cells[at] = @pack(at, word) }
+pub inline fn Cells.set(edit self, at: Int, word: Word) {
+  claim @size() == (old self).size() and @keeps_all_but(old self, at)
+  claim @word_at(at) == word
+
+  @cells[at] = @pack(at, word)
+}
 
 // Adds cells that came from `narrow`, and returns the position of the first.
 pub fn Cells.extend_narrow(edit self, more: [i32]) -> Size {
