@@ -1,7 +1,7 @@
 // Every key that a run has wanted from one data source, and what has become of it.
 
-import ./index { Index }
-import ./words { Cells, Packed, Word, bits_of, hash_of, huge, tag_of }
+import ./index { Index, are_distinct }
+import ./words { Cells, Packed, Word, bits_of, hash_of, huge, is_key, tag_of, unpack }
 
 // Each batch has a bell, which rings when it's returned and wakes the tasks that await it. A set of
 // bells is a bit for each. Batches that are far apart share one, which only costs a needless turn.
@@ -33,25 +33,63 @@ pub type Ledger {
   pub readonly sent: Size,
   // The next batch's bell.
   bell: Bell,
+  pub readonly answers: ProofOnly<List<Word>>,
 }
-  claim @sent <= @size()
-  // A key that has been sent stays sent. Only `ask` and `settle` change an entry, and their claims
-  // say that no key is lost or moved, and that an answer is final.
-  claim every pub method { @sent >= old @sent and @size() >= (old self).size() }
+  // No key is here twice, so none is in a batch twice, or in two batches.
+  claim are_distinct(@keys())
+  claim @sent <= @keys().size and @answers.size == @keys().size
+  // A key has no answer until it has been sent.
+  claim every at in @sent..@answers.size { is_awaited(@answers[at]) }
+  claim every answer in @answers { answer != missing }
+  // The cells and the index hold just those keys and answers.
+  claim @index.is_sound() and @entries.size() == 2 * @keys().size
+  claim every at, key in @keys() { @entries.word_at(2 * at) == key }
+  claim every at, answer in @answers { @entries.word_at(2 * at + 1) == answer }
+  claim every method { @follows(old self) }
+
+pub spec fn Ledger.keys(self) -> [Word] { @index.keys }
+
+// No key is lost or moved, one that has been sent stays sent, and an answer is final.
+pub spec fn Ledger.follows(self, before: Ledger) -> Bool {
+  before.keys().is_prefix_of(@keys())
+    and @sent >= before.sent
+    and every at, answer in before.answers { is_awaited(answer) or @answers.get(at) == answer }
+}
+
+// A key's answer, or `missing` if it isn't here.
+pub spec fn Ledger.answer_for(self, key: Word) -> Word {
+  at = @keys().find_where(known => known == key) else return missing
+  @answers[at]
+}
 
 pub fn Ledger.new(bell: Bell) -> Ledger {
-  claim result.sent == 0 and result.size() == 0
+  claim result.sent == 0 and result.keys().is_empty()
 
-  Ledger { entries: Cells.new(), index: Index.new(), sent: 0, bell }
+  Ledger { entries: Cells.new(), index: Index.new(), sent: 0, bell, answers: proof_only([]) }
 }
 
-pub fn Ledger.size(self) -> Size { @entries.size() / 2 }
+pub fn Ledger.size(self) -> Size {
+  claim result == @keys().size
 
-pub inline fn Ledger.key_at(self, at: Size) -> Word { @entries.get(2 * at) }
+  @entries.size() / 2
+}
 
-pub inline fn Ledger.answer_at(self, at: Size) -> Word { @entries.get(2 * at + 1) }
+pub inline fn Ledger.key_at(self, at: Size) -> Word {
+  claim @keys().get(at) == result
+
+  @entries.get(2 * at)
+}
+
+pub inline fn Ledger.answer_at(self, at: Size) -> Word {
+  claim @answers.get(at) == result
+
+  @entries.get(2 * at + 1)
+}
 
 pub fn Ledger.find(self, key: Word) -> Word {
+  claim result == @answer_for(key)
+  claim (result == missing) == not @keys().has(key)
+
   @answer_at(@index.position(key, known => @key_at(known)) else return missing)
 }
 
@@ -59,6 +97,8 @@ pub fn Ledger.find(self, key: Word) -> Word {
 // after the key. Jobs come back for their keys in the order that they first asked, so that's often
 // right, and it saves a hash and a cache miss.
 pub inline fn Ledger.find_packed(self, key: Packed, edit guess: u32) -> Packed {
+  claim if is_key(key) { result == huge or result == @answer_for(unpack(key)).pack() }
+
   var at: Size = guess
   if 2 * at >= @entries.size() or @entries.get_packed(2 * at) != key {
     hash = hash_of(tag_of(key), bits_of(key))
@@ -81,21 +121,28 @@ pub inline fn Ledger.prefetch(self, key: Word) { @index.prefetch(key) }
 
 // A key that's new goes into the next batch.
 pub inline fn Ledger.ask(edit self, key: Word) {
+  spec keys = (old self).keys()
+  spec answers = old @answers
   claim @sent == old @sent
-  tested claim every at in 0..(old self).size() {
-    @key_at(at) == (old self).key_at(at) and @answer_at(at) == (old self).answer_at(at)
+  claim if keys.has(key) {
+    @keys() == keys and @answers == answers
+  } else {
+    @keys() == keys + [key] and @answers == answers + [@awaited()]
   }
 
-  if @index.position_or_insert(key, known => @entries.get(2 * known)) == @size() {
+  (size, awaited) = (@size(), @awaited())
+  if @index.position_or_insert(key, known => @entries.get(2 * known)) == size {
     @entries.reserve(2)
     @entries.push(key)
-    @entries.push(@awaited())
+    @entries.push(awaited)
+    @answers = proof_only(@answers + [awaited])
   }
 }
 
 // Sends the keys that are left, and returns the position of the first.
 pub fn Ledger.send(edit self, next_bell: Bell) -> Size {
-  claim result == old @sent and @sent == @size()
+  claim result == old @sent and @sent == @keys().size
+  claim @keys() == (old self).keys() and @answers == old @answers
 
   @bell = next_bell
   replace(edit @sent, @size())
@@ -105,13 +152,11 @@ pub fn Ledger.send(edit self, next_bell: Bell) -> Size {
 pub inline fn Ledger.settle(edit self, at: Size, answer: Word) -> Bells {
   require at < @sent, is_awaited(@answer_at(at))
   require answer.tag is not :placeholder or answer == failed
-  claim @answer_at(at) == answer and @sent == old @sent
-  tested claim every other in 0..@size() {
-    @key_at(other) == (old self).key_at(other)
-      and (other == at or @answer_at(other) == (old self).answer_at(other))
-  }
+  claim @keys() == (old self).keys() and @sent == old @sent
+  claim @answers == (old @answers).with_item_at(at, answer)
 
   bells = bells_of(@answer_at(at))
   @entries.set(2 * at + 1, answer)
+  @answers = proof_only(@answers.with_item_at(at, answer))
   bells
 }
