@@ -34,6 +34,12 @@ pub unique type Run {
   // The bells of the batches that have been returned since the last round.
   rung: Bells = 0,
 }
+  // No source is asked for the same key twice in a run.
+  claim world.has_no_key_twice(@sent())
+  claim every method except [next_round] { @sent() == (old self).sent() }
+
+// Every batch that `next_round` has returned, in order.
+pub spec fn Run.sent(self) -> [Batch] { @world.sent }
 
 // These two only mean something to the run that returned them.
 pub type ScriptId { number: u32 }
@@ -54,6 +60,7 @@ pub type Refusal = world.Refusal
 // afford.
 pub fn Run.new(max_loop_passes: Int) -> Run {
   require max_loop_passes >= 0
+  claim result.sent().is_empty()
 
   Run { max_loop_passes }
 }
@@ -72,7 +79,7 @@ pub fn Run.start(edit self, script: ScriptId, arguments: [Value]) -> JobId
   if arguments.size != expected { fail WrongArgumentCount { expected, given: arguments.size } }
 
   start = Place { at: 0, passes_left: @max_loop_passes }
-  task = lot.add(start, arguments.map(argument => @world.heap.store(argument)))
+  task = lot.add(start, arguments.map(argument => @world.store(argument)))
   @job_count += 1
   JobId { number: @job_count - 1, script: script.number, task }
 }
@@ -80,6 +87,8 @@ pub fn Run.start(edit self, script: ScriptId, arguments: [Value]) -> JobId
 // Runs every job as far as it can go, and returns one batch for each source that has new keys.
 // Earlier batches may still be out, and their keys aren't asked for again.
 pub fn Run.next_round(edit self) -> List<Batch> {
+  claim @sent() == (old self).sent() + result
+
   @jobs_seen = @job_count
   rung = replace(edit @rung, 0) | round_bell
   room = room_for_notes(@world.key_count(), @lots.sum(Lot.parked_count))

@@ -226,7 +226,7 @@ fn Compiler.compute(edit self, expr: Expr, to: Register, edit world: World) fail
     }
     :field_of(record, name) => {
       left = @peek_operand(record, edit world)
-      @code.push(Op { code: :field, to, left, operand: world.heap.texts.intern(name) })
+      @code.push(Op { code: :field, to, left, operand: world.intern(name) })
     }
     :size_of(list) => @code.push(Op { code: :size, to, left: @peek_operand(list, edit world) })
     :binary(operator, first, second) => {
@@ -276,7 +276,7 @@ table opcode_for(operator: Operator) -> Opcode {
 // Returns a register that holds the value. If that takes a new one, it's left on the stack.
 fn Compiler.operand(edit self, expr: Expr, edit world: World) -> Register fails InvalidScript {
   match expr {
-    :constant(value) => @constant(world.heap.store(value))
+    :constant(value) => @constant(world.store(value))
     :variable(name) => @variable(name)
     else => @push_value(expr, edit world)
   }

@@ -16,13 +16,17 @@ const guess_count = 16
 // that have it.
 pub type Heap {
   cells: Cells = Cells.new(),
-  pub texts: Texts = Texts.new(),
+  pub readonly texts: Texts = Texts.new(),
   shapes: Set<List<TextId>> = Set(),
   // The shapes of some recent records, since those of a batch tend to be alike.
   guesses: [u32; guess_count] = [0; guess_count],
 }
+  // A text keeps its id.
+  claim every method { (old @texts.all).is_prefix_of(@texts.all) }
 
 pub fn Heap.new() -> Heap { Heap {} }
+
+pub fn Heap.intern(edit self, text: Str) -> TextId { @texts.intern(text) }
 
 pub inline fn Heap.store(edit self, value: Value) -> Word {
   match value {

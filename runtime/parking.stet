@@ -118,7 +118,7 @@ pub fn Lot.take_turns(edit self, edit world: World, rung: Bells, room: u32) {
       if at == 0 { @spare = machine }
       @rows[group[at]] = row
       world.ask(report.requests)
-      for (task, emitted) in report.finished { @tasks.finish(task, world.heap.list_of(emitted)) }
+      for (task, emitted) in report.finished { @tasks.finish(task, world.list_of(emitted)) }
       for (task, fault) in report.faulted { @tasks.fault(task, fault) }
     }
   }

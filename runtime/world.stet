@@ -1,8 +1,11 @@
 // What all the scripts of a run share, and the batches that pass between them and the host.
 
+part proofs/world
+
 import ./heap { Heap }
 import ./index { prefetch_lead }
 import ./ledger { Bell, Bells, Ledger, bell_count, failed }
+import ./texts { TextId }
 import ./values { Key, Value }
 import ./words { Word }
 
@@ -26,13 +29,68 @@ data Receipt { source: u32, first: u32, size: u32, is_returned: Bool = false }
 
 // A source's number is its position in `ledgers`, and a batch's is its position in `receipts`.
 pub type World {
-  pub heap: Heap = Heap.new(),
+  pub readonly heap: Heap = Heap.new(),
   pub readonly ledgers: Map<Text, Ledger> = Map(),
   receipts: List<Receipt> = [],
   last_bell: Bell = 0,
+  // Every batch that has gone to the host, in order.
+  pub readonly sent: ProofOnly<List<Batch>> = proof_only([]),
+}
+  claim has_no_key_twice(@sent)
+  claim @receipts.size == @sent.size and are_in_order(@receipts)
+  claim every number, batch in @sent {
+    batch.number == number and is_receipt_for(@receipts[number], batch, @ledgers, @heap.texts.all)
+  }
+  claim every method { @follows(old self) }
+
+// No source is asked for one key twice, in one of these batches or in two.
+pub spec fn has_no_key_twice(batches: [Batch]) -> Bool {
+  every a, earlier in batches {
+    every b, later in batches {
+      every i, key in earlier.keys {
+        every j, other in later.keys {
+          if earlier.source == later.source and key == other { a == b and i == j }
+        }
+      }
+    }
+  }
 }
 
-pub fn World.new() -> World { World {} }
+// Each source keeps its number and its ledger, and each text keeps its id.
+pub spec fn World.follows(self, before: World) -> Bool {
+  before.heap.texts.all.is_prefix_of(@heap.texts.all)
+    and before.ledgers.size <= @ledgers.size
+    and every source in 0..before.ledgers.size {
+      @ledgers.key_at(source) == before.ledgers.key_at(source)
+        and @ledgers.value_at(source).follows(before.ledgers.value_at(source))
+    }
+}
+
+// Whether this is a key's word, in a run that has these texts.
+pub spec fn is_word_for(word: Word, key: Key, texts: [Text]) -> Bool {
+  match key {
+    :int(number) => word.tag is :int and word.bits == number
+    :text(text) => word.tag is :text and texts.get(word.bits) == text
+  }
+}
+
+// Whether a batch has just these keys, in order.
+pub spec fn has_keys(batch: Batch, words: [Word], texts: [Text]) -> Bool {
+  batch.keys.size == words.size
+    and every at, key in batch.keys { is_word_for(words[at], key, texts) }
+}
+
+pub fn World.new() -> World {
+  claim result.sent.is_empty()
+
+  World {}
+}
+
+pub inline fn World.store(edit self, value: Value) -> Word { @heap.store(value) }
+
+pub fn World.intern(edit self, text: Str) -> TextId { @heap.intern(text) }
+
+pub fn World.list_of(edit self, items: [Word]) -> Word { @heap.list_of(items) }
 
 pub fn World.source_number(edit self, name: Str) -> u32 {
   u32(@ledgers.position(name) else @ledgers.position_or_insert(name, Ledger.new(@next_bell())))
@@ -64,8 +122,14 @@ pub fn World.ask(edit self, requests: [Request]) {
 
 // Returns a batch for each source that has new keys.
 pub fn World.send_all(edit self) -> List<Batch> {
+  claim @sent == old @sent + result
+
   var batches = List<Batch>()
   for source in 0..@ledgers.size {
+    invariant @sent == old @sent + batches
+      and @follows(old self)
+      and @ledgers.size == old @ledgers.size
+
     if @ledgers.value_at(source).sent < @ledgers.value_at(source).size() {
       batches.push(@send(source))
     }
@@ -75,12 +139,20 @@ pub fn World.send_all(edit self) -> List<Batch> {
 }
 
 fn World.send(edit self, source: Size) -> Batch {
+  spec before = (old @ledgers).value_at(source)
+  proved require source < @ledgers.size
+  claim @sent == old @sent + [result] and result.source == @ledgers.key_at(source)
+  claim has_keys(result, before.keys()[before.sent..], @heap.texts.all)
+
   bell = @next_bell()
   first = @ledgers.value_at(source).send(bell)
   ledger = @ledgers.value_at(source)
   keys = List.filled_by(ledger.sent - first, at => @load_key(ledger.key_at(first + at)))
-  @receipts.push(Receipt { source: u32(source), first: u32(first), size: u32(keys.size) })
-  Batch { source: @ledgers.key_at(source), keys, number: @receipts.size - 1 }
+  batch = Batch { source: @ledgers.key_at(source), keys, number: @receipts.size }
+  @receipts.push(Receipt { source: u32(source), first: u32(first), size: u32(batch.keys.size) })
+  @sent = proof_only(@sent + [batch])
+  proof no_key_has_two_places(@sent, @receipts, @ledgers, @heap.texts.all)
+  batch
 }
 
 // These two take a batch back, and return the bell to ring.
@@ -121,10 +193,18 @@ fn World.open_receipt(self, batch: Batch) -> Receipt fails Refusal {
 }
 
 pub fn World.load_key(self, key: Word) -> Key {
-  if key.tag is :int { :int(key.bits) } else { :text(@heap.texts.get(key.bits)) }
+  claim is_word_for(key, result, @heap.texts.all)
+
+  match key.tag {
+    :int => :int(key.bits)
+    :text => :text(@heap.texts.get(key.bits))
+    else => panic("only an int or a text is looked up")
+  }
 }
 
 fn World.is_same_key(self, stored: Word, key: Key) -> Bool {
+  claim result == is_word_for(stored, key, @heap.texts.all)
+
   match key {
     :int(number) => stored == words.int(number)
     :text(text) => stored.tag is :text and @heap.texts.is_equal(stored.bits, text)

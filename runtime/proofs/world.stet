@@ -1,0 +1,41 @@
+// Why the host never sees a key twice: each has one place in one ledger, and each place is in one
+// batch.
+
+part of world
+
+spec fn is_receipt_for(
+  receipt: Receipt,
+  batch: Batch,
+  ledgers: Map<Text, Ledger>,
+  texts: [Text],
+) -> Bool {
+  if receipt.source >= ledgers.size { return false }
+  ledger = ledgers.value_at(receipt.source)
+  ledgers.key_at(receipt.source) == batch.source
+    and receipt.size == batch.keys.size
+    and Int(receipt.first) + receipt.size <= ledger.sent
+    and every at, key in batch.keys { is_word_for(ledger.keys()[receipt.first + at], key, texts) }
+}
+
+spec fn are_in_order(receipts: [Receipt]) -> Bool {
+  every b, later in receipts {
+    every a in 0..b {
+      if receipts[a].source == later.source {
+        Int(receipts[a].first) + receipts[a].size <= later.first
+      }
+    }
+  }
+}
+
+proof fn no_key_has_two_places(
+  batches: [Batch],
+  receipts: [Receipt],
+  ledgers: Map<Text, Ledger>,
+  texts: [Text],
+) {
+  require receipts.size == batches.size, are_in_order(receipts), index.are_distinct(texts)
+  require every number, batch in batches { is_receipt_for(receipts[number], batch, ledgers, texts) }
+  claim has_no_key_twice(batches)
+
+  prove every source in 0..ledgers.size { ledgers.position(ledgers.key_at(source)) == source }
+}
