@@ -89,6 +89,9 @@ pub fn Run.start(edit self, script: ScriptId, arguments: [Value]) -> JobId
 pub fn Run.next_round(edit self) -> List<Batch> {
   claim @sent() == (old self).sent() + result
 
+  // A source gets at most one batch, and no key that has joined a ledger is held back.
+  claim world.has_no_source_twice(result) and @world.has_sent_all()
+
   @jobs_seen = @job_count
   rung = replace(edit @rung, 0) | round_bell
   room = room_for_notes(@world.key_count(), @lots.sum(Lot.parked_count))

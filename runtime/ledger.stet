@@ -49,6 +49,8 @@ pub type Ledger {
 
 pub spec fn Ledger.keys(self) -> [Word] { @index.keys }
 
+pub spec fn Ledger.has_sent_all(self) -> Bool { @sent == @keys().size }
+
 // No key is lost or moved, one that has been sent stays sent, and an answer is final.
 pub spec fn Ledger.follows(self, before: Ledger) -> Bool {
   before.keys().is_prefix_of(@keys())
@@ -141,7 +143,7 @@ pub inline fn Ledger.ask(edit self, key: Word) {
 
 // Sends the keys that are left, and returns the position of the first.
 pub fn Ledger.send(edit self, next_bell: Bell) -> Size {
-  claim result == old @sent and @sent == @keys().size
+  claim result == old @sent and @has_sent_all()
   claim @keys() == (old self).keys() and @answers == old @answers
 
   @bell = next_bell

@@ -11,6 +11,7 @@ import ./words { Word }
 
 // The keys that a round wants from one data source. No other batch of the run has any of them.
 pub type Batch { pub readonly source: Text, pub readonly keys: List<Key>, number: Size }
+  claim not @keys.is_empty()
 
 pub type Refusal = not_from_this_run | already_returned | wrong_answer_count
 
@@ -40,6 +41,9 @@ pub type World {
   claim @receipts.size == @sent.size and are_in_order(@receipts)
   claim every number, batch in @sent {
     batch.number == number and is_receipt_for(@receipts[number], batch, @ledgers, @heap.texts.all)
+  }
+  claim every source in 0..@ledgers.size {
+    are_covered(@ledgers.value_at(source).sent, source, @receipts)
   }
   claim every method { @follows(old self) }
 
@@ -74,10 +78,22 @@ pub spec fn is_word_for(word: Word, key: Key, texts: [Text]) -> Bool {
   }
 }
 
-// Whether a batch has just these keys, in order.
-pub spec fn has_keys(batch: Batch, words: [Word], texts: [Text]) -> Bool {
-  batch.keys.size == words.size
-    and every at, key in batch.keys { is_word_for(words[at], key, texts) }
+pub spec fn has_no_source_twice(batches: [Batch]) -> Bool {
+  every b, later in batches {
+    every a in 0..b { batches[a].source != later.source }
+  }
+}
+
+// Whether each key of each ledger has gone to the host, in one of the batches.
+pub spec fn World.has_sent_all(self) -> Bool {
+  every source in 0..@ledgers.size {
+    every word in @ledgers.value_at(source).keys() {
+      any batch in @sent {
+        batch.source == @ledgers.key_at(source)
+          and any key in batch.keys { is_word_for(word, key, @heap.texts.all) }
+      }
+    }
+  }
 }
 
 pub fn World.new() -> World {
@@ -110,8 +126,30 @@ fn World.next_bell(edit self) -> Bell {
 // A key that a script wants, and that its source's ledger didn't have.
 pub data Request { source: u32, key: Word }
 
+pub spec fn World.has(self, request: Request) -> Bool {
+  request.source < @ledgers.size and @ledgers.value_at(request.source).keys().has(request.key)
+}
+
+pub spec fn World.has_sent_as_much_as(self, before: World) -> Bool {
+  @ledgers.size == before.ledgers.size and every source in 0..@ledgers.size {
+    @ledgers.value_at(source).sent == before.ledgers.value_at(source).sent
+  }
+}
+
 pub fn World.ask(edit self, requests: [Request]) {
+  // Just the keys that are asked for are added, and they're left for the next batch.
+  claim every request: Request {
+    @has(request) == ((old self).has(request) or requests.has(request))
+  }
+
+  claim @has_sent_as_much_as(old self)
+
   for at, request in requests {
+    invariant @follows(old self) and @has_sent_as_much_as(old self)
+    invariant every other: Request {
+      @has(other) == ((old self).has(other) or requests[..at].has(other))
+    }
+
     if requests.get(at + prefetch_lead) is some(later) {
       @ledgers.value_at(later.source).prefetch(later.key)
     }
@@ -123,36 +161,47 @@ pub fn World.ask(edit self, requests: [Request]) {
 // Returns a batch for each source that has new keys.
 pub fn World.send_all(edit self) -> List<Batch> {
   claim @sent == old @sent + result
+  claim has_no_source_twice(result) and @has_sent_all()
 
   var batches = List<Batch>()
   for source in 0..@ledgers.size {
-    invariant @sent == old @sent + batches
-      and @follows(old self)
-      and @ledgers.size == old @ledgers.size
+    invariant @sent == old @sent + batches and @follows(old self)
+    invariant @ledgers.size == old @ledgers.size and has_no_source_twice(batches)
+    invariant every batch in batches { (@ledgers.position(batch.source) else source) < source }
+    invariant every done in 0..source { @ledgers.value_at(done).has_sent_all() }
 
+    prove @ledgers.position(@ledgers.key_at(source)) == source
     if @ledgers.value_at(source).sent < @ledgers.value_at(source).size() {
       batches.push(@send(source))
     }
   }
 
+  proof covered_keys_were_sent(self)
   batches
 }
 
 fn World.send(edit self, source: Size) -> Batch {
-  spec before = (old @ledgers).value_at(source)
-  proved require source < @ledgers.size
+  proved require source < @ledgers.size and not @ledgers.value_at(source).has_sent_all()
   claim @sent == old @sent + [result] and result.source == @ledgers.key_at(source)
-  claim has_keys(result, before.keys()[before.sent..], @heap.texts.all)
+  claim @ledgers.value_at(source).has_sent_all()
 
   bell = @next_bell()
+  keys = @unsent_keys(@ledgers.value_at(source))
   first = @ledgers.value_at(source).send(bell)
-  ledger = @ledgers.value_at(source)
-  keys = List.filled_by(ledger.sent - first, at => @load_key(ledger.key_at(first + at)))
   batch = Batch { source: @ledgers.key_at(source), keys, number: @receipts.size }
   @receipts.push(Receipt { source: u32(source), first: u32(first), size: u32(batch.keys.size) })
   @sent = proof_only(@sent + [batch])
   proof no_key_has_two_places(@sent, @receipts, @ledgers, @heap.texts.all)
   batch
+}
+
+fn World.unsent_keys(self, ledger: Ledger) -> List<Key> {
+  claim result.size == ledger.keys().size - ledger.sent
+  claim every at, key in result {
+    is_word_for(ledger.keys()[ledger.sent + at], key, @heap.texts.all)
+  }
+
+  List.filled_by(ledger.size() - ledger.sent, at => @load_key(ledger.key_at(ledger.sent + at)))
 }
 
 // These two take a batch back, and return the bell to ring.

@@ -39,3 +39,19 @@ proof fn no_key_has_two_places(
 
   prove every source in 0..ledgers.size { ledgers.position(ledgers.key_at(source)) == source }
 }
+
+// Whether each of a source's first `count` positions is in some batch.
+spec fn are_covered(count: Int, source: Int, receipts: [Receipt]) -> Bool {
+  every at in 0..count { is_covered(at, source, receipts) }
+}
+
+spec fn is_covered(at: Int, source: Int, receipts: [Receipt]) -> Bool {
+  any receipt in receipts {
+    receipt.source == source and receipt.first <= at < Int(receipt.first) + receipt.size
+  }
+}
+
+proof fn covered_keys_were_sent(world: World) {
+  require every source in 0..world.ledgers.size { world.ledgers.value_at(source).has_sent_all() }
+  claim world.has_sent_all()
+}
