@@ -37,9 +37,17 @@ pub unique type Run {
   // No source is asked for the same key twice in a run.
   claim world.has_no_key_twice(@sent())
   claim every method except [next_round] { @sent() == (old self).sent() }
+  claim every method except [answer, give_up] { @returned() == (old self).returned() }
 
 // Every batch that `next_round` has returned, in order.
 pub spec fn Run.sent(self) -> [Batch] { @world.sent }
+
+// Every batch that `answer` or `give_up` has accepted.
+pub spec fn Run.returned(self) -> [Batch] { @world.returned }
+
+pub spec fn Run.awaits(self, batch: Batch) -> Bool {
+  @sent().has(batch) and not @returned().has(batch)
+}
 
 // These two only mean something to the run that returned them.
 pub type ScriptId { number: u32 }
@@ -60,7 +68,7 @@ pub type Refusal = world.Refusal
 // afford.
 pub fn Run.new(max_loop_passes: Int) -> Run {
   require max_loop_passes >= 0
-  claim result.sent().is_empty()
+  claim result.sent().is_empty() and result.returned().is_empty()
 
   Run { max_loop_passes }
 }
@@ -101,7 +109,11 @@ pub fn Run.next_round(edit self) -> List<Batch> {
 
 // Returns a batch, with an answer for each of its keys, in the same order.
 pub fn Run.answer(edit self, batch: Batch, answers: [Value]) fails Refusal {
+  claim succeeds == ((old self).awaits(batch) and answers.size == batch.keys.size)
+  claim (fails :not_from_this_run) == not @sent().has(batch)
+  claim (fails :already_returned) == (old self).returned().has(batch)
   claim if fails { identical(self, old self) }
+  claim if succeeds { @returned() == (old self).returned() + [batch] }
 
   @rung |= @world.answer(batch, answers)
 }
@@ -109,7 +121,11 @@ pub fn Run.answer(edit self, batch: Batch, answers: [Value]) fails Refusal {
 // Returns a batch that the host couldn't fetch. Its keys aren't asked for again, and a job faults
 // if it reaches a lookup of one. To retry, keep the batch and `answer` it later instead.
 pub fn Run.give_up(edit self, batch: Batch) fails Refusal {
+  claim succeeds == (old self).awaits(batch)
+  claim (fails :not_from_this_run) == not @sent().has(batch)
+  claim (fails :already_returned) == (old self).returned().has(batch)
   claim if fails { identical(self, old self) }
+  claim if succeeds { @returned() == (old self).returned() + [batch] }
 
   @rung |= @world.give_up(batch)
 }

@@ -21,8 +21,12 @@ pub type Heap {
   // The shapes of some recent records, since those of a batch tend to be alike.
   guesses: [u32; guess_count] = [0; guess_count],
 }
-  // A text keeps its id.
-  claim every method { (old @texts.all).is_prefix_of(@texts.all) }
+  claim every method { @keeps_texts(old self) }
+
+// Whether each text has kept its id.
+pub spec fn Heap.keeps_texts(self, before: Heap) -> Bool {
+  before.texts.all.is_prefix_of(@texts.all)
+}
 
 pub fn Heap.new() -> Heap { Heap {} }
 

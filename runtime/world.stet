@@ -4,7 +4,7 @@ part proofs/world
 
 import ./heap { Heap }
 import ./index { prefetch_lead }
-import ./ledger { Bell, Bells, Ledger, bell_count, failed }
+import ./ledger { Bell, Bells, Ledger, bell_count, failed, is_awaited }
 import ./texts { TextId }
 import ./values { Key, Value }
 import ./words { Word }
@@ -36,6 +36,8 @@ pub type World {
   last_bell: Bell = 0,
   // Every batch that has gone to the host, in order.
   pub readonly sent: ProofOnly<List<Batch>> = proof_only([]),
+  // Those that it has taken back.
+  pub readonly returned: ProofOnly<List<Batch>> = proof_only([]),
 }
   claim has_no_key_twice(@sent)
   claim @receipts.size == @sent.size and are_in_order(@receipts)
@@ -44,6 +46,12 @@ pub type World {
   }
   claim every source in 0..@ledgers.size {
     are_covered(@ledgers.value_at(source).sent, source, @receipts)
+  }
+  claim every batch in @returned { @sent.get(batch.number) == batch }
+  claim every number, batch in @sent { @receipts[number].is_returned == @returned.has(batch) }
+  // A batch's keys are all awaited until it's returned, and then none of them is.
+  claim every receipt in @receipts {
+    agrees_with_answers(receipt, @ledgers.value_at(receipt.source).answers)
   }
   claim every method { @follows(old self) }
 
@@ -62,7 +70,7 @@ pub spec fn has_no_key_twice(batches: [Batch]) -> Bool {
 
 // Each source keeps its number and its ledger, and each text keeps its id.
 pub spec fn World.follows(self, before: World) -> Bool {
-  before.heap.texts.all.is_prefix_of(@heap.texts.all)
+  @heap.keeps_texts(before.heap)
     and before.ledgers.size <= @ledgers.size
     and every source in 0..before.ledgers.size {
       @ledgers.key_at(source) == before.ledgers.key_at(source)
@@ -97,7 +105,7 @@ pub spec fn World.has_sent_all(self) -> Bool {
 }
 
 pub fn World.new() -> World {
-  claim result.sent.is_empty()
+  claim result.sent.is_empty() and result.returned.is_empty()
 
   World {}
 }
@@ -204,29 +212,70 @@ fn World.unsent_keys(self, ledger: Ledger) -> List<Key> {
   List.filled_by(ledger.size() - ledger.sent, at => @load_key(ledger.key_at(ledger.sent + at)))
 }
 
+pub spec fn World.awaits(self, batch: Batch) -> Bool {
+  @sent.has(batch) and not @returned.has(batch)
+}
+
 // These two take a batch back, and return the bell to ring.
 pub fn World.answer(edit self, batch: Batch, answers: [Value]) -> Bells fails Refusal {
+  claim succeeds == ((old self).awaits(batch) and answers.size == batch.keys.size)
+  claim (fails :not_from_this_run) == not @sent.has(batch)
+  claim (fails :already_returned) == (old @returned).has(batch)
+  claim if fails { identical(self, old self) } else { @returned == old @returned + [batch] }
+
   receipt = @open_receipt(batch)
   if answers.size != batch.keys.size { fail :wrong_answer_count }
 
-  var rung: Bells = 0
-  edit ledger = @ledgers.value_at(receipt.source)
-  @heap.store_all(answers, (at, word) => { rung |= ledger.settle(receipt.first + at, word) })
+  rung = settle_all(edit @ledgers.value_at(receipt.source), receipt.first, answers, edit @heap)
   @receipts[batch.number].is_returned = true
+  @returned = proof_only(@returned + [batch])
   rung
 }
 
 pub fn World.give_up(edit self, batch: Batch) -> Bells fails Refusal {
+  claim succeeds == (old self).awaits(batch)
+  claim (fails :not_from_this_run) == not @sent.has(batch)
+  claim (fails :already_returned) == (old @returned).has(batch)
+  claim if fails { identical(self, old self) } else { @returned == old @returned + [batch] }
+
   receipt = @open_receipt(batch)
   var rung: Bells = 0
   edit ledger = @ledgers.value_at(receipt.source)
-  for at in 0..batch.keys.size { rung |= ledger.settle(receipt.first + at, failed) }
+  spec before = ledger
+  for at in 0..batch.keys.size {
+    invariant has_settled(ledger, before, receipt.first, at)
+
+    rung |= ledger.settle(receipt.first + at, failed)
+  }
+
   @receipts[batch.number].is_returned = true
+  @returned = proof_only(@returned + [batch])
+  rung
+}
+
+// Gives the answers to a ledger's keys, from the one at `first` on.
+fn settle_all(edit ledger: Ledger, first: Size, answers: [Value], edit heap: Heap) -> Bells {
+  claim has_settled(ledger, old ledger, first, answers.size) and heap.keeps_texts(old heap)
+
+  var rung: Bells = 0
+  heap.store_all(answers, (at, word) => {
+    invariant has_settled(ledger, old ledger, first, at)
+
+    rung |= ledger.settle(first + at, word)
+  })
+
   rung
 }
 
 // Returns a batch's receipt, if this run sent just that batch and is waiting for it.
 fn World.open_receipt(self, batch: Batch) -> Receipt fails Refusal {
+  claim succeeds == @awaits(batch)
+  claim (fails :not_from_this_run) == not @sent.has(batch)
+  claim (fails :already_returned) == @returned.has(batch)
+  claim if succeeds {
+    @sent.get(batch.number) == batch and @receipts[batch.number] == result
+  }
+
   receipt = @receipts.get(batch.number) else fail :not_from_this_run
   if @ledgers.key_at(receipt.source) != batch.source or receipt.size != batch.keys.size {
     fail :not_from_this_run

@@ -55,3 +55,23 @@ proof fn covered_keys_were_sent(world: World) {
   require every source in 0..world.ledgers.size { world.ledgers.value_at(source).has_sent_all() }
   claim world.has_sent_all()
 }
+
+spec fn agrees_with_answers(receipt: Receipt, answers: [Word]) -> Bool {
+  every at in receipt.first..Int(receipt.first) + receipt.size {
+    answers.get(at) is some(answer) and is_awaited(answer) != receipt.is_returned
+  }
+}
+
+// Whether the only change to a ledger is that `count` keys from `first` on have been settled.
+spec fn has_settled(ledger: Ledger, before: Ledger, first: Int, count: Int) -> Bool {
+  ledger.keys() == before.keys()
+    and ledger.sent == before.sent
+    and ledger.follows(before)
+    and every at, answer in ledger.answers {
+      if first <= at < first + count {
+        not is_awaited(answer)
+      } else {
+        answer == before.answers[at]
+      }
+    }
+}
