@@ -82,12 +82,20 @@ pub fn Run.load(edit self, script: Script) -> ScriptId fails InvalidScript {
 // Adds a job, which takes its first turn in the next round.
 pub fn Run.start(edit self, script: ScriptId, arguments: [Value]) -> JobId
     fails WrongArgumentCount {
+  // The job is given a task of its own script, with its own arguments.
+  claim if succeeds {
+    words = @lots[script.number].tasks.all[result.task]
+    result.script == script.number
+      and words.size == arguments.size
+      and every at, word in words { @world.heap.is_word_of(word, arguments[at]) }
+  }
+
   edit lot = @lots.get(script.number) else panic("a ScriptId is for the run that returned it")
   expected = lot.tasks.parameter_count
   if arguments.size != expected { fail WrongArgumentCount { expected, given: arguments.size } }
 
   start = Place { at: 0, passes_left: @max_loop_passes }
-  task = lot.add(start, arguments.map(argument => @world.store(argument)))
+  task = lot.add(start, @world.store_each(arguments))
   @job_count += 1
   JobId { number: @job_count - 1, script: script.number, task }
 }

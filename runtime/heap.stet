@@ -32,7 +32,21 @@ pub fn Heap.new() -> Heap { Heap {} }
 
 pub fn Heap.intern(edit self, text: Str) -> TextId { @texts.intern(text) }
 
+// Whether a word is that of a value. It doesn't look inside a list or a record.
+pub spec fn Heap.is_word_of(self, word: Word, value: Value) -> Bool {
+  match value {
+    :nothing => word == words.nothing
+    :bool(truth) => word == words.bool(truth)
+    :int(number) => word == words.int(number)
+    :text(text) => word.tag is :text and @texts.all.get(word.bits) == text
+    :list(_) => word.tag is :list
+    :record(_) => word.tag is :record
+  }
+}
+
 pub inline fn Heap.store(edit self, value: Value) -> Word {
+  claim @is_word_of(result, value)
+
   match value {
     :nothing => words.nothing
     :bool(truth) => words.bool(truth)

@@ -67,6 +67,7 @@ pub type Lot {
   // A long script keeps one from round to round, while it has rows.
   spare: Box<Machine>? = none,
 }
+  claim every method { (old @tasks.all).is_prefix_of(@tasks.all) }
 
 pub fn Lot.new(take program: Program) -> Lot {
   Lot { tasks: Tasks.new(program.parameter_count), program }
@@ -78,6 +79,8 @@ pub fn Lot.is_empty(self) -> Bool { @rows.is_empty() }
 
 // Returns the number of the task that will give a new job its result.
 pub fn Lot.add(edit self, start: Place, arguments: [Word]) -> u32 {
+  claim @tasks.all.get(result) == arguments
+
   count = @tasks.size()
   task = u32(@tasks.find_or_add(arguments))
   if task < count { return task }
@@ -92,7 +95,7 @@ pub fn Lot.add(edit self, start: Place, arguments: [Word]) -> u32 {
   })
 
   row.awaits |= ledger.round_bell
-  for word in arguments { row.saved.push(word) }
+  row.saved.extend(arguments)
   task
 }
 

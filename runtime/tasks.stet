@@ -17,6 +17,27 @@ pub type Tasks {
   // For each task, `nothing` while it runs, and then its result or a position in `faults`.
   endings: Cells = Cells.new(),
   faults: List<Fault> = [],
+  // Each task's arguments.
+  pub readonly all: ProofOnly<List<List<Word>>> = proof_only([]),
+}
+  claim @endings.size() == @all.size and @arguments.size() == @all.size * @parameter_count
+  claim every task, words in @all {
+    words.size == @parameter_count and holds_at(@arguments, task * @parameter_count, words)
+  }
+  claim every task in 0..@all.size {
+    @endings.word_at(task) is some(word) and (word.tag is not :int or 0 <= word.bits < @faults.size)
+  }
+  // A task keeps its number and its arguments.
+  claim every method { (old @all).is_prefix_of(@all) }
+
+spec fn holds_at(cells: Cells, first: Int, words: [Word]) -> Bool {
+  first + words.size <= cells.size()
+    and every at, word in words { cells.word_at(first + at) == word }
+}
+
+// Whether each task that `before` had, except perhaps `changed`, has the same ending.
+spec fn Tasks.keeps_endings(self, before: Tasks, changed: Int) -> Bool {
+  every task in 0..before.all.size { task == changed or @ending(task) == before.ending(task) }
 }
 
 // Stands for a task's arguments in the index.
@@ -48,6 +69,12 @@ pub fn Tasks.argument(self, task: Size, at: Int) -> Word {
 pub fn Tasks.find_or_add(edit self, arguments: [Word]) -> Size {
   require arguments.size == @parameter_count
 
+  // Jobs only share a task if all of their arguments are equal.
+  claim @all.get(result) == arguments
+  claim @all == old @all
+    or (result == old @all.size and @all == old @all + [arguments] and @ending(result) is :running)
+  claim @keeps_endings(old self, -1)
+
   count = arguments.size
   task = @index.position_or_insert(
     digest(count, at => arguments[at]),
@@ -59,14 +86,22 @@ pub fn Tasks.find_or_add(edit self, arguments: [Word]) -> Size {
     @index.pass_over()
   }
 
-  for word in arguments { @arguments.push(word) }
+  @arguments.extend(arguments)
+  @all = proof_only(@all + [arguments])
   @endings.push(words.nothing)
   @size() - 1
 }
 
-pub fn Tasks.finish(edit self, task: Size, result: Word) { @endings.set(task, result) }
+pub fn Tasks.finish(edit self, task: Size, emitted: Word) {
+  require emitted.tag is :list
+  claim @ending(task) == :finished(emitted) and @keeps_endings(old self, task)
+
+  @endings.set(task, emitted)
+}
 
 pub fn Tasks.fault(edit self, task: Size, take fault: Fault) {
+  claim @ending(task) == :faulted(fault) and @keeps_endings(old self, task)
+
   @endings.set(task, words.int(@faults.size))
   @faults.push(fault)
 }

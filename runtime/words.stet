@@ -150,7 +150,19 @@ pub inline fn Cells.push(edit self, word: Word) {
   @cells.push(@pack(@cells.size, word))
 }
 
-// The same, but not inline, for a caller that seldom needs it.
+pub inline fn Cells.extend(edit self, more: [Word]) {
+  claim @size() == (old self).size() + more.size and @keeps(old self)
+  claim every at, word in more { @word_at((old self).size() + at) == word }
+
+  for done, word in more {
+    invariant @size() == (old self).size() + done and @keeps(old self)
+    invariant every at in 0..done { @word_at((old self).size() + at) == more[at] }
+
+    @push(word)
+  }
+}
+
+// The same as `push`, but not inline, for a caller that seldom needs it.
 pub fn Cells.push_any(edit self, word: Word) { @push(word) }
 
 // Adds a word if it fits in a cell, and returns whether it did.

@@ -112,6 +112,22 @@ pub fn World.new() -> World {
 
 pub inline fn World.store(edit self, value: Value) -> Word { @heap.store(value) }
 
+pub fn World.store_each(edit self, values: [Value]) -> List<Word> {
+  claim result.size == values.size
+    and every at, word in result { @heap.is_word_of(word, values[at]) }
+
+  var stored = List<Word>()
+  stored.reserve(values.size)
+  for done, value in values {
+    invariant stored.size == done and @follows(old self)
+    invariant every at, word in stored { @heap.is_word_of(word, values[at]) }
+
+    stored.push(@store(value))
+  }
+
+  stored
+}
+
 pub fn World.intern(edit self, text: Str) -> TextId { @heap.intern(text) }
 
 pub fn World.list_of(edit self, items: [Word]) -> Word { @heap.list_of(items) }
