@@ -64,8 +64,25 @@ pub data Op {
 
 pub fn Op.is_branch(self) -> Bool { Int(@code) >= Int(Opcode.if_true) }
 
+pub spec fn Op.may_write(self, register: Int) -> Bool {
+  match @code {
+    :open_list => register == @left or register == @right
+    :next_item | :next_number => register == @to or register == @left
+    :emit | :stop | :jump | :repeat => false
+    else => not @is_branch() and register == @to
+  }
+}
+
+// Whether the op at `next` may run straight after this one, if it's at the address `at`.
+pub spec fn Op.may_go_to(self, next: Int, at: Int) -> Bool {
+  if @code is :jump | :repeat { return next == @operand }
+  @code is not :stop and (next == at + 1 or (@is_branch() and next == @operand))
+}
+
 // The registers that an op may write.
 pub fn Op.written(self) -> List<Register> {
+  claim every register: Register { result.has(register) == @may_write(register) }
+
   match @code {
     :move | :size | :field | :item | :lookup => [@to]
     :add | :subtract | :multiply | :divide | :remainder => [@to]
@@ -79,6 +96,8 @@ pub fn Op.written(self) -> List<Register> {
 
 // The ops that may run straight after this one, if it's at the address `at`.
 pub fn Op.successors(self, at: Address) -> List<Address> {
+  claim every next: Address { result.has(next) == @may_go_to(next, at) }
+
   match @code {
     :stop => []
     :jump | :repeat => [@operand]

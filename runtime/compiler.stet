@@ -3,7 +3,7 @@
 import ../script { Expr, Operator, Script, Statement }
 import ./bytecode { Address, Op, Opcode, OuterLoop, Program, Register }
 import ./shortcuts { shortcuts_for }
-import ./skips { skip_for }
+import ./skips { is_safe, skip_for }
 import ./words { Word }
 import ./world { World }
 
@@ -39,6 +39,15 @@ data OpenLoop { to_next_pass: List<Size> = [], to_exit: List<Size> }
 data Scope { depth: Size, variable_count: Size }
 
 pub fn compile(script: Script, edit world: World) -> Program fails InvalidScript {
+  claim if succeeds { result.code.last() is some(op) and op.code is :stop }
+  claim if succeeds {
+    every at, op in result.code {
+      if op.is_branch() {
+        result.skips.get(at) is some(some(skip)) and is_safe(skip, result.code, at)
+      }
+    }
+  }
+
   var compiler = Compiler {}
   for name in script.parameters { compiler.declare(name, compiler.push()) }
   compiler.block(script.body, edit world)
