@@ -7,6 +7,7 @@ import ./dead_ends { Trail }
 import ./faults { Fault, Need }
 import ./heap { Heap }
 import ./ledger { Bells }
+import ./meaning { Effect, State, calculate, is_calculation, is_right, verdict }
 import ./quick { Step, Watch, no_loop }
 import ./registers { Registers }
 import ./words { Cells, Word, unpack }
@@ -121,6 +122,28 @@ inline fn Machine.run_quickly(edit self, program: Program, world: World, watch: 
 
 // Runs the op at `place`, whatever its operands are.
 fn Machine.run_op(edit self, op: Op, program: Program, world: World) -> Pause? fails Fault {
+  spec first = (old @registers).get(op.left)
+  spec second = (old @registers).get(op.right)
+  claim if succeeds and result is none {
+    effect = Effect {
+      before: State { at: old @place.at, registers: old @registers.packed },
+      after: State { at: @place.at, registers: @registers.packed },
+      left: first,
+      right: second,
+      given: @registers.word_at(op.to),
+    }
+
+    is_right(effect, op, program, world)
+  }
+
+  claim if is_calculation(op.code) and fails fault {
+    calculate(op.code, first, second) fails same and same == fault
+  }
+
+  claim if op.is_branch() and fails fault {
+    verdict(op.code, first, second) fails same and same == fault
+  }
+
   (left, right) = (@registers.get(op.left), @registers.get(op.right))
   match op.code {
     :stop => return :finished

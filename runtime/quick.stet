@@ -4,10 +4,12 @@
 // an op that allocates. It calls no function, so that its state stays in
 // the processor's registers.
 
-import ./bytecode { Address, Opcode, Place, Program, Register }
+import ./bytecode { Address, Op, Opcode, Place, Program, Register }
 import ./heap { FieldHint, Heap }
+import ./meaning { Effect, State, has_hidden, is_right }
 import ./words {
-  Packed, Tag, are_ints, bits_of, has_tag, huge, is_key, packed_bool, packed_int, tag_of, unknown,
+  Packed, Tag, Word, are_ints, bits_of, has_tag, huge, is_key, packed_bool, packed_int, tag_of,
+  unknown, unpack,
 }
 import ./world { World }
 
@@ -57,9 +59,26 @@ pub fn run(
   world: World,
   watch: Watch,
 ) -> Exit {
+  // It's only blocked at a lookup whose key is known, and has no answer.
+  claim if result is :blocked(found) {
+    step = steps[place.at]
+    key = registers[step.left]
+    step.code is :lookup
+      and is_key(key)
+      and has_tag(found, :placeholder)
+      and unpack(found) == world.ledgers.value_at(step.operand).answer_for(unpack(key))
+  }
+
   var at: Size = place.at
+  spec var last: (Step, State)? = none
   loop {
+    // Each op that it runs does what meaning.stet says.
+    invariant if last is some((ran, before)) {
+      has_run(ran, before, State { at, registers }, program, world)
+    }
+
     edit step = steps[at]
+    spec last = some((step, State { at, registers }))
     left = registers[step.left]
     match step.code {
       :move => registers[step.to] = usable(left) else break
@@ -167,8 +186,32 @@ pub fn run(
     at += 1
   }
 
+  // An op that it leaves to machine.stet hasn't changed anything.
+  prove last is some((_, before)) and before == State { at, registers }
   place.at = Address(at)
   :unusual
+}
+
+// A register that's `huge` may hold any of the words that have no packed form.
+spec fn has_run(step: Step, before: State, after: State, program: Program, world: World) -> Bool {
+  op = Op {
+    code: step.code,
+    to: step.to,
+    left: step.left,
+    right: step.right,
+    operand: step.operand,
+    in_use: 0,
+  }
+
+  given = words.word_of(after.registers.get(op.to) else huge)
+  every left: Word {
+    every right: Word {
+      if before.registers.get(op.left) == left.pack()
+          and (before.registers.get(op.right) else 0) == right.pack() {
+        is_right(Effect { before, after, left, right, given }, op, program, world)
+      }
+    }
+  }
 }
 
 // The functions below return none for a case that isn't usual.
@@ -207,13 +250,21 @@ inline fn on_ints(left: Packed, right: Packed, f: fn(Packed, Packed) -> Packed?)
   if is_undecided(left, right) { unknown } else { none }
 }
 
-inline fn product(a: Packed, b: Packed) -> Packed? { a.checked_mul(bits_of(b)) }
+inline fn product(a: Packed, b: Packed) -> Packed? {
+  claim if are_ints(a, b) and result is some(c) { c == 8 * (bits_of(a) * bits_of(b)) }
+
+  a.checked_mul(bits_of(b))
+}
 
 inline fn quotient(a: Packed, b: Packed) -> Packed? {
+  claim if are_ints(a, b) and result is some(c) { b > 0 and c == 8 * (bits_of(a) / bits_of(b)) }
+
   if b > 0 { packed_int(a / b) } else { none }
 }
 
 inline fn remainder(a: Packed, b: Packed) -> Packed? {
+  claim if are_ints(a, b) and result is some(c) { b > 0 and c == 8 * (bits_of(a) % bits_of(b)) }
+
   if b > 0 { a % b } else { none }
 }
 
@@ -297,7 +348,16 @@ inline fn next_pass(
 
 // Passes over all that's behind an undecided branch, and returns the address to go on from.
 pub inline fn skip(edit registers: [Packed], program: Program, branch: Size) -> Size {
+  claim program.skips.get(branch) is some(some(known))
+    and result == known.to
+    and has_hidden(known.unknown, old registers, registers)
+
   entry = program.skips[branch] else panic("every branch has a Skip")
-  for register in entry.unknown { registers[register] = unknown }
+  for done, register in entry.unknown {
+    invariant has_hidden(entry.unknown[..done], old registers, registers)
+
+    registers[register] = unknown
+  }
+
   entry.to
 }

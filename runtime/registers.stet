@@ -21,11 +21,20 @@ pub fn Registers.new(program: Program) -> Registers {
   registers
 }
 
+pub spec fn Registers.word_at(self, at: Int) -> Word? {
+  packed = try @packed.get(at)
+  if packed == huge { @huge_words.get(at) } else { words.word_of(packed) }
+}
+
 pub fn Registers.get(self, at: Int) -> Word {
+  claim @word_at(at) == result
+
   if @packed[at] == huge { @huge_words[at] } else { unpack(@packed[at]) }
 }
 
 pub fn Registers.set(edit self, at: Int, word: Word) {
+  claim @word_at(at) == word and @packed == (old @packed).with_item_at(at, word.pack())
+
   @packed[at] = word.pack()
   @huge_words[at] = word
 }

@@ -40,12 +40,28 @@ pub inline fn unpack(packed: Packed) -> Word {
   Word { tag: Tag.all[tag_of(packed)], bits: bits_of(packed) }
 }
 
+pub spec fn word_of(packed: Packed) -> Word? {
+  if tag_of(packed) == wide_tag { none } else { unpack(packed) }
+}
+
 pub inline fn packed_int(number: Int) -> Packed { number * (1 << tag_bits) }
-pub inline fn packed_bool(truth: Bool) -> Packed { packed_int(Int(truth)) | Int(Tag.bool) }
+
+pub inline fn packed_bool(truth: Bool) -> Packed {
+  claim word_of(result) == bool(truth)
+
+  packed_int(Int(truth)) | Int(Tag.bool)
+}
+
 pub inline fn tag_of(packed: Packed) -> Int { packed & wide_tag }
 pub inline fn bits_of(packed: Packed) -> Int { packed >> tag_bits }
 pub inline fn has_tag(packed: Packed, tag: Tag) -> Bool { tag_of(packed) == Int(tag) }
-pub inline fn are_ints(a: Packed, b: Packed) -> Bool { has_tag(a | b, :int) }
+
+pub inline fn are_ints(a: Packed, b: Packed) -> Bool {
+  claim result == (has_tag(a, :int) and has_tag(b, :int))
+
+  has_tag(a | b, :int)
+}
+
 pub inline fn is_key(packed: Packed) -> Bool { tag_of(packed) <= Int(Tag.text) }
 
 pub Word is Hashed {
