@@ -26,8 +26,26 @@ pub type Machine {
   pub awaits: Bells = 0,
   steps: List<Step>,
   // In the order that they were met. The same one may be here more than once.
-  pub requests: List<Request> = [],
+  pub readonly requests: List<Request> = [],
   request_limit: Size = first_request_limit,
+}
+  // No request is lost, until they're all taken.
+  claim every method except [take_requests] {
+    every request: Request { not (old @requests).has(request) or @requests.has(request) }
+  }
+
+pub fn Machine.take_requests(edit self) -> List<Request> {
+  claim result == old @requests
+
+  @requests.take()
+}
+
+// Whether the only change to its requests is for this one, which is listed if the world lacks it.
+spec fn Machine.has_listed(self, request: Request, before: Machine, world: World) -> Bool {
+  every other: Request {
+    @requests.has(other)
+      == (before.requests.has(other) or (other == request and not world.has(request)))
+  }
 }
 
 pub fn Machine.new(program: Program) -> Machine {
@@ -105,6 +123,17 @@ pub inline fn Machine.step_over(edit self) {
 // Returns none if it has come to an op that it can't run.
 inline fn Machine.run_quickly(edit self, program: Program, world: World, watch: Watch) -> Pause?
     fails Fault {
+  claim if succeeds and result is some(:blocked) {
+    step = @steps[@place.at]
+    @has_listed(
+      Request { source: step.operand, key: unpack(@registers.packed[step.left]) },
+      old self,
+      world,
+    )
+  } else {
+    @requests == old @requests
+  }
+
   match quick.run(edit @steps, edit @registers.packed, edit @place, program, world, watch) {
     :unusual => none
     :pass_ended => :pass_ended
@@ -142,6 +171,14 @@ fn Machine.run_op(edit self, op: Op, program: Program, world: World) -> Pause? f
 
   claim if op.is_branch() and fails fault {
     verdict(op.code, first, second) fails same and same == fault
+  }
+
+  claim if succeeds and result is some(:blocked) {
+    op.code is :lookup
+      and first.tag is :int | :text
+      and @has_listed(Request { source: op.operand, key: first }, old self, world)
+  } else {
+    @requests == old @requests
   }
 
   (left, right) = (@registers.get(op.left), @registers.get(op.right))
@@ -249,6 +286,8 @@ inline fn Machine.block_on(edit self, request: Request, found: Word, world: Worl
 
 // Keeps a loop that wants the same keys over and over from filling the memory.
 fn Machine.drop_repeats(edit self) {
+  claim every request: Request { @requests.has(request) == (old @requests).has(request) }
+
   @requests = Set.of(@requests).into_list()
   @request_limit = max(first_request_limit, 2 * @requests.size)
 }

@@ -198,6 +198,6 @@ fn Row.take_turns(
 
   @parked.truncate(kept)
   (@saved, @awaits, @most_notes) = (saved, awaits, most_notes)
-  report.requests = machine.requests.take()
+  report.requests = machine.take_requests()
   report
 }
