@@ -39,15 +39,29 @@ pub fn Registers.set(edit self, at: Int, word: Word) {
   @huge_words[at] = word
 }
 
+spec fn is_copy(copied: Word?, original: Word?) -> Bool { original is none or copied == original }
+
 // Adds the registers from `first` to `end` to the cells.
 pub inline fn Registers.save(self, first: Size, end: Size, edit cells: Cells) {
+  claim cells.size() == (old cells).size() + end - first and cells.keeps(old cells)
+  claim every at in 0..end - first {
+    is_copy(cells.word_at((old cells).size() + at), @word_at(first + at))
+  }
+
   for at, packed in @packed[first..end] {
+    invariant cells.size() == (old cells).size() + at and cells.keeps(old cells)
+    invariant every done in 0..at {
+      is_copy(cells.word_at((old cells).size() + done), @word_at(first + done))
+    }
+
     if not cells.push_narrow(packed) { cells.push_any(@get(first + at)) }
   }
 }
 
 // Sets them again, from the cells that begin at `from`.
 pub inline fn Registers.restore(edit self, first: Size, end: Size, cells: Cells, from: Size) {
+  claim every at in 0..end - first { @word_at(first + at) == cells.word_at(from + at) }
+
   for at, edit packed in @packed[first..end] {
     packed = cells.get_packed(from + at)
     if packed == huge { @huge_words[first + at] = cells.get(from + at) }

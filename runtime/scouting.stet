@@ -55,6 +55,10 @@ pub fn look_ahead(
   edit saved: Cells,
   room: Size,
 ) {
+  // It leaves the frames as they are, so it can't change a result.
+  claim saved.keeps(old saved)
+  claim (old saved).size() <= saved.size() <= (old saved).size() + room
+
   (place, header) = (machine.place, saved.size())
   var scout = Scout { program, world, trail: Trail.new(dead_end.take()), limit: header + room }
   var step = Step.blocked
@@ -75,6 +79,11 @@ pub fn look_ahead(
   dead_end = scout.trail.dead_end(machine.place.passes_left, step is :out_of_passes)
 }
 
+// Whether cells have only been added, and no further than `limit`.
+spec fn has_added_within(saved: Cells, before: Cells, limit: Int) -> Bool {
+  saved.keeps(before) and before.size() <= saved.size() <= limit
+}
+
 // Goes through a loop for as long as notes can cover it.
 fn Scout.go_through(
   edit self,
@@ -83,6 +92,8 @@ fn Scout.go_through(
   notes: Notes,
   edit saved: Cells,
 ) -> Step {
+  claim has_added_within(saved, old saved, max(@limit, (old saved).size() + header_size))
+
   first_step = @finish_pass(edit machine, :blocked, outer.head)
   if first_step is not :pass_ended or not is_independent(machine, outer) { return first_step }
 
@@ -104,6 +115,8 @@ fn Scout.go_through(
   }
 
   loop {
+    invariant has_added_within(saved, old saved, max(@limit, header + header_size))
+
     var pass = frontier
     if next < notes.end and notes.cells.get_count(next + 1) <= frontier {
       (at, counter) = (Address(notes.cells.get_count(next)), notes.cells.get_count(next + 1))
@@ -145,6 +158,8 @@ inline fn Scout.note_pass(
   outer: OuterLoop,
   edit saved: Cells,
 ) -> Step? {
+  claim has_added_within(saved, old saved, max(@limit, (old saved).size()))
+
   var step = @explore(edit machine, outer.head), is_covered = true
   if step is :blocked {
     is_covered = @add_lead(machine, outer, edit saved)

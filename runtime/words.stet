@@ -183,6 +183,11 @@ pub fn Cells.push_any(edit self, word: Word) { @push(word) }
 
 // Adds a word if it fits in a cell, and returns whether it did.
 pub inline fn Cells.push_narrow(edit self, packed: Packed) -> Bool {
+  claim @size() == (old self).size() + Int(result) and @keeps(old self)
+  claim if result {
+    packed != huge and (word_of(packed) is none or @word_at((old self).size()) == word_of(packed))
+  }
+
   cell = i32.wrap(packed)
   if cell == packed { @cells.push(cell) }
   cell == packed
@@ -190,6 +195,8 @@ pub inline fn Cells.push_narrow(edit self, packed: Packed) -> Bool {
 
 // Adds cells that hold 0, and returns the position of the first.
 pub inline fn Cells.grow_by(edit self, count: Size) -> Size {
+  claim result == (old self).size() and @size() == result + count and @keeps(old self)
+
   first = @cells.size
   @cells.grow_by(count, 0)
   first
