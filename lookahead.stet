@@ -34,8 +34,6 @@ pub unique type Run {
   // The bells of the batches that have been returned since the last round.
   rung: Bells = 0,
 }
-  // No source is asked for the same key twice in a run.
-  claim world.has_no_key_twice(@sent())
   claim every method except [next_round] { @sent() == (old self).sent() }
   claim every method except [answer, give_up] { @returned() == (old self).returned() }
 
@@ -105,13 +103,24 @@ pub fn Run.start(edit self, script: ScriptId, arguments: [Value]) -> JobId
 pub fn Run.next_round(edit self) -> List<Batch> {
   claim @sent() == (old self).sent() + result
 
+  // No source is asked for the same key twice in a run.
+  claim world.has_no_key_twice((old self).sent() + result)
+
   // A source gets at most one batch, and no key that has joined a ledger is held back.
   claim world.has_no_source_twice(result) and @world.has_sent_all()
+
+  // However many jobs are parked, their notes take at most 16 cells for each of the run's keys.
+  claim @lots.sum(Lot.notes_size) <= 16 * (old @world).key_count()
 
   @jobs_seen = @job_count
   rung = replace(edit @rung, 0) | round_bell
   room = room_for_notes(@world.key_count(), @lots.sum(Lot.parked_count))
-  for edit lot in @lots { lot.take_turns(edit @world, rung, room) }
+  for at, edit lot in @lots {
+    invariant @lots[..at].sum(Lot.notes_size) <= room * (old @lots)[..at].sum(Lot.task_count)
+
+    lot.take_turns(edit @world, rung, room)
+  }
+
   @world.send_all()
 }
 

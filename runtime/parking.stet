@@ -1,5 +1,7 @@
 // Where a script's tasks wait between rounds.
 
+part proofs/parking
+
 import ./bytecode { Place, Program }
 import ./dead_ends { DeadEnd }
 import ./faults { Fault }
@@ -24,6 +26,8 @@ const note_cells_per_key = 16
 // How many cells of notes a task may keep. They only save time, so they're paid for by the run's
 // keys: however many tasks are waiting for the same ones, that takes no more memory.
 pub fn room_for_notes(key_count: Int, task_count: Int) -> u32 {
+  claim if key_count >= 0 { result * task_count <= note_cells_per_key * key_count }
+
   u32.of(note_cells_per_key * key_count / max(task_count, 1)) else u32.max_value()
 }
 
@@ -49,6 +53,10 @@ type Row {
   // The largest `notes_size` of its tasks.
   most_notes: u32 = 0,
 }
+  claim @saved.size() == @parked.sum(cell_count)
+  claim every task in @parked { task.notes_size <= @most_notes }
+
+spec fn cell_count(task: Parked) -> Int { Int(task.frame_size) + task.notes_size }
 
 // What a row's turn has to pass on to the rest of the run.
 data Report {
@@ -73,7 +81,18 @@ pub fn Lot.new(take program: Program) -> Lot {
   Lot { tasks: Tasks.new(program.parameter_count), program }
 }
 
-pub fn Lot.parked_count(self) -> Int { @rows.sum(row => row.parked.size) }
+pub spec fn Lot.task_count(self) -> Int { @rows.sum(row => row.parked.size) }
+
+// The cells that its parked tasks have, besides their frames.
+pub spec fn Lot.notes_size(self) -> Int { @rows.sum(Row.notes_size) }
+
+spec fn Row.notes_size(self) -> Int { @saved.size() - @parked.sum(task => task.frame_size) }
+
+pub fn Lot.parked_count(self) -> Int {
+  claim result == @task_count()
+
+  @rows.sum(row => row.parked.size)
+}
 
 pub fn Lot.is_empty(self) -> Bool { @rows.is_empty() }
 
@@ -102,32 +121,77 @@ pub fn Lot.add(edit self, start: Place, arguments: [Word]) -> u32 {
 // Gives a turn to each task that awaits a bell that has rung. Every task, even one that sleeps on,
 // may keep `room` cells of notes.
 pub fn Lot.take_turns(edit self, edit world: World, rung: Bells, room: u32) {
+  claim @notes_size() <= room * (old self).task_count()
+
   var awake = List<Size>()
   for at, row in @rows {
+    invariant every done in 0..at { @rows[done].most_notes <= room or awake.has(done) }
+
     if row.awaits & rung != 0 or row.most_notes > room { awake.push(at) }
   }
 
   for group in awake.chunks(rows_at_once) {
-    var turns =
-      group.map(at => Turn { row: replace(edit @rows[at], Row {}), machine: @spare.take() })
-    turns.parallel_each((at, edit turn) => {
-      var machine = turn.machine.take() else Box.of(Machine.new(@program))
-      turn.report = turn.row.take_turns(edit machine.value, @program, world, rung, room)
-      if at == 0 and @program.code.size > short_script { turn.machine = machine }
-    })
-
-    for at, turn in take turns {
-      Turn { row, machine, report } = take turn
-      if at == 0 { @spare = machine }
-      @rows[group[at]] = row
-      world.ask(report.requests)
-      for (task, emitted) in report.finished { @tasks.finish(task, world.list_of(emitted)) }
-      for (task, fault) in report.faulted { @tasks.fault(task, fault) }
+    invariant have_no_more_tasks(@rows, old @rows)
+    invariant every at, row in @rows {
+      row.most_notes <= room or any later in _rest.remaining() { later.has(at) }
     }
+
+    @take_turns_together(group, edit world, rung, room)
   }
 
+  spec rows = @rows
   @rows.retain(row => not row.parked.is_empty())
+  proof shares_add_up(rows, old @rows, room)
   if @rows.is_empty() { @spare = none }
+}
+
+// Gives their turns to the rows at these positions, on several cores.
+fn Lot.take_turns_together(edit self, group: [Size], edit world: World, rung: Bells, room: u32) {
+  claim have_no_more_tasks(@rows, old @rows)
+  claim every at, row in @rows {
+    row.most_notes <= room or (not group.has(at) and row.most_notes == (old @rows)[at].most_notes)
+  }
+
+  var turns = List<Turn>()
+  turns.reserve(group.size)
+  for done, at in group {
+    invariant turns.size == done and have_no_more_tasks(@rows, old @rows)
+    invariant every n, turn in turns {
+      group[n] < @rows.size and turn.row.parked.size <= (old @rows)[group[n]].parked.size
+    }
+
+    invariant every n, row in @rows {
+      row.most_notes == if group[..done].has(n) { 0 } else { (old @rows)[n].most_notes }
+    }
+
+    turns.push(Turn { row: replace(edit @rows[at], Row {}), machine: @spare.take() })
+  }
+
+  turns.parallel_each((at, edit turn) => {
+    invariant every n in 0..turns.size {
+      turns[n].row.parked.size <= (old @rows)[group[n]].parked.size
+    }
+
+    invariant every n in 0..at { turns[n].row.most_notes <= room }
+
+    var machine = turn.machine.take() else Box.of(Machine.new(@program))
+    turn.report = turn.row.take_turns(edit machine.value, @program, world, rung, room)
+    if at == 0 and @program.code.size > short_script { turn.machine = machine }
+  })
+
+  for at, turn in take turns {
+    invariant have_no_more_tasks(@rows, old @rows)
+    invariant every n, row in @rows {
+      row.most_notes <= room or (not group.has(n) and row.most_notes == (old @rows)[n].most_notes)
+    }
+
+    Turn { row, machine, report } = take turn
+    if at == 0 { @spare = machine }
+    @rows[group[at]] = row
+    world.ask(report.requests)
+    for (task, emitted) in report.finished { @tasks.finish(task, world.list_of(emitted)) }
+    for (task, fault) in report.faulted { @tasks.fault(task, fault) }
+  }
 }
 
 // Tasks that end are dropped, and the rest close up.
@@ -139,9 +203,15 @@ fn Row.take_turns(
   rung: Bells,
   room: u32,
 ) -> Report {
+  claim @most_notes <= room and @parked.size <= old @parked.size
+
   var report = Report {}, saved = Cells.new(), next = 0, kept = 0
   var awaits: Bells = 0, most_notes: u32 = 0
   for at in 0..@parked.size {
+    invariant 0 <= kept <= at and @parked.size == old @parked.size and most_notes <= room
+    invariant saved.size() == @parked[..kept].sum(cell_count)
+    invariant every done in 0..kept { @parked[done].notes_size <= most_notes }
+
     edit parked = @parked[at]
     (first, end) = (next, next + parked.frame_size + parked.notes_size)
     next = end

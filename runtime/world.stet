@@ -137,6 +137,8 @@ pub fn World.source_number(edit self, name: Str) -> u32 {
 }
 
 pub fn World.key_count(self) -> Int {
+  claim result == @ledgers.values().sum(ledger => ledger.keys().size)
+
   var count = 0
   for _, ledger in @ledgers { count += ledger.size() }
   count
