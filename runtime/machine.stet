@@ -35,7 +35,7 @@ pub type Machine {
   }
 
 pub fn Machine.take_requests(edit self) -> List<Request> {
-  claim result == old @requests
+  claim result == old @requests and @requests.is_empty()
 
   @requests.take()
 }
