@@ -65,12 +65,16 @@ fn expect_plain_loop(take before: List<Statement>, take pass: List<Statement>) {
 
 test "a loop's passes aren't independent if just one of many variables is known" {
   known = each(0, 20, 39)
-  expect_plain_loop(
-    declare(40),
-    [emit(slowly(get("wide{known}")))] + for_each_variable(40, (name, n) => {
-      assign(name, get(name).plus(if n == known { int(1) } else { slowly(int(50)) }))
-    }),
+  waits = for_each_variable(
+    40,
+    (name, n) => assign(name, if n == known { int(0) } else { slowly(int(50)) }),
   )
+  count = get("wide{known}")
+  expect_plain_loop(declare(40), [
+    when(get("n").equals(int(0)), waits),
+    assign("wide{known}", count.plus(int(1))),
+    when(get("n").at_least(int(6)), [emit(slowly(count))]),
+  ])
 }
 
 test "a lookup at the end of a long pass shares a round with one at its start" {
