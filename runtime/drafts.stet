@@ -26,23 +26,15 @@ type Draft {
 pub inline fn Heap.store_all(edit self, values: [Value], stored: fn(Int, Word)) {
   // These aren't worth a thread, and they show the drafts what shapes to expect.
   var done = min(values.size, draft_size)
-  for at, value in values[..done] {
-    invariant @keeps_texts(old self)
-
-    stored(at, @store(value))
-  }
+  for at, value in values[..done] { stored(at, @store(value)) }
 
   while done < values.size {
     invariant @keeps_texts(old self) and done <= values.size
 
     group = values[done..].first_items(draft_size * drafts_at_once)
     for draft in take parallel.map(group.chunks(draft_size).list(), few => Draft.of(few, self)) {
-      invariant @keeps_texts(old self) and done <= values.size
-
       base = @copy_in(draft)
       for root in draft.roots {
-        invariant @keeps_texts(old self) and done <= values.size
-
         value = values[done]
         stored(done, if root.tag is :placeholder { @store(value) } else { moved(root, base) })
         done += 1

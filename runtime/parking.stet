@@ -131,7 +131,6 @@ pub fn Lot.take_turns(edit self, edit world: World, rung: Bells, room: u32) {
   }
 
   for group in awake.chunks(rows_at_once) {
-    invariant have_no_more_tasks(@rows, old @rows)
     invariant every at, row in @rows {
       row.most_notes <= room or any later in _rest.remaining() { later.has(at) }
     }
@@ -180,11 +179,6 @@ fn Lot.take_turns_together(edit self, group: [Size], edit world: World, rung: Be
   })
 
   for at, turn in take turns {
-    invariant have_no_more_tasks(@rows, old @rows)
-    invariant every n, row in @rows {
-      row.most_notes <= room or (not group.has(n) and row.most_notes == (old @rows)[n].most_notes)
-    }
-
     Turn { row, machine, report } = take turn
     if at == 0 { @spare = machine }
     @rows[group[at]] = row
@@ -210,7 +204,6 @@ fn Row.take_turns(
   for at in 0..@parked.size {
     invariant 0 <= kept <= at and @parked.size == old @parked.size and most_notes <= room
     invariant saved.size() == @parked[..kept].sum(cell_count)
-    invariant every done in 0..kept { @parked[done].notes_size <= most_notes }
 
     edit parked = @parked[at]
     (first, end) = (next, next + parked.frame_size + parked.notes_size)

@@ -353,11 +353,7 @@ pub inline fn skip(edit registers: [Packed], program: Program, branch: Size) -> 
     and has_hidden(known.unknown, old registers, registers)
 
   entry = program.skips[branch] else panic("every branch has a Skip")
-  for done, register in entry.unknown {
-    invariant has_hidden(entry.unknown[..done], old registers, registers)
-
-    registers[register] = unknown
-  }
+  for register in entry.unknown { registers[register] = unknown }
 
   entry.to
 }

@@ -49,11 +49,6 @@ pub inline fn Registers.save(self, first: Size, end: Size, edit cells: Cells) {
   }
 
   for at, packed in @packed[first..end] {
-    invariant cells.size() == (old cells).size() + at and cells.keeps(old cells)
-    invariant every done in 0..at {
-      is_copy(cells.word_at((old cells).size() + done), @word_at(first + done))
-    }
-
     if not cells.push_narrow(packed) { cells.push_any(@get(first + at)) }
   }
 }

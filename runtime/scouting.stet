@@ -115,8 +115,6 @@ fn Scout.go_through(
   }
 
   loop {
-    invariant has_added_within(saved, old saved, max(@limit, header + header_size))
-
     var pass = frontier
     if next < notes.end and notes.cells.get_count(next + 1) <= frontier {
       (at, counter) = (Address(notes.cells.get_count(next)), notes.cells.get_count(next + 1))

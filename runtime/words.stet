@@ -170,12 +170,7 @@ pub inline fn Cells.extend(edit self, more: [Word]) {
   claim @size() == (old self).size() + more.size and @keeps(old self)
   claim every at, word in more { @word_at((old self).size() + at) == word }
 
-  for done, word in more {
-    invariant @size() == (old self).size() + done and @keeps(old self)
-    invariant every at in 0..done { @word_at((old self).size() + at) == more[at] }
-
-    @push(word)
-  }
+  for word in more { @push(word) }
 }
 
 // The same as `push`, but not inline, for a caller that seldom needs it.

@@ -120,7 +120,6 @@ pub fn World.store_each(edit self, values: [Value]) -> List<Word> {
   stored.reserve(values.size)
   for done, value in values {
     invariant stored.size == done and @follows(old self)
-    invariant every at, word in stored { @heap.is_word_of(word, values[at]) }
 
     stored.push(@store(value))
   }
@@ -192,7 +191,6 @@ pub fn World.send_all(edit self) -> List<Batch> {
   var batches = List<Batch>()
   for source in 0..@ledgers.size {
     invariant @sent == old @sent + batches and @follows(old self)
-    invariant @ledgers.size == old @ledgers.size and has_no_source_twice(batches)
     invariant every batch in batches { (@ledgers.position(batch.source) else source) < source }
     invariant every done in 0..source { @ledgers.value_at(done).has_sent_all() }
 

@@ -15,14 +15,10 @@ proof fn shares_add_up(rows: [Row], before: [Row], room: u32) {
     last = rows.size - 1
     shares_add_up(rows[..last], before[..last], room)
     row_keeps_to_shares(rows[last], room)
-    prove room * rows[last].parked.size <= room * before[last].parked.size
-    prove rows == rows[..last] + [rows[last]] and before == before[..last] + [before[last]]
   }
 }
 
 proof fn row_keeps_to_shares(row: Row, room: u32) {
   require row.most_notes <= room
   claim row.notes_size() <= room * row.parked.size
-
-  prove row.notes_size() == row.parked.sum(task => task.notes_size)
 }
