@@ -70,10 +70,11 @@ test "a loop's passes aren't independent if just one of many variables is known"
     (name, n) => assign(name, if n == known { int(0) } else { slowly(int(50)) }),
   )
   count = get("wide{known}")
+  link = lookup("ints", lookup("ints", get("n")).plus(get("n").times(int(20))))
   expect_plain_loop(declare(40), [
     when(get("n").equals(int(0)), waits),
     assign("wide{known}", count.plus(int(1))),
-    when(get("n").at_least(int(6)), [emit(slowly(count))]),
+    when(get("n").at_least(int(6)), [emit(lookup("ints", link.plus(count.times(int(1000)))))]),
   ])
 }
 
