@@ -53,6 +53,7 @@ type Row {
   // The largest `notes_size` of its tasks.
   most_notes: u32 = 0,
 }
+  // It has no cells but its tasks' frames and notes.
   claim @saved.size() == @parked.sum(cell_count)
   claim every task in @parked { task.notes_size <= @most_notes }
 

@@ -20,6 +20,7 @@ pub type Tasks {
   // Each task's arguments.
   pub readonly all: ProofOnly<List<List<Word>>> = proof_only([]),
 }
+  // The cells hold each task's arguments and its ending.
   claim @endings.size() == @all.size and @arguments.size() == @all.size * @parameter_count
   claim every task, words in @all {
     words.size == @parameter_count and holds_at(@arguments, task * @parameter_count, words)

@@ -27,6 +27,7 @@ pub type Texts {
   pub readonly all: ProofOnly<List<Text>>,
 }
   claim are_distinct(@all)
+  // The entries and the index hold just those texts.
   claim @index.is_sound() and @index.keys.size == @all.size
   claim @entries.size == entry_size * @all.size
   claim every id, entry in @index.keys { has_entry(@entries, id, entry) }

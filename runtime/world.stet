@@ -40,6 +40,7 @@ pub type World {
   pub readonly returned: ProofOnly<List<Batch>> = proof_only([]),
 }
   claim has_no_key_twice(@sent)
+  // Each batch has a stretch of its source's ledger, and those stretches make up all that's sent.
   claim @receipts.size == @sent.size and are_in_order(@receipts)
   claim every number, batch in @sent {
     batch.number == number and is_receipt_for(@receipts[number], batch, @ledgers, @heap.texts.all)
@@ -47,12 +48,14 @@ pub type World {
   claim every source in 0..@ledgers.size {
     are_covered(@ledgers.value_at(source).sent, source, @receipts)
   }
+  // A receipt says whether its batch has been taken back.
   claim every batch in @returned { @sent.get(batch.number) == batch }
   claim every number, batch in @sent { @receipts[number].is_returned == @returned.has(batch) }
   // A batch's keys are all awaited until it's returned, and then none of them is.
   claim every receipt in @receipts {
     agrees_with_answers(receipt, @ledgers.value_at(receipt.source).answers)
   }
+  // No key is lost or moved, and an answer is final.
   claim every method { @follows(old self) }
 
 // No source is asked for one key twice, in one of these batches or in two.
@@ -132,6 +135,8 @@ pub fn World.intern(edit self, text: Str) -> TextId { @heap.intern(text) }
 pub fn World.list_of(edit self, items: [Word]) -> Word { @heap.list_of(items) }
 
 pub fn World.source_number(edit self, name: Str) -> u32 {
+  claim result < @ledgers.size and @ledgers.key_at(result) == name
+
   u32(@ledgers.position(name) else @ledgers.position_or_insert(name, Ledger.new(@next_bell())))
 }
 
