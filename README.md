@@ -83,7 +83,7 @@ In each round, a job runs exactly as it would alone, up to its first unanswered 
 
 - **Jobs with the same script and arguments are run once,** unless an argument is a list or a record.
 - **A job sleeps** until a batch that it's waiting for is returned.
-- **Only the open passes of a `for_each` or a `for_range` are looked at again,** if it's the outermost loop and its passes don't depend on each other. The notes that this takes are paid for by the run's keys: in each round, the jobs get equal shares of 16 packed words for each key, and go without the notes that don't fit.
+- **Only the open passes of a `for_each` or a `for_range` are looked at again,** if it's the outermost loop and its passes don't depend on each other. The notes that this takes are paid for by the run's keys: in each round, the jobs get equal shares of 16 packed words for each key, and go without the notes that don't fit. A sleeping job loses its notes if its share shrinks below them.
 - **`next_round` and `answer` use every idle core** when they have enough to do. The batches are the same on any number of cores. Set `STET_CORES=1` to use one.
 
 These times are on 4 cores, and leave out the host's fetching. The first three are from test/waves.stet, and the rest from test/large.stet.
@@ -97,18 +97,36 @@ These times are on 4 cores, and leave out the host's fetching. The first three a
 | 10,000 of them, each with a store of its own | 3 | 910,000 | 0.13 s |
 | 1,000 jobs, each a chain of 1,000 lookups | 1,000 | 1,000,000 | 0.20 s |
 
-Three of those waves peak at 86 MB, with the host's own answers. A million dispatch jobs, all parked and all different, take about 105 bytes each, and a job that's like another takes only its JobId. A run keeps every argument, answer and result until it's dropped, so begin a new one for each wave of work.
+Three of those waves peak at 86 MB, with the host's own answers. A million dispatch jobs, all parked and all different, take about 105 bytes each, and a job that's like another takes only its JobId. A run keeps every argument, answer and result, and 16 bytes for each batch, until it's dropped, so begin a new one for each wave of work.
 
 ## What's proved, and what's tested
-**Proved,** for calls that return:
-- A source's count of sent keys never goes down, and each batch takes the positions in its ledger that no earlier batch took. Which keys are at those positions is only tested.
-- A ledger holds the answer that it has just been given for a key.
-- A call of `answer` or `give_up` that's refused changes nothing. Which calls are refused is only tested.
+The numbers are those of the rules in NOTES.md. The proofs are about calls that return. They don't rule out a panic or an endless loop.
 
-**Only tested,** with examples, and with random scripts against plain interpreters in tests/:
-- Each job gets the result or the fault that it would get alone, even when jobs start late and batches come back out of order.
-- The host never sees a key twice in a run, and an answer never changes.
-- A key is sent only if the script will want it, or else fault, whatever the missing answers are.
-- Each round has all the keys that the table above allows, in the order that running every job from the top would find them.
+### Proved of a run's own calls
+- **No source is asked for a key twice (2),** in one batch or in two, over all the batches that `next_round` returns.
+- **A batch is accepted exactly when it should be (6):** the run sent one just like it, it hasn't been returned, and `answer` has a value for each key. Otherwise the refusal gives the right reason, and nothing changes.
+- **A round has at most one batch for each source, and holds back no key (4)** that has joined that source's ledger. A new key that's passed to a ledger joins its next batch. No key is lost or moved there, and an answer is final.
+- **After each round, parked jobs have at most 16 packed words of notes for each key (5),** in all. The only other packed words that they're parked with are their frames.
+- **A new job is given a task of its own script, with its own arguments (1).** That a list or a record among them is stored rightly is only tested.
 
-Those tests run on one thread, and test/waves.stet checks its batches and results on several. That a parked job doesn't grow with its lookups, beyond its share of notes, is tested by examples, and the bytes were measured by hand. The interpreter's indexes are checked at run time.
+### Proved of the parts
+Rules 1, 3 and 4 aren't proved from end to end. These parts of them are:
+
+| Rule | Proved | Where the proof stops |
+|-|-|-|
+| 1 | Arithmetic and comparisons give the exact value or the right fault, and a branch that's decided goes the right way. A lookup gives the answer that the ledger has for its key. That's so in both the quick interpreter and the full one (runtime/meaning.stet). | That the compiler picks the right ops, what's read from a list or a record, and the counting of loops |
+| 1 | A text reads back as it was stored. Registers that are saved come back the same, and looking ahead leaves the saved ones alone. Recording one task's ending leaves the others' alone. | That the right registers are saved for each job, that each answer is stored as the host gave it, and that a job wakes when its batch is returned |
+| 3 | An undecided branch takes neither arm. It skips to the script's end, or to an op that no way on from the branch can stop before. In that case, all the registers that those ways may write become placeholders. A key is only requested at a lookup whose key is known. | The notes, shortcuts and dead ends that let a later round pass over some of that work |
+| 4 | A lookup that's blocked on a new key lists it, and the list loses none until it's taken. | That looking ahead reaches every lookup that it could, and that each list is passed to the ledgers |
+
+### Only tested
+These have examples, and most have random scripts that are compared with the plain interpreters in tests/:
+- Each job gets the result or the fault that it would get alone, even when jobs start late and batches come back out of order (1).
+- A key is sent only if the script will want it, or else fault, whatever the missing answers are (3).
+- Each round has all the keys that "What shares a round" allows, in the order that running every job from the top would find them (4).
+- A parked job's frame doesn't grow with its lookups, and only a long chain of them keeps a second one (5). The bytes above were measured by hand.
+
+Random scripts are small, so tests/sizes.tests and tests/wide.tests have long loops, many jobs, many variables and wide records. All of those run on one thread. test/waves.stet checks its batches and results on several, and the proofs assume that parallel work gives what a plain loop would.
+
+### Checked at run time
+The runtime's indexes and counts are checked as it runs. So is that each key in a batch is an int or a text that the run has stored. A failed check panics.
