@@ -99,6 +99,8 @@ These times are on 4 cores, and leave out the host's fetching. The first three a
 
 Three of those waves peak at 86 MB, with the host's own answers. A million dispatch jobs, all parked and all different, take about 105 bytes each, and a job that's like another takes only its JobId. A run keeps every argument, answer and result, and 16 bytes for each batch, until it's dropped, so begin a new one for each wave of work.
 
+A script with 20,000 branches loads in about 20 ms (test/loading.stet). It takes longer, up to the square of its size, if thousands of branches each hold up thousands of variables, or the same thousands of statements.
+
 ## What's proved, and what's tested
 The numbers are those of the rules in NOTES.md. The proofs are about calls that return. They don't rule out a panic or an endless loop.
 

@@ -3,7 +3,7 @@
 import ../script { Expr, Operator, Script, Statement }
 import ./bytecode { Address, Op, Opcode, OuterLoop, Program, Register }
 import ./shortcuts { shortcuts_for }
-import ./skips { is_safe, skip_for }
+import ./skips { is_safe, skips_for }
 import ./words { Word }
 import ./world { World }
 
@@ -31,6 +31,8 @@ type Compiler {
   // The loops around the statement that's being compiled, with the innermost last.
   loops: List<OpenLoop> = [],
   outer_loops: List<OuterLoop> = [],
+  // The branch that ends each loop that has been compiled.
+  loop_tests: List<Address> = [],
 }
 
 // The jumps that are waiting for the end of a loop.
@@ -60,12 +62,7 @@ pub fn compile(script: Script, edit world: World) -> Program fails InvalidScript
     right: final_register(op.right, frame_size),
   })
 
-  skips = List.filled_by(code.size, at => if code[at].is_branch() {
-    some(skip_for(code, Address(at)))
-  } else {
-    none
-  })
-
+  skips = skips_for(code, compiler.loop_tests)
   Program {
     lookups_end: end_of_lookups(code),
     shortcuts: shortcuts_for(code, skips, compiler.outer_loops),
@@ -185,6 +182,7 @@ fn Compiler.loop_body(edit self, head: Size, exit: Size, body: [Statement], edit
   for jump in open.to_next_pass { @land(jump) }
   @code.push(Op { code: :repeat, operand: Address(head), in_use: u32(@depth) })
   for jump in open.to_exit { @land(jump) }
+  @loop_tests.push(Address(exit))
 }
 
 // Adds a branch that jumps if the condition is `truth`, and returns its position for `land`.
