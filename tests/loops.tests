@@ -117,6 +117,22 @@ test "passes are counted as they would be alone, however often they're looked at
   expect play(body, max_loop_passes: 4).outcome == :faulted(:too_many_passes)
 }
 
+// The first look ahead runs out of passes in the inner loop. The second gets to the same place in
+// it a pass sooner, which is just enough to reach the lookup after it.
+test "running out of passes in one round doesn't hide a key that a later round can reach" {
+  body = [
+    let("slow", lookup("tenfold", lookup("tenfold", int(1)))),
+    let("count", lookup("tenfold", int(20))),
+    repeat_while(bool(true), [
+      for_range("n", int(0), get("count"), []),
+      emit(is_odd("count")),
+      assign("count", int(200)),
+    ]),
+  ]
+
+  expect play(body, max_loop_passes: 200).rounds == ["tenfold 1 20", "tenfold 10, is_odd 200"]
+}
+
 test "an endless loop after a fault doesn't hide it" {
   played = play([
     emit(int(1).divided_by(lookup("tenfold", int(0)))),
