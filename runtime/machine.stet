@@ -7,7 +7,9 @@ import ./dead_ends { Trail }
 import ./faults { Fault, Need }
 import ./heap { Heap }
 import ./ledger { Bells }
-import ./meaning { Effect, State, calculate, is_calculation, is_right, verdict }
+import ./meaning {
+  Effect, State, calculate, is_calculation, is_right, may_fault, may_wait, verdict,
+}
 import ./quick { Step, Watch, no_loop }
 import ./registers { Registers }
 import ./words { Cells, Word, unpack }
@@ -125,13 +127,18 @@ inline fn Machine.run_quickly(edit self, program: Program, world: World, watch: 
     fails Fault {
   claim if succeeds and result is some(:blocked) {
     step = @steps[@place.at]
-    @has_listed(
-      Request { source: step.operand, key: unpack(@registers.packed[step.left]) },
-      old self,
-      world,
-    )
+    key = unpack(@registers.packed[step.left])
+    step.code is :lookup
+      and may_wait(key, step.operand, world)
+      and @has_listed(Request { source: step.operand, key }, old self, world)
   } else {
     @requests == old @requests
+  }
+
+  claim if fails fault {
+    step = @steps[@place.at]
+    step.code is :lookup
+      and may_fault(fault, unpack(@registers.packed[step.left]), step.operand, world)
   }
 
   match quick.run(edit @steps, edit @registers.packed, edit @place, program, world, watch) {
@@ -173,9 +180,16 @@ fn Machine.run_op(edit self, op: Op, program: Program, world: World) -> Pause? f
     verdict(op.code, first, second) fails same and same == fault
   }
 
+  claim if op.code is :lookup and fails fault { may_fault(fault, first, op.operand, world) }
+
+  // Only `stop` ends a script, and only a lookup makes it wait.
+  claim if succeeds and result is some(pause) {
+    pause == if op.code is :stop { Pause.finished } else { Pause.blocked }
+  }
+
   claim if succeeds and result is some(:blocked) {
     op.code is :lookup
-      and first.tag is :int | :text
+      and may_wait(first, op.operand, world)
       and @has_listed(Request { source: op.operand, key: first }, old self, world)
   } else {
     @requests == old @requests

@@ -2,8 +2,9 @@
 
 import ./bytecode { Op, Opcode, Program }
 import ./faults { Fault, Kind, Need }
+import ./ledger
 import ./words { Packed, Word, placeholder, unknown }
-import ./world { World }
+import ./world { World, is_word_for }
 
 pub spec data State { at: Int, registers: [Packed] }
 
@@ -54,6 +55,23 @@ spec fn is_answer(given: Word?, key: Word, source: Int, world: World) -> Bool {
   if key.tag is not :int | :text or not 0 <= source < world.ledgers.size { return false }
   answer = world.ledgers.value_at(source).answer_for(key)
   answer.tag is not :placeholder and given == answer
+}
+
+// A lookup only waits for a key that has no answer, and that the host hasn't given up on.
+pub spec fn may_wait(key: Word, source: Int, world: World) -> Bool {
+  if key.tag is not :int | :text or not 0 <= source < world.ledgers.size { return false }
+  answer = world.ledgers.value_at(source).answer_for(key)
+  answer.tag is :placeholder and answer != ledger.failed
+}
+
+// It only faults if its key is of the wrong kind, or if the host has given up on it.
+pub spec fn may_fault(fault: Fault, key: Word, source: Int, world: World) -> Bool {
+  if key.tag is not :int | :text { return wrong(:key, key) fails same and same == fault }
+  0 <= source < world.ledgers.size
+    and world.ledgers.value_at(source).answer_for(key) == ledger.failed
+    and fault is :lookup_failed(name, lost)
+    and name == world.ledgers.key_at(source)
+    and is_word_for(key, lost, world.heap.texts.all)
 }
 
 pub spec fn is_calculation(code: Opcode) -> Bool {
