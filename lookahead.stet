@@ -80,6 +80,9 @@ pub fn Run.load(edit self, script: Script) -> ScriptId fails InvalidScript {
 // Adds a job, which takes its first turn in the next round.
 pub fn Run.start(edit self, script: ScriptId, arguments: [Value]) -> JobId
     fails WrongArgumentCount {
+  claim succeeds == (arguments.size == (old @lots)[script.number].tasks.parameter_count)
+  claim if fails { identical(self, old self) }
+
   // The job is given a task of its own script, with its own arguments.
   claim if succeeds {
     words = @lots[script.number].tasks.all[result.task]

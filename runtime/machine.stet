@@ -51,6 +51,8 @@ spec fn Machine.has_listed(self, request: Request, before: Machine, world: World
 }
 
 pub fn Machine.new(program: Program) -> Machine {
+  claim quick.are_steps_of(result.steps, program)
+
   Machine { registers: Registers.new(program), steps: quick.steps_of(program) }
 }
 

@@ -24,7 +24,19 @@ pub data Step {
   field: FieldHint = FieldHint {},
 }
 
+// The op that a step runs. It has no use for `in_use`.
+spec fn Step.op(self) -> Op {
+  Op { code: @code, to: @to, left: @left, right: @right, operand: @operand, in_use: 0 }
+}
+
+pub spec fn are_steps_of(steps: [Step], program: Program) -> Bool {
+  steps.size == program.code.size
+    and every at, step in steps { step.op() == Op { ..program.code[at], in_use: 0 } }
+}
+
 pub fn steps_of(program: Program) -> List<Step> {
+  claim are_steps_of(result, program)
+
   program.code.map(op => Step {
     code: op.code,
     to: op.to,
@@ -68,6 +80,9 @@ pub fn run(
       and has_tag(found, :placeholder)
       and unpack(found) == world.ledgers.value_at(step.operand).answer_for(unpack(key))
   }
+
+  // It only changes the steps' hints.
+  claim if are_steps_of(old steps, program) { are_steps_of(steps, program) }
 
   var at: Size = place.at
   spec var last: (Step, State)? = none
@@ -194,15 +209,7 @@ pub fn run(
 
 // A register that's `huge` may hold any of the words that have no packed form.
 spec fn has_run(step: Step, before: State, after: State, program: Program, world: World) -> Bool {
-  op = Op {
-    code: step.code,
-    to: step.to,
-    left: step.left,
-    right: step.right,
-    operand: step.operand,
-    in_use: 0,
-  }
-
+  op = step.op()
   given = words.word_of(after.registers.get(op.to) else huge)
   every left: Word {
     every right: Word {
