@@ -67,7 +67,7 @@ A value is nothing, a bool, an int, a text, a list or a record, and a key is an 
 - **Their methods:** `field`, `item`, `size`, `plus`, `minus`, `times`, `divided_by`, `remainder`, `less_than`, `at_most`, `greater_than`, `at_least`, `equals`, `is_nothing`, `is_false`, `and_also` and `or_else`.
 
 ## What shares a round
-A lookup is sent as soon as its key is known and no undecided branch can keep the script from reaching it.
+A lookup is sent as soon as its key is known and no undecided branch holds it up.
 
 | If an undecided branch | Then it holds up |
 |-|-|
@@ -76,7 +76,9 @@ A lookup is sent as soon as its key is known and no undecided branch can keep th
 | may `leave_loop`, or is a loop's own test | the rest of that loop |
 | may `stop` | the rest of the script |
 
-A variable that the held code may assign isn't known either. A fault that might happen holds nothing up, so a job that ends in a fault may have asked for keys that come after it.
+A variable that the held code may assign isn't known either. Held code isn't run, so any of its branches may go either way. If it has `when(get("first_only"), [leave_loop()])`, each pass takes a round of its own, even if that setting is false. So test a setting first, outside any held code, as in `when(get("first_only").and_also(is_free), [leave_loop()])`.
+
+A fault that might happen holds nothing up, so a job that ends in a fault may have asked for keys that come after it.
 
 ## How it works
 In each round, a job runs exactly as it would alone, up to its first unanswered lookup, and is parked there. Then a copy of its registers runs on, with placeholders for what's missing, only to find more keys. That copy is thrown away, so a parked job is a place and a few registers, however many lookups it's waiting for. A round may cost a job as much as running the rest of its script once, but these usually make it much less:

@@ -86,6 +86,17 @@ test "a stop in a later pass is behind an undecided leave_loop, and so is what f
   expect played.rounds == ["is_odd 2"]
 }
 
+test "a leave_loop behind an undecided branch holds up the loop, unless a known test comes first" {
+  setting = let("first_only", bool(false))
+  behind = [when(is_odd("n"), [next_pass()]), when(get("first_only"), [leave_loop()])]
+  expect play([setting, for_range("n", int(1), int(4), behind)]).rounds
+    == ["is_odd 1", "is_odd 2", "is_odd 3"]
+
+  before = [when(get("first_only").and_also(is_odd("n").is_false()), [leave_loop()])]
+  expect play([setting, for_range("n", int(1), int(4), [emit(is_odd("n"))] + before)]).rounds
+    == ["is_odd 1 2 3"]
+}
+
 test "a loop whose test is undecided is passed over" {
   played = play([
     let("n", int(1)),
