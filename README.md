@@ -108,17 +108,17 @@ The numbers are those of the rules in NOTES.md. The proofs are about calls that 
 
 ### Proved of a run's own calls
 - **No source is asked for a key twice (2),** in one batch or in two, over all the batches that `next_round` returns.
-- **A batch is accepted exactly when it should be (6):** the run sent one just like it, it hasn't been returned, and `answer` has a value for each key. Otherwise the refusal gives the right reason, and nothing changes.
+- **A batch is accepted exactly when it should be (6):** the run sent one just like it (another run's may be, as NOTES.md says), it hasn't been returned, and `answer` has a value for each key. Otherwise the refusal gives the right reason, and nothing changes.
 - **A round has at most one batch for each source, and holds back no key (4)** that has joined that source's ledger. A new key that's passed to a ledger joins its next batch. No key is lost or moved there, and an answer is final.
 - **After each round, parked jobs have at most 16 packed words of notes for each key (5),** in all. That doesn't count their frames, or what they've emitted.
-- **A new job is given a task of its own script, with its own arguments (1).** That a list or a record among them is stored rightly is only tested.
+- **A job is started exactly when it has an argument for each parameter, and is given a task of its own script, with its own arguments (1).** That a list or a record among them is stored rightly is only tested.
 
 ### Proved of the parts
 Rules 1, 3 and 4 aren't proved from end to end. These parts of them are:
 
 | Rule | Proved | Where the proof stops |
 |-|-|-|
-| 1 | Arithmetic and comparisons give the exact value or the right fault, and a branch that's decided goes the right way. A lookup gives the answer that the ledger has for its key. That's so in both the quick interpreter and the full one (runtime/meaning.stet). | That the compiler picks the right ops, what's read from a list or a record, and the counting of loops |
+| 1 | Arithmetic and comparisons give the exact value or the right fault, and a branch that's decided goes the right way. A lookup gives the answer that the ledger has for its key. It only waits if there's none yet, and only faults if the key was given up on or isn't an int or a text. That's so in both the quick interpreter and the full one (runtime/meaning.stet). | That the compiler picks the right ops, the loops that pass those to each interpreter, what's read from a list or a record, and the counting of loops |
 | 1 | A text reads back as it was stored. Registers that are saved come back the same, and looking ahead leaves the saved ones alone. Recording one task's ending leaves the others' alone. | That the right registers are saved for each job, that each answer is stored as the host gave it, and that a job wakes when its batch is returned |
 | 3 | An undecided branch takes neither arm. It skips to the script's end, or to an op that no way on from the branch can stop before. If it's such an op, all the registers that may be written on the way to it become placeholders. An op only requests a key if it's a lookup whose key is known. | The notes, shortcuts and dead ends that let a later round pass over some of that work |
 | 4 | A lookup that's blocked on a new key lists it, and the list loses none until it's taken. | That looking ahead reaches every lookup that it could, and that each list is passed to the ledgers |
@@ -128,7 +128,7 @@ These have examples, and most have random scripts that are compared with the pla
 - Each job gets the result or the fault that it would get alone, even when jobs start late and batches come back out of order (1).
 - A key is sent only if the script will want it, or else fault, whatever the missing answers are (3).
 - Each round has all the keys that "What shares a round" allows, in the order that running every job from the top would find them (4).
-- A parked job's frame doesn't grow with its lookups, and only a long chain of them keeps a second one (5). The bytes above were measured by hand.
+- A parked job's frame doesn't grow with its lookups, and it only keeps a second one if it has looked more than 64 passes past its last open key (5). The bytes above were measured by hand.
 
 Random scripts are small, so tests/sizes.tests and tests/wide.tests have long loops, many jobs, many variables and wide records. All of those run on one thread. test/waves.stet checks its batches and results on several, and the proofs assume that parallel work gives what a plain loop would.
 
