@@ -57,9 +57,6 @@ pub fn skips_for(code: [Op], loop_tests: [Address]) -> List<Skip?> {
 
   for at, op in reverse code {
     invariant are_safe(skips, code)
-    invariant every done in at..code.size {
-      if code[done].is_branch() { skips[done] is not none }
-    }
 
     if op.is_branch() and skips[at] is none { skips[at] = skip_for(code, skips, Address(at)) }
   }

@@ -73,7 +73,6 @@ proof fn way_is_harmless(
 
   if skips.get(first) is some(some(inner)) {
     end = 1 + (way[1..].find(inner.to) else way.size - 1)
-    prove is_way_from(first, way[..end], code) and not way[..end][1..].has(inner.to)
     prove every at in way[..end] { is_harmless(code, at, inner.unknown) }
     if end < way.size {
       way_is_harmless(code, skips, inner.to, way[end..], skip, seen, written)
