@@ -1,8 +1,6 @@
 # Notes
 
 ## Open questions
-- **Is a fault that might happen an undecided branch?** SPEC.md doesn't say. Nearly any step on a missing answer could fault (a sum may overflow, a field may be read from a number), so treating it as one would leave nothing to batch. We decided that it isn't. A script that ends in a fault may therefore have asked for keys that come after the fault, and those may be all that a long loop wants. Its result is the same either way, and a script that doesn't fault never asks for a spare key.
-- **Should held code's own branches be decided, where they can be?** Take a loop that skips couriers who are off shift, and then leaves if a setting `first_only` is true. With the setting false, every courier is sure to be looked up, so SPEC.md could be read as putting them in one round. But the `leave_loop` is behind an undecided branch, so 50 couriers take 50 rounds. The results are right, and README.md shows how to write it so that they take one. The alternative is to run held code too, both ways, which costs time in every round and needs a new proof of rule 3.
 - **Should a run refuse another run's batch that's just like its own, and its ids?** A batch is plain data: its source, its keys and how many batches came before it. If all three match, a run can't tell it from its own, and accepts it. That's likely if each wave has a new run, and waves begin with the same stores. A late answer to the last wave then gives this one old data, a late `give_up` faults its jobs, and its own batch is refused as already returned. A ScriptId or a JobId from another run can silently mean another script or job too. Telling them apart takes an id for each run: either a random one, and so a port that every user would have to grant, or one that the host passes to `Run.new`. There's neither, so a host has to keep each run's batches and ids apart.
 
 ## Rules that must always hold
@@ -14,6 +12,8 @@
 6. If I return a batch wrongly, it's refused and changes nothing.
 
 ## Other rules
+- A fault that might happen isn't an undecided branch (rule 3). So a job that's going to fault may first send keys that come after the fault, even all of a later loop's. A job that doesn't fault never asks for a spare key.
+- Held code isn't run, so its own branches stay undecided (rule 4), even one whose test is already known. README.md shows how to test a setting first.
 - A script is refused when it's loaded if it uses a name that isn't in scope, declares one that is, or has `next_pass` or `leave_loop` outside a loop.
 - A job that faults has no result: what it emitted before the fault is dropped.
 - A pass counts toward `max_loop_passes` when it reaches the end of its body or a `next_pass`. One that ends in `leave_loop` or `stop` doesn't. The limit has no default, since SPEC.md gives none.
