@@ -18,7 +18,7 @@ fn fetch(source: Str, key: Key) -> Value {
 }
 
 fn main() {
-  var run = Run.new(max_loop_passes: 100_000)
+  var run = Run.new(max_loop_passes: 100_000, number: 1)
   names = run.load(Script {
     parameters: ["store"],
     body: [
@@ -52,7 +52,7 @@ demo/main.stet is a fuller dispatch script. Build it with `stet build demo/main.
 
 | The host's call | What it does |
 |-|-|
-| `Run.new(max_loop_passes)` | Begins a run. A job faults if its loops complete more passes than that, in all. |
+| `Run.new(max_loop_passes, number)` | Begins a run. A job faults if its loops complete more than `max_loop_passes` passes, in all. The run's `number` is any int, such as its wave's. |
 | `load(script)` | Compiles a script. Load it once, and share it among its jobs. |
 | `start(script, arguments)` | Adds a job, at any time. |
 | `next_round()` | Runs every job as far as it can go, and returns the new batches. Slow batches may still be out. |

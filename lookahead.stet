@@ -24,7 +24,7 @@ pub type InvalidScript = compiler.InvalidScript
 // Jobs that share their lookups. It keeps every argument, answer and result until it's dropped. It
 // can't be copied, since both copies would ask for the same keys.
 pub unique type Run {
-  world: World = World.new(),
+  world: World,
   lots: List<Lot> = [],
   max_loop_passes: Int,
   job_count: u32 = 0,
@@ -34,8 +34,12 @@ pub unique type Run {
   // The bells of the batches that have been returned since the last round.
   rung: Bells = 0,
 }
+  claim every method { @number() == (old self).number() }
   claim every method except [next_round] { @sent() == (old self).sent() }
   claim every method except [answer, give_up] { @returned() == (old self).returned() }
+
+// The number that the host gave to `Run.new`.
+pub spec fn Run.number(self) -> Int { @world.run_number }
 
 // Every batch that `next_round` has returned, in order.
 pub spec fn Run.sent(self) -> [Batch] { @world.sent }
@@ -64,11 +68,14 @@ pub type Refusal = world.Refusal
 // A job faults if its loops complete more than `max_loop_passes` passes in all. That's what ends an
 // endless loop, even one that's only met while looking ahead, so choose a number that you can
 // afford.
-pub fn Run.new(max_loop_passes: Int) -> Run {
+//
+// The run's `number` may be any int, such as its wave's.
+pub fn Run.new(max_loop_passes: Int, number: Int) -> Run {
   require max_loop_passes >= 0
+  claim result.number() == number
   claim result.sent().is_empty() and result.returned().is_empty()
 
-  Run { max_loop_passes }
+  Run { world: World.new(number), max_loop_passes }
 }
 
 // Compiles a script, which any number of jobs can then share.

@@ -22,7 +22,7 @@ fn expect_notes_within_limit(run: Run) {
 
 test "jobs that wait for the same keys share one allowance for notes, whatever their scripts" {
   (job_count, script_count) = (each(1, 10, 100, 1000), each(1, 10))
-  var run = Run.new(key_count)
+  var run = Run.new(key_count, number: 1)
   scripts = List.filled_by(script_count, _ => run.load(waiter))
   _ = run.start(scripts[0], [:int(0)])
   expect run.next_round()[0].keys.size == key_count
@@ -33,7 +33,7 @@ test "jobs that wait for the same keys share one allowance for notes, whatever t
 }
 
 test "so do jobs that start one by one, while the earlier ones sleep" {
-  var run = Run.new(key_count)
+  var run = Run.new(key_count, number: 1)
   script = run.load(waiter)
   var batches = List<Batch>()
   jobs = List.filled_by(200, n => {

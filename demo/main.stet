@@ -50,7 +50,7 @@ fn courier(name: Str, on_shift: Bool, bag: Int) -> Value {
 }
 
 fn main() {
-  var run = Run.new(max_loop_passes: 100_000)
+  var run = Run.new(max_loop_passes: 100_000, number: 1)
   script = run.load(dispatch())
   orders = ["north", "south", "north", "west"].map(name => (name, run.start(script, [:text(name)])))
 

@@ -8,7 +8,7 @@ import ./scouting
 import ./values { Value }
 
 fn run(take body: List<Statement>) -> List<Value> {
-  var world = World.new(), emitted = List<Word>()
+  var world = World.new(run_number: 1), emitted = List<Word>()
   program = compiler.compile(Script { parameters: [], body }, edit world)
   var machine = Machine.new(program)
   pause = machine.advance(program, world, edit emitted)
@@ -96,7 +96,7 @@ test "a name has to be declared once, before it's used" {
 }
 
 test "looking ahead finds the keys that don't depend on a placeholder, and emits nothing" {
-  var world = World.new(), emitted = List<Word>()
+  var world = World.new(run_number: 1), emitted = List<Word>()
   body: List<Statement> = [
     emit(int(0)),
     let("a", lookup("bags", int(1))),
@@ -118,7 +118,7 @@ test "looking ahead finds the keys that don't depend on a placeholder, and emits
 }
 
 test "a loop that wants one key over and over doesn't list it each time" {
-  var world = World.new(), emitted = List<Word>()
+  var world = World.new(run_number: 1), emitted = List<Word>()
   body: List<Statement> = [:repeat_while(bool(true), [emit(lookup("bags", int(1)))])]
   program = compiler.compile(Script { parameters: [], body }, edit world)
   var machine = Machine.new(program)

@@ -14,7 +14,7 @@ fn park(edit world: World, passes: Int, take key: Expr, room: u32 = 0) -> Lot {
 }
 
 test "a parked job is four words, however many lookups it's waiting for" {
-  var world = World.new()
+  var world = World.new(run_number: 1)
   passes = each(1, 10_000)
   lot = park(edit world, passes, get("n"))
   expect world.ledgers["a"].size() == passes
@@ -22,13 +22,13 @@ test "a parked job is four words, however many lookups it's waiting for" {
 }
 
 test "only a long chain of lookups remembers a dead end" {
-  var world = World.new()
+  var world = World.new(run_number: 1)
   expect park(edit world, 50, get("last")).rows[0].parked[0].extras is none
   expect park(edit world, 100, get("last")).rows[0].parked[0].extras?.value.dead_end is not none
 }
 
 test "a task only has a turn when a batch that it awaits has been returned" {
-  var world = World.new()
+  var world = World.new(run_number: 1)
   var lot = park(edit world, 1, get("n"))
   bell = world.answer(world.send_all()[0], [:int(7)])
   lot.take_turns(edit world, ~bell, room: 0)
@@ -38,7 +38,7 @@ test "a task only has a turn when a batch that it awaits has been returned" {
 }
 
 test "notes take no more than their room" {
-  var world = World.new()
+  var world = World.new(run_number: 1)
   room = each(2, 3, 50, 1000)
   lot = park(edit world, 10_000, get("n"), u32(room))
   expect world.ledgers["a"].size() == 10_000

@@ -7,7 +7,7 @@ import ./world { World }
 
 // The shortcut of a lookup that's followed by `rest` in its pass.
 fn shortcut_before(take rest: List<Statement>) -> Shortcut? {
-  var world = World.new()
+  var world = World.new(run_number: 1)
   start: List<Statement> = [let("row", lookup("rows", get("n")))]
   body: List<Statement> = [for_range("n", int(0), int(9), start + rest)]
   program = compiler.compile(Script { parameters: [], body }, edit world)

@@ -30,6 +30,7 @@ data Receipt { source: u32, first: u32, size: u32, is_returned: Bool = false }
 
 // A source's number is its position in `ledgers`, and a batch's is its position in `receipts`.
 pub type World {
+  pub readonly run_number: Int,
   pub readonly heap: Heap = Heap.new(),
   pub readonly ledgers: Map<Text, Ledger> = Map(),
   receipts: List<Receipt> = [],
@@ -107,10 +108,11 @@ pub spec fn World.has_sent_all(self) -> Bool {
   }
 }
 
-pub fn World.new() -> World {
+pub fn World.new(run_number: Int) -> World {
+  claim result.run_number == run_number
   claim result.sent.is_empty() and result.returned.is_empty()
 
-  World {}
+  World { run_number }
 }
 
 pub inline fn World.store(edit self, value: Value) -> Word { @heap.store(value) }

@@ -65,7 +65,7 @@ fn measure(name: Str, load: Load, arguments: fn(Int) -> List<Value>, expected: f
   if Env.args() is [only] and only != name { return }
 
   began = Clock.monotonic()
-  var run = Run.new(max_loop_passes: 1_000_000_000), rounds = 0, keys = 0, in_host = 0s
+  var run = Run.new(max_loop_passes: 1_000_000_000, number: 1), rounds = 0, keys = 0, in_host = 0s
   script = run.load(load.script)
   jobs = List.filled_by(load.jobs, n => run.start(script, arguments(n)))
   while not run.is_done() {

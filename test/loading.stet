@@ -24,7 +24,7 @@ fn load_in_time(edit run: Run, name: Str, take body: List<Statement>) -> ScriptI
 fn is_order(n: Int) -> Expr { get("order").equals(int(n)) }
 
 fn check_table_of_zones() {
-  var zone = int(0), run = Run.new(0)
+  var zone = int(0), run = Run.new(0, number: 1)
   for postcode in 0..branch_count { zone = choose(is_order(postcode), int(postcode % 7), zone) }
 
   script = load_in_time(edit run, "a table of zones", [emit(lookup("zones", zone))])
@@ -66,7 +66,7 @@ fn main() {
   check_table_of_zones()
   for layout in Layout.all {
     for number, arm in arms {
-      var run = Run.new(0), body = List<Statement>()
+      var run = Run.new(0, number: 1), body = List<Statement>()
       body.push(for_range("n", int(0), int(2), branches(layout, arm)))
       _ = load_in_time(edit run, "arm {number} {layout.name}", body)
     }

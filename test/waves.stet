@@ -155,7 +155,7 @@ fn total(count: Int, part: fn(Int) -> Int) -> Int {
 
 fn run_wave(city: City, is_numbered: Bool) {
   began = Clock.monotonic()
-  var run = Run.new(max_loop_passes: 100_000), in_host = 0s
+  var run = Run.new(max_loop_passes: 100_000, number: city.wave), in_host = 0s
   scripts = [fewest_items(), under_limit(), free_soonest()].map(
     body => run.load(
       if is_numbered {

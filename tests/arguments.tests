@@ -30,7 +30,7 @@ const lookalikes: List<Value> = [
 fn expect_own_arguments(count: Size, jobs: [List<Value>]) {
   parameters = List.filled_by(count, at => "p{at}")
   body = [let("wait", lookup("tenfold", int(1)))] + parameters.map(name => emit(get(name)))
-  var run = Run.new(0)
+  var run = Run.new(0, number: 1)
   script = run.load(Script { parameters, body })
   ids = jobs.map(arguments => run.start(script, arguments))
   _ = finish(edit run)

@@ -22,7 +22,7 @@ const others: List<Value> = [
 fn expect_same_as_alone(take body: List<Statement>) {
   script = Script { parameters: [], body }
   data = Data { seed: 1 }
-  var run = Run.new(100)
+  var run = Run.new(100, number: 1)
   job = run.start(run.load(script), [])
   while not run.is_done() {
     for batch in run.next_round() { data.serve(edit run, batch) }
@@ -54,7 +54,7 @@ test "they can be items and keys" {
 
 test "they can be answers" {
   edge = Value.int(each(edges))
-  var run = Run.new(0)
+  var run = Run.new(0, number: 1)
   job = run.start(run.load(Script { parameters: [], body: [emit(lookup("ints", int(1)))] }), [])
   for batch in run.next_round() { run.answer(batch, [edge]) }
   expect run.next_round().is_empty() and run.outcome(job) == :finished([edge])

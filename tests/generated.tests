@@ -11,7 +11,7 @@ const max_passes = 150
 test "jobs that share a run get the results that they would alone, and no key is sent twice" (
   seed: u64,
 ) {
-  var rng = random.new(seed), run = Run.new(max_passes)
+  var rng = random.new(seed), run = Run.new(max_passes, number: 1)
   data = Data { seed }
   scripts = List.filled_by(3, _ => random_script(edit rng))
   ids = scripts.map(script => run.load(script))
@@ -45,7 +45,7 @@ test "jobs that share a run get the results that they would alone, and no key is
 // This doesn't say what a branch is. It asks whether any answers to the open keys could make a
 // lookup needless.
 test "a key is only sent if the script will want it, whatever the missing answers are" (seed: u64) {
-  var rng = random.new(seed), run = Run.new(max_passes), so_far = Map<Request, Value?>()
+  var rng = random.new(seed), run = Run.new(max_passes, number: 1), so_far = Map<Request, Value?>()
   data = Data { seed }
   script = random_script(edit rng)
   _ = run.start(run.load(script), [:int(1)])
@@ -71,7 +71,9 @@ test "so does each round of a long chain of lookups" (seed: u64) {
 }
 
 fn expect_full_rounds(seed: u64, max_loop_passes: Int, write: fn(edit Rng) -> Script) {
-  var rng = random.new(seed), run = Run.new(max_loop_passes), so_far = Map<Request, Value?>()
+  var rng = random.new(seed)
+  var run = Run.new(max_loop_passes, number: 1)
+  var so_far = Map<Request, Value?>()
   data = Data { seed }
   var script = write(edit rng)
   while run_alone(script, [:int(1)], data, max_loop_passes).outcome is :faulted(_) {

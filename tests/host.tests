@@ -8,7 +8,7 @@ pub data Played { rounds: List<Text>, outcome: Outcome }
 
 // Runs one job to its end.
 pub fn play(take body: List<Statement>, max_loop_passes: Int = 1000) -> Played {
-  var run = Run.new(max_loop_passes)
+  var run = Run.new(max_loop_passes, number: 1)
   job = run.start(run.load(Script { parameters: [], body }), [])
   rounds = finish(edit run)
   Played { rounds, outcome: run.outcome(job) }

@@ -158,7 +158,7 @@ test "next_pass and leave_loop need a loop" {
 }
 
 test "a loop after the last lookup isn't run until the answers have come" {
-  var run = Run.new(Int.max_value())
+  var run = Run.new(Int.max_value(), number: 1)
   body = [emit(int(1).divided_by(lookup("tenfold", int(0)))), repeat_while(bool(true), [])]
   job = run.start(run.load(Script { parameters: [], body }), [])
   expect finish(edit run) == ["tenfold 0"]

@@ -48,7 +48,7 @@ pub fn expect_plain_rounds(
   max_passes: Int,
   write: fn(edit Rng) -> Script,
 ) {
-  var rng = random.new(seed), run = Run.new(max_passes), out = List<Batch>()
+  var rng = random.new(seed), run = Run.new(max_passes, number: 1), out = List<Batch>()
   data = Data { seed }
   var plain = PlainRun { scripts: List.filled_by(2, _ => write(edit rng)), max_passes }
   ids = plain.scripts.map(script => run.load(script))

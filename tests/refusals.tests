@@ -1,5 +1,5 @@
-// Which returned batches are refused. The runs here want the same few keys, so that one's batches
-// look much like another's.
+// Which returned batches are refused. The runs here have the same number and want the same few
+// keys, so that one's batches look much like another's.
 
 import lookahead { Batch, JobId, Key, Refusal, Run, Value }
 import lookahead/script { Script, emit, int, lookup, text }
@@ -51,7 +51,9 @@ const lookalikes: List<Key> = [
 test "another run's batch is refused if any one key differs" {
   (mine, theirs) = (each(lookalikes), each(lookalikes))
   if mine == theirs { return }
-  var keys = List.filled_by(each(0, 2), n => Key.int(7 + n)), run = Run.new(0), other = Run.new(0)
+  var keys = List.filled_by(each(0, 2), n => Key.int(7 + n))
+  var run = Run.new(0, number: 1)
+  var other = Run.new(0, number: 1)
   at = each(0..=keys.size)
   keys.insert(at, mine)
   own = send(edit run, "stores", keys)
@@ -60,7 +62,7 @@ test "another run's batch is refused if any one key differs" {
 }
 
 test "so is one with the same keys for another source" {
-  var run = Run.new(0), other = Run.new(0)
+  var run = Run.new(0, number: 1), other = Run.new(0, number: 1)
   own = [send(edit run, "stores", [:int(1)]), send(edit run, "bags", [:int(2)])]
   expect_refused(edit run, send(edit other, "bags", [:int(1)]).batch, own)
 }
@@ -78,7 +80,7 @@ fn send_in_pieces(edit run: Run, cuts: Int) -> List<Sent> {
 
 // Accepting one would leave the rest of this run's batch with no way to be returned.
 test "so is one that has only a part of a batch, or parts of several" {
-  var run = Run.new(0), other = Run.new(0)
+  var run = Run.new(0, number: 1), other = Run.new(0, number: 1)
   own = send_in_pieces(edit run, each(0..8))
   stray = each(send_in_pieces(edit other, each(0..8))).batch
   if own.any(sent => sent.batch.keys == stray.keys) { return }
@@ -89,7 +91,7 @@ test "so is one that has only a part of a batch, or parts of several" {
 type Call = send(Bool, u8) | answer(u8, i8) | give_up(u8) | next_round
 
 test "a batch is accepted just once, with just the right number of answers" (calls: List<Call>) {
-  var run = Run.new(0), sent = List<Sent>(), marks = Map<Int, Int?>()
+  var run = Run.new(0, number: 1), sent = List<Sent>(), marks = Map<Int, Int?>()
   for mark, call in calls {
     match call {
       :send(is_bags, count) => {

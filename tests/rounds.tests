@@ -26,7 +26,7 @@ test "a script with no lookups needs no batch" {
 }
 
 test "jobs share their keys, within a round and between rounds" {
-  var run = Run.new(0)
+  var run = Run.new(0, number: 1)
   script = run.load(twice)
   jobs = [1, 2, 1, 10].map(n => run.start(script, [:int(n)]))
   expect finish(edit run) == ["tenfold 1 2 10", "tenfold 20 100"]
@@ -39,7 +39,7 @@ test "jobs share their keys, within a round and between rounds" {
 }
 
 test "a job that faults leaves the others alone" {
-  var run = Run.new(0)
+  var run = Run.new(0, number: 1)
   script = run.load(twice)
   before = run.start(script, [:int(1)])
   faulty = run.start(script, [:text("no row")])
@@ -55,7 +55,7 @@ test "the fault is the one that comes first in the script, and not the first tha
 }
 
 test "a slow batch holds up only the jobs that need it, and isn't asked for again" {
-  var run = Run.new(0)
+  var run = Run.new(0, number: 1)
   script = run.load(twice)
   first = run.start(script, [:int(1)])
   slow = run.next_round()[0]
@@ -74,7 +74,7 @@ test "a slow batch holds up only the jobs that need it, and isn't asked for agai
 }
 
 test "a batch that's returned wrongly is refused" {
-  var run = Run.new(0), other = Run.new(0)
+  var run = Run.new(0, number: 1), other = Run.new(0, number: 1)
   job = run.start(run.load(twice), [:int(1)])
   _ = other.start(other.load(twice), [:int(2)])
   batch = run.next_round()[0]
@@ -91,7 +91,7 @@ test "a batch that's returned wrongly is refused" {
 }
 
 test "another run's batch is refused if this one has no such source, or has sent nothing" {
-  var run = Run.new(0), other = Run.new(0)
+  var run = Run.new(0, number: 1), other = Run.new(0, number: 1)
   _ = other.start(other.load(twice), [:int(1)])
   stray = other.next_round()[0]
   expect run.give_up(stray) fails Refusal.not_from_this_run
@@ -100,14 +100,14 @@ test "another run's batch is refused if this one has no such source, or has sent
 }
 
 test "a job needs an argument for each parameter" {
-  var run = Run.new(0)
+  var run = Run.new(0, number: 1)
   script = run.load(twice)
   expect run.start(script, []) fails WrongArgumentCount { expected: 1, given: 0 }
   expect run.is_done()
 }
 
 test "giving up on a batch faults only the jobs that need it" {
-  var run = Run.new(0)
+  var run = Run.new(0, number: 1)
   script = run.load(twice)
   unlucky = run.start(script, [:int(1)])
   lost = run.next_round()[0]

@@ -26,7 +26,7 @@ fn repeated(count: Int, take body: List<Statement>) -> Script {
 
 test "a long loop's lookups all share a round" {
   count = each(20_000, 70_000)
-  var run = Run.new(count)
+  var run = Run.new(count, number: 1)
   job = run.start(run.load(repeated(count, [emit(lookup("tenfold", get("n")))])), [])
   expect_round(edit run, [("tenfold", numbers(0, count))])
   expect_round(edit run, [])
@@ -34,7 +34,7 @@ test "a long loop's lookups all share a round" {
 }
 
 test "so do those of a loop that wants each key again, and from another source" {
-  var run = Run.new(20_000)
+  var run = Run.new(20_000, number: 1)
   again = get("n").divided_by(int(3))
   body = [
     emit(lookup("tenfold", get("n"))),
@@ -47,7 +47,7 @@ test "so do those of a loop that wants each key again, and from another source" 
 }
 
 test "a long loop sends all of the lookups that its branches let through, and no others" {
-  var run = Run.new(40_000)
+  var run = Run.new(40_000, number: 1)
   body = [when(lookup("is_odd", get("n")), [emit(lookup("tenfold", get("n")))])]
   _ = run.start(run.load(repeated(40_000, body)), [])
   expect_round(edit run, [("is_odd", numbers(0, 40_000))])
@@ -58,7 +58,7 @@ test "a long loop sends all of the lookups that its branches let through, and no
 test "thousands of jobs share a round, whether their script is short or long" {
   padding = List.filled(each(0, 100), when(get("n").less_than(int(0)), [emit(int(0))]))
   body = padding + [emit(lookup("tenfold", lookup("tenfold", get("n")).plus(int(10_000))))]
-  var run = Run.new(0)
+  var run = Run.new(0, number: 1)
   script = run.load(Script { parameters: ["n"], body })
   jobs = numbers(0, 2500).map(n => run.start(script, [:int(n)]))
   expect_round(edit run, [("tenfold", numbers(0, 2500))])
@@ -70,7 +70,7 @@ test "thousands of jobs share a round, whether their script is short or long" {
 test "so do hundreds of sources, and a job that needs them all waits for the last" {
   sources = numbers(0, 300).map(n => "source {n}")
   body = sources.map(source => emit(lookup(source, int(1))))
-  var run = Run.new(0)
+  var run = Run.new(0, number: 1)
   job = run.start(run.load(Script { parameters: [], body }), [])
   batches = run.next_round()
   expect batches.map(batch => batch.source) == sources

@@ -94,7 +94,7 @@ fn record_with(odd: Int) -> Value {
 
 test "a field is found anywhere in a wide record, among records that differ in one name" {
   odds = List.filled_by(width, at => at) + [0, 0]
-  var run = Run.new(1000)
+  var run = Run.new(1000, number: 1)
   body = [for_each("record", get("records"), [emit(get("record").field("odd"))])]
   script = run.load(Script { parameters: ["records"], body })
   job = run.start(script, [:list(odds.map(record_with))])
