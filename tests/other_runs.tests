@@ -1,0 +1,56 @@
+// What a run does when it's handed something from another run that looks just like it.
+
+import lookahead { Batch, JobId, Refusal, Run }
+import lookahead/script { Script, emit, get, lookup }
+
+const store_of = Script { parameters: ["store"], body: [emit(lookup("stores", get("store")))] }
+
+// Starts a job that emits the answer for "north", and takes a round.
+fn send_north(edit run: Run) -> (JobId, Batch) {
+  job = run.start(run.load(store_of), [:text("north")])
+  batches = run.next_round()
+  expect batches.size == 1 and batches[0].source == "stores" and batches[0].keys == [:text("north")]
+  (job, batches[0])
+}
+
+const number_pairs: List<(Int, Int)> = [
+  (1, 2),
+  (1, 4_294_967_297),
+  (0, -1),
+  (Int.min_value(), Int.max_value()),
+]
+
+test "each run only accepts an answer to its own batch" {
+  numbers = each(number_pairs)
+  var first = Run.new(0, number: numbers.0), second = Run.new(0, number: numbers.1)
+  (first_job, first_batch) = send_north(edit first)
+  (second_job, second_batch) = send_north(edit second)
+
+  expect second.answer(first_batch, [:text("Ada")]) fails Refusal.not_from_this_run
+  second.answer(second_batch, [:text("Ben")])
+  first.answer(first_batch, [:text("Ada")])
+  expect first.next_round().is_empty() and second.next_round().is_empty()
+  expect first.outcome(first_job) == :finished([:text("Ada")])
+  expect second.outcome(second_job) == :finished([:text("Ben")])
+}
+
+test "giving up on another run's batch faults no job" {
+  var first = Run.new(0, number: 1), second = Run.new(0, number: 2)
+  (_, stray) = send_north(edit first)
+  (job, own) = send_north(edit second)
+
+  expect second.give_up(stray) fails Refusal.not_from_this_run
+  expect second.next_round().is_empty() and second.outcome(job) == :running
+  second.answer(own, [:text("Ben")])
+  expect second.next_round().is_empty() and second.outcome(job) == :finished([:text("Ben")])
+}
+
+test "that a batch is another run's comes before any other reason" {
+  var first = Run.new(0, number: 1), second = Run.new(0, number: 2)
+  (_, stray) = send_north(edit first)
+  (_, own) = send_north(edit second)
+  second.answer(own, [:text("Ben")])
+
+  expect second.answer(stray, [:text("Ada")]) fails Refusal.not_from_this_run
+  expect second.answer(stray, [:text("Ada"), :text("Cal")]) fails Refusal.not_from_this_run
+}
