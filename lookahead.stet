@@ -56,6 +56,7 @@ pub type ScriptId { number: u32 }
 pub type JobId { number: u32, script: u32, task: u32 }
 
 // The `keys` that a round wants from one data `source`. No other batch of the run has any of them.
+// Its `run_number` says which run to return it to.
 pub type Batch = world.Batch
 
 // A finished job's result is the values that it emitted.
@@ -112,6 +113,7 @@ pub fn Run.start(edit self, script: ScriptId, arguments: [Value]) -> JobId
 // Earlier batches may still be out, and their keys aren't asked for again.
 pub fn Run.next_round(edit self) -> List<Batch> {
   claim @sent() == (old self).sent() + result
+  claim every batch in result { batch.run_number == @number() }
 
   // No source is asked for the same key twice in a run.
   claim world.has_no_key_twice((old self).sent() + result)
@@ -138,6 +140,7 @@ pub fn Run.next_round(edit self) -> List<Batch> {
 pub fn Run.answer(edit self, batch: Batch, answers: [Value]) fails Refusal {
   claim succeeds == ((old self).awaits(batch) and answers.size == batch.keys.size)
   claim (fails :not_from_this_run) == not @sent().has(batch)
+  claim if batch.run_number != @number() { fails :not_from_this_run }
   claim (fails :already_returned) == (old self).returned().has(batch)
   claim if fails { identical(self, old self) }
   claim if succeeds { @returned() == (old self).returned() + [batch] }
@@ -150,6 +153,7 @@ pub fn Run.answer(edit self, batch: Batch, answers: [Value]) fails Refusal {
 pub fn Run.give_up(edit self, batch: Batch) fails Refusal {
   claim succeeds == (old self).awaits(batch)
   claim (fails :not_from_this_run) == not @sent().has(batch)
+  claim if batch.run_number != @number() { fails :not_from_this_run }
   claim (fails :already_returned) == (old self).returned().has(batch)
   claim if fails { identical(self, old self) }
   claim if succeeds { @returned() == (old self).returned() + [batch] }

@@ -10,7 +10,13 @@ import ./values { Key, Value }
 import ./words { Word }
 
 // The keys that a round wants from one data source. No other batch of the run has any of them.
-pub type Batch { pub readonly source: Text, pub readonly keys: List<Key>, number: Size }
+pub type Batch {
+  pub readonly source: Text,
+  pub readonly keys: List<Key>,
+  // The number of the run that sent it.
+  pub readonly run_number: Int,
+  number: Size,
+}
   claim not @keys.is_empty()
 
 pub type Refusal = not_from_this_run | already_returned | wrong_answer_count
@@ -41,6 +47,7 @@ pub type World {
   pub readonly returned: ProofOnly<List<Batch>> = proof_only([]),
 }
   claim has_no_key_twice(@sent)
+  claim every batch in @sent { batch.run_number == @run_number }
   // Each batch has a stretch of its source's ledger, and those stretches make up all that's sent.
   claim @receipts.size == @sent.size and are_in_order(@receipts)
   claim every number, batch in @sent {
@@ -219,7 +226,13 @@ fn World.send(edit self, source: Size) -> Batch {
   bell = @next_bell()
   keys = @unsent_keys(@ledgers.value_at(source))
   first = @ledgers.value_at(source).send(bell)
-  batch = Batch { source: @ledgers.key_at(source), keys, number: @receipts.size }
+  batch = Batch {
+    source: @ledgers.key_at(source),
+    keys,
+    run_number: @run_number,
+    number: @receipts.size,
+  }
+
   @receipts.push(Receipt { source: u32(source), first: u32(first), size: u32(batch.keys.size) })
   @sent = proof_only(@sent + [batch])
   proof no_key_has_two_places(@sent, @receipts, @ledgers, @heap.texts.all)

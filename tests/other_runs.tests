@@ -25,6 +25,7 @@ test "each run only accepts an answer to its own batch" {
   var first = Run.new(0, number: numbers.0), second = Run.new(0, number: numbers.1)
   (first_job, first_batch) = send_north(edit first)
   (second_job, second_batch) = send_north(edit second)
+  expect (first_batch.run_number, second_batch.run_number) == numbers
 
   expect second.answer(first_batch, [:text("Ada")]) fails Refusal.not_from_this_run
   second.answer(second_batch, [:text("Ben")])
