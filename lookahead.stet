@@ -70,7 +70,8 @@ pub type Refusal = world.Refusal
 // endless loop, even one that's only met while looking ahead, so choose a number that you can
 // afford.
 //
-// The run's `number` may be any int, such as its wave's.
+// The run's `number` may be any int, such as its wave's. It refuses a batch from a run with another
+// number, but can't always tell its own from those of a run with the same one.
 pub fn Run.new(max_loop_passes: Int, number: Int) -> Run {
   require max_loop_passes >= 0
   claim result.number() == number

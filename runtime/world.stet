@@ -312,6 +312,7 @@ fn World.open_receipt(self, batch: Batch) -> Receipt fails Refusal {
     @sent.get(batch.number) == batch and @receipts[batch.number] == result
   }
 
+  if batch.run_number != @run_number { fail :not_from_this_run }
   receipt = @receipts.get(batch.number) else fail :not_from_this_run
   if @ledgers.key_at(receipt.source) != batch.source or receipt.size != batch.keys.size {
     fail :not_from_this_run
