@@ -88,7 +88,7 @@ pub fn Run.load(edit self, script: Script) -> ScriptId fails InvalidScript {
 
 // Adds a job, which takes its first turn in the next round.
 pub fn Run.start(edit self, script: ScriptId, arguments: [Value]) -> JobId
-    fails WrongArgumentCount {
+    fails Refusal | WrongArgumentCount {
   claim succeeds == (arguments.size == (old @lots)[script.number].tasks.parameter_count)
   claim if fails { identical(self, old self) }
 
@@ -167,7 +167,7 @@ pub fn Run.is_done(self) -> Bool {
   @jobs_seen == @job_count and @lots.all(lot => lot.is_empty())
 }
 
-pub fn Run.outcome(self, id: JobId) -> Outcome {
+pub fn Run.outcome(self, id: JobId) -> Outcome fails Refusal {
   if id.number >= @job_count { panic("a JobId is for the run that returned it") }
   if id.number >= @jobs_seen { return :running }
   match @lots[id.script].tasks.ending(id.task) {

@@ -1,7 +1,7 @@
 // What a run does when it's handed something from another run that looks just like it.
 
 import lookahead { Batch, JobId, Refusal, Run }
-import lookahead/script { Script, emit, get, lookup }
+import lookahead/script { Script, emit, get, lookup, text }
 
 const store_of = Script { parameters: ["store"], body: [emit(lookup("stores", get("store")))] }
 
@@ -54,4 +54,42 @@ test "that a batch is another run's comes before any other reason" {
 
   expect second.answer(stray, [:text("Ada")]) fails Refusal.not_from_this_run
   expect second.answer(stray, [:text("Ada"), :text("Cal")]) fails Refusal.not_from_this_run
+}
+
+fn emitter(name: Str) -> Script { Script { parameters: [], body: [emit(text(name))] } }
+
+test "another run's script isn't started, with any number of arguments" {
+  numbers = each(number_pairs)
+  var first = Run.new(0, number: numbers.0), second = Run.new(0, number: numbers.1)
+  ada = first.load(emitter("Ada"))
+  _ = second.load(emitter("Ben"))
+
+  expect second.start(ada, []) fails Refusal.not_from_this_run
+  expect second.start(ada, [:int(1)]) fails Refusal.not_from_this_run
+  expect second.is_done()
+}
+
+test "another run's job has no outcome, before a round or after it" {
+  numbers = each(number_pairs)
+  var first = Run.new(0, number: numbers.0), second = Run.new(0, number: numbers.1)
+  ada = first.load(emitter("Ada"))
+  strays = [first.start(ada, []), first.start(ada, [])]
+  own = second.start(second.load(emitter("Ben")), [])
+
+  for stray in strays { expect second.outcome(stray) fails Refusal.not_from_this_run }
+  expect second.next_round().is_empty()
+  for stray in strays { expect second.outcome(stray) fails Refusal.not_from_this_run }
+  expect second.outcome(own) == :finished([:text("Ben")])
+}
+
+test "an id that names no script or job is refused, even from a run with the same number" {
+  var first = Run.new(0, number: 7), second = Run.new(0, number: 7)
+  _ = first.load(emitter("Ada"))
+  script = first.load(emitter("Cal"))
+  job = first.start(script, [])
+  _ = second.start(second.load(emitter("Ben")), [])
+  expect second.next_round().is_empty()
+
+  expect second.start(script, []) fails Refusal.not_from_this_run
+  expect second.outcome(job) fails Refusal.not_from_this_run
 }
