@@ -37,6 +37,17 @@ pub unique type Run {
   claim every method { @number() == (old self).number() }
   claim every method except [next_round] { @sent() == (old self).sent() }
   claim every method except [answer, give_up] { @returned() == (old self).returned() }
+  // An id that's good stays good.
+  claim every method {
+    every id: ScriptId {
+      if (old self).has_script(id) { @has_script(id) }
+    }
+  }
+  claim every method {
+    every id: JobId {
+      if (old self).has_job(id) { @has_job(id) }
+    }
+  }
 
 // The number that the host gave to `Run.new`.
 pub spec fn Run.number(self) -> Int { @world.run_number }
@@ -51,9 +62,21 @@ pub spec fn Run.awaits(self, batch: Batch) -> Bool {
   @sent().has(batch) and not @returned().has(batch)
 }
 
-// These two only mean something to the run that returned them.
-pub type ScriptId { number: u32 }
-pub type JobId { number: u32, script: u32, task: u32 }
+// These two are only for the run that returned them.
+pub type ScriptId { run_number: Int, number: u32 }
+pub type JobId { run_number: Int, number: u32, script: u32, task: u32 }
+
+fn Run.has_script(self, id: ScriptId) -> Bool {
+  id.run_number == @world.run_number and id.number < @lots.size
+}
+
+// An id from a run with the same number may have any one part that's out of range.
+fn Run.has_job(self, id: JobId) -> Bool {
+  id.run_number == @world.run_number
+    and id.number < @job_count
+    and id.script < @lots.size
+    and id.task < @lots[id.script].tasks.size()
+}
 
 // The `keys` that a round wants from one data `source`. No other batch of the run has any of them.
 // Its `run_number` says which run to return it to.
@@ -82,15 +105,22 @@ pub fn Run.new(max_loop_passes: Int, number: Int) -> Run {
 
 // Compiles a script, which any number of jobs can then share.
 pub fn Run.load(edit self, script: Script) -> ScriptId fails InvalidScript {
+  claim if succeeds { result.run_number == @number() and @has_script(result) }
+
   @lots.push(Lot.new(compiler.compile(script, edit @world)))
-  ScriptId { number: u32(@lots.size - 1) }
+  ScriptId { run_number: @world.run_number, number: u32(@lots.size - 1) }
 }
 
 // Adds a job, which takes its first turn in the next round.
 pub fn Run.start(edit self, script: ScriptId, arguments: [Value]) -> JobId
     fails Refusal | WrongArgumentCount {
-  claim succeeds == (arguments.size == (old @lots)[script.number].tasks.parameter_count)
+  claim succeeds
+    == ((old self).has_script(script)
+      and arguments.size == (old @lots)[script.number].tasks.parameter_count)
+  claim (fails Refusal.not_from_this_run) == not (old self).has_script(script)
+  claim if script.run_number != @number() { fails Refusal.not_from_this_run }
   claim if fails { identical(self, old self) }
+  claim if succeeds { result.run_number == @number() and @has_job(result) }
 
   // The job is given a task of its own script, with its own arguments.
   claim if succeeds {
@@ -107,7 +137,7 @@ pub fn Run.start(edit self, script: ScriptId, arguments: [Value]) -> JobId
   start = Place { at: 0, passes_left: @max_loop_passes }
   task = lot.add(start, @world.store_each(arguments))
   @job_count += 1
-  JobId { number: @job_count - 1, script: script.number, task }
+  JobId { run_number: @world.run_number, number: @job_count - 1, script: script.number, task }
 }
 
 // Runs every job as far as it can go, and returns one batch for each source that has new keys.
@@ -168,6 +198,9 @@ pub fn Run.is_done(self) -> Bool {
 }
 
 pub fn Run.outcome(self, id: JobId) -> Outcome fails Refusal {
+  claim if @has_job(id) { succeeds } else { fails :not_from_this_run }
+  claim if id.run_number != @number() { fails :not_from_this_run }
+
   if id.number >= @job_count { panic("a JobId is for the run that returned it") }
   if id.number >= @jobs_seen { return :running }
   match @lots[id.script].tasks.ending(id.task) {
