@@ -87,14 +87,15 @@ pub type Outcome = running | finished(List<Value>) | faulted(Fault)
 
 pub data WrongArgumentCount { expected: Size, given: Size }
 
+// `start` and `outcome` only ever give `not_from_this_run`.
 pub type Refusal = world.Refusal
 
 // A job faults if its loops complete more than `max_loop_passes` passes in all. That's what ends an
 // endless loop, even one that's only met while looking ahead, so choose a number that you can
 // afford.
 //
-// The run's `number` may be any int, such as its wave's. It refuses a batch from a run with another
-// number, but can't always tell its own from those of a run with the same one.
+// The run's `number` may be any int, such as its wave's. It refuses a batch or an id from a run
+// with another number, but can't always tell its own from those of a run with the same one.
 pub fn Run.new(max_loop_passes: Int, number: Int) -> Run {
   require max_loop_passes >= 0
   claim result.number() == number
@@ -130,7 +131,8 @@ pub fn Run.start(edit self, script: ScriptId, arguments: [Value]) -> JobId
       and every at, word in words { @world.heap.is_word_of(word, arguments[at]) }
   }
 
-  edit lot = @lots.get(script.number) else panic("a ScriptId is for the run that returned it")
+  if not @has_script(script) { fail Refusal.not_from_this_run }
+  edit lot = @lots[script.number]
   expected = lot.tasks.parameter_count
   if arguments.size != expected { fail WrongArgumentCount { expected, given: arguments.size } }
 
@@ -201,7 +203,7 @@ pub fn Run.outcome(self, id: JobId) -> Outcome fails Refusal {
   claim if @has_job(id) { succeeds } else { fails :not_from_this_run }
   claim if id.run_number != @number() { fails :not_from_this_run }
 
-  if id.number >= @job_count { panic("a JobId is for the run that returned it") }
+  if not @has_job(id) { fail :not_from_this_run }
   if id.number >= @jobs_seen { return :running }
   match @lots[id.script].tasks.ending(id.task) {
     :running => :running

@@ -24,7 +24,7 @@ pub type Refusal = not_from_this_run | already_returned | wrong_answer_count
 pub Refusal is Shown {
   fn text(self) -> Text {
     match self {
-      :not_from_this_run => "this run didn't send that batch"
+      :not_from_this_run => "that batch or id isn't from this run"
       :already_returned => "that batch has already been returned"
       :wrong_answer_count => "a batch needs exactly one answer for each of its keys"
     }

@@ -93,3 +93,14 @@ test "an id that names no script or job is refused, even from a run with the sam
   expect second.start(script, []) fails Refusal.not_from_this_run
   expect second.outcome(job) fails Refusal.not_from_this_run
 }
+
+// Jobs with equal arguments share a task, so one run can have more jobs and fewer tasks.
+test "so is a JobId that's only past this run's jobs, or only past its tasks" {
+  var first = Run.new(0, number: 7), second = Run.new(0, number: 7)
+  (theirs, mine) = (first.load(store_of), second.load(store_of))
+  strays = [1, 2, 1].map(store => first.start(theirs, [:int(store)]))
+  for _ in 0..2 { _ = second.start(mine, [:int(1)]) }
+  if each(false, true) { _ = second.next_round() }
+
+  for stray in strays[1..] { expect second.outcome(stray) fails Refusal.not_from_this_run }
+}
