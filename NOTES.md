@@ -1,7 +1,7 @@
 # Notes
 
 ## Open questions
-- **Should a run refuse another run's batch that's just like its own, and its ids?** A batch is plain data: its source, its keys and how many batches came before it. If all three match, a run can't tell it from its own, and accepts it. That's likely if each wave has a new run, and waves begin with the same stores. A late answer to the last wave then gives this one old data, a late `give_up` faults its jobs, and its own batch is refused as already returned. A ScriptId or a JobId from another run can silently mean another script or job too. Telling them apart takes an id for each run: either a random one, and so a port that every user would have to grant, or one that the host passes to `Run.new`. There's neither, so a host has to keep each run's batches and ids apart.
+None.
 
 ## Rules that must always hold
 1. My script gives the same result, or the same fault, as if it had run alone with immediate answers.
@@ -10,6 +10,9 @@
 4. Lookups that don't depend on each other share a round, even in a loop, and even after a branch that isn't decided yet. Each source gets one batch in a round.
 5. A parked script takes little memory, however many lookups it's waiting for. Notes that only save time are bounded by the run's keys, as README.md says.
 6. If I return a batch wrongly, it's refused and changes nothing.
+7. A batch or an id from a run with another number is always refused, and changes nothing.
+8. Each of my runs gives the same batches and results, whatever I hand it by mistake from runs with other numbers.
+9. No batch or id causes a panic, even one from a run with the same number.
 
 ## Other rules
 - A fault that might happen isn't an undecided branch (rule 3). So a job that's going to fault may first send keys that come after the fault, even all of a later loop's. A job that doesn't fault never asks for a spare key.
@@ -19,5 +22,4 @@
 - A pass counts toward `max_loop_passes` when it reaches the end of its body or a `next_pass`. One that ends in `leave_loop` or `stop` doesn't. The limit has no default, since SPEC.md gives none.
 - A batch's keys are in the order that they're first wanted: by scripts in the order that they were loaded, and then by jobs in the order that they were started.
 - A batch is returned whole and once, by `answer` or by `give_up`. A key that was given up on stays failed for the rest of the run.
-- A ScriptId or a JobId is only for the run that returned it. In another run it means some other script or job, or panics.
 - A run holds fewer than 2^32 jobs, texts, and keys of any one source. Scripts and values can nest as deeply as the stack allows, which is over 10,000 levels in a program. Going past either limit panics.

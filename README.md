@@ -66,6 +66,11 @@ A value is nothing, a bool, an int, a text, a list or a record, and a key is an 
 - **Expressions:** `nothing`, `bool`, `int`, `text`, `get`, `lookup` and `choose`.
 - **Their methods:** `field`, `item`, `size`, `plus`, `minus`, `times`, `divided_by`, `remainder`, `less_than`, `at_most`, `greater_than`, `at_least`, `equals`, `is_nothing`, `is_false`, `and_also` and `or_else`.
 
+## Keeping runs apart
+Give each run a number of its own. Its batches and ids carry that number, and `batch.run_number` says which run to pass a late batch to. `answer` and `give_up` refuse a batch from a run with another number, `start` refuses its ScriptId, and `outcome` its JobId. Each fails with `Refusal.not_from_this_run`, which comes before any other reason, and changes nothing. The number has no other effect.
+
+**Runs that have the same number can't always be told apart.** One accepts the other's batch if it has the same source, keys and place in the order of batches as one of its own. It may take the other's id for one of its own scripts or jobs, and so run the wrong script or give the wrong result. An id that names none of them is refused in the same way as above, and nothing panics.
+
 ## What shares a round
 A lookup is sent as soon as its key is known and no undecided branch holds it up.
 
@@ -99,7 +104,7 @@ These times are on 4 cores, and leave out the host's fetching. The first three a
 | 10,000 of them, each with a store of its own | 3 | 910,000 | 0.13 s |
 | 1,000 jobs, each a chain of 1,000 lookups | 1,000 | 1,000,000 | 0.20 s |
 
-Three of those waves peak at 86 MB, with the host's own answers. A million dispatch jobs, all parked and all different, take about 105 bytes each, and a job that's like another takes only its JobId. A run keeps every argument, answer and result, and 16 bytes for each batch, until it's dropped, so begin a new one for each wave of work.
+Three of those waves peak at 86 MB, with the host's own answers. A million dispatch jobs, all parked and all different, take about 105 bytes each, besides the 24 of the JobId that you hold. A job that's like another takes only its JobId. A run keeps every argument, answer and result, and 16 bytes for each batch, until it's dropped, so begin a new one for each wave of work.
 
 A script with 20,000 branches loads in about 20 ms (test/loading.stet). It takes longer, up to the square of its size, if thousands of branches each hold up thousands of variables, or the same thousands of statements.
 
@@ -108,10 +113,11 @@ The numbers are those of the rules in NOTES.md. The proofs are about calls that 
 
 ### Proved of a run's own calls
 - **No source is asked for a key twice (2),** in one batch or in two, over all the batches that `next_round` returns.
-- **A batch is accepted exactly when it should be (6):** the run sent one just like it (another run's may be, as NOTES.md says), it hasn't been returned, and `answer` has a value for each key. Otherwise the refusal gives the right reason, and nothing changes.
+- **A batch is accepted exactly when it should be (6):** the run sent one just like it (one from a run with the same number may be), it hasn't been returned, and `answer` has a value for each key. Otherwise the refusal gives the right reason, and nothing changes.
+- **A batch or an id from a run with another number is refused as not from this run, and the run is left just as it was (7, 8).** A run keeps the number that it was given, and puts it on each batch and id that it returns. Its own ids are never refused for that reason.
 - **A round has at most one batch for each source, and holds back no key (4)** that has joined that source's ledger. A new key that's passed to a ledger joins its next batch. No key is lost or moved there, and an answer is final.
 - **After each round, parked jobs have at most 16 packed words of notes for each key (5),** in all. That doesn't count their frames, or what they've emitted.
-- **A job is started exactly when it has an argument for each parameter, and is given a task of its own script, with its own arguments (1).** That a list or a record among them is stored rightly is only tested.
+- **A job is started exactly when its ScriptId names one of the run's scripts and it has an argument for each parameter, and is given a task of its own script, with its own arguments (1).** That a list or a record among them is stored rightly is only tested.
 
 ### Proved of the parts
 Rules 1, 3 and 4 aren't proved from end to end. These parts of them are:
@@ -129,6 +135,8 @@ These have examples, and most have random scripts that are compared with the pla
 - A key is sent only if the script will want it, or else fault, whatever the missing answers are (3).
 - Each round has all the keys that "What shares a round" allows, in the order that running every job from the top would find them (4).
 - A parked job's frame doesn't grow with its lookups, and it only keeps a second one if it has looked more than 64 passes past its last open key (5). The bytes above were measured by hand.
+
+tests/mix_ups.tests hands two runs each other's batches and ids, among random calls. It tests that neither those mistakes nor the runs' numbers change any batch or result (8), and that nothing panics if the numbers are the same (9).
 
 Random scripts are small, so tests/sizes.tests and tests/wide.tests have long loops, many jobs, many variables and wide records. All of those run on one thread. test/waves.stet checks its batches and results on several, and the proofs assume that parallel work gives what a plain loop would.
 
