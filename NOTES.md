@@ -1,7 +1,7 @@
 # Notes
 
 ## Open questions
-None.
+- Should there be a limit on all that a job emits, or on the keys that it sends? The limits on built values are for each value, so a loop that emits or looks up a new text of 1 MB in each pass is only ended by `max_loop_passes`. For now there's no such limit, since none was given.
 
 ## Rules that must always hold
 1. My script gives the same result, or the same fault, as if it had run alone with immediate answers.
@@ -13,13 +13,21 @@ None.
 7. A batch or an id from a run with another number is always refused, and changes nothing.
 8. Each of my runs gives the same batches and results, whatever I hand it by mistake from runs with other numbers.
 9. No batch or id causes a panic, even one from a run with the same number.
+10. A value that my script builds behaves just as an equal one from the host would, also as a key.
+11. Building never changes a value that a variable, another job or a result already holds.
+12. Nothing that a job builds while it's looking ahead stays in memory, except the keys that it sends.
+13. No new list, record or text weighs over 1,000,000 or is over 100 deep. The job faults instead.
+14. Values that a job has dropped don't pile up, even within one round. Between rounds, a run keeps a built value only if it's a key, or a parked job or a result holds it.
 
 ## Other rules
 - A fault that might happen isn't an undecided branch (rule 3). So a job that's going to fault may first send keys that come after the fault, even all of a later loop's. A job that doesn't fault never asks for a spare key.
 - Held code isn't run, so its own branches stay undecided (rule 4), even one whose test is already known. README.md shows how to test a setting first.
-- A script is refused when it's loaded if it uses a name that isn't in scope, declares one that is, or has `next_pass` or `leave_loop` outside a loop.
+- A script is refused when it's loaded if it uses a name that isn't in scope, declares one that is, repeats a name in a record that it builds, or has `next_pass` or `leave_loop` outside a loop.
+- An operand of the wrong kind is reported before a value that's too large. Only the value that's given has to fit, so `first` can take a few items of an answer that's over the limits, but not all of them.
+- A sort's fault says that it needed a record if the item isn't one, and otherwise that it needed an int. If an answer's record repeats a name, a sort reads the first field that has it, and all of them count toward its weight.
+- A missing part weighs 1 while a job is looking ahead. If a value is too large even so, the job is sure to fault, and looks no further.
 - A job that faults has no result: what it emitted before the fault is dropped.
 - A pass counts toward `max_loop_passes` when it reaches the end of its body or a `next_pass`. One that ends in `leave_loop` or `stop` doesn't. The limit has no default, since SPEC.md gives none.
 - A batch's keys are in the order that they're first wanted: by scripts in the order that they were loaded, and then by jobs in the order that they were started.
 - A batch is returned whole and once, by `answer` or by `give_up`. A key that was given up on stays failed for the rest of the run.
-- A run holds fewer than 2^32 jobs, texts, and keys of any one source. Scripts and values can nest as deeply as the stack allows, which is over 10,000 levels in a program. Going past either limit panics.
+- A run holds fewer than 2^32 jobs, texts, and keys of any one source. Scripts and the host's values can nest as deeply as the stack allows, which is over 10,000 levels in a program. Going past either limit panics.
