@@ -207,7 +207,7 @@ pub fn Run.outcome(self, id: JobId) -> Outcome fails Refusal {
   if id.number >= @jobs_seen { return :running }
   match @lots[id.script].tasks.ending(id.task) {
     :running => :running
-    :finished(list) => :finished(@world.heap.load_items(list.bits))
+    :finished(list) => :finished(@world.load_result(list))
     :faulted(fault) => :faulted(fault)
   }
 }

@@ -27,6 +27,7 @@ pub type Expr =
   | size_of(Expr)
   | binary(Operator, Expr, Expr)
   | choice(Expr, Expr, Expr)
+  | list_of(List<Expr>)
 
 pub type Operator =
   | add
@@ -132,3 +133,7 @@ pub fn Expr.and_also(take self, take other: Expr) -> Expr { choose(self, other, 
 pub fn Expr.or_else(take self, take other: Expr) -> Expr { choose(self, bool(true), other) }
 
 pub fn Expr.is_false(take self) -> Expr { choose(self, bool(false), bool(true)) }
+
+// The calls below build a new value, and never change their operands. It's a fault if that would
+// weigh over 1,000,000 or be over 100 deep, as README.md explains.
+pub fn list_of(take items: List<Expr>) -> Expr { :list_of(items) }

@@ -31,8 +31,11 @@ pub type Opcode =
   | field
   // The operand is the data source's number.
   | lookup
+  // Its items are in the registers from `left` on, and the operand is their count.
+  | list
   | emit
   // Begins a loop over the list in `left`, by setting `left` and `right` to the ends of its items.
+  // A built list is moved to `right` instead, and `left` counts from 0.
   | open_list
   | stop
   // These jump to the operand. Only `repeat`, which ends a loop's pass, jumps backward.
@@ -84,7 +87,7 @@ pub fn Op.written(self) -> List<Register> {
   claim every register: Register { result.has(register) == @may_write(register) }
 
   match @code {
-    :move | :size | :field | :item | :lookup => [@to]
+    :move | :size | :field | :item | :lookup | :list => [@to]
     :add | :subtract | :multiply | :divide | :remainder => [@to]
     :less | :at_most | :greater | :at_least | :equal => [@to]
     :open_list => [@left, @right]

@@ -247,7 +247,18 @@ fn Compiler.compute(edit self, expr: Expr, to: Register, edit world: World) fail
       @compute(otherwise, to, edit world)
       @land(over)
     }
+    // As a constant, this takes no memory in a job that's parked before its first append.
+    :list_of([]) => @code.push(Op { code: :move, to, left: @constant(world.store(:list([]))) })
+    :list_of(items) => @gather(Op { code: :list, to, operand: u32(items.size) }, items, edit world)
   }
+}
+
+// Adds an op whose operands are side by side, from `left` on.
+fn Compiler.gather(edit self, op: Op, operands: [Expr], edit world: World) fails InvalidScript {
+  left = @next_free()
+  for expr in operands { _ = @push_value(expr, edit world) }
+  @depth = left
+  @code.push(Op { ..op, left })
 }
 
 // Adds an op that jumps forward, and returns its position for `land`.

@@ -75,6 +75,9 @@ pub fn Trail.dead_end(take self, passes_left: Int, has_run_out: Bool) -> Box<Dea
   if @has_reached_known { return take @known }
   barren_passes = @barren_from - passes_left
   if barren_passes <= max(min_barren_passes, @distance) { return none }
+
+  // Two values with the same outline may lead to different keys.
+  if @noted_frame.any(Word.is_built) { return none }
   Box.of(DeadEnd {
     place: @noted_place,
     frame: take @noted_frame,

@@ -11,6 +11,7 @@ pub type Fault =
   | no_such_item(Int)
   | lookup_failed(Text, Key)
   | too_many_passes
+  | too_large
 
 // What an operation needed, in place of the kind of value that it got.
 pub table Need | words: Str {
@@ -30,6 +31,7 @@ pub Fault is Shown {
       :divided_by_zero => "divided by zero"
       :no_such_item(at) => "a list has no item at {at}"
       :too_many_passes => "its loops made more passes than the run's max_loop_passes"
+      :too_large => "a value that it built would be too large"
       :lookup_failed(source, key) => "{source} gave no answer for {key}"
     }
   }

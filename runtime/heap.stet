@@ -69,9 +69,9 @@ fn Heap.store_record(edit self, fields: [(Text, Value)]) -> Size {
   record
 }
 
-pub fn Heap.list_of(edit self, items: [Word]) -> Word {
-  list = @allocate(items.size, header: items.size)
-  for at, item in items { @cells.set(list + 1 + at, item) }
+pub fn Heap.list_of(edit self, size: Size, item: fn(Int) -> Word) -> Word {
+  list = @allocate(size, header: size)
+  for at in 0..size { @cells.set(list + 1 + at, item(at)) }
   Word { tag: :list, bits: list }
 }
 
@@ -126,13 +126,15 @@ pub fn Heap.load(self, word: Word) -> Value {
   }
 }
 
-pub fn Heap.load_items(self, list: Int) -> List<Value> {
+fn Heap.load_items(self, list: Int) -> List<Value> {
   List.filled_by(@size_of(list), at => @load(@part(list, at)))
 }
 
 pub inline fn Heap.size_of(self, list: Int) -> Int { @cells.get_count(list) }
 
 pub inline fn Heap.shape(self, record: Int) -> Int { @cells.get_count(record) }
+
+pub fn Heap.names(self, shape: Int) -> [TextId] { @shapes.key_at(shape) }
 
 // Returns an item of the list at that address, or a value of the record.
 pub inline fn Heap.part(self, address: Int, at: Int) -> Word { @cells.get(address + 1 + at) }

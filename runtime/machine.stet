@@ -1,7 +1,12 @@
 // The interpreter. It only reads the world, and lists the new keys that it wants.
 //
-// Every op that has operands is here in full, but quick.stet runs those that it can.
+// Every op that has operands is here or in building.stet in full, but quick.stet runs those that it
+// can.
 
+part building
+
+import ./built { Item }
+import ./bulk { Scales }
 import ./bytecode { Address, Op, Opcode, Place, Program }
 import ./dead_ends { Trail }
 import ./faults { Fault, Need }
@@ -30,6 +35,7 @@ pub type Machine {
   // In the order that they were met. The same one may be here more than once.
   pub readonly requests: List<Request> = [],
   request_limit: Size = first_request_limit,
+  scales: Scales = Scales.new(),
 }
   // No request is lost, until they're all taken.
   claim every method except [take_requests] {
@@ -64,16 +70,16 @@ pub fn Machine.resume(edit self, place: Place, saved: Cells, first: Size, frame_
 
 // Runs the script exactly as it would run alone. If it's blocked, `place` is left at the lookup
 // that it's waiting for.
-pub fn Machine.advance(edit self, program: Program, world: World, edit emitted: List<Word>) -> Pause
+pub fn Machine.advance(edit self, program: Program, world: World, edit emitted: List<Item>) -> Pause
     fails Fault {
   watch = Watch { keeps_emitted: true, head: no_loop, end: no_loop, passes_left: 0 }
   loop {
     if @run_quickly(program, world, watch) is some(pause) { return pause }
     op = program.code[@place.at]
     if op.code is :emit {
-      emitted.push(@registers.get(op.left))
+      emitted.push(@registers.item(op.left))
       @place.at += 1
-    } else if @run_op(op, program, world) is some(pause) {
+    } else if @run_any_op(op, program, world) is some(pause) {
       return pause
     }
   }
@@ -109,7 +115,7 @@ fn Machine.explore_op(
   head: Address,
 ) -> Pause? fails Fault {
   op = program.code[@place.at]
-  if op.code is not :repeat { return @run_op(op, program, world) }
+  if op.code is not :repeat { return @run_any_op(op, program, world) }
   @repeat(op)
   if trail.note_pass(@place, @registers, op.in_use) or @place.at >= program.lookups_end {
     return :finished
@@ -158,7 +164,7 @@ inline fn Machine.run_quickly(edit self, program: Program, world: World, watch: 
   }
 }
 
-// Runs the op at `place`, whatever its operands are.
+// Runs the op at `place`, unless that needs more of a built value than its outline.
 fn Machine.run_op(edit self, op: Op, program: Program, world: World) -> Pause? fails Fault {
   spec first = (old @registers).get(op.left)
   spec second = (old @registers).get(op.right)
@@ -200,7 +206,7 @@ fn Machine.run_op(edit self, op: Op, program: Program, world: World) -> Pause? f
   (left, right) = (@registers.get(op.left), @registers.get(op.right))
   match op.code {
     :stop => return :finished
-    :emit | :jump => panic("that op never gets here")
+    :emit | :jump | :list => panic("that op never gets here")
     :repeat => @repeat(op)
     :move => @give(op, left)
     :size => @give(

@@ -8,12 +8,12 @@ import ./scouting
 import ./values { Value }
 
 fn run(take body: List<Statement>) -> List<Value> {
-  var world = World.new(run_number: 1), emitted = List<Word>()
+  var world = World.new(run_number: 1), emitted = List<Item>()
   program = compiler.compile(Script { parameters: [], body }, edit world)
   var machine = Machine.new(program)
   pause = machine.advance(program, world, edit emitted)
   expect pause == :finished
-  emitted.map(word => world.heap.load(word))
+  emitted.map(item => item.load(world.heap))
 }
 
 fn evaluate(take expr: Expr) -> Value { run([emit(expr)])[0] }
@@ -96,7 +96,7 @@ test "a name has to be declared once, before it's used" {
 }
 
 test "looking ahead finds the keys that don't depend on a placeholder, and emits nothing" {
-  var world = World.new(run_number: 1), emitted = List<Word>()
+  var world = World.new(run_number: 1), emitted = List<Item>()
   body: List<Statement> = [
     emit(int(0)),
     let("a", lookup("bags", int(1))),
@@ -114,11 +114,11 @@ test "looking ahead finds the keys that don't depend on a placeholder, and emits
   world.ask(machine.requests)
   bags = world.ledgers["bags"]
   expect List.filled_by(bags.size(), at => bags.key_at(at)) == [words.int(1), words.int(6)]
-  expect emitted == [words.int(0)]
+  expect emitted.map(Item.word) == [words.int(0)]
 }
 
 test "a loop that wants one key over and over doesn't list it each time" {
-  var world = World.new(run_number: 1), emitted = List<Word>()
+  var world = World.new(run_number: 1), emitted = List<Item>()
   body: List<Statement> = [:repeat_while(bool(true), [emit(lookup("bags", int(1)))])]
   program = compiler.compile(Script { parameters: [], body }, edit world)
   var machine = Machine.new(program)

@@ -2,6 +2,7 @@
 
 part proofs/parking
 
+import ./built { Item }
 import ./bytecode { Place, Program }
 import ./dead_ends { DeadEnd }
 import ./faults { Fault }
@@ -42,7 +43,11 @@ data Parked {
 }
 
 // Most parked tasks have neither of these.
-data Extras { emitted: List<Word> = [], dead_end: Box<DeadEnd>? = none }
+data Extras {
+  // What it has emitted, and then the built values that are in its frame.
+  items: List<Item> = [],
+  dead_end: Box<DeadEnd>? = none,
+}
 
 // A few tasks that take their turns on one thread.
 type Row {
@@ -62,7 +67,7 @@ spec fn cell_count(task: Parked) -> Int { Int(task.frame_size) + task.notes_size
 // What a row's turn has to pass on to the rest of the run.
 data Report {
   requests: List<Request> = [],
-  finished: List<(u32, List<Word>)> = [],
+  finished: List<(u32, List<Item>)> = [],
   faulted: List<(u32, Fault)> = [],
 }
 
@@ -184,7 +189,7 @@ fn Lot.take_turns_together(edit self, group: [Size], edit world: World, rung: Be
     if at == 0 { @spare = machine }
     @rows[group[at]] = row
     world.ask(report.requests)
-    for (task, emitted) in report.finished { @tasks.finish(task, world.list_of(emitted)) }
+    for (task, emitted) in report.finished { @tasks.finish(task, world.store_result(emitted)) }
     for (task, fault) in report.faulted { @tasks.fault(task, fault) }
   }
 }
@@ -224,13 +229,14 @@ fn Row.take_turns(
 
       machine.awaits = 0
       machine.resume(parked.place, @saved, first, parked.frame_size)
-      pause = machine.advance(program, world, edit extras.emitted) catch fault {
+      machine.registers.restore_built(parked.frame_size, edit extras.items)
+      pause = machine.advance(program, world, edit extras.items) catch fault {
         report.faulted.push((parked.task, fault))
         continue
       }
 
       if pause is :finished {
-        report.finished.push((parked.task, take extras.emitted))
+        report.finished.push((parked.task, take extras.items))
         continue
       }
 
@@ -238,6 +244,7 @@ fn Row.take_turns(
       parked.place = machine.place
       parked.frame_size = program.code[machine.place.at].in_use
       machine.registers.save(0, parked.frame_size, edit saved)
+      machine.registers.save_built(parked.frame_size, edit extras.items)
       frame_end = saved.size()
       scouting.look_ahead(
         edit machine,
@@ -250,7 +257,7 @@ fn Row.take_turns(
       )
       parked.notes_size = u32(saved.size() - frame_end)
       parked.awaits = machine.awaits
-      is_bare = extras.emitted.is_empty() and extras.dead_end is none
+      is_bare = extras.items.is_empty() and extras.dead_end is none
       parked.extras = if is_bare { none } else { Box.of(extras) }
     }
 
@@ -263,5 +270,6 @@ fn Row.take_turns(
   @parked.truncate(kept)
   (@saved, @awaits, @most_notes) = (saved, awaits, most_notes)
   report.requests = machine.take_requests()
+  machine.forget()
   report
 }

@@ -1,8 +1,8 @@
 // The interpreter's inner loop, which runs the usual case of each op on packed words.
 //
-// It leaves anything else to machine.stet, before it has changed a register: a fault, a huge int or
-// an op that allocates. It calls no function, so that its state stays in
-// the processor's registers.
+// It leaves anything else to machine.stet, before it has changed a register: a fault, a huge int, a
+// built value or an op that allocates. It calls no function, so that its state stays in the
+// processor's registers.
 
 import ./bytecode { Address, Op, Opcode, Place, Program, Register }
 import ./heap { FieldHint, Heap }
@@ -136,7 +136,7 @@ pub fn run(
         registers[step.right] = spread(left) else break
       }
       :emit => if watch.keeps_emitted { break }
-      :stop => break
+      :stop | :list => break
       :jump => {
         at = step.operand
         continue

@@ -1,12 +1,16 @@
 // A machine's registers.
 
+import ./built { Item }
 import ./bytecode { Program }
+import ./ropes { Rope }
 import ./words { Cells, Packed, Word, huge, unpack }
 
 pub type Registers {
   pub packed: List<Packed>,
   // The word of each register whose packed form is `huge`.
   huge_words: List<Word>,
+  // The value of each register whose word is an outline. It's empty until something is built.
+  built: List<Item> = [],
 }
 
 pub fn Registers.new(program: Program) -> Registers {
@@ -37,6 +41,47 @@ pub fn Registers.set(edit self, at: Int, word: Word) {
 
   @packed[at] = word.pack()
   @huge_words[at] = word
+}
+
+const no_item = Item.plain(words.nothing)
+
+pub fn Registers.item(self, at: Int) -> Item {
+  word = @get(at)
+  if word.is_built() { @built[at] } else { :plain(word) }
+}
+
+// The items of the built list in a register.
+pub fn Registers.list(self, at: Int) -> read Rope<Item> {
+  :list(list) = @built[at] else panic("a register's outline is that of its value")
+  list.items
+}
+
+pub fn Registers.put(edit self, at: Int, take item: Item) {
+  @set(at, item.word())
+  if item is :plain(_) { return }
+  @built.grow_to(at + 1, no_item)
+  @built[at] = item
+}
+
+pub fn Registers.has_built(self, first: Size, end: Size) -> Bool {
+  not @built.is_empty() and (end - first).any_below(at => @get(first + at).is_built())
+}
+
+pub fn Registers.drop_built(edit self) { @built = [] }
+
+// Adds the frame's built values to the end of a list. `save` only has their outlines.
+pub inline fn Registers.save_built(self, frame_size: Size, edit items: List<Item>) {
+  for at in 0..min(frame_size, @built.size) {
+    if @get(at).is_built() { items.push(@built[at]) }
+  }
+}
+
+// Takes them off again, once their outlines have been restored.
+pub inline fn Registers.restore_built(edit self, frame_size: Size, edit items: List<Item>) {
+  if items.is_empty() { return }
+  for at in reverse 0..frame_size {
+    if @get(at).is_built() { @put(at, items.pop() else panic("each outline has a value")) }
+  }
 }
 
 spec fn is_copy(copied: Word?, original: Word?) -> Bool { original is none or copied == original }

@@ -15,8 +15,10 @@
 // - The address of the loop's head, or `nothing` if they're not to be used.
 // - The *frontier*, which is the loop's counter at the first pass that they don't cover.
 // - A count that's no less than the passes, of all loops, that it takes to get there.
-// - The leads. Each is a lookup's address, the loop's counter and the pass's registers.
+// - The leads. Each is a lookup's address, the loop's counter and the pass's registers. They never
+//   hold a built value, since nothing that a scout builds may be kept.
 
+import ./built { Item }
 import ./bytecode { Address, OuterLoop, Program }
 import ./dead_ends { DeadEnd, Trail }
 import ./machine { Machine }
@@ -60,6 +62,10 @@ pub fn look_ahead(
   claim (old saved).size() <= saved.size() <= (old saved).size() + room
 
   (place, header) = (machine.place, saved.size())
+  frame_size = program.code[place.at].in_use
+  var held = List<Item>()
+  machine.registers.save_built(frame_size, edit held)
+
   var scout = Scout { program, world, trail: Trail.new(dead_end.take()), limit: header + room }
   var step = Step.blocked
   if room >= header_size and program.outer_loop_around(place.at) is some(outer) {
@@ -70,8 +76,8 @@ pub fn look_ahead(
 
   if step is :out_of_passes and saved.size() > header { saved.set(header, words.nothing) }
   if step is :out_of_passes and scout.has_used_notes {
-    frame_size = program.code[place.at].in_use
     machine.resume(place, saved, header - frame_size, frame_size)
+    machine.registers.restore_built(frame_size, edit held)
     scout.trail = Trail.new(none)
     step = scout.finish(edit machine, :blocked)
   }
@@ -97,7 +103,11 @@ fn Scout.go_through(
   first_step = @finish_pass(edit machine, :blocked, outer.head)
   if first_step is not :pass_ended or not is_independent(machine, outer) { return first_step }
 
-  if machine.registers.packed[outer.counter..][..2].has(huge) { return first_step }
+  // The counter has to stay packed, and does if its limit is a built list.
+  if machine.registers.packed[outer.counter..][..2].has(huge)
+      and not machine.registers.get(outer.counter + 1).is_built_list() {
+    return first_step
+  }
 
   header = saved.grow_by(header_size)
   (start, passes_left) =
@@ -173,6 +183,7 @@ inline fn Scout.add_lead(self, machine: Machine, outer: OuterLoop, edit saved: C
   if at > outer.end or not is_independent(machine, outer) { return false }
   end = @program.code[at].in_use
   if saved.size() + 2 + end - outer.first_local() > @limit { return false }
+  if machine.registers.has_built(outer.first_local(), end) { return false }
 
   saved.push(words.int(at))
   machine.registers.save(outer.counter, outer.counter + 1, edit saved)

@@ -2,6 +2,7 @@
 
 part proofs/world
 
+import ./built { Item }
 import ./heap { Heap }
 import ./index { prefetch_lead }
 import ./ledger { Bell, Bells, Ledger, bell_count, failed, is_awaited }
@@ -41,6 +42,9 @@ pub type World {
   pub readonly ledgers: Map<Text, Ledger> = Map(),
   receipts: List<Receipt> = [],
   last_bell: Bell = 0,
+  // The built values that are in results. They aren't copied to the heap, since they may share most
+  // of their parts.
+  kept: List<Item> = [],
   // Every batch that has gone to the host, in order.
   pub readonly sent: ProofOnly<List<Batch>> = proof_only([]),
   // Those that it has taken back.
@@ -141,7 +145,22 @@ pub fn World.store_each(edit self, values: [Value]) -> List<Word> {
 
 pub fn World.intern(edit self, text: Str) -> TextId { @heap.intern(text) }
 
-pub fn World.list_of(edit self, items: [Word]) -> Word { @heap.list_of(items) }
+// A result is a list in the heap. For each built value it has a placeholder, whose bits are that
+// value's position in `kept`.
+pub fn World.store_result(edit self, emitted: [Item]) -> Word {
+  @heap.list_of(emitted.size, at => {
+    if emitted[at] is :plain(word) { return word }
+    @kept.push(emitted[at])
+    Word { tag: :placeholder, bits: @kept.size - 1 }
+  })
+}
+
+pub fn World.load_result(self, list: Word) -> List<Value> {
+  List.filled_by(@heap.size_of(list.bits), at => {
+    word = @heap.part(list.bits, at)
+    if word.tag is :placeholder { @kept[word.bits].load(@heap) } else { @heap.load(word) }
+  })
+}
 
 pub fn World.source_number(edit self, name: Str) -> u32 {
   claim result < @ledgers.size and @ledgers.key_at(result) == name

@@ -95,6 +95,29 @@ fn Walker.evaluate(edit self, expr: Expr) -> Value fails Fault {
     :choice(condition, then, otherwise) => {
       if as_bool(@evaluate(condition)) { @evaluate(then) } else { @evaluate(otherwise) }
     }
+    :list_of(items) => limited(:list(items.map(item => @evaluate(item))))
+  }
+}
+
+pub fn limited(take value: Value) -> Value fails Fault {
+  if weight(value) > 1_000_000 or depth(value) > 100 { fail :too_large }
+  value
+}
+
+fn weight(value: Value) -> Int {
+  1 + match value {
+    :text(text) => text.size
+    :list(items) => items.sum(weight)
+    :record(fields) => fields.sum(((_, field)) => weight(field))
+    else => 0
+  }
+}
+
+fn depth(value: Value) -> Int {
+  match value {
+    :list(items) => 1 + (items.map(depth).max() else 0)
+    :record(fields) => 1 + (fields.map(((_, field)) => depth(field)).max() else 0)
+    else => 0
   }
 }
 

@@ -4,7 +4,7 @@
 
 import lookahead { Fault, Value }
 import lookahead/script { Expr, Script, Statement }
-import ./alone { Flow, apply, as_bool, as_int, as_key, as_list, field_of }
+import ./alone { Flow, apply, as_bool, as_int, as_key, as_list, field_of, limited }
 import ./data { Request }
 
 type Scout {
@@ -13,6 +13,14 @@ type Scout {
   passes_left: Int,
   variables: Map<Text, Value?> = Map(),
   wanted: Set<Request> = Set(),
+}
+
+// In a list or a record, this stands for a part that isn't known. No script comes up with it, and
+// it weighs as little as any value can.
+const missing = Value.int(-7_777_777_777_777_777)
+
+fn known(take part: Value) -> Value? {
+  if part == missing { none } else { part }
 }
 
 // The ways that a statement might end.
@@ -54,7 +62,7 @@ fn Scout.statement(edit self, statement: Statement, is_sure: Bool) -> Flows fail
     :for_each(name, list, body) => {
       items = @evaluate(list, is_sure) else return @unsure_loop(body)
       for item in as_list(items) {
-        @variables[name] = item
+        @variables[name] = known(item)
         if @pass(body) is some(flows) { return flows }
       }
     }
@@ -120,7 +128,7 @@ fn Scout.evaluate(edit self, expr: Expr, is_sure: Bool) -> Value? fails Fault {
         else => _ = as_int(try left)
       }
 
-      apply(operator, try left, try right)
+      known(apply(operator, try left, try right))
     }
     :choice(condition, then, otherwise) => {
       if as_bool(try @evaluate(condition, true)) {
@@ -129,5 +137,8 @@ fn Scout.evaluate(edit self, expr: Expr, is_sure: Bool) -> Value? fails Fault {
         @evaluate(otherwise, true)
       }
     }
+    :list_of(items) => limited(:list(items.map(item => @part(item))))
   }
 }
+
+fn Scout.part(edit self, expr: Expr) -> Value fails Fault { @evaluate(expr, true) else missing }

@@ -1,0 +1,50 @@
+// The ops that build a value, and what the others do with one that was built.
+
+part of machine
+
+// Runs the op at `place`, and leaves it to `run_op` if the words in its registers are enough.
+fn Machine.run_any_op(edit self, op: Op, program: Program, world: World) -> Pause? fails Fault {
+  (left, right) = (@registers.get(op.left), @registers.get(op.right))
+  match op.code {
+    :list => @give_item(op, built.list_of(@operands(op.left, op.operand), world.heap, edit @scales))
+    :move if left.is_built() => @give_item(op, @registers.item(op.left))
+    :size if left.is_built_list() => @give(op, words.int(@registers.list(op.left).size))
+    :item if left.is_built_list() and right.tag is :int => {
+      items = @registers.list(op.left)
+      if not 0 <= right.bits < items.size { fail :no_such_item(right.bits) }
+      @give_item(op, items.get(right.bits))
+    }
+    :open_list if left.is_built_list() => {
+      @registers.put(op.right, @registers.item(op.left))
+      @registers.set(op.left, words.int(0))
+      @place.at += 1
+    }
+    :next_item if right.is_built_list() => {
+      has_more = on_ints(:less, left, words.int(@registers.list(op.right).size))
+      if has_more == words.bool(true) {
+        @registers.set(op.left, words.int(left.bits + 1))
+        @registers.put(op.to, @registers.list(op.right).get(left.bits))
+      }
+
+      @branch(op, program, has_more, false)
+    }
+    else => return @run_op(op, program, world)
+  }
+
+  none
+}
+
+fn Machine.operands(self, first: Size, count: Size) -> List<Item> {
+  List.filled_by(count, at => @registers.item(first + at))
+}
+
+fn Machine.give_item(edit self, op: Op, take result: Item) {
+  @registers.put(op.to, result)
+  @place.at += 1
+}
+
+// Drops what it has from the jobs that it has run.
+pub fn Machine.forget(edit self) {
+  @registers.drop_built()
+  @scales = Scales.new()
+}

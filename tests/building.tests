@@ -1,0 +1,59 @@
+// What the expressions that build values give, and what shares a round with them.
+
+import lookahead { Outcome, Value }
+import lookahead/script {
+  Expr, assign, emit, for_each, get, int, let, list_of, lookup, nothing, text,
+}
+import ./host { finished, play }
+
+fn outcome_of(take expr: Expr) -> Outcome { play([emit(expr)]).outcome }
+
+fn ints(numbers: [Int]) -> Value { :list(numbers.map(n => :int(n))) }
+
+fn tenfold(take key: Expr) -> Expr { lookup("tenfold", key) }
+
+test "a list has its items in order, whatever they are" {
+  inner = list_of([int(Int.max_value()), list_of([])])
+  expect outcome_of(list_of([nothing(), text("a"), lookup("count_to", int(2)), inner]))
+    == :finished([
+      :list([:nothing, :text("a"), ints([1, 2]), :list([:int(Int.max_value()), ints([])])]),
+    ])
+}
+
+test "a built list has the faults that one from the host would" {
+  pair = each(list_of([int(1), int(2)]), lookup("count_to", int(2)))
+  at = each(-1, 2, Int.max_value())
+  expect outcome_of(pair.item(int(at))) == :faulted(:no_such_item(at))
+  expect outcome_of(pair.item(nothing())) == :faulted(:wrong_kind(:int, :nothing))
+  expect outcome_of(pair.equals(pair)) == :faulted(:wrong_kind(:comparable, :list))
+  expect outcome_of(pair.plus(int(1))) == :faulted(:wrong_kind(:int, :list))
+  expect outcome_of(pair.field("a")) == :faulted(:wrong_kind(:record, :list))
+  expect outcome_of(tenfold(pair)) == :faulted(:wrong_kind(:key, :list))
+  expect outcome_of(pair.is_nothing()) == :finished([:bool(false)])
+}
+
+test "a list's size and its known items can be used while others are missing" {
+  played = play([
+    let("keys", list_of([tenfold(int(1)), int(3), int(4)])),
+    emit(tenfold(get("keys").size().plus(int(2)))),
+    emit(tenfold(get("keys").item(int(2)))),
+    for_each("key", get("keys"), [emit(tenfold(get("key")))]),
+  ])
+
+  expect played.rounds == ["tenfold 1 5 4 3", "tenfold 10"]
+  expect played.outcome == finished([50, 40, 100, 30, 40])
+}
+
+test "a parked job keeps the lists that it holds, is building or has emitted" {
+  played = play([
+    let("a", list_of([int(1)])),
+    let("b", list_of([get("a"), int(2)])),
+    emit(get("a")),
+    assign("a", list_of([list_of([int(3)]), tenfold(tenfold(int(4))), get("a")])),
+    emit(get("a")),
+    emit(get("b")),
+  ])
+
+  expect played.outcome
+    == :finished([ints([1]), :list([ints([3]), :int(400), ints([1])]), :list([ints([1]), :int(2)])])
+}

@@ -1,0 +1,59 @@
+// How large a value a script may build.
+
+import lookahead { Outcome, Value }
+import lookahead/script { Expr, assign, emit, for_range, get, int, let, list_of, lookup, text }
+import ./host { play }
+
+const built = Outcome.finished([])
+const too_large = Outcome.faulted(:too_large)
+
+// Replaces "v" with `next`, that many times.
+fn repeated(take first: Expr, take next: Expr, times: Int) -> Outcome {
+  body = [let("v", first), for_range("n", int(0), int(times), [assign("v", next)])]
+  play(body, max_loop_passes: 10_000_000).outcome
+}
+
+fn once(take expr: Expr) -> Outcome { play([let("v", expr)]).outcome }
+
+test "a part counts each time that it's in a list" {
+  pair = list_of([get("v"), get("v")])
+  expect repeated(int(0), pair, 18) == built and repeated(int(0), pair, 19) == too_large
+}
+
+test "a list can be 100 deep" {
+  single = list_of([get("v")])
+  expect repeated(int(0), single, 100) == built and repeated(int(0), single, 101) == too_large
+  expect repeated(list_of([]), single, 99) == built
+  expect repeated(list_of([]), single, 100) == too_large
+}
+
+fn nested(depth: Int) -> Expr {
+  var value = Value.int(0)
+  for level in 0..depth {
+    value = if level % 2 == 0 { :list([:nothing, value]) } else { :record([("in", value)]) }
+  }
+
+  :constant(value)
+}
+
+test "a value from the host has no limit, but counts in full inside a built one" {
+  expect once(nested(500)) == built and once(list_of([nested(99)])) == built
+  expect once(list_of([nested(each(100, 101, 102, 500))])) == too_large
+}
+
+test "a text weighs its bytes, and a name weighs nothing" {
+  spare = each(0, 1)
+  long = Value.text("é".repeat(499_998) + "x".repeat(spare))
+  row = Expr.constant(:record([("a long name", long), ("a long name", :nothing)]))
+  expect once(list_of([row])) == if spare == 0 { built } else { too_large }
+}
+
+test "a job looks no further than a value that's too large without its missing parts" {
+  spare = each(0, 1)
+  long = text("x".repeat(999_997 + spare))
+  played =
+    play([emit(list_of([long, lookup("count_to", int(1))])), emit(lookup("tenfold", int(2)))])
+
+  expect played.rounds == [if spare == 0 { "count_to 1, tenfold 2" } else { "count_to 1" }]
+  expect played.outcome == too_large
+}
