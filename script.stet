@@ -28,6 +28,7 @@ pub type Expr =
   | binary(Operator, Expr, Expr)
   | choice(Expr, Expr, Expr)
   | list_of(List<Expr>)
+  | record_of(List<(Text, Expr)>)
 
 pub type Operator =
   | add
@@ -137,3 +138,6 @@ pub fn Expr.is_false(take self) -> Expr { choose(self, bool(false), bool(true)) 
 // The calls below build a new value, and never change their operands. It's a fault if that would
 // weigh over 1,000,000 or be over 100 deep, as README.md explains.
 pub fn list_of(take items: List<Expr>) -> Expr { :list_of(items) }
+
+// The fields keep this order, and their names have to differ.
+pub fn record_of(take fields: List<(Text, Expr)>) -> Expr { :record_of(fields) }

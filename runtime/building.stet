@@ -7,7 +7,13 @@ fn Machine.run_any_op(edit self, op: Op, program: Program, world: World) -> Paus
   (left, right) = (@registers.get(op.left), @registers.get(op.right))
   match op.code {
     :list => @give_item(op, built.list_of(@operands(op.left, op.operand), world.heap, edit @scales))
+    :record => {
+      values = @operands(op.left, world.heap.names(op.operand).size)
+      @give_item(op, built.record_of(op.operand, values, world.heap, edit @scales))
+    }
     :move if left.is_built() => @give_item(op, @registers.item(op.left))
+    :field if left.is_built() =>
+      @give_item(op, @registers.item(op.left).field(op.operand, world.heap))
     :size if left.is_built_list() => @give(op, words.int(@registers.list(op.left).size))
     :item if left.is_built_list() and right.tag is :int => {
       items = @registers.list(op.left)

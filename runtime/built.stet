@@ -4,22 +4,27 @@
 // holds it, and is freed when the last of those lets go.
 
 import ./bulk { Bulk, Scales }
-import ./faults { Fault }
+import ./faults { Fault, mismatch }
 import ./heap { Heap }
 import ./ropes { Rope }
+import ./texts { TextId }
 import ./values { Value }
 import ./words { Word }
 
 // Any value. While a job is looking ahead, it or any of its parts may be a placeholder.
-pub type Item = plain(Word) | list(Frozen<BuiltList>)
+pub type Item = plain(Word) | list(Frozen<BuiltList>) | record(Frozen<BuiltRecord>)
 
 pub type BuiltList { pub readonly items: Rope<Item>, bulk: Bulk }
+
+// Its shape is one of the heap's.
+pub type BuiltRecord { shape: u32, values: List<Item>, bulk: Bulk }
 
 // A built value's word only gives its outline.
 pub fn Item.word(self) -> Word {
   match self {
     :plain(word) => word
     :list(_) => words.outline(:list)
+    :record(_) => words.outline(:record)
   }
 }
 
@@ -27,6 +32,7 @@ fn Item.bulk(self, heap: Heap, edit scales: Scales) -> Bulk {
   match self {
     :plain(word) => scales.weigh(word, heap)
     :list(list) => list.bulk
+    :record(record) => record.bulk
   }
 }
 
@@ -35,6 +41,24 @@ pub fn Item.load(self, heap: Heap) -> Value {
   match self {
     :plain(word) => heap.load(word)
     :list(list) => :list(List.filled_by(list.items.size, at => list.items.get(at).load(heap)))
+    :record(record) => {
+      names = heap.names(record.shape)
+      :record(List.filled_by(names.size, at => {
+        (heap.texts.get(names[at]), record.values[at].load(heap))
+      }))
+    }
+  }
+}
+
+// Returns `nothing` if the record has no such field.
+pub fn Item.field(self, name: TextId, heap: Heap) -> Item fails Fault {
+  match self {
+    :record(record) => {
+      at = heap.names(record.shape).find(name) else return :plain(words.nothing)
+      record.values[at]
+    }
+    :plain(word) if word.tag is :record => :plain(heap.field(word.bits, name))
+    else => :plain(mismatch(:record, @word()))
   }
 }
 
@@ -51,4 +75,11 @@ pub fn list_of(take items: List<Item>, heap: Heap, edit scales: Scales) -> Item 
   var list = BuiltList { items: Rope.new(), bulk: bulk.empty }
   for item in take items { list.push(item, heap, edit scales) }
   :list(Frozen.of(list))
+}
+
+pub fn record_of(shape: u32, take values: List<Item>, heap: Heap, edit scales: Scales) -> Item
+    fails Fault {
+  var total = bulk.empty
+  for value in values { total = checked(total.with(value.bulk(heap, edit scales))) }
+  :record(Frozen.of(BuiltRecord { shape, values, bulk: total }))
 }

@@ -33,6 +33,8 @@ pub type Opcode =
   | lookup
   // Its items are in the registers from `left` on, and the operand is their count.
   | list
+  // The same, but the operand is the number of its shape.
+  | record
   | emit
   // Begins a loop over the list in `left`, by setting `left` and `right` to the ends of its items.
   // A built list is moved to `right` instead, and `left` counts from 0.
@@ -87,7 +89,7 @@ pub fn Op.written(self) -> List<Register> {
   claim every register: Register { result.has(register) == @may_write(register) }
 
   match @code {
-    :move | :size | :field | :item | :lookup | :list => [@to]
+    :move | :size | :field | :item | :lookup | :list | :record => [@to]
     :add | :subtract | :multiply | :divide | :remainder => [@to]
     :less | :at_most | :greater | :at_least | :equal => [@to]
     :open_list => [@left, @right]

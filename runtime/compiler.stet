@@ -4,16 +4,22 @@ import ../script { Expr, Operator, Script, Statement }
 import ./bytecode { Address, Op, Opcode, OuterLoop, Program, Register }
 import ./shortcuts { shortcuts_for }
 import ./skips { is_safe, skips_for }
+import ./texts { TextId }
 import ./words { Word }
 import ./world { World }
 
-pub type InvalidScript = unknown_name(Text) | name_in_use(Text) | not_in_a_loop
+pub type InvalidScript =
+  | unknown_name(Text)
+  | name_in_use(Text)
+  | repeated_field(Text)
+  | not_in_a_loop
 
 pub InvalidScript is Shown {
   fn text(self) -> Text {
     match self {
       :unknown_name(name) => "no variable is named {name} where it's used"
       :name_in_use(name) => "{name} is declared where that name is already in use"
+      :repeated_field(name) => "a record has two fields named {name}"
       :not_in_a_loop => "next_pass and leave_loop have to be inside a loop"
     }
   }
@@ -249,16 +255,34 @@ fn Compiler.compute(edit self, expr: Expr, to: Register, edit world: World) fail
     }
     // As a constant, this takes no memory in a job that's parked before its first append.
     :list_of([]) => @code.push(Op { code: :move, to, left: @constant(world.store(:list([]))) })
-    :list_of(items) => @gather(Op { code: :list, to, operand: u32(items.size) }, items, edit world)
+    :list_of(items) => {
+      left = @side_by_side(items, edit world)
+      @code.push(Op { code: :list, to, left, operand: u32(items.size) })
+    }
+    :record_of(fields) => @record(fields, to, edit world)
   }
 }
 
-// Adds an op whose operands are side by side, from `left` on.
-fn Compiler.gather(edit self, op: Op, operands: [Expr], edit world: World) fails InvalidScript {
+// Puts values that only the next instruction reads in a row of registers, and returns the first.
+fn Compiler.side_by_side(edit self, values: [Expr], edit world: World) -> Register
+    fails InvalidScript {
+  first = @next_free()
+  for expr in values { _ = @push_value(expr, edit world) }
+  @depth = first
+  first
+}
+
+fn Compiler.record(edit self, fields: [(Text, Expr)], to: Register, edit world: World)
+    fails InvalidScript {
+  var names = Set<TextId>()
   left = @next_free()
-  for expr in operands { _ = @push_value(expr, edit world) }
+  for (name, value) in fields {
+    if not names.add(world.intern(name)) { fail :repeated_field(name) }
+    _ = @push_value(value, edit world)
+  }
+
   @depth = left
-  @code.push(Op { ..op, left })
+  @code.push(Op { code: :record, to, left, operand: world.shape_named(names.into_list()) })
 }
 
 // Adds an op that jumps forward, and returns its position for `land`.

@@ -1,6 +1,7 @@
 // Why a script ended without a result. A fault ends only the script that has it.
 
 import ./values { Key }
+import ./words { Word }
 
 pub type Kind = nothing | bool | int | text | list | record
 
@@ -35,4 +36,17 @@ pub Fault is Shown {
       :lookup_failed(source, key) => "{source} gave no answer for {key}"
     }
   }
+}
+
+// Handles an operand that isn't what its instruction needs. Placeholders spread by this route.
+pub fn mismatch(need: Need, found: Word) -> Word fails Fault {
+  fail :wrong_kind(need, match found.tag {
+    :placeholder => return words.placeholder
+    :nothing => :nothing
+    :bool => :bool
+    :int => :int
+    :text => :text
+    :list => :list
+    :record => :record
+  })
 }

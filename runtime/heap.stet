@@ -85,7 +85,10 @@ inline fn Heap.allocate(edit self, count: Size, header: Int) -> Size {
 
 inline fn Heap.shape_of(edit self, fields: [(Text, Value)]) -> u32 {
   slot = guess_slot(fields)
-  if not @has_shape(fields, @guesses[slot]) { @guesses[slot] = @find_shape(fields) }
+  if not @has_shape(fields, @guesses[slot]) {
+    @guesses[slot] = @shape_named(fields.map(((name, _)) => @texts.intern(name)))
+  }
+
   @guesses[slot]
 }
 
@@ -99,8 +102,7 @@ inline fn Heap.has_shape(self, fields: [(Text, Value)], shape: u32) -> Bool {
   names.size == fields.size and names.size.all_below(at => @texts.is_equal(names[at], fields[at].0))
 }
 
-fn Heap.find_shape(edit self, fields: [(Text, Value)]) -> u32 {
-  names = fields.map(((name, _)) => @texts.intern(name))
+pub fn Heap.shape_named(edit self, take names: List<TextId>) -> u32 {
   if @shapes.position(names) is some(known) { return u32(known) }
   @shapes.put(names)
   u32(@shapes.size - 1)

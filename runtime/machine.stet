@@ -9,7 +9,7 @@ import ./built { Item }
 import ./bulk { Scales }
 import ./bytecode { Address, Op, Opcode, Place, Program }
 import ./dead_ends { Trail }
-import ./faults { Fault, Need }
+import ./faults { Fault, mismatch }
 import ./heap { Heap }
 import ./ledger { Bells }
 import ./meaning {
@@ -206,7 +206,7 @@ fn Machine.run_op(edit self, op: Op, program: Program, world: World) -> Pause? f
   (left, right) = (@registers.get(op.left), @registers.get(op.right))
   match op.code {
     :stop => return :finished
-    :emit | :jump | :list => panic("that op never gets here")
+    :emit | :jump | :list | :record => panic("that op never gets here")
     :repeat => @repeat(op)
     :move => @give(op, left)
     :size => @give(
@@ -359,17 +359,4 @@ fn item(heap: Heap, list: Word, at: Word) -> Word fails Fault {
   if at.tag is not :int { return mismatch(:int, at) }
   if not 0 <= at.bits < heap.size_of(list.bits) { fail :no_such_item(at.bits) }
   heap.part(list.bits, at.bits)
-}
-
-// Handles an operand that isn't what its instruction needs. Placeholders spread by this route.
-fn mismatch(need: Need, found: Word) -> Word fails Fault {
-  fail :wrong_kind(need, match found.tag {
-    :placeholder => return words.placeholder
-    :nothing => :nothing
-    :bool => :bool
-    :int => :int
-    :text => :text
-    :list => :list
-    :record => :record
-  })
 }

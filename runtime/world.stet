@@ -145,6 +145,8 @@ pub fn World.store_each(edit self, values: [Value]) -> List<Word> {
 
 pub fn World.intern(edit self, text: Str) -> TextId { @heap.intern(text) }
 
+pub fn World.shape_named(edit self, take names: List<TextId>) -> u32 { @heap.shape_named(names) }
+
 // A result is a list in the heap. For each built value it has a placeholder, whose bits are that
 // value's position in `kept`.
 pub fn World.store_result(edit self, emitted: [Item]) -> Word {

@@ -96,6 +96,7 @@ fn Walker.evaluate(edit self, expr: Expr) -> Value fails Fault {
       if as_bool(@evaluate(condition)) { @evaluate(then) } else { @evaluate(otherwise) }
     }
     :list_of(items) => limited(:list(items.map(item => @evaluate(item))))
+    :record_of(fields) => limited(:record(fields.map(((name, field)) => (name, @evaluate(field)))))
   }
 }
 

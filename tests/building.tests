@@ -1,8 +1,8 @@
 // What the expressions that build values give, and what shares a round with them.
 
-import lookahead { Outcome, Value }
+import lookahead { InvalidScript, Outcome, Value }
 import lookahead/script {
-  Expr, assign, emit, for_each, get, int, let, list_of, lookup, nothing, text,
+  Expr, assign, emit, for_each, get, int, let, list_of, lookup, nothing, record_of, text,
 }
 import ./host { finished, play }
 
@@ -56,4 +56,28 @@ test "a parked job keeps the lists that it holds, is building or has emitted" {
 
   expect played.outcome
     == :finished([ints([1]), :list([ints([3]), :int(400), ints([1])]), :list([ints([1]), :int(2)])])
+}
+
+test "a record has its fields in the order written, and no others" {
+  row = record_of([("z", tenfold(int(1))), ("a", record_of([]))])
+  expect play([emit(row), emit(row.field("z")), emit(row.field("a").field("z"))]).outcome
+    == :finished([:record([("z", :int(10)), ("a", :record([]))]), :int(10), :nothing])
+  expect outcome_of(row.equals(row)) == :faulted(:wrong_kind(:comparable, :record))
+  expect outcome_of(row.size()) == :faulted(:wrong_kind(:list, :record))
+}
+
+test "a record's known fields can be used while others are missing" {
+  played = play([
+    let("row", record_of([("slow", tenfold(int(1))), ("id", int(2))])),
+    emit(tenfold(get("row").field("slow"))),
+    emit(tenfold(get("row").field("id"))),
+  ])
+
+  expect played.rounds == ["tenfold 1 2", "tenfold 10"]
+}
+
+test "a script that repeats a name in a record is refused" {
+  twice = record_of([("id", int(1)), ("name", nothing()), ("id", int(2))])
+  expect outcome_of(twice) fails InvalidScript.repeated_field("id")
+  expect outcome_of(record_of([("id", record_of([("id", int(1))]))])) is :finished(_)
 }

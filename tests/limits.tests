@@ -1,7 +1,9 @@
 // How large a value a script may build.
 
 import lookahead { Outcome, Value }
-import lookahead/script { Expr, assign, emit, for_range, get, int, let, list_of, lookup, text }
+import lookahead/script {
+  Expr, assign, emit, for_range, get, int, let, list_of, lookup, record_of, text,
+}
 import ./host { play }
 
 const built = Outcome.finished([])
@@ -25,6 +27,14 @@ test "a list can be 100 deep" {
   expect repeated(int(0), single, 100) == built and repeated(int(0), single, 101) == too_large
   expect repeated(list_of([]), single, 99) == built
   expect repeated(list_of([]), single, 100) == too_large
+}
+
+test "a record has the same limits" {
+  pair = record_of([("left", get("v")), ("right", get("v"))])
+  expect repeated(int(0), pair, 18) == built and repeated(int(0), pair, 19) == too_large
+  single = record_of([("in", get("v"))])
+  expect repeated(record_of([]), single, 99) == built
+  expect repeated(record_of([]), single, 100) == too_large
 }
 
 fn nested(depth: Int) -> Expr {

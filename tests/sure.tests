@@ -116,7 +116,7 @@ fn Scout.evaluate(edit self, expr: Expr, is_sure: Bool) -> Value? fails Fault {
       @wanted.add(request)
       none
     }
-    :field_of(record, name) => field_of(try @evaluate(record, true), name)
+    :field_of(record, name) => known(field_of(try @evaluate(record, true), name))
     :size_of(list) => some(:int(as_list(try @evaluate(list, true)).size))
     :binary(operator, first, second) => {
       (left, right) = (@evaluate(first, true), @evaluate(second, true))
@@ -138,6 +138,7 @@ fn Scout.evaluate(edit self, expr: Expr, is_sure: Bool) -> Value? fails Fault {
       }
     }
     :list_of(items) => limited(:list(items.map(item => @part(item))))
+    :record_of(fields) => limited(:record(fields.map(((name, field)) => (name, @part(field)))))
   }
 }
 
