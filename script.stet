@@ -29,6 +29,8 @@ pub type Expr =
   | choice(Expr, Expr, Expr)
   | list_of(List<Expr>)
   | record_of(List<(Text, Expr)>)
+  | appended(Expr, Expr)
+  | first_of(Expr, Expr)
 
 pub type Operator =
   | add
@@ -141,3 +143,9 @@ pub fn list_of(take items: List<Expr>) -> Expr { :list_of(items) }
 
 // The fields keep this order, and their names have to differ.
 pub fn record_of(take fields: List<(Text, Expr)>) -> Expr { :record_of(fields) }
+
+// Gives a list with one more item at its end. Assign that to the list's variable to keep it.
+pub fn Expr.append(take self, take item: Expr) -> Expr { :appended(self, item) }
+
+// Gives a list's first items: all if it has fewer, and none if the count is 0 or less.
+pub fn Expr.first(take self, take count: Expr) -> Expr { :first_of(self, count) }

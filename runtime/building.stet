@@ -11,6 +11,14 @@ fn Machine.run_any_op(edit self, op: Op, program: Program, world: World) -> Paus
       values = @operands(op.left, world.heap.names(op.operand).size)
       @give_item(op, built.record_of(op.operand, values, world.heap, edit @scales))
     }
+    :append => {
+      last = @registers.item(op.right)
+
+      // A list that nothing else holds grows in place.
+      list = if op.to == op.left { @registers.take_item(op.left) } else { @registers.item(op.left) }
+      @give_item(op, built.append(list, last, world.heap, edit @scales))
+    }
+    :first => @give_item(op, built.first(@registers.item(op.left), right, world.heap, edit @scales))
     :move if left.is_built() => @give_item(op, @registers.item(op.left))
     :field if left.is_built() =>
       @give_item(op, @registers.item(op.left).field(op.operand, world.heap))

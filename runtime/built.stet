@@ -62,6 +62,26 @@ pub fn Item.field(self, name: TextId, heap: Heap) -> Item fails Fault {
   }
 }
 
+// These two are for a list of either sort.
+fn Item.size(self, heap: Heap) -> Int {
+  if self is :list(list) { list.items.size } else { heap.size_of(@word().bits) }
+}
+
+fn Item.part(self, at: Int, heap: Heap) -> Item {
+  if self is :list(list) { list.items.get(at) } else { :plain(heap.part(@word().bits, at)) }
+}
+
+fn BuiltList.of(
+  size: Int,
+  heap: Heap,
+  edit scales: Scales,
+  item: fn(Int) -> Item,
+) -> Frozen<BuiltList> fails Fault {
+  var list = BuiltList { items: Rope.new(), bulk: bulk.empty }
+  for at in 0..size { list.push(item(at), heap, edit scales) }
+  Frozen.of(list)
+}
+
 fn BuiltList.push(edit self, take item: Item, heap: Heap, edit scales: Scales) fails Fault {
   @bulk = checked(@bulk.with(item.bulk(heap, edit scales)))
   @items.push(item)
@@ -71,10 +91,8 @@ fn checked(bulk: Bulk) -> Bulk fails Fault {
   if bulk.fits() { bulk } else { fail :too_large }
 }
 
-pub fn list_of(take items: List<Item>, heap: Heap, edit scales: Scales) -> Item fails Fault {
-  var list = BuiltList { items: Rope.new(), bulk: bulk.empty }
-  for item in take items { list.push(item, heap, edit scales) }
-  :list(Frozen.of(list))
+pub fn list_of(items: [Item], heap: Heap, edit scales: Scales) -> Item fails Fault {
+  :list(BuiltList.of(items.size, heap, edit scales, at => items[at]))
 }
 
 pub fn record_of(shape: u32, take values: List<Item>, heap: Heap, edit scales: Scales) -> Item
@@ -82,4 +100,27 @@ pub fn record_of(shape: u32, take values: List<Item>, heap: Heap, edit scales: S
   var total = bulk.empty
   for value in values { total = checked(total.with(value.bulk(heap, edit scales))) }
   :record(Frozen.of(BuiltRecord { shape, values, bulk: total }))
+}
+
+pub fn append(take list: Item, take item: Item, heap: Heap, edit scales: Scales) -> Item
+    fails Fault {
+  if list.word().tag is not :list { return :plain(mismatch(:list, list.word())) }
+  var longer = match take list {
+    :list(built) => built
+    stored => BuiltList.of(stored.size(heap), heap, edit scales, at => stored.part(at, heap))
+  }
+
+  longer.edit_value(own => own.push(item, heap, edit scales))
+  :list(longer)
+}
+
+pub fn first(list: Item, count: Word, heap: Heap, edit scales: Scales) -> Item fails Fault {
+  if list.word().tag is not :list { return :plain(mismatch(:list, list.word())) }
+  if count.tag is not :int { return :plain(mismatch(:int, count)) }
+  if count.bits < list.size(heap) {
+    return :list(BuiltList.of(count.bits, heap, edit scales, at => list.part(at, heap)))
+  }
+
+  _ = checked(list.bulk(heap, edit scales))
+  list
 }

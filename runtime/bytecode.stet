@@ -27,6 +27,8 @@ pub type Opcode =
   | at_least
   | equal
   | item
+  | append
+  | first
   // The operand is the id of the field's name.
   | field
   // The operand is the data source's number.
@@ -89,7 +91,8 @@ pub fn Op.written(self) -> List<Register> {
   claim every register: Register { result.has(register) == @may_write(register) }
 
   match @code {
-    :move | :size | :field | :item | :lookup | :list | :record => [@to]
+    :move | :size | :field | :item | :lookup => [@to]
+    :list | :record | :append | :first => [@to]
     :add | :subtract | :multiply | :divide | :remainder => [@to]
     :less | :at_most | :greater | :at_least | :equal => [@to]
     :open_list => [@left, @right]

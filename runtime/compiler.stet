@@ -242,10 +242,7 @@ fn Compiler.compute(edit self, expr: Expr, to: Register, edit world: World) fail
       @code.push(Op { code: :field, to, left, operand: world.intern(name) })
     }
     :size_of(list) => @code.push(Op { code: :size, to, left: @peek_operand(list, edit world) })
-    :binary(operator, first, second) => {
-      (left, right) = @peek_operands(first, second, edit world)
-      @code.push(Op { code: opcode_for(operator), to, left, right })
-    }
+    :binary(operator, first, second) => @binary(opcode_for(operator), first, second, to, edit world)
     :choice(condition, then, otherwise) => {
       branch = @jump_if(condition, false, edit world)
       @compute(then, to, edit world)
@@ -260,7 +257,21 @@ fn Compiler.compute(edit self, expr: Expr, to: Register, edit world: World) fail
       @code.push(Op { code: :list, to, left, operand: u32(items.size) })
     }
     :record_of(fields) => @record(fields, to, edit world)
+    :appended(list, item) => @binary(:append, list, item, to, edit world)
+    :first_of(list, count) => @binary(:first, list, count, to, edit world)
   }
+}
+
+fn Compiler.binary(
+  edit self,
+  code: Opcode,
+  first: Expr,
+  second: Expr,
+  to: Register,
+  edit world: World,
+) fails InvalidScript {
+  (left, right) = @peek_operands(first, second, edit world)
+  @code.push(Op { code, to, left, right })
 }
 
 // Puts values that only the next instruction reads in a row of registers, and returns the first.

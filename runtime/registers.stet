@@ -50,6 +50,12 @@ pub fn Registers.item(self, at: Int) -> Item {
   if word.is_built() { @built[at] } else { :plain(word) }
 }
 
+// The same, for a register that's about to be written. It lets go of a built value.
+pub fn Registers.take_item(edit self, at: Int) -> Item {
+  word = @get(at)
+  if word.is_built() { replace(edit @built[at], no_item) } else { :plain(word) }
+}
+
 // The items of the built list in a register.
 pub fn Registers.list(self, at: Int) -> read Rope<Item> {
   :list(list) = @built[at] else panic("a register's outline is that of its value")

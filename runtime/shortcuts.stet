@@ -43,7 +43,8 @@ fn shortcut_from(
         shortcut.passes += 1
         if at == outer.end { return shortcut }
       }
-      :move | :size | :field | :item | :lookup | :open_list | :if_true | :if_false => {
+      :move | :size | :field | :item | :append | :first | :lookup | :open_list | :if_true
+          | :if_false => {
         if not is_left_unknown { return none }
       }
       :equal | :if_equal | :if_unequal => if not is_left_unknown and not is_right_unknown {

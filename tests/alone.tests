@@ -97,7 +97,17 @@ fn Walker.evaluate(edit self, expr: Expr) -> Value fails Fault {
     }
     :list_of(items) => limited(:list(items.map(item => @evaluate(item))))
     :record_of(fields) => limited(:record(fields.map(((name, field)) => (name, @evaluate(field)))))
+    :appended(list, item) => append(@evaluate(list), @evaluate(item))
+    :first_of(list, count) => first_of(@evaluate(list), @evaluate(count))
   }
+}
+
+pub fn append(list: Value, take item: Value) -> Value fails Fault {
+  limited(:list(as_list(list) + [item]))
+}
+
+pub fn first_of(list: Value, count: Value) -> Value fails Fault {
+  limited(:list(as_list(list).first_items(max(as_int(count), 0))))
 }
 
 pub fn limited(take value: Value) -> Value fails Fault {

@@ -2,7 +2,7 @@
 
 import lookahead { InvalidScript, Outcome, Value }
 import lookahead/script {
-  Expr, assign, emit, for_each, get, int, let, list_of, lookup, nothing, record_of, text,
+  Expr, assign, emit, for_each, for_range, get, int, let, list_of, lookup, nothing, record_of, text,
 }
 import ./host { finished, play }
 
@@ -80,4 +80,53 @@ test "a script that repeats a name in a record is refused" {
   twice = record_of([("id", int(1)), ("name", nothing()), ("id", int(2))])
   expect outcome_of(twice) fails InvalidScript.repeated_field("id")
   expect outcome_of(record_of([("id", record_of([("id", int(1))]))])) is :finished(_)
+}
+
+test "append and first check their operands in order, once all are worked out" {
+  expect outcome_of(nothing().append(int(1))) == :faulted(:wrong_kind(:list, :nothing))
+  expect outcome_of(nothing().append(int(1).divided_by(int(0)))) == :faulted(:divided_by_zero)
+  expect outcome_of(text("ab").first(nothing())) == :faulted(:wrong_kind(:list, :text))
+  expect outcome_of(list_of([]).first(nothing())) == :faulted(:wrong_kind(:int, :nothing))
+}
+
+test "first gives no more items than it's asked for, or than there are" {
+  pair = each(list_of([int(1), int(2)]), lookup("count_to", int(2)))
+  counts = [Int.min_value(), -1, 0, 1, 2, 9, Int.max_value()]
+  expect play(counts.map(count => emit(pair.first(int(count))))).outcome
+    == :finished([ints([]), ints([]), ints([]), ints([1])] + List.filled(3, ints([1, 2])))
+}
+
+test "append and first work on a list that has missing items" {
+  played = play([
+    let("keys", list_of([int(2)]).append(tenfold(int(1))).append(int(3)).append(int(4))),
+    for_each("key", get("keys").first(int(3)), [emit(tenfold(get("key")))]),
+  ])
+
+  expect played.rounds == ["tenfold 1 2 3", "tenfold 10"]
+}
+
+test "appending changes no list that's been emitted, looped over or put in another" {
+  played = play([
+    let("a", list_of([int(1), int(2)])),
+    for_each("n", get("a"), [emit(get("a")), assign("a", get("a").append(tenfold(get("n"))))]),
+    assign("a", get("a").append(get("a"))),
+    emit(get("a")),
+  ])
+
+  whole = Value.list([:int(1), :int(2), :int(10), :int(20), ints([1, 2, 10, 20])])
+  expect played.outcome == :finished([ints([1, 2]), ints([1, 2, 10]), whole])
+}
+
+test "what a job appends while it's looking ahead doesn't get into its list" {
+  played = play([
+    let("all", list_of([])),
+    let("at", int(0)),
+    for_range("n", int(0), int(70), [
+      assign("at", tenfold(get("at").divided_by(int(10)).plus(int(1)))),
+      assign("all", get("all").append(get("at"))),
+    ]),
+    emit(get("all")),
+  ])
+
+  expect played.outcome == :finished([ints(List.filled_by(70, n => 10 * (n + 1)))])
 }

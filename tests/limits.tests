@@ -67,3 +67,19 @@ test "a job looks no further than a value that's too large without its missing p
   expect played.rounds == [if spare == 0 { "count_to 1, tenfold 2" } else { "count_to 1" }]
   expect played.outcome == too_large
 }
+
+test "first only has to fit what it gives, and append has to fit it all" {
+  long = Value.text("x".repeat(999_997))
+  heavy = Expr.constant(:list([long, :int(1), :int(2)]))
+  expect once(heavy.first(int(2))) == built and once(heavy.first(int(each(3, 4)))) == too_large
+  expect once(heavy.append(int(3))) == too_large
+  expect once(heavy.first(int(1)).append(int(3))) == built
+  expect once(heavy.first(int(2)).append(int(3))) == too_large
+  expect once(heavy.first(int(2)).first(int(1)).append(int(3))) == built
+}
+
+test "a list is only as deep as the items that first leaves it" {
+  deep = list_of([int(1)]).append(nested(99))
+  expect once(list_of([deep])) == too_large and once(list_of([deep.first(int(1))])) == built
+  expect once(deep.append(nested(100))) == too_large
+}

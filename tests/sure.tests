@@ -4,7 +4,9 @@
 
 import lookahead { Fault, Value }
 import lookahead/script { Expr, Script, Statement }
-import ./alone { Flow, apply, as_bool, as_int, as_key, as_list, field_of, limited }
+import ./alone {
+  Flow, append, apply, as_bool, as_int, as_key, as_list, field_of, first_of, limited,
+}
 import ./data { Request }
 
 type Scout {
@@ -139,6 +141,15 @@ fn Scout.evaluate(edit self, expr: Expr, is_sure: Bool) -> Value? fails Fault {
     }
     :list_of(items) => limited(:list(items.map(item => @part(item))))
     :record_of(fields) => limited(:record(fields.map(((name, field)) => (name, @part(field)))))
+    :appended(list, item) => {
+      (items, last) = (@evaluate(list, true), @part(item))
+      append(try items, last)
+    }
+    :first_of(list, count) => {
+      (items, limit) = (@evaluate(list, true), @evaluate(count, true))
+      _ = as_list(try items)
+      first_of(try items, try limit)
+    }
   }
 }
 
