@@ -31,6 +31,7 @@ pub type Expr =
   | record_of(List<(Text, Expr)>)
   | appended(Expr, Expr)
   | first_of(Expr, Expr)
+  | sorted(Expr, Text)
 
 pub type Operator =
   | add
@@ -149,3 +150,6 @@ pub fn Expr.append(take self, take item: Expr) -> Expr { :appended(self, item) }
 
 // Gives a list's first items: all if it has fewer, and none if the count is 0 or less.
 pub fn Expr.first(take self, take count: Expr) -> Expr { :first_of(self, count) }
+
+// Gives a list of records in the order of an int field, least first. Ties keep their order.
+pub fn Expr.sort_by(take self, field: Str) -> Expr { :sorted(self, field) }

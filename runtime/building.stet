@@ -19,6 +19,8 @@ fn Machine.run_any_op(edit self, op: Op, program: Program, world: World) -> Paus
       @give_item(op, built.append(list, last, world.heap, edit @scales))
     }
     :first => @give_item(op, built.first(@registers.item(op.left), right, world.heap, edit @scales))
+    :sort =>
+      @give_item(op, built.sort(@registers.item(op.left), op.operand, world.heap, edit @scales))
     :move if left.is_built() => @give_item(op, @registers.item(op.left))
     :field if left.is_built() =>
       @give_item(op, @registers.item(op.left).field(op.operand, world.heap))

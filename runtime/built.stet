@@ -124,3 +124,17 @@ pub fn first(list: Item, count: Word, heap: Heap, edit scales: Scales) -> Item f
   _ = checked(list.bulk(heap, edit scales))
   list
 }
+
+pub fn sort(list: Item, name: TextId, heap: Heap, edit scales: Scales) -> Item fails Fault {
+  if list.word().tag is not :list { return :plain(mismatch(:list, list.word())) }
+  var ranked = List<(Int, Item)>()
+  for at in 0..list.size(heap) {
+    record = list.part(at, heap)
+    rank = record.field(name, heap).word()
+    if rank.tag is not :int { return :plain(mismatch(:int, rank)) }
+    ranked.push((rank.bits, record))
+  }
+
+  ranked.sort_by_int(((rank, _)) => rank)
+  :list(BuiltList.of(ranked.size, heap, edit scales, at => ranked[at].1))
+}

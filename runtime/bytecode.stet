@@ -29,8 +29,9 @@ pub type Opcode =
   | item
   | append
   | first
-  // The operand is the id of the field's name.
+  // For these two, the operand is the id of the field's name.
   | field
+  | sort
   // The operand is the data source's number.
   | lookup
   // Its items are in the registers from `left` on, and the operand is their count.
@@ -92,7 +93,7 @@ pub fn Op.written(self) -> List<Register> {
 
   match @code {
     :move | :size | :field | :item | :lookup => [@to]
-    :list | :record | :append | :first => [@to]
+    :list | :record | :append | :first | :sort => [@to]
     :add | :subtract | :multiply | :divide | :remainder => [@to]
     :less | :at_most | :greater | :at_least | :equal => [@to]
     :open_list => [@left, @right]

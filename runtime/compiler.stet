@@ -259,6 +259,10 @@ fn Compiler.compute(edit self, expr: Expr, to: Register, edit world: World) fail
     :record_of(fields) => @record(fields, to, edit world)
     :appended(list, item) => @binary(:append, list, item, to, edit world)
     :first_of(list, count) => @binary(:first, list, count, to, edit world)
+    :sorted(list, name) => {
+      left = @peek_operand(list, edit world)
+      @code.push(Op { code: :sort, to, left, operand: world.intern(name) })
+    }
   }
 }
 

@@ -206,7 +206,7 @@ fn Machine.run_op(edit self, op: Op, program: Program, world: World) -> Pause? f
   (left, right) = (@registers.get(op.left), @registers.get(op.right))
   match op.code {
     :stop => return :finished
-    :emit | :jump | :list | :record | :append | :first => panic("that op never gets here")
+    :emit | :jump | :list | :record | :append | :first | :sort => panic("that op never gets here")
     :repeat => @repeat(op)
     :move => @give(op, left)
     :size => @give(

@@ -43,7 +43,7 @@ fn shortcut_from(
         shortcut.passes += 1
         if at == outer.end { return shortcut }
       }
-      :move | :size | :field | :item | :append | :first | :lookup | :open_list | :if_true
+      :move | :size | :field | :item | :append | :first | :sort | :lookup | :open_list | :if_true
           | :if_false => {
         if not is_left_unknown { return none }
       }

@@ -99,6 +99,7 @@ fn Walker.evaluate(edit self, expr: Expr) -> Value fails Fault {
     :record_of(fields) => limited(:record(fields.map(((name, field)) => (name, @evaluate(field)))))
     :appended(list, item) => append(@evaluate(list), @evaluate(item))
     :first_of(list, count) => first_of(@evaluate(list), @evaluate(count))
+    :sorted(list, name) => sorted(@evaluate(list), name)
   }
 }
 
@@ -108,6 +109,18 @@ pub fn append(list: Value, take item: Value) -> Value fails Fault {
 
 pub fn first_of(list: Value, count: Value) -> Value fails Fault {
   limited(:list(as_list(list).first_items(max(as_int(count), 0))))
+}
+
+pub fn sorted(list: Value, name: Str) -> Value fails Fault {
+  var ranks = List<Int>(), records = List<Value>()
+  for record in as_list(list) {
+    rank = as_int(field_of(record, name))
+    at = ranks.count(earlier => earlier <= rank)
+    ranks.insert(at, rank)
+    records.insert(at, record)
+  }
+
+  limited(:list(records))
 }
 
 pub fn limited(take value: Value) -> Value fails Fault {

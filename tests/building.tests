@@ -130,3 +130,32 @@ test "what a job appends while it's looking ahead doesn't get into its list" {
 
   expect played.outcome == :finished([ints(List.filled_by(70, n => 10 * (n + 1)))])
 }
+
+fn row(rank: Int, id: Int) -> Value { :record([("id", :int(id)), ("rank", :int(rank))]) }
+
+test "a sort puts the least first, and ties keep their order" {
+  ranks = [Int.min_value(), -1, 0, 7, 1 << 60, Int.max_value()]
+  ids = List.filled_by(each(5, 3000), id => id)
+  rows = ids.map(id => row(ranks[id * 5 % 6], id))
+  expected = ranks.flat_map(rank => {
+    ids.filter(id => ranks[id * 5 % 6] == rank).map(id => row(rank, id))
+  })
+
+  list = each(Expr.constant(:list(rows)), list_of(rows.map(Expr.constant)))
+  expect outcome_of(list.sort_by("rank")) == :finished([:list(expected)])
+}
+
+test "a sort faults at the first item that has no int in that field" {
+  good = record_of([("n", int(1))])
+  expect outcome_of(good.sort_by("n")) == :faulted(:wrong_kind(:list, :record))
+  expect outcome_of(list_of([good, int(5), record_of([])]).sort_by("n"))
+    == :faulted(:wrong_kind(:record, :int))
+  expect outcome_of(list_of([record_of([("n", good)]), int(5)]).sort_by("n"))
+    == :faulted(:wrong_kind(:int, :record))
+}
+
+test "a sort reads the first of two fields that have its name" {
+  twice = Value.record([("rank", :int(9)), ("rank", :int(1))])
+  expect outcome_of(Expr.constant(:list([twice, row(5, 0)])).sort_by("rank"))
+    == :finished([:list([row(5, 0), twice])])
+}

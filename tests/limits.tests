@@ -83,3 +83,12 @@ test "a list is only as deep as the items that first leaves it" {
   expect once(list_of([deep])) == too_large and once(list_of([deep.first(int(1))])) == built
   expect once(deep.append(nested(100))) == too_large
 }
+
+test "a sort of a list from the host has to fit, once its items have been checked" {
+  heavy = Value.record([("n", :int(1)), ("note", :text("x".repeat(999_996)))])
+  light = Value.record([("n", :int(0))])
+  expect once(Expr.constant(:list([heavy])).sort_by("n")) == built
+  expect once(Expr.constant(:list([heavy, light])).sort_by("n")) == too_large
+  expect once(Expr.constant(:list([heavy, light, :nothing])).sort_by("n"))
+    == :faulted(:wrong_kind(:record, :nothing))
+}

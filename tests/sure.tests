@@ -5,7 +5,7 @@
 import lookahead { Fault, Value }
 import lookahead/script { Expr, Script, Statement }
 import ./alone {
-  Flow, append, apply, as_bool, as_int, as_key, as_list, field_of, first_of, limited,
+  Flow, append, apply, as_bool, as_int, as_key, as_list, field_of, first_of, limited, sorted,
 }
 import ./data { Request }
 
@@ -149,6 +149,11 @@ fn Scout.evaluate(edit self, expr: Expr, is_sure: Bool) -> Value? fails Fault {
       (items, limit) = (@evaluate(list, true), @evaluate(count, true))
       _ = as_list(try items)
       first_of(try items, try limit)
+    }
+    :sorted(list, name) => {
+      records = try @evaluate(list, true)
+      for record in as_list(records) { _ = as_int(try known(field_of(try known(record), name))) }
+      sorted(records, name)
     }
   }
 }

@@ -1,0 +1,105 @@
+// Scripts that gather a store's couriers, and rank them.
+
+import lookahead { Key, Run, Value }
+import lookahead/script {
+  Expr, Script, Statement, assign, emit, for_each, get, int, let, list_of, lookup, record_of, text,
+  when,
+}
+import ./host { Played, describe }
+
+fn fetch(source: Str, key: Key) -> Value {
+  match (source, key) {
+    ("stores", :text("north")) => ints([1, 2, 3, 4])
+    ("couriers", :int(1)) => courier("Ada", "a")
+    ("couriers", :int(2)) => courier("Ben", "b")
+    ("couriers", :int(3)) => courier("Cal", "a")
+    ("couriers", :int(4)) => courier("Dee", "c")
+    ("travel", :text("north/a")) => :int(9)
+    ("travel", :text("north/b")) => :int(4)
+    ("travel", :text("north/c")) => :int(12)
+    else => :nothing
+  }
+}
+
+fn courier(name: Str, zone: Str) -> Value {
+  :record([("name", :text(name)), ("zone", :text(zone)), ("on_shift", :bool(name != "Ben"))])
+}
+
+fn ints(numbers: [Int]) -> Value { :list(numbers.map(n => :int(n))) }
+
+fn finish(edit run: Run) -> List<Text> {
+  var rounds = List<Text>()
+  while not run.is_done() {
+    batches = run.next_round()
+    if not batches.is_empty() { rounds.push(describe(batches)) }
+    for batch in batches {
+      run.answer(batch, batch.keys.map(key => fetch(batch.source, key)))
+    }
+  }
+
+  rounds
+}
+
+// Runs one job, whose "store" is "north".
+fn play(take body: List<Statement>) -> Played {
+  var run = Run.new(1000, number: 1)
+  job = run.start(run.load(Script { parameters: ["store"], body }), [:text("north")])
+  rounds = finish(edit run)
+  Played { rounds, outcome: run.outcome(job) }
+}
+
+fn push(name: Str, take item: Expr) -> Statement { assign(name, get(name).append(item)) }
+
+fn rounds_to_gather(take pass: Statement) -> List<Text> {
+  play([
+    let("rows", list_of([])),
+    for_each("id", :constant(ints([1, 2, 3])), [pass]),
+    for_each("row", get("rows"), [emit(lookup("bags", get("row").field("id")))]),
+  ]).rounds
+}
+
+test "gathering rows and then using them costs no extra round, unless a branch is undecided" {
+  answer = lookup("couriers", get("id"))
+  gather = push("rows", record_of([("id", get("id")), ("courier", answer)]))
+  expect rounds_to_gather(gather) == ["couriers 1 2 3, bags 1 2 3"]
+  expect rounds_to_gather(when(answer.field("on_shift"), [gather]))
+    == ["couriers 1 2 3", "bags 1 3"]
+}
+
+fn ranked(id: Int, take rank: Expr) -> Expr {
+  record_of([("id", int(id)), ("rank", rank), ("courier", lookup("couriers", int(id)))])
+}
+
+fn rounds_to_rank(take first: Expr, take second: Expr) -> List<Text> {
+  best = list_of([ranked(1, first), ranked(2, second)]).sort_by("rank").item(int(0))
+  play([emit(lookup("bags", best.field("id")))]).rounds
+}
+
+test "a sort only waits for the field that it sorts by" {
+  expect rounds_to_rank(int(9), int(4)) == ["couriers 1 2, bags 2"]
+  expect rounds_to_rank(lookup("travel", text("north/a")), lookup("travel", text("north/b")))
+    == ["travel north/a north/b, couriers 1 2", "bags 2"]
+}
+
+test "appending changes neither an answer, nor a variable, nor another job's list" {
+  var run = Run.new(0, number: 1)
+  lists = [
+    let("a", lookup("stores", text("north"))),
+    let("b", get("a").append(get("n"))),
+    let("c", get("b").append(int(8))),
+    let("d", get("b").append(int(9))),
+  ]
+
+  body = lists + ["a", "b", "c", "d"].map(name => emit(get(name)))
+  script = run.load(Script { parameters: ["n"], body })
+  jobs = [5, 6].map(n => (n, run.start(script, [:int(n)])))
+  _ = finish(edit run)
+  for (n, job) in jobs {
+    expect run.outcome(job) == :finished([
+      ints([1, 2, 3, 4]),
+      ints([1, 2, 3, 4, n]),
+      ints([1, 2, 3, 4, n, 8]),
+      ints([1, 2, 3, 4, n, 9]),
+    ])
+  }
+}
