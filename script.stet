@@ -32,6 +32,7 @@ pub type Expr =
   | appended(Expr, Expr)
   | first_of(Expr, Expr)
   | sorted(Expr, Text)
+  | join(List<Expr>)
 
 pub type Operator =
   | add
@@ -153,3 +154,6 @@ pub fn Expr.first(take self, take count: Expr) -> Expr { :first_of(self, count) 
 
 // Gives a list of records in the order of an int field, least first. Ties keep their order.
 pub fn Expr.sort_by(take self, field: Str) -> Expr { :sorted(self, field) }
+
+// Gives one text from texts and ints, with nothing between them. An int is written as in -7.
+pub fn join(take parts: List<Expr>) -> Expr { :join(parts) }

@@ -21,6 +21,17 @@ fn Machine.run_any_op(edit self, op: Op, program: Program, world: World) -> Paus
     :first => @give_item(op, built.first(@registers.item(op.left), right, world.heap, edit @scales))
     :sort =>
       @give_item(op, built.sort(@registers.item(op.left), op.operand, world.heap, edit @scales))
+    :join => @give_item(op, built.join(@operands(op.left, op.operand), world.heap))
+    :equal | :if_equal | :if_unequal if need_comparing(left, right) => {
+      (first, second) = (@registers.item(op.left), @registers.item(op.right))
+      is_equal = words.bool(first.contents(world.heap) == second.contents(world.heap))
+      if op.code is :equal {
+        @give(op, is_equal)
+      } else {
+        @branch(op, program, is_equal, op.code is :if_equal)
+      }
+    }
+    :lookup if left.is_built() and left.tag is :text => return @look_up_built(op, program, world)
     :move if left.is_built() => @give_item(op, @registers.item(op.left))
     :field if left.is_built() =>
       @give_item(op, @registers.item(op.left).field(op.operand, world.heap))
@@ -48,6 +59,27 @@ fn Machine.run_any_op(edit self, op: Op, program: Program, world: World) -> Paus
   }
 
   none
+}
+
+// A built text has no id to compare.
+fn need_comparing(left: Word, right: Word) -> Bool {
+  left.tag is :text and right.tag is :text and (left.is_built() or right.is_built())
+}
+
+// A key that the heap has is looked up by its id, like any other. No ledger has one that it lacks.
+fn Machine.look_up_built(edit self, op: Op, program: Program, world: World) -> Pause? fails Fault {
+  key = @registers.item(op.left)
+  text = key.contents(world.heap)
+  if world.heap.texts.find(text) is some(id) {
+    @registers.set(op.left, Word { tag: :text, bits: id })
+    return @run_op(op, program, world)
+  }
+
+  @new_texts.add(text)
+  position = @new_texts.position(text) else panic("it has just been added")
+  stand_in = Word { tag: :placeholder, bits: position }
+  @block_on(Request { source: op.operand, key: stand_in }, ledger.missing, world)
+  :blocked
 }
 
 fn Machine.operands(self, first: Size, count: Size) -> List<Item> {

@@ -12,7 +12,11 @@ import ./values { Value }
 import ./words { Word }
 
 // Any value. While a job is looking ahead, it or any of its parts may be a placeholder.
-pub type Item = plain(Word) | list(Frozen<BuiltList>) | record(Frozen<BuiltRecord>)
+pub type Item =
+  | plain(Word)
+  | text(Frozen<Text>)
+  | list(Frozen<BuiltList>)
+  | record(Frozen<BuiltRecord>)
 
 pub type BuiltList { pub readonly items: Rope<Item>, bulk: Bulk }
 
@@ -23,6 +27,7 @@ pub type BuiltRecord { shape: u32, values: List<Item>, bulk: Bulk }
 pub fn Item.word(self) -> Word {
   match self {
     :plain(word) => word
+    :text(_) => words.outline(:text)
     :list(_) => words.outline(:list)
     :record(_) => words.outline(:record)
   }
@@ -31,6 +36,7 @@ pub fn Item.word(self) -> Word {
 fn Item.bulk(self, heap: Heap, edit scales: Scales) -> Bulk {
   match self {
     :plain(word) => scales.weigh(word, heap)
+    :text(text) => bulk.of_text(text.size)
     :list(list) => list.bulk
     :record(record) => record.bulk
   }
@@ -40,6 +46,7 @@ fn Item.bulk(self, heap: Heap, edit scales: Scales) -> Bulk {
 pub fn Item.load(self, heap: Heap) -> Value {
   match self {
     :plain(word) => heap.load(word)
+    :text(text) => :text(text.value)
     :list(list) => :list(List.filled_by(list.items.size, at => list.items.get(at).load(heap)))
     :record(record) => {
       names = heap.names(record.shape)
@@ -60,6 +67,11 @@ pub fn Item.field(self, name: TextId, heap: Heap) -> Item fails Fault {
     :plain(word) if word.tag is :record => :plain(heap.field(word.bits, name))
     else => :plain(mismatch(:record, @word()))
   }
+}
+
+// This is for a text of either sort.
+pub fn Item.contents(self, heap: Heap) -> Str {
+  if self is :text(text) { text.value } else { heap.texts.get(@word().bits) }
 }
 
 // These two are for a list of either sort.
@@ -137,4 +149,25 @@ pub fn sort(list: Item, name: TextId, heap: Heap, edit scales: Scales) -> Item f
 
   ranked.sort_by_int(((rank, _)) => rank)
   :list(BuiltList.of(ranked.size, heap, edit scales, at => ranked[at].1))
+}
+
+pub fn join(parts: [Item], heap: Heap) -> Item fails Fault {
+  if parts.first_where(part => part.word().tag is not :int | :text) is some(other) {
+    return :plain(mismatch(:text_or_int, other.word()))
+  }
+
+  var joined = ""
+  for part in parts {
+    if part.word().tag is :int {
+      joined.add_int(part.word().bits)
+    } else {
+      // A text from the host may be any size, so this is checked before it's copied too.
+      _ = checked(bulk.of_text(part.contents(heap).size))
+      joined.add(part.contents(heap))
+    }
+
+    _ = checked(bulk.of_text(joined.size))
+  }
+
+  :text(Frozen.of(joined))
 }

@@ -11,6 +11,8 @@ pub data Bulk { weight: Int, depth: Int }
 // That of a list or a record that has no parts.
 pub const empty = Bulk { weight: 1, depth: 1 }
 
+pub fn of_text(size: Size) -> Bulk { Bulk { weight: 1 + size, depth: 0 } }
+
 pub fn Bulk.fits(self) -> Bool { @weight <= max_weight and @depth <= max_levels }
 
 // The bulk of a list or a record that has one more part.
@@ -43,7 +45,7 @@ fn bulk_of(word: Word, heap: Heap, levels_left: Size) -> Bulk {
   count = match word.tag {
     :list => heap.size_of(word.bits)
     :record => heap.names(heap.shape(word.bits)).size
-    :text => return Bulk { weight: 1 + heap.texts.get(word.bits).size, depth: 0 }
+    :text => return of_text(heap.texts.get(word.bits).size)
     :int | :bool | :nothing | :placeholder => return Bulk { weight: 1, depth: 0 }
   }
 

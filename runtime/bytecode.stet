@@ -34,8 +34,9 @@ pub type Opcode =
   | sort
   // The operand is the data source's number.
   | lookup
-  // Its items are in the registers from `left` on, and the operand is their count.
+  // The parts of these two are in the registers from `left` on, and the operand is their count.
   | list
+  | join
   // The same, but the operand is the number of its shape.
   | record
   | emit
@@ -93,7 +94,7 @@ pub fn Op.written(self) -> List<Register> {
 
   match @code {
     :move | :size | :field | :item | :lookup => [@to]
-    :list | :record | :append | :first | :sort => [@to]
+    :list | :record | :append | :first | :sort | :join => [@to]
     :add | :subtract | :multiply | :divide | :remainder => [@to]
     :less | :at_most | :greater | :at_least | :equal => [@to]
     :open_list => [@left, @right]

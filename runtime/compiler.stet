@@ -252,10 +252,8 @@ fn Compiler.compute(edit self, expr: Expr, to: Register, edit world: World) fail
     }
     // As a constant, this takes no memory in a job that's parked before its first append.
     :list_of([]) => @code.push(Op { code: :move, to, left: @constant(world.store(:list([]))) })
-    :list_of(items) => {
-      left = @side_by_side(items, edit world)
-      @code.push(Op { code: :list, to, left, operand: u32(items.size) })
-    }
+    :list_of(items) => @on_parts(:list, items, to, edit world)
+    :join(parts) => @on_parts(:join, parts, to, edit world)
     :record_of(fields) => @record(fields, to, edit world)
     :appended(list, item) => @binary(:append, list, item, to, edit world)
     :first_of(list, count) => @binary(:first, list, count, to, edit world)
@@ -278,13 +276,13 @@ fn Compiler.binary(
   @code.push(Op { code, to, left, right })
 }
 
-// Puts values that only the next instruction reads in a row of registers, and returns the first.
-fn Compiler.side_by_side(edit self, values: [Expr], edit world: World) -> Register
+// Adds an op whose parts are in a row of registers.
+fn Compiler.on_parts(edit self, code: Opcode, parts: [Expr], to: Register, edit world: World)
     fails InvalidScript {
-  first = @next_free()
-  for expr in values { _ = @push_value(expr, edit world) }
-  @depth = first
-  first
+  left = @next_free()
+  for expr in parts { _ = @push_value(expr, edit world) }
+  @depth = left
+  @code.push(Op { code, to, left, operand: u32(parts.size) })
 }
 
 fn Compiler.record(edit self, fields: [(Text, Expr)], to: Register, edit world: World)

@@ -21,6 +21,7 @@ pub table Need | words: Str {
   list         | "a list"
   record       | "a record"
   key          | "an int or a text as a key"
+  text_or_int  | "a text or an int"
   comparable   | "a value that can be compared"
 }
 

@@ -35,6 +35,8 @@ pub type Machine {
   // In the order that they were met. The same one may be here more than once.
   pub readonly requests: List<Request> = [],
   request_limit: Size = first_request_limit,
+  // The keys among those that are texts which the heap doesn't have.
+  new_texts: Set<Text> = Set(),
   scales: Scales = Scales.new(),
 }
   // No request is lost, until they're all taken.
@@ -46,6 +48,10 @@ pub fn Machine.take_requests(edit self) -> List<Request> {
   claim result == old @requests and @requests.is_empty()
 
   @requests.take()
+}
+
+pub fn Machine.take_new_texts(edit self) -> List<Text> {
+  replace(edit @new_texts, Set()).into_list()
 }
 
 // Whether the only change to its requests is for this one, which is listed if the world lacks it.
@@ -206,7 +212,8 @@ fn Machine.run_op(edit self, op: Op, program: Program, world: World) -> Pause? f
   (left, right) = (@registers.get(op.left), @registers.get(op.right))
   match op.code {
     :stop => return :finished
-    :emit | :jump | :list | :record | :append | :first | :sort => panic("that op never gets here")
+    :emit | :jump | :list | :record | :append | :first | :sort | :join =>
+      panic("that op never gets here")
     :repeat => @repeat(op)
     :move => @give(op, left)
     :size => @give(

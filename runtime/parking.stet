@@ -67,6 +67,7 @@ spec fn cell_count(task: Parked) -> Int { Int(task.frame_size) + task.notes_size
 // What a row's turn has to pass on to the rest of the run.
 data Report {
   requests: List<Request> = [],
+  new_texts: List<Text> = [],
   finished: List<(u32, List<Item>)> = [],
   faulted: List<(u32, Fault)> = [],
 }
@@ -188,7 +189,9 @@ fn Lot.take_turns_together(edit self, group: [Size], edit world: World, rung: Be
     Turn { row, machine, report } = take turn
     if at == 0 { @spare = machine }
     @rows[group[at]] = row
-    world.ask(report.requests)
+    var requests = take report.requests
+    world.store_keys(edit requests, report.new_texts)
+    world.ask(requests)
     for (task, emitted) in report.finished { @tasks.finish(task, world.store_result(emitted)) }
     for (task, fault) in report.faulted { @tasks.fault(task, fault) }
   }
@@ -270,6 +273,7 @@ fn Row.take_turns(
   @parked.truncate(kept)
   (@saved, @awaits, @most_notes) = (saved, awaits, most_notes)
   report.requests = machine.take_requests()
+  report.new_texts = machine.take_new_texts()
   machine.forget()
   report
 }

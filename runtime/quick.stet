@@ -136,7 +136,7 @@ pub fn run(
         registers[step.right] = spread(left) else break
       }
       :emit => if watch.keeps_emitted { break }
-      :stop | :list | :record | :append | :first | :sort => break
+      :stop | :list | :record | :append | :first | :sort | :join => break
       :jump => {
         at = step.operand
         continue

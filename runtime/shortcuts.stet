@@ -37,7 +37,7 @@ fn shortcut_from(
     is_left_unknown = written.has(op.left) or carried.has(op.left)
     is_right_unknown = written.has(op.right) or carried.has(op.right)
     match op.code {
-      :stop | :list | :record => return none
+      :stop | :list | :record | :join => return none
       :emit | :jump => {}
       :repeat => {
         shortcut.passes += 1

@@ -183,8 +183,20 @@ fn World.next_bell(edit self) -> Bell {
   @last_bell
 }
 
-// A key that a script wants, and that its source's ledger didn't have.
+// A key that a script wants, and that its source's ledger didn't have. If it's a text that the heap
+// didn't have either, it's a placeholder, whose bits are its position in a list of new texts.
 pub data Request { source: u32, key: Word }
+
+// Stores those texts, and puts them in their requests.
+pub fn World.store_keys(edit self, edit requests: [Request], new_texts: [Text]) {
+  if new_texts.is_empty() { return }
+  ids = new_texts.map(text => @intern(text))
+  for edit request in requests {
+    if request.key.tag is :placeholder {
+      request.key = Word { tag: :text, bits: ids[request.key.bits] }
+    }
+  }
+}
 
 pub spec fn World.has(self, request: Request) -> Bool {
   request.source < @ledgers.size and @ledgers.value_at(request.source).keys().has(request.key)

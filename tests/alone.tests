@@ -100,6 +100,7 @@ fn Walker.evaluate(edit self, expr: Expr) -> Value fails Fault {
     :appended(list, item) => append(@evaluate(list), @evaluate(item))
     :first_of(list, count) => first_of(@evaluate(list), @evaluate(count))
     :sorted(list, name) => sorted(@evaluate(list), name)
+    :join(parts) => limited(:text(parts.map(part => @evaluate(part)).map(written).join("")))
   }
 }
 
@@ -121,6 +122,15 @@ pub fn sorted(list: Value, name: Str) -> Value fails Fault {
   }
 
   limited(:list(records))
+}
+
+// A part of a join.
+pub fn written(part: Value) -> Text fails Fault {
+  match part {
+    :text(text) => text
+    :int(number) => "{number}"
+    else => fail :wrong_kind(:text_or_int, kind(part))
+  }
 }
 
 pub fn limited(take value: Value) -> Value fails Fault {

@@ -1,10 +1,11 @@
 // What the expressions that build values give, and what shares a round with them.
 
-import lookahead { InvalidScript, Outcome, Value }
+import lookahead { InvalidScript, Outcome, Run, Value }
 import lookahead/script {
-  Expr, assign, emit, for_each, for_range, get, int, let, list_of, lookup, nothing, record_of, text,
+  Expr, assign, Script, choose, emit, for_each, for_range, get, int, join, let, list_of, lookup,
+  nothing, record_of, text,
 }
-import ./host { finished, play }
+import ./host { describe, finish, finished, play }
 
 fn outcome_of(take expr: Expr) -> Outcome { play([emit(expr)]).outcome }
 
@@ -158,4 +159,59 @@ test "a sort reads the first of two fields that have its name" {
   twice = Value.record([("rank", :int(9)), ("rank", :int(1))])
   expect outcome_of(Expr.constant(:list([twice, row(5, 0)])).sort_by("rank"))
     == :finished([:list([row(5, 0), twice])])
+}
+
+test "a join writes its texts and ints with nothing between them" {
+  parts = [text("é"), int(Int.min_value()), join([int(0), text("")]), tenfold(int(100))]
+  expect outcome_of(join(parts)) == :finished([:text("é-922337203685477580801000")])
+}
+
+test "a join checks its parts in order, once all are worked out" {
+  expect outcome_of(join([int(1), list_of([]), nothing()]))
+    == :faulted(:wrong_kind(:text_or_int, :list))
+  expect outcome_of(join([nothing(), int(1).divided_by(int(0))])) == :faulted(:divided_by_zero)
+}
+
+test "a join equals any text that has its bytes, and nothing else" {
+  start = each("", "a start that's too long to pack ")
+  seven = join([text(start), int(7)])
+  (other, is_same) = each(
+    (text("{start}7"), true),
+    (join([text("{start}7")]), true),
+    (text("{start}8"), false),
+    (join([text(start), int(8)]), false),
+    (int(7), false),
+  )
+
+  is_equal = each(seven.equals(other), other.equals(seven))
+  expect outcome_of(list_of([is_equal, is_equal.is_false(), choose(is_equal, int(1), int(0))]))
+    == :finished([:list([:bool(is_same), :bool(not is_same), :int(Int(is_same))])])
+}
+
+test "a join is missing until all its parts are known" {
+  played = play([
+    emit(lookup("length", join([text("n"), tenfold(int(1))]))),
+    emit(lookup("length", join([text("n"), int(1)]))),
+  ])
+
+  expect played.rounds == ["tenfold 1, length n1", "length n10"]
+  expect played.outcome == finished([3, 2])
+}
+
+test "a joined key is sent once, however many jobs make it and however it's answered" {
+  var run = Run.new(0, number: 1)
+  key = join([text("n"), get("n").remainder(int(2))])
+  script = run.load(Script { parameters: ["n"], body: [emit(lookup("length", key))] })
+  jobs = List.filled_by(2500, n => run.start(script, [:int(n)]))
+  batches = run.next_round()
+  expect describe(batches) == "length n0 n1"
+
+  early = run.start(script, [:int(3001)])
+  expect run.next_round().is_empty()
+  run.give_up(batches[0])
+  late = run.start(script, [:int(3003)])
+  expect finish(edit run) == []
+  for job in [jobs[1], jobs[2499], early, late] {
+    expect run.outcome(job) == :faulted(:lookup_failed("length", :text("n1")))
+  }
 }

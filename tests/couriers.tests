@@ -2,8 +2,8 @@
 
 import lookahead { Key, Run, Value }
 import lookahead/script {
-  Expr, Script, Statement, assign, emit, for_each, get, int, let, list_of, lookup, record_of, text,
-  when,
+  Expr, Script, Statement, assign, bool, emit, for_each, get, int, join, let, list_of, lookup,
+  nothing, record_of, text, when,
 }
 import ./host { Played, describe }
 
@@ -49,6 +49,25 @@ fn play(take body: List<Statement>) -> Played {
 }
 
 fn push(name: Str, take item: Expr) -> Statement { assign(name, get(name).append(item)) }
+
+test "the three nearest couriers take three rounds" {
+  minutes = lookup("travel", join([get("store"), text("/"), get("courier").field("zone")]))
+  played = play([
+    let("rows", list_of([])),
+    for_each("id", lookup("stores", get("store")), [
+      let("courier", lookup("couriers", get("id"))),
+      push("rows", record_of([("name", get("courier").field("name")), ("minutes", minutes)])),
+    ]),
+    emit(get("rows").sort_by("minutes").first(int(3))),
+  ])
+
+  expect played.rounds == ["stores north", "couriers 1 2 3 4", "travel north/a north/b north/c"]
+  expect played.outcome == :finished([:list([row("Ben", 4), row("Ada", 9), row("Cal", 9)])])
+}
+
+fn row(name: Str, minutes: Int) -> Value {
+  :record([("name", :text(name)), ("minutes", :int(minutes))])
+}
 
 fn rounds_to_gather(take pass: Statement) -> List<Text> {
   play([
@@ -102,4 +121,38 @@ test "appending changes neither an answer, nor a variable, nor another job's lis
       ints([1, 2, 3, 4, n, 9]),
     ])
   }
+}
+
+test "a join is the same key as an equal constant, and not the same as an int" {
+  var run = Run.new(0, number: 1)
+  keys = [join([text("sku"), int(-7)]), text("sku-7"), join([int(7)]), int(7)]
+  body = keys.map(key => emit(lookup("products", key)))
+  _ = run.start(run.load(Script { parameters: [], body }), [])
+  batches = run.next_round()
+  expect batches.map(batch => batch.keys) == [[:text("sku-7"), :text("7"), :int(7)]]
+  run.answer(batches[0], [:nothing, :nothing, :nothing])
+
+  sku = join([text("sk"), text("u-7")])
+  again = [emit(lookup("products", sku)), emit(sku.equals(text("sku-7")))]
+  late = run.start(run.load(Script { parameters: [], body: again }), [])
+  expect run.next_round().is_empty() and run.outcome(late) == :finished([:nothing, :bool(true)])
+}
+
+test "empty values and counts that are out of range" {
+  pair = list_of([int(1), int(2)])
+  body =
+    [emit(join([])), emit(list_of([]).sort_by("n"))] + [-1, 0, 9].map(n => emit(pair.first(int(n))))
+  expect play(body).outcome == :finished([:text(""), ints([]), ints([]), ints([]), ints([1, 2])])
+}
+
+fn fault_of(take expr: Expr) -> Text {
+  :faulted(fault) = play([emit(expr)]).outcome else return "no fault"
+  "{fault}"
+}
+
+test "operands of the wrong kind" {
+  expect fault_of(join([text("a"), bool(true)])) == "needed a text or an int, but found bool"
+  expect fault_of(nothing().append(int(1))) == "needed a list, but found nothing"
+  rows = list_of([record_of([("n", int(1))]), record_of([]), int(5)])
+  expect fault_of(rows.sort_by("n")) == "needed an int, but found nothing"
 }

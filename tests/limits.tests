@@ -2,7 +2,7 @@
 
 import lookahead { Outcome, Value }
 import lookahead/script {
-  Expr, assign, emit, for_range, get, int, let, list_of, lookup, record_of, text,
+  Expr, assign, emit, for_range, get, int, join, let, list_of, lookup, record_of, text,
 }
 import ./host { play }
 
@@ -91,4 +91,19 @@ test "a sort of a list from the host has to fit, once its items have been checke
   expect once(Expr.constant(:list([heavy, light])).sort_by("n")) == too_large
   expect once(Expr.constant(:list([heavy, light, :nothing])).sort_by("n"))
     == :faulted(:wrong_kind(:record, :nothing))
+}
+
+test "a joined text can have 999,999 bytes" {
+  twice = join([get("v"), get("v")])
+  expect repeated(text("x"), twice, 19) == built and repeated(text("x"), twice, 20) == too_large
+  long = text("x".repeat(999_997))
+  expect once(join([long, int(-1)])) == built and once(join([long, int(-10)])) == too_large
+  expect once(list_of([join([long, text("x")])])) == built
+  expect once(list_of([join([long, text("é")])])) == too_large
+}
+
+test "a part of the wrong kind comes before a join that's too large" {
+  long = text("x".repeat(1_000_000))
+  expect once(join([long])) == too_large
+  expect once(join([long, list_of([])])) == :faulted(:wrong_kind(:text_or_int, :list))
 }

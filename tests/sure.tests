@@ -6,6 +6,7 @@ import lookahead { Fault, Value }
 import lookahead/script { Expr, Script, Statement }
 import ./alone {
   Flow, append, apply, as_bool, as_int, as_key, as_list, field_of, first_of, limited, sorted,
+  written,
 }
 import ./data { Request }
 
@@ -154,6 +155,11 @@ fn Scout.evaluate(edit self, expr: Expr, is_sure: Bool) -> Value? fails Fault {
       records = try @evaluate(list, true)
       for record in as_list(records) { _ = as_int(try known(field_of(try known(record), name))) }
       sorted(records, name)
+    }
+    :join(parts) => {
+      var joined = ""
+      for part in parts.map(operand => @evaluate(operand, true)) { joined.add(written(try part)) }
+      limited(:text(joined))
     }
   }
 }
