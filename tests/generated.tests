@@ -3,7 +3,7 @@ import random { Rng }
 import lookahead/script { Script }
 import ./alone { Alone, run_alone }
 import ./data { Data, Request, requests_in }
-import ./scripts { random_chain, random_script }
+import ./scripts { building_script, random_chain, random_script }
 import ./sure { sure_requests }
 
 const max_passes = 150
@@ -45,9 +45,17 @@ test "jobs that share a run get the results that they would alone, and no key is
 // This doesn't say what a branch is. It asks whether any answers to the open keys could make a
 // lookup needless.
 test "a key is only sent if the script will want it, whatever the missing answers are" (seed: u64) {
+  expect_no_needless_key(seed, random_script)
+}
+
+test "that's so for a script that builds values too" (seed: u64) {
+  expect_no_needless_key(seed, building_script)
+}
+
+fn expect_no_needless_key(seed: u64, write: fn(edit Rng) -> Script) {
   var rng = random.new(seed), run = Run.new(max_passes, number: 1), so_far = Map<Request, Value?>()
   data = Data { seed }
-  script = random_script(edit rng)
+  script = write(edit rng)
   _ = run.start(run.load(script), [:int(1)])
   while not run.is_done() {
     batches = run.next_round()
@@ -107,4 +115,14 @@ test "most random scripts finish, and the rest have every kind of fault" {
   }
 
   expect endings["finished"] > 500 and endings.size == 7
+}
+
+test "most random scripts that build values finish too" {
+  var rng = random.new(1)
+  outcomes = List.filled_by(1000, _ => {
+    run_alone(building_script(edit rng), [:int(1)], Data { seed: 1 }, max_passes).outcome
+  })
+
+  expect outcomes.count(outcome => outcome is :finished(_)) > 500
+  expect outcomes.any(outcome => outcome is :faulted(:wrong_kind(:text_or_int, _)))
 }

@@ -8,7 +8,9 @@ import lookahead/script {
 }
 import ./alone { run_alone }
 import ./data { Data, Request, requests_in }
-import ./scripts { random_chain, random_dispatch, random_script }
+import ./scripts {
+  building_chain, building_dispatch, building_script, random_chain, random_dispatch, random_script,
+}
 import ./sure { sure_requests }
 
 data PlainJob { id: JobId, script: Size, argument: Value, outcome: Outcome = :running }
@@ -91,6 +93,18 @@ test "so do long chains of lookups" (seed: u64, max_passes: u8) {
 
 test "so do jobs that fill several rows, over more batches than there are bells" {
   expect_plain_rounds(each(1, 2), 150, 200, random_dispatch)
+}
+
+test "so do scripts that build values" (seed: u64) {
+  expect_plain_rounds(seed, 8, 150, building_script)
+}
+
+test "so do dispatch scripts that build values" (seed: u64, max_passes: u8) {
+  expect_plain_rounds(seed, 6, 10 + Int(max_passes), building_dispatch)
+}
+
+test "so do long chains that build values" (seed: u64, max_passes: u8) {
+  expect_plain_rounds(seed, 1, 100 + Int(max_passes), building_chain)
 }
 
 // Runs `pass` in a loop, once the run has enough keys to have room for notes.

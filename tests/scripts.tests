@@ -3,14 +3,36 @@
 
 import lookahead/script {
   Expr, Operator, Script, Statement, assign, bool, choose, emit, for_each, for_range, get, int,
-  leave_loop, let, lookup, next_pass, nothing, repeat_while, stop, when,
+  join, leave_loop, let, list_of, lookup, next_pass, nothing, record_of, repeat_while, stop, text,
+  when,
 }
 import random { Rng }
 
-type Writer { rng: Rng, names: List<Text> }
+// Its `names` hold ints. If it `builds`, the script also has "numbers", "rows" and "label".
+type Writer { rng: Rng, names: List<Text>, builds: Bool }
 
-pub fn random_script(edit rng: Rng) -> Script {
-  var writer = Writer { rng: random.new(rng.next()), names: ["argument"] }
+pub fn random_script(edit rng: Rng) -> Script { any_script(edit rng, builds: false) }
+pub fn random_chain(edit rng: Rng) -> Script { chain(edit rng, builds: false) }
+pub fn random_dispatch(edit rng: Rng) -> Script { dispatch(edit rng, builds: false) }
+
+// These are like those three, but they build lists, records and texts too.
+pub fn building_script(edit rng: Rng) -> Script { with_values(any_script(edit rng, builds: true)) }
+pub fn building_chain(edit rng: Rng) -> Script { with_values(chain(edit rng, builds: true)) }
+pub fn building_dispatch(edit rng: Rng) -> Script { with_values(dispatch(edit rng, builds: true)) }
+
+fn with_values(script: Script) -> Script {
+  start: List<Statement> = [
+    let("numbers", list_of([get("argument"), int(3)])),
+    let("rows", list_of([record_of([("n", int(7)), ("name", join([text("n"), int(1)]))])])),
+    let("label", join([text("n"), get("argument")])),
+  ]
+
+  end = ["numbers", "rows", "label"].map(name => emit(get(name)))
+  Script { ..script, body: start + script.body + end }
+}
+
+fn any_script(edit rng: Rng, builds: Bool) -> Script {
+  var writer = Writer { rng: random.new(rng.next()), names: ["argument"], builds }
   var body = writer.statements(3 + rng.below(4), depth: 3, is_in_loop: false)
   for name in writer.names { body.push(emit(lookup("ints", get(name)))) }
   Script { parameters: ["argument"], body }
@@ -18,10 +40,14 @@ pub fn random_script(edit rng: Rng) -> Script {
 
 // A long loop in which each pass needs an answer from the one before, so that looking ahead meets
 // dead ends. Some of its later passes, and what follows it, may still have keys to find.
-pub fn random_chain(edit rng: Rng) -> Script {
-  var writer = Writer { rng: random.new(rng.next()), names: ["argument", "other"] }
+fn chain(edit rng: Rng, builds: Bool) -> Script {
+  var writer = Writer { rng: random.new(rng.next()), names: ["argument", "other"], builds }
   link = lookup("ints", get("link").plus(get("n").times(int(20))))
   var pass: List<Statement> = [assign("link", link)]
+  if builds and rng.chance(0.7) {
+    pass.push(assign("numbers", get("numbers").append(get("link"))))
+  }
+
   for _ in 0..2 {
     is_due = get("n").remainder(int(1 + rng.below(150))).equals(int(rng.below(100)))
     pass.push(when(is_due, writer.block(depth: 2, is_in_loop: true)))
@@ -39,10 +65,11 @@ pub fn random_chain(edit rng: Rng) -> Script {
 
 // A loop over a team, in which each pass follows a chain of links of its own, as a dispatch script
 // does. What it carries from pass to pass may or may not depend on the answers.
-pub fn random_dispatch(edit rng: Rng) -> Script {
-  var writer = Writer { rng: random.new(rng.next()), names: ["argument", "least", "other"] }
+fn dispatch(edit rng: Rng, builds: Bool) -> Script {
+  var writer = Writer { rng: random.new(rng.next()), names: ["argument", "least", "other"], builds }
   pass = writer.dispatch_pass()
-  team = lookup("teams", get("argument"))
+  var team = lookup("teams", get("argument"))
+  if builds and rng.chance(0.5) { team = team.append(get("argument")) }
   var body: List<Statement> = [
     let("least", int(Int.max_value())),
     let("other", int(0)),
@@ -108,6 +135,7 @@ fn Writer.block(edit self, depth: Int, is_in_loop: Bool) -> List<Statement> {
 }
 
 fn Writer.statement(edit self, depth: Int, is_in_loop: Bool) -> Statement {
+  if @builds and @rng.chance(0.25) { return @building_statement() }
   match @rng.below(if depth > 0 { 20 } else { 10 }) {
     0 | 1 => {
       value = @number(2)
@@ -154,6 +182,7 @@ const comparisons: List<Operator> = [:less, :at_most, :greater, :at_least, :equa
 
 fn Writer.number(edit self, depth: Int) -> Expr {
   if @rng.chance(0.004) { return @anything(depth) }
+  if @builds and depth > 0 and @rng.chance(0.1) { return @row(depth - 1).field("n") }
   match @rng.below(if depth > 0 { 14 } else { 4 }) {
     0 => int(@rng.below(20))
     1..=3 => get(@name())
@@ -170,11 +199,13 @@ fn Writer.operation(edit self, operators: [Operator], depth: Int) -> Expr {
 }
 
 fn Writer.key(edit self, depth: Int) -> Expr {
+  if @builds and @rng.chance(0.15) { return @label(depth) }
   if @rng.chance(0.05) { lookup("rows", @number(depth)).field("name") } else { @number(depth) }
 }
 
 fn Writer.condition(edit self, depth: Int) -> Expr {
   if @rng.chance(0.004) { return @anything(depth) }
+  if @builds and @rng.chance(0.15) { return @label(depth).equals(@label(depth)) }
   match @rng.below(if depth > 0 { 11 } else { 8 }) {
     0 => bool(@rng.chance(0.5))
     1..=4 => lookup("flags", @key(depth - 1))
@@ -187,11 +218,13 @@ fn Writer.condition(edit self, depth: Int) -> Expr {
 
 fn Writer.list(edit self, depth: Int) -> Expr {
   if @rng.chance(0.004) { return @anything(depth) }
+  if @builds and @rng.chance(0.6) { return @built_list(depth) }
   if @rng.chance(0.7) { return lookup("lists", @key(depth)) }
   :constant(:list(List.filled_by(@rng.below(5), _ => :int(@rng.below(20)))))
 }
 
 fn Writer.anything(edit self, depth: Int) -> Expr {
+  if @builds and @rng.chance(0.5) { return @built_from_anything(depth) }
   match @rng.below(9) {
     0 => nothing()
     1 => {
@@ -207,5 +240,69 @@ fn Writer.anything(edit self, depth: Int) -> Expr {
       operator = Operator.all[@rng.below(Operator.all.size)]
       :binary(operator, @anything(depth - 1), @anything(depth - 1))
     }
+  }
+}
+
+fn Writer.building_statement(edit self) -> Statement {
+  match @rng.below(8) {
+    0 | 1 => assign("numbers", get("numbers").append(@number(1)))
+    2 => assign("numbers", @list(1))
+    3 => assign("rows", get("rows").append(@row(1)))
+    4 => assign("rows", @rows(1))
+    5 => assign("label", @label(1))
+    6 => for_each("row", @rows(1), [emit(lookup("ints", get("row").field("name")))])
+    else => emit(list_of([@rows(1), @list(1), @label(1)]))
+  }
+}
+
+fn Writer.built_list(edit self, depth: Int) -> Expr {
+  match @rng.below(if depth > 0 { 5 } else { 1 }) {
+    0 | 1 => get("numbers")
+    2 => list_of(List.filled_by(@rng.below(4), _ => @number(depth - 1)))
+    3 => @list(depth - 1).append(@number(depth - 1))
+    else => @list(depth - 1).first(@number(depth - 1))
+  }
+}
+
+// A list of one or more records, which are like those of the source "rows".
+fn Writer.rows(edit self, depth: Int) -> Expr {
+  match @rng.below(if depth > 0 { 5 } else { 2 }) {
+    0 => get("rows")
+    1 => get("rows").sort_by("n")
+    2 => list_of([@row(depth - 1), @row(depth - 1), @row(depth - 1)]).sort_by("n")
+    3 => @rows(depth - 1).append(@row(depth - 1))
+    else => @rows(depth - 1).first(int(1 + @rng.below(3)))
+  }
+}
+
+fn Writer.row(edit self, depth: Int) -> Expr {
+  match @rng.below(4) {
+    0 => @rows(depth).item(int(0))
+    1 => lookup("rows", @number(depth))
+    else => record_of([("name", @label(depth)), ("n", @number(depth))])
+  }
+}
+
+// A text, which is often one that the host has too.
+fn Writer.label(edit self, depth: Int) -> Expr {
+  match @rng.below(if depth > 0 { 7 } else { 4 }) {
+    0 => get("label")
+    1 => text("n{@rng.below(5)}")
+    2 | 3 => join([text("n"), @number(depth - 1).remainder(int(6))])
+    4 => join([@label(depth - 1), text(" and then "), @number(depth - 1)])
+    else => @row(depth - 1).field("name")
+  }
+}
+
+fn Writer.built_from_anything(edit self, depth: Int) -> Expr {
+  match @rng.below(if depth > 0 { 8 } else { 2 }) {
+    0 => @label(depth)
+    1 => @rows(depth)
+    2 => list_of([@anything(depth - 1), @anything(depth - 1)])
+    3 => record_of([("n", @anything(depth - 1))])
+    4 => @anything(depth - 1).append(@anything(depth - 1))
+    5 => @anything(depth - 1).first(@anything(depth - 1))
+    6 => @rows(depth - 1).append(@anything(depth - 1)).sort_by("n")
+    else => join([@anything(depth - 1), @anything(depth - 1)])
   }
 }
