@@ -6,22 +6,7 @@ part of machine
 fn Machine.run_any_op(edit self, op: Op, program: Program, world: World) -> Pause? fails Fault {
   (left, right) = (@registers.get(op.left), @registers.get(op.right))
   match op.code {
-    :list => @give_item(op, built.list_of(@operands(op.left, op.operand), world.heap, edit @scales))
-    :record => {
-      values = @operands(op.left, world.heap.names(op.operand).size)
-      @give_item(op, built.record_of(op.operand, values, world.heap, edit @scales))
-    }
-    :append => {
-      last = @registers.item(op.right)
-
-      // A list that nothing else holds grows in place.
-      list = if op.to == op.left { @registers.take_item(op.left) } else { @registers.item(op.left) }
-      @give_item(op, built.append(list, last, world.heap, edit @scales))
-    }
-    :first => @give_item(op, built.first(@registers.item(op.left), right, world.heap, edit @scales))
-    :sort =>
-      @give_item(op, built.sort(@registers.item(op.left), op.operand, world.heap, edit @scales))
-    :join => @give_item(op, built.join(@operands(op.left, op.operand), world.heap))
+    _ if op.builds() => @build(op, world.heap)
     :equal | :if_equal | :if_unequal if need_comparing(left, right) => {
       (first, second) = (@registers.item(op.left), @registers.item(op.right))
       is_equal = words.bool(first.contents(world.heap) == second.contents(world.heap))
@@ -61,6 +46,38 @@ fn Machine.run_any_op(edit self, op: Op, program: Program, world: World) -> Paus
   none
 }
 
+fn Machine.build(edit self, op: Op, heap: Heap) fails Fault {
+  value = @new_value(op, heap)
+  @unswept += value.bulk(heap, edit @scales).weight
+  if @unswept > bulk.max_weight {
+    @registers.sweep(op.in_use)
+    @unswept = 0
+  }
+
+  @give_item(op, value)
+}
+
+fn Machine.new_value(edit self, op: Op, heap: Heap) -> Item fails Fault {
+  match op.code {
+    :list => built.list_of(@operands(op.left, op.operand), heap, edit @scales)
+    :record => {
+      values = @operands(op.left, heap.names(op.operand).size)
+      built.record_of(op.operand, values, heap, edit @scales)
+    }
+    :join => built.join(@operands(op.left, op.operand), heap)
+    :append => {
+      last = @registers.item(op.right)
+
+      // A list that nothing else holds grows in place.
+      list = if op.to == op.left { @registers.take_item(op.left) } else { @registers.item(op.left) }
+      built.append(list, last, heap, edit @scales)
+    }
+    :first => built.first(@registers.item(op.left), @registers.get(op.right), heap, edit @scales)
+    :sort => built.sort(@registers.item(op.left), op.operand, heap, edit @scales)
+    else => panic("that op builds nothing")
+  }
+}
+
 // A built text has no id to compare.
 fn need_comparing(left: Word, right: Word) -> Bool {
   left.tag is :text and right.tag is :text and (left.is_built() or right.is_built())
@@ -93,6 +110,6 @@ fn Machine.give_item(edit self, op: Op, take result: Item) {
 
 // Drops what it has from the jobs that it has run.
 pub fn Machine.forget(edit self) {
-  @registers.drop_built()
+  @registers.sweep(in_use: 0)
   @scales = Scales.new()
 }

@@ -33,7 +33,7 @@ pub fn Item.word(self) -> Word {
   }
 }
 
-fn Item.bulk(self, heap: Heap, edit scales: Scales) -> Bulk {
+pub fn Item.bulk(self, heap: Heap, edit scales: Scales) -> Bulk {
   match self {
     :plain(word) => scales.weigh(word, heap)
     :text(text) => bulk.of_text(text.size)

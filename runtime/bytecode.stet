@@ -67,11 +67,14 @@ pub data Op {
   left: Register = 0,
   right: Register = 0,
   operand: u32 = 0,
-  // How much of the frame may be read from here on. Only a lookup and a `repeat` have this.
+  // How much of the frame may be read from here on. Only a lookup and a `repeat` have this, and an
+  // op that builds a value, for which it leaves out the operands and the result.
   in_use: u32 = 0,
 }
 
 pub fn Op.is_branch(self) -> Bool { Int(@code) >= Int(Opcode.if_true) }
+
+pub fn Op.builds(self) -> Bool { @code is :list | :record | :join | :append | :first | :sort }
 
 pub spec fn Op.may_write(self, register: Int) -> Bool {
   match @code {

@@ -242,7 +242,7 @@ fn Compiler.compute(edit self, expr: Expr, to: Register, edit world: World) fail
       @code.push(Op { code: :field, to, left, operand: world.intern(name) })
     }
     :size_of(list) => @code.push(Op { code: :size, to, left: @peek_operand(list, edit world) })
-    :binary(operator, first, second) => @binary(opcode_for(operator), first, second, to, edit world)
+    :binary(operator, first, second) => @on_two(opcode_for(operator), first, second, to, edit world)
     :choice(condition, then, otherwise) => {
       branch = @jump_if(condition, false, edit world)
       @compute(then, to, edit world)
@@ -255,16 +255,16 @@ fn Compiler.compute(edit self, expr: Expr, to: Register, edit world: World) fail
     :list_of(items) => @on_parts(:list, items, to, edit world)
     :join(parts) => @on_parts(:join, parts, to, edit world)
     :record_of(fields) => @record(fields, to, edit world)
-    :appended(list, item) => @binary(:append, list, item, to, edit world)
-    :first_of(list, count) => @binary(:first, list, count, to, edit world)
+    :appended(list, item) => @on_two(:append, list, item, to, edit world)
+    :first_of(list, count) => @on_two(:first, list, count, to, edit world)
     :sorted(list, name) => {
       left = @peek_operand(list, edit world)
-      @code.push(Op { code: :sort, to, left, operand: world.intern(name) })
+      @add(Op { code: :sort, to, left, operand: world.intern(name) })
     }
   }
 }
 
-fn Compiler.binary(
+fn Compiler.on_two(
   edit self,
   code: Opcode,
   first: Expr,
@@ -273,7 +273,12 @@ fn Compiler.binary(
   edit world: World,
 ) fails InvalidScript {
   (left, right) = @peek_operands(first, second, edit world)
-  @code.push(Op { code, to, left, right })
+  @add(Op { code, to, left, right })
+}
+
+// Adds an op once its operands are off the stack.
+fn Compiler.add(edit self, op: Op) {
+  @code.push(if op.builds() { Op { ..op, in_use: u32(@depth) } } else { op })
 }
 
 // Adds an op whose parts are in a row of registers.
@@ -282,7 +287,7 @@ fn Compiler.on_parts(edit self, code: Opcode, parts: [Expr], to: Register, edit 
   left = @next_free()
   for expr in parts { _ = @push_value(expr, edit world) }
   @depth = left
-  @code.push(Op { code, to, left, operand: u32(parts.size) })
+  @add(Op { code, to, left, operand: u32(parts.size) })
 }
 
 fn Compiler.record(edit self, fields: [(Text, Expr)], to: Register, edit world: World)
@@ -295,7 +300,7 @@ fn Compiler.record(edit self, fields: [(Text, Expr)], to: Register, edit world: 
   }
 
   @depth = left
-  @code.push(Op { code: :record, to, left, operand: world.shape_named(names.into_list()) })
+  @add(Op { code: :record, to, left, operand: world.shape_named(names.into_list()) })
 }
 
 // Adds an op that jumps forward, and returns its position for `land`.

@@ -38,6 +38,8 @@ pub type Machine {
   // The keys among those that are texts which the heap doesn't have.
   new_texts: Set<Text> = Set(),
   scales: Scales = Scales.new(),
+  // The weight that it has built since it last swept its registers.
+  unswept: Int = 0,
 }
   // No request is lost, until they're all taken.
   claim every method except [take_requests] {

@@ -1,9 +1,10 @@
 import ../script {
-  Expr, Operator, Script, Statement, assign, bool, choose, emit, get, int, let, lookup, nothing,
-  text,
+  Expr, Operator, Script, Statement, assign, bool, choose, emit, get, int, join, let, lookup,
+  nothing, text, when,
 }
 import ./compiler
 import ./dead_ends { DeadEnd }
+import ./registers { built_count }
 import ./scouting
 import ./values { Value }
 
@@ -126,4 +127,29 @@ test "a loop that wants one key over and over doesn't list it each time" {
   expect machine.advance(program, world, edit emitted) == :blocked
   look_ahead(edit machine, program, world)
   expect 0 < machine.requests.size < first_request_limit
+}
+
+// How many built values a machine is keeping when its script ends.
+fn left_over(take body: List<Statement>) -> Int {
+  var world = World.new(run_number: 1), emitted = List<Item>()
+  program = compiler.compile(Script { parameters: [], body }, edit world)
+  var machine = Machine.new(program)
+  expect machine.advance(program, world, edit emitted) == :finished
+  count = built_count(machine.registers)
+  machine.forget()
+  expect built_count(machine.registers) == 0
+  count
+}
+
+test "heavy values don't pile up behind variables that are overwritten, or go out of scope" {
+  heavy = join([text("x".repeat(400_000))])
+  names = List.filled_by(20, n => "v{n}")
+  expect 1 <= left_over(names.flat_map(name => [let(name, heavy), assign(name, int(0))])) <= 3
+
+  var nested = List<Statement>()
+  for name in names {
+    nested = [let(name, int(0)), when(bool(true), nested), let("last", heavy)]
+  }
+
+  expect 1 <= left_over(nested) <= 3
 }

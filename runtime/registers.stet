@@ -73,7 +73,14 @@ pub fn Registers.has_built(self, first: Size, end: Size) -> Bool {
   not @built.is_empty() and (end - first).any_below(at => @get(first + at).is_built())
 }
 
-pub fn Registers.drop_built(edit self) { @built = [] }
+// Lets go of the built values that have been overwritten, or are beyond the part that's in use. The
+// quick interpreter doesn't stop to do that.
+pub fn Registers.sweep(edit self, in_use: Size) {
+  @built.truncate(in_use)
+  for at in 0..@built.size {
+    if not @get(at).is_built() { @built[at] = no_item }
+  }
+}
 
 // Adds the frame's built values to the end of a list. `save` only has their outlines.
 pub inline fn Registers.save_built(self, frame_size: Size, edit items: List<Item>) {
