@@ -46,6 +46,12 @@ fn Machine.run_any_op(edit self, op: Op, program: Program, world: World) -> Paus
   none
 }
 
+// If it doesn't, and doesn't fault, the words that it leaves follow from those that it began with.
+fn Machine.may_read_built(self, op: Op) -> Bool {
+  op.code is not :move | :size | :open_list | :list | :record | :join | :append | :first
+    and (@registers.get(op.left).is_built() or @registers.get(op.right).is_built())
+}
+
 fn Machine.build(edit self, op: Op, heap: Heap) fails Fault {
   value = @new_value(op, heap)
   @unswept += value.bulk(heap, edit @scales).weight

@@ -28,7 +28,7 @@ pub fn Item.word(self) -> Word {
   match self {
     :plain(word) => word
     :text(_) => words.outline(:text)
-    :list(_) => words.outline(:list)
+    :list(list) => words.outline(:list, list.items.size)
     :record(_) => words.outline(:record)
   }
 }

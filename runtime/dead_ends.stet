@@ -4,6 +4,9 @@
 // ahead to the end in each of them would take about n * n / 2 passes, and find nothing. So such a
 // job remembers a state from which that found nothing, and turns back when it gets there again.
 // The state is about √n passes ahead, so it's near enough to reach and far enough to last.
+//
+// It only has the outlines of built values, so it still matches once a list's missing items have
+// come. That's sound as long as the look ahead used no more than their outlines from there on.
 
 import ./bytecode { Place }
 import ./faults { Fault }
@@ -31,6 +34,7 @@ pub type Trail {
   distance: Int,
   noted_place: Place = Place { at: 0, passes_left: 0 },
   noted_frame: List<Word> = [],
+  has_noted_outline: Bool = false,
 }
 
 pub fn Trail.new(take known: Box<DeadEnd>?) -> Trail {
@@ -40,6 +44,12 @@ pub fn Trail.new(take known: Box<DeadEnd>?) -> Trail {
 
 // Begins a new stretch.
 pub fn Trail.restart(edit self, passes_left: Int) { @barren_from = passes_left }
+
+// Notes a step that may go another way for another built value with the same outline.
+pub fn Trail.note_reading(edit self, passes_left: Int) {
+  if @has_noted_outline { @restart(passes_left) }
+  @has_noted_outline = false
+}
 
 // A pass has to be noted if it ends with no more passes left than this, before it's counted.
 pub inline fn Trail.watched_passes(self, passes_left: Int) -> Int {
@@ -60,6 +70,7 @@ pub fn Trail.note_pass(edit self, place: Place, registers: Registers, frame_size
     @noted_place = place
     @noted_frame.clear()
     for at in 0..frame_size { @noted_frame.push(registers.get(at)) }
+    @has_noted_outline = registers.has_built(0, frame_size)
   }
 
   false
@@ -75,9 +86,6 @@ pub fn Trail.dead_end(take self, passes_left: Int, has_run_out: Bool) -> Box<Dea
   if @has_reached_known { return take @known }
   barren_passes = @barren_from - passes_left
   if barren_passes <= max(min_barren_passes, @distance) { return none }
-
-  // Two values with the same outline may lead to different keys.
-  if @noted_frame.any(Word.is_built) { return none }
   Box.of(DeadEnd {
     place: @noted_place,
     frame: take @noted_frame,

@@ -123,7 +123,16 @@ fn Machine.explore_op(
   head: Address,
 ) -> Pause? fails Fault {
   op = program.code[@place.at]
-  if op.code is not :repeat { return @run_any_op(op, program, world) }
+  if op.code is not :repeat {
+    if @place.at >= program.lookups_end { return :finished }
+    if @may_read_built(op) { trail.note_reading(@place.passes_left) }
+    return @run_any_op(op, program, world) catch fault {
+      // Whether a value is too large depends on more than its parts' outlines.
+      trail.note_reading(@place.passes_left)
+      fail fault
+    }
+  }
+
   @repeat(op)
   if trail.note_pass(@place, @registers, op.in_use) or @place.at >= program.lookups_end {
     return :finished

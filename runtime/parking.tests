@@ -1,4 +1,4 @@
-import ../script { Expr, Script, assign, for_range, get, int, let, lookup }
+import ../script { Expr, Script, assign, for_range, get, int, let, list_of, lookup }
 import ./compiler
 
 // Parks one job in a loop that looks up `key` in each pass, and keeps the answer in "last".
@@ -25,6 +25,23 @@ test "only a long chain of lookups remembers a dead end" {
   var world = World.new(run_number: 1)
   expect park(edit world, 50, get("last")).rows[0].parked[0].extras is none
   expect park(edit world, 100, get("last")).rows[0].parked[0].extras?.value.dead_end is not none
+}
+
+test "so does one that gathers its answers, and it keeps only the list that it has got to" {
+  var world = World.new(run_number: 1)
+  link = [assign("last", lookup("a", get("last"))), assign("all", get("all").append(get("last")))]
+  body = [
+    let("last", int(0)),
+    let("all", list_of([int(0)])),
+    for_range("n", int(0), int(100), link),
+  ]
+
+  var lot = Lot.new(compiler.compile(Script { parameters: [], body }, edit world))
+  _ = lot.add(Place { at: 0, passes_left: 100 }, [])
+  lot.take_turns(edit world, ledger.round_bell, room: 0)
+  extras = lot.rows[0].parked[0].extras else panic("it holds a list")
+  expect extras.value.dead_end is not none
+  expect extras.value.items.map(item => item.load(world.heap)) == [:list([:int(0)])]
 }
 
 test "a task only has a turn when a batch that it awaits has been returned" {

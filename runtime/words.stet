@@ -17,10 +17,11 @@ pub fn bool(truth: Bool) -> Word { Word { tag: :bool, bits: Int(truth) } }
 pub fn int(number: Int) -> Word { Word { tag: :int, bits: number } }
 
 // A value that a script has built is kept beside its register, whose word is only an *outline* of
-// it. That has no packed form, so the quick interpreter leaves it alone.
+// it: its kind, and its size if it's a list. That has no packed form, so the quick interpreter
+// leaves it alone.
 const outline_bits = 1 << 62
 
-pub fn outline(tag: Tag) -> Word { Word { tag, bits: outline_bits } }
+pub fn outline(tag: Tag, size: Size = 0) -> Word { Word { tag, bits: outline_bits + size } }
 
 pub fn Word.is_built(self) -> Bool { @bits >= outline_bits and @tag is not :int }
 pub fn Word.is_built_list(self) -> Bool { @is_built() and @tag is :list }

@@ -4,7 +4,8 @@
 import lookahead { Batch, JobId, Key, Outcome, Run, Value }
 import random { Rng }
 import lookahead/script {
-  Expr, Script, Statement, assign, choose, emit, for_range, get, int, let, lookup, nothing, when,
+  Expr, Script, Statement, assign, choose, emit, for_each, for_range, get, int, let, list_of,
+  lookup, nothing, record_of, when,
 }
 import ./alone { run_alone }
 import ./data { Data, Request, requests_in }
@@ -133,4 +134,33 @@ test "a pass that sets a carried variable isn't skipped" {
     when(is_pass(2), [assign("carried", int(500))]),
     when(is_pass(3), [emit(link(get("carried")))]),
   ])
+}
+
+// Gathers the answers of a long chain in "all", from `first`, and then runs `rest`.
+fn expect_plain_chain(take first: Expr, take each_pass: Expr, take rest: List<Statement>) {
+  pass = [
+    assign("link", lookup("ints", get("link").plus(get("n").times(int(20))))),
+    assign("all", each_pass),
+  ]
+
+  start = [let("link", int(0)), let("all", first), for_range("n", int(0), int(100), pass)]
+  expect_plain_rounds(1, 1, 1000, (edit _) => Script { parameters: ["unused"], body: start + rest })
+}
+
+fn use(take key: Expr) -> Statement { emit(lookup("flags", key)) }
+
+test "a dead end doesn't hide a key that's in a list, once that item has come" {
+  row = record_of([("n", get("link"))])
+  expect_plain_chain(list_of([]), get("all").append(row), [
+    each(
+      use(get("all").item(int(20)).field("n")),
+      use(get("all").first(int(20)).sort_by("n").size()),
+      for_each("row", get("all").first(int(20)), [use(get("row").field("n"))]),
+    ),
+  ])
+}
+
+test "nor one that's in a record" {
+  kept = choose(is_pass(20), record_of([("n", get("link"))]), get("all"))
+  expect_plain_chain(nothing(), kept, [use(get("all").field("n"))])
 }
