@@ -4,12 +4,34 @@ part of machine
 
 // Runs the op at `place`, and leaves it to `run_op` if the words in its registers are enough.
 fn Machine.run_any_op(edit self, op: Op, program: Program, world: World) -> Pause? fails Fault {
+  spec first = (old @registers).get(op.left)
+  spec second = (old @registers).get(op.right)
+  spec is_plain = not op.builds() and not first.is_built() and not second.is_built()
+  claim if is_plain and succeeds and result is none {
+    effect = Effect {
+      before: State { at: old @place.at, registers: old @registers.packed },
+      after: State { at: @place.at, registers: @registers.packed },
+      left: first,
+      right: second,
+      given: @registers.word_at(op.to),
+    }
+
+    is_right(effect, op, program, world)
+  }
+
+  // Whatever its operands are, only `stop` ends a script, and only a lookup waits or lists a key.
+  claim if succeeds and result is some(pause) {
+    if op.code is :stop { pause is :finished } else { op.code is :lookup and pause is :blocked }
+  }
+
+  claim op.code is :lookup or @requests == old @requests
+
   (left, right) = (@registers.get(op.left), @registers.get(op.right))
   match op.code {
     _ if op.builds() => @build(op, world.heap)
     :equal | :if_equal | :if_unequal if need_comparing(left, right) => {
-      (first, second) = (@registers.item(op.left), @registers.item(op.right))
-      is_equal = words.bool(first.contents(world.heap) == second.contents(world.heap))
+      (one, other) = (@registers.item(op.left), @registers.item(op.right))
+      is_equal = words.bool(one.contents(world.heap) == other.contents(world.heap))
       if op.code is :equal {
         @give(op, is_equal)
       } else {
@@ -53,6 +75,9 @@ fn Machine.may_read_built(self, op: Op) -> Bool {
 }
 
 fn Machine.build(edit self, op: Op, heap: Heap) fails Fault {
+  // Building changes no variable but the one that it's assigned to.
+  claim if succeeds { @registers.keeps_all_but(old @registers, op.in_use, op.to) }
+
   value = @new_value(op, heap)
   @unswept += value.bulk(heap, edit @scales).weight
   if @unswept > bulk.max_weight {
@@ -64,6 +89,8 @@ fn Machine.build(edit self, op: Op, heap: Heap) fails Fault {
 }
 
 fn Machine.new_value(edit self, op: Op, heap: Heap) -> Item fails Fault {
+  claim @registers.keeps_all_but(old @registers, op.in_use, op.to)
+
   match op.code {
     :list => built.list_of(@operands(op.left, op.operand), heap, edit @scales)
     :record => {
@@ -91,6 +118,32 @@ fn need_comparing(left: Word, right: Word) -> Bool {
 
 // A key that the heap has is looked up by its id, like any other. No ledger has one that it lacks.
 fn Machine.look_up_built(edit self, op: Op, program: Program, world: World) -> Pause? fails Fault {
+  proved require op.code is :lookup
+  spec wanted = (old @registers).item(op.left).contents(world.heap)
+  spec texts = world.heap.texts.all
+
+  // It gives the answer for the equal text, and only calls a text new if there's no such one.
+  claim if succeeds and result is none {
+    any id in 0..texts.size {
+      texts[id] == wanted
+        and meaning.is_answer(
+          @registers.word_at(op.to),
+          Word { tag: :text, bits: id },
+          op.operand,
+          world,
+        )
+    }
+  }
+
+  claim if texts.has(wanted) {
+    identical(@new_texts, old @new_texts)
+  } else {
+    succeeds and result is some(:blocked) and any at in 0..@new_texts.size {
+      @new_texts.key_at(at) == wanted
+        and @requests.has(Request { source: op.operand, key: Word { tag: :placeholder, bits: at } })
+    }
+  }
+
   key = @registers.item(op.left)
   text = key.contents(world.heap)
   if world.heap.texts.find(text) is some(id) {

@@ -19,9 +19,11 @@ pub type Item =
   | record(Frozen<BuiltRecord>)
 
 pub type BuiltList { pub readonly items: Rope<Item>, bulk: Bulk }
+  claim @items.size < @bulk.weight <= 1_000_000 and @bulk.depth <= 100
 
 // Its shape is one of the heap's.
 pub type BuiltRecord { shape: u32, values: List<Item>, bulk: Bulk }
+  claim @values.size < @bulk.weight <= 1_000_000 and @bulk.depth <= 100
 
 // A built value's word only gives its outline.
 pub fn Item.word(self) -> Word {
@@ -89,12 +91,21 @@ fn BuiltList.of(
   edit scales: Scales,
   item: fn(Int) -> Item,
 ) -> Frozen<BuiltList> fails Fault {
+  claim if succeeds {
+    result.items.size == max(size, 0)
+      and every at, own in result.items.all { identical(own, item(at)) }
+  } else {
+    fails :too_large
+  }
+
   var list = BuiltList { items: Rope.new(), bulk: bulk.empty }
   for at in 0..size { list.push(item(at), heap, edit scales) }
   Frozen.of(list)
 }
 
 fn BuiltList.push(edit self, take item: Item, heap: Heap, edit scales: Scales) fails Fault {
+  claim if succeeds { identical(@items.all, old @items.all + [item]) } else { fails :too_large }
+
   @bulk = checked(@bulk.with(item.bulk(heap, edit scales)))
   @items.push(item)
 }
@@ -104,18 +115,42 @@ fn checked(bulk: Bulk) -> Bulk fails Fault {
 }
 
 pub fn list_of(items: [Item], heap: Heap, edit scales: Scales) -> Item fails Fault {
+  claim if succeeds {
+    result is :list(list) and identical(list.items.all, items)
+  } else {
+    fails :too_large
+  }
+
   :list(BuiltList.of(items.size, heap, edit scales, at => items[at]))
 }
 
 pub fn record_of(shape: u32, take values: List<Item>, heap: Heap, edit scales: Scales) -> Item
     fails Fault {
+  claim if succeeds {
+    result is :record(record) and record.shape == shape and identical(record.values, values)
+  } else {
+    fails :too_large
+  }
+
   var total = bulk.empty
   for value in values { total = checked(total.with(value.bulk(heap, edit scales))) }
   :record(Frozen.of(BuiltRecord { shape, values, bulk: total }))
 }
 
+spec fn begins_as(list: Item, other: Item, count: Int, heap: Heap) -> Bool {
+  every at in 0..count { identical(list.part(at, heap), other.part(at, heap)) }
+}
+
 pub fn append(take list: Item, take item: Item, heap: Heap, edit scales: Scales) -> Item
     fails Fault {
+  claim if succeeds and list.word().tag is :list {
+    size = list.size(heap)
+    size < 0
+      or (result.size(heap) == size + 1
+        and begins_as(result, list, size, heap)
+        and identical(result.part(size, heap), item))
+  }
+
   if list.word().tag is not :list { return :plain(mismatch(:list, list.word())) }
   var longer = match take list {
     :list(built) => built
@@ -127,6 +162,11 @@ pub fn append(take list: Item, take item: Item, heap: Heap, edit scales: Scales)
 }
 
 pub fn first(list: Item, count: Word, heap: Heap, edit scales: Scales) -> Item fails Fault {
+  claim if succeeds and list.word().tag is :list and count.tag is :int and list.size(heap) >= 0 {
+    size = min(max(count.bits, 0), list.size(heap))
+    result.size(heap) == size and begins_as(result, list, size, heap)
+  }
+
   if list.word().tag is not :list { return :plain(mismatch(:list, list.word())) }
   if count.tag is not :int { return :plain(mismatch(:int, count)) }
   if count.bits < list.size(heap) {
@@ -138,6 +178,19 @@ pub fn first(list: Item, count: Word, heap: Heap, edit scales: Scales) -> Item f
 }
 
 pub fn sort(list: Item, name: TextId, heap: Heap, edit scales: Scales) -> Item fails Fault {
+  claim if succeeds and result is :list(sorted) and list.size(heap) >= 0 {
+    items = sorted.items.all
+    items.size == list.size(heap)
+      and (every at in 0..items.size {
+        any item in items { identical(item, list.part(at, heap)) }
+      })
+      and every b, later in items {
+        every a in 0..b {
+          items[a].field(name, heap).word().bits <= later.field(name, heap).word().bits
+        }
+      }
+  }
+
   if list.word().tag is not :list { return :plain(mismatch(:list, list.word())) }
   var ranked = List<(Int, Item)>()
   for at in 0..list.size(heap) {
@@ -151,13 +204,33 @@ pub fn sort(list: Item, name: TextId, heap: Heap, edit scales: Scales) -> Item f
   :list(BuiltList.of(ranked.size, heap, edit scales, at => ranked[at].1))
 }
 
+// What a text or an int adds to a join.
+spec fn written(part: Item, heap: Heap) -> [u8] {
+  match part {
+    :text(text) => text.value
+    :plain(word) if word.tag is :int => signed_decimal(word.bits)
+    else => heap.texts.all.get(part.word().bits) else ""
+  }
+}
+
 pub fn join(parts: [Item], heap: Heap) -> Item fails Fault {
+  spec whole = parts.flat_map(part => written(part, heap))
+  claim if parts.all(part => part.word().tag is :int | :text) {
+    if whole.size < 1_000_000 {
+      succeeds and result is :text(text) and text.value == whole
+    } else {
+      fails :too_large
+    }
+  }
+
   if parts.first_where(part => part.word().tag is not :int | :text) is some(other) {
     return :plain(mismatch(:text_or_int, other.word()))
   }
 
   var joined = ""
-  for part in parts {
+  for done, part in parts {
+    invariant joined == parts[..done].flat_map(earlier => written(earlier, heap))
+
     if part.word().tag is :int {
       joined.add_int(part.word().bits)
     } else {

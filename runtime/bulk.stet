@@ -6,7 +6,7 @@ import ./words { Word }
 pub const max_weight = 1_000_000
 pub const max_levels = 100
 
-pub data Bulk { weight: Int, depth: Int }
+pub data Bulk { weight: Int, depth: Int } where weight >= 1
 
 // That of a list or a record that has no parts.
 pub const empty = Bulk { weight: 1, depth: 1 }
@@ -39,6 +39,7 @@ pub fn Scales.weigh(edit self, word: Word, heap: Heap) -> Bulk {
 }
 
 // Stops as soon as the value is sure not to fit.
+// allow(deep-input): it goes no deeper than `max_levels`.
 fn bulk_of(word: Word, heap: Heap, levels_left: Size) -> Bulk {
   decreases levels_left
 

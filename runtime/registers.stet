@@ -50,7 +50,19 @@ pub fn Registers.item(self, at: Int) -> Item {
   if word.is_built() { @built[at] } else { :plain(word) }
 }
 
-// The same, for a register that's about to be written. It lets go of a built value.
+// Whether the registers before `end` have the values that they had, except perhaps `changed`.
+pub spec fn Registers.keeps_all_but(self, before: Registers, end: Int, changed: Int) -> Bool {
+  every at in 0..end {
+    if at != changed and before.word_at(at) is some(word) {
+      @word_at(at) == word
+        and if word.is_built() and at < before.built.size {
+          identical(@built.get(at), before.built.get(at))
+        }
+    }
+  }
+}
+
+// The same as `item`, for a register that's about to be written. It lets go of a built value.
 pub fn Registers.take_item(edit self, at: Int) -> Item {
   word = @get(at)
   if word.is_built() { replace(edit @built[at], no_item) } else { :plain(word) }

@@ -58,7 +58,7 @@ pub inline fn Texts.intern(edit self, text: Str) -> TextId {
 }
 
 pub inline fn Texts.find(self, text: Str) -> Size? {
-  claim if result is some(id) { @all.get(id) == text }
+  claim if result is some(id) { @all.get(id) == text } else { not @all.has(text) }
 
   entry = if text.size <= max_short {
     short_entry(text)
