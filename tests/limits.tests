@@ -2,7 +2,7 @@
 
 import lookahead { Outcome, Value }
 import lookahead/script {
-  Expr, assign, emit, for_range, get, int, join, let, list_of, lookup, record_of, text,
+  Expr, assign, emit, for_each, for_range, get, int, join, let, list_of, lookup, record_of, text,
 }
 import ./host { play }
 
@@ -106,4 +106,20 @@ test "a part of the wrong kind comes before a join that's too large" {
   long = text("x".repeat(1_000_000))
   expect once(join([long])) == too_large
   expect once(join([long, list_of([])])) == :faulted(:wrong_kind(:text_or_int, :list))
+}
+
+// Each heavy value has the machine let go of those that it no longer needs.
+test "a job keeps every value that it still needs while it builds heavy ones" {
+  weigh = list_of([join([text("x".repeat(999_000))])]).size()
+  inner = list_of([join([get("n")]), weigh, lookup("tenfold", get("n")), weigh, get("row")])
+  played = play([
+    let("row", record_of([("a", list_of([int(1)])), ("b", weigh), ("c", weigh)]).field("a")),
+    for_each("n", list_of([int(1), int(2)]), [emit(inner.append(weigh.plus(weigh)))]),
+    emit(get("row").append(weigh.plus(weigh))),
+  ])
+
+  row = Value.list([:int(1)])
+  passes = [1, 2].map(n => Value.list([:text("{n}"), :int(1), :int(n * 10), :int(1), row, :int(2)]))
+  expect played.rounds == ["tenfold 1 2"]
+  expect played.outcome == :finished(passes + [:list([:int(1), :int(2)])])
 }
