@@ -1,7 +1,7 @@
 // How much a whole run keeps for its parked jobs.
 
 import ./runtime/parking
-import ./script { emit, for_range, get, int, lookup }
+import ./script { emit, for_range, get, int, join, let, lookup, text }
 
 const key_count = 200
 
@@ -47,4 +47,22 @@ test "so do jobs that start one by one, while the earlier ones sleep" {
   answers = List.filled_by(key_count, Value.int)
   for batch in batches { run.answer(batch, answers) }
   expect run.next_round().is_empty() and jobs.all(job => run.outcome(job) == :finished(answers))
+}
+
+test "a joined text only goes into the heap if it's a key" {
+  var run = Run.new(key_count, number: 1)
+  pass = [
+    let("dropped", join([text("dropped "), get("n")])),
+    let("answer", lookup("stores", join([text("key "), get("n")]))),
+  ]
+
+  body = [for_range("n", int(0), int(3), pass)]
+  _ = run.start(run.load(Script { parameters: [], body }), [])
+  batch = run.next_round()[0]
+  expect run.world.heap.texts.find("key 2") is not none
+  expect run.world.heap.texts.find("dropped 2") is none
+
+  run.answer(batch, [:nothing, :nothing, :nothing])
+  expect run.next_round().is_empty() and run.is_done()
+  expect run.world.heap.texts.find("dropped 2") is none
 }
