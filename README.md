@@ -63,8 +63,57 @@ demo/main.stet is a fuller dispatch script. Build it with `stet build demo/main.
 A value is nothing, a bool, an int, a text, a list or a record, and a key is an int or a text. A job's result is the list of values that it emitted. script.stet describes the calls that build a script:
 
 - **Statements:** `let`, `assign`, `emit`, `when`, `for_each`, `for_range`, `repeat_while`, `next_pass`, `leave_loop` and `stop`.
-- **Expressions:** `nothing`, `bool`, `int`, `text`, `get`, `lookup` and `choose`.
-- **Their methods:** `field`, `item`, `size`, `plus`, `minus`, `times`, `divided_by`, `remainder`, `less_than`, `at_most`, `greater_than`, `at_least`, `equals`, `is_nothing`, `is_false`, `and_also` and `or_else`.
+- **Expressions:** `nothing`, `bool`, `int`, `text`, `get`, `lookup`, `choose`, `list_of`, `record_of` and `join`.
+- **Their methods:** `field`, `item`, `size`, `plus`, `minus`, `times`, `divided_by`, `remainder`, `less_than`, `at_most`, `greater_than`, `at_least`, `equals`, `is_nothing`, `is_false`, `and_also`, `or_else`, `append`, `first` and `sort_by`.
+
+## Building lists, records and texts
+This script finds a store's three nearest couriers. Their travel times have keys like "north/a".
+
+```stet
+import grocer/lookahead/script {
+  Script, assign, emit, for_each, get, int, join, let, list_of, lookup, record_of, text,
+}
+
+const nearest = Script {
+  parameters: ["store"],
+  body: [
+    let("rows", list_of([])),
+    for_each("id", lookup("stores", get("store")), [
+      let("courier", lookup("couriers", get("id"))),
+      let("route", join([get("store"), text("/"), get("courier").field("zone")])),
+      assign("rows", get("rows").append(record_of([
+        ("name", get("courier").field("name")),
+        ("minutes", lookup("travel", get("route"))),
+      ]))),
+    ]),
+    emit(get("rows").sort_by("minutes").first(int(3))),
+  ],
+}
+```
+Say that Ada, Ben, Cal and Dee are in the zones "a", "b", "a" and "c", which are 9, 4 and 12 minutes away. A job that's given "north" takes three rounds:
+```
+stores: ["north"]
+couriers: [1, 2, 3, 4]
+travel: ["north/a", "north/b", "north/c"]
+result: [[{name: "Ben", minutes: 4}, {name: "Ada", minutes: 9}, {name: "Cal", minutes: 9}]]
+```
+
+| Expression | What it gives |
+|-|-|
+| `list_of(items)` | A list of those items. |
+| `record_of(fields)` | A record of those fields, in that order. `load` refuses a script that repeats a name in one. |
+| `list.append(item)` | The list with one more item at its end. |
+| `list.first(count)` | Its first so many items: all if it has fewer, and none if the count is 0 or less. |
+| `list.sort_by(name)` | Its records in the order of that int field, least first. Ties keep their order. |
+| `join(parts)` | One text from texts and ints, with nothing between them. An int is written as in -7. |
+
+They work on answers and arguments too, and never change their operands. All operands are worked out, left to right, and then checked in that order. A built value behaves just as an equal one from the host would, also as a key.
+
+**Limits.** A job ends in the fault `too_large` if one of those would give a value that **weighs over 1,000,000** or is **over 100 deep**.
+- Any value weighs 1, plus a text's bytes, or plus the weights of a list's items or a record's values. Names weigh nothing.
+- A list or a record is one level deeper than its deepest part, so [] and [1] have depth 1.
+- Answers, arguments and constants have no such limit, but count in full inside a built value.
+- The limits are for each value. Only `max_loop_passes` bounds how many a job emits or looks up.
 
 ## Keeping runs apart
 Give each run a number of its own. Its batches and ids carry that number, and `batch.run_number` says which run to pass a late batch to. `answer` and `give_up` refuse a batch from a run with another number, `start` refuses its ScriptId, and `outcome` its JobId. Each fails with `Refusal.not_from_this_run`, which comes before any other reason, and changes nothing. The number has no other effect.
@@ -83,10 +132,12 @@ A lookup is sent as soon as its key is known and no undecided branch holds it up
 
 A variable that the held code may assign isn't known either. Held code isn't run, so any of its branches may go either way. If it has `when(get("first_only"), [leave_loop()])`, each pass takes a round of its own, even if that setting is false. So test a setting first, outside any held code, as in `when(get("first_only").and_also(is_free), [leave_loop()])`.
 
+A built list or record is known even while some of its parts are missing, so gathering rows in one loop and using them in the next costs no extra round. Its size and its known parts can be used, a loop over it goes ahead, `append` and `first` work on it, and a missing value can be appended. A join is missing until all its parts are known, and a sort until every record's sort field is. A list that held code may append to is missing as a whole.
+
 A fault that might happen holds nothing up, so a job that ends in a fault may have asked for keys that come after it.
 
 ## How it works
-In each round, a job runs exactly as it would alone, up to its first unanswered lookup, and is parked there. Then a copy of its registers runs on, with placeholders for what's missing, only to find more keys. That copy is thrown away, so a parked job is a place and a few registers, however many lookups it's waiting for. A round may cost a job as much as running the rest of its script once, but these usually make it much less:
+In each round, a job runs exactly as it would alone, up to its first unanswered lookup, and is parked there. Then a copy of its registers runs on, with placeholders for what's missing, only to find more keys. That copy is thrown away, with all that it has built except its keys. So a parked job is a place, a few registers and the values in them, however many lookups it's waiting for. A round may cost a job as much as running the rest of its script once, but these usually make it much less:
 
 - **Jobs with the same script and arguments are run once,** unless an argument is a list or a record.
 - **A job sleeps** until a batch that it's waiting for is returned.
@@ -106,6 +157,17 @@ These times are on 4 cores, and leave out the host's fetching. The first three a
 
 Three of those waves peak at 86 MB, with the host's own answers. A million dispatch jobs, all parked and all different, take about 105 bytes each, besides the 24 of the JobId that you hold. A job that's like another takes only its JobId. A run keeps every argument, answer and result, and 16 bytes for each batch, until it's dropped, so begin a new one for each wave of work.
 
+A built value is freed once no job or result holds it. One that a job has dropped goes by the end of the round, or sooner if the job builds another 1,000,000 of weight. A built list takes about 16 bytes an item, and shares them with the lists that were made from it by appending. Appending takes about the same time however long the list is, but `first`, `sort_by`, `join` and an append to a list from the host each copy what they give. These are from test/building.stet:
+
+| Load | Time | Peak memory |
+|-|-:|-:|
+| Appending 999,999 ints | 0.2 s | 19 MB |
+| Parking 20,000 jobs that each append the same 2,000 answers | 1.3 s, or 0.2 s to add them up | 9 MB either way |
+| Joining and dropping 1,000,000 texts of 1,000 bytes | 0.15 s | under 2 MB |
+| Gathering a chain of 50,000 lookups, in as many rounds | 1.4 s | |
+
+A job that takes very many rounds, and reads inside a built value before its last lookup, may look ahead through the rest of its script in each of them.
+
 A script with 20,000 branches loads in about 20 ms (test/loading.stet). It takes longer, up to the square of its size, if thousands of branches each hold up thousands of variables, or the same thousands of statements.
 
 ## What's proved, and what's tested
@@ -120,14 +182,18 @@ The numbers are those of the rules in NOTES.md. The proofs are about calls that 
 - **A job is started exactly when its ScriptId names one of the run's scripts and it has an argument for each parameter, and is given a task of its own script, with its own arguments (1).** That a list or a record among them is stored rightly is only tested.
 
 ### Proved of the parts
-Rules 1, 3 and 4 aren't proved from end to end. These parts of them are:
+Rules 1, 3, 4, 10, 11 and 13 aren't proved from end to end. These parts of them are:
 
 | Rule | Proved | Where the proof stops |
 |-|-|-|
-| 1 | Arithmetic and comparisons give the exact value or the right fault, and a branch that's decided goes the right way. A lookup gives the answer that the ledger has for its key. It only waits if there's none yet, and only faults if the key was given up on or isn't an int or a text. That's so in both the quick interpreter and the full one (runtime/meaning.stet). | That the compiler picks the right ops, the loops that pass those to each interpreter, what's read from a list or a record, and the counting of loops |
+| 1 | Arithmetic and comparisons give the exact value or the right fault, and a branch that's decided goes the right way. A lookup gives the answer that the ledger has for its key. It only waits if there's none yet, and only faults if the key was given up on or isn't an int or a text. That's so in both the quick interpreter and the full one (runtime/meaning.stet). | That the compiler picks the right ops, the loops that pass those to each interpreter, what's read from a list or a record, operands that were built, and the counting of loops |
 | 1 | A text reads back as it was stored. Registers that are saved come back the same, and looking ahead leaves the saved ones alone. Recording one task's ending leaves the others' alone. | That the right registers are saved for each job, that each answer is stored as the host gave it, and that a job wakes when its batch is returned |
 | 3 | An undecided branch takes neither arm. It skips to the script's end, or to an op that no way on from the branch can stop before. If it's such an op, all the registers that may be written on the way to it become placeholders. An op only requests a key if it's a lookup whose key is known. | The notes, shortcuts and dead ends that let a later round pass over some of that work |
 | 4 | A lookup that's blocked on a new key lists it, and the list loses none until it's taken. | That looking ahead reaches every lookup that it could, and that each list is passed to the ledgers |
+| 1 | If `list_of`, `record_of`, `append` or `first` gives a value, it has the right parts in the right order. A sort's is as long as its list, has each of those items, and is in order. A join of texts and ints gives just the right bytes. | That ties and repeats are kept as they were by a sort, when each of these faults or is missing, and that they're given the right operands |
+| 10 | If a lookup of a joined text gives a value, it's the ledger's answer for the equal text. It only lists the text as new if the run has no equal one, and then always does. | That the new text reaches its ledger, and all other uses of a built value |
+| 11 | An op that builds a value leaves every register that's in use as it was, except the one that it writes. Stet itself keeps a shared value from changing under its other holders. | That the compiler says rightly which registers are in use |
+| 13 | A join is too large exactly when it would have 1,000,000 bytes or more. A built list or record has fewer parts than that, and the weight and depth that are counted for it are within the limits. | That those are counted rightly |
 
 ### Only tested
 These have examples, and most have random scripts that are compared with the plain interpreters in tests/:
@@ -135,6 +201,8 @@ These have examples, and most have random scripts that are compared with the pla
 - A key is sent only if the script will want it, or else fault, whatever the missing answers are (3).
 - Each round has all the keys that "What shares a round" allows, in the order that running every job from the top would find them (4).
 - A parked job's frame doesn't grow with its lookups, and it only keeps a second one if it has looked more than 64 passes past its last open key (5). The bytes above were measured by hand.
+- A built value behaves as one from the host would (10), and is too large just when the limits say (13).
+- What a job drops, or builds while it's looking ahead, isn't kept (12, 14). test/building.stet checks the peak memory.
 
 tests/mix_ups.tests hands two runs each other's batches and ids, among random calls. It tests that neither those mistakes nor the runs' numbers change any batch or result (8), and that nothing panics if the numbers are the same (9).
 
