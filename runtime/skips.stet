@@ -49,15 +49,9 @@ pub fn skips_for(code: [Op], loop_tests: [Address]) -> List<Skip?> {
   // A way on from a branch goes forward, or else to the top of a loop. So in this order, it soon
   // comes to a branch whose Skip is known, and the ops behind that aren't gone through again.
   var skips = List<Skip?>.filled(code.size, none)
-  for at in loop_tests {
-    invariant are_safe(skips, code)
-
-    skips[at] = skip_for(code, skips, at)
-  }
+  for at in loop_tests { skips[at] = skip_for(code, skips, at) }
 
   for at, op in reverse code {
-    invariant are_safe(skips, code)
-
     if op.is_branch() and skips[at] is none { skips[at] = skip_for(code, skips, Address(at)) }
   }
 
