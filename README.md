@@ -39,7 +39,7 @@ fn main() {
   match run.outcome(job) {
     :finished(values) => Console.print("result: {values}")
     :faulted(fault) => Console.print("fault: {fault}")
-    :running => panic("the run is done")
+    :running | :cancelled => panic("the run is done, and no job was cancelled")
   }
 }
 ```

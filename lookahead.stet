@@ -83,7 +83,7 @@ fn Run.has_job(self, id: JobId) -> Bool {
 pub type Batch = world.Batch
 
 // A finished job's result is the values that it emitted.
-pub type Outcome = running | finished(List<Value>) | faulted(Fault)
+pub type Outcome = running | finished(List<Value>) | faulted(Fault) | cancelled
 
 pub data WrongArgumentCount { expected: Size, given: Size }
 
@@ -209,6 +209,7 @@ pub fn Run.outcome(self, id: JobId) -> Outcome fails Refusal {
     :running => :running
     :finished(list) => :finished(@world.load_result(list))
     :faulted(fault) => :faulted(fault)
+    :cancelled => :cancelled
   }
 }
 

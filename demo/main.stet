@@ -67,7 +67,7 @@ fn main() {
     match run.outcome(job) {
       :finished(values) => Console.print("{name}: {values}")
       :faulted(fault) => Console.print("{name}: {fault}")
-      :running => panic("the run is done")
+      :running | :cancelled => panic("the run is done, and no job was cancelled")
     }
   }
 }

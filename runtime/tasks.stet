@@ -1,22 +1,30 @@
 // The work that one script's jobs need, and how it ended.
 //
 // A job's result follows from its arguments and the run's answers, which never change. So jobs
-// with equal arguments are run once, as one task.
+// with equal arguments are run once, as one task. That's cancelled when the last of them is.
 
 import ./faults { Fault }
 import ./index { Hashed, Index, mix }
 import ./words { Cells, Word }
 
 // A finished task's result is a list in the heap.
-pub type Ending = running | finished(Word) | faulted(Fault)
+pub type Ending = running | finished(Word) | faulted(Fault) | cancelled
 
 pub type Tasks {
   pub readonly parameter_count: Size,
   arguments: Cells = Cells.new(),
   index: Index<Digest> = Index.new(),
-  // For each task, `nothing` while it runs, and then its result or a position in `faults`.
+  // The index leads to the first task that had some arguments. If that was cancelled and they've
+  // been given again, this leads from it to the latest.
+  restarts: Map<Size, Size> = Map(),
+  // For each task, `nothing` while it runs, and then its result, a position in `faults`, or a
+  // placeholder if it's cancelled.
   endings: Cells = Cells.new(),
   faults: List<Fault> = [],
+  pub readonly running_count: Int = 0,
+  // How many jobs each running task has, besides one. It ends at the last that has been shared, so
+  // jobs that are all different pay nothing for it.
+  extra_jobs: List<u32> = [],
   // Each task's arguments.
   pub readonly all: ProofOnly<List<List<Word>>> = proof_only([]),
 }
@@ -66,7 +74,7 @@ pub fn Tasks.argument(self, task: Size, at: Int) -> Word {
   @arguments.get(task * @parameter_count + at)
 }
 
-// Returns the number of the task that has these arguments.
+// Adds a job, and returns the number of its task.
 pub fn Tasks.find_or_add(edit self, arguments: [Word]) -> Size {
   require arguments.size == @parameter_count
 
@@ -77,20 +85,51 @@ pub fn Tasks.find_or_add(edit self, arguments: [Word]) -> Size {
   claim @keeps_endings(old self, -1)
 
   count = arguments.size
-  task = @index.position_or_insert(
+  first = @index.position_or_insert(
     digest(count, at => arguments[at]),
     known => digest(count, at => @arguments.get(known * count + at)),
   )
 
-  if task < @size() {
-    if count.all_below(at => @argument(task, at) == arguments[at]) { return task }
+  if first < @size() {
+    task = @restarts.get(first) else first
+    if count.all_below(at => @argument(task, at) == arguments[at]) {
+      if @share(task) { return task }
+      @restarts[first] = @size()
+    }
+
     @index.pass_over()
   }
 
   @arguments.extend(arguments)
   @all = proof_only(@all + [arguments])
   @endings.push(words.nothing)
+  @running_count += 1
   @size() - 1
+}
+
+// Gives a task one more job and returns true, unless it has been cancelled.
+inline fn Tasks.share(edit self, task: Size) -> Bool {
+  word = @endings.get(task)
+  if word.tag is :nothing {
+    @extra_jobs.grow_to(task + 1, 0)
+    @extra_jobs[task] += 1
+  }
+
+  word.tag is not :placeholder
+}
+
+// Takes one job from a task. If that leaves it running for nobody, this cancels it and returns
+// true.
+pub fn Tasks.cancel_job(edit self, task: Size) -> Bool {
+  if @ending(task) is not :running { return false }
+  if task < @extra_jobs.size and @extra_jobs[task] > 0 {
+    @extra_jobs[task] -= 1
+    return false
+  }
+
+  @endings.set(task, words.placeholder)
+  @running_count -= 1
+  true
 }
 
 pub fn Tasks.finish(edit self, task: Size, emitted: Word) {
@@ -98,6 +137,7 @@ pub fn Tasks.finish(edit self, task: Size, emitted: Word) {
   claim @ending(task) == :finished(emitted) and @keeps_endings(old self, task)
 
   @endings.set(task, emitted)
+  @running_count -= 1
 }
 
 pub fn Tasks.fault(edit self, task: Size, take fault: Fault) {
@@ -105,6 +145,7 @@ pub fn Tasks.fault(edit self, task: Size, take fault: Fault) {
 
   @endings.set(task, words.int(@faults.size))
   @faults.push(fault)
+  @running_count -= 1
 }
 
 pub fn Tasks.ending(self, task: Size) -> Ending {
@@ -112,6 +153,7 @@ pub fn Tasks.ending(self, task: Size) -> Ending {
   match word.tag {
     :nothing => :running
     :int => :faulted(@faults[word.bits])
+    :placeholder => :cancelled
     else => :finished(word)
   }
 }

@@ -105,7 +105,7 @@ test "most random scripts finish, and the rest have every kind of fault" {
   for _ in 0..1000 {
     alone = run_alone(random_script(edit rng), [:int(1)], Data { seed: 1 }, max_passes)
     endings.increment(match alone.outcome {
-      :running => panic("a script that's alone never waits")
+      :running | :cancelled => panic("a script that's alone runs to its end")
       :finished(_) => "finished"
       :faulted(:wrong_kind(_, _)) => "wrong_kind"
       :faulted(:no_such_item(_)) => "no_such_item"
