@@ -195,9 +195,7 @@ pub fn Run.give_up(edit self, batch: Batch) fails Refusal {
 }
 
 // Whether every job has finished or faulted.
-pub fn Run.is_done(self) -> Bool {
-  @jobs_seen == @job_count and @lots.all(lot => lot.is_empty())
-}
+pub fn Run.is_done(self) -> Bool { @jobs_seen == @job_count and @lots.all(lot => lot.is_done()) }
 
 pub fn Run.outcome(self, id: JobId) -> Outcome fails Refusal {
   claim if @has_job(id) { succeeds } else { fails :not_from_this_run }

@@ -34,6 +34,8 @@ pub fn room_for_notes(key_count: Int, task_count: Int) -> u32 {
 
 data Parked {
   task: u32,
+  // If so, it's only waiting for the next round to drop it.
+  is_cancelled: Bool = false,
   place: Place,
   // It can't get further, or find more keys, until one of these rings.
   awaits: Bells,
@@ -74,7 +76,8 @@ data Report {
 
 data Turn { row: Row, machine: Box<Machine>?, report: Report = Report {} }
 
-// A script and its tasks. Those that haven't ended are in rows, in the order that they started.
+// A script and its tasks. Those that haven't ended are in rows, in the order that they started,
+// which is that of their numbers. No row is empty between rounds.
 pub type Lot {
   program: Program,
   pub readonly tasks: Tasks,
@@ -101,7 +104,7 @@ pub fn Lot.parked_count(self) -> Int {
   @rows.sum(row => row.parked.size)
 }
 
-pub fn Lot.is_empty(self) -> Bool { @rows.is_empty() }
+pub fn Lot.is_done(self) -> Bool { @tasks.running_count == 0 }
 
 // Returns the number of the task that will give a new job its result.
 pub fn Lot.add(edit self, start: Place, arguments: [Word]) -> u32 {
@@ -123,6 +126,19 @@ pub fn Lot.add(edit self, start: Place, arguments: [Word]) -> u32 {
   row.awaits |= ledger.round_bell
   row.saved.extend(arguments)
   task
+}
+
+// Takes one job from a task, and returns true if that cancels the task. Its values are freed at
+// once, but closing up its row is left to the next round, which does that once for all of them.
+pub fn Lot.cancel_job(edit self, task: u32) -> Bool {
+  if not @tasks.cancel_job(task) { return false }
+
+  edit row = @rows[@rows.partition_point(other => other.parked[0].task <= task) - 1]
+  at = row.parked.find_where(other => other.task == task) else panic("a running task is parked")
+  row.parked[at].is_cancelled = true
+  row.parked[at].extras = none
+  row.awaits |= ledger.round_bell
+  true
 }
 
 // Gives a turn to each task that awaits a bell that has rung. Every task, even one that sleeps on,
@@ -197,7 +213,7 @@ fn Lot.take_turns_together(edit self, group: [Size], edit world: World, rung: Be
   }
 }
 
-// Tasks that end are dropped, and the rest close up.
+// Tasks that end or have been cancelled are dropped, and the rest close up.
 fn Row.take_turns(
   edit self,
   edit machine: Machine,
@@ -209,7 +225,7 @@ fn Row.take_turns(
   claim @most_notes <= room and @parked.size <= old @parked.size
 
   var report = Report {}, saved = Cells.new(), next = 0, kept = 0
-  var awaits: Bells = 0, most_notes: u32 = 0
+  var awaits: Bells = 0, most_notes: u32 = 0, has_cancelled = false
   for at in 0..@parked.size {
     invariant 0 <= kept <= at and @parked.size == old @parked.size and most_notes <= room
     invariant saved.size() == @parked[..kept].sum(cell_count)
@@ -217,6 +233,11 @@ fn Row.take_turns(
     edit parked = @parked[at]
     (first, end) = (next, next + parked.frame_size + parked.notes_size)
     next = end
+    if parked.is_cancelled {
+      has_cancelled = true
+      continue
+    }
+
     if parked.awaits & rung == 0 {
       // A task's share shrinks as others start.
       if parked.notes_size > room { parked.notes_size = 0 }
@@ -271,6 +292,7 @@ fn Row.take_turns(
   }
 
   @parked.truncate(kept)
+  if has_cancelled { @parked.shrink_to_fit() }
   (@saved, @awaits, @most_notes) = (saved, awaits, most_notes)
   report.requests = machine.take_requests()
   report.new_texts = machine.take_new_texts()

@@ -1,4 +1,4 @@
-import ../script { Expr, Script, assign, for_range, get, int, let, list_of, lookup }
+import ../script { Expr, Script, assign, emit, for_range, get, int, let, list_of, lookup }
 import ./compiler
 
 // Parks one job in a loop that looks up `key` in each pass, and keeps the answer in "last".
@@ -49,9 +49,9 @@ test "a task only has a turn when a batch that it awaits has been returned" {
   var lot = park(edit world, 1, get("n"))
   bell = world.answer(world.send_all()[0], [:int(7)])
   lot.take_turns(edit world, ~bell, room: 0)
-  expect not lot.is_empty()
+  expect not lot.is_done() and not lot.rows.is_empty()
   lot.take_turns(edit world, bell, room: 0)
-  expect lot.is_empty()
+  expect lot.is_done() and lot.rows.is_empty()
 }
 
 test "notes take no more than their room" {
@@ -64,4 +64,37 @@ test "notes take no more than their room" {
 
 test "tasks that wait for the same few keys have no room for notes" {
   expect room_for_notes(key_count: 9100, task_count: 1_000_000) == 0
+}
+
+// Each task emits a list, and then waits for the answer for its own number.
+fn park_many(edit world: World, count: Int) -> Lot {
+  body = [emit(list_of([get("n")])), emit(lookup("a", get("n")))]
+  var lot = Lot.new(compiler.compile(Script { parameters: ["n"], body }, edit world))
+  for n in 0..count { _ = lot.add(Place { at: 0, passes_left: 0 }, [words.int(n)]) }
+  lot.take_turns(edit world, ledger.round_bell, room: 0)
+  lot
+}
+
+test "a cancelled task loses its values at once, and its frame in the next round" {
+  var world = World.new(run_number: 1)
+  var lot = park_many(edit world, 100)
+  frame_size = saved_size(lot) / 100
+
+  // The second row goes altogether, and the first is left with a gap at each end.
+  for kept in [[1, 30, 64, 99], [30, 99], [30], []].map(Set.of) {
+    for task in 0..100 {
+      if not kept.has(task) { _ = lot.cancel_job(u32(task)) }
+    }
+
+    parked = lot.rows.flat_map(row => row.parked)
+    expect parked.all(each => (each.extras is not none) == kept.has(each.task))
+    expect lot.is_done() == kept.is_empty()
+
+    // No batch has come back, so they're all asleep.
+    lot.take_turns(edit world, ledger.round_bell, room: 0)
+    expect lot.rows.flat_map(row => row.parked.map(each => Int(each.task))) == kept.keys()
+    expect saved_size(lot) == frame_size * kept.size
+  }
+
+  expect lot.rows.is_empty()
 }
