@@ -10,6 +10,7 @@ import ./runtime/compiler
 import ./runtime/faults
 import ./runtime/ledger { Bells, round_bell }
 import ./runtime/parking { Lot, room_for_notes }
+import ./runtime/tasks { Ending }
 import ./runtime/values
 import ./runtime/world { World }
 import ./script { Script }
@@ -28,9 +29,14 @@ pub unique type Run {
   lots: List<Lot> = [],
   max_loop_passes: Int,
   job_count: u32 = 0,
-  // How many jobs had been started before the last round. The others are running, even if they
-  // share a task that has ended.
+  // How many jobs had been started before the last round. The others have no result or fault
+  // yet, even if they share a task that has.
   jobs_seen: u32 = 0,
+  // How many of those others have been cancelled.
+  unseen_cancelled: Int = 0,
+  // The jobs that were cancelled without their tasks. It has each id's number, script and task,
+  // since one from a run with the same number may match a job here in its number alone.
+  cancelled: Set<(u32, u32, u32)> = Set(),
   // The bells of the batches that have been returned since the last round.
   rung: Bells = 0,
 }
@@ -66,6 +72,8 @@ pub spec fn Run.awaits(self, batch: Batch) -> Bool {
 pub type ScriptId { run_number: Int, number: u32 }
 pub type JobId { run_number: Int, number: u32, script: u32, task: u32 }
 
+fn JobId.parts(self) -> (u32, u32, u32) { (@number, @script, @task) }
+
 fn Run.has_script(self, id: ScriptId) -> Bool {
   id.run_number == @world.run_number and id.number < @lots.size
 }
@@ -87,7 +95,7 @@ pub type Outcome = running | finished(List<Value>) | faulted(Fault) | cancelled
 
 pub data WrongArgumentCount { expected: Size, given: Size }
 
-// `start` and `outcome` only ever give `not_from_this_run`.
+// `start`, `cancel` and `outcome` only ever give `not_from_this_run`.
 pub type Refusal = world.Refusal
 
 // A job faults if its loops complete more than `max_loop_passes` passes in all. That's what ends an
@@ -157,7 +165,7 @@ pub fn Run.next_round(edit self) -> List<Batch> {
   // However many jobs are parked, their notes take at most 16 cells for each of the run's keys.
   claim @lots.sum(Lot.notes_size) <= 16 * (old @world).key_count()
 
-  @jobs_seen = @job_count
+  (@jobs_seen, @unseen_cancelled) = (@job_count, 0)
   rung = replace(edit @rung, 0) | round_bell
   room = room_for_notes(@world.key_count(), @lots.sum(Lot.parked_count))
   for at, edit lot in @lots {
@@ -194,21 +202,39 @@ pub fn Run.give_up(edit self, batch: Batch) fails Refusal {
   @rung |= @world.give_up(batch)
 }
 
-// Whether every job has finished or faulted.
-pub fn Run.is_done(self) -> Bool { @jobs_seen == @job_count and @lots.all(lot => lot.is_done()) }
+// Cancels a job and returns true, if its outcome is `running`. Otherwise it changes nothing.
+// Batches that are out can still be returned, even if no job needs them now.
+pub fn Run.cancel(edit self, id: JobId) -> Bool fails Refusal {
+  if not @has_job(id) { fail :not_from_this_run }
+  if @ending(id) is not :running { return false }
+
+  if not @lots[id.script].cancel_job(id.task) { @cancelled.put(id.parts()) }
+  if id.number >= @jobs_seen { @unseen_cancelled += 1 }
+  true
+}
+
+// Whether every job has finished, faulted or been cancelled.
+pub fn Run.is_done(self) -> Bool {
+  @jobs_seen + @unseen_cancelled >= @job_count and @lots.all(lot => lot.is_done())
+}
 
 pub fn Run.outcome(self, id: JobId) -> Outcome fails Refusal {
   claim if @has_job(id) { succeeds } else { fails :not_from_this_run }
   claim if id.run_number != @number() { fails :not_from_this_run }
 
   if not @has_job(id) { fail :not_from_this_run }
-  if id.number >= @jobs_seen { return :running }
-  match @lots[id.script].tasks.ending(id.task) {
+  match @ending(id) {
     :running => :running
     :finished(list) => :finished(@world.load_result(list))
     :faulted(fault) => :faulted(fault)
     :cancelled => :cancelled
   }
+}
+
+fn Run.ending(self, id: JobId) -> Ending {
+  ending = @lots[id.script].tasks.ending(id.task)
+  if ending is :cancelled or @cancelled.has(id.parts()) { return :cancelled }
+  if id.number >= @jobs_seen { :running } else { ending }
 }
 
 pub WrongArgumentCount is Shown {

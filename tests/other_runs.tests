@@ -92,6 +92,7 @@ test "an id that names no script or job is refused, even from a run with the sam
 
   expect second.start(script, []) fails Refusal.not_from_this_run
   expect second.outcome(job) fails Refusal.not_from_this_run
+  expect second.cancel(job) fails Refusal.not_from_this_run
 }
 
 // Jobs with equal arguments share a task, so one run can have more jobs and fewer tasks.
@@ -102,5 +103,8 @@ test "so is a JobId that's only past this run's jobs, or only past its tasks" {
   for _ in 0..2 { _ = second.start(mine, [:int(1)]) }
   if each(false, true) { _ = second.next_round() }
 
-  for stray in strays[1..] { expect second.outcome(stray) fails Refusal.not_from_this_run }
+  for stray in strays[1..] {
+    expect second.outcome(stray) fails Refusal.not_from_this_run
+    expect second.cancel(stray) fails Refusal.not_from_this_run
+  }
 }
