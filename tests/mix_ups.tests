@@ -6,7 +6,7 @@ import ./host { describe }
 
 // A call's first u8 picks one of the scripts, jobs or batches that a run has returned.
 type Call = load | next_round | use(Use)
-type Use = start(u8, Bool) | outcome(u8) | answer(u8) | give_up(u8)
+type Use = start(u8, Bool) | cancel(u8) | outcome(u8) | answer(u8) | give_up(u8)
 
 // Calls that go to both runs keep them alike. A Bool picks one of the two.
 type Step = both(Call) | one(Bool, Call) | mix_up(Bool, Use)
@@ -44,6 +44,7 @@ fn Wave.use(edit self, use: Use, held: Held) -> Text {
       store = if is_new_store { @held.jobs.size } else { 0 }
       @held.jobs.push(@run.start(held.scripts[pick % held.scripts.size], [:int(store)]))
     }
+    :cancel(pick) => return "{@run.cancel(held.jobs[pick % held.jobs.size])}"
     :outcome(pick) => return "{@run.outcome(held.jobs[pick % held.jobs.size])}"
     :answer(pick) => {
       batch = held.batches[pick % held.batches.size]

@@ -14,7 +14,8 @@ import ./scripts {
 }
 import ./sure { sure_requests }
 
-data PlainJob { id: JobId, script: Size, argument: Value, outcome: Outcome = :running }
+// Jobs ask for their keys in the order of their places.
+data PlainJob { id: JobId, script: Size, argument: Value, place: Int, outcome: Outcome = :running }
 
 type PlainRun {
   scripts: List<Script>,
@@ -22,6 +23,23 @@ type PlainRun {
   jobs: List<PlainJob> = [],
   sent: Set<Request> = Set(),
   answers: Map<Request, Value?> = Map(),
+}
+
+// A job has the place of a running one that's like it, or else the last.
+fn PlainRun.start(edit self, id: JobId, script: Size, take argument: Value) {
+  alike = @jobs.first_where(job => {
+    job.script == script and job.argument == argument and job.outcome is :running
+  })
+
+  place = alike?.place else @jobs.size
+  @jobs.push(PlainJob { id, script, argument, place })
+  @jobs.sort_by(job => job.place)
+}
+
+fn PlainJob.cancel(edit self) -> Bool {
+  if @outcome is not :running { return false }
+  @outcome = :cancelled
+  true
 }
 
 // Returns the new keys of each source.
@@ -44,21 +62,36 @@ fn PlainRun.next_round(edit self, data: Data) -> Map<Text, List<Key>> {
   batches
 }
 
+pub data Cancelling {
+  // The chance of one more call to cancel, wherever there can be one.
+  chance: F64 = 0.0,
+  // Fewer make more jobs alike. By default there are as many as jobs.
+  argument_count: Int? = none,
+  // So many jobs start before any round or cancel.
+  first_wave: Int = 0,
+}
+
 // Jobs start at any time, some of them are alike, and batches come back late and in any order.
 pub fn expect_plain_rounds(
   seed: u64,
   job_count: Int,
   max_passes: Int,
   write: fn(edit Rng) -> Script,
+  cancelling: Cancelling = Cancelling {},
 ) {
   var rng = random.new(seed), run = Run.new(max_passes, number: 1), out = List<Batch>()
   data = Data { seed }
   var plain = PlainRun { scripts: List.filled_by(2, _ => write(edit rng)), max_passes }
   ids = plain.scripts.map(script => run.load(script))
   while plain.jobs.size < job_count or not run.is_done() {
-    while plain.jobs.size < job_count and rng.chance(0.7) {
-      (script, argument) = (rng.below(ids.size), Value.int(rng.below(job_count)))
-      plain.jobs.push(PlainJob { id: run.start(ids[script], [argument]), script, argument })
+    while plain.jobs.size < cancelling.first_wave
+        or (plain.jobs.size < job_count and rng.chance(0.7)) {
+      script = rng.below(ids.size)
+      argument = Value.int(rng.below(cancelling.argument_count else job_count))
+      plain.start(run.start(ids[script], [argument]), script, argument)
+      if plain.jobs.size >= cancelling.first_wave {
+        cancel_some(edit run, edit plain, edit rng, cancelling.chance)
+      }
     }
 
     expect_same_outcomes(run, plain)
@@ -67,11 +100,22 @@ pub fn expect_plain_rounds(
     expect_same_outcomes(run, plain)
 
     out.append(batches)
+    cancel_some(edit run, edit plain, edit rng, cancelling.chance)
     while not out.is_empty() and rng.chance(0.8) {
       batch = out.remove(rng.below(out.size))
       for request in requests_in(batch) { plain.answers[request] = data.fetch(request) }
       data.serve(edit run, batch)
+      cancel_some(edit run, edit plain, edit rng, cancelling.chance)
     }
+  }
+}
+
+// It picks among all the jobs, whether or not they've ended.
+fn cancel_some(edit run: Run, edit plain: PlainRun, edit rng: Rng, chance: F64) {
+  while chance > 0.0 and not plain.jobs.is_empty() and rng.chance(chance) {
+    edit job = plain.jobs[rng.below(plain.jobs.size)]
+    expect run.cancel(job.id) == job.cancel()
+    expect_same_outcomes(run, plain)
   }
 }
 
@@ -106,6 +150,21 @@ test "so do dispatch scripts that build values" (seed: u64, max_passes: u8) {
 
 test "so do long chains that build values" (seed: u64, max_passes: u8) {
   expect_plain_rounds(seed, 1, 100 + Int(max_passes), building_chain)
+}
+
+test "so do jobs that are cancelled at any time, many of them alike" (seed: u64) {
+  expect_plain_rounds(seed, 16, 150, random_script, Cancelling { chance: 0.35, argument_count: 3 })
+}
+
+test "so do those whose neighbors are cancelled while they hold notes and built values" (
+  seed: u64,
+) {
+  expect_plain_rounds(seed, 8, 200, building_dispatch, Cancelling { chance: 0.15 })
+}
+
+test "so do jobs in several rows, many of which are cancelled" {
+  cancelling = Cancelling { chance: 0.9, first_wave: 250 }
+  expect_plain_rounds(each(1, 2, 3), 300, 200, random_dispatch, cancelling)
 }
 
 // Runs `pass` in a loop, once the run has enough keys to have room for notes.
