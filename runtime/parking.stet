@@ -34,15 +34,16 @@ pub fn room_for_notes(key_count: Int, task_count: Int) -> u32 {
 
 data Parked {
   task: u32,
-  // If so, it's only waiting for the next round to drop it.
-  is_cancelled: Bool = false,
   place: Place,
-  // It can't get further, or find more keys, until one of these rings.
+  // It can't get further, or find more keys, until one of these rings. Only a cancelled task has
+  // none, since any other is either new or blocked on a key.
   awaits: Bells,
   frame_size: u32,
   notes_size: u32 = 0,
   extras: Box<Extras>? = none,
 }
+
+fn Parked.is_cancelled(self) -> Bool { @awaits == 0 }
 
 // Most parked tasks have neither of these.
 data Extras {
@@ -135,7 +136,7 @@ pub fn Lot.cancel_job(edit self, task: u32) -> Bool {
 
   edit row = @rows[@rows.partition_point(other => other.parked[0].task <= task) - 1]
   at = row.parked.find_where(other => other.task == task) else panic("a running task is parked")
-  row.parked[at].is_cancelled = true
+  row.parked[at].awaits = 0
   row.parked[at].extras = none
   row.awaits |= ledger.round_bell
   true
@@ -233,7 +234,7 @@ fn Row.take_turns(
     edit parked = @parked[at]
     (first, end) = (next, next + parked.frame_size + parked.notes_size)
     next = end
-    if parked.is_cancelled {
+    if parked.is_cancelled() {
       has_cancelled = true
       continue
     }
