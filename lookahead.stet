@@ -54,6 +54,15 @@ pub unique type Run {
       if (old self).has_job(id) { @has_job(id) }
     }
   }
+  claim @jobs_seen <= @job_count and every parts in @cancelled { parts.0 < @job_count }
+  // A job that has been cancelled stays cancelled.
+  claim every method {
+    every id: JobId {
+      if (old self).has_job(id) and (old self).ending(id) is :cancelled {
+        @ending(id) is :cancelled
+      }
+    }
+  }
 
 // The number that the host gave to `Run.new`.
 pub spec fn Run.number(self) -> Int { @world.run_number }
@@ -130,6 +139,7 @@ pub fn Run.start(edit self, script: ScriptId, arguments: [Value]) -> JobId
   claim if script.run_number != @number() { fails Refusal.not_from_this_run }
   claim if fails { identical(self, old self) }
   claim if succeeds { result.run_number == @number() and @has_job(result) }
+  claim if succeeds { @ending(result) is :running }
 
   // The job is given a task of its own script, with its own arguments.
   claim if succeeds {
@@ -170,6 +180,7 @@ pub fn Run.next_round(edit self) -> List<Batch> {
   room = room_for_notes(@world.key_count(), @lots.sum(Lot.parked_count))
   for at, edit lot in @lots {
     invariant @lots[..at].sum(Lot.notes_size) <= room * (old @lots)[..at].sum(Lot.task_count)
+    invariant every n in 0..@lots.size { @lots[n].tasks.keeps_ended((old @lots)[n].tasks) }
 
     lot.take_turns(edit @world, rung, room)
   }
@@ -205,6 +216,19 @@ pub fn Run.give_up(edit self, batch: Batch) fails Refusal {
 // Cancels a job and returns true, if its outcome is `running`. Otherwise it changes nothing.
 // Batches that are out can still be returned, even if no job needs them now.
 pub fn Run.cancel(edit self, id: JobId) -> Bool fails Refusal {
+  claim if (old self).has_job(id) { succeeds } else { fails :not_from_this_run }
+  claim if id.run_number != @number() { fails :not_from_this_run }
+  claim if succeeds { result == ((old self).ending(id) is :running) }
+  claim if succeeds and result { @ending(id) is :cancelled } else { identical(self, old self) }
+
+  // No job loses an outcome that it had. A result's values are in the world.
+  claim identical(@world, old @world)
+  claim every other: JobId {
+    if (old self).has_job(other) and (old self).ending(other) is not :running {
+      @ending(other) == (old self).ending(other)
+    }
+  }
+
   if not @has_job(id) { fail :not_from_this_run }
   if @ending(id) is not :running { return false }
 
@@ -221,6 +245,14 @@ pub fn Run.is_done(self) -> Bool {
 pub fn Run.outcome(self, id: JobId) -> Outcome fails Refusal {
   claim if @has_job(id) { succeeds } else { fails :not_from_this_run }
   claim if id.run_number != @number() { fails :not_from_this_run }
+  claim if succeeds {
+    match @ending(id) {
+      :running => result is :running
+      :finished(list) => result is :finished(values) and values == @world.load_result(list)
+      :faulted(fault) => result == :faulted(fault)
+      :cancelled => result is :cancelled
+    }
+  }
 
   if not @has_job(id) { fail :not_from_this_run }
   match @ending(id) {

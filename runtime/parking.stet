@@ -87,6 +87,7 @@ pub type Lot {
   spare: Box<Machine>? = none,
 }
   claim every method { (old @tasks.all).is_prefix_of(@tasks.all) }
+  claim every method { @tasks.keeps_ended(old @tasks) }
 
 pub fn Lot.new(take program: Program) -> Lot {
   Lot { tasks: Tasks.new(program.parameter_count), program }
@@ -109,7 +110,7 @@ pub fn Lot.is_done(self) -> Bool { @tasks.running_count == 0 }
 
 // Returns the number of the task that will give a new job its result.
 pub fn Lot.add(edit self, start: Place, arguments: [Word]) -> u32 {
-  claim @tasks.all.get(result) == arguments
+  claim @tasks.all.get(result) == arguments and @tasks.ending(result) is not :cancelled
 
   count = @tasks.size()
   task = u32(@tasks.find_or_add(arguments))

@@ -38,6 +38,7 @@ pub type Tasks {
   }
   // A task keeps its number and its arguments.
   claim every method { (old @all).is_prefix_of(@all) }
+  claim every method { @keeps_ended(old self) }
 
 spec fn holds_at(cells: Cells, first: Int, words: [Word]) -> Bool {
   first + words.size <= cells.size()
@@ -47,6 +48,13 @@ spec fn holds_at(cells: Cells, first: Int, words: [Word]) -> Bool {
 // Whether each task that `before` had, except perhaps `changed`, has the same ending.
 spec fn Tasks.keeps_endings(self, before: Tasks, changed: Int) -> Bool {
   every task in 0..before.all.size { task == changed or @ending(task) == before.ending(task) }
+}
+
+// An ending is final.
+pub spec fn Tasks.keeps_ended(self, before: Tasks) -> Bool {
+  before.all.size <= @all.size and every task in 0..before.all.size {
+    before.ending(task) is :running or @ending(task) == before.ending(task)
+  }
 }
 
 // Stands for a task's arguments in the index.
@@ -82,7 +90,7 @@ pub fn Tasks.find_or_add(edit self, arguments: [Word]) -> Size {
   claim @all.get(result) == arguments
   claim @all == old @all
     or (result == old @all.size and @all == old @all + [arguments] and @ending(result) is :running)
-  claim @keeps_endings(old self, -1)
+  claim @keeps_endings(old self, -1) and @ending(result) is not :cancelled
 
   count = arguments.size
   first = @index.position_or_insert(
@@ -121,6 +129,9 @@ inline fn Tasks.share(edit self, task: Size) -> Bool {
 // Takes one job from a task. If that leaves it running for nobody, this cancels it and returns
 // true.
 pub fn Tasks.cancel_job(edit self, task: Size) -> Bool {
+  claim @all == old @all and @keeps_endings(old self, task)
+  claim @ending(task) == if result { Ending.cancelled } else { (old self).ending(task) }
+
   if @ending(task) is not :running { return false }
   if task < @extra_jobs.size and @extra_jobs[task] > 0 {
     @extra_jobs[task] -= 1
@@ -133,7 +144,7 @@ pub fn Tasks.cancel_job(edit self, task: Size) -> Bool {
 }
 
 pub fn Tasks.finish(edit self, task: Size, emitted: Word) {
-  require emitted.tag is :list
+  require @ending(task) is :running, emitted.tag is :list
   claim @ending(task) == :finished(emitted) and @keeps_endings(old self, task)
 
   @endings.set(task, emitted)
@@ -141,6 +152,7 @@ pub fn Tasks.finish(edit self, task: Size, emitted: Word) {
 }
 
 pub fn Tasks.fault(edit self, task: Size, take fault: Fault) {
+  require @ending(task) is :running
   claim @ending(task) == :faulted(fault) and @keeps_endings(old self, task)
 
   @endings.set(task, words.int(@faults.size))
