@@ -58,7 +58,8 @@ demo/main.stet is a fuller dispatch script. Build it with `stet build demo/main.
 | `next_round()` | Runs every job as far as it can go, and returns the new batches. Slow batches may still be out. |
 | `answer(batch, values)` | Returns a batch, with a value for each key. Use `:nothing` for a key that has no row. |
 | `give_up(batch)` | Returns a batch that you couldn't fetch. Only the jobs that need it fault. |
-| `is_done()`, `outcome(job)` | Whether every job has ended, and one job's result or fault. |
+| `cancel(job)` | Cancels a job and returns true, if it's still running. Otherwise it returns false, and changes nothing. |
+| `is_done()`, `outcome(job)` | Whether every job has ended, and whether one is running, finished, faulted or cancelled. |
 
 A value is nothing, a bool, an int, a text, a list or a record, and a key is an int or a text. A job's result is the list of values that it emitted. script.stet describes the calls that build a script:
 
@@ -115,10 +116,15 @@ They work on answers and arguments too, and never change their operands. All ope
 - Answers, arguments and constants have no such limit, but count in full inside a built value.
 - The limits are for each value. Only `max_loop_passes` bounds how many a job emits or looks up.
 
-## Keeping runs apart
-Give each run a number of its own. Its batches and ids carry that number, and `batch.run_number` says which run to pass a late batch to. `answer` and `give_up` refuse a batch from a run with another number, `start` refuses its ScriptId, and `outcome` its JobId. Each fails with `Refusal.not_from_this_run`, which comes before any other reason, and changes nothing. The number has no other effect.
+## Cancelling a job
+Call `run.cancel(job)` at any time. If the job's outcome is `:running`, it becomes `:cancelled` at once, and stays so. What the job had emitted is dropped, it no longer keeps the run from being done, and no later round sends a key for its sake. Other jobs carry on, even one with the same script and arguments. A batch that's already out can still be answered or given up on, even once the run is done.
 
-**Runs that have the same number can't always be told apart.** One accepts the other's batch if it has the same source, keys and place in the order of batches as one of its own. It may take the other's id for one of its own scripts or jobs, and so run the wrong script or give the wrong result. An id that names none of them is refused in the same way as above, and nothing panics.
+A call only searches a sorted list for the job, so it takes much the same time in a run of any size. Cancelling 200,000 jobs one at a time takes about 0.02 s in order, or 0.1 s shuffled (test/cancelling.stet). What was parked for a job is freed by the end of the next round, unless an alike job still needs it. The run keeps its arguments, and about 32 bytes more if an alike job was still running or had ended.
+
+## Keeping runs apart
+Give each run a number of its own. Its batches and ids carry that number, and `batch.run_number` says which run to pass a late batch to. `answer` and `give_up` refuse a batch from a run with another number, `start` refuses its ScriptId, and `cancel` and `outcome` its JobId. Each fails with `Refusal.not_from_this_run`, which comes before any other reason, and changes nothing. The number has no other effect.
+
+**Runs that have the same number can't always be told apart.** One accepts the other's batch if it has the same source, keys and place in the order of batches as one of its own. It may take the other's id for one of its own scripts or jobs, and so run the wrong script, cancel the wrong jobs, give the wrong result or say that it's done too soon. An id that names none of them is refused in the same way as above, and nothing panics.
 
 ## What shares a round
 A lookup is sent as soon as its key is known and no undecided branch holds it up.
@@ -155,7 +161,7 @@ These times are on 4 cores, and leave out the host's fetching. The first three a
 | 10,000 of them, each with a store of its own | 3 | 910,000 | 0.13 s |
 | 1,000 jobs, each a chain of 1,000 lookups | 1,000 | 1,000,000 | 0.20 s |
 
-Three of those waves peak at 86 MB, with the host's own answers. A million dispatch jobs, all parked and all different, take about 105 bytes each, besides the 24 of the JobId that you hold. A job that's like another takes only its JobId. A run keeps every argument, answer and result, and 16 bytes for each batch, until it's dropped, so begin a new one for each wave of work.
+Three of those waves peak at 86 MB, with the host's own answers. A million dispatch jobs, all parked and all different, take about 105 bytes each, besides the 24 of the JobId that you hold. A job that's like another takes only its JobId. Counting those takes at most 4 bytes for each of the script's different jobs. A run keeps every argument, answer and result, and 16 bytes for each batch, until it's dropped, so begin a new one for each wave of work.
 
 A built value is freed once no job or result holds it. One that a job has dropped goes by the end of the round, or sooner if the job builds another 1,000,000 of weight. A built list takes about 16 bytes an item, and shares them with the lists that were made from it by appending. Appending takes about the same time however long the list is, but `first`, `sort_by`, `join` and an append to a list from the host each copy what they give. These are from test/building.stet:
 
@@ -180,6 +186,9 @@ The numbers are those of the rules in NOTES.md. The proofs are about calls that 
 - **A round has at most one batch for each source, and holds back no key (4)** that has joined that source's ledger. A new key that's passed to a ledger joins its next batch. No key is lost or moved there, and an answer is final.
 - **After each round, parked jobs have at most 16 packed words of notes for each key (5),** in all. That doesn't count their frames, or what they've emitted.
 - **A job is started exactly when its ScriptId names one of the run's scripts and it has an argument for each parameter, and is given a task of its own script, with its own arguments (1).** That a list or a record among them is stored rightly is only tested.
+- **`cancel` says yes exactly when the job is running, and the job is then cancelled.** Otherwise nothing changes, and it refuses just the ids that `outcome` does. A job that has just been started is running, even if one like it was cancelled.
+- **Cancelling changes no outcome but `running` (16),** of any job, whatever id it's given.
+- **A cancelled job stays cancelled (15),** through every call. That rests on a round never finishing or faulting work that has already ended, which is checked each time.
 
 ### Proved of the parts
 Rules 1, 3, 4, 10, 11 and 13 aren't proved from end to end. These parts of them are:
@@ -203,6 +212,8 @@ These have examples, and most have random scripts that are compared with the pla
 - A parked job's frame doesn't grow with its lookups, and it only keeps a second one if it has looked more than 64 passes past its last open key (5). The bytes above were measured by hand.
 - A built value behaves as one from the host would (10), and is too large just when the limits say (13).
 - What a job drops, or builds while it's looking ahead, isn't kept (12, 14). test/building.stet checks the peak memory.
+- No key is sent for a cancelled job (15), it doesn't keep the run from being done, and the jobs that are like it still get their results.
+- What was parked for a cancelled job is freed (17). test/cancelling.stet checks the peak memory.
 
 tests/mix_ups.tests hands two runs each other's batches and ids, among random calls. It tests that neither those mistakes nor the runs' numbers change any batch or result (8), and that nothing panics if the numbers are the same (9).
 
