@@ -177,47 +177,49 @@ A job that takes very many rounds, and reads inside a built value before its las
 A script with 20,000 branches loads in about 20 ms (test/loading.stet). It takes longer, up to the square of its size, if thousands of branches each hold up thousands of variables, or the same thousands of statements.
 
 ## What's proved, and what's tested
-The numbers are those of the rules in NOTES.md. The proofs are about calls that return. They don't rule out a panic or an endless loop.
+The numbers are those of the rules in NOTES.md. The proofs are about calls that return, so they don't rule out a panic or an endless loop. They assume that work on several cores gives what a plain loop would.
 
 ### Proved of a run's own calls
 - **No source is asked for a key twice (2),** in one batch or in two, over all the batches that `next_round` returns.
-- **A batch is accepted exactly when it should be (6):** the run sent one just like it (one from a run with the same number may be), it hasn't been returned, and `answer` has a value for each key. Otherwise the refusal gives the right reason, and nothing changes.
+- **A batch is accepted exactly when it should be (6):** the run sent one just like it, it hasn't been returned, and `answer` has a value for each key. Otherwise the refusal gives the right reason, and nothing changes. A batch from a run with the same number may be just like it.
 - **A batch or an id from a run with another number is refused as not from this run, and the run is left just as it was (7, 8).** A run keeps the number that it was given, and puts it on each batch and id that it returns. Its own ids are never refused for that reason.
-- **A round has at most one batch for each source, and holds back no key (4)** that has joined that source's ledger. A new key that's passed to a ledger joins its next batch. No key is lost or moved there, and an answer is final.
-- **After each round, parked jobs have at most 16 packed words of notes for each key (5),** in all. That doesn't count their frames, or what they've emitted.
-- **A job is started exactly when its ScriptId names one of the run's scripts and it has an argument for each parameter, and is given a task of its own script, with its own arguments (1).** That a list or a record among them is stored rightly is only tested.
+- **A round has at most one batch for each source (4),** and holds back no key that the run has recorded as wanted. A recorded key is never lost, and its answer never changes.
+- **The notes that parked jobs keep to save time stay small (5).** After each round, they take at most 16 packed words for each of the run's keys, in all. The rest of a parked job's memory is only tested.
+- **`start` succeeds exactly when the ScriptId is one of the run's, and there's an argument for each parameter.** The job is recorded with that script and those arguments (1). That it then runs with them is only tested, and so are the contents of a list or a record among them.
 - **`cancel` says yes exactly when the job is running, and the job is then cancelled.** Otherwise nothing changes, and it refuses just the ids that `outcome` does. A job that has just been started is running, even if one like it was cancelled.
-- **Cancelling changes no outcome but `running` (16),** of any job, whatever id it's given.
-- **A cancelled job stays cancelled (15),** through every call. That rests on a round never finishing or faulting work that has already ended, which is checked each time.
+- **Cancelling never changes the outcome of a job that has ended (16),** whatever id it's given. That it leaves other running jobs alone is only tested.
+- **A cancelled job stays cancelled (15),** through every call. That rests on a check at run time, which panics if a round would give a result or a fault to work that has already ended.
 
-### Proved of the parts
-Rules 1, 3, 4, 10, 11 and 13 aren't proved from end to end. These parts of them are:
+### Proved of single steps
+A script is compiled to small steps, and these proofs are about one step at a time. So rules 1, 3, 4, 10, 11 and 13 aren't proved from end to end. For every row below, it's only tested that a script is compiled to the right steps, that they're run in turn on the right operands, and that the right item or field is read from a list or a record.
 
-| Rule | Proved | Where the proof stops |
+| Rule | Proved | Only tested |
 |-|-|-|
-| 1 | Arithmetic and comparisons give the exact value or the right fault, and a branch that's decided goes the right way. A lookup gives the answer that the ledger has for its key. It only waits if there's none yet, and only faults if the key was given up on or isn't an int or a text. That's so in both the quick interpreter and the full one (runtime/meaning.stet). | That the compiler picks the right ops, the loops that pass those to each interpreter, what's read from a list or a record, operands that were built, and the counting of loops |
-| 1 | A text reads back as it was stored. Registers that are saved come back the same, and looking ahead leaves the saved ones alone. Recording one task's ending leaves the others' alone. | That the right registers are saved for each job, that each answer is stored as the host gave it, and that a job wakes when its batch is returned |
-| 3 | An undecided branch takes neither arm. It skips to the script's end, or to an op that no way on from the branch can stop before. If it's such an op, all the registers that may be written on the way to it become placeholders. An op only requests a key if it's a lookup whose key is known. | The notes, shortcuts and dead ends that let a later round pass over some of that work |
-| 4 | A lookup that's blocked on a new key lists it, and the list loses none until it's taken. | That looking ahead reaches every lookup that it could, and that each list is passed to the ledgers |
-| 1 | If `list_of`, `record_of`, `append` or `first` gives a value, it has the right parts in the right order. A sort's is as long as its list, has each of those items, and is in order. A join of texts and ints gives just the right bytes. | That ties and repeats are kept as they were by a sort, when each of these faults or is missing, and that they're given the right operands |
-| 10 | If a lookup of a joined text gives a value, it's the ledger's answer for the equal text. It only lists the text as new if the run has no equal one, and then always does. | That the new text reaches its ledger, and all other uses of a built value |
-| 11 | An op that builds a value leaves every register that's in use as it was, except the one that it writes. Stet itself keeps a shared value from changing under its other holders. | That the compiler says rightly which registers are in use |
-| 13 | A join is too large exactly when it would have 1,000,000 bytes or more. A built list or record has fewer parts than that, and the weight and depth that are counted for it are within the limits. | That those are counted rightly |
+| 1 | Arithmetic and comparisons give the exact value or the right fault, and a branch that's decided goes the right way. | The same for operands that a script built, and the counting of loops |
+| 1 | A lookup gives the answer that's recorded for its key. It only waits if there's none yet, and only faults if the key was given up on or isn't an int or a text. A text reads back as it was stored. | That each answer is recorded as you gave it, and that a job wakes when its batch is returned |
+| 1 | A value that's saved for a parked job comes back the same, unless the script built it, and looking ahead doesn't change it. Recording a job's result or fault affects only the jobs that are like it. | That built values come back too, and that the right values are saved for each job |
+| 1 | If `list_of`, `record_of`, `append` or `first` gives a value, it has the right parts in the right order. A join of texts and ints gives just the right bytes. | When each of these faults or is missing |
+| 1 | If a sort builds a new list, that's in order, is as long as the old one and has each of its items. | That it builds one whenever it should, and keeps ties and repeats as they were |
+| 3 | An undecided branch takes neither arm. Looking ahead only goes on from a point that the script can't finish without reaching, and whatever may be assigned on the way there counts as missing. Only a lookup whose key is known asks for a key. | The ways in which a later round saves time by passing over some of that work |
+| 4 | A lookup that meets a new key adds it to a list of requests, which loses none. | That looking ahead reaches every lookup that it could, and that the run records each list's keys as wanted |
+| 10 | If a lookup of a joined text gives a value, it's the answer for the equal text. It asks for the text as a new one exactly when the run has no equal one. | That the new text is then sent, and all other uses of a built value |
+| 11 | Building a value changes no variable that's in use, except the one that it's assigned to. Stet itself keeps a shared value from changing under its other holders. | That the compiler says rightly which variables are in use |
+| 13 | A join is too large exactly when it would have 1,000,000 bytes or more. A built list or record has fewer parts than that, and the weight and depth that are counted for it are within the limits. | That those are counted rightly, and that a list or a record within the limits is never refused |
 
 ### Only tested
 These have examples, and most have random scripts that are compared with the plain interpreters in tests/:
 - Each job gets the result or the fault that it would get alone, even when jobs start late and batches come back out of order (1).
 - A key is sent only if the script will want it, or else fault, whatever the missing answers are (3).
 - Each round has all the keys that "What shares a round" allows, in the order that running every job from the top would find them (4).
-- A parked job's frame doesn't grow with its lookups, and it only keeps a second one if it has looked more than 64 passes past its last open key (5). The bytes above were measured by hand.
+- A parked job's saved registers don't grow with its lookups, and it only keeps a second set if it has looked more than 64 passes past its last open key (5). The bytes above were measured by hand.
 - A built value behaves as one from the host would (10), and is too large just when the limits say (13).
 - What a job drops, or builds while it's looking ahead, isn't kept (12, 14). test/building.stet checks the peak memory.
-- No key is sent for a cancelled job (15), it doesn't keep the run from being done, and the jobs that are like it still get their results.
+- No key is sent for a cancelled job (15), it doesn't keep the run from being done, and the other jobs still get their results, even those that are like it.
 - What was parked for a cancelled job is freed (17). test/cancelling.stet checks the peak memory.
 
 tests/mix_ups.tests hands two runs each other's batches and ids, among random calls. It tests that neither those mistakes nor the runs' numbers change any batch or result (8), and that nothing panics if the numbers are the same (9).
 
-Random scripts are small, so tests/sizes.tests and tests/wide.tests have long loops, many jobs, many variables and wide records. All of those run on one thread. test/waves.stet checks its batches and results on several, and the proofs assume that parallel work gives what a plain loop would.
+Random scripts are small, so tests/sizes.tests and tests/wide.tests have long loops, many jobs, many variables and wide records. All of those run on one thread. test/waves.stet checks its batches and results on several.
 
 ### Checked at run time
 The runtime's indexes and counts are checked as it runs. So is that each key in a batch is an int or a text that the run has stored. A failed check panics.
