@@ -1,0 +1,82 @@
+// Runs long chains of lookups, and checks each round's batches, the result and the time.
+// Give it the name of one load to measure that alone.
+
+import lookahead { Batch, Key, Run, Value }
+import lookahead/script {
+  Script, Statement, assign, emit, for_range, get, int, let, lookup, stop, when,
+}
+
+// Each load should take 2 s at most, but the machine may be busy. If its time grew with the square
+// of its length, it would take a minute or more.
+const time_limit = 6s
+
+// Each source that a round asks, with its one key.
+type Round = List<(Text, Int)>
+
+fn fetch(key: Int) -> Value { :int(key + 1) }
+
+fn is_round(batches: [Batch], round: Round) -> Bool {
+  batches.size == round.size and round.size.all_below(at => {
+    batches[at].source == round[at].0 and batches[at].keys == [Key.int(round[at].1)]
+  })
+}
+
+fn measure(name: Str, script: Script, arguments: [Value], rounds: [Round], result: [Value]) {
+  if Env.args() is [only] and only != name { return }
+
+  began = Clock.monotonic()
+  var run = Run.new(max_loop_passes: 100_000_000, number: 1), in_host = 0s
+  job = run.start(run.load(script), arguments)
+  for round in rounds {
+    batches = run.next_round()
+    asked = Clock.monotonic()
+    if asked - began - in_host > time_limit { panic("{name} took too long") }
+    if not is_round(batches, round) { panic("{name} sent the wrong batches") }
+
+    answers = round.map(((_, key)) => fetch(key))
+    in_host += Clock.monotonic() - asked
+    for at, batch in batches { run.answer(batch, answers[at..=at]) }
+  }
+
+  if not run.next_round().is_empty() { panic("{name} has too many rounds") }
+  Console.print("{name}: {(Clock.monotonic() - began - in_host).ms()} ms")
+  if run.outcome(job) != :finished(result) { panic("{name} has a wrong result") }
+}
+
+const link_count = 50_000
+const nanoseconds = 1_800_000_000_000_000_000
+
+fn first_value(name: Str) -> Value {
+  match name {
+    "route" => :list([])
+    "at" => :int(0)
+    else => :bool(true)
+  }
+}
+
+// Gathers a chain into "route", with these parameters and then these variables.
+fn measure_gathering(parameters: [Text], variables: [Text]) {
+  pass = [assign("at", lookup("next", get("at"))), assign("route", get("route").append(get("at")))]
+  start: List<Statement> = variables.map(name => let(name, :constant(first_value(name))))
+    + [for_range("n", int(0), int(link_count), pass), emit(get("route"))]
+
+  order = (parameters + variables.map(name => "let-{name}")).join("-")
+  arguments = parameters.map(name => first_value(name))
+  route = Value.list(List.filled_by(link_count, n => :int(n + 1)))
+  var rounds = List<Round>.filled_by(link_count, n => [("next", n)])
+
+  stopping = start + [when(get("quick"), [stop()]), emit(lookup("fees", int(1)))]
+  measure("stop-{order}", Script { parameters, body: stopping }, arguments, rounds, [route])
+
+  rounds[0].push(("rates", nanoseconds))
+  timed = Script { parameters, body: start + [emit(lookup("rates", int(nanoseconds)))] }
+  measure("large-key-{order}", timed, arguments, rounds, [route, :int(nanoseconds + 1)])
+}
+
+fn main() {
+  measure_gathering(["route", "at", "quick"], [])
+  measure_gathering(["at", "route", "quick"], [])
+  measure_gathering(["quick", "at", "route"], [])
+  measure_gathering([], ["route", "at", "quick"])
+  measure_gathering([], ["at", "route", "quick"])
+}
