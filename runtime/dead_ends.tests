@@ -1,0 +1,80 @@
+// How far a job looks ahead over a whole run. It's counted in passes, so it's the same on any
+// machine.
+
+import ../script {
+  Expr, Script, Statement, assign, bool, emit, get, int, join, list_of, lookup, record_of, stop,
+  when,
+}
+import random
+import ../tests/data { Data, requests_in }
+import ../tests/scripts { building_chain, random_chain }
+import ./built { Item }
+import ./compiler
+import ./machine { Machine }
+import ./scouting { Notes }
+import ./words { Cells }
+import ./world { World }
+
+// Runs one job with no notes, answering each batch at once. Its arguments are all 1.
+fn passes_looked_ahead(script: Script, data: Data, max_passes: Int) -> Int {
+  var world = World.new(run_number: 1), items = List<Item>(), dead_end: Box<DeadEnd>? = none
+  program = compiler.compile(script, edit world)
+  var machine = Machine.new(program), passes = 0
+  machine.place.passes_left = max_passes
+  for at in 0..program.parameter_count { machine.registers.set(at, words.int(1)) }
+  loop {
+    pause = machine.advance(program, world, edit items) catch _ { return passes }
+    if pause is :finished { return passes }
+
+    (place, frame_size) = (machine.place, program.code[machine.place.at].in_use)
+    var saved = Cells.new()
+    machine.registers.save(0, frame_size, edit saved)
+    machine.registers.save_built(frame_size, edit items)
+    cells = Cells.new()
+    notes = Notes { cells, first: 0, end: 0 }
+    scouting.look_ahead(edit machine, program, world, edit dead_end, notes, edit saved, room: 0)
+    passes += place.passes_left - machine.place.passes_left
+    machine.resume(place, saved, 0, frame_size)
+    machine.registers.restore_built(frame_size, edit items)
+
+    var requests = machine.take_requests()
+    world.store_keys(edit requests, machine.take_new_texts())
+    world.ask(requests)
+    for batch in world.send_all() {
+      answers = requests_in(batch).filter_map(request => data.fetch(request))
+      _ = if answers.is_empty() { world.give_up(batch) } else { world.answer(batch, answers) }
+    }
+  }
+}
+
+const large = int(Int.max_value())
+
+// Each has an op that the quick interpreter leaves to the other, with a lookup after it.
+const unusual_endings: List<Statement> = [
+  when(bool(true), [stop()]),
+  emit(lookup("ints", large)),
+  emit(Expr.constant(:record([("n", :int(Int.max_value()))])).field("n")),
+  emit(Expr.constant(:list([])).sort_by("n")),
+  emit(large.minus(int(1))),
+]
+
+test "the order of a script's variables doesn't change how far it looks ahead" (seed: u64) {
+  var rng = random.new(seed)
+  chain = if rng.chance(0.8) { random_chain(edit rng) } else { building_chain(edit rng) }
+  start = [
+    assign("list", list_of([int(1)])),
+    assign("record", record_of([])),
+    assign("text", join([])),
+    assign("large", large),
+  ]
+
+  ending = [unusual_endings[rng.below(unusual_endings.size)], emit(lookup("ints", int(0)))]
+  body = start + chain.body + ending
+  var parameters: List<Text> = ["argument", "list", "record", "text", "large"]
+  passes = passes_looked_ahead(Script { parameters, body }, Data { seed }, max_passes: 1000)
+  for _ in 0..2 {
+    rng.shuffle(edit parameters)
+    expect passes_looked_ahead(Script { parameters, body }, Data { seed }, max_passes: 1000)
+      == passes
+  }
+}
