@@ -70,8 +70,17 @@ fn Machine.run_any_op(edit self, op: Op, program: Program, world: World) -> Paus
 
 // If it doesn't, and doesn't fault, the words that it leaves follow from those that it began with.
 fn Machine.may_read_built(self, op: Op) -> Bool {
-  op.code is not :move | :size | :open_list | :list | :record | :join | :append | :first
-    and (@registers.get(op.left).is_built() or @registers.get(op.right).is_built())
+  match op.code {
+    :move | :size | :open_list | :list | :record | :join | :append | :first => false
+    // An op has register 0 in place of an operand that it doesn't use.
+    :stop | :jump | :repeat | :emit => false
+    :field | :sort | :lookup | :if_true | :if_false => @registers.get(op.left).is_built()
+    :add | :subtract | :multiply | :divide | :remainder | :less | :at_most | :greater | :at_least
+        | :equal | :item | :if_less | :if_at_most | :if_greater | :if_at_least | :if_equal
+        | :if_unequal | :next_item | :next_number => {
+      @registers.get(op.left).is_built() or @registers.get(op.right).is_built()
+    }
+  }
 }
 
 fn Machine.build(edit self, op: Op, heap: Heap) fails Fault {
