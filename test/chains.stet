@@ -7,13 +7,19 @@ import lookahead/script {
 }
 
 // Each load should take 2 s at most, but the machine may be busy. If its time grew with the square
-// of its length, it would take a minute or more.
+// of its length, it would take 13 s or more.
 const time_limit = 6s
 
 // Each source that a round asks, with its one key.
 type Round = List<(Text, Int)>
 
-fn fetch(key: Int) -> Value { :int(key + 1) }
+const stop_count = 1000
+
+// The stops are in a ring, and a stop's distances say how far forward each one is.
+fn fetch(source: Str, key: Int) -> Value {
+  if source != "distances" { return :int(key + 1) }
+  :list(List.filled_by(stop_count, to => :int((to - key - 1).floor_mod(stop_count) + 1)))
+}
 
 fn is_round(batches: [Batch], round: Round) -> Bool {
   batches.size == round.size and round.size.all_below(at => {
@@ -33,7 +39,7 @@ fn measure(name: Str, script: Script, arguments: [Value], rounds: [Round], resul
     if asked - began - in_host > time_limit { panic("{name} took too long") }
     if not is_round(batches, round) { panic("{name} sent the wrong batches") }
 
-    answers = round.map(((_, key)) => fetch(key))
+    answers = round.map(((source, key)) => fetch(source, key))
     in_host += Clock.monotonic() - asked
     for at, batch in batches { run.answer(batch, answers[at..=at]) }
   }
@@ -73,7 +79,27 @@ fn measure_gathering(parameters: [Text], variables: [Text]) {
   measure("large-key-{order}", timed, arguments, rounds, [route, :int(nanoseconds + 1)])
 }
 
+// Goes to the nearest stop again and again, and counts its steps.
+fn measure_route() {
+  distance = get("distances").item(get("to"))
+  pass = [
+    let("distances", lookup("distances", get("at"))),
+    let("least", int(Int.max_value())),
+    for_range("to", int(0), int(stop_count), [
+      when(distance.less_than(get("least")), [assign("least", distance), assign("at", get("to"))]),
+    ]),
+    emit(get("at")),
+    assign("count", get("count").plus(int(1))),
+  ]
+
+  body = [let("count", int(0)), for_range("n", int(0), int(stop_count), pass), emit(get("count"))]
+  rounds = List<Round>.filled_by(stop_count, n => [("distances", n)])
+  result = List.filled_by(stop_count, n => Value.int((n + 1) % stop_count)) + [:int(stop_count)]
+  measure("counted-route", Script { parameters: ["at"], body }, [:int(0)], rounds, result)
+}
+
 fn main() {
+  measure_route()
   measure_gathering(["route", "at", "quick"], [])
   measure_gathering(["at", "route", "quick"], [])
   measure_gathering(["quick", "at", "route"], [])
