@@ -2,8 +2,8 @@
 // machine.
 
 import ../script {
-  Expr, Script, Statement, assign, bool, emit, get, int, join, list_of, lookup, record_of, stop,
-  when,
+  Expr, Script, Statement, assign, bool, emit, for_range, get, int, join, let, list_of, lookup,
+  record_of, repeat_while, stop, when,
 }
 import random
 import ../tests/data { Data, requests_in }
@@ -77,4 +77,50 @@ test "the order of a script's variables doesn't change how far it looks ahead" (
     expect passes_looked_ahead(Script { parameters, body }, Data { seed }, max_passes: 1000)
       == passes
   }
+}
+
+// A loop that counts its passes, each of which needs the answers from the one before.
+data Route {
+  inner_passes: Int where 0 <= it <= 300,
+  lookups_per_pass: Int where 1 <= it <= 3,
+  // How many of the answers before the last it has in variables.
+  history: Int where 0 <= it <= 2,
+  is_while: Bool,
+  gathers: Bool,
+}
+
+const route_length = 200
+
+fn Route.script(self) -> Script {
+  var pass = List<Statement>()
+  for n in reverse 0..@history { pass.push(assign("at{n + 1}", get("at{n}"))) }
+  for n in 0..@lookups_per_pass {
+    key = get("at0").plus(get("count").times(int(100))).plus(int(20 * n))
+    pass.push(assign("at0", lookup("ints", key)))
+  }
+
+  if @gathers { pass.push(assign("all", get("all").append(get("at0")))) }
+  pass.push(for_range("inner", int(0), int(@inner_passes), []))
+  pass.push(assign("count", get("count").plus(int(1))))
+
+  var body = List.filled_by(@history + 1, n => let("at{n}", int(0)))
+  body.append([let("count", int(0)), let("all", list_of([]))])
+  body.push(
+    if @is_while {
+      repeat_while(get("count").less_than(int(route_length)), pass)
+    } else {
+      for_range("n", int(0), int(route_length), pass)
+    }
+  )
+
+  Script { parameters: [], body }
+}
+
+// Looking ahead to the end in each round would go through half of the route, on average.
+test "a round of a chain only looks a few passes ahead, however long each pass is" (route: Route) {
+  set_time_limit(120s)
+  pass_length = route.inner_passes + 1
+  rounds = route_length * route.lookups_per_pass
+  per_round = passes_looked_ahead(route.script(), Data { seed: 1 }, max_passes: 100_000) / rounds
+  expect per_round <= 30 + 16 * pass_length
 }
