@@ -3,7 +3,7 @@
 // If each pass of a loop needs the answer from the one before, n passes take n rounds. Looking
 // ahead to the end in each of them would take about n * n / 2 passes, and find nothing. So such a
 // job remembers a state from which that found nothing, and turns back when it gets there again.
-// The state is about √n passes ahead, so it's near enough to reach and far enough to last.
+// All that follows it is barren too, so each turn moves it on, to keep it ahead of the job.
 //
 // It only has the outlines of built values, so it still matches once a list's missing items have
 // come. That's sound as long as the look ahead used no more than their outlines from there on.
@@ -16,13 +16,22 @@ import ./words { Word }
 // A shorter stretch isn't worth a second frame's memory.
 const min_barren_passes = 64
 
-// How far ahead a job's first dead end is, before it knows how long the stretch is.
+// How far ahead a job keeps its dead end, until that has proved too near.
 const first_distance = 8
 
 // A state from which looking ahead meets only keys that have been settled. Answers are final, so
 // that's true for the rest of the run. If it ends because it runs out of passes, that's only known
 // for a job that has no more of them left.
-pub type DeadEnd { place: Place, frame: List<Word>, runs_out: Bool, next_distance: Int }
+pub type DeadEnd {
+  place: Place,
+  frame: List<Word>,
+  runs_out: Bool,
+  // Whether the way on may read a built value. If so, outlines can't stand for its later states.
+  may_read: Bool,
+  // How many passes the stretch had, when it was last gone through to its end.
+  length: Int,
+  next_distance: Int,
+}
 
 // What one look ahead has seen.
 pub type Trail {
@@ -35,6 +44,8 @@ pub type Trail {
   noted_place: Place = Place { at: 0, passes_left: 0 },
   noted_frame: List<Word> = [],
   has_noted_outline: Bool = false,
+  has_read_since: Bool = false,
+  pub readonly has_jumped: Bool = false,
 }
 
 pub fn Trail.new(take known: Box<DeadEnd>?) -> Trail {
@@ -45,10 +56,16 @@ pub fn Trail.new(take known: Box<DeadEnd>?) -> Trail {
 // Begins a new stretch.
 pub fn Trail.restart(edit self, passes_left: Int) { @barren_from = passes_left }
 
+// Begins one after using old notes, which don't say what was read in the passes that they cover.
+pub fn Trail.jump(edit self, passes_left: Int) {
+  @restart(passes_left)
+  @has_jumped = true
+}
+
 // Notes a step that may go another way for another built value with the same outline.
 pub fn Trail.note_reading(edit self, passes_left: Int) {
   if @has_noted_outline { @restart(passes_left) }
-  @has_noted_outline = false
+  (@has_noted_outline, @has_read_since) = (false, true)
 }
 
 // A pass has to be noted if it ends with no more passes left than this, before it's counted.
@@ -57,23 +74,23 @@ pub inline fn Trail.watched_passes(self, passes_left: Int) -> Int {
   if @barren_from - passes_left < @distance { max(@barren_from - @distance + 1, 0) } else { 0 }
 }
 
-// Notes the start of a pass, and returns whether there's nothing to find beyond it.
+// Notes the start of a pass, and returns whether to turn back. That's once it has both reached the
+// dead end that it knew, and noted the next.
 pub fn Trail.note_pass(edit self, place: Place, registers: Registers, frame_size: Size) -> Bool
     fails Fault {
-  if @known is some(known) and known.value.covers(place, registers) {
-    @has_reached_known = true
-    if known.value.runs_out { fail :too_many_passes }
-    return true
-  }
-
-  if @barren_from - place.passes_left == @distance {
+  barren_passes = @barren_from - place.passes_left
+  if barren_passes == @distance {
     @noted_place = place
     @noted_frame.clear()
     for at in 0..frame_size { @noted_frame.push(registers.get(at)) }
-    @has_noted_outline = registers.has_built(0, frame_size)
+    (@has_noted_outline, @has_read_since) = (registers.has_built(0, frame_size), false)
   }
 
-  false
+  known = @known else return false
+  @has_reached_known = @has_reached_known or known.value.covers(place, registers)
+  if not @has_reached_known or barren_passes < @distance { return false }
+  if known.value.runs_out { fail :too_many_passes }
+  true
 }
 
 fn DeadEnd.covers(self, place: Place, registers: Registers) -> Bool {
@@ -83,13 +100,35 @@ fn DeadEnd.covers(self, place: Place, registers: Registers) -> Bool {
 
 // Returns what's worth remembering, once the look ahead has ended.
 pub fn Trail.dead_end(take self, passes_left: Int, has_run_out: Bool) -> Box<DeadEnd>? {
-  if @has_reached_known { return take @known }
   barren_passes = @barren_from - passes_left
+  may_read = @has_read_since or @has_jumped
+  if @has_reached_known and edit @known is some(known) {
+    edit dead_end = known.value
+    dead_end.next_distance = after_reaching(@distance, dead_end.length)
+    if barren_passes >= @distance and not (@has_noted_outline and dead_end.may_read) {
+      (dead_end.place, dead_end.frame) = (@noted_place, take @noted_frame)
+      dead_end.may_read = dead_end.may_read or may_read
+    }
+
+    return take @known
+  }
+
   if barren_passes <= max(min_barren_passes, @distance) { return none }
   Box.of(DeadEnd {
     place: @noted_place,
     frame: take @noted_frame,
     runs_out: has_run_out,
-    next_distance: barren_passes.isqrt(),
+    may_read,
+    length: barren_passes,
+    next_distance: if @known is none { @distance } else { after_missing(@distance, barren_passes) },
   })
+}
+
+// Each turn costs the distance, but a turn that misses the dead end costs the whole length. So a
+// miss doubles the distance, and it shrinks back over as many turns as would cost that miss again.
+// At √length or less, it stays as it is.
+fn after_missing(distance: Int, length: Int) -> Int { max(2 * distance, length.isqrt()) }
+
+fn after_reaching(distance: Int, length: Int) -> Int {
+  distance - distance / (length / distance + 2)
 }

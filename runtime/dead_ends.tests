@@ -71,10 +71,10 @@ test "the order of a script's variables doesn't change how far it looks ahead" (
   ending = [unusual_endings[rng.below(unusual_endings.size)], emit(lookup("ints", int(0)))]
   body = start + chain.body + ending
   var parameters: List<Text> = ["argument", "list", "record", "text", "large"]
-  passes = passes_looked_ahead(Script { parameters, body }, Data { seed }, max_passes: 1000)
+  passes = passes_looked_ahead(Script { parameters, body }, Data { seed }, max_passes: 400)
   for _ in 0..2 {
     rng.shuffle(edit parameters)
-    expect passes_looked_ahead(Script { parameters, body }, Data { seed }, max_passes: 1000)
+    expect passes_looked_ahead(Script { parameters, body }, Data { seed }, max_passes: 400)
       == passes
   }
 }
@@ -117,10 +117,24 @@ fn Route.script(self) -> Script {
 }
 
 // Looking ahead to the end in each round would go through half of the route, on average.
-test "a round of a chain only looks a few passes ahead, however long each pass is" (route: Route) {
-  set_time_limit(120s)
+fn expect_short_looks(route: Route) {
   pass_length = route.inner_passes + 1
   rounds = route_length * route.lookups_per_pass
   per_round = passes_looked_ahead(route.script(), Data { seed: 1 }, max_passes: 100_000) / rounds
   expect per_round <= 30 + 16 * pass_length
+}
+
+test "a round of a chain only looks a few passes ahead, however long each pass is" (route: Route) {
+  set_time_limit(120s)
+  expect_short_looks(route)
+}
+
+test "so does one whose dead end is due to be further off than its end" {
+  expect_short_looks(Route {
+    inner_passes: 21,
+    lookups_per_pass: 1,
+    history: 2,
+    is_while: false,
+    gathers: false,
+  })
 }

@@ -41,8 +41,6 @@ type Scout {
   trail: Trail,
   // The new notes have to end by this cell.
   limit: Size,
-  // Old notes only give a bound on the passes, so with them a scout may run out too soon.
-  has_used_notes: Bool = false,
 }
 
 // Asks for every key that a blocked script is already sure to want. This overwrites its registers,
@@ -75,7 +73,9 @@ pub fn look_ahead(
   step = scout.finish(edit machine, step)
 
   if step is :out_of_passes and saved.size() > header { saved.set(header, words.nothing) }
-  if step is :out_of_passes and scout.has_used_notes {
+
+  // Old notes only give a bound on the passes, so with them a scout may run out too soon.
+  if step is :out_of_passes and scout.trail.has_jumped {
     machine.resume(place, saved, header - frame_size, frame_size)
     machine.registers.restore_built(frame_size, edit held)
     scout.trail = Trail.new(none)
@@ -117,8 +117,7 @@ fn Scout.go_through(
     passes = notes.cells.get_count(notes.first + 2)
     if passes <= passes_left {
       machine.place.passes_left -= passes
-      @trail.restart(machine.place.passes_left)
-      @has_used_notes = true
+      @trail.jump(machine.place.passes_left)
       frontier = max(start, notes.cells.get_count(notes.first + 1))
       next = notes.first + header_size
     }
