@@ -60,6 +60,32 @@ fn measure_wave(name: Str, store_count: Int, order: [Int]) {
   if not order.all(n => run.outcome(jobs[n]) is :cancelled) { panic("{name} has a wrong outcome") }
 }
 
+// Each job has a script of its own. Asks whether the run is done after cancelling each of these.
+fn measure_scripts(name: Str, order: [Int]) {
+  if not is_wanted(name) { return }
+
+  var run = Run.new(max_loop_passes: 10, number: 1)
+  jobs = List.filled_by(job_count, n => {
+    script = run.load(Script { parameters: [], body: [emit(lookup("slow", int(n)))] })
+    run.start(script, [])
+  })
+
+  if not is_only(run.next_round(), "slow", List.filled_by(job_count, n => n)) {
+    panic("{name} didn't ask for every key")
+  }
+
+  began = Clock.monotonic()
+  for done, n in order {
+    if not run.cancel(jobs[n]) or run.is_done() != (done + 1 == job_count) {
+      panic("{name} went wrong at job {n}")
+    }
+
+    if Clock.monotonic() - began > time_limit { panic("{name} took too long") }
+  }
+
+  Console.print("{name}: {order.size} jobs cancelled in {(Clock.monotonic() - began).ms()} ms")
+}
+
 // One run takes wave after wave of jobs, which each emit 2,000 values and build a list of as many.
 // They all wait for a batch that never comes, and are cancelled.
 fn measure_memory() {
@@ -96,4 +122,7 @@ fn main() {
   measure_wave("alike", store_count: 100, order: order)
   rng.shuffle(edit order)
   measure_wave("shuffled", store_count: job_count, order: order)
+
+  measure_scripts("scripts", List.filled_by(job_count, n => n))
+  measure_scripts("scripts-backward", List.filled_by(job_count - 1, n => job_count - 1 - n))
 }
