@@ -5,6 +5,7 @@
 
 pub module
 
+import cost
 import ./runtime/bytecode { Place }
 import ./runtime/compiler
 import ./runtime/faults
@@ -239,6 +240,9 @@ pub fn Run.cancel(edit self, id: JobId) -> Bool fails Refusal {
 
 // Whether every job has finished, faulted or been cancelled.
 pub fn Run.is_done(self) -> Bool {
+  // It takes no longer in a large run than in a small one.
+  claim cost.steps() <= 10
+
   @jobs_seen + @unseen_cancelled >= @job_count and @lots.all(lot => lot.is_done())
 }
 
