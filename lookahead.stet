@@ -30,6 +30,8 @@ pub unique type Run {
   lots: List<Lot> = [],
   max_loop_passes: Int,
   job_count: u32 = 0,
+  // How many tasks are running, in all the lots.
+  running_count: Int = 0,
   // How many jobs had been started before the last round. The others have no result or fault
   // yet, even if they share a task that has.
   jobs_seen: u32 = 0,
@@ -55,6 +57,7 @@ pub unique type Run {
       if (old self).has_job(id) { @has_job(id) }
     }
   }
+  claim @running_count == @lots.sum(lot => lot.tasks.running_count)
   claim @jobs_seen <= @job_count and every parts in @cancelled { parts.0 < @job_count }
   // A job that has been cancelled stays cancelled.
   claim every method {
@@ -156,7 +159,9 @@ pub fn Run.start(edit self, script: ScriptId, arguments: [Value]) -> JobId
   if arguments.size != expected { fail WrongArgumentCount { expected, given: arguments.size } }
 
   start = Place { at: 0, passes_left: @max_loop_passes }
+  was_running = lot.tasks.running_count
   task = lot.add(start, @world.store_each(arguments))
+  @running_count += lot.tasks.running_count - was_running
   @job_count += 1
   JobId { run_number: @world.run_number, number: @job_count - 1, script: script.number, task }
 }
@@ -183,7 +188,9 @@ pub fn Run.next_round(edit self) -> List<Batch> {
     invariant @lots[..at].sum(Lot.notes_size) <= room * (old @lots)[..at].sum(Lot.task_count)
     invariant every n in 0..@lots.size { @lots[n].tasks.keeps_ended((old @lots)[n].tasks) }
 
+    was_running = lot.tasks.running_count
     lot.take_turns(edit @world, rung, room)
+    @running_count += lot.tasks.running_count - was_running
   }
 
   @world.send_all()
@@ -233,7 +240,12 @@ pub fn Run.cancel(edit self, id: JobId) -> Bool fails Refusal {
   if not @has_job(id) { fail :not_from_this_run }
   if @ending(id) is not :running { return false }
 
-  if not @lots[id.script].cancel_job(id.task) { @cancelled.put(id.parts()) }
+  if @lots[id.script].cancel_job(id.task) {
+    @running_count -= 1
+  } else {
+    @cancelled.put(id.parts())
+  }
+
   if id.number >= @jobs_seen { @unseen_cancelled += 1 }
   true
 }
@@ -243,7 +255,7 @@ pub fn Run.is_done(self) -> Bool {
   // It takes no longer in a large run than in a small one.
   claim cost.steps() <= 10
 
-  @jobs_seen + @unseen_cancelled >= @job_count and @lots.all(lot => lot.is_done())
+  @jobs_seen + @unseen_cancelled >= @job_count and @running_count == 0
 }
 
 pub fn Run.outcome(self, id: JobId) -> Outcome fails Refusal {

@@ -106,8 +106,6 @@ pub fn Lot.parked_count(self) -> Int {
   @rows.sum(row => row.parked.size)
 }
 
-pub fn Lot.is_done(self) -> Bool { @tasks.running_count == 0 }
-
 // Returns the number of the task that will give a new job its result.
 pub fn Lot.add(edit self, start: Place, arguments: [Word]) -> u32 {
   claim @tasks.all.get(result) == arguments and @tasks.ending(result) is not :cancelled

@@ -1,6 +1,8 @@
 import ../script { Expr, Script, assign, emit, for_range, get, int, let, list_of, lookup }
 import ./compiler
 
+fn Lot.is_done(self) -> Bool { @tasks.running_count == 0 }
+
 // Parks one job in a loop that looks up `key` in each pass, and keeps the answer in "last".
 fn park(edit world: World, passes: Int, take key: Expr, room: u32 = 0) -> Lot {
   body = [
