@@ -1,0 +1,65 @@
+// Runs a chain of lookups while other jobs wait for a batch that stays out, and checks the results
+// and the time. Give it the name of one load to measure that alone.
+
+import lookahead { Batch, JobId, Key, Outcome, Run, Value }
+import lookahead/script { Expr, Script, Statement, assign, emit, for_range, get, int, let, lookup }
+
+// Each load should take about a second at most, but the machine may be busy. If the sleeping jobs
+// cost time in each round, it would take 13 s or more.
+const time_limit = 6s
+
+const key_count = 200_000
+
+fn is_wanted(name: Str) -> Bool { Env.args() is not [only] or only == name }
+
+fn new_run() -> Run { Run.new(max_loop_passes: 100_000_000, number: 1) }
+
+fn serve(edit run: Run, batch: Batch) {
+  run.answer(batch, batch.keys.map(key => {
+    :int(n) = key else panic("every key here is an int")
+    Value.int(n + 1)
+  }))
+}
+
+fn finished(numbers: [Int]) -> Outcome { :finished(numbers.map(Value.int)) }
+
+// Keeps the batches of "slow" out until `chain` has finished with `end`, and then finishes the run.
+fn measure(name: Str, edit run: Run, chain: JobId, end: Int, take slow: List<Batch> = []) {
+  began = Clock.monotonic()
+  while run.outcome(chain) is :running {
+    for batch in take run.next_round() {
+      if batch.source == "slow" { slow.push(batch) } else { serve(edit run, batch) }
+    }
+
+    if Clock.monotonic() - began > time_limit { panic("{name} took too long") }
+  }
+
+  if run.outcome(chain) != finished([end]) or slow.size != 1 { panic("{name} went wrong") }
+  serve(edit run, slow[0])
+  if not run.next_round().is_empty() or not run.is_done() { panic("{name} didn't finish") }
+  Console.print("{name}: {(Clock.monotonic() - began).ms()} ms")
+}
+
+// Follows a chain from 0, runs `rest`, and emits where the chain ended.
+fn after_chain(take links: Expr, take rest: List<Statement>) -> List<Statement> {
+  chain = for_range("n", int(0), links, [assign("at", lookup("next", get("at")))])
+  [let("at", int(0)), chain] + rest + [emit(get("at"))]
+}
+
+const slow_keys = for_range("n", int(0), get("keys"), [emit(lookup("slow", get("n")))])
+
+fn measure_same_script() {
+  if not is_wanted("same-script") { return }
+
+  var run = new_run()
+  body = after_chain(get("links"), [slow_keys])
+  script = run.load(Script { parameters: ["links", "keys"], body })
+  chain = run.start(script, [:int(20_000), :int(0)])
+  sleeper = run.start(script, [:int(0), :int(key_count)])
+  measure("same-script", edit run, chain, 20_000)
+  if run.outcome(sleeper) != finished(List.filled_by(key_count, n => n + 1) + [0]) {
+    panic("same-script has a wrong result")
+  }
+}
+
+fn main() { measure_same_script() }
