@@ -2,7 +2,9 @@
 // and the time. Give it the name of one load to measure that alone.
 
 import lookahead { Batch, JobId, Key, Outcome, Run, Value }
-import lookahead/script { Expr, Script, Statement, assign, emit, for_range, get, int, let, lookup }
+import lookahead/script {
+  Expr, Script, Statement, assign, emit, for_range, get, int, let, list_of, lookup, when,
+}
 
 // Each load should take about a second at most, but the machine may be busy. If the sleeping jobs
 // cost time in each round, it would take 13 s or more.
@@ -62,4 +64,34 @@ fn measure_same_script() {
   }
 }
 
-fn main() { measure_same_script() }
+// Each of a chain's neighbors runs `holding`, and is left with much to keep while it sleeps. They
+// start once the keys are out, so that they have room for notes.
+fn measure_neighbors(name: Str, take holding: List<Statement>) {
+  if not is_wanted(name) { return }
+
+  var run = new_run()
+  _ = run.start(run.load(Script { parameters: ["keys"], body: [slow_keys] }), [:int(key_count)])
+  slow = run.next_round()
+
+  body = after_chain(get("links"), [when(get("keys").greater_than(int(0)), holding)])
+  script = run.load(Script { parameters: ["links", "keys"], body })
+  for n in 1..=15 { _ = run.start(script, [:int(0), :int(30_000 + n)]) }
+  chain = run.start(script, [:int(20_000), :int(0)])
+  for n in 16..=30 { _ = run.start(script, [:int(0), :int(30_000 + n)]) }
+  measure(name, edit run, chain, 20_000, slow)
+}
+
+fn measure_all_that_a_job_holds() {
+  wait = emit(lookup("slow", int(0)))
+  measure_neighbors("notes", [slow_keys])
+  measure_neighbors("variables", List.filled_by(20_000, n => let("v{n}", int(n))) + [wait])
+  measure_neighbors("emitted", [for_range("n", int(0), get("keys"), [emit(get("n"))]), wait])
+
+  gather = for_range("n", int(0), get("keys"), [assign("all", get("all").append(get("n")))])
+  measure_neighbors("built", [let("all", list_of([])), gather, wait])
+}
+
+fn main() {
+  measure_same_script()
+  measure_all_that_a_job_holds()
+}
