@@ -22,6 +22,10 @@ const rows_at_once = 32
 // The most ops for which a machine is so quick to make that it isn't worth keeping.
 const short_script = 64
 
+// A row's cells are all written again in each of its turns. A sleeping task that has more than this
+// many is set aside, so that its neighbors don't pay for it.
+const most_cells_copied = 64
+
 const note_cells_per_key = 16
 
 // How many cells of notes a task may keep. They only save time, so they're paid for by the run's
@@ -41,9 +45,30 @@ data Parked {
   frame_size: u32,
   notes_size: u32 = 0,
   extras: Box<Extras>? = none,
+  // Its frame and its notes, if they aren't in its row's cells.
+  aside: Box<Cells>? = none,
 }
 
 fn Parked.is_cancelled(self) -> Bool { @awaits == 0 }
+
+fn Parked.cell_count(self) -> Int { Int(@frame_size) + @notes_size }
+
+fn Parked.cells_in_row(self) -> Int {
+  if @aside is none { @cell_count() } else { 0 }
+}
+
+// Carries a task that has no turn over from its row's old cells, where it began at `first`, to the
+// new ones. It loses its notes if they're over its share, which shrinks as others start.
+fn Parked.sleep_on(edit self, before: Cells, first: Size, edit saved: Cells, room: u32) {
+  if @notes_size > room { @notes_size = 0 } else if @aside is not none { return }
+
+  aside = @aside.take()
+  cells = if aside is some(own) { own.value } else { before }
+  start = if aside is none { first } else { 0 }
+  if @cell_count() > most_cells_copied { @aside = Box.of(Cells.new()) }
+  edit target = if edit @aside is some(own) { own.value } else { saved }
+  for at in start..start + Int(@frame_size) + @notes_size { target.push(cells.get(at)) }
+}
 
 // Most parked tasks have neither of these.
 data Extras {
@@ -55,17 +80,18 @@ data Extras {
 // A few tasks that take their turns on one thread.
 type Row {
   parked: List<Parked> = [],
-  // For each in turn, the part of its frame that's in use and then its scout's notes.
+  // For each that isn't set aside, the part of its frame that's in use and then its scout's notes.
   saved: Cells = Cells.new(),
   awaits: Bells = 0,
   // The largest `notes_size` of its tasks.
   most_notes: u32 = 0,
 }
   // It has no cells but its tasks' frames and notes.
-  claim @saved.size() == @parked.sum(cell_count)
+  claim @saved.size() == @parked.sum(Parked.cells_in_row)
+  claim every task in @parked {
+    task.aside is not some(own) or own.value.size() == task.cell_count()
+  }
   claim every task in @parked { task.notes_size <= @most_notes }
-
-spec fn cell_count(task: Parked) -> Int { Int(task.frame_size) + task.notes_size }
 
 // What a row's turn has to pass on to the rest of the run.
 data Report {
@@ -98,7 +124,9 @@ pub spec fn Lot.task_count(self) -> Int { @rows.sum(row => row.parked.size) }
 // The cells that its parked tasks have, besides their frames.
 pub spec fn Lot.notes_size(self) -> Int { @rows.sum(Row.notes_size) }
 
-spec fn Row.notes_size(self) -> Int { @saved.size() - @parked.sum(task => task.frame_size) }
+spec fn Row.notes_size(self) -> Int {
+  @saved.size() + @parked.sum(task => (task.aside?.value.size() else 0) - task.frame_size)
+}
 
 pub fn Lot.parked_count(self) -> Int {
   claim result == @task_count()
@@ -228,23 +256,22 @@ fn Row.take_turns(
   var awaits: Bells = 0, most_notes: u32 = 0, has_cancelled = false
   for at in 0..@parked.size {
     invariant 0 <= kept <= at and @parked.size == old @parked.size and most_notes <= room
-    invariant saved.size() == @parked[..kept].sum(cell_count)
+    invariant saved.size() == @parked[..kept].sum(Parked.cells_in_row)
 
     edit parked = @parked[at]
-    (first, end) = (next, next + parked.frame_size + parked.notes_size)
-    next = end
+    first = next
+    next += parked.cells_in_row()
     if parked.is_cancelled() {
       has_cancelled = true
       continue
     }
 
     if parked.awaits & rung == 0 {
-      // A task's share shrinks as others start.
-      if parked.notes_size > room { parked.notes_size = 0 }
-      for cell in first..first + parked.frame_size + parked.notes_size {
-        saved.push(@saved.get(cell))
-      }
+      parked.sleep_on(@saved, first, edit saved, room)
     } else {
+      aside = parked.aside.take()
+      cells = if aside is some(own) { own.value } else { @saved }
+      start = if aside is none { first } else { 0 }
       var extras = if edit parked.extras is some(boxed) {
         replace(edit boxed.value, Extras {})
       } else {
@@ -252,7 +279,7 @@ fn Row.take_turns(
       }
 
       machine.awaits = 0
-      machine.resume(parked.place, @saved, first, parked.frame_size)
+      machine.resume(parked.place, cells, start, parked.frame_size)
       machine.registers.restore_built(parked.frame_size, edit extras.items)
       pause = machine.advance(program, world, edit extras.items) catch fault {
         report.faulted.push((parked.task, fault))
@@ -264,7 +291,7 @@ fn Row.take_turns(
         continue
       }
 
-      notes = Notes { cells: @saved, first: first + parked.frame_size, end }
+      notes = Notes { cells, first: start + parked.frame_size, end: start + parked.cell_count() }
       parked.place = machine.place
       parked.frame_size = program.code[machine.place.at].in_use
       machine.registers.save(0, parked.frame_size, edit saved)

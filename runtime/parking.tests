@@ -64,6 +64,23 @@ test "notes take no more than their room" {
   expect room - 3 <= lot.rows[0].saved.size() - 4 <= room
 }
 
+test "a large task is set aside while its neighbors have turns, with the notes that still fit" {
+  var world = World.new(run_number: 1)
+  var lot = park(edit world, 100, get("n"), room: 1000)
+  size = saved_size(lot)
+  for room in [1000, 1000, each(1000, 100)] {
+    var saved = Cells.new()
+    edit row = lot.rows[0]
+    row.parked[0].sleep_on(row.saved, 0, edit saved, u32(room))
+    row.saved = saved
+    expect (row.saved.size(), saved_size(lot)) == if room == 1000 { (0, size) } else { (4, 4) }
+  }
+
+  bell = world.answer(world.send_all()[0], List.filled(100, :nothing))
+  lot.take_turns(edit world, bell, room: 1000)
+  expect lot.is_done()
+}
+
 test "tasks that wait for the same few keys have no room for notes" {
   expect room_for_notes(key_count: 9100, task_count: 1_000_000) == 0
 }
