@@ -11,6 +11,7 @@ import lookahead/script {
 const time_limit = 6s
 
 const key_count = 200_000
+const job_count = 200_000
 
 fn is_wanted(name: Str) -> Bool { Env.args() is not [only] or only == name }
 
@@ -42,10 +43,11 @@ fn measure(name: Str, edit run: Run, chain: JobId, end: Int, take slow: List<Bat
   Console.print("{name}: {(Clock.monotonic() - began).ms()} ms")
 }
 
+const step = assign("at", lookup("next", get("at")))
+
 // Follows a chain from 0, runs `rest`, and emits where the chain ended.
 fn after_chain(take links: Expr, take rest: List<Statement>) -> List<Statement> {
-  chain = for_range("n", int(0), links, [assign("at", lookup("next", get("at")))])
-  [let("at", int(0)), chain] + rest + [emit(get("at"))]
+  [let("at", int(0)), for_range("n", int(0), links, [step])] + rest + [emit(get("at"))]
 }
 
 const slow_keys = for_range("n", int(0), get("keys"), [emit(lookup("slow", get("n")))])
@@ -91,7 +93,28 @@ fn measure_all_that_a_job_holds() {
   measure_neighbors("built", [let("all", list_of([])), gather, wait])
 }
 
+// Each job adds 50 slow answers to its own number.
+fn measure_crowd(name: Str, passes: Int, more_sources: Int) {
+  if not is_wanted(name) { return }
+
+  var run = new_run()
+  add = assign("sum", get("sum").plus(lookup("slow", get("n"))))
+  body = [for_range("n", int(0), int(50), [add]), emit(get("sum"))]
+  script = run.load(Script { parameters: ["sum"], body })
+  crowd = List.filled_by(job_count, n => run.start(script, [:int(n)]))
+
+  pass = List.filled_by(more_sources, n => let("v{n}", lookup("source {n}", get("at")))) + [step]
+  other = [let("at", int(0)), for_range("n", int(0), int(passes), pass), emit(get("at"))]
+  chain = run.start(run.load(Script { parameters: [], body: other }), [])
+  measure(name, edit run, chain, passes)
+  for n, job in crowd {
+    if run.outcome(job) != finished([n + 1275]) { panic("{name} has a wrong result") }
+  }
+}
+
 fn main() {
+  measure_crowd("crowd", passes: 50_000, more_sources: 0)
+  measure_crowd("crowd-64-sources", passes: 200, more_sources: 63)
   measure_same_script()
   measure_all_that_a_job_holds()
 }
