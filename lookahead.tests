@@ -1,7 +1,8 @@
-// How much a whole run keeps for its parked jobs.
+// How much a whole run keeps for its parked jobs, and when it runs them.
 
+import random { Rng }
 import ./runtime/parking
-import ./script { emit, for_range, get, int, join, let, lookup, text }
+import ./script { emit, for_range, get, int, join, let, lookup, text, when }
 
 const key_count = 200
 
@@ -65,4 +66,59 @@ test "a joined text only goes into the heap if it's a key" {
   run.answer(batch, [:nothing, :nothing, :nothing])
   expect run.next_round().is_empty() and run.is_done()
   expect run.world.heap.texts.find("dropped 2") is none
+}
+
+const slow_source_count = 100
+
+// Looks up a key in each slow source that its list of bools picks.
+fn picker() -> Script {
+  body = List.filled_by(slow_source_count, n => {
+    when(get("picks").item(int(n)), [emit(lookup("slow {n}", int(0)))])
+  })
+
+  Script { parameters: ["picks"], body }
+}
+
+// Up to the 64 that README.md gives.
+fn pick_sources(edit rng: Rng) -> Set<Int> {
+  var all = List.filled_by(slow_source_count, n => n)
+  rng.shuffle(edit all)
+  Set.of(all[..if rng.chance(0.1) { 64 } else { 1 + rng.below(4) }])
+}
+
+test "a job is run again just when one of its batches is returned, whatever others come and go" (
+  seed: u64,
+) {
+  var rng = random.new(seed), run = Run.new(0, number: 1)
+  sleeper = run.load(picker())
+  other = run.load(Script { parameters: ["n"], body: [emit(lookup("quick", get("n")))] })
+  var jobs = List<(JobId, Set<Int>)>(), out = List<Batch>(), returned = Set<Int>()
+  for round in 0..150 {
+    while round < 10 and rng.chance(0.85) {
+      picks = pick_sources(edit rng)
+      bools = List.filled_by(slow_source_count, n => Value.bool(picks.has(n)))
+      jobs.push((run.start(sleeper, [:list(bools)]), picks))
+    }
+
+    _ = run.start(other, [:int(round)])
+    for batch in run.next_round() {
+      if batch.source == "quick" { run.answer(batch, [:nothing]) } else { out.push(batch) }
+    }
+
+    // A job that's run after this ends at once, which shows that it was.
+    parking.move_to_end(edit run.lots[0])
+    for (job, picks) in jobs {
+      expect (run.outcome(job) is :running) == not picks.has_any(returned)
+    }
+
+    if not jobs.is_empty() and rng.chance(0.1) {
+      _ = run.cancel(jobs.remove(rng.below(jobs.size)).0)
+    }
+
+    if round >= 10 and not out.is_empty() and rng.chance(0.3) {
+      batch = out.remove(rng.below(out.size))
+      returned.put(try batch.source.trim_prefix("slow ").to_int())
+      if rng.chance(0.5) { run.answer(batch, [:nothing]) } else { run.give_up(batch) }
+    }
+  }
 }

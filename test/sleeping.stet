@@ -112,7 +112,22 @@ fn measure_crowd(name: Str, passes: Int, more_sources: Int) {
   }
 }
 
+// The crowd's jobs have so many scripts, and the last of those is also the chain's.
+fn measure_scripts(name: Str, script_count: Int) {
+  if not is_wanted(name) { return }
+
+  var run = new_run()
+  wait = when(get("key").at_least(int(0)), [emit(lookup("slow", get("key")))])
+  script = Script { parameters: ["links", "key"], body: after_chain(get("links"), [wait]) }
+  scripts = List.filled_by(script_count, _ => run.load(script))
+  for n in 0..job_count { _ = run.start(scripts[n % script_count], [:int(0), :int(n)]) }
+  chain = run.start(scripts[script_count - 1], [:int(200_000), :int(-1)])
+  measure(name, edit run, chain, 200_000)
+}
+
 fn main() {
+  measure_scripts("one-script", script_count: 1)
+  measure_scripts("many-scripts", script_count: 50_000)
   measure_crowd("crowd", passes: 50_000, more_sources: 0)
   measure_crowd("crowd-64-sources", passes: 200, more_sources: 63)
   measure_same_script()
