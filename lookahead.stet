@@ -6,10 +6,10 @@
 pub module
 
 import cost
+import ./runtime/bells { Alarms }
 import ./runtime/bytecode { Place }
 import ./runtime/compiler
 import ./runtime/faults
-import ./runtime/ledger { Bells, round_bell }
 import ./runtime/parking { Lot, room_for_notes }
 import ./runtime/tasks { Ending }
 import ./runtime/values
@@ -32,6 +32,10 @@ pub unique type Run {
   job_count: u32 = 0,
   // How many tasks are running, in all the lots.
   running_count: Int = 0,
+  // That also counts the ones that have been cancelled since the last round.
+  parked_count: Int = 0,
+  // No task has more cells of notes than this.
+  most_notes: u32 = 0,
   // How many jobs had been started before the last round. The others have no result or fault
   // yet, even if they share a task that has.
   jobs_seen: u32 = 0,
@@ -40,8 +44,7 @@ pub unique type Run {
   // The jobs that were cancelled without their tasks. It has each id's number, script and task,
   // since one from a run with the same number may match a job here in its number alone.
   cancelled: Set<(u32, u32, u32)> = Set(),
-  // The bells of the batches that have been returned since the last round.
-  rung: Bells = 0,
+  alarms: Alarms = Alarms.new(),
 }
   claim every method { @number() == (old self).number() }
   claim every method except [next_round] { @sent() == (old self).sent() }
@@ -58,6 +61,8 @@ pub unique type Run {
     }
   }
   claim @running_count == @lots.sum(lot => lot.tasks.running_count)
+  claim @parked_count == @lots.sum(lot => lot.parked_count)
+  claim every lot in @lots { lot.keeps_to(@most_notes) }
   claim @jobs_seen <= @job_count and every parts in @cancelled { parts.0 < @job_count }
   // A job that has been cancelled stays cancelled.
   claim every method {
@@ -129,7 +134,7 @@ pub fn Run.new(max_loop_passes: Int, number: Int) -> Run {
 pub fn Run.load(edit self, script: Script) -> ScriptId fails InvalidScript {
   claim if succeeds { result.run_number == @number() and @has_script(result) }
 
-  @lots.push(Lot.new(compiler.compile(script, edit @world)))
+  @lots.push(Lot.new(u32(@lots.size), compiler.compile(script, edit @world)))
   ScriptId { run_number: @world.run_number, number: u32(@lots.size - 1) }
 }
 
@@ -159,9 +164,10 @@ pub fn Run.start(edit self, script: ScriptId, arguments: [Value]) -> JobId
   if arguments.size != expected { fail WrongArgumentCount { expected, given: arguments.size } }
 
   start = Place { at: 0, passes_left: @max_loop_passes }
-  was_running = lot.tasks.running_count
-  task = lot.add(start, @world.store_each(arguments))
+  (was_running, was_parked) = (lot.tasks.running_count, lot.parked_count)
+  task = lot.add(start, @world.store_each(arguments), edit @alarms)
   @running_count += lot.tasks.running_count - was_running
+  @parked_count += lot.parked_count - was_parked
   @job_count += 1
   JobId { run_number: @world.run_number, number: @job_count - 1, script: script.number, task }
 }
@@ -182,15 +188,19 @@ pub fn Run.next_round(edit self) -> List<Batch> {
   claim @lots.sum(Lot.notes_size) <= 16 * (old @world).key_count()
 
   (@jobs_seen, @unseen_cancelled) = (@job_count, 0)
-  rung = replace(edit @rung, 0) | round_bell
-  room = room_for_notes(@world.key_count(), @lots.sum(Lot.parked_count))
-  for at, edit lot in @lots {
-    invariant @lots[..at].sum(Lot.notes_size) <= room * (old @lots)[..at].sum(Lot.task_count)
-    invariant every n in 0..@lots.size { @lots[n].tasks.keeps_ended((old @lots)[n].tasks) }
-
-    was_running = lot.tasks.running_count
-    lot.take_turns(edit @world, rung, room)
+  room = room_for_notes(@world.key_count(), @parked_count)
+  for rows in @alarms.begin_round().chunks_by(((lot, _)) => lot) {
+    edit lot = @lots[rows[0].0]
+    (was_running, was_parked) = (lot.tasks.running_count, lot.parked_count)
+    @most_notes = max(@most_notes, lot.take_turns(rows, edit @world, edit @alarms, room))
     @running_count += lot.tasks.running_count - was_running
+    @parked_count += lot.parked_count - was_parked
+  }
+
+  @alarms.end_round()
+  if @most_notes > room {
+    @most_notes = 0
+    for edit lot in @lots { @most_notes = max(@most_notes, lot.shed_notes(room)) }
   }
 
   @world.send_all()
@@ -205,7 +215,7 @@ pub fn Run.answer(edit self, batch: Batch, answers: [Value]) fails Refusal {
   claim if fails { identical(self, old self) }
   claim if succeeds { @returned() == (old self).returned() + [batch] }
 
-  @rung |= @world.answer(batch, answers)
+  @alarms.ring(@world.answer(batch, answers))
 }
 
 // Returns a batch that the host couldn't fetch. Its keys aren't asked for again, and a job faults
@@ -218,7 +228,7 @@ pub fn Run.give_up(edit self, batch: Batch) fails Refusal {
   claim if fails { identical(self, old self) }
   claim if succeeds { @returned() == (old self).returned() + [batch] }
 
-  @rung |= @world.give_up(batch)
+  @alarms.ring(@world.give_up(batch))
 }
 
 // Cancels a job and returns true, if its outcome is `running`. Otherwise it changes nothing.
@@ -240,7 +250,7 @@ pub fn Run.cancel(edit self, id: JobId) -> Bool fails Refusal {
   if not @has_job(id) { fail :not_from_this_run }
   if @ending(id) is not :running { return false }
 
-  if @lots[id.script].cancel_job(id.task) {
+  if @lots[id.script].cancel_job(id.task, edit @alarms) {
     @running_count -= 1
   } else {
     @cancelled.put(id.parts())

@@ -1,16 +1,8 @@
 // Every key that a run has wanted from one data source, and what has become of it.
 
+import ./bells { Bell }
 import ./index { Index, are_distinct }
 import ./words { Cells, Packed, Word, bits_of, hash_of, huge, is_key, tag_of, unpack }
-
-// Each batch has a bell, which rings when it's returned and wakes the tasks that await it. A set of
-// bells is a bit for each. Batches that are far apart share one, which only costs a needless turn.
-pub type Bells = u64
-pub type Bell = Int where 0 <= it < bell_count
-pub const bell_count = 63
-
-// This one rings in every round, for the tasks that are new.
-pub const round_bell: Bells = 1 << bell_count
 
 // The answer of a key that's awaited is a placeholder, whose bits are its batch's bell. So is that
 // of a key that the host gave up on, but it has no bell.
@@ -22,7 +14,7 @@ const packed_missing = missing.pack()
 
 pub fn is_awaited(answer: Word) -> Bool { answer.tag is :placeholder and answer.bits >= 0 }
 
-pub fn bells_of(awaited: Word) -> Bells { u64(1) << awaited.bits }
+pub fn bell_of(awaited: Word) -> Bell { Bell(awaited.bits) }
 
 // Keys stay in the order that they were first wanted, and are never removed. The first `sent` of
 // them have gone to the host, so the next batch is simply the rest.
@@ -150,15 +142,12 @@ pub fn Ledger.send(edit self, next_bell: Bell) -> Size {
   replace(edit @sent, @size())
 }
 
-// Returns the bell to ring.
-pub inline fn Ledger.settle(edit self, at: Size, answer: Word) -> Bells {
+pub inline fn Ledger.settle(edit self, at: Size, answer: Word) {
   require at < @sent, is_awaited(@answer_at(at))
   require answer.tag is not :placeholder or answer == failed
   claim @keys() == (old self).keys() and @sent == old @sent
   claim @answers == (old @answers).with_item_at(at, answer)
 
-  bells = bells_of(@answer_at(at))
   @entries.set(2 * at + 1, answer)
   @answers = proof_only(@answers.with_item_at(at, answer))
-  bells
 }

@@ -38,8 +38,8 @@ test "an answer or a failure is kept for whoever asks later" {
   var ledger = Ledger.new(0)
   for n in 0..3 { _ = ledger.want(int(n)) }
   _ = ledger.send_keys()
-  _ = ledger.settle(2, int(20))
-  _ = ledger.settle(0, failed)
+  ledger.settle(2, int(20))
+  ledger.settle(0, failed)
   expect ledger.want(int(0)) == failed
   expect ledger.want(int(1)) == awaited
   expect ledger.want(int(2)) == int(20)
@@ -65,7 +65,7 @@ test "a ledger agrees with a Map, and sends each key once, in its next batch" (s
       }
       :settle(at, word) => if at < sent.size and answers.value_at(at) == awaited {
         answer = if word.tag is :placeholder { failed } else { word }
-        _ = ledger.settle(at, answer)
+        ledger.settle(at, answer)
         answers.value_at(at) = answer
       }
     }
@@ -80,7 +80,7 @@ test "a key keeps its own batch's bell" {
   ledger.ask(int(1))
   _ = ledger.send(next_bell: 62)
   for n in [1, 2] { ledger.ask(int(n)) }
-  expect bells_of(ledger.answer_at(0)) == 1 << 5 and bells_of(ledger.answer_at(1)) == 1 << 62
+  expect bell_of(ledger.answer_at(0)) == 5 and bell_of(ledger.answer_at(1)) == 62
 }
 
 test "a key whose slots are all taken is left to `find`" {

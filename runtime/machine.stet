@@ -5,13 +5,14 @@
 
 part building
 
+import ./bells { Awaits }
 import ./built { Item }
 import ./bulk { Scales }
 import ./bytecode { Address, Op, Opcode, Place, Program }
 import ./dead_ends { Trail }
 import ./faults { Fault, mismatch }
 import ./heap { Heap }
-import ./ledger { Bells }
+import ./ledger
 import ./meaning {
   Effect, State, calculate, is_calculation, is_right, may_fault, may_wait, verdict,
 }
@@ -30,7 +31,7 @@ pub type Machine {
   pub registers: Registers,
   pub place: Place = Place { at: 0, passes_left: 0 },
   // The bells of the keys that it has been blocked on.
-  pub awaits: Bells = 0,
+  pub awaits: Awaits = Awaits.new(),
   steps: List<Step>,
   // In the order that they were met. The same one may be here more than once.
   pub readonly requests: List<Request> = [],
@@ -314,13 +315,13 @@ fn Machine.branch(edit self, op: Op, program: Program, condition: Word, truth: B
 // Handles a lookup that has no value to give. `found` is the ledger's placeholder for its key.
 inline fn Machine.block_on(edit self, request: Request, found: Word, world: World) fails Fault {
   if found == ledger.missing {
-    @awaits |= ledger.bells_of(world.ledgers.value_at(request.source).awaited())
+    @awaits.add(ledger.bell_of(world.ledgers.value_at(request.source).awaited()))
     @requests.push(request)
     if @requests.size >= @request_limit { @drop_repeats() }
   } else if found == ledger.failed {
     fail :lookup_failed(world.ledgers.key_at(request.source), world.load_key(request.key))
   } else {
-    @awaits |= ledger.bells_of(found)
+    @awaits.add(ledger.bell_of(found))
   }
 }
 

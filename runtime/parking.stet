@@ -2,18 +2,22 @@
 
 part proofs/parking
 
+import ./bells { Alarms, RowId, Seats, Waits }
 import ./built { Item }
 import ./bytecode { Place, Program }
 import ./dead_ends { DeadEnd }
 import ./faults { Fault }
-import ./ledger { Bells }
 import ./machine { Machine }
 import ./scouting { Notes }
 import ./tasks { Tasks }
 import ./words { Cells, Word }
 import ./world { Request, World }
 
+// A task's number says which row it's in, and which seat it has there.
 const row_capacity = 32
+
+fn row_of(task: u32) -> u32 { task / row_capacity }
+fn seat_of(task: u32) -> Seats { u32(1) << (task % row_capacity) }
 
 // This many rows take their turns at once, and then their requests go into the ledgers, in order.
 // That keeps the lists of requests short, and lets later rows see that those keys are taken.
@@ -39,17 +43,12 @@ pub fn room_for_notes(key_count: Int, task_count: Int) -> u32 {
 data Parked {
   task: u32,
   place: Place,
-  // It can't get further, or find more keys, until one of these rings. Only a cancelled task has
-  // none, since any other is either new or blocked on a key.
-  awaits: Bells,
   frame_size: u32,
   notes_size: u32 = 0,
   extras: Box<Extras>? = none,
   // Its frame and its notes, if they aren't in its row's cells.
   aside: Box<Cells>? = none,
 }
-
-fn Parked.is_cancelled(self) -> Bool { @awaits == 0 }
 
 fn Parked.cell_count(self) -> Int { Int(@frame_size) + @notes_size }
 
@@ -82,7 +81,12 @@ type Row {
   parked: List<Parked> = [],
   // For each that isn't set aside, the part of its frame that's in use and then its scout's notes.
   saved: Cells = Cells.new(),
-  awaits: Bells = 0,
+  // A task can't get further, or find more keys, until one of its bells rings.
+  waits: Waits = Waits.new(),
+  // The tasks that have been started or cancelled since its last turn.
+  stirred: Seats = 0,
+  // Those of them that were cancelled.
+  cancelled: Seats = 0,
   // The largest `notes_size` of its tasks.
   most_notes: u32 = 0,
 }
@@ -104,22 +108,24 @@ data Report {
 data Turn { row: Row, machine: Box<Machine>?, report: Report = Report {} }
 
 // A script and its tasks. Those that haven't ended are in rows, in the order that they started,
-// which is that of their numbers. No row is empty between rounds.
+// which is that of their numbers. A row keeps its position once it's empty.
 pub type Lot {
+  // Its position in the run.
+  number: u32,
   program: Program,
   pub readonly tasks: Tasks,
   rows: List<Row> = [],
-  // A long script keeps one from round to round, while it has rows.
+  pub readonly parked_count: Int = 0,
+  // A long script keeps one from round to round, while it has parked tasks.
   spare: Box<Machine>? = none,
 }
+  claim @parked_count == @rows.sum(row => row.parked.size)
   claim every method { (old @tasks.all).is_prefix_of(@tasks.all) }
   claim every method { @tasks.keeps_ended(old @tasks) }
 
-pub fn Lot.new(take program: Program) -> Lot {
-  Lot { tasks: Tasks.new(program.parameter_count), program }
+pub fn Lot.new(number: u32, take program: Program) -> Lot {
+  Lot { number, tasks: Tasks.new(program.parameter_count), program }
 }
-
-pub spec fn Lot.task_count(self) -> Int { @rows.sum(row => row.parked.size) }
 
 // The cells that its parked tasks have, besides their frames.
 pub spec fn Lot.notes_size(self) -> Int { @rows.sum(Row.notes_size) }
@@ -128,117 +134,127 @@ spec fn Row.notes_size(self) -> Int {
   @saved.size() + @parked.sum(task => (task.aside?.value.size() else 0) - task.frame_size)
 }
 
-pub fn Lot.parked_count(self) -> Int {
-  claim result == @task_count()
-
-  @rows.sum(row => row.parked.size)
+// Whether none of its tasks has more than this many cells of notes.
+pub spec fn Lot.keeps_to(self, room: u32) -> Bool {
+  every row in @rows { row.most_notes <= room }
 }
 
 // Returns the number of the task that will give a new job its result.
-pub fn Lot.add(edit self, start: Place, arguments: [Word]) -> u32 {
+pub fn Lot.add(edit self, start: Place, arguments: [Word], edit alarms: Alarms) -> u32 {
   claim @tasks.all.get(result) == arguments and @tasks.ending(result) is not :cancelled
 
   count = @tasks.size()
   task = u32(@tasks.find_or_add(arguments))
   if task < count { return task }
 
-  if (@rows.last()?.parked.size else row_capacity) == row_capacity { @rows.push(Row {}) }
-  edit row = @rows[@rows.size - 1]
-  row.parked.push(Parked {
-    task,
-    place: start,
-    awaits: ledger.round_bell,
-    frame_size: u32(arguments.size),
-  })
-
-  row.awaits |= ledger.round_bell
+  if row_of(task) == @rows.size { @rows.push(Row {}) }
+  edit row = @rows[row_of(task)]
+  row.parked.push(Parked { task, place: start, frame_size: u32(arguments.size) })
   row.saved.extend(arguments)
+  @parked_count += 1
+  @stir(task, edit alarms)
   task
+}
+
+// Has the next round see to a task, though no bell has rung for it.
+fn Lot.stir(edit self, task: u32, edit alarms: Alarms) {
+  edit row = @rows[row_of(task)]
+  if row.stirred == 0 { alarms.stir((@number, row_of(task))) }
+  row.stirred |= seat_of(task)
 }
 
 // Takes one job from a task, and returns true if that cancels the task. Its values are freed at
 // once, but closing up its row is left to the next round, which does that once for all of them.
-pub fn Lot.cancel_job(edit self, task: u32) -> Bool {
+pub fn Lot.cancel_job(edit self, task: u32, edit alarms: Alarms) -> Bool {
   if not @tasks.cancel_job(task) { return false }
 
-  edit row = @rows[@rows.partition_point(other => other.parked[0].task <= task) - 1]
+  edit row = @rows[row_of(task)]
   at = row.parked.find_where(other => other.task == task) else panic("a running task is parked")
-  row.parked[at].awaits = 0
+  row.cancelled |= seat_of(task)
   row.parked[at].extras = none
-  row.awaits |= ledger.round_bell
+  @stir(task, edit alarms)
   true
 }
 
-// Gives a turn to each task that awaits a bell that has rung. Every task, even one that sleeps on,
-// may keep `room` cells of notes.
-pub fn Lot.take_turns(edit self, edit world: World, rung: Bells, room: u32) {
-  claim @notes_size() <= room * (old self).task_count()
-
-  var awake = List<Size>()
-  for at, row in @rows {
-    invariant every done in 0..at { @rows[done].most_notes <= room or awake.has(done) }
-
-    if row.awaits & rung != 0 or row.most_notes > room { awake.push(at) }
-  }
-
+// Gives a turn to these rows of its own, in which each task may keep `room` cells of notes. Returns
+// the most that any has kept.
+pub fn Lot.take_turns(
+  edit self,
+  awake: [RowId],
+  edit world: World,
+  edit alarms: Alarms,
+  room: u32,
+) -> u32 {
+  var most_notes: u32 = 0
   for group in awake.chunks(rows_at_once) {
-    invariant every at, row in @rows {
-      row.most_notes <= room or any later in _rest.remaining() { later.has(at) }
-    }
-
-    @take_turns_together(group, edit world, rung, room)
+    most_notes = max(most_notes, @take_turns_together(group, edit world, edit alarms, room))
   }
 
-  spec rows = @rows
-  @rows.retain(row => not row.parked.is_empty())
-  proof shares_add_up(rows, old @rows, room)
-  if @rows.is_empty() { @spare = none }
+  if @parked_count == 0 { @spare = none }
+  most_notes
 }
 
-// Gives their turns to the rows at these positions, on several cores.
-fn Lot.take_turns_together(edit self, group: [Size], edit world: World, rung: Bells, room: u32) {
-  claim have_no_more_tasks(@rows, old @rows)
-  claim every at, row in @rows {
-    row.most_notes <= room or (not group.has(at) and row.most_notes == (old @rows)[at].most_notes)
-  }
-
-  var turns = List<Turn>()
+// The same, for a few rows, on several cores.
+fn Lot.take_turns_together(
+  edit self,
+  group: [RowId],
+  edit world: World,
+  edit alarms: Alarms,
+  room: u32,
+) -> u32 {
+  var turns = List<Turn>(), most_notes: u32 = 0
   turns.reserve(group.size)
-  for done, at in group {
-    invariant turns.size == done and have_no_more_tasks(@rows, old @rows)
-    invariant every n, turn in turns {
-      group[n] < @rows.size and turn.row.parked.size <= (old @rows)[group[n]].parked.size
-    }
-
-    invariant every n, row in @rows {
-      row.most_notes == if group[..done].has(n) { 0 } else { (old @rows)[n].most_notes }
-    }
-
+  for (_, at) in group {
+    @parked_count -= @rows[at].parked.size
     turns.push(Turn { row: replace(edit @rows[at], Row {}), machine: @spare.take() })
   }
 
   turns.parallel_each((at, edit turn) => {
-    invariant every n in 0..turns.size {
-      turns[n].row.parked.size <= (old @rows)[group[n]].parked.size
-    }
-
-    invariant every n in 0..at { turns[n].row.most_notes <= room }
-
     var machine = turn.machine.take() else Box.of(Machine.new(@program))
-    turn.report = turn.row.take_turns(edit machine.value, @program, world, rung, room)
+    turn.report = turn.row.take_turns(edit machine.value, @program, world, alarms, room)
     if at == 0 and @program.code.size > short_script { turn.machine = machine }
   })
 
   for at, turn in take turns {
-    Turn { row, machine, report } = take turn
+    var Turn { row, machine, report } = take turn
     if at == 0 { @spare = machine }
-    @rows[group[at]] = row
+    alarms.update(group[at], edit row.waits)
+    most_notes = max(most_notes, row.most_notes)
+    @parked_count += row.parked.size
+    if not row.parked.is_empty() { @rows[group[at].1] = row }
+
     var requests = take report.requests
     world.store_keys(edit requests, report.new_texts)
     world.ask(requests)
     for (task, emitted) in report.finished { @tasks.finish(task, world.store_result(emitted)) }
     for (task, fault) in report.faulted { @tasks.fault(task, fault) }
   }
+
+  most_notes
+}
+
+// Takes the notes from each task that has more than `room` cells of them. Returns the most that any
+// has left.
+pub fn Lot.shed_notes(edit self, room: u32) -> u32 {
+  var most_notes: u32 = 0
+  for edit row in @rows {
+    if row.most_notes > room { row.shed_notes(room) }
+    most_notes = max(most_notes, row.most_notes)
+  }
+
+  most_notes
+}
+
+fn Row.shed_notes(edit self, room: u32) {
+  var saved = Cells.new(), next = 0, most_notes: u32 = 0
+  for edit parked in @parked {
+    first = next
+    next += parked.cells_in_row()
+    parked.sleep_on(@saved, first, edit saved, room)
+    most_notes = max(most_notes, parked.notes_size)
+  }
+
+  (@saved, @most_notes) = (saved, most_notes)
 }
 
 // Tasks that end or have been cancelled are dropped, and the rest close up.
@@ -247,13 +263,15 @@ fn Row.take_turns(
   edit machine: Machine,
   program: Program,
   world: World,
-  rung: Bells,
+  alarms: Alarms,
   room: u32,
 ) -> Report {
   claim @most_notes <= room and @parked.size <= old @parked.size
 
+  awake = @waits.wake(alarms, replace(edit @stirred, 0))
+  cancelled = replace(edit @cancelled, 0)
   var report = Report {}, saved = Cells.new(), next = 0, kept = 0
-  var awaits: Bells = 0, most_notes: u32 = 0, has_cancelled = false
+  var most_notes: u32 = 0
   for at in 0..@parked.size {
     invariant 0 <= kept <= at and @parked.size == old @parked.size and most_notes <= room
     invariant saved.size() == @parked[..kept].sum(Parked.cells_in_row)
@@ -261,12 +279,9 @@ fn Row.take_turns(
     edit parked = @parked[at]
     first = next
     next += parked.cells_in_row()
-    if parked.is_cancelled() {
-      has_cancelled = true
-      continue
-    }
+    if cancelled & seat_of(parked.task) != 0 { continue }
 
-    if parked.awaits & rung == 0 {
+    if awake & seat_of(parked.task) == 0 {
       parked.sleep_on(@saved, first, edit saved, room)
     } else {
       aside = parked.aside.take()
@@ -278,7 +293,7 @@ fn Row.take_turns(
         Extras {}
       }
 
-      machine.awaits = 0
+      machine.awaits.clear()
       machine.resume(parked.place, cells, start, parked.frame_size)
       machine.registers.restore_built(parked.frame_size, edit extras.items)
       pause = machine.advance(program, world, edit extras.items) catch fault {
@@ -307,20 +322,19 @@ fn Row.take_turns(
         room,
       )
       parked.notes_size = u32(saved.size() - frame_end)
-      parked.awaits = machine.awaits
+      @waits.add(seat_of(parked.task), machine.awaits)
       is_bare = extras.items.is_empty() and extras.dead_end is none
       parked.extras = if is_bare { none } else { Box.of(extras) }
     }
 
-    awaits |= parked.awaits
     most_notes = max(most_notes, parked.notes_size)
     @parked.swap(kept, at)
     kept += 1
   }
 
   @parked.truncate(kept)
-  if has_cancelled { @parked.shrink_to_fit() }
-  (@saved, @awaits, @most_notes) = (saved, awaits, most_notes)
+  if cancelled != 0 { @parked.shrink_to_fit() }
+  (@saved, @most_notes) = (saved, most_notes)
   report.requests = machine.take_requests()
   report.new_texts = machine.take_new_texts()
   machine.forget()

@@ -2,10 +2,11 @@
 
 part proofs/world
 
+import ./bells { Bell, any_bell }
 import ./built { Item }
 import ./heap { Heap }
 import ./index { prefetch_lead }
-import ./ledger { Bell, Bells, Ledger, bell_count, failed, is_awaited }
+import ./ledger { Ledger, bell_of, failed, is_awaited }
 import ./texts { TextId }
 import ./values { Key, Value }
 import ./words { Word }
@@ -41,7 +42,7 @@ pub type World {
   pub readonly heap: Heap = Heap.new(),
   pub readonly ledgers: Map<Text, Ledger> = Map(),
   receipts: List<Receipt> = [],
-  last_bell: Bell = 0,
+  last_bell: Bell = any_bell,
   // The built values that are in results. They aren't copied to the heap, since they may share most
   // of their parts.
   kept: List<Item> = [],
@@ -179,7 +180,7 @@ pub fn World.key_count(self) -> Int {
 }
 
 fn World.next_bell(edit self) -> Bell {
-  @last_bell = (@last_bell + 1) % bell_count
+  @last_bell = bells.after(@last_bell)
   @last_bell
 }
 
@@ -286,7 +287,7 @@ pub spec fn World.awaits(self, batch: Batch) -> Bool {
 }
 
 // These two take a batch back, and return the bell to ring.
-pub fn World.answer(edit self, batch: Batch, answers: [Value]) -> Bells fails Refusal {
+pub fn World.answer(edit self, batch: Batch, answers: [Value]) -> Bell fails Refusal {
   claim succeeds == ((old self).awaits(batch) and answers.size == batch.keys.size)
   claim (fails :not_from_this_run) == not @sent.has(batch)
   claim (fails :already_returned) == (old @returned).has(batch)
@@ -295,45 +296,48 @@ pub fn World.answer(edit self, batch: Batch, answers: [Value]) -> Bells fails Re
   receipt = @open_receipt(batch)
   if answers.size != batch.keys.size { fail :wrong_answer_count }
 
-  rung = settle_all(edit @ledgers.value_at(receipt.source), receipt.first, answers, edit @heap)
+  bell = @bell_for(receipt)
+  settle_all(edit @ledgers.value_at(receipt.source), receipt.first, answers, edit @heap)
   @receipts[batch.number].is_returned = true
   @returned = proof_only(@returned + [batch])
-  rung
+  bell
 }
 
-pub fn World.give_up(edit self, batch: Batch) -> Bells fails Refusal {
+pub fn World.give_up(edit self, batch: Batch) -> Bell fails Refusal {
   claim succeeds == (old self).awaits(batch)
   claim (fails :not_from_this_run) == not @sent.has(batch)
   claim (fails :already_returned) == (old @returned).has(batch)
   claim if fails { identical(self, old self) } else { @returned == old @returned + [batch] }
 
   receipt = @open_receipt(batch)
-  var rung: Bells = 0
+  bell = @bell_for(receipt)
   edit ledger = @ledgers.value_at(receipt.source)
   spec before = ledger
   for at in 0..batch.keys.size {
     invariant has_settled(ledger, before, receipt.first, at)
 
-    rung |= ledger.settle(receipt.first + at, failed)
+    ledger.settle(receipt.first + at, failed)
   }
 
   @receipts[batch.number].is_returned = true
   @returned = proof_only(@returned + [batch])
-  rung
+  bell
+}
+
+// This is for a batch that's still out.
+fn World.bell_for(self, receipt: Receipt) -> Bell {
+  bell_of(@ledgers.value_at(receipt.source).answer_at(receipt.first))
 }
 
 // Gives the answers to a ledger's keys, from the one at `first` on.
-fn settle_all(edit ledger: Ledger, first: Size, answers: [Value], edit heap: Heap) -> Bells {
+fn settle_all(edit ledger: Ledger, first: Size, answers: [Value], edit heap: Heap) {
   claim has_settled(ledger, old ledger, first, answers.size) and heap.keeps_texts(old heap)
 
-  var rung: Bells = 0
   heap.store_all(answers, (at, word) => {
     invariant has_settled(ledger, old ledger, first, at)
 
-    rung |= ledger.settle(first + at, word)
+    ledger.settle(first + at, word)
   })
-
-  rung
 }
 
 // Returns a batch's receipt, if this run sent just that batch and is waiting for it.

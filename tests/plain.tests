@@ -136,7 +136,7 @@ test "so do long chains of lookups" (seed: u64, max_passes: u8) {
   expect_plain_rounds(seed, 1, 100 + Int(max_passes), random_chain)
 }
 
-test "so do jobs that fill several rows, over more batches than there are bells" {
+test "so do jobs that fill several rows, over many batches" {
   expect_plain_rounds(each(1, 2), 150, 200, random_dispatch)
 }
 

@@ -2,18 +2,24 @@
 
 part of parking
 
-spec fn have_no_more_tasks(rows: [Row], before: [Row]) -> Bool {
-  rows.size == before.size and every at, row in rows { row.parked.size <= before[at].parked.size }
+pub proof fn shares_add_up(lots: [Lot], room: u32) {
+  require every lot in lots { lot.keeps_to(room) }
+  claim lots.sum(Lot.notes_size) <= room * lots.sum(lot => lot.parked_count)
+
+  if lots.size > 0 {
+    last = lots.size - 1
+    shares_add_up(lots[..last], room)
+    rows_keep_to_shares(lots[last].rows, room)
+  }
 }
 
-proof fn shares_add_up(rows: [Row], before: [Row], room: u32) {
-  require have_no_more_tasks(rows, before), every row in rows { row.most_notes <= room }
-  claim rows.filter(row => not row.parked.is_empty()).sum(Row.notes_size)
-    <= room * before.sum(row => row.parked.size)
+proof fn rows_keep_to_shares(rows: [Row], room: u32) {
+  require every row in rows { row.most_notes <= room }
+  claim rows.sum(Row.notes_size) <= room * rows.sum(row => row.parked.size)
 
   if rows.size > 0 {
     last = rows.size - 1
-    shares_add_up(rows[..last], before[..last], room)
+    rows_keep_to_shares(rows[..last], room)
     row_keeps_to_shares(rows[last], room)
   }
 }
