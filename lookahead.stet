@@ -190,6 +190,12 @@ pub fn Run.next_round(edit self) -> List<Batch> {
   (@jobs_seen, @unseen_cancelled) = (@job_count, 0)
   room = room_for_notes(@world.key_count(), @parked_count)
   for rows in @alarms.begin_round().chunks_by(((lot, _)) => lot) {
+    invariant @lots.size == old @lots.size and @parked_count <= old @parked_count
+    invariant @running_count == @lots.sum(lot => lot.tasks.running_count)
+    invariant @parked_count == @lots.sum(lot => lot.parked_count)
+    invariant every lot in @lots { lot.keeps_to(@most_notes) }
+    invariant every n in 0..@lots.size { @lots[n].tasks.keeps_ended((old @lots)[n].tasks) }
+
     edit lot = @lots[rows[0].0]
     (was_running, was_parked) = (lot.tasks.running_count, lot.parked_count)
     @most_notes = max(@most_notes, lot.take_turns(rows, edit @world, edit @alarms, room))
@@ -203,6 +209,7 @@ pub fn Run.next_round(edit self) -> List<Batch> {
     for edit lot in @lots { @most_notes = max(@most_notes, lot.shed_notes(room)) }
   }
 
+  proof parking.shares_add_up(@lots, room)
   @world.send_all()
 }
 

@@ -50,23 +50,35 @@ data Parked {
   aside: Box<Cells>? = none,
 }
 
-fn Parked.cell_count(self) -> Int { Int(@frame_size) + @notes_size }
+fn Parked.cell_count(self) -> Size { Int(@frame_size) + @notes_size }
 
 fn Parked.cells_in_row(self) -> Int {
   if @aside is none { @cell_count() } else { 0 }
 }
 
+// Whether what it has set aside is just its frame and its notes.
+spec fn Parked.is_whole(self) -> Bool {
+  @aside is not some(own) or own.value.size() == @cell_count()
+}
+
 // Carries a task that has no turn over from its row's old cells, where it began at `first`, to the
 // new ones. It loses its notes if they're over its share, which shrinks as others start.
 fn Parked.sleep_on(edit self, before: Cells, first: Size, edit saved: Cells, room: u32) {
+  claim saved.size() == (old saved).size() + @cells_in_row()
+  claim @notes_size <= room and if (old self).is_whole() { @is_whole() }
+
   if @notes_size > room { @notes_size = 0 } else if @aside is not none { return }
 
   aside = @aside.take()
   cells = if aside is some(own) { own.value } else { before }
   start = if aside is none { first } else { 0 }
-  if @cell_count() > most_cells_copied { @aside = Box.of(Cells.new()) }
-  edit target = if edit @aside is some(own) { own.value } else { saved }
-  for at in start..start + Int(@frame_size) + @notes_size { target.push(cells.get(at)) }
+  if @cell_count() <= most_cells_copied {
+    saved.copy_from(cells, start, @cell_count())
+  } else {
+    var own = Cells.new()
+    own.copy_from(cells, start, @cell_count())
+    @aside = Box.of(own)
+  }
 }
 
 // Most parked tasks have neither of these.
@@ -92,9 +104,7 @@ type Row {
 }
   // It has no cells but its tasks' frames and notes.
   claim @saved.size() == @parked.sum(Parked.cells_in_row)
-  claim every task in @parked {
-    task.aside is not some(own) or own.value.size() == task.cell_count()
-  }
+  claim every task in @parked { task.is_whole() }
   claim every task in @parked { task.notes_size <= @most_notes }
 
 // What a row's turn has to pass on to the rest of the run.
@@ -139,9 +149,17 @@ pub spec fn Lot.keeps_to(self, room: u32) -> Bool {
   every row in @rows { row.most_notes <= room }
 }
 
+// Whether it keeps to each limit that `before` did, if that's at least `least`.
+pub spec fn Lot.has_no_more_notes(self, before: Lot, least: u32) -> Bool {
+  every room: u32 {
+    if room >= least and before.keeps_to(room) { @keeps_to(room) }
+  }
+}
+
 // Returns the number of the task that will give a new job its result.
 pub fn Lot.add(edit self, start: Place, arguments: [Word], edit alarms: Alarms) -> u32 {
   claim @tasks.all.get(result) == arguments and @tasks.ending(result) is not :cancelled
+  claim @has_no_more_notes(old self, 0)
 
   count = @tasks.size()
   task = u32(@tasks.find_or_add(arguments))
@@ -166,6 +184,8 @@ fn Lot.stir(edit self, task: u32, edit alarms: Alarms) {
 // Takes one job from a task, and returns true if that cancels the task. Its values are freed at
 // once, but closing up its row is left to the next round, which does that once for all of them.
 pub fn Lot.cancel_job(edit self, task: u32, edit alarms: Alarms) -> Bool {
+  claim @has_no_more_notes(old self, 0)
+
   if not @tasks.cancel_job(task) { return false }
 
   edit row = @rows[row_of(task)]
@@ -185,8 +205,12 @@ pub fn Lot.take_turns(
   edit alarms: Alarms,
   room: u32,
 ) -> u32 {
+  claim @has_no_more_notes(old self, result) and @parked_count <= old @parked_count
+
   var most_notes: u32 = 0
   for group in awake.chunks(rows_at_once) {
+    invariant @has_no_more_notes(old self, most_notes) and @parked_count <= old @parked_count
+
     most_notes = max(most_notes, @take_turns_together(group, edit world, edit alarms, room))
   }
 
@@ -202,26 +226,43 @@ fn Lot.take_turns_together(
   edit alarms: Alarms,
   room: u32,
 ) -> u32 {
+  claim @has_no_more_notes(old self, result) and @parked_count <= old @parked_count
+
   var turns = List<Turn>(), most_notes: u32 = 0
   turns.reserve(group.size)
   for (_, at) in group {
+    invariant @has_no_more_notes(old self, 0)
+    invariant @parked_count == @rows.sum(row => row.parked.size)
+    invariant @parked_count + turns.sum(turn => turn.row.parked.size) == old @parked_count
+
     @parked_count -= @rows[at].parked.size
     turns.push(Turn { row: replace(edit @rows[at], Row {}), machine: @spare.take() })
   }
 
+  spec taken = turns
   turns.parallel_each((at, edit turn) => {
+    invariant turns.size == taken.size
+    invariant every n in 0..turns.size { turns[n].row.parked.size <= taken[n].row.parked.size }
+
     var machine = turn.machine.take() else Box.of(Machine.new(@program))
     turn.report = turn.row.take_turns(edit machine.value, @program, world, alarms, room)
     if at == 0 and @program.code.size > short_script { turn.machine = machine }
   })
 
+  spec left = @parked_count
   for at, turn in take turns {
+    invariant @has_no_more_notes(old self, most_notes)
+    invariant @parked_count == @rows.sum(row => row.parked.size)
+    invariant @parked_count <= left + taken[..at].sum(each => each.row.parked.size)
+
     var Turn { row, machine, report } = take turn
     if at == 0 { @spare = machine }
     alarms.update(group[at], edit row.waits)
     most_notes = max(most_notes, row.most_notes)
-    @parked_count += row.parked.size
-    if not row.parked.is_empty() { @rows[group[at].1] = row }
+    if not row.parked.is_empty() {
+      @parked_count += row.parked.size - @rows[group[at].1].parked.size
+      @rows[group[at].1] = row
+    }
 
     var requests = take report.requests
     world.store_keys(edit requests, report.new_texts)
@@ -236,6 +277,9 @@ fn Lot.take_turns_together(
 // Takes the notes from each task that has more than `room` cells of them. Returns the most that any
 // has left.
 pub fn Lot.shed_notes(edit self, room: u32) -> u32 {
+  claim result <= room and @keeps_to(result)
+  claim @parked_count == old @parked_count and identical(@tasks, old @tasks)
+
   var most_notes: u32 = 0
   for edit row in @rows {
     if row.most_notes > room { row.shed_notes(room) }
@@ -246,8 +290,12 @@ pub fn Lot.shed_notes(edit self, room: u32) -> u32 {
 }
 
 fn Row.shed_notes(edit self, room: u32) {
+  claim @most_notes <= room and @parked.size == old @parked.size
+
   var saved = Cells.new(), next = 0, most_notes: u32 = 0
-  for edit parked in @parked {
+  for at, edit parked in @parked {
+    invariant saved.size() == @parked[..at].sum(Parked.cells_in_row)
+
     first = next
     next += parked.cells_in_row()
     parked.sleep_on(@saved, first, edit saved, room)

@@ -183,6 +183,13 @@ pub inline fn Cells.extend(edit self, more: [Word]) {
   for word in more { @push(word) }
 }
 
+// Adds `count` of the other's words, from the one at `first` on.
+pub inline fn Cells.copy_from(edit self, other: Cells, first: Size, count: Size) {
+  claim @size() == (old self).size() + count
+
+  for at in first..first + count { @push(other.get(at)) }
+}
+
 // The same as `push`, but not inline, for a caller that seldom needs it.
 pub fn Cells.push_any(edit self, word: Word) { @push(word) }
 
