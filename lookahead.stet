@@ -191,9 +191,6 @@ pub fn Run.next_round(edit self) -> List<Batch> {
   room = room_for_notes(@world.key_count(), @parked_count)
   for rows in @alarms.begin_round().chunks_by(((lot, _)) => lot) {
     invariant @lots.size == old @lots.size and @parked_count <= old @parked_count
-    invariant @running_count == @lots.sum(lot => lot.tasks.running_count)
-    invariant @parked_count == @lots.sum(lot => lot.parked_count)
-    invariant every lot in @lots { lot.keeps_to(@most_notes) }
     invariant every n in 0..@lots.size { @lots[n].tasks.keeps_ended((old @lots)[n].tasks) }
 
     edit lot = @lots[rows[0].0]

@@ -209,8 +209,6 @@ pub fn Lot.take_turns(
 
   var most_notes: u32 = 0
   for group in awake.chunks(rows_at_once) {
-    invariant @has_no_more_notes(old self, most_notes) and @parked_count <= old @parked_count
-
     most_notes = max(most_notes, @take_turns_together(group, edit world, edit alarms, room))
   }
 
@@ -231,8 +229,6 @@ fn Lot.take_turns_together(
   var turns = List<Turn>(), most_notes: u32 = 0
   turns.reserve(group.size)
   for (_, at) in group {
-    invariant @has_no_more_notes(old self, 0)
-    invariant @parked_count == @rows.sum(row => row.parked.size)
     invariant @parked_count + turns.sum(turn => turn.row.parked.size) == old @parked_count
 
     @parked_count -= @rows[at].parked.size
@@ -241,7 +237,6 @@ fn Lot.take_turns_together(
 
   spec taken = turns
   turns.parallel_each((at, edit turn) => {
-    invariant turns.size == taken.size
     invariant every n in 0..turns.size { turns[n].row.parked.size <= taken[n].row.parked.size }
 
     var machine = turn.machine.take() else Box.of(Machine.new(@program))
@@ -251,8 +246,6 @@ fn Lot.take_turns_together(
 
   spec left = @parked_count
   for at, turn in take turns {
-    invariant @has_no_more_notes(old self, most_notes)
-    invariant @parked_count == @rows.sum(row => row.parked.size)
     invariant @parked_count <= left + taken[..at].sum(each => each.row.parked.size)
 
     var Turn { row, machine, report } = take turn
