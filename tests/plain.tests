@@ -10,7 +10,8 @@ import lookahead/script {
 import ./alone { run_alone }
 import ./data { Data, Request, requests_in }
 import ./scripts {
-  building_chain, building_dispatch, building_script, random_chain, random_dispatch, random_script,
+  building_chain, building_dispatch, building_script, random_chain, random_dispatch, random_route,
+  random_script,
 }
 import ./sure { sure_requests }
 
@@ -134,6 +135,10 @@ test "so do dispatch scripts, even if they run out of passes" (seed: u64, max_pa
 
 test "so do long chains of lookups" (seed: u64, max_passes: u8) {
   expect_plain_rounds(seed, 1, 100 + Int(max_passes), random_chain)
+}
+
+test "so do chains whose passes are long" (seed: u64, max_passes: u8) {
+  expect_plain_rounds(seed, 2, 100 + 4 * Int(max_passes), random_route)
 }
 
 test "so do jobs that fill several rows, over many batches" {

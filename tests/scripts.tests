@@ -63,6 +63,38 @@ fn chain(edit rng: Rng, builds: Bool) -> Script {
   Script { parameters: ["argument"], body }
 }
 
+// A chain with a loop in each pass, so that a job may overtake its dead end. A few passes look up a
+// key of their own, or one that they built before that inner loop.
+pub fn random_route(edit rng: Rng) -> Script {
+  var writer = Writer { rng: random.new(rng.next()), names: ["argument"], builds: false }
+  length = 10 + rng.below(25)
+  own = get("n").times(int(20)).plus(int(1000))
+  is_counted = rng.chance(0.5)
+  pass = [
+    let("box", if rng.chance(0.6) { list_of([get("link")]) } else { nothing() }),
+    assign("link", lookup("ints", get("link").plus(get("n").times(int(20))))),
+    let("own", choose(is_some_pass(edit rng, length), lookup("ints", own), int(0))),
+    for_range("inner", int(0), int(rng.below(20)), []),
+    when(is_some_pass(edit rng, length).and_also(get("box").is_nothing().is_false()), [
+      emit(lookup("flags", get("box").item(int(0)).plus(own))),
+    ]),
+    when(is_some_pass(edit rng, length), writer.block(depth: 1, is_in_loop: true)),
+  ]
+
+  count = if is_counted { [assign("count", get("count").plus(int(1)))] } else { List<Statement>() }
+  body = [
+    let("link", int(0)),
+    let("count", int(0)),
+    for_range("n", int(0), int(length), pass + count),
+    for_range("n", int(0), int(rng.below(100)), []),
+    emit(lookup("flags", get("link"))),
+  ]
+
+  Script { parameters: ["argument"], body }
+}
+
+fn is_some_pass(edit rng: Rng, length: Int) -> Expr { get("n").equals(int(rng.below(length))) }
+
 // A loop over a team, in which each pass follows a chain of links of its own, as a dispatch script
 // does. What it carries from pass to pass may or may not depend on the answers.
 fn dispatch(edit rng: Rng, builds: Bool) -> Script {
