@@ -29,6 +29,17 @@ test "a list can be 100 deep" {
   expect repeated(list_of([]), single, 100) == too_large
 }
 
+test "a list or a record is as deep as its deepest part, wherever that is" {
+  next = each(
+    list_of([get("v"), int(0)]),
+    list_of([int(0), get("v"), int(0)]),
+    list_of([get("v")]).append(int(0)),
+    record_of([("in", get("v")), ("last", int(0))]),
+  )
+
+  expect repeated(int(0), next, 100) == built and repeated(int(0), next, 101) == too_large
+}
+
 test "a record has the same limits" {
   pair = record_of([("left", get("v")), ("right", get("v"))])
   expect repeated(int(0), pair, 18) == built and repeated(int(0), pair, 19) == too_large
@@ -49,6 +60,13 @@ fn nested(depth: Int) -> Expr {
 test "a value from the host has no limit, but counts in full inside a built one" {
   expect once(nested(500)) == built and once(list_of([nested(99)])) == built
   expect once(list_of([nested(each(100, 101, 102, 500))])) == too_large
+}
+
+test "a value from the host is as deep as its deepest part too" {
+  depth = each(98, 99)
+  :constant(deep) = nested(depth) else panic("it's a constant")
+  row = Expr.constant(each(Value.list([deep, :int(0)]), :record([("in", deep), ("last", :int(0))])))
+  expect once(list_of([row])) == if depth == 98 { built } else { too_large }
 }
 
 test "a text weighs its bytes, and a name weighs nothing" {
