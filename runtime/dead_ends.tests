@@ -138,3 +138,29 @@ test "so does one whose dead end is due to be further off than its end" {
     gathers: false,
   })
 }
+
+// Goes through the passes from `first` to `end`, or until it turns back. Its one register is the
+// pass's number, except from the 10th on, where it's a built list of that size.
+fn walk(take known: Box<DeadEnd>?, first: Int, end: Int, has_used_notes: Bool) -> Box<DeadEnd>? {
+  var world = World.new(run_number: 1), trail = Trail.new(known)
+  var registers =
+    Registers.new(compiler.compile(Script { parameters: ["n"], body: [] }, edit world))
+  registers.put(0, :text(Frozen.of("built")))
+  var passes_left = 1000
+  if has_used_notes { trail.jump(passes_left) } else { trail.restart(passes_left) }
+  for pass in first..end {
+    passes_left -= 1
+    registers.set(0, if pass < 10 { words.int(pass) } else { words.outline(:list, pass) })
+    if trail.note_pass(Place { at: 0, passes_left }, registers, frame_size: 1) { break }
+  }
+
+  trail.dead_end(passes_left, has_run_out: false)
+}
+
+// Random scripts don't get this far.
+test "a dead end isn't moved to a built value if notes hid what's read beyond it" {
+  has_used_notes = each(false, true)
+  moved = walk(walk(none, 0, 100, has_used_notes), 5, 100, has_used_notes: false)
+  expect moved?.value.frame
+    == [if has_used_notes { words.int(7) } else { words.outline(:list, 12) }]
+}
