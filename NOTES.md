@@ -1,7 +1,7 @@
 # Notes
 
 ## Open questions
-- Does the order of a batch's keys matter once one of several alike jobs is cancelled? Say that jobs start for "north", "south" and "north", and the first is cancelled. For now "north" still comes first. Moving it back would take memory for every alike job, even in a run that cancels nothing.
+None.
 
 ## Rules that must always hold
 1. My script gives the same result, or the same fault, as if it had run alone with immediate answers.
@@ -21,6 +21,7 @@
 15. Once a job is cancelled, it stays cancelled, and no later round sends a key for its sake.
 16. Cancelling never takes away an outcome that I could already read.
 17. What was parked for a cancelled job is freed by the end of the next round, unless an alike job still needs it.
+18. A job that's waiting for a few batches isn't run again until one of them is returned, however many others come and go.
 
 ## Other rules
 - A fault that might happen isn't an undecided branch (rule 3). So a job that's going to fault may first send keys that come after the fault, even all of a later loop's. A job that doesn't fault never asks for a spare key.
@@ -31,7 +32,7 @@
 - A missing part weighs 1 while a job is looking ahead. If a value is too large even so, the job is sure to fault, and looks no further.
 - A job that faults has no result: what it emitted before the fault is dropped.
 - A pass counts toward `max_loop_passes` when it reaches the end of its body or a `next_pass`. One that ends in `leave_loop` or `stop` doesn't. The limit has no default, since SPEC.md gives none.
-- A batch's keys are in the order that they're first wanted: by scripts in the order that they were loaded, and then by jobs in the order that they were started. Alike jobs, which are run once, keep the place of the first until all of them are cancelled. One that starts after that has a place of its own.
+- A batch's keys are in the order that they're first wanted: by scripts in the order that they were loaded, and then by jobs in the order that they were started. Alike jobs, which are run once, keep the place of the first until all of them are cancelled, as the owner has settled. One that starts after that has a place of its own.
 - There's no limit on all that a job emits or looks up. The owner has settled that `max_loop_passes` is enough.
 - A job can be cancelled just while its outcome is `running`. That includes one that has had no round yet, even if an alike job has already ended.
 - Cancelling a job takes back none of its keys. Their batches can still be returned, and other jobs get those answers, or fault if they were given up on.

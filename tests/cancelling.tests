@@ -163,6 +163,14 @@ test "alike jobs keep the place of the first, until all of them are cancelled" {
   _ = send(edit run, if is_in_time { "stores north south" } else { "stores south north" })
 }
 
+test "they keep it even if the first is cancelled before any round" {
+  var run = Run.new(100, number: 1)
+  script = run.load(Script { parameters: ["store"], body: [emit(lookup("stores", get("store")))] })
+  jobs = ["north", "south", "north"].map(store => run.start(script, [:text(store)]))
+  expect run.cancel(jobs[0])
+  _ = send(edit run, "stores north south")
+}
+
 test "an order can be placed again after all those like it were cancelled" {
   var (run, script) = new_run()
   jobs = List.filled_by(3, _ => run.start(script, [:text("north")]))
