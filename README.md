@@ -59,7 +59,7 @@ demo/main.stet is a fuller dispatch script. Build it with `stet build demo/main.
 | `answer(batch, values)` | Returns a batch, with a value for each key. Use `:nothing` for a key that has no row. |
 | `give_up(batch)` | Returns a batch that you couldn't fetch. Only the jobs that need it fault. |
 | `cancel(job)` | Cancels a job and returns true, if it's still running. Otherwise it returns false, and changes nothing. |
-| `is_done()`, `outcome(job)` | Whether every job has ended, and whether one is running, finished, faulted or cancelled. |
+| `is_done()`, `outcome(job)` | Whether every job has ended, and whether one is running, finished, faulted or cancelled. `is_done` takes the same time in a run of any size. |
 
 A value is nothing, a bool, an int, a text, a list or a record, and a key is an int or a text. A job's result is the list of values that it emitted. script.stet describes the calls that build a script:
 
@@ -146,11 +146,12 @@ A fault that might happen holds nothing up, so a job that ends in a fault may ha
 In each round, a job runs exactly as it would alone, up to its first unanswered lookup, and is parked there. Then a copy of its registers runs on, with placeholders for what's missing, only to find more keys. That copy is thrown away, with all that it has built except its keys. So a parked job is a place, a few registers and the values in them, however many lookups it's waiting for. A round may cost a job as much as running the rest of its script once, but these usually make it much less:
 
 - **Jobs with the same script and arguments are run once,** unless an argument is a list or a record.
-- **A job sleeps** until a batch that it's waiting for is returned.
+- **A job sleeps** until a batch that it's waiting for is returned, if it's waiting for 64 or fewer. A round doesn't go through the jobs that are asleep, so a source that's down doesn't slow your other work.
+- **A job remembers where looking ahead found nothing,** and turns back when it gets there again. So a chain of lookups only looks a few passes ahead in each round.
 - **Only the open passes of a `for_each` or a `for_range` are looked at again,** if it's the outermost loop and its passes don't depend on each other. The notes that this takes are paid for by the run's keys: in each round, the jobs get equal shares of 16 packed words for each key, and go without the notes that don't fit. A sleeping job loses its notes if its share shrinks below them.
 - **`next_round` and `answer` use every idle core** when they have enough to do. The batches are the same on any number of cores. Set `STET_CORES=1` to use one.
 
-These times are on 4 cores, and leave out the host's fetching. The first three are from test/waves.stet, and the rest from test/large.stet.
+These times are on 4 cores, and leave out the host's fetching. The first three are from test/waves.stet, the next three from test/large.stet, and the last two from test/sleeping.stet and test/chains.stet.
 
 | Load | Rounds | Keys | Time |
 |-|-:|-:|-:|
@@ -160,8 +161,10 @@ These times are on 4 cores, and leave out the host's fetching. The first three a
 | 100,000 dispatch jobs over 100 stores, each with 50 couriers | 3 | 9,100 | 0.006 s |
 | 10,000 of them, each with a store of its own | 3 | 910,000 | 0.13 s |
 | 1,000 jobs, each a chain of 1,000 lookups | 1,000 | 1,000,000 | 0.20 s |
+| A chain of 50,000 lookups, while 200,000 jobs wait for one batch | 50,000 | 50,050 | 0.2 s |
+| A route that goes 1,000 times to the nearest of 1,000 stops, and counts its steps | 1,000 | 1,000 | 0.15 s |
 
-Three of those waves peak at 86 MB, with the host's own answers. A million dispatch jobs, all parked and all different, take about 105 bytes each, besides the 24 of the JobId that you hold. A job that's like another takes only its JobId. Counting those takes at most 4 bytes for each of the script's different jobs. A run keeps every argument, answer and result, and 16 bytes for each batch, until it's dropped, so begin a new one for each wave of work.
+Three of those waves peak at 86 MB, with the host's own answers. A million dispatch jobs, all parked and all different, take about 105 bytes each, besides the 24 of the JobId that you hold. A job that's like another takes only its JobId. Counting those takes at most 4 bytes for each of the script's different jobs. A run keeps every argument, answer and result, 16 bytes for each batch and about 4 more for each different job, until it's dropped, so begin a new one for each wave of work.
 
 A built value is freed once no job or result holds it. One that a job has dropped goes by the end of the round, or sooner if the job builds another 1,000,000 of weight. A built list takes about 16 bytes an item, and shares them with the lists that were made from it by appending. Appending takes about the same time however long the list is, but `first`, `sort_by`, `join` and an append to a list from the host each copy what they give. These are from test/building.stet:
 
@@ -170,11 +173,19 @@ A built value is freed once no job or result holds it. One that a job has droppe
 | Appending 999,999 ints | 0.2 s | 19 MB |
 | Parking 20,000 jobs that each append the same 2,000 answers | 1.3 s, or 0.2 s to add them up | 9 MB either way |
 | Joining and dropping 1,000,000 texts of 1,000 bytes | 0.15 s | under 2 MB |
-| Gathering a chain of 50,000 lookups, in as many rounds | 1.4 s | |
-
-A job that takes very many rounds, and reads inside a built value before its last lookup, may look ahead through the rest of its script in each of them.
+| Gathering a chain of 50,000 lookups, in as many rounds | 0.15 s | |
 
 A script with 20,000 branches loads in about 20 ms (test/loading.stet). It takes longer, up to the square of its size, if thousands of branches each hold up thousands of variables, or the same thousands of statements.
+
+## What's slow or large
+These give the right results, at a cost. They were measured by hand, on 4 cores.
+
+- **A long chain in a script that reads a value that it built** may look ahead through the rest of the script in each round, so its time grows with the square of its length. Gathering a chain of 10,000 lookups, and then looking up each item, takes 10 s.
+- **Two long chains in one script** grow in the same way, since each round goes through the rest of the first to reach the second. Two of 50,000 lookups take 30 s, where one takes 0.05 s.
+- **A very large answer that's put inside a built value** is weighed again in each round, even if it's never read. If 30,000 jobs each put one list of 100,000 records in a record, in each of 20 rounds, that takes 6 s, against 0.2 s for a list of one.
+- **A round's peak memory grows when many jobs want the same new keys.** 1,024 different jobs that each want the same 200,000 joined keys peak at 610 MB, against 41 MB for one.
+- **A job that's waiting for more than 64 batches at once** doesn't keep a list of them, so that it stays small. It's run again whenever any batch is returned. 10,000 jobs that each wait for 65 add about 5 ms to each such round.
+- **Each round looks at every data source** that a loaded script names. With 10,000 of them, that takes about 0.2 ms.
 
 ## What's proved, and what's tested
 The numbers are those of the rules in NOTES.md. The proofs are about calls that return, so they don't rule out a panic or an endless loop. They assume that work on several cores gives what a plain loop would.
@@ -184,7 +195,8 @@ The numbers are those of the rules in NOTES.md. The proofs are about calls that 
 - **A batch is accepted exactly when it should be (6):** the run sent one just like it, it hasn't been returned, and `answer` has a value for each key. Otherwise the refusal gives the right reason, and nothing changes. A batch from a run with the same number may be just like it.
 - **A batch or an id from a run with another number is refused as not from this run, and the run is left just as it was (7, 8).** A run keeps the number that it was given, and puts it on each batch and id that it returns. Its own ids are never refused for that reason.
 - **A round has at most one batch for each source (4),** and holds back no key that the run has recorded as wanted. A recorded key is never lost, and its answer never changes.
-- **The notes that parked jobs keep to save time stay small (5).** After each round, they take at most 16 packed words for each of the run's keys, in all. The rest of a parked job's memory is only tested.
+- **The notes that parked jobs keep to save time stay small (5).** After each round, they take at most 16 packed words for each of the run's keys, in all. The rest of a parked job's memory, such as its list of the batches that it's waiting for, is only tested.
+- **`is_done` takes at most a few steps,** however many scripts and jobs there are. That its answer is right is only tested.
 - **`start` succeeds exactly when the ScriptId is one of the run's, and there's an argument for each parameter.** The job is recorded with that script and those arguments (1). That it then runs with them is only tested, and so are the contents of a list or a record among them.
 - **`cancel` says yes exactly when the job is running, and the job is then cancelled.** Otherwise nothing changes, and it refuses just the ids that `outcome` does. A job that has just been started is running, even if one like it was cancelled.
 - **Cancelling never changes the outcome of a job that has ended (16),** whatever id it's given. That it leaves other running jobs alone is only tested.
@@ -216,6 +228,8 @@ These have examples, and most have random scripts that are compared with the pla
 - What a job drops, or builds while it's looking ahead, isn't kept (12, 14). test/building.stet checks the peak memory.
 - No key is sent for a cancelled job (15), it doesn't keep the run from being done, and the other jobs still get their results, even those that are like it.
 - What was parked for a cancelled job is freed (17). test/cancelling.stet checks the peak memory.
+- A job that's waiting for up to 64 batches is run again just when one of them is returned (18). test/sleeping.stet checks that sleeping jobs don't slow the others.
+- How far a job looks ahead doesn't depend on the order of its variables, and is only a few passes in a chain. test/chains.stet checks the time.
 
 tests/mix_ups.tests hands two runs each other's batches and ids, among random calls. It tests that neither those mistakes nor the runs' numbers change any batch or result (8), and that nothing panics if the numbers are the same (9).
 
