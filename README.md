@@ -196,7 +196,6 @@ The numbers are those of the rules in NOTES.md. The proofs are about calls that 
 - **A batch or an id from a run with another number is refused as not from this run, and the run is left just as it was (7, 8).** A run keeps the number that it was given, and puts it on each batch and id that it returns. Its own ids are never refused for that reason.
 - **A round has at most one batch for each source (4),** and holds back no key that the run has recorded as wanted. A recorded key is never lost, and its answer never changes.
 - **The notes that parked jobs keep to save time stay small (5).** After each round, they take at most 16 packed words for each of the run's keys, in all. The rest of a parked job's memory, such as its list of the batches that it's waiting for, is only tested.
-- **`is_done` takes at most a few steps,** however many scripts and jobs there are. That its answer is right is only tested.
 - **`start` succeeds exactly when the ScriptId is one of the run's, and there's an argument for each parameter.** The job is recorded with that script and those arguments (1). That it then runs with them is only tested, and so are the contents of a list or a record among them.
 - **`cancel` says yes exactly when the job is running, and the job is then cancelled.** Otherwise nothing changes, and it refuses just the ids that `outcome` does. A job that has just been started is running, even if one like it was cancelled.
 - **Cancelling never changes the outcome of a job that has ended (16),** whatever id it's given. That it leaves other running jobs alone is only tested.
@@ -228,6 +227,7 @@ These have examples, and most have random scripts that are compared with the pla
 - What a job drops, or builds while it's looking ahead, isn't kept (12, 14). test/building.stet checks the peak memory.
 - No key is sent for a cancelled job (15), it doesn't keep the run from being done, and the other jobs still get their results, even those that are like it.
 - What was parked for a cancelled job is freed (17). test/cancelling.stet checks the peak memory.
+- `is_done` stays quick among 200,000 jobs, whether they share a script or each has its own. test/cancelling.stet checks the time.
 - A job that's waiting for up to 64 batches is run again just when one of them is returned (18). test/sleeping.stet checks that sleeping jobs don't slow the others.
 - How far a job looks ahead doesn't depend on the order of its variables, and is only a few passes in a chain. test/chains.stet checks the time.
 

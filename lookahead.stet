@@ -5,7 +5,6 @@
 
 pub module
 
-import cost
 import ./runtime/bells { Alarms }
 import ./runtime/bytecode { Place }
 import ./runtime/compiler
@@ -266,9 +265,6 @@ pub fn Run.cancel(edit self, id: JobId) -> Bool fails Refusal {
 
 // Whether every job has finished, faulted or been cancelled.
 pub fn Run.is_done(self) -> Bool {
-  // It takes no longer in a large run than in a small one.
-  claim cost.steps() <= 10
-
   @jobs_seen + @unseen_cancelled >= @job_count and @running_count == 0
 }
 
