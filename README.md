@@ -187,53 +187,37 @@ These give the right results, at a cost. They were measured by hand, on 4 cores.
 - **A job that's waiting for more than 64 batches at once** doesn't keep a list of them, so that it stays small. It's run again whenever any batch is returned. 10,000 jobs that each wait for 65 add about 5 ms to each such round.
 - **Each round looks at every data source** that a loaded script names. With 10,000 of them, that takes about 0.2 ms.
 
-## What's proved, and what's tested
-The numbers are those of the rules in NOTES.md. The proofs are about calls that return, so they don't rule out a panic or an endless loop. They assume that work on several cores gives what a plain loop would.
+## What's proved, and what's only tested
+`stet prove --thorough` checks the proofs, and `stet test --thorough --scripts` runs the tests. The proofs are about calls that return, so they don't rule out a panic or an endless loop. They assume that work on several cores gives what a plain loop would.
 
-### Proved of a run's own calls
-- **No source is asked for a key twice (2),** in one batch or in two, over all the batches that `next_round` returns.
-- **A batch is accepted exactly when it should be (6):** the run sent one just like it, it hasn't been returned, and `answer` has a value for each key. Otherwise the refusal gives the right reason, and nothing changes. A batch from a run with the same number may be just like it.
-- **A batch or an id from a run with another number is refused as not from this run, and the run is left just as it was (7, 8).** A run keeps the number that it was given, and puts it on each batch and id that it returns. Its own ids are never refused for that reason.
-- **A round has at most one batch for each source (4),** and holds back no key that the run has recorded as wanted. A recorded key is never lost, and its answer never changes.
-- **The notes that parked jobs keep to save time stay small (5).** After each round, they take at most 16 packed words for each of the run's keys, in all. The rest of a parked job's memory, such as its list of the batches that it's waiting for, is only tested.
-- **`start` succeeds exactly when the ScriptId is one of the run's, and there's an argument for each parameter.** The job is recorded with that script and those arguments (1). That it then runs with them is only tested, and so are the contents of a list or a record among them.
-- **`cancel` says yes exactly when the job is running, and the job is then cancelled.** Otherwise nothing changes, and it refuses just the ids that `outcome` does. A job that has just been started is running, even if one like it was cancelled.
-- **Cancelling never changes the outcome of a job that has ended (16),** whatever id it's given. That it leaves other running jobs alone is only tested.
-- **A cancelled job stays cancelled (15),** through every call. That rests on a check at run time, which panics if a round would give a result or a fault to work that has already ended.
+### Proved of the host's calls
+- No source is asked for a key twice in a run, and a round has at most one batch for each source. Once the run has recorded a key as wanted, that key is never held back or lost, and its answer never changes.
+- A batch is accepted exactly when the run sent one just like it, it hasn't been returned, and `answer` has a value for each key. Otherwise the refusal gives the right reason, and nothing changes.
+- A batch or an id from a run with another number is refused, and changes nothing. A run's own ids are never refused as another's.
+- `start` succeeds exactly when the script is one of the run's and each parameter has an argument. The job is then running, and is recorded with that script and those arguments. The contents of a list or a record among them are only tested.
+- `cancel` says yes exactly when the job is running, and the job is then cancelled. Otherwise nothing changes. It never changes the outcome of a job that has ended.
+- A cancelled job stays cancelled. That rests on a check at run time, which panics if a round would give a result or a fault to work that has already ended.
+- After each round, the notes that parked jobs keep to save time hold at most 16 values for each of the run's keys, in all.
 
 ### Proved of single steps
-A script is compiled to small steps, and these proofs are about one step at a time. So rules 1, 3, 4, 10, 11 and 13 aren't proved from end to end. For every row below, it's only tested that a script is compiled to the right steps, that they're run in turn on the right operands, and that the right item or field is read from a list or a record.
+A script is compiled to small steps, and these proofs cover one step at a time. It's only tested that a script is compiled to the right steps, and that they're run in turn on the right operands.
 
-| Rule | Proved | Only tested |
-|-|-|-|
-| 1 | Arithmetic and comparisons give the exact value or the right fault, and a branch that's decided goes the right way. | The same for operands that a script built, and the counting of loops |
-| 1 | A lookup gives the answer that's recorded for its key. It only waits if there's none yet, and only faults if the key was given up on or isn't an int or a text. A text reads back as it was stored. | That each answer is recorded as you gave it, and that a job wakes when its batch is returned |
-| 1 | A value that's saved for a parked job comes back the same, unless the script built it, and looking ahead doesn't change it. Recording a job's result or fault affects only the jobs that are like it. | That built values come back too, and that the right values are saved for each job |
-| 1 | If `list_of`, `record_of`, `append` or `first` gives a value, it has the right parts in the right order. A join of texts and ints gives just the right bytes. | When each of these faults or is missing |
-| 1 | If a sort builds a new list, that's in order, is as long as the old one and has each of its items. | That it builds one whenever it should, and keeps ties and repeats as they were |
-| 3 | An undecided branch takes neither arm. Looking ahead only goes on from a point that the script can't finish without reaching, and whatever may be assigned on the way there counts as missing. Only a lookup whose key is known asks for a key. | The ways in which a later round saves time by passing over some of that work |
-| 4 | A lookup that meets a new key adds it to a list of requests, which loses none. | That looking ahead reaches every lookup that it could, and that the run records each list's keys as wanted |
-| 10 | If a lookup of a joined text gives a value, it's the answer for the equal text. It asks for the text as a new one exactly when the run has no equal one. | That the new text is then sent, and all other uses of a built value |
-| 11 | Building a value changes no variable that's in use, except the one that it's assigned to. Stet itself keeps a shared value from changing under its other holders. | That the compiler says rightly which variables are in use |
-| 13 | A join is too large exactly when it would have 1,000,000 bytes or more. A built list or record has fewer parts than that, and the weight and depth that are counted for it are within the limits. | That those are counted rightly, and that a list or a record within the limits is never refused |
+- Arithmetic and comparisons give the exact value or the right fault, and a decided branch goes the right way, if the script didn't build the operands.
+- A lookup gives the answer that's recorded for its key. It only waits if there's none yet, and only faults if the key was given up on or isn't an int or a text. It only asks for a key that it knows, and puts a new one on a list that loses none. A joined text finds no answer but that of the equal text. Recording the answers, and the keys on that list, is only tested.
+- An undecided branch takes neither arm. Looking ahead goes on from a point that the script can't finish without reaching, and whatever may be assigned on the way counts as missing. The shortcuts that later rounds take are only tested.
+- A value that's saved for a parked job comes back the same, unless the script built it, and looking ahead doesn't change it. That the right values are saved is only tested.
+- If `list_of`, `record_of`, `append`, `first` or `join` gives a value, it has the right parts in the right order. If a sort builds a list, that's in order, is as long as the old one and has each of its items. Ties and repeats in a sort are only tested.
+- Building a value changes no other variable that the compiler has marked as in use.
+- A join of texts and ints is too large exactly when it would have 1,000,000 bytes or more. The weight and depth that are counted for a built list or record are within the limits. That they're counted rightly is only tested.
 
 ### Only tested
-These have examples, and most have random scripts that are compared with the plain interpreters in tests/:
-- Each job gets the result or the fault that it would get alone, even when jobs start late and batches come back out of order (1).
-- A key is sent only if the script will want it, or else fault, whatever the missing answers are (3).
-- Each round has all the keys that "What shares a round" allows, in the order that running every job from the top would find them (4).
-- A parked job's saved registers don't grow with its lookups, and it only keeps a second set if it has looked more than 64 passes past its last open key (5). The bytes above were measured by hand.
-- A built value behaves as one from the host would (10), and is too large just when the limits say (13).
-- What a job drops, or builds while it's looking ahead, isn't kept (12, 14). test/building.stet checks the peak memory.
-- No key is sent for a cancelled job (15), it doesn't keep the run from being done, and the other jobs still get their results, even those that are like it.
-- What was parked for a cancelled job is freed (17). test/cancelling.stet checks the peak memory.
-- `is_done` stays quick among 200,000 jobs, whether they share a script or each has its own. test/cancelling.stet checks the time.
-- A job that's waiting for up to 64 batches is run again just when one of them is returned (18). test/sleeping.stet checks that sleeping jobs don't slow the others.
-- How far a job looks ahead doesn't depend on the order of its variables, and is only a few passes in a chain. test/chains.stet checks the time.
+Everything else is only tested, including these promises about whole scripts. They have examples, and most have random scripts that are compared with plain interpreters.
 
-tests/mix_ups.tests hands two runs each other's batches and ids, among random calls. It tests that neither those mistakes nor the runs' numbers change any batch or result (8), and that nothing panics if the numbers are the same (9).
+- Each job gets the result or the fault that it would get alone, even when jobs start late and batches come back out of order.
+- A key is sent only if the script will want it, or else fault, whatever the missing answers are. Each round has all the keys that "What shares a round" allows, in the order that running every job from the top would find them.
+- A built value behaves as one from the host would, and is too large just when the limits say.
+- No key is sent for a cancelled job, it doesn't keep the run from being done, and the other jobs still get their results.
+- A run's number changes no batch or result, and nothing panics if two runs with the same number are mixed up.
+- A parked job stays small, and one that's waiting for up to 64 batches is run again just when one of them is returned. What a job drops or builds while it's looking ahead is freed, and so is what was parked for a cancelled job.
 
-Random scripts are small, so tests/sizes.tests and tests/wide.tests have long loops, many jobs, many variables and wide records. All of those run on one thread. test/waves.stet checks its batches and results on several.
-
-### Checked at run time
-The runtime's indexes and counts are checked as it runs. So is that each key in a batch is an int or a text that the run has stored. A failed check panics.
+The runtime also checks its indexes, its counts and the keys of each batch as it runs. A failed check panics.
