@@ -1,6 +1,8 @@
 import lookahead { InvalidScript }
-import lookahead/script { Expr, assign, bool, choose, emit, get, int, let, lookup, stop, when }
-import ./host { finished, play }
+import lookahead/script {
+  Expr, assign, bool, choose, emit, get, int, let, lookup, stop, text, when,
+}
+import ./host { fault_text, finished, play }
 
 fn tenfold(n: Int) -> Expr { lookup("tenfold", int(n)) }
 fn is_odd(n: Int) -> Expr { lookup("is_odd", int(n)) }
@@ -53,6 +55,13 @@ test "choose, and_also and or_else are branches too" {
   expect both.outcome == :finished([:bool(n == 1)]) and both.rounds.size == 3 - n
   either = play([emit(is_odd(n).or_else(is_odd(4)))])
   expect either.outcome == :finished([:bool(n == 1)]) and either.rounds.size == n
+}
+
+test "and_also and or_else need a bool first, and then give any value" {
+  played = play([emit(bool(true).and_also(int(5))), emit(bool(false).or_else(text("a")))])
+  expect played.outcome == :finished([:int(5), :text("a")])
+  expect fault_text(play([emit(int(5).and_also(bool(true)))]).outcome)
+    == "needed a bool, but found int"
 }
 
 test "a condition has to be a bool" {

@@ -1,7 +1,7 @@
 // Orders that are called off while a wave is running.
 
 import lookahead { Batch, JobId, Key, Outcome, Refusal, Run, ScriptId, Value }
-import lookahead/script { Script, emit, for_each, get, lookup }
+import lookahead/script { Script, emit, for_each, get, int, lookup }
 import ./host { describe }
 
 const courier_names = Script {
@@ -169,6 +169,15 @@ test "they keep it even if the first is cancelled before any round" {
   jobs = ["north", "south", "north"].map(store => run.start(script, [:text(store)]))
   expect run.cancel(jobs[0])
   _ = send(edit run, "stores north south")
+}
+
+test "jobs whose arguments are lists aren't alike, so a later one has a place of its own" {
+  var run = Run.new(100, number: 1)
+  body = [emit(lookup("stores", get("stores").item(int(0))))]
+  script = run.load(Script { parameters: ["stores"], body })
+  jobs = ["north", "south", "north"].map(store => run.start(script, [:list([:text(store)])]))
+  expect run.cancel(jobs[0])
+  _ = send(edit run, "stores south north")
 }
 
 test "an order can be placed again after all those like it were cancelled" {

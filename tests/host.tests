@@ -50,3 +50,8 @@ fn key_text(key: Key) -> Text {
 }
 
 pub fn finished(numbers: [Int]) -> Outcome { :finished(numbers.map(n => :int(n))) }
+
+pub fn fault_text(outcome: Outcome) -> Text {
+  :faulted(fault) = outcome else return "no fault"
+  "{fault}"
+}

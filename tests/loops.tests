@@ -3,7 +3,7 @@ import lookahead/script {
   Expr, Script, assign, bool, emit, for_each, for_range, get, int, leave_loop, let, lookup,
   next_pass, repeat_while, stop, when,
 }
-import ./host { finish, finished, play }
+import ./host { fault_text, finish, finished, play }
 
 fn tenfold(name: Str) -> Expr { lookup("tenfold", get(name)) }
 fn is_odd(name: Str) -> Expr { lookup("is_odd", get(name)) }
@@ -126,6 +126,20 @@ test "passes are counted as they would be alone, however often they're looked at
   body = [for_range("n", int(0), int(5), [emit(lookup("tenfold", tenfold("n")))])]
   expect play(body, max_loop_passes: 5).outcome == finished([0, 100, 200, 300, 400])
   expect play(body, max_loop_passes: 4).outcome == :faulted(:too_many_passes)
+}
+
+test "a pass that leaves its loop isn't counted, and one that ends in next_pass is" {
+  outcomes = [leave_loop(), next_pass()].map(ending => {
+    body = [
+      for_range("n", int(0), int(5), [emit(get("n")), ending]),
+      for_range("n", int(5), int(0), [emit(get("n"))]),
+    ]
+
+    play(body, max_loop_passes: 0).outcome
+  })
+
+  expect outcomes[0] == finished([0])
+  expect fault_text(outcomes[1]) == "its loops made more passes than the run's max_loop_passes"
 }
 
 // The first look ahead runs out of passes in the inner loop. The second gets to the same place in

@@ -38,6 +38,17 @@ test "jobs share their keys, within a round and between rounds" {
   expect run.outcome(late) == finished([200])
 }
 
+test "keys are in the order that scripts were loaded, even two copies of one script" {
+  var run = Run.new(100, number: 1)
+  script = Script { parameters: ["store"], body: [emit(lookup("stores", get("store")))] }
+  first = run.load(script)
+  second = run.load(script)
+  _ = run.start(second, [:text("south")])
+  _ = run.start(first, [:text("north")])
+  _ = run.start(second, [:text("north")])
+  expect describe(run.next_round()) == "stores north south"
+}
+
 test "a job that faults leaves the others alone" {
   var run = Run.new(0, number: 1)
   script = run.load(twice)
