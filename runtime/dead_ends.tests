@@ -8,34 +8,26 @@ import ../script {
 import random
 import ../tests/data { Data, requests_in }
 import ../tests/scripts { building_chain, random_chain }
-import ./built { Item }
 import ./compiler
 import ./machine { Machine }
-import ./scouting { Notes }
+import ./parked { Parked }
 import ./words { Cells }
 import ./world { World }
 
 // Runs one job with no notes, answering each batch at once. Its arguments are all 1.
 fn passes_looked_ahead(script: Script, data: Data, max_passes: Int) -> Int {
-  var world = World.new(run_number: 1), items = List<Item>(), dead_end: Box<DeadEnd>? = none
+  var world = World.new(run_number: 1), saved = Cells.new(), passes = 0
   program = compiler.compile(script, edit world)
-  var machine = Machine.new(program), passes = 0
-  machine.place.passes_left = max_passes
-  for at in 0..program.parameter_count { machine.registers.set(at, words.int(1)) }
+  var machine = Machine.new(program)
+  var task = Parked.new(0, Place { at: 0, passes_left: max_passes }, u32(program.parameter_count))
+  saved.extend(List.filled(program.parameter_count, words.int(1)))
   loop {
-    pause = machine.advance(program, world, edit items) catch _ { return passes }
-    if pause is :finished { return passes }
+    before = replace(edit saved, Cells.new())
+    progress = task.take_turn(edit machine, program, world, before.span(), edit saved, room: 0)
+    if progress is not :blocked { return passes }
 
-    (place, frame_size) = (machine.place, program.code[machine.place.at].in_use)
-    var saved = Cells.new()
-    machine.registers.save(0, frame_size, edit saved)
-    machine.registers.save_built(frame_size, edit items)
-    cells = Cells.new()
-    notes = Notes { cells, first: 0, end: 0 }
-    scouting.look_ahead(edit machine, program, world, edit dead_end, notes, edit saved, room: 0)
-    passes += place.passes_left - machine.place.passes_left
-    machine.resume(place, saved, 0, frame_size)
-    machine.registers.restore_built(frame_size, edit items)
+    // The machine is left where its look ahead ended.
+    passes += task.place.passes_left - machine.place.passes_left
 
     var requests = machine.take_requests()
     world.store_keys(edit requests, machine.take_new_texts())

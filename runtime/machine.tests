@@ -22,7 +22,7 @@ fn evaluate(take expr: Expr) -> Value { run([emit(expr)])[0] }
 fn look_ahead(edit machine: Machine, program: Program, world: World) {
   var dead_end: Box<DeadEnd>? = none, saved = Cells.new()
   cells = Cells.new()
-  notes = scouting.Notes { cells, first: 0, end: 0 }
+  notes = cells.span()
   scouting.look_ahead(edit machine, program, world, edit dead_end, notes, edit saved, room: 0)
 }
 

@@ -6,6 +6,6 @@ pub fn saved_size(lot: Lot) -> Int {
 // Moves each parked task to its script's last op, so that it ends as soon as it's run.
 pub fn move_to_end(edit lot: Lot) {
   for edit row in lot.rows {
-    for edit task in row.parked { task.place.at = u32(lot.program.code.size - 1) }
+    for edit task in row.parked { parked.move_to(edit task, u32(lot.program.code.size - 1)) }
   }
 }

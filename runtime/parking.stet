@@ -5,12 +5,11 @@ part proofs/parking
 import ./bells { Alarms, RowId, Seats, Waits }
 import ./built { Item }
 import ./bytecode { Place, Program }
-import ./dead_ends { DeadEnd }
 import ./faults { Fault }
 import ./machine { Machine }
-import ./scouting { Notes }
+import ./parked { Parked }
 import ./tasks { Tasks }
-import ./words { Cells, Word }
+import ./words { Cells, Span, Word }
 import ./world { Request, World }
 
 // A task's number says which row it's in, and which seat it has there.
@@ -26,10 +25,6 @@ const rows_at_once = 32
 // The most ops for which a machine is so quick to make that it isn't worth keeping.
 const short_script = 64
 
-// A row's cells are all written again in each of its turns. A sleeping task that has more than this
-// many is set aside, so that its neighbors don't pay for it.
-const most_cells_copied = 64
-
 const note_cells_per_key = 16
 
 // How many cells of notes a task may keep. They only save time, so they're paid for by the run's
@@ -38,54 +33,6 @@ pub fn room_for_notes(key_count: Int, task_count: Int) -> u32 {
   claim if key_count >= 0 { result * task_count <= note_cells_per_key * key_count }
 
   u32.of(note_cells_per_key * key_count / max(task_count, 1)) else u32.max_value()
-}
-
-data Parked {
-  task: u32,
-  place: Place,
-  frame_size: u32,
-  notes_size: u32 = 0,
-  extras: Box<Extras>? = none,
-  // Its frame and its notes, if they aren't in its row's cells.
-  aside: Box<Cells>? = none,
-}
-
-fn Parked.cell_count(self) -> Size { Int(@frame_size) + @notes_size }
-
-fn Parked.cells_in_row(self) -> Int {
-  if @aside is none { @cell_count() } else { 0 }
-}
-
-// Whether what it has set aside is just its frame and its notes.
-spec fn Parked.is_whole(self) -> Bool {
-  @aside is not some(own) or own.value.size() == @cell_count()
-}
-
-// Carries a task that has no turn over from its row's old cells, where it began at `first`, to the
-// new ones. It loses its notes if they're over its share, which shrinks as others start.
-fn Parked.sleep_on(edit self, before: Cells, first: Size, edit saved: Cells, room: u32) {
-  claim saved.size() == (old saved).size() + @cells_in_row()
-  claim @notes_size <= room and if (old self).is_whole() { @is_whole() }
-
-  if @notes_size > room { @notes_size = 0 } else if @aside is not none { return }
-
-  aside = @aside.take()
-  cells = if aside is some(own) { own.value } else { before }
-  start = if aside is none { first } else { 0 }
-  if @cell_count() <= most_cells_copied {
-    saved.copy_from(cells, start, @cell_count())
-  } else {
-    var own = Cells.new()
-    own.copy_from(cells, start, @cell_count())
-    @aside = Box.of(own)
-  }
-}
-
-// Most parked tasks have neither of these.
-data Extras {
-  // What it has emitted, and then the built values that are in its frame.
-  items: List<Item> = [],
-  dead_end: Box<DeadEnd>? = none,
 }
 
 // A few tasks that take their turns on one thread.
@@ -167,7 +114,7 @@ pub fn Lot.add(edit self, start: Place, arguments: [Word], edit alarms: Alarms) 
 
   if row_of(task) == @rows.size { @rows.push(Row {}) }
   edit row = @rows[row_of(task)]
-  row.parked.push(Parked { task, place: start, frame_size: u32(arguments.size) })
+  row.parked.push(Parked.new(task, start, u32(arguments.size)))
   row.saved.extend(arguments)
   @parked_count += 1
   @stir(task, edit alarms)
@@ -191,7 +138,7 @@ pub fn Lot.cancel_job(edit self, task: u32, edit alarms: Alarms) -> Bool {
   edit row = @rows[row_of(task)]
   at = row.parked.find_where(other => other.task == task) else panic("a running task is parked")
   row.cancelled |= seat_of(task)
-  row.parked[at].extras = none
+  row.parked[at].drop_values()
   @stir(task, edit alarms)
   true
 }
@@ -289,9 +236,9 @@ fn Row.shed_notes(edit self, room: u32) {
   for at, edit parked in @parked {
     invariant saved.size() == @parked[..at].sum(Parked.cells_in_row)
 
-    first = next
-    next += parked.cells_in_row()
-    parked.sleep_on(@saved, first, edit saved, room)
+    in_row = Span { cells: @saved, first: next, end: next + parked.cells_in_row() }
+    next = in_row.end
+    parked.sleep_on(in_row, edit saved, room)
     most_notes = max(most_notes, parked.notes_size)
   }
 
@@ -318,54 +265,24 @@ fn Row.take_turns(
     invariant saved.size() == @parked[..kept].sum(Parked.cells_in_row)
 
     edit parked = @parked[at]
-    first = next
-    next += parked.cells_in_row()
+    in_row = Span { cells: @saved, first: next, end: next + parked.cells_in_row() }
+    next = in_row.end
     if cancelled & seat_of(parked.task) != 0 { continue }
 
     if awake & seat_of(parked.task) == 0 {
-      parked.sleep_on(@saved, first, edit saved, room)
+      parked.sleep_on(in_row, edit saved, room)
     } else {
-      aside = parked.aside.take()
-      cells = if aside is some(own) { own.value } else { @saved }
-      start = if aside is none { first } else { 0 }
-      var extras = if edit parked.extras is some(boxed) {
-        replace(edit boxed.value, Extras {})
-      } else {
-        Extras {}
+      match take parked.take_turn(edit machine, program, world, in_row, edit saved, room) {
+        :blocked => @waits.add(seat_of(parked.task), machine.awaits)
+        :finished(emitted) => {
+          report.finished.push((parked.task, emitted))
+          continue
+        }
+        :faulted(fault) => {
+          report.faulted.push((parked.task, fault))
+          continue
+        }
       }
-
-      machine.awaits.clear()
-      machine.resume(parked.place, cells, start, parked.frame_size)
-      machine.registers.restore_built(parked.frame_size, edit extras.items)
-      pause = machine.advance(program, world, edit extras.items) catch fault {
-        report.faulted.push((parked.task, fault))
-        continue
-      }
-
-      if pause is :finished {
-        report.finished.push((parked.task, take extras.items))
-        continue
-      }
-
-      notes = Notes { cells, first: start + parked.frame_size, end: start + parked.cell_count() }
-      parked.place = machine.place
-      parked.frame_size = program.code[machine.place.at].in_use
-      machine.registers.save(0, parked.frame_size, edit saved)
-      machine.registers.save_built(parked.frame_size, edit extras.items)
-      frame_end = saved.size()
-      scouting.look_ahead(
-        edit machine,
-        program,
-        world,
-        edit extras.dead_end,
-        notes,
-        edit saved,
-        room,
-      )
-      parked.notes_size = u32(saved.size() - frame_end)
-      @waits.add(seat_of(parked.task), machine.awaits)
-      is_bare = extras.items.is_empty() and extras.dead_end is none
-      parked.extras = if is_bare { none } else { Box.of(extras) }
     }
 
     most_notes = max(most_notes, parked.notes_size)

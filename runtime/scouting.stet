@@ -23,13 +23,10 @@ import ./bytecode { Address, OuterLoop, Program }
 import ./dead_ends { DeadEnd, Trail }
 import ./machine { Machine }
 import ./quick { no_loop }
-import ./words { Cells, bits_of, has_tag, huge, packed_int, unknown }
+import ./words { Cells, Span, bits_of, has_tag, huge, packed_int, unknown }
 import ./world { World }
 
 const header_size = 3
-
-// The cells from `first` to `end`.
-pub data Notes { cells: read Cells, first: Size, end: Size }
 
 // Why a scout has paused. A fault counts as the end, since the script will never get past it. It's
 // for the exact run to report, since a step on a placeholder may turn out to fault first.
@@ -51,7 +48,7 @@ pub fn look_ahead(
   program: Program,
   world: World,
   edit dead_end: Box<DeadEnd>?,
-  notes: Notes,
+  notes: Span,
   edit saved: Cells,
   room: Size,
 ) {
@@ -95,7 +92,7 @@ fn Scout.go_through(
   edit self,
   edit machine: Machine,
   outer: OuterLoop,
-  notes: Notes,
+  notes: Span,
   edit saved: Cells,
 ) -> Step {
   claim has_added_within(saved, old saved, max(@limit, (old saved).size() + header_size))

@@ -239,3 +239,8 @@ fn Cells.pack_wide(edit self, at: Int, word: Word) -> i32 {
   words.push(word)
   i32((words.size - 1) << tag_bits) | wide_tag
 }
+
+// The cells from `first` to `end`.
+pub data Span { cells: read Cells, first: Size, end: Size }
+
+pub inline fn Cells.span(self) -> Span { Span { cells: self, first: 0, end: @size() } }
