@@ -232,20 +232,13 @@ pub fn Lot.shed_notes(edit self, room: u32) -> u32 {
 fn Row.shed_notes(edit self, room: u32) {
   claim @most_notes <= room and @parked.size == old @parked.size
 
-  var saved = Cells.new(), next = 0, most_notes: u32 = 0
-  for at, edit parked in @parked {
-    invariant saved.size() == @parked[..at].sum(Parked.cells_in_row)
-
-    in_row = Span { cells: @saved, first: next, end: next + parked.cells_in_row() }
-    next = in_row.end
+  @most_notes = repack(edit @parked, edit @saved, (edit parked, in_row, edit saved) => {
     parked.sleep_on(in_row, edit saved, room)
-    most_notes = max(most_notes, parked.notes_size)
-  }
-
-  (@saved, @most_notes) = (saved, most_notes)
+    true
+  })
 }
 
-// Tasks that end or have been cancelled are dropped, and the rest close up.
+// Gives a turn to each task that's awake, and drops those that end or have been cancelled.
 fn Row.take_turns(
   edit self,
   edit machine: Machine,
@@ -258,43 +251,57 @@ fn Row.take_turns(
 
   awake = @waits.wake(alarms, replace(edit @stirred, 0))
   cancelled = replace(edit @cancelled, 0)
-  var report = Report {}, saved = Cells.new(), next = 0, kept = 0
-  var most_notes: u32 = 0
-  for at in 0..@parked.size {
-    invariant 0 <= kept <= at and @parked.size == old @parked.size and most_notes <= room
-    invariant saved.size() == @parked[..kept].sum(Parked.cells_in_row)
-
-    edit parked = @parked[at]
-    in_row = Span { cells: @saved, first: next, end: next + parked.cells_in_row() }
-    next = in_row.end
-    if cancelled & seat_of(parked.task) != 0 { continue }
-
-    if awake & seat_of(parked.task) == 0 {
+  var report = Report {}
+  @most_notes = repack(edit @parked, edit @saved, (edit parked, in_row, edit saved) => {
+    seat = seat_of(parked.task)
+    if cancelled & seat != 0 { return false }
+    if awake & seat == 0 {
       parked.sleep_on(in_row, edit saved, room)
-    } else {
-      match take parked.take_turn(edit machine, program, world, in_row, edit saved, room) {
-        :blocked => @waits.add(seat_of(parked.task), machine.awaits)
-        :finished(emitted) => {
-          report.finished.push((parked.task, emitted))
-          continue
-        }
-        :faulted(fault) => {
-          report.faulted.push((parked.task, fault))
-          continue
-        }
-      }
+      return true
     }
 
-    most_notes = max(most_notes, parked.notes_size)
-    @parked.swap(kept, at)
-    kept += 1
-  }
+    progress = parked.take_turn(edit machine, program, world, in_row, edit saved, room)
+    stays = progress is :blocked
+    match take progress {
+      :blocked => @waits.add(seat, machine.awaits)
+      :finished(emitted) => report.finished.push((parked.task, emitted))
+      :faulted(fault) => report.faulted.push((parked.task, fault))
+    }
 
-  @parked.truncate(kept)
+    stays
+  })
+
   if cancelled != 0 { @parked.shrink_to_fit() }
-  (@saved, @most_notes) = (saved, most_notes)
   report.requests = machine.take_requests()
   report.new_texts = machine.take_new_texts()
   machine.forget()
   report
+}
+
+// Writes a row's cells again, and closes up the tasks that stay. `carry` is given each task, its
+// old cells and the new list. If the task stays, it adds its cells to that and returns true. The
+// result is the largest `notes_size` of those that stay.
+inline fn repack(
+  edit tasks: List<Parked>,
+  edit cells: Cells,
+  carry: fn(edit Parked, Span, edit Cells) -> Bool,
+) -> u32 {
+  var saved = Cells.new(), next = 0, kept = 0, most_notes: u32 = 0
+  for at in 0..tasks.size {
+    invariant 0 <= kept <= at and tasks.size == old tasks.size
+    invariant saved.size() == tasks[..kept].sum(Parked.cells_in_row)
+
+    edit task = tasks[at]
+    in_row = Span { cells, first: next, end: next + task.cells_in_row() }
+    next = in_row.end
+    if not carry(edit task, in_row, edit saved) { continue }
+
+    most_notes = max(most_notes, task.notes_size)
+    tasks.swap(kept, at)
+    kept += 1
+  }
+
+  tasks.truncate(kept)
+  cells = saved
+  most_notes
 }
