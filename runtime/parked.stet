@@ -16,6 +16,9 @@ const most_cells_copied = 64
 // Its cells are the part of its frame that's in use, and then its scout's notes.
 pub type Parked {
   pub readonly task: u32,
+  // How many of its extras' last `items` are in its frame. It takes no memory in this position,
+  // which would otherwise be padding.
+  built_count: u32 = 0,
   pub readonly place: Place,
   pub readonly frame_size: u32,
   pub readonly notes_size: u32 = 0,
@@ -26,7 +29,8 @@ pub type Parked {
 
 // Most parked tasks have neither of these.
 pub data Extras {
-  // What it has emitted, and then the built values that are in its frame.
+  // What it has emitted, and then the `built_count` built values that are in its frame. A second
+  // list would make each task that has extras larger.
   items: List<Item> = [],
   dead_end: Box<DeadEnd>? = none,
 }
@@ -109,7 +113,7 @@ pub inline fn Parked.take_turn(
   :blocked
 }
 
-// Moves its frame into the machine, and returns the rest of its extras.
+// Moves its frame into the machine. It returns its extras, whose items are then just those emitted.
 inline fn Parked.resume(edit self, edit machine: Machine, own: Span) -> Extras {
   var extras = if edit @extras is some(boxed) {
     replace(edit boxed.value, Extras {})
@@ -119,7 +123,9 @@ inline fn Parked.resume(edit self, edit machine: Machine, own: Span) -> Extras {
 
   machine.awaits.clear()
   machine.resume(@place, own.cells, own.first, @frame_size)
-  machine.registers.restore_built(@frame_size, edit extras.items)
+  emitted_count = extras.items.size - @built_count
+  machine.registers.restore_built(@frame_size, edit extras.items[emitted_count..])
+  extras.items.truncate(emitted_count)
   extras
 }
 
@@ -133,5 +139,7 @@ inline fn Parked.save_frame(
   @place = machine.place
   @frame_size = program.code[@place.at].in_use
   machine.registers.save(0, @frame_size, edit saved)
+  emitted_count = extras.items.size
   machine.registers.save_built(@frame_size, edit extras.items)
+  @built_count = u32(extras.items.size - emitted_count)
 }

@@ -101,11 +101,15 @@ pub inline fn Registers.save_built(self, frame_size: Size, edit items: List<Item
   }
 }
 
-// Takes them off again, once their outlines have been restored.
-pub inline fn Registers.restore_built(edit self, frame_size: Size, edit items: List<Item>) {
-  if items.is_empty() { return }
+// Moves just those values back, once their outlines have been restored.
+pub inline fn Registers.restore_built(edit self, frame_size: Size, edit values: [Item]) {
+  if values.is_empty() { return }
+
+  var left = values.size
   for at in reverse 0..frame_size {
-    if @get(at).is_built() { @put(at, items.pop() else panic("each outline has a value")) }
+    if not @get(at).is_built() { continue }
+    left -= 1
+    @put(at, replace(edit values[left], no_item))
   }
 }
 
