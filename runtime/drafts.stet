@@ -12,8 +12,8 @@ const drafts_at_once = 64
 // Its positions and addresses count from its own first cell.
 type Draft {
   cells: List<i32> = [],
-  // A word for each value, or a placeholder if the value was left for `store`.
-  roots: List<Word> = [],
+  // A word for each value, or none if the value was left for `store`.
+  roots: List<Word?> = [],
   // The gaps for words that are wide or will move.
   links: List<(Size, Word)> = [],
   // The gaps for lists and records that are yet to be laid out.
@@ -36,7 +36,7 @@ pub inline fn Heap.store_all(edit self, values: [Value], stored: fn(Int, Word)) 
       base = @copy_in(draft)
       for root in draft.roots {
         value = values[done]
-        stored(done, if root.tag is :placeholder { @store(value) } else { moved(root, base) })
+        stored(done, if root is some(word) { moved(word, base) } else { @store(value) })
         done += 1
       }
     }
@@ -66,19 +66,17 @@ fn Draft.of(values: [Value], heap: Heap) -> Draft {
   draft.roots.reserve(values.size)
   for value in values { draft.roots.push(draft.lay_out(value, heap)) }
   while draft.nested.pop() is some((at, value)) {
-    word = draft.lay_out(value, heap)
-    if word.tag is :placeholder {
-      draft.leftovers.push((at, value))
-    } else {
-      draft.links.push((at, word))
+    match draft.lay_out(value, heap) {
+      some(word) => draft.links.push((at, word))
+      none => draft.leftovers.push((at, value))
     }
   }
 
   draft
 }
 
-// Returns a placeholder if the heap has no text or shape for the value.
-inline fn Draft.lay_out(edit self, value: read Value, heap: Heap) -> Word {
+// Returns none if the heap has no text or shape for the value.
+inline fn Draft.lay_out(edit self, value: read Value, heap: Heap) -> Word? {
   from value
 
   address = @cells.size
@@ -86,7 +84,7 @@ inline fn Draft.lay_out(edit self, value: read Value, heap: Heap) -> Word {
     :nothing => words.nothing
     :bool(truth) => words.bool(truth)
     :int(number) => words.int(number)
-    :text(text) => Word { tag: :text, bits: heap.texts.find(text) else return words.placeholder }
+    :text(text) => Word { tag: :text, bits: heap.texts.find(text) else return none }
     :list(items) => {
       @add(words.int(items.size))
       for item in items { @add_part(item, heap) }
@@ -94,7 +92,7 @@ inline fn Draft.lay_out(edit self, value: read Value, heap: Heap) -> Word {
     }
     :record(fields) => {
       shape = heap.guesses[guess_slot(fields)]
-      if not heap.has_shape(fields, shape) { return words.placeholder }
+      if not heap.has_shape(fields, shape) { return none }
       @add(words.int(shape))
       for (_, field) in fields { @add_part(field, heap) }
       Word { tag: :record, bits: address }
