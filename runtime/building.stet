@@ -148,8 +148,7 @@ fn Machine.look_up_built(edit self, op: Op, program: Program, world: World) -> P
     identical(@new_texts, old @new_texts)
   } else {
     succeeds and result is some(:blocked) and any at in 0..@new_texts.size {
-      @new_texts.key_at(at) == wanted
-        and @requests.has(Request { source: op.operand, key: Word { tag: :placeholder, bits: at } })
+      @new_texts.key_at(at) == wanted and @requests.has(Request.for_new_text(op.operand, at))
     }
   }
 
@@ -162,8 +161,7 @@ fn Machine.look_up_built(edit self, op: Op, program: Program, world: World) -> P
 
   @new_texts.add(text)
   position = @new_texts.position(text) else panic("it has just been added")
-  stand_in = Word { tag: :placeholder, bits: position }
-  @block_on(Request { source: op.operand, key: stand_in }, ledger.missing, world)
+  @block_on(Request.for_new_text(op.operand, position), ledger.missing, world)
   :blocked
 }
 

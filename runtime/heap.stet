@@ -111,7 +111,7 @@ pub fn Heap.shape_named(edit self, take names: List<TextId>) -> u32 {
 // allow(may-not-terminate): a word only refers to cells that `store` made for the parts of one Value.
 pub fn Heap.load(self, word: Word) -> Value {
   match word.tag {
-    :placeholder => panic("a placeholder never leaves the registers")
+    :placeholder => panic("a placeholder or a marker has no value to load")
     :nothing => :nothing
     :bool => :bool(word.bits != 0)
     :int => :int(word.bits)

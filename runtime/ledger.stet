@@ -4,15 +4,21 @@ import ./bells { Bell }
 import ./index { Index, are_distinct }
 import ./words { Cells, Packed, Word, bits_of, hash_of, huge, is_key, tag_of, unpack }
 
-// The answer of a key that's awaited is a placeholder, whose bits are its batch's bell. So is that
-// of a key that the host gave up on, but it has no bell.
-pub const failed = Word { tag: :placeholder, bits: -1 }
+// A key's answer is either a value from the host, or one of these three markers.
 
-// This one is never stored. It's what's found for a key that's new.
-pub const missing = Word { tag: :placeholder, bits: -2 }
+// The key is in the batch that has this bell, which hasn't been returned.
+fn awaited_with(bell: Bell) -> Word { words.marker(bell) }
+
+// The host gave up on its batch.
+pub const failed = words.marker(-1)
+
+// The key is new. This one is only found, and never stored.
+pub const missing = words.marker(-2)
 const packed_missing = missing.pack()
 
-pub fn is_awaited(answer: Word) -> Bool { answer.tag is :placeholder and answer.bits >= 0 }
+pub fn is_value(answer: Word) -> Bool { not answer.is_marker() }
+
+pub fn is_awaited(answer: Word) -> Bool { answer.is_marker() and answer.bits >= 0 }
 
 pub fn bell_of(awaited: Word) -> Bell { Bell(awaited.bits) }
 
@@ -109,7 +115,7 @@ pub inline fn Ledger.find_packed(self, key: Packed, edit guess: u32) -> Packed {
 }
 
 // The answer that a new key gets.
-pub fn Ledger.awaited(self) -> Word { Word { tag: :placeholder, bits: @bell } }
+pub fn Ledger.awaited(self) -> Word { awaited_with(@bell) }
 
 pub inline fn Ledger.prefetch(self, key: Word) { @index.prefetch(key) }
 
@@ -144,7 +150,7 @@ pub fn Ledger.send(edit self, next_bell: Bell) -> Size {
 
 pub inline fn Ledger.settle(edit self, at: Size, answer: Word) {
   require at < @sent, is_awaited(@answer_at(at))
-  require answer.tag is not :placeholder or answer == failed
+  require is_value(answer) or answer == failed
   claim @keys() == (old self).keys() and @sent == old @sent
   claim @answers == (old @answers).with_item_at(at, answer)
 

@@ -254,7 +254,7 @@ fn Machine.run_op(edit self, op: Op, program: Program, world: World) -> Pause? f
       }
 
       answer = world.ledgers.value_at(op.operand).find(left)
-      if answer.tag is :placeholder {
+      if not ledger.is_value(answer) {
         @block_on(Request { source: op.operand, key: left }, answer, world)
         return :blocked
       }
@@ -312,7 +312,7 @@ fn Machine.branch(edit self, op: Op, program: Program, condition: Word, truth: B
   }
 }
 
-// Handles a lookup that has no value to give. `found` is the ledger's placeholder for its key.
+// Handles a lookup that has no value to give. `found` is the ledger's marker for its key.
 inline fn Machine.block_on(edit self, request: Request, found: Word, world: World) fails Fault {
   if found == ledger.missing {
     @awaits.add(ledger.bell_of(world.ledgers.value_at(request.source).awaited()))

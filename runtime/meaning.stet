@@ -50,6 +50,7 @@ pub spec fn has_hidden(hidden: [u32], before: [Packed], after: [Packed]) -> Bool
   }
 }
 
+// Here and in `may_wait`, an answer with the placeholder's tag is one of the ledger's markers.
 pub spec fn is_answer(given: Word?, key: Word, source: Int, world: World) -> Bool {
   if key.tag is :placeholder { return given == placeholder }
   if key.tag is not :int | :text or not 0 <= source < world.ledgers.size { return false }

@@ -59,7 +59,7 @@ pub data Watch {
   passes_left: Int,
 }
 
-// Why a run ended. A lookup that has no value gives the ledger's placeholder for its key.
+// Why a run ended. A lookup that has no value gives the ledger's marker for its key.
 pub type Exit = unusual | pass_ended | blocked(Packed)
 
 // Leaves `place` at the op that's next.

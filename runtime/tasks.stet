@@ -7,8 +7,13 @@ import ./faults { Fault }
 import ./index { Hashed, Index, mix }
 import ./words { Cells, Word }
 
-// A finished task's result is a list in the heap.
+// A finished task's result is a list in the heap, whose word is stored as its ending.
 pub type Ending = running | finished(Word) | faulted(Fault) | cancelled
+
+// These are the words of the other endings, which `Tasks.ending` reads.
+const running_word = words.nothing
+const cancelled_word = words.marker(0)
+fn faulted_word(position_in_faults: Size) -> Word { words.int(position_in_faults) }
 
 pub type Tasks {
   pub readonly parameter_count: Size,
@@ -17,8 +22,7 @@ pub type Tasks {
   // The index leads to the first task that had some arguments. If that was cancelled and they've
   // been given again, this leads from it to the latest.
   restarts: Map<Size, Size> = Map(),
-  // For each task, `nothing` while it runs, and then its result, a position in `faults`, or a
-  // placeholder if it's cancelled.
+  // Each task's Ending, as a word.
   endings: Cells = Cells.new(),
   faults: List<Fault> = [],
   pub readonly running_count: Int = 0,
@@ -110,7 +114,7 @@ pub fn Tasks.find_or_add(edit self, arguments: [Word]) -> Size {
 
   @arguments.extend(arguments)
   @all = proof_only(@all + [arguments])
-  @endings.push(words.nothing)
+  @endings.push(running_word)
   @running_count += 1
   @size() - 1
 }
@@ -118,12 +122,12 @@ pub fn Tasks.find_or_add(edit self, arguments: [Word]) -> Size {
 // Gives a task one more job and returns true, unless it has been cancelled.
 inline fn Tasks.share(edit self, task: Size) -> Bool {
   word = @endings.get(task)
-  if word.tag is :nothing {
+  if word == running_word {
     @extra_jobs.grow_to(task + 1, 0)
     @extra_jobs[task] += 1
   }
 
-  word.tag is not :placeholder
+  word != cancelled_word
 }
 
 // Takes one job from a task. If that leaves it running for nobody, this cancels it and returns
@@ -138,7 +142,7 @@ pub fn Tasks.cancel_job(edit self, task: Size) -> Bool {
     return false
   }
 
-  @endings.set(task, words.placeholder)
+  @endings.set(task, cancelled_word)
   @running_count -= 1
   true
 }
@@ -155,17 +159,14 @@ pub fn Tasks.fault(edit self, task: Size, take fault: Fault) {
   require @ending(task) is :running
   claim @ending(task) == :faulted(fault) and @keeps_endings(old self, task)
 
-  @endings.set(task, words.int(@faults.size))
+  @endings.set(task, faulted_word(@faults.size))
   @faults.push(fault)
   @running_count -= 1
 }
 
 pub fn Tasks.ending(self, task: Size) -> Ending {
   word = @endings.get(task)
-  match word.tag {
-    :nothing => :running
-    :int => :faulted(@faults[word.bits])
-    :placeholder => :cancelled
-    else => :finished(word)
-  }
+  if word == running_word { return :running }
+  if word == cancelled_word { return :cancelled }
+  if word.tag is :int { :faulted(@faults[word.bits]) } else { :finished(word) }
 }

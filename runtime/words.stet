@@ -6,15 +6,28 @@ import ./index { Hashed, mix }
 pub type Tag = int | text | bool | nothing | list | record | placeholder
 
 // This isn't a variant, so that it can be packed and unpacked with no branch on its tag. The bits
-// are a bool's 0 or 1, an int, a text's id, or the address of a list or a record in the heap. A
-// placeholder stands for a value that depends on an answer that hasn't come.
+// are a bool's 0 or 1, an int, a text's id, or the address of a list or a record in the heap.
 pub data Word { tag: Tag, bits: Int }
 
 pub const nothing = Word { tag: :nothing, bits: 0 }
+
+// Stands for a value that depends on an answer that hasn't come.
 pub const placeholder = Word { tag: :placeholder, bits: 0 }
 
 pub fn bool(truth: Bool) -> Word { Word { tag: :bool, bits: Int(truth) } }
 pub fn int(number: Int) -> Word { Word { tag: :int, bits: number } }
+
+// A *marker* is stored where a value could be, to say something else. It borrows the placeholder's
+// tag, since a packed word has no other to spare, but it never gets into a register. Each of these
+// has markers of its own, and says what their numbers mean: a key's answer (ledger.stet), a task's
+// ending (tasks.stet), a request's key (world.stet) and a result's item (results.stet).
+pub fn marker(number: Int) -> Word { Word { tag: :placeholder, bits: number } }
+
+pub fn Word.is_marker(self) -> Bool { @tag is :placeholder }
+
+pub fn Word.marker_number(self) -> Int? {
+  if @is_marker() { @bits } else { none }
+}
 
 // A value that a script has built is kept beside its register, whose word is only an *outline* of
 // it: its kind, and its size if it's a list. That has no packed form, so the quick interpreter

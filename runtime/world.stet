@@ -7,6 +7,7 @@ import ./built { Item }
 import ./heap { Heap }
 import ./index { prefetch_lead }
 import ./ledger { Ledger, bell_of, failed, is_awaited }
+import ./results { Results }
 import ./texts { TextId }
 import ./values { Key, Value }
 import ./words { Word }
@@ -43,9 +44,7 @@ pub type World {
   pub readonly ledgers: Map<Text, Ledger> = Map(),
   receipts: List<Receipt> = [],
   last_bell: Bell = any_bell,
-  // The built values that are in results. They aren't copied to the heap, since they may share most
-  // of their parts.
-  kept: List<Item> = [],
+  results: Results = Results.new(),
   // Every batch that has gone to the host, in order.
   pub readonly sent: ProofOnly<List<Batch>> = proof_only([]),
   // Those that it has taken back.
@@ -148,22 +147,11 @@ pub fn World.intern(edit self, text: Str) -> TextId { @heap.intern(text) }
 
 pub fn World.shape_named(edit self, take names: List<TextId>) -> u32 { @heap.shape_named(names) }
 
-// A result is a list in the heap. For each built value it has a placeholder, whose bits are that
-// value's position in `kept`.
 pub fn World.store_result(edit self, emitted: [Item]) -> Word {
-  @heap.list_of(emitted.size, at => {
-    if emitted[at] is :plain(word) { return word }
-    @kept.push(emitted[at])
-    Word { tag: :placeholder, bits: @kept.size - 1 }
-  })
+  @results.store(emitted, edit @heap)
 }
 
-pub fn World.load_result(self, list: Word) -> List<Value> {
-  List.filled_by(@heap.size_of(list.bits), at => {
-    word = @heap.part(list.bits, at)
-    if word.tag is :placeholder { @kept[word.bits].load(@heap) } else { @heap.load(word) }
-  })
-}
+pub fn World.load_result(self, list: Word) -> List<Value> { @results.load(list, @heap) }
 
 pub fn World.source_number(edit self, name: Str) -> u32 {
   claim result < @ledgers.size and @ledgers.key_at(result) == name
@@ -184,17 +172,26 @@ fn World.next_bell(edit self) -> Bell {
   @last_bell
 }
 
-// A key that a script wants, and that its source's ledger didn't have. If it's a text that the heap
-// didn't have either, it's a placeholder, whose bits are its position in a list of new texts.
+// A key that a script wants, and that its source's ledger didn't have.
 pub data Request { source: u32, key: Word }
+
+// A text that the heap didn't have either has no id yet. So its key is a marker, whose number is
+// its position in a list of new texts.
+pub fn Request.for_new_text(source: u32, position: Int) -> Request {
+  claim result.source == source and result.new_text_position() == position
+
+  Request { source, key: words.marker(position) }
+}
+
+fn Request.new_text_position(self) -> Int? { @key.marker_number() }
 
 // Stores those texts, and puts them in their requests.
 pub fn World.store_keys(edit self, edit requests: [Request], new_texts: [Text]) {
   if new_texts.is_empty() { return }
   ids = new_texts.map(text => @intern(text))
   for edit request in requests {
-    if request.key.tag is :placeholder {
-      request.key = Word { tag: :text, bits: ids[request.key.bits] }
+    if request.new_text_position() is some(position) {
+      request.key = Word { tag: :text, bits: ids[position] }
     }
   }
 }
