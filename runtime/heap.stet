@@ -7,7 +7,7 @@ import parallel
 import ./index { prefetch_lead }
 import ./texts { TextId, Texts }
 import ./values { Value }
-import ./words { Cells, Packed, Word, bits_of, huge }
+import ./words { Cells, Packed, Word, bits_of, unpackable }
 
 const guess_count = 16
 
@@ -154,8 +154,8 @@ pub fn Heap.field(self, record: Int, name: TextId) -> Word {
 }
 
 // The first cell of the records of one shape, and how far past it they have some field. That's 0 if
-// they don't have it.
-pub data FieldHint { header: Packed = huge, offset: u32 = 0 }
+// they don't have it. A new hint matches no record, since every header can be packed.
+pub data FieldHint { header: Packed = unpackable, offset: u32 = 0 }
 
 const packed_nothing = words.nothing.pack()
 

@@ -2,7 +2,7 @@
 
 import ./bells { Bell }
 import ./index { Index, are_distinct }
-import ./words { Cells, Packed, Word, bits_of, hash_of, huge, is_key, tag_of, unpack }
+import ./words { Cells, Packed, Tag, Word, bits_of, hash_of, is_key, tag_of, unpack, unpackable }
 
 // A key's answer is either a value from the host, or one of these three markers.
 
@@ -93,11 +93,19 @@ pub fn Ledger.find(self, key: Word) -> Word {
   @answer_at(@index.position(key, known => @key_at(known)) else return missing)
 }
 
-// The same, but it may give up and return `huge`. `guess` is where to look first, and is left just
+// What `find_packed` gives if its search was too long, or if the answer has no packed form.
+pub const left_to_find: Packed = unpackable
+
+// Whether what it gave is a value, and neither a marker nor that.
+pub inline fn is_packed_value(found: Packed) -> Bool { tag_of(found) < Int(Tag.placeholder) }
+
+// The same as `find`, but it may give up. `guess` is where to look first, and is left just
 // after the key. Jobs come back for their keys in the order that they first asked, so that's often
 // right, and it saves a hash and a cache miss.
 pub inline fn Ledger.find_packed(self, key: Packed, edit guess: u32) -> Packed {
-  claim if is_key(key) { result == huge or result == @answer_for(unpack(key)).pack() }
+  claim if is_key(key) {
+    result == left_to_find or result == @answer_for(unpack(key)).pack()
+  }
 
   var at: Size = guess
   if 2 * at >= @entries.size() or @entries.get_packed(2 * at) != key {
@@ -105,7 +113,7 @@ pub inline fn Ledger.find_packed(self, key: Packed, edit guess: u32) -> Packed {
     at = match @index.search(hash, known => @entries.get_packed(2 * known) == key) {
       :at(position) => position
       :absent => return packed_missing
-      :crowded => return huge
+      :crowded => return left_to_find
     }
   }
 

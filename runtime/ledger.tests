@@ -1,6 +1,6 @@
 import ./words { int }
 
-const awaited = words.placeholder
+const awaited = awaited_with(0)
 
 fn Ledger.send_keys(edit self) -> List<Word> {
   first = @send(0)
@@ -64,7 +64,7 @@ test "a ledger agrees with a Map, and sends each key once, in its next batch" (s
         expect sent == answers.keys()
       }
       :settle(at, word) => if at < sent.size and answers.value_at(at) == awaited {
-        answer = if word.tag is :placeholder { failed } else { word }
+        answer = if word.is_marker() { failed } else { word }
         ledger.settle(at, answer)
         answers.value_at(at) = answer
       }
@@ -87,7 +87,7 @@ test "a key whose slots are all taken is left to `find`" {
   var ledger = Ledger.new(0), guess: u32 = 0
   for n in 0..1000 { ledger.ask(int(n)) }
   far_keys = List.filled_by(5000, n => int((n + 1) << 12))
-  key = try far_keys.first_where(far => ledger.find_packed(far.pack(), edit guess) == huge)
+  key = try far_keys.first_where(far => ledger.find_packed(far.pack(), edit guess) == left_to_find)
   expect ledger.find(key) == missing
   for _ in 0..2 { ledger.ask(key) }
   expect ledger.find(key) == awaited and ledger.size() == 1001

@@ -1,15 +1,16 @@
 // The interpreter's inner loop, which runs the usual case of each op on packed words.
 //
-// It leaves anything else to machine.stet, before it has changed a register: a fault, a huge int, a
-// built value or an op that allocates. It calls no function, so that its state stays in the
+// It leaves anything else to machine.stet, before it has changed a register: a fault, a very large
+// int, a built value or an op that allocates. It calls no function, so that its state stays in the
 // processor's registers.
 
 import ./bytecode { Address, Op, Opcode, Place, Program, Register }
 import ./heap { FieldHint, Heap }
+import ./ledger
 import ./meaning { Effect, State, has_hidden, is_right }
 import ./words {
-  Packed, Tag, Word, are_ints, bits_of, has_tag, huge, is_key, packed_bool, packed_int, tag_of,
-  unknown, unpack,
+  Packed, Tag, Word, are_ints, bits_of, has_tag, is_key, packed_bool, packed_int, tag_of, unknown,
+  unpack, unpackable,
 }
 import ./world { World }
 
@@ -119,8 +120,8 @@ pub fn run(
       :equal => registers[step.to] = equal(left, registers[step.right]) else break
       :lookup => if is_key(left) {
         answer = world.ledgers.value_at(step.operand).find_packed(left, edit step.next_key)
-        if tag_of(answer) >= Int(Tag.placeholder) {
-          if answer == huge { break }
+        if not ledger.is_packed_value(answer) {
+          if answer == ledger.left_to_find { break }
           place.at = Address(at)
           return :blocked(answer)
         }
@@ -207,10 +208,10 @@ pub fn run(
   :unusual
 }
 
-// A register that's `huge` may hold any of the words that have no packed form.
+// A register that's `unpackable` may hold any of the words that have no packed form.
 spec fn has_run(step: Step, before: State, after: State, program: Program, world: World) -> Bool {
   op = step.op()
-  given = words.word_of(after.registers.get(op.to) else huge)
+  given = words.word_of(after.registers.get(op.to) else unpackable)
   every left: Word {
     every right: Word {
       if before.registers.get(op.left) == left.pack()
@@ -223,7 +224,7 @@ spec fn has_run(step: Step, before: State, after: State, program: Program, world
 
 // The functions below return none for a case that isn't usual.
 inline fn usable(value: Packed) -> Packed? {
-  if value == huge { none } else { value }
+  if value == unpackable { none } else { value }
 }
 
 // Handles an operand that isn't what its op needs.
@@ -347,7 +348,7 @@ inline fn next_pass(
 
   if next >= end { return step.operand }
   item = item_at(next)
-  if item == huge { return none }
+  if item == unpackable { return none }
   registers[step.left] = next + packed_int(1)
   registers[step.to] = item
   at + 1

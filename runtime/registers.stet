@@ -3,12 +3,12 @@
 import ./built { Item }
 import ./bytecode { Program }
 import ./ropes { Rope }
-import ./words { Cells, Packed, Word, huge, unpack }
+import ./words { Cells, Packed, Word, unpack, unpackable }
 
 pub type Registers {
   pub packed: List<Packed>,
-  // The word of each register whose packed form is `huge`.
-  huge_words: List<Word>,
+  // The word of each register whose packed form is `unpackable`.
+  unpackable_words: List<Word>,
   // The value of each register whose word is an outline. It's empty until something is built.
   built: List<Item> = [],
 }
@@ -18,7 +18,7 @@ pub fn Registers.new(program: Program) -> Registers {
   count = max(program.frame_size + program.constants.size, 1)
   var registers = Registers {
     packed: List.filled(count, 0),
-    huge_words: List.filled(count, words.nothing),
+    unpackable_words: List.filled(count, words.nothing),
   }
 
   for at, constant in program.constants { registers.set(program.frame_size + at, constant) }
@@ -27,20 +27,20 @@ pub fn Registers.new(program: Program) -> Registers {
 
 pub spec fn Registers.word_at(self, at: Int) -> Word? {
   packed = try @packed.get(at)
-  if packed == huge { @huge_words.get(at) } else { words.word_of(packed) }
+  if packed == unpackable { @unpackable_words.get(at) } else { words.word_of(packed) }
 }
 
 pub fn Registers.get(self, at: Int) -> Word {
   claim @word_at(at) == result
 
-  if @packed[at] == huge { @huge_words[at] } else { unpack(@packed[at]) }
+  if @packed[at] == unpackable { @unpackable_words[at] } else { unpack(@packed[at]) }
 }
 
 pub fn Registers.set(edit self, at: Int, word: Word) {
   claim @word_at(at) == word and @packed == (old @packed).with_item_at(at, word.pack())
 
   @packed[at] = word.pack()
-  @huge_words[at] = word
+  @unpackable_words[at] = word
 }
 
 const no_item = Item.plain(words.nothing)
@@ -133,6 +133,6 @@ pub inline fn Registers.restore(edit self, first: Size, end: Size, cells: Cells,
 
   for at, edit packed in @packed[first..end] {
     packed = cells.get_packed(from + at)
-    if packed == huge { @huge_words[first + at] = cells.get(from + at) }
+    if packed == unpackable { @unpackable_words[first + at] = cells.get(from + at) }
   }
 }

@@ -23,7 +23,7 @@ import ./bytecode { Address, OuterLoop, Program }
 import ./dead_ends { DeadEnd, Trail }
 import ./machine { Machine }
 import ./quick { no_loop }
-import ./words { Cells, Span, bits_of, has_tag, huge, packed_int, unknown }
+import ./words { Cells, Span, bits_of, has_tag, packed_int, unknown, unpackable }
 import ./world { World }
 
 const header_size = 3
@@ -101,7 +101,7 @@ fn Scout.go_through(
   if first_step is not :pass_ended or not is_independent(machine, outer) { return first_step }
 
   // The counter has to stay packed, and does if its limit is a built list.
-  if machine.registers.packed[outer.counter..][..2].has(huge)
+  if machine.registers.packed[outer.counter..][..2].has(unpackable)
       and not machine.registers.get(outer.counter + 1).is_built_list() {
     return first_step
   }

@@ -39,8 +39,7 @@ pub fn outline(tag: Tag, size: Size = 0) -> Word { Word { tag, bits: outline_bit
 pub fn Word.is_built(self) -> Bool { @bits >= outline_bits and @tag is not :int }
 pub fn Word.is_built_list(self) -> Bool { @is_built() and @tag is :list }
 
-// A word as one number, with its tag in the low 3 bits. An int that needs more than the other 61
-// has no packed form, and `huge` stands in for it.
+// A word as one number, with its tag in the low 3 bits and its bits in the other 61.
 pub type Packed = Int
 
 const tag_bits = 3
@@ -49,14 +48,21 @@ const packed_bits = 60
 // The one value of the low bits that isn't a Tag. In a cell, the rest is a position in `wide`.
 const wide_tag = 7
 
-pub const huge: Packed = Int.min_value() + wide_tag
+// What `pack` gives for any word whose bits don't fit: a very large int, or a built value's
+// outline. It doesn't say which word that was.
+pub const unpackable: Packed = Int.min_value() + wide_tag
+
 pub const unknown: Packed = placeholder.pack()
 
 pub inline fn Word.pack(self) -> Packed {
-  claim (result == huge) == not -(1 << packed_bits) <= @bits < 1 << packed_bits
-  claim result == huge or (tag_of(result) == Int(@tag) and bits_of(result) == @bits)
+  claim (result == unpackable) == not -(1 << packed_bits) <= @bits < 1 << packed_bits
+  claim result == unpackable or (tag_of(result) == Int(@tag) and bits_of(result) == @bits)
 
-  if -(1 << packed_bits) <= @bits < 1 << packed_bits { packed_int(@bits) | Int(@tag) } else { huge }
+  if -(1 << packed_bits) <= @bits < 1 << packed_bits {
+    packed_int(@bits) | Int(@tag)
+  } else {
+    unpackable
+  }
 }
 
 pub inline fn unpack(packed: Packed) -> Word {
@@ -159,7 +165,7 @@ pub inline fn Cells.get_packed(self, at: Int) -> Packed {
   @wide[at >> narrow_bits][bits_of(cell)].pack()
 }
 
-// Reads an int that isn't huge, such as a size.
+// Reads an int that can be packed, such as a size.
 pub inline fn Cells.get_count(self, at: Int) -> Int { bits_of(@get_packed(at)) }
 
 // Starts to fetch the memory a little after a cell.
@@ -210,7 +216,8 @@ pub fn Cells.push_any(edit self, word: Word) { @push(word) }
 pub inline fn Cells.push_narrow(edit self, packed: Packed) -> Bool {
   claim @size() == (old self).size() + Int(result) and @keeps(old self)
   claim if result {
-    packed != huge and (word_of(packed) is none or @word_at((old self).size()) == word_of(packed))
+    packed != unpackable
+      and (word_of(packed) is none or @word_at((old self).size()) == word_of(packed))
   }
 
   cell = i32.wrap(packed)

@@ -19,9 +19,13 @@ test "a word is only wide if it has to be" {
   expect cells.wide.is_empty() == (-edge <= number < edge)
 }
 
-test "a word that isn't huge comes back from its packed form" (any: Word) {
+test "a word whose bits fit comes back from its packed form" (any: Word) {
   edge = 1 << packed_bits
   for word in [any, int(-edge - 1), int(-edge), int(edge - 1), int(edge)] {
-    expect if -edge <= word.bits < edge { unpack(word.pack()) == word } else { word.pack() == huge }
+    expect if -edge <= word.bits < edge {
+      unpack(word.pack()) == word
+    } else {
+      word.pack() == unpackable
+    }
   }
 }
