@@ -188,11 +188,11 @@ pub fn Run.next_round(edit self) -> List<Batch> {
 
   (@jobs_seen, @unseen_cancelled) = (@job_count, 0)
   room = room_for_notes(@world.key_count(), @parked_count)
-  for rows in @alarms.begin_round().chunks_by(((lot, _)) => lot) {
+  for rows in @alarms.begin_round().chunks_by(id => id.lot) {
     invariant @lots.size == old @lots.size and @parked_count <= old @parked_count
     invariant every n in 0..@lots.size { @lots[n].tasks.keeps_ended((old @lots)[n].tasks) }
 
-    edit lot = @lots[rows[0].0]
+    edit lot = @lots[rows[0].lot]
     (was_running, was_parked) = (lot.tasks.running_count, lot.parked_count)
     @most_notes = max(@most_notes, lot.take_turns(rows, edit @world, edit @alarms, room))
     @running_count += lot.tasks.running_count - was_running

@@ -39,7 +39,9 @@ pub inline fn Awaits.add(edit self, bell: Bell) {
 }
 
 // A lot's position in the run, and then a row's position in that lot.
-pub type RowId = (u32, u32)
+pub data RowId { lot: u32, row: u32 }
+
+pub RowId is Ordered
 
 // Some of a row's tasks, with a bit for each.
 pub type Seats = u32
@@ -94,7 +96,9 @@ inline fn Waits.add_bell(edit self, seat: Seats, bell: Bell, guess: Int) -> Int 
 type Members = u32
 
 // Returns the first row of a row's group, and the row's own bit.
-fn group_of(row: RowId) -> (RowId, Members) { ((row.0, row.1 / 32 * 32), u32(1) << (row.1 % 32)) }
+fn group_of(id: RowId) -> (RowId, Members) {
+  (RowId { ..id, row: id.row / 32 * 32 }, u32(1) << (id.row % 32))
+}
 
 // Which rows are to have a turn.
 pub type Alarms {
@@ -120,7 +124,7 @@ pub fn Alarms.begin_round(edit self) -> List<RowId> {
   if not @rung.is_empty() { @rung.push(any_bell) }
   @rung.sort()
   for bell in @rung {
-    for entry in @waiting.iter().at_least((bell, (0, 0))) {
+    for entry in @waiting.iter().at_least((bell, RowId { lot: 0, row: 0 })) {
       (awaited, group) = entry.key
       if awaited != bell { break }
       @due.get_or_insert(group, 0) |= entry.value
@@ -129,10 +133,10 @@ pub fn Alarms.begin_round(edit self) -> List<RowId> {
 
   var rows = List<RowId>()
   while @due.pop_first() is some(entry) {
-    (lot, first) = entry.key
+    first = entry.key
     var members = entry.value
     while members != 0 {
-      rows.push((lot, first + u32(members.trailing_zeros())))
+      rows.push(RowId { ..first, row: first.row + u32(members.trailing_zeros()) })
       members &= members - 1
     }
   }

@@ -1,7 +1,10 @@
 import random { Rng }
 
 // Some share a group and some don't.
-const rows: List<RowId> = [(0, 0), (0, 1), (0, 31), (0, 32), (1, 0), (1, 95)]
+const rows: List<RowId> = [(0, 0), (0, 1), (0, 31), (0, 32), (1, 0), (1, 95)].map(((lot, row)) => {
+  RowId { lot: u32(lot), row: u32(row) }
+})
+
 const seats: List<Seats> = [1, 2, 1 << 31]
 const bell_count = 200
 

@@ -124,7 +124,7 @@ pub fn Lot.add(edit self, start: Place, arguments: [Word], edit alarms: Alarms) 
 // Has the next round see to a task, though no bell has rung for it.
 fn Lot.stir(edit self, task: u32, edit alarms: Alarms) {
   edit row = @rows[row_of(task)]
-  if row.stirred == 0 { alarms.stir((@number, row_of(task))) }
+  if row.stirred == 0 { alarms.stir(RowId { lot: @number, row: row_of(task) }) }
   row.stirred |= seat_of(task)
 }
 
@@ -175,11 +175,11 @@ fn Lot.take_turns_together(
 
   var turns = List<Turn>(), most_notes: u32 = 0
   turns.reserve(group.size)
-  for (_, at) in group {
+  for id in group {
     invariant @parked_count + turns.sum(turn => turn.row.parked.size) == old @parked_count
 
-    @parked_count -= @rows[at].parked.size
-    turns.push(Turn { row: replace(edit @rows[at], Row {}), machine: @spare.take() })
+    @parked_count -= @rows[id.row].parked.size
+    turns.push(Turn { row: replace(edit @rows[id.row], Row {}), machine: @spare.take() })
   }
 
   spec taken = turns
@@ -200,8 +200,8 @@ fn Lot.take_turns_together(
     alarms.update(group[at], edit row.waits)
     most_notes = max(most_notes, row.most_notes)
     if not row.parked.is_empty() {
-      @parked_count += row.parked.size - @rows[group[at].1].parked.size
-      @rows[group[at].1] = row
+      @parked_count += row.parked.size - @rows[group[at].row].parked.size
+      @rows[group[at].row] = row
     }
 
     var requests = take report.requests
