@@ -5,11 +5,11 @@
 
 pub module
 
-import ./runtime/bells { Alarms }
 import ./runtime/bytecode { Place }
 import ./runtime/compiler
 import ./runtime/faults
-import ./runtime/parking { Lot, room_for_notes }
+import ./runtime/lots { Lots }
+import ./runtime/parking { Lot }
 import ./runtime/tasks { Ending }
 import ./runtime/values
 import ./runtime/world { World }
@@ -26,15 +26,9 @@ pub type InvalidScript = compiler.InvalidScript
 // can't be copied, since both copies would ask for the same keys.
 pub unique type Run {
   world: World,
-  lots: List<Lot> = [],
+  lots: Lots = Lots.new(),
   max_loop_passes: Int,
   job_count: u32 = 0,
-  // How many tasks are running, in all the lots.
-  running_count: Int = 0,
-  // That also counts the ones that have been cancelled since the last round.
-  parked_count: Int = 0,
-  // No task has more cells of notes than this.
-  most_notes: u32 = 0,
   // How many jobs had been started before the last round. The others have no result or fault
   // yet, even if they share a task that has.
   jobs_seen: u32 = 0,
@@ -43,7 +37,6 @@ pub unique type Run {
   // The jobs that were cancelled without their tasks. It has each id's number, script and task,
   // since one from a run with the same number may match a job here in its number alone.
   cancelled: Set<(u32, u32, u32)> = Set(),
-  alarms: Alarms = Alarms.new(),
 }
   claim every method { @number() == (old self).number() }
   claim every method except [next_round] { @sent() == (old self).sent() }
@@ -59,9 +52,6 @@ pub unique type Run {
       if (old self).has_job(id) { @has_job(id) }
     }
   }
-  claim @running_count == @lots.sum(lot => lot.tasks.running_count)
-  claim @parked_count == @lots.sum(lot => lot.parked_count)
-  claim every lot in @lots { lot.keeps_to(@most_notes) }
   claim @jobs_seen <= @job_count and every parts in @cancelled { parts.0 < @job_count }
   // A job that has been cancelled stays cancelled.
   claim every method {
@@ -92,15 +82,14 @@ pub type JobId { run_number: Int, number: u32, script: u32, task: u32 }
 fn JobId.parts(self) -> (u32, u32, u32) { (@number, @script, @task) }
 
 fn Run.has_script(self, id: ScriptId) -> Bool {
-  id.run_number == @world.run_number and id.number < @lots.size
+  id.run_number == @world.run_number and id.number < @lots.all.size
 }
 
 // An id from a run with the same number may have any one part that's out of range.
 fn Run.has_job(self, id: JobId) -> Bool {
   id.run_number == @world.run_number
     and id.number < @job_count
-    and id.script < @lots.size
-    and id.task < @lots[id.script].tasks.size()
+    and @lots.has_task(id.script, id.task)
 }
 
 // The `keys` that a round wants from one data `source`. No other batch of the run has any of them.
@@ -133,8 +122,8 @@ pub fn Run.new(max_loop_passes: Int, number: Int) -> Run {
 pub fn Run.load(edit self, script: Script) -> ScriptId fails InvalidScript {
   claim if succeeds { result.run_number == @number() and @has_script(result) }
 
-  @lots.push(Lot.new(u32(@lots.size), compiler.compile(script, edit @world)))
-  ScriptId { run_number: @world.run_number, number: u32(@lots.size - 1) }
+  number = @lots.load(compiler.compile(script, edit @world))
+  ScriptId { run_number: @world.run_number, number }
 }
 
 // Adds a job, which takes its first turn in the next round.
@@ -142,7 +131,7 @@ pub fn Run.start(edit self, script: ScriptId, arguments: [Value]) -> JobId
     fails Refusal | WrongArgumentCount {
   claim succeeds
     == ((old self).has_script(script)
-      and arguments.size == (old @lots)[script.number].tasks.parameter_count)
+      and arguments.size == (old @lots.all)[script.number].tasks.parameter_count)
   claim (fails Refusal.not_from_this_run) == not (old self).has_script(script)
   claim if script.run_number != @number() { fails Refusal.not_from_this_run }
   claim if fails { identical(self, old self) }
@@ -151,22 +140,18 @@ pub fn Run.start(edit self, script: ScriptId, arguments: [Value]) -> JobId
 
   // The job is given a task of its own script, with its own arguments.
   claim if succeeds {
-    words = @lots[script.number].tasks.all[result.task]
+    words = @lots.all[script.number].tasks.all[result.task]
     result.script == script.number
       and words.size == arguments.size
       and every at, word in words { @world.heap.is_word_of(word, arguments[at]) }
   }
 
   if not @has_script(script) { fail Refusal.not_from_this_run }
-  edit lot = @lots[script.number]
-  expected = lot.tasks.parameter_count
+  expected = @lots.all[script.number].tasks.parameter_count
   if arguments.size != expected { fail WrongArgumentCount { expected, given: arguments.size } }
 
   start = Place { at: 0, passes_left: @max_loop_passes }
-  (was_running, was_parked) = (lot.tasks.running_count, lot.parked_count)
-  task = lot.add(start, @world.store_each(arguments), edit @alarms)
-  @running_count += lot.tasks.running_count - was_running
-  @parked_count += lot.parked_count - was_parked
+  task = @lots.add_job(script.number, start, @world.store_each(arguments))
   @job_count += 1
   JobId { run_number: @world.run_number, number: @job_count - 1, script: script.number, task }
 }
@@ -184,28 +169,10 @@ pub fn Run.next_round(edit self) -> List<Batch> {
   claim world.has_no_source_twice(result) and @world.has_sent_all()
 
   // However many jobs are parked, their notes take at most 16 cells for each of the run's keys.
-  claim @lots.sum(Lot.notes_size) <= 16 * (old @world).key_count()
+  claim @lots.all.sum(Lot.notes_size) <= 16 * (old @world).key_count()
 
   (@jobs_seen, @unseen_cancelled) = (@job_count, 0)
-  room = room_for_notes(@world.key_count(), @parked_count)
-  for rows in @alarms.begin_round().chunks_by(id => id.lot) {
-    invariant @lots.size == old @lots.size and @parked_count <= old @parked_count
-    invariant every n in 0..@lots.size { @lots[n].tasks.keeps_ended((old @lots)[n].tasks) }
-
-    edit lot = @lots[rows[0].lot]
-    (was_running, was_parked) = (lot.tasks.running_count, lot.parked_count)
-    @most_notes = max(@most_notes, lot.take_turns(rows, edit @world, edit @alarms, room))
-    @running_count += lot.tasks.running_count - was_running
-    @parked_count += lot.parked_count - was_parked
-  }
-
-  @alarms.end_round()
-  if @most_notes > room {
-    @most_notes = 0
-    for edit lot in @lots { @most_notes = max(@most_notes, lot.shed_notes(room)) }
-  }
-
-  proof parking.shares_add_up(@lots, room)
+  @lots.take_turns(edit @world)
   @world.send_all()
 }
 
@@ -218,7 +185,7 @@ pub fn Run.answer(edit self, batch: Batch, answers: [Value]) fails Refusal {
   claim if fails { identical(self, old self) }
   claim if succeeds { @returned() == (old self).returned() + [batch] }
 
-  @alarms.ring(@world.answer(batch, answers))
+  @lots.ring(@world.answer(batch, answers))
 }
 
 // Returns a batch that the host couldn't fetch. Its keys aren't asked for again, and a job faults
@@ -231,7 +198,7 @@ pub fn Run.give_up(edit self, batch: Batch) fails Refusal {
   claim if fails { identical(self, old self) }
   claim if succeeds { @returned() == (old self).returned() + [batch] }
 
-  @alarms.ring(@world.give_up(batch))
+  @lots.ring(@world.give_up(batch))
 }
 
 // Cancels a job and returns true, if its outcome is `running`. Otherwise it changes nothing.
@@ -253,19 +220,14 @@ pub fn Run.cancel(edit self, id: JobId) -> Bool fails Refusal {
   if not @has_job(id) { fail :not_from_this_run }
   if @ending(id) is not :running { return false }
 
-  if @lots[id.script].cancel_job(id.task, edit @alarms) {
-    @running_count -= 1
-  } else {
-    @cancelled.put(id.parts())
-  }
-
+  if not @lots.cancel_job(id.script, id.task) { @cancelled.put(id.parts()) }
   if id.number >= @jobs_seen { @unseen_cancelled += 1 }
   true
 }
 
 // Whether every job has finished, faulted or been cancelled.
 pub fn Run.is_done(self) -> Bool {
-  @jobs_seen + @unseen_cancelled >= @job_count and @running_count == 0
+  @jobs_seen + @unseen_cancelled >= @job_count and not @lots.has_running_task()
 }
 
 pub fn Run.outcome(self, id: JobId) -> Outcome fails Refusal {
@@ -290,7 +252,7 @@ pub fn Run.outcome(self, id: JobId) -> Outcome fails Refusal {
 }
 
 fn Run.ending(self, id: JobId) -> Ending {
-  ending = @lots[id.script].tasks.ending(id.task)
+  ending = @lots.ending(id.script, id.task)
   if ending is :cancelled or @cancelled.has(id.parts()) { return :cancelled }
   if id.number >= @jobs_seen { :running } else { ending }
 }

@@ -17,7 +17,7 @@ const frame_size = 4
 
 // The limit is the one in README.md.
 fn expect_notes_within_limit(run: Run) {
-  notes = run.lots.sum(parking.saved_size) - frame_size * Int(run.job_count)
+  notes = run.lots.all.sum(parking.saved_size) - frame_size * Int(run.job_count)
   expect 0 <= notes <= 16 * key_count
 }
 
@@ -106,7 +106,7 @@ test "a job is run again just when one of its batches is returned, whatever othe
     }
 
     // A job that's run after this ends at once, which shows that it was.
-    parking.move_to_end(edit run.lots[0])
+    lots.move_to_end(edit run.lots, sleeper.number)
     for (job, picks) in jobs {
       expect (run.outcome(job) is :running) == not picks.has_any(returned)
     }
