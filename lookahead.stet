@@ -8,6 +8,7 @@ pub module
 import ./runtime/bytecode { Place }
 import ./runtime/compiler
 import ./runtime/faults
+import ./runtime/jobs { Job, Jobs }
 import ./runtime/lots { Lots }
 import ./runtime/parking { Lot }
 import ./runtime/tasks { Ending }
@@ -27,16 +28,8 @@ pub type InvalidScript = compiler.InvalidScript
 pub unique type Run {
   world: World,
   lots: Lots = Lots.new(),
+  jobs: Jobs = Jobs.new(),
   max_loop_passes: Int,
-  job_count: u32 = 0,
-  // How many jobs had been started before the last round. The others have no result or fault
-  // yet, even if they share a task that has.
-  jobs_seen: u32 = 0,
-  // How many of those others have been cancelled.
-  unseen_cancelled: Int = 0,
-  // The jobs that were cancelled without their tasks. It has each id's number, script and task,
-  // since one from a run with the same number may match a job here in its number alone.
-  cancelled: Set<(u32, u32, u32)> = Set(),
 }
   claim every method { @number() == (old self).number() }
   claim every method except [next_round] { @sent() == (old self).sent() }
@@ -52,7 +45,6 @@ pub unique type Run {
       if (old self).has_job(id) { @has_job(id) }
     }
   }
-  claim @jobs_seen <= @job_count and every parts in @cancelled { parts.0 < @job_count }
   // A job that has been cancelled stays cancelled.
   claim every method {
     every id: JobId {
@@ -77,20 +69,17 @@ pub spec fn Run.awaits(self, batch: Batch) -> Bool {
 
 // These two are only for the run that returned them.
 pub type ScriptId { run_number: Int, number: u32 }
-pub type JobId { run_number: Int, number: u32, script: u32, task: u32 }
-
-fn JobId.parts(self) -> (u32, u32, u32) { (@number, @script, @task) }
+pub type JobId { run_number: Int, job: Job }
 
 fn Run.has_script(self, id: ScriptId) -> Bool {
   id.run_number == @world.run_number and id.number < @lots.all.size
 }
 
-// An id from a run with the same number may have any one part that's out of range.
 fn Run.has_job(self, id: JobId) -> Bool {
-  id.run_number == @world.run_number
-    and id.number < @job_count
-    and @lots.has_task(id.script, id.task)
+  id.run_number == @world.run_number and @jobs.has(id.job, @lots)
 }
+
+fn Run.ending(self, id: JobId) -> Ending { @jobs.ending(id.job, @lots) }
 
 // The `keys` that a round wants from one data `source`. No other batch of the run has any of them.
 // Its `run_number` says which run to return it to.
@@ -140,8 +129,8 @@ pub fn Run.start(edit self, script: ScriptId, arguments: [Value]) -> JobId
 
   // The job is given a task of its own script, with its own arguments.
   claim if succeeds {
-    words = @lots.all[script.number].tasks.all[result.task]
-    result.script == script.number
+    words = @lots.all[script.number].tasks.all[result.job.task]
+    result.job.script == script.number
       and words.size == arguments.size
       and every at, word in words { @world.heap.is_word_of(word, arguments[at]) }
   }
@@ -152,8 +141,7 @@ pub fn Run.start(edit self, script: ScriptId, arguments: [Value]) -> JobId
 
   start = Place { at: 0, passes_left: @max_loop_passes }
   task = @lots.add_job(script.number, start, @world.store_each(arguments))
-  @job_count += 1
-  JobId { run_number: @world.run_number, number: @job_count - 1, script: script.number, task }
+  JobId { run_number: @world.run_number, job: @jobs.add(script.number, task) }
 }
 
 // Runs every job as far as it can go, and returns one batch for each source that has new keys.
@@ -171,7 +159,7 @@ pub fn Run.next_round(edit self) -> List<Batch> {
   // However many jobs are parked, their notes take at most 16 cells for each of the run's keys.
   claim @lots.all.sum(Lot.notes_size) <= 16 * (old @world).key_count()
 
-  (@jobs_seen, @unseen_cancelled) = (@job_count, 0)
+  @jobs.begin_round()
   @lots.take_turns(edit @world)
   @world.send_all()
 }
@@ -218,17 +206,11 @@ pub fn Run.cancel(edit self, id: JobId) -> Bool fails Refusal {
   }
 
   if not @has_job(id) { fail :not_from_this_run }
-  if @ending(id) is not :running { return false }
-
-  if not @lots.cancel_job(id.script, id.task) { @cancelled.put(id.parts()) }
-  if id.number >= @jobs_seen { @unseen_cancelled += 1 }
-  true
+  @jobs.cancel(id.job, edit @lots)
 }
 
 // Whether every job has finished, faulted or been cancelled.
-pub fn Run.is_done(self) -> Bool {
-  @jobs_seen + @unseen_cancelled >= @job_count and not @lots.has_running_task()
-}
+pub fn Run.is_done(self) -> Bool { @jobs.are_done(@lots) }
 
 pub fn Run.outcome(self, id: JobId) -> Outcome fails Refusal {
   claim if @has_job(id) { succeeds } else { fails :not_from_this_run }
@@ -249,12 +231,6 @@ pub fn Run.outcome(self, id: JobId) -> Outcome fails Refusal {
     :faulted(fault) => :faulted(fault)
     :cancelled => :cancelled
   }
-}
-
-fn Run.ending(self, id: JobId) -> Ending {
-  ending = @lots.ending(id.script, id.task)
-  if ending is :cancelled or @cancelled.has(id.parts()) { return :cancelled }
-  if id.number >= @jobs_seen { :running } else { ending }
 }
 
 pub WrongArgumentCount is Shown {

@@ -17,7 +17,7 @@ const frame_size = 4
 
 // The limit is the one in README.md.
 fn expect_notes_within_limit(run: Run) {
-  notes = run.lots.all.sum(parking.saved_size) - frame_size * Int(run.job_count)
+  notes = run.lots.all.sum(parking.saved_size) - frame_size * Int(run.jobs.count)
   expect 0 <= notes <= 16 * key_count
 }
 
