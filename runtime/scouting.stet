@@ -21,16 +21,12 @@
 import ./built { Item }
 import ./bytecode { Address, OuterLoop, Program }
 import ./dead_ends { DeadEnd, Trail }
-import ./machine { Machine }
+import ./machine { Machine, Pause }
 import ./quick { no_loop }
 import ./words { Cells, Span, bits_of, has_tag, packed_int, unknown, unpackable }
 import ./world { World }
 
 const header_size = 3
-
-// Why a scout has paused. A fault counts as the end, since the script will never get past it. It's
-// for the exact run to report, since a step on a placeholder may turn out to fault first.
-type Step = blocked | pass_ended | finished | out_of_passes
 
 type Scout {
   program: read Program,
@@ -38,6 +34,7 @@ type Scout {
   trail: Trail,
   // The new notes have to end by this cell.
   limit: Size,
+  has_run_out_of_passes: Bool = false,
 }
 
 // Asks for every key that a blocked script is already sure to want. This overwrites its registers,
@@ -62,24 +59,24 @@ pub fn look_ahead(
   machine.registers.save_built(frame_size, edit held)
 
   var scout = Scout { program, world, trail: Trail.new(dead_end.take()), limit: header + room }
-  var step = Step.blocked
+  var pause = Pause.blocked
   if room >= header_size and program.outer_loop_around(place.at) is some(outer) {
-    step = scout.go_through(edit machine, outer, notes, edit saved)
+    pause = scout.go_through(edit machine, outer, notes, edit saved)
   }
 
-  step = scout.finish(edit machine, step)
+  scout.finish(edit machine, pause)
 
-  if step is :out_of_passes and saved.size() > header { saved.set(header, words.nothing) }
+  if scout.has_run_out_of_passes and saved.size() > header { saved.set(header, words.nothing) }
 
   // Old notes only give a bound on the passes, so with them a scout may run out too soon.
-  if step is :out_of_passes and scout.trail.has_jumped {
+  if scout.has_run_out_of_passes and scout.trail.has_jumped {
     machine.resume(place, saved, header - frame_size, frame_size)
     machine.registers.restore_built(frame_size, edit held)
-    scout.trail = Trail.new(none)
-    step = scout.finish(edit machine, :blocked)
+    (scout.trail, scout.has_run_out_of_passes) = (Trail.new(none), false)
+    scout.finish(edit machine, :blocked)
   }
 
-  dead_end = scout.trail.dead_end(machine.place.passes_left, step is :out_of_passes)
+  dead_end = scout.trail.dead_end(machine.place.passes_left, scout.has_run_out_of_passes)
 }
 
 // Whether cells have only been added, and no further than `limit`.
@@ -94,16 +91,16 @@ fn Scout.go_through(
   outer: OuterLoop,
   notes: Span,
   edit saved: Cells,
-) -> Step {
+) -> Pause {
   claim has_added_within(saved, old saved, max(@limit, (old saved).size() + header_size))
 
-  first_step = @finish_pass(edit machine, :blocked, outer.head)
-  if first_step is not :pass_ended or not is_independent(machine, outer) { return first_step }
+  first_pause = @finish_pass(edit machine, :blocked, outer.head)
+  if first_pause is not :pass_ended or not is_independent(machine, outer) { return first_pause }
 
   // The counter has to stay packed, and does if its limit is a built list.
   if machine.registers.packed[outer.counter..][..2].has(unpackable)
       and not machine.registers.get(outer.counter + 1).is_built_list() {
-    return first_step
+    return first_pause
   }
 
   header = saved.grow_by(header_size)
@@ -143,11 +140,11 @@ fn Scout.go_through(
     }
 
     passes = passes_left - machine.place.passes_left
-    if @note_pass(edit machine, outer, edit saved) is some(step) {
+    if @note_pass(edit machine, outer, edit saved) is some(pause) {
       saved.set(header, words.int(outer.head))
       saved.set(header + 1, words.int(pass))
       saved.set(header + 2, words.int(passes))
-      return step
+      return pause
     }
 
     frontier = max(frontier, pass + 1)
@@ -161,17 +158,17 @@ inline fn Scout.note_pass(
   edit machine: Machine,
   outer: OuterLoop,
   edit saved: Cells,
-) -> Step? {
+) -> Pause? {
   claim has_added_within(saved, old saved, max(@limit, (old saved).size()))
 
-  var step = @explore(edit machine, outer.head), is_covered = true
-  if step is :blocked {
+  var pause = @explore(edit machine, outer.head), is_covered = true
+  if pause is :blocked {
     is_covered = @add_lead(machine, outer, edit saved)
     if is_covered and @take_shortcut(edit machine, outer) { return none }
-    step = @finish_pass(edit machine, step, outer.head)
+    pause = @finish_pass(edit machine, pause, outer.head)
   }
 
-  if is_covered and step is :pass_ended and is_independent(machine, outer) { none } else { step }
+  if is_covered and pause is :pass_ended and is_independent(machine, outer) { none } else { pause }
 }
 
 inline fn Scout.add_lead(self, machine: Machine, outer: OuterLoop, edit saved: Cells) -> Bool {
@@ -206,37 +203,34 @@ inline fn is_independent(machine: Machine, outer: OuterLoop) -> Bool {
   outer.carried.all(register => machine.registers.packed[register] == unknown)
 }
 
-// Goes on from a step to the end of the script.
-fn Scout.finish(edit self, edit machine: Machine, step: Step) -> Step {
-  next = if step is :pass_ended { @explore(edit machine, no_loop) } else { step }
-  @finish_pass(edit machine, next, no_loop)
+// Goes on from a pause to the end of the script.
+fn Scout.finish(edit self, edit machine: Machine, pause: Pause) {
+  next = if pause is :pass_ended { @explore(edit machine, no_loop) } else { pause }
+  _ = @finish_pass(edit machine, next, no_loop)
 }
 
 // Steps over open keys until the loop at `head` ends a pass, or else the script ends.
 inline fn Scout.finish_pass(
   edit self,
   edit machine: Machine,
-  first_step: Step,
+  first_pause: Pause,
   head: Address,
-) -> Step {
-  var step = first_step
-  while step is :blocked {
+) -> Pause {
+  var pause = first_pause
+  while pause is :blocked {
     machine.step_over()
     @trail.restart(machine.place.passes_left)
-    step = @explore(edit machine, head)
+    pause = @explore(edit machine, head)
   }
 
-  step
+  pause
 }
 
-inline fn Scout.explore(edit self, edit machine: Machine, head: Address) -> Step {
-  pause = machine.explore(@program, @world, edit @trail, head) catch fault {
-    return if fault is :too_many_passes { :out_of_passes } else { :finished }
-  }
-
-  match pause {
-    :blocked => :blocked
-    :pass_ended => :pass_ended
-    :finished => :finished
+// A fault counts as the end, since the script will never get past it. It's for the exact run to
+// report, since an op on a placeholder may turn out to fault first.
+inline fn Scout.explore(edit self, edit machine: Machine, head: Address) -> Pause {
+  machine.explore(@program, @world, edit @trail, head) catch fault {
+    @has_run_out_of_passes = fault is :too_many_passes
+    :finished
   }
 }
