@@ -9,24 +9,16 @@
 // pass that met only answered keys will find nothing ever again, and any other will do as it did up
 // to its first open key. So a scout leaves notes with a *lead* for each of those, and the next one
 // goes straight from lead to lead. It finds just what it would have without them, in the same
-// order.
-//
-// The notes are cells, in this order:
-// - The address of the loop's head, or `nothing` if they're not to be used.
-// - The *frontier*, which is the loop's counter at the first pass that they don't cover.
-// - A count that's no less than the passes, of all loops, that it takes to get there.
-// - The leads. Each is a lookup's address, the loop's counter and the pass's registers. They never
-//   hold a built value, since nothing that a scout builds may be kept.
+// order. notes.stet has their layout.
 
 import ./built { Item }
 import ./bytecode { Address, OuterLoop, Program }
 import ./dead_ends { DeadEnd, Trail }
 import ./machine { Machine, Pause }
+import ./notes { Header, Reader, header_size }
 import ./quick { no_loop }
 import ./words { Cells, Span, bits_of, has_tag, packed_int, unknown, unpackable }
 import ./world { World }
-
-const header_size = 3
 
 type Scout {
   program: read Program,
@@ -45,7 +37,7 @@ pub fn look_ahead(
   program: Program,
   world: World,
   edit dead_end: Box<DeadEnd>?,
-  notes: Span,
+  old_notes: Span,
   edit saved: Cells,
   room: Size,
 ) {
@@ -53,24 +45,26 @@ pub fn look_ahead(
   claim saved.keeps(old saved)
   claim (old saved).size() <= saved.size() <= (old saved).size() + room
 
-  (place, header) = (machine.place, saved.size())
+  (place, frame_end) = (machine.place, saved.size())
   frame_size = program.code[place.at].in_use
   var held = List<Item>()
   machine.registers.save_built(frame_size, edit held)
 
-  var scout = Scout { program, world, trail: Trail.new(dead_end.take()), limit: header + room }
+  var scout = Scout { program, world, trail: Trail.new(dead_end.take()), limit: frame_end + room }
   var pause = Pause.blocked
   if room >= header_size and program.outer_loop_around(place.at) is some(outer) {
-    pause = scout.go_through(edit machine, outer, notes, edit saved)
+    pause = scout.go_through(edit machine, outer, old_notes, edit saved)
   }
 
   scout.finish(edit machine, pause)
 
-  if scout.has_run_out_of_passes and saved.size() > header { saved.set(header, words.nothing) }
+  if scout.has_run_out_of_passes and saved.size() > frame_end {
+    notes.strike_out(frame_end, edit saved)
+  }
 
   // Old notes only give a bound on the passes, so with them a scout may run out too soon.
   if scout.has_run_out_of_passes and scout.trail.has_jumped {
-    machine.resume(place, saved, header - frame_size, frame_size)
+    machine.resume(place, saved, frame_end - frame_size, frame_size)
     machine.registers.restore_built(frame_size, edit held)
     (scout.trail, scout.has_run_out_of_passes) = (Trail.new(none), false)
     scout.finish(edit machine, :blocked)
@@ -89,7 +83,7 @@ fn Scout.go_through(
   edit self,
   edit machine: Machine,
   outer: OuterLoop,
-  notes: Span,
+  old_notes: Span,
   edit saved: Cells,
 ) -> Pause {
   claim has_added_within(saved, old saved, max(@limit, (old saved).size() + header_size))
@@ -103,47 +97,33 @@ fn Scout.go_through(
     return first_pause
   }
 
-  header = saved.grow_by(header_size)
-  (start, passes_left) =
-    (bits_of(machine.registers.packed[outer.counter]), machine.place.passes_left)
-  var next = notes.end, frontier = start
-  if notes.first < notes.end and notes.cells.get(notes.first) == words.int(outer.head) {
-    passes = notes.cells.get_count(notes.first + 2)
-    if passes <= passes_left {
-      machine.place.passes_left -= passes
-      @trail.jump(machine.place.passes_left)
-      frontier = max(start, notes.cells.get_count(notes.first + 1))
-      next = notes.first + header_size
-    }
+  new_notes = notes.begin(edit saved)
+  start = bits_of(machine.registers.packed[outer.counter])
+  passes_left = machine.place.passes_left
+  var reader = Reader.new(old_notes), frontier = start
+  if reader.header(outer.head) is some(header) and header.passes <= passes_left {
+    machine.place.passes_left -= header.passes
+    @trail.jump(machine.place.passes_left)
+    frontier = max(start, header.frontier)
+  } else {
+    reader.skip_rest()
   }
 
   loop {
     var pass = frontier
-    if next < notes.end and notes.cells.get_count(next + 1) <= frontier {
-      (at, counter) = (Address(notes.cells.get_count(next)), notes.cells.get_count(next + 1))
-      (first, count) = (next + 2, @program.code[at].in_use - outer.first_local())
-      next = first + count
-      if counter <= start { continue }  // The script has got to this pass by now.
+    if reader.next_lead(frontier, outer, @program) is some(lead) {
+      if lead.counter <= start { continue }  // The script has got to this pass by now.
 
-      pass = counter - 1
-      machine.place.at = at
-      machine.registers.packed[outer.counter] = packed_int(counter)
-      machine.registers.restore(
-        outer.first_local(),
-        outer.first_local() + count,
-        notes.cells,
-        first,
-      )
+      pass = lead.counter - 1
+      machine.place.at = lead.at
+      lead.restore(outer, edit machine.registers)
     } else {
       machine.registers.packed[outer.counter] = packed_int(frontier)
-      next = notes.end
     }
 
     passes = passes_left - machine.place.passes_left
     if @note_pass(edit machine, outer, edit saved) is some(pause) {
-      saved.set(header, words.int(outer.head))
-      saved.set(header + 1, words.int(pass))
-      saved.set(header + 2, words.int(passes))
+      Header { head: outer.head, frontier: pass, passes }.write(new_notes, edit saved)
       return pause
     }
 
@@ -174,14 +154,7 @@ inline fn Scout.note_pass(
 inline fn Scout.add_lead(self, machine: Machine, outer: OuterLoop, edit saved: Cells) -> Bool {
   at = machine.place.at
   if at > outer.end or not is_independent(machine, outer) { return false }
-  end = @program.code[at].in_use
-  if saved.size() + 2 + end - outer.first_local() > @limit { return false }
-  if machine.registers.has_built(outer.first_local(), end) { return false }
-
-  saved.push(words.int(at))
-  machine.registers.save(outer.counter, outer.counter + 1, edit saved)
-  machine.registers.save(outer.first_local(), end, edit saved)
-  true
+  notes.add_lead(at, machine.registers, outer, @program, edit saved, @limit)
 }
 
 // Ends the pass from the lookup that it's blocked at, and returns true, if there's a way to.
