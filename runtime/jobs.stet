@@ -40,14 +40,14 @@ pub fn Jobs.has(self, job: Job, lots: Lots) -> Bool {
   job.number < @count and lots.has_task(job.script, job.task)
 }
 
-pub fn Jobs.ending(self, job: Job, lots: Lots) -> Ending {
+pub inline fn Jobs.ending(self, job: Job, lots: Lots) -> Ending {
   of_task = lots.ending(job.script, job.task)
   if of_task is :cancelled or @cancelled_alone.has(job) { return :cancelled }
   if @is_new(job) { :running } else { of_task }
 }
 
 // Cancels a job and returns true, if it's running.
-pub fn Jobs.cancel(edit self, job: Job, edit lots: Lots) -> Bool {
+pub inline fn Jobs.cancel(edit self, job: Job, edit lots: Lots) -> Bool {
   if @ending(job, lots) is not :running { return false }
 
   if not lots.cancel_job(job.script, job.task) { @cancelled_alone.put(job) }

@@ -123,9 +123,12 @@ inline fn Parked.resume(edit self, edit machine: Machine, own: Span) -> Extras {
 
   machine.awaits.clear()
   machine.resume(@place, own.cells, own.first, @frame_size)
-  emitted_count = extras.items.size - @built_count
-  machine.registers.restore_built(@frame_size, edit extras.items[emitted_count..])
-  extras.items.truncate(emitted_count)
+  if @built_count > 0 {
+    emitted_count = extras.items.size - @built_count
+    machine.registers.restore_built(@frame_size, edit extras.items[emitted_count..])
+    extras.items.truncate(emitted_count)
+  }
+
   extras
 }
 

@@ -10,7 +10,7 @@ import ./words { Cells, Word }
 // A finished task's result is a list in the heap, whose word is stored as its ending.
 pub type Ending = running | finished(Word) | faulted(Fault) | cancelled
 
-// These are the words of the other endings, which `Tasks.ending` reads.
+// These are the words of the other endings. Each has a tag of its own.
 const running_word = words.nothing
 const cancelled_word = words.marker(0)
 fn faulted_word(position_in_faults: Size) -> Word { words.int(position_in_faults) }
@@ -122,12 +122,12 @@ pub fn Tasks.find_or_add(edit self, arguments: [Word]) -> Size {
 // Gives a task one more job and returns true, unless it has been cancelled.
 inline fn Tasks.share(edit self, task: Size) -> Bool {
   word = @endings.get(task)
-  if word == running_word {
+  if word.tag == running_word.tag {
     @extra_jobs.grow_to(task + 1, 0)
     @extra_jobs[task] += 1
   }
 
-  word != cancelled_word
+  word.tag != cancelled_word.tag
 }
 
 // Takes one job from a task. If that leaves it running for nobody, this cancels it and returns
@@ -166,7 +166,7 @@ pub fn Tasks.fault(edit self, task: Size, take fault: Fault) {
 
 pub fn Tasks.ending(self, task: Size) -> Ending {
   word = @endings.get(task)
-  if word == running_word { return :running }
-  if word == cancelled_word { return :cancelled }
+  if word.tag == running_word.tag { return :running }
+  if word.tag == cancelled_word.tag { return :cancelled }
   if word.tag is :int { :faulted(@faults[word.bits]) } else { :finished(word) }
 }
