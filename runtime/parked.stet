@@ -8,6 +8,7 @@ import ./machine { Machine }
 import ./scouting
 import ./words { Cells, Span }
 import ./world { World }
+import ./registers { Stash }
 
 // A row's cells are all written again in each of its turns. A sleeping task that has more than this
 // many is set aside, so that its neighbors don't pay for it.
@@ -16,9 +17,6 @@ const most_cells_copied = 64
 // Its cells are the part of its frame that's in use, and then its scout's notes.
 pub type Parked {
   pub readonly task: u32,
-  // How many of its extras' last `items` are in its frame. It takes no memory in this position,
-  // which would otherwise be padding.
-  built_count: u32 = 0,
   pub readonly place: Place,
   pub readonly frame_size: u32,
   pub readonly notes_size: u32 = 0,
@@ -28,12 +26,7 @@ pub type Parked {
 }
 
 // Most parked tasks have neither of these.
-pub data Extras {
-  // What it has emitted, and then the `built_count` built values that are in its frame. A second
-  // list would make each task that has extras larger.
-  items: List<Item> = [],
-  dead_end: Box<DeadEnd>? = none,
-}
+pub data Extras { stash: Stash = Stash.new(), dead_end: Box<DeadEnd>? = none }
 
 // How a turn ended. A task that has finished gives all that it emitted.
 pub type Progress = blocked | finished(List<Item>) | faulted(Fault)
@@ -100,49 +93,35 @@ pub inline fn Parked.take_turn(
   aside = @aside.take()
   own = own_cells(aside, in_row)
   notes = Span { ..own, first: own.first + @frame_size }
-  var extras = @resume(edit machine, own)
-  pause = machine.advance(program, world, edit extras.items) catch fault { return :faulted(fault) }
-  if pause is :finished { return :finished(take extras.items) }
+  var (emitted, dead_end) = @resume(edit machine, own)
+  pause = machine.advance(program, world, edit emitted) catch fault { return :faulted(fault) }
+  if pause is :finished { return :finished(emitted) }
 
-  @save_frame(machine, program, edit extras, edit saved)
+  @save_frame(machine, program, edit saved)
+  stash = machine.registers.stash(@frame_size, emitted)
   frame_end = saved.size()
-  scouting.look_ahead(edit machine, program, world, edit extras.dead_end, notes, edit saved, room)
+  scouting.look_ahead(edit machine, program, world, edit dead_end, notes, edit saved, room)
   @notes_size = u32(saved.size() - frame_end)
-  is_bare = extras.items.is_empty() and extras.dead_end is none
-  @extras = if is_bare { none } else { Box.of(extras) }
+  is_bare = stash.is_empty() and dead_end is none
+  @extras = if is_bare { none } else { Box.of(Extras { stash, dead_end }) }
   :blocked
 }
 
-// Moves its frame into the machine. It returns its extras, whose items are then just those emitted.
-inline fn Parked.resume(edit self, edit machine: Machine, own: Span) -> Extras {
-  var extras = if edit @extras is some(boxed) {
-    replace(edit boxed.value, Extras {})
-  } else {
-    Extras {}
-  }
-
+// Moves its frame into the machine, and returns what it has emitted and its dead end.
+inline fn Parked.resume(
+  edit self,
+  edit machine: Machine,
+  own: Span,
+) -> (List<Item>, Box<DeadEnd>?) {
   machine.awaits.clear()
   machine.resume(@place, own.cells, own.first, @frame_size)
-  if @built_count > 0 {
-    emitted_count = extras.items.size - @built_count
-    machine.registers.restore_built(@frame_size, edit extras.items[emitted_count..])
-    extras.items.truncate(emitted_count)
-  }
-
-  extras
+  edit boxed = @extras else return ([], none)
+  Extras { stash, dead_end } = take replace(edit boxed.value, Extras {})
+  (machine.registers.unstash(@frame_size, stash), dead_end)
 }
 
-inline fn Parked.save_frame(
-  edit self,
-  machine: Machine,
-  program: Program,
-  edit extras: Extras,
-  edit saved: Cells,
-) {
+inline fn Parked.save_frame(edit self, machine: Machine, program: Program, edit saved: Cells) {
   @place = machine.place
   @frame_size = program.code[@place.at].in_use
   machine.registers.save(0, @frame_size, edit saved)
-  emitted_count = extras.items.size
-  machine.registers.save_built(@frame_size, edit extras.items)
-  @built_count = u32(extras.items.size - emitted_count)
 }

@@ -1,5 +1,6 @@
 import ../script { Expr, Script, assign, emit, for_range, get, int, let, list_of, lookup }
 import ./compiler
+import ./registers { stashed_items }
 
 fn Lot.is_done(self) -> Bool { @tasks.running_count == 0 }
 
@@ -55,7 +56,8 @@ test "so does one that gathers its answers, and it keeps only the list that it h
   rig.round(edit lot)
   extras = lot.rows[0].parked[0].extras else panic("it holds a list")
   expect extras.value.dead_end is not none
-  expect extras.value.items.map(item => item.load(rig.world.heap)) == [:list([:int(0)])]
+  expect stashed_items(extras.value.stash).map(item => item.load(rig.world.heap))
+    == [:list([:int(0)])]
 }
 
 test "a task only has a turn when a batch that it awaits has been returned" {

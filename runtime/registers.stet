@@ -94,23 +94,36 @@ pub fn Registers.sweep(edit self, in_use: Size) {
   }
 }
 
-// Adds the frame's built values to the end of a list. `save` only has their outlines.
-pub inline fn Registers.save_built(self, frame_size: Size, edit items: List<Item>) {
+// The values of a parked task that cells can't hold: those that it has emitted, and then the built
+// ones in its frame. The frame marks the boundary, since it has one outline for each of the latter.
+// A second list, or even a count, would make parked tasks larger. So only `stash` and `unstash`
+// see the two together.
+pub type Stash { emitted_then_built: List<Item> = [] }
+
+pub fn Stash.new() -> Stash { Stash {} }
+
+pub fn Stash.is_empty(self) -> Bool { @emitted_then_built.is_empty() }
+
+// Puts the frame's built values away with what has been emitted. `save` only has their outlines.
+pub inline fn Registers.stash(self, frame_size: Size, take emitted: List<Item>) -> Stash {
+  var items = emitted
   for at in 0..min(frame_size, @built.size) {
     if @get(at).is_built() { items.push(@built[at]) }
   }
+
+  Stash { emitted_then_built: items }
 }
 
-// Moves just those values back, once their outlines have been restored.
-pub inline fn Registers.restore_built(edit self, frame_size: Size, edit values: [Item]) {
-  if values.is_empty() { return }
+// Takes the built values back, once their outlines have been restored. Returns the emitted ones.
+pub inline fn Registers.unstash(edit self, frame_size: Size, take stash: Stash) -> List<Item> {
+  var items = take stash.emitted_then_built
+  if items.is_empty() { return items }
 
-  var left = values.size
   for at in reverse 0..frame_size {
-    if not @get(at).is_built() { continue }
-    left -= 1
-    @put(at, replace(edit values[left], no_item))
+    if @get(at).is_built() { @put(at, items.pop() else panic("each outline has a value")) }
   }
+
+  items
 }
 
 spec fn is_copy(copied: Word?, original: Word?) -> Bool { original is none or copied == original }

@@ -11,7 +11,6 @@
 // goes straight from lead to lead. It finds just what it would have without them, in the same
 // order. notes.stet has their layout.
 
-import ./built { Item }
 import ./bytecode { Address, OuterLoop, Program }
 import ./dead_ends { DeadEnd, Trail }
 import ./machine { Machine, Pause }
@@ -47,8 +46,7 @@ pub fn look_ahead(
 
   (place, frame_end) = (machine.place, saved.size())
   frame_size = program.code[place.at].in_use
-  var held = List<Item>()
-  machine.registers.save_built(frame_size, edit held)
+  held = machine.registers.stash(frame_size, emitted: [])
 
   var scout = Scout { program, world, trail: Trail.new(dead_end.take()), limit: frame_end + room }
   var pause = Pause.blocked
@@ -65,7 +63,7 @@ pub fn look_ahead(
   // Old notes only give a bound on the passes, so with them a scout may run out too soon.
   if scout.has_run_out_of_passes and scout.trail.has_jumped {
     machine.resume(place, saved, frame_end - frame_size, frame_size)
-    machine.registers.restore_built(frame_size, edit held)
+    _ = machine.registers.unstash(frame_size, held)
     (scout.trail, scout.has_run_out_of_passes) = (Trail.new(none), false)
     scout.finish(edit machine, :blocked)
   }
