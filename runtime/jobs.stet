@@ -48,6 +48,8 @@ pub inline fn Jobs.ending(self, job: Job, lots: Lots) -> Ending {
 
 // Cancels a job and returns true, if it's running.
 pub inline fn Jobs.cancel(edit self, job: Job, edit lots: Lots) -> Bool {
+  proved require @has(job, lots)
+
   if @ending(job, lots) is not :running { return false }
 
   if not lots.cancel_job(job.script, job.task) { @cancelled_alone.put(job) }

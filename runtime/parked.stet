@@ -5,10 +5,10 @@ import ./bytecode { Place, Program }
 import ./dead_ends { DeadEnd }
 import ./faults { Fault }
 import ./machine { Machine }
+import ./registers { Stash }
 import ./scouting
 import ./words { Cells, Span }
 import ./world { World }
-import ./registers { Stash }
 
 // A row's cells are all written again in each of its turns. A sleeping task that has more than this
 // many is set aside, so that its neighbors don't pay for it.
