@@ -6,7 +6,7 @@ import lookahead/script {
   Expr, Script, Statement, assign, emit, for_range, get, int, join, let, list_of, lookup, record_of,
   text,
 }
-import unix { Process }
+import ./measuring { is_wanted, measure, peak_megabytes }
 
 // Each load takes a second or less. If its time grew with the square of its size, it would take
 // minutes.
@@ -15,19 +15,9 @@ const time_limit = 20s
 // The frugal loads take a few megabytes. If they kept what they drop, each would take over 600.
 const frugal_megabytes = 150
 
-fn peak_megabytes() -> Int {
-  :ok(_, _, bytes) = Process.resource_usage() else panic("the system didn't give the peak")
-  bytes >> 20
-}
-
-fn measure<E>(name: Str, is_right: fn() -> Bool fails E) {
-  if Env.args() is [only] and only != name { return }
-
-  began = Clock.monotonic()
-  if not is_right() { panic("{name} has a wrong result") }
-  took = Clock.monotonic() - began
-  Console.print("{name}: {took.ms()} ms, and a peak of {peak_megabytes()} MB so far")
-  if took > time_limit { panic("{name} took too long") }
+fn check_load<E>(name: Str, is_right: fn() -> Bool fails E) {
+  if not is_wanted(name) { return }
+  if not measure(name, time_limit, (edit _) => is_right()) { panic("{name} has a wrong result") }
 }
 
 fn fetch(key: Key) -> Value {
@@ -65,20 +55,20 @@ fn parks(take first: Expr, take pass: Statement) -> Bool {
   run.next_round().map(batch => batch.keys.size) == [2000]
 }
 
-fn measure_frugal_loads() {
+fn check_frugal_loads() {
   answer = lookup("next", get("n"))
-  measure("parked-sums", () => parks(int(0), assign("all", get("all").plus(answer))))
-  measure("parked-lists", () => parks(list_of([]), push(answer)))
+  check_load("parked-sums", () => parks(int(0), assign("all", get("all").plus(answer))))
+  check_load("parked-lists", () => parks(list_of([]), push(answer)))
 
   label = join([text("x".repeat(1000)), get("n")])
-  measure("dropped", () => gives(after(1_000_000, [let("label", label)], int(0)), 0))
-  measure("dropped-ahead", () => {
+  check_load("dropped", () => gives(after(1_000_000, [let("label", label)], int(0)), 0))
+  check_load("dropped-ahead", () => {
     pass = [let("label", list_of([label, lookup("next", int(0))]))]
     gives(after(1_000_000, pass, int(0)), 0)
   })
 
   // The result has 20,000 lists of up to 20,000 items, which share them until it's read.
-  measure("emitted", () => {
+  check_load("emitted", () => {
     var run = Run.new(max_loop_passes: 10_000_000, number: 1)
     pass = [push(get("n")), emit(get("all"))]
     body = [let("all", list_of([])), for_range("n", int(0), int(20_000), pass)]
@@ -90,33 +80,33 @@ fn measure_frugal_loads() {
 }
 
 fn main() {
-  measure_frugal_loads()
+  check_frugal_loads()
 
   size = get("all").size()
-  measure("longest", () => gives(after(999_999, [push(get("n"))], size), 999_999))
-  measure("too-long", () => after(1_000_000, [push(get("n"))], size) == :faulted(:too_large))
-  measure("branching", () => {
+  check_load("longest", () => gives(after(999_999, [push(get("n"))], size), 999_999))
+  check_load("too-long", () => after(1_000_000, [push(get("n"))], size) == :faulted(:too_large))
+  check_load("branching", () => {
     pass = [let("other", get("all").append(int(-1))), push(get("n"))]
     gives(after(999_999, pass, get("all").item(int(999_998))), 999_998)
   })
 
-  measure("chain", () => {
+  check_load("chain", () => {
     pass = [assign("at", lookup("next", get("at"))), push(get("at"))]
     body = [let("at", int(0)), let("all", list_of([])), for_range("n", int(0), int(50_000), pass)]
     gives(outcome_of(body + [emit(get("all").item(int(49_999)))]), 50_000)
   })
 
-  measure("ranked", () => {
+  check_load("ranked", () => {
     row = record_of([("id", get("n")), ("rank", int(0).minus(lookup("next", get("n"))))])
     gives(after(333_333, [push(row)], get("all").sort_by("rank").item(int(0)).field("id")), 333_332)
   })
 
-  measure("joined-keys", () => {
+  check_load("joined-keys", () => {
     key = join([text("a key that's too long to pack "), get("n")])
     gives(after(999_999, [push(lookup("sizes", key))], size), 999_999)
   })
 
-  measure("heavy-constant", () => {
+  check_load("heavy-constant", () => {
     heavy = Expr.constant(:list(List.filled(999_998, Value.nothing)))
     gives(after(1_000_000, [assign("all", list_of([heavy]))], size), 1)
   })

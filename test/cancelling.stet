@@ -6,7 +6,7 @@ import lookahead/script {
   Script, assign, emit, for_each, for_range, get, int, let, list_of, lookup,
 }
 import random
-import unix { Process }
+import ./measuring { is_wanted, measure, peak_megabytes }
 
 const job_count = 200_000
 
@@ -25,8 +25,6 @@ const courier_names = Script {
   ],
 }
 
-fn is_wanted(name: Str) -> Bool { Env.args() is not [only] or only == name }
-
 fn is_only(batches: [Batch], source: Str, keys: [Int]) -> Bool {
   batches is [batch] and batch.source == source and batch.keys == keys.map(Key.int)
 }
@@ -43,14 +41,11 @@ fn measure_wave(name: Str, store_count: Int, order: [Int]) {
   batches = run.next_round()
   if not is_only(batches, "stores", stores) { panic("{name} didn't ask for every store") }
 
-  began = Clock.monotonic()
-  for n in order {
-    if not run.cancel(jobs[n]) or run.is_done() { panic("{name} went wrong at job {n}") }
-  }
-
-  took = Clock.monotonic() - began
-  Console.print("{name}: {order.size} jobs cancelled in {took.ms()} ms")
-  if took > time_limit { panic("{name} took too long") }
+  measure(name, time_limit, (edit _) => {
+    for n in order {
+      if not run.cancel(jobs[n]) or run.is_done() { panic("{name} went wrong at job {n}") }
+    }
+  })
 
   run.answer(batches[0], stores.map(n => Value.list([:int(n)])))
   if not is_only(run.next_round(), "couriers", [(job_count - 1) % store_count]) {
@@ -74,16 +69,15 @@ fn measure_scripts(name: Str, order: [Int]) {
     panic("{name} didn't ask for every key")
   }
 
-  began = Clock.monotonic()
-  for done, n in order {
-    if not run.cancel(jobs[n]) or run.is_done() != (done + 1 == job_count) {
-      panic("{name} went wrong at job {n}")
+  measure(name, time_limit, (edit watch) => {
+    for done, n in order {
+      if not run.cancel(jobs[n]) or run.is_done() != (done + 1 == job_count) {
+        panic("{name} went wrong at job {n}")
+      }
+
+      watch.check()
     }
-
-    if Clock.monotonic() - began > time_limit { panic("{name} took too long") }
-  }
-
-  Console.print("{name}: {order.size} jobs cancelled in {(Clock.monotonic() - began).ms()} ms")
+  })
 }
 
 // One run takes wave after wave of jobs, which each emit 2,000 values and build a list of as many.
@@ -109,9 +103,8 @@ fn measure_memory() {
     if not jobs.all(job => run.cancel(job)) or not run.is_done() { panic("a job wasn't cancelled") }
   }
 
-  :ok(_, _, bytes) = Process.resource_usage() else panic("the system didn't give the peak")
-  Console.print("memory: a peak of {bytes >> 20} MB")
-  if bytes >> 20 > frugal_megabytes { panic("cancelled jobs took too much memory") }
+  Console.print("memory: a peak of {peak_megabytes()} MB")
+  if peak_megabytes() > frugal_megabytes { panic("cancelled jobs took too much memory") }
 }
 
 fn main() {

@@ -5,6 +5,7 @@ import lookahead { Batch, Key, Run, Value }
 import lookahead/script {
   Script, Statement, assign, emit, for_range, get, int, let, lookup, stop, when,
 }
+import ./measuring { is_wanted, measure }
 
 // Each load should take 2 s at most, but the machine may be busy. If its time grew with the square
 // of its length, it would take 13 s or more.
@@ -27,25 +28,25 @@ fn is_round(batches: [Batch], round: Round) -> Bool {
   })
 }
 
-fn measure(name: Str, script: Script, arguments: [Value], rounds: [Round], result: [Value]) {
-  if Env.args() is [only] and only != name { return }
+fn check_chain(name: Str, script: Script, arguments: [Value], rounds: [Round], result: [Value]) {
+  if not is_wanted(name) { return }
 
-  began = Clock.monotonic()
-  var run = Run.new(max_loop_passes: 100_000_000, number: 1), in_host = 0s
-  job = run.start(run.load(script), arguments)
-  for round in rounds {
-    batches = run.next_round()
-    asked = Clock.monotonic()
-    if asked - began - in_host > time_limit { panic("{name} took too long") }
-    if not is_round(batches, round) { panic("{name} sent the wrong batches") }
+  var run = Run.new(max_loop_passes: 100_000_000, number: 1)
+  job = measure(name, time_limit, (edit watch) => {
+    started = run.start(run.load(script), arguments)
+    for round in rounds {
+      batches = run.next_round()
+      watch.check()
+      if not is_round(batches, round) { panic("{name} sent the wrong batches") }
 
-    answers = round.map(((source, key)) => fetch(source, key))
-    in_host += Clock.monotonic() - asked
-    for at, batch in batches { run.answer(batch, answers[at..=at]) }
-  }
+      answers = watch.leave_out(() => round.map(((source, key)) => fetch(source, key)))
+      for at, batch in batches { run.answer(batch, answers[at..=at]) }
+    }
 
-  if not run.next_round().is_empty() { panic("{name} has too many rounds") }
-  Console.print("{name}: {(Clock.monotonic() - began - in_host).ms()} ms")
+    if not run.next_round().is_empty() { panic("{name} has too many rounds") }
+    started
+  })
+
   if run.outcome(job) != :finished(result) { panic("{name} has a wrong result") }
 }
 
@@ -72,11 +73,11 @@ fn measure_gathering(parameters: [Text], variables: [Text]) {
   var rounds = List<Round>.filled_by(link_count, n => [("next", n)])
 
   stopping = start + [when(get("quick"), [stop()]), emit(lookup("fees", int(1)))]
-  measure("stop-{order}", Script { parameters, body: stopping }, arguments, rounds, [route])
+  check_chain("stop-{order}", Script { parameters, body: stopping }, arguments, rounds, [route])
 
   rounds[0].push(("rates", nanoseconds))
   timed = Script { parameters, body: start + [emit(lookup("rates", int(nanoseconds)))] }
-  measure("large-key-{order}", timed, arguments, rounds, [route, :int(nanoseconds + 1)])
+  check_chain("large-key-{order}", timed, arguments, rounds, [route, :int(nanoseconds + 1)])
 }
 
 // Goes to the nearest stop again and again, and counts its steps.
@@ -95,7 +96,7 @@ fn measure_route() {
   body = [let("count", int(0)), for_range("n", int(0), int(stop_count), pass), emit(get("count"))]
   rounds = List<Round>.filled_by(stop_count, n => [("distances", n)])
   result = List.filled_by(stop_count, n => Value.int((n + 1) % stop_count)) + [:int(stop_count)]
-  measure("counted-route", Script { parameters: ["at"], body }, [:int(0)], rounds, result)
+  check_chain("counted-route", Script { parameters: ["at"], body }, [:int(0)], rounds, result)
 }
 
 fn main() {

@@ -5,6 +5,7 @@ import lookahead { Key, Run, Value }
 import lookahead/script {
   Script, assign, emit, for_each, for_range, get, int, let, lookup, next_pass, when,
 }
+import ./measuring { is_wanted, measure }
 
 const couriers_per_store = 50
 
@@ -61,27 +62,26 @@ fn fetch(source: Str, key: Key) -> Value {
 
 data Load { script: Script, jobs: Int, rounds: Int, keys: Int }
 
-fn measure(name: Str, load: Load, arguments: fn(Int) -> List<Value>, expected: fn(Int) -> Int) {
-  if Env.args() is [only] and only != name { return }
+fn check_load(name: Str, load: Load, arguments: fn(Int) -> List<Value>, expected: fn(Int) -> Int) {
+  if not is_wanted(name) { return }
 
-  began = Clock.monotonic()
-  var run = Run.new(max_loop_passes: 1_000_000_000, number: 1), rounds = 0, keys = 0, in_host = 0s
-  script = run.load(load.script)
-  jobs = List.filled_by(load.jobs, n => run.start(script, arguments(n)))
-  while not run.is_done() {
-    batches = run.next_round()
-    rounds += Int(not batches.is_empty())
-    for batch in batches {
-      keys += batch.keys.size
-      asked = Clock.monotonic()
-      answers = batch.keys.map(key => fetch(batch.source, key))
-      in_host += Clock.monotonic() - asked
-      run.answer(batch, answers)
+  var run = Run.new(max_loop_passes: 1_000_000_000, number: 1), rounds = 0, keys = 0
+  jobs = measure(name, none, (edit watch) => {
+    script = run.load(load.script)
+    started = List.filled_by(load.jobs, n => run.start(script, arguments(n)))
+    while not run.is_done() {
+      batches = run.next_round()
+      rounds += Int(not batches.is_empty())
+      for batch in batches {
+        keys += batch.keys.size
+        run.answer(batch, watch.leave_out(() => batch.keys.map(key => fetch(batch.source, key))))
+      }
     }
-  }
 
-  took = Clock.monotonic() - began - in_host
-  Console.print("{name}: {load.jobs} jobs, {rounds} rounds, {keys} keys, {took.ms()} ms")
+    started
+  })
+
+  Console.print("{name}: {load.jobs} jobs, {rounds} rounds, {keys} keys")
   if (rounds, keys) != (load.rounds, load.keys) { panic("{name} sent the wrong batches") }
   for n, job in jobs {
     if run.outcome(job) != :finished([:int(expected(n))]) { panic("{name} has a wrong result") }
@@ -90,7 +90,7 @@ fn measure(name: Str, load: Load, arguments: fn(Int) -> List<Value>, expected: f
 
 fn measure_dispatch(name: Str, jobs: Int, stores: Int) {
   keys = stores * (1 + couriers_per_store + couriers_per_store * 4 / 5)
-  measure(
+  check_load(
     name,
     Load { script: dispatch, jobs, rounds: 3, keys },
     n => [:int(n % stores)],
@@ -105,7 +105,7 @@ fn measure_dispatch(name: Str, jobs: Int, stores: Int) {
 
 fn measure_chain(name: Str, jobs: Int, length: Int) {
   load = Load { script: chain, jobs, rounds: length, keys: jobs * length }
-  measure(name, load, n => [:int(n * length), :int(length)], n => (n + 1) * length)
+  check_load(name, load, n => [:int(n * length), :int(length)], n => (n + 1) * length)
 }
 
 fn main() {
@@ -114,5 +114,5 @@ fn main() {
   measure_chain("chains", jobs: 1000, length: 1000)
   measure_chain("long-chain", jobs: 1, length: 50_000)
   load = Load { script: compute, jobs: 1, rounds: 3, keys: 3 }
-  measure("compute", load, _ => [:int(0), :int(20_000_000)], _ => 10_000_003)
+  check_load("compute", load, _ => [:int(0), :int(20_000_000)], _ => 10_000_003)
 }

@@ -5,6 +5,7 @@ import lookahead/script {
   Expr, Script, Statement, assign, choose, emit, for_range, get, int, leave_loop, lookup, next_pass,
   repeat_while, stop, when,
 }
+import ./measuring { measure }
 
 const branch_count = 20_000
 
@@ -13,12 +14,7 @@ const time_limit = 1s
 
 fn load_in_time(edit run: Run, name: Str, take body: List<Statement>) -> ScriptId {
   script = Script { parameters: ["order"], body }
-  began = Clock.monotonic()
-  id = run.load(script)
-  took = Clock.monotonic() - began
-  Console.print("{name}: {took.ms()} ms")
-  if took > time_limit { panic("a script took too long to load") }
-  id
+  measure(name, time_limit, (edit _) => run.load(script))
 }
 
 fn is_order(n: Int) -> Expr { get("order").equals(int(n)) }

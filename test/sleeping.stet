@@ -5,6 +5,7 @@ import lookahead { Batch, JobId, Key, Outcome, Run, Value }
 import lookahead/script {
   Expr, Script, Statement, assign, emit, for_range, get, int, let, list_of, lookup, when,
 }
+import ./measuring { is_wanted, measure }
 
 // Each load should take about a second at most, but the machine may be busy. If the sleeping jobs
 // cost time in each round, it would take 13 s or more.
@@ -12,8 +13,6 @@ const time_limit = 6s
 
 const key_count = 200_000
 const job_count = 200_000
-
-fn is_wanted(name: Str) -> Bool { Env.args() is not [only] or only == name }
 
 fn new_run() -> Run { Run.new(max_loop_passes: 100_000_000, number: 1) }
 
@@ -27,20 +26,20 @@ fn serve(edit run: Run, batch: Batch) {
 fn finished(numbers: [Int]) -> Outcome { :finished(numbers.map(Value.int)) }
 
 // Keeps the batches of "slow" out until `chain` has finished with `end`, and then finishes the run.
-fn measure(name: Str, edit run: Run, chain: JobId, end: Int, take slow: List<Batch> = []) {
-  began = Clock.monotonic()
-  while run.outcome(chain) is :running {
-    for batch in take run.next_round() {
-      if batch.source == "slow" { slow.push(batch) } else { serve(edit run, batch) }
+fn finish_chain(name: Str, edit run: Run, chain: JobId, end: Int, take slow: List<Batch> = []) {
+  measure(name, time_limit, (edit watch) => {
+    while run.outcome(chain) is :running {
+      for batch in take run.next_round() {
+        if batch.source == "slow" { slow.push(batch) } else { serve(edit run, batch) }
+      }
+
+      watch.check()
     }
 
-    if Clock.monotonic() - began > time_limit { panic("{name} took too long") }
-  }
-
-  if run.outcome(chain) != finished([end]) or slow.size != 1 { panic("{name} went wrong") }
-  serve(edit run, slow[0])
-  if not run.next_round().is_empty() or not run.is_done() { panic("{name} didn't finish") }
-  Console.print("{name}: {(Clock.monotonic() - began).ms()} ms")
+    if run.outcome(chain) != finished([end]) or slow.size != 1 { panic("{name} went wrong") }
+    serve(edit run, slow[0])
+    if not run.next_round().is_empty() or not run.is_done() { panic("{name} didn't finish") }
+  })
 }
 
 const step = assign("at", lookup("next", get("at")))
@@ -60,7 +59,7 @@ fn measure_same_script() {
   script = run.load(Script { parameters: ["links", "keys"], body })
   chain = run.start(script, [:int(20_000), :int(0)])
   sleeper = run.start(script, [:int(0), :int(key_count)])
-  measure("same-script", edit run, chain, 20_000)
+  finish_chain("same-script", edit run, chain, 20_000)
   if run.outcome(sleeper) != finished(List.filled_by(key_count, n => n + 1) + [0]) {
     panic("same-script has a wrong result")
   }
@@ -80,7 +79,7 @@ fn measure_neighbors(name: Str, take holding: List<Statement>) {
   for n in 1..=15 { _ = run.start(script, [:int(0), :int(30_000 + n)]) }
   chain = run.start(script, [:int(20_000), :int(0)])
   for n in 16..=30 { _ = run.start(script, [:int(0), :int(30_000 + n)]) }
-  measure(name, edit run, chain, 20_000, slow)
+  finish_chain(name, edit run, chain, 20_000, slow)
 }
 
 fn measure_all_that_a_job_holds() {
@@ -106,7 +105,7 @@ fn measure_crowd(name: Str, passes: Int, more_sources: Int) {
   pass = List.filled_by(more_sources, n => let("v{n}", lookup("source {n}", get("at")))) + [step]
   other = [let("at", int(0)), for_range("n", int(0), int(passes), pass), emit(get("at"))]
   chain = run.start(run.load(Script { parameters: [], body: other }), [])
-  measure(name, edit run, chain, passes)
+  finish_chain(name, edit run, chain, passes)
   for n, job in crowd {
     if run.outcome(job) != finished([n + 1275]) { panic("{name} has a wrong result") }
   }
@@ -122,7 +121,7 @@ fn measure_scripts(name: Str, script_count: Int) {
   scripts = List.filled_by(script_count, _ => run.load(script))
   for n in 0..job_count { _ = run.start(scripts[n % script_count], [:int(0), :int(n)]) }
   chain = run.start(scripts[script_count - 1], [:int(200_000), :int(-1)])
-  measure(name, edit run, chain, 200_000)
+  finish_chain(name, edit run, chain, 200_000)
 }
 
 fn main() {
