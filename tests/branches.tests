@@ -1,27 +1,25 @@
 import lookahead { InvalidScript }
-import lookahead/script {
-  Expr, assign, bool, choose, emit, get, int, let, lookup, stop, text, when,
-}
-import ./host { fault_text, finished, play }
-
-fn tenfold(n: Int) -> Expr { lookup("tenfold", int(n)) }
-fn is_odd(n: Int) -> Expr { lookup("is_odd", int(n)) }
+import lookahead/script { assign, bool, choose, emit, get, int, let, lookup, stop, text, when }
+import ./host { fault_text, finished, is_odd, play, tenfold }
 
 test "a lookup behind an undecided branch waits, and one in the other arm is never sent" {
   n = each(1, 2)
-  played = play([when(is_odd(n), [emit(tenfold(1))], [emit(tenfold(2))])])
+  played = play([when(is_odd(int(n)), [emit(tenfold(int(1)))], [emit(tenfold(int(2)))])])
   expect played.rounds == ["is_odd {n}", "tenfold {n}"]
   expect played.outcome == finished([n * 10])
 }
 
 test "a lookup after an undecided branch doesn't wait for it" {
-  played = play([when(is_odd(1), [emit(tenfold(1))]), emit(tenfold(2))])
+  played = play([when(is_odd(int(1)), [emit(tenfold(int(1)))]), emit(tenfold(int(2)))])
   expect played.rounds == ["is_odd 1, tenfold 2", "tenfold 1"]
   expect played.outcome == finished([10, 20])
 }
 
 test "a branch that's decided holds nothing up" {
-  played = play([emit(tenfold(1)), when(bool(false), [emit(tenfold(2))], [emit(tenfold(3))])])
+  played = play([
+    emit(tenfold(int(1))),
+    when(bool(false), [emit(tenfold(int(2)))], [emit(tenfold(int(3)))]),
+  ])
   expect played.rounds == ["tenfold 1 3"]
 }
 
@@ -30,7 +28,7 @@ test "a variable that either arm may assign isn't used as a key, but the others 
     let("a", int(1)),
     let("b", int(2)),
     let("c", int(3)),
-    when(is_odd(1), [assign("a", int(4))], [assign("b", int(5))]),
+    when(is_odd(int(1)), [assign("a", int(4))], [assign("b", int(5))]),
     emit(lookup("tenfold", get("a"))),
     emit(lookup("tenfold", get("b"))),
     emit(lookup("tenfold", get("c"))),
@@ -40,20 +38,23 @@ test "a variable that either arm may assign isn't used as a key, but the others 
 }
 
 test "everything after a stop that may happen is behind its branch" {
-  expect play([when(is_odd(1), [stop()]), emit(tenfold(1))]).rounds == ["is_odd 1"]
-  expect play([when(is_odd(2), [stop()]), emit(tenfold(1))]).rounds == ["is_odd 2", "tenfold 1"]
-  expect play([emit(tenfold(1)), stop(), emit(tenfold(2))]).rounds == ["tenfold 1"]
+  expect play([when(is_odd(int(1)), [stop()]), emit(tenfold(int(1)))]).rounds == ["is_odd 1"]
+  expect play([when(is_odd(int(2)), [stop()]), emit(tenfold(int(1)))]).rounds
+    == ["is_odd 2", "tenfold 1"]
+  expect play([emit(tenfold(int(1))), stop(), emit(tenfold(int(2)))]).rounds == ["tenfold 1"]
 }
 
 test "choose, and_also and or_else are branches too" {
-  chosen = play([emit(choose(is_odd(1).is_false(), tenfold(1), tenfold(2)).plus(tenfold(3)))])
+  chosen = play([
+    emit(choose(is_odd(int(1)).is_false(), tenfold(int(1)), tenfold(int(2))).plus(tenfold(int(3)))),
+  ])
   expect chosen.rounds == ["is_odd 1, tenfold 3", "tenfold 2"]
   expect chosen.outcome == finished([50])
 
   n = each(1, 2)
-  both = play([emit(is_odd(n).and_also(is_odd(3)))])
+  both = play([emit(is_odd(int(n)).and_also(is_odd(int(3))))])
   expect both.outcome == :finished([:bool(n == 1)]) and both.rounds.size == 3 - n
-  either = play([emit(is_odd(n).or_else(is_odd(4)))])
+  either = play([emit(is_odd(int(n)).or_else(is_odd(int(4))))])
   expect either.outcome == :finished([:bool(n == 1)]) and either.rounds.size == n
 }
 
@@ -65,7 +66,7 @@ test "and_also and or_else need a bool first, and then give any value" {
 }
 
 test "a condition has to be a bool" {
-  expect play([when(tenfold(1), [])]).outcome == :faulted(:wrong_kind(:bool, :int))
+  expect play([when(tenfold(int(1)), [])]).outcome == :faulted(:wrong_kind(:bool, :int))
 }
 
 test "a variable ends with its block" {

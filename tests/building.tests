@@ -5,13 +5,9 @@ import lookahead/script {
   Expr, assign, Script, choose, emit, for_each, for_range, get, int, join, let, list_of, lookup,
   nothing, record_of, text,
 }
-import ./host { describe, finish, finished, play }
+import ./host { describe, finish, finished, ints, play, tenfold }
 
 fn outcome_of(take expr: Expr) -> Outcome { play([emit(expr)]).outcome }
-
-fn ints(numbers: [Int]) -> Value { :list(numbers.map(n => :int(n))) }
-
-fn tenfold(take key: Expr) -> Expr { lookup("tenfold", key) }
 
 test "a list has its items in order, whatever they are" {
   inner = list_of([int(Int.max_value()), list_of([])])

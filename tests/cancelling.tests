@@ -2,7 +2,7 @@
 
 import lookahead { Batch, JobId, Key, Outcome, Refusal, Run, ScriptId, Value }
 import lookahead/script { Script, emit, for_each, get, int, lookup }
-import ./host { describe }
+import ./host { answers, describe, finish }
 
 const courier_names = Script {
   parameters: ["store"],
@@ -40,20 +40,7 @@ fn send(edit run: Run, expected: Str) -> Batch {
   batches[0]
 }
 
-fn serve(edit run: Run, batch: Batch) {
-  run.answer(batch, batch.keys.map(key => fetch(batch.source, key)))
-}
-
-// Expects these rounds, and then an empty one that leaves the run done.
-fn finish(edit run: Run, rounds: [Str]) {
-  for expected in rounds {
-    batch = send(edit run, expected)
-    serve(edit run, batch)
-  }
-
-  expect not run.is_done()
-  expect run.next_round().is_empty() and run.is_done()
-}
+fn serve(edit run: Run, batch: Batch) { run.answer(batch, answers(batch, fetch)) }
 
 test "a job that's cancelled before its first round sends no key" {
   var (run, script) = new_run()
@@ -62,7 +49,7 @@ test "a job that's cancelled before its first round sends no key" {
   expect run.cancel(south)
   expect run.outcome(south) == :cancelled
 
-  finish(edit run, ["stores north", "couriers 1 2"])
+  expect finish(edit run, fetch) == ["stores north", "couriers 1 2"]
   expect run.outcome(north) == north_names and run.outcome(south) == :cancelled
 }
 
@@ -74,7 +61,7 @@ test "one that's cancelled while its batch is out sends no more" {
   expect run.cancel(north)
   serve(edit run, stores)
 
-  finish(edit run, ["couriers 2 3"])
+  expect finish(edit run, fetch) == ["couriers 2 3"]
   expect run.outcome(south) == south_names and run.outcome(north) == :cancelled
 }
 
@@ -91,7 +78,7 @@ test "a batch that only a cancelled job needs doesn't hold the run up, and can s
   expect run.outcome(north) == :cancelled
 
   south = run.start(script, [:text("south")])
-  finish(edit run, ["stores south", "couriers 3"])
+  expect finish(edit run, fetch) == ["stores south", "couriers 3"]
   expect run.outcome(south) == south_names and run.outcome(north) == :cancelled
 }
 
@@ -113,7 +100,7 @@ test "a job that has all its answers can be cancelled until the round that finis
 test "a fault stays a fault, and a cancelled job doesn't fault" {
   var (run, script) = new_run()
   west = run.start(script, [:text("west")])
-  finish(edit run, ["stores west"])
+  expect finish(edit run, fetch) == ["stores west"]
   expect not run.cancel(west)
   expect run.outcome(west) == :faulted(:wrong_kind(:list, :nothing))
 
@@ -132,8 +119,8 @@ test "a run refuses to cancel another run's job" {
   south = second.start(second_script, [:text("south")])
   expect second.cancel(north) fails Refusal.not_from_this_run
 
-  finish(edit first, ["stores north", "couriers 1 2"])
-  finish(edit second, ["stores south", "couriers 2 3"])
+  expect finish(edit first, fetch) == ["stores north", "couriers 1 2"]
+  expect finish(edit second, fetch) == ["stores south", "couriers 2 3"]
   expect first.outcome(north) == north_names and second.outcome(south) == south_names
 }
 
@@ -148,7 +135,7 @@ test "cancelling a job leaves one that's just like it running" {
   expect not run.cancel(jobs[gone])
   serve(edit run, stores)
 
-  finish(edit run, ["couriers 1 2"])
+  expect finish(edit run, fetch) == ["couriers 1 2"]
   expect run.outcome(jobs[gone]) == :cancelled and run.outcome(jobs[1 - gone]) == north_names
 }
 
@@ -195,20 +182,21 @@ test "an order can be placed again after all those like it were cancelled" {
 
   again = run.start(script, [:text("north")])
   expect run.outcome(again) == :running
-  finish(edit run, ["couriers 1 2"])
+  expect finish(edit run, fetch) == ["couriers 1 2"]
   expect run.outcome(again) == north_names and jobs.all(job => run.outcome(job) == :cancelled)
 }
 
 test "a new job can be cancelled though one like it has finished, and that keeps its result" {
   var (run, script) = new_run()
   early = run.start(script, [:text("north")])
-  finish(edit run, ["stores north", "couriers 1 2"])
+  expect finish(edit run, fetch) == ["stores north", "couriers 1 2"]
   late = run.start(script, [:text("north")])
   expect run.cancel(late)
   expect run.is_done()
 
   last = run.start(script, [:text("north")])
-  finish(edit run, [])
+  expect not run.is_done()
+  expect finish(edit run, fetch) == []
   expect [early, late, last].map(job => run.outcome(job)) == [north_names, :cancelled, north_names]
 }
 
@@ -217,7 +205,7 @@ test "an id from a run with the same number can't take away a result" {
   var (run, script) = new_run()
   var (other, other_script) = new_run()
   finished = List.filled_by(2, _ => run.start(script, [:text("north")]))
-  finish(edit run, ["stores north", "couriers 1 2"])
+  expect finish(edit run, fetch) == ["stores north", "couriers 1 2"]
   for _ in 0..2 { _ = run.start(script, [:text("south")]) }
 
   _ = other.start(other_script, [:text("north")])

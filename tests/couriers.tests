@@ -5,7 +5,7 @@ import lookahead/script {
   Expr, Script, Statement, assign, bool, emit, for_each, get, int, join, let, list_of, lookup,
   nothing, record_of, text, when,
 }
-import ./host { Played, describe }
+import ./host { finish, ints, play }
 
 fn fetch(source: Str, key: Key) -> Value {
   match (source, key) {
@@ -25,44 +25,24 @@ fn courier(name: Str, zone: Str) -> Value {
   :record([("name", :text(name)), ("zone", :text(zone)), ("on_shift", :bool(name != "Ben"))])
 }
 
-fn ints(numbers: [Int]) -> Value { :list(numbers.map(n => :int(n))) }
-
-fn finish(edit run: Run) -> List<Text> {
-  var rounds = List<Text>()
-  while not run.is_done() {
-    batches = run.next_round()
-    if not batches.is_empty() { rounds.push(describe(batches)) }
-    for batch in batches {
-      run.answer(batch, batch.keys.map(key => fetch(batch.source, key)))
-    }
-  }
-
-  rounds
-}
-
-// Runs one job, whose "store" is "north".
-fn play(take body: List<Statement>) -> Played {
-  var run = Run.new(1000, number: 1)
-  job = run.start(run.load(Script { parameters: ["store"], body }), [:text("north")])
-  rounds = finish(edit run)
-  Played { rounds, outcome: run.outcome(job) }
-}
-
 fn push(name: Str, take item: Expr) -> Statement { assign(name, get(name).append(item)) }
 
 test "the three nearest couriers take three rounds" {
   minutes = lookup("travel", join([get("store"), text("/"), get("courier").field("zone")]))
-  played = play([
+  body = [
     let("rows", list_of([])),
     for_each("id", lookup("stores", get("store")), [
       let("courier", lookup("couriers", get("id"))),
       push("rows", record_of([("name", get("courier").field("name")), ("minutes", minutes)])),
     ]),
     emit(get("rows").sort_by("minutes").first(int(3))),
-  ])
+  ]
 
-  expect played.rounds == ["stores north", "couriers 1 2 3 4", "travel north/a north/b north/c"]
-  expect played.outcome == :finished([:list([row("Ben", 4), row("Ada", 9), row("Cal", 9)])])
+  var run = Run.new(1000, number: 1)
+  job = run.start(run.load(Script { parameters: ["store"], body }), [:text("north")])
+  expect finish(edit run, fetch)
+    == ["stores north", "couriers 1 2 3 4", "travel north/a north/b north/c"]
+  expect run.outcome(job) == :finished([:list([row("Ben", 4), row("Ada", 9), row("Cal", 9)])])
 }
 
 fn row(name: Str, minutes: Int) -> Value {
@@ -70,11 +50,13 @@ fn row(name: Str, minutes: Int) -> Value {
 }
 
 fn rounds_to_gather(take pass: Statement) -> List<Text> {
-  play([
+  body = [
     let("rows", list_of([])),
     for_each("id", :constant(ints([1, 2, 3])), [pass]),
     for_each("row", get("rows"), [emit(lookup("bags", get("row").field("id")))]),
-  ]).rounds
+  ]
+
+  play(body, fetch: fetch).rounds
 }
 
 test "gathering rows and then using them costs no extra round, unless a branch is undecided" {
@@ -91,7 +73,7 @@ fn ranked(id: Int, take rank: Expr) -> Expr {
 
 fn rounds_to_rank(take first: Expr, take second: Expr) -> List<Text> {
   best = list_of([ranked(1, first), ranked(2, second)]).sort_by("rank").item(int(0))
-  play([emit(lookup("bags", best.field("id")))]).rounds
+  play([emit(lookup("bags", best.field("id")))], fetch: fetch).rounds
 }
 
 test "a sort only waits for the field that it sorts by" {
@@ -112,7 +94,7 @@ test "appending changes neither an answer, nor a variable, nor another job's lis
   body = lists + ["a", "b", "c", "d"].map(name => emit(get(name)))
   script = run.load(Script { parameters: ["n"], body })
   jobs = [5, 6].map(n => (n, run.start(script, [:int(n)])))
-  _ = finish(edit run)
+  _ = finish(edit run, fetch)
   for (n, job) in jobs {
     expect run.outcome(job) == :finished([
       ints([1, 2, 3, 4]),

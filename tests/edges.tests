@@ -6,7 +6,7 @@ import lookahead/script {
 }
 import ./alone { run_alone }
 import ./data { Data }
-import ./plain { expect_plain_rounds }
+import ./plain { expect_plain_job }
 
 const edges: List<Int> = [1 << 28, 1 << 60].flat_map(edge => [-edge - 1, -edge, edge - 1, edge])
   + [Int.min_value(), -1, 0, 1, 8, Int.max_value()]
@@ -64,5 +64,5 @@ test "a loop can count across a limit while it waits" {
   end = each(edges.filter(edge => edge != Int.min_value())).saturating_add(each(-1, 0, 3))
   chain = lookup("ints", lookup("ints", lookup("ints", get("n"))))
   body: List<Statement> = [for_range("n", int(end - 6), int(end), [emit(chain), emit(get("n"))])]
-  expect_plain_rounds(1, 1, 100, (edit _) => Script { parameters: ["unused"], body })
+  expect_plain_job(body, max_passes: 100)
 }

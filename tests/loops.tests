@@ -1,18 +1,15 @@
 import lookahead { InvalidScript, Run }
 import lookahead/script {
-  Expr, Script, assign, bool, emit, for_each, for_range, get, int, leave_loop, let, lookup,
-  next_pass, repeat_while, stop, when,
+  Script, assign, bool, emit, for_each, for_range, get, int, leave_loop, let, lookup, next_pass,
+  repeat_while, stop, when,
 }
-import ./host { fault_text, finish, finished, play }
-
-fn tenfold(name: Str) -> Expr { lookup("tenfold", get(name)) }
-fn is_odd(name: Str) -> Expr { lookup("is_odd", get(name)) }
+import ./host { fault_text, finish, finished, is_odd, play, tenfold }
 
 test "the lookups of a loop's passes share a round, even when they're added up" {
   played = play([
     let("total", int(0)),
     for_each("n", lookup("count_to", int(3)), [
-      assign("total", get("total").plus(lookup("tenfold", tenfold("n")))),
+      assign("total", get("total").plus(lookup("tenfold", tenfold(get("n"))))),
     ]),
     emit(get("total")),
   ])
@@ -24,7 +21,7 @@ test "the lookups of a loop's passes share a round, even when they're added up" 
 test "nested loops take a round for each level" {
   played = play([
     for_range("n", int(2), int(4), [
-      for_each("m", lookup("count_to", get("n")), [emit(tenfold("m"))]),
+      for_each("m", lookup("count_to", get("n")), [emit(tenfold(get("m")))]),
     ]),
   ])
 
@@ -33,7 +30,8 @@ test "nested loops take a round for each level" {
 }
 
 test "an undecided branch in one pass doesn't hold up the next" {
-  played = play([for_range("n", int(1), int(5), [when(is_odd("n"), [emit(tenfold("n"))])])])
+  played =
+    play([for_range("n", int(1), int(5), [when(is_odd(get("n")), [emit(tenfold(get("n")))])])])
   expect played.rounds == ["is_odd 1 2 3 4", "tenfold 1 3"]
 }
 
@@ -42,8 +40,8 @@ test "an undecided next_pass holds up only the rest of its pass" {
     let("n", int(0)),
     repeat_while(get("n").less_than(int(4)), [
       assign("n", get("n").plus(int(1))),
-      when(is_odd("n"), [next_pass()]),
-      emit(tenfold("n")),
+      when(is_odd(get("n")), [next_pass()]),
+      emit(tenfold(get("n"))),
     ]),
   ])
 
@@ -54,8 +52,8 @@ test "an undecided next_pass holds up only the rest of its pass" {
 test "an arm that wasn't taken isn't behind an undecided next_pass in the other" {
   played = play([
     for_range("n", int(1), int(9), [
-      when(get("n").at_most(int(3)), [when(is_odd("n"), [next_pass()])], [leave_loop()]),
-      emit(tenfold("n")),
+      when(get("n").at_most(int(3)), [when(is_odd(get("n")), [next_pass()])], [leave_loop()]),
+      emit(tenfold(get("n"))),
     ]),
   ])
 
@@ -65,8 +63,11 @@ test "an arm that wasn't taken isn't behind an undecided next_pass in the other"
 test "an undecided leave_loop holds up the rest of its loop, and what that assigns" {
   played = play([
     let("last", int(0)),
-    for_range("n", int(2), int(9), [assign("last", get("n")), when(is_odd("n"), [leave_loop()])]),
-    emit(tenfold("last")),
+    for_range("n", int(2), int(9), [
+      assign("last", get("n")),
+      when(is_odd(get("n")), [leave_loop()]),
+    ]),
+    emit(tenfold(get("last"))),
     emit(lookup("tenfold", int(7))),
   ])
 
@@ -78,7 +79,7 @@ test "a stop in a later pass is behind an undecided leave_loop, and so is what f
   played = play([
     for_range("n", int(2), int(9), [
       when(get("n").equals(int(3)), [stop()]),
-      when(is_odd("n"), [leave_loop()]),
+      when(is_odd(get("n")), [leave_loop()]),
     ]),
     emit(lookup("tenfold", int(7))),
   ])
@@ -88,19 +89,19 @@ test "a stop in a later pass is behind an undecided leave_loop, and so is what f
 
 test "a leave_loop behind an undecided branch holds up the loop, unless a known test comes first" {
   setting = let("first_only", bool(false))
-  behind = [when(is_odd("n"), [next_pass()]), when(get("first_only"), [leave_loop()])]
+  behind = [when(is_odd(get("n")), [next_pass()]), when(get("first_only"), [leave_loop()])]
   expect play([setting, for_range("n", int(1), int(4), behind)]).rounds
     == ["is_odd 1", "is_odd 2", "is_odd 3"]
 
-  before = [when(get("first_only").and_also(is_odd("n").is_false()), [leave_loop()])]
-  expect play([setting, for_range("n", int(1), int(4), [emit(is_odd("n"))] + before)]).rounds
+  before = [when(get("first_only").and_also(is_odd(get("n")).is_false()), [leave_loop()])]
+  expect play([setting, for_range("n", int(1), int(4), [emit(is_odd(get("n")))] + before)]).rounds
     == ["is_odd 1 2 3"]
 }
 
 test "a loop whose test is undecided is passed over" {
   played = play([
     let("n", int(1)),
-    repeat_while(get("n").less_than(int(50)), [assign("n", tenfold("n"))]),
+    repeat_while(get("n").less_than(int(50)), [assign("n", tenfold(get("n")))]),
     emit(get("n")),
     emit(lookup("tenfold", int(7))),
   ])
@@ -123,7 +124,7 @@ test "assigning to a loop's variable or its bound doesn't change its passes" {
 }
 
 test "passes are counted as they would be alone, however often they're looked at" {
-  body = [for_range("n", int(0), int(5), [emit(lookup("tenfold", tenfold("n")))])]
+  body = [for_range("n", int(0), int(5), [emit(lookup("tenfold", tenfold(get("n"))))])]
   expect play(body, max_loop_passes: 5).outcome == finished([0, 100, 200, 300, 400])
   expect play(body, max_loop_passes: 4).outcome == :faulted(:too_many_passes)
 }
@@ -150,7 +151,7 @@ test "running out of passes in one round doesn't hide a key that a later round c
     let("count", lookup("tenfold", int(20))),
     repeat_while(bool(true), [
       for_range("n", int(0), get("count"), []),
-      emit(is_odd("count")),
+      emit(is_odd(get("count"))),
       assign("count", int(200)),
     ]),
   ]

@@ -111,6 +111,14 @@ pub fn expect_plain_rounds(
   }
 }
 
+// The same for one job of a script that has this body, with a few sets of answers.
+pub fn expect_plain_job(body: [Statement], max_passes: Int = 1000) {
+  expect_plain_rounds(each(1, 2, 3), 1, max_passes, (edit _) => Script {
+    parameters: ["unused"],
+    body,
+  })
+}
+
 // It picks among all the jobs, whether or not they've ended.
 fn cancel_some(edit run: Run, edit plain: PlainRun, edit rng: Rng, chance: F64) {
   while chance > 0.0 and not plain.jobs.is_empty() and rng.chance(chance) {
@@ -173,14 +181,12 @@ test "so do jobs in several rows, many of which are cancelled" {
 }
 
 // Runs `pass` in a loop, once the run has enough keys to have room for notes.
-fn expect_plain_loop(take pass: List<Statement>) {
-  body: List<Statement> = [
+fn with_notes(take pass: List<Statement>) -> List<Statement> {
+  [
     let("carried", int(0)),
     for_range("n", int(100), int(120), [assign("carried", lookup("ints", get("n")))]),
     for_range("n", get("carried").times(int(0)), int(8), pass),
   ]
-
-  expect_plain_rounds(each(1, 2, 3), 1, 1000, (edit _) => Script { parameters: ["unused"], body })
 }
 
 // A lookup whose key needs the answer to another.
@@ -189,15 +195,16 @@ fn link(take key: Expr) -> Expr { lookup("ints", lookup("ints", key).plus(int(10
 fn is_pass(n: Int) -> Expr { get("n").equals(int(n)) }
 
 test "a pass that faults whatever its answer is hides the later ones" {
-  expect_plain_loop([emit(choose(is_pass(3), nothing(), int(0)).plus(lookup("ints", get("n"))))])
+  pass = [emit(choose(is_pass(3), nothing(), int(0)).plus(lookup("ints", get("n"))))]
+  expect_plain_job(with_notes(pass))
 }
 
 test "a pass that sets a carried variable isn't skipped" {
-  expect_plain_loop([
+  expect_plain_job(with_notes([
     when(is_pass(0), [assign("carried", link(link(get("n"))))]),
     when(is_pass(2), [assign("carried", int(500))]),
     when(is_pass(3), [emit(link(get("carried")))]),
-  ])
+  ]))
 }
 
 // Gathers the answers of a long chain in "all", from `first`, and then runs `rest`.
@@ -208,7 +215,7 @@ fn expect_plain_chain(take first: Expr, take each_pass: Expr, take rest: List<St
   ]
 
   start = [let("link", int(0)), let("all", first), for_range("n", int(0), int(100), pass)]
-  expect_plain_rounds(1, 1, 1000, (edit _) => Script { parameters: ["unused"], body: start + rest })
+  expect_plain_job(start + rest)
 }
 
 fn use(take key: Expr) -> Statement { emit(lookup("flags", key)) }

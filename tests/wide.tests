@@ -5,7 +5,7 @@ import lookahead/script {
   Expr, Script, Statement, assign, emit, for_each, for_range, get, int, let, lookup, when,
 }
 import ./host { finished, play }
-import ./plain { expect_plain_rounds }
+import ./plain { expect_plain_job, expect_plain_rounds }
 import ./scripts { random_chain, random_dispatch, random_script }
 
 const width = 300
@@ -58,11 +58,6 @@ fn slowly(take key: Expr) -> Expr {
   answer
 }
 
-fn expect_plain_loop(take before: List<Statement>, take pass: List<Statement>) {
-  body = before + [for_range("n", int(0), int(8), pass)]
-  expect_plain_rounds(each(1, 2), 1, 100, (edit _) => Script { parameters: ["unused"], body })
-}
-
 test "a loop's passes aren't independent if just one of many variables is known" {
   known = each(0, 20, 39)
   waits = for_each_variable(
@@ -71,20 +66,21 @@ test "a loop's passes aren't independent if just one of many variables is known"
   )
   count = get("wide{known}")
   link = lookup("ints", lookup("ints", get("n")).plus(get("n").times(int(20))))
-  expect_plain_loop(declare(40), [
+  pass = [
     when(get("n").equals(int(0)), waits),
     assign("wide{known}", count.plus(int(1))),
     when(get("n").at_least(int(6)), [emit(lookup("ints", link.plus(count.times(int(1000)))))]),
-  ])
+  ]
+
+  expect_plain_job(declare(40) + [for_range("n", int(0), int(8), pass)], max_passes: 100)
 }
 
 test "a lookup at the end of a long pass shares a round with one at its start" {
-  expect_plain_loop(
-    [],
-    [let("first", slowly(get("n")))]
-      + List.filled(width, emit(get("first").plus(int(1))))
-      + [emit(slowly(get("n").plus(int(10))))],
-  )
+  pass = [let("first", slowly(get("n")))]
+    + List.filled(width, emit(get("first").plus(int(1))))
+    + [emit(slowly(get("n").plus(int(10))))]
+
+  expect_plain_job([for_range("n", int(0), int(8), pass)], max_passes: 100)
 }
 
 // Its fields are all named alike, except for the one at `odd`.
