@@ -2,10 +2,10 @@
 
 import lookahead { InvalidScript, Outcome, Run, Value }
 import lookahead/script {
-  Expr, assign, Script, choose, emit, for_each, for_range, get, int, join, let, list_of, lookup,
-  nothing, record_of, text,
+  Expr, Script, assign, bool, choose, emit, for_each, for_range, get, int, join, let, list_of,
+  lookup, nothing, record_of, text,
 }
-import ./host { describe, finish, finished, ints, play, tenfold }
+import ./host { describe, fault_text, finish, finished, ints, play, tenfold }
 
 fn outcome_of(take expr: Expr) -> Outcome { play([emit(expr)]).outcome }
 
@@ -114,6 +114,29 @@ test "appending changes no list that's been emitted, looped over or put in anoth
   expect played.outcome == :finished([ints([1, 2]), ints([1, 2, 10]), whole])
 }
 
+test "appending changes neither an answer, nor a variable, nor another job's list" {
+  var run = Run.new(0, number: 1)
+  lists = [
+    let("a", lookup("count_to", int(4))),
+    let("b", get("a").append(get("n"))),
+    let("c", get("b").append(int(8))),
+    let("d", get("b").append(int(9))),
+  ]
+
+  body = lists + ["a", "b", "c", "d"].map(name => emit(get(name)))
+  script = run.load(Script { parameters: ["n"], body })
+  jobs = [5, 6].map(n => (n, run.start(script, [:int(n)])))
+  _ = finish(edit run)
+  for (n, job) in jobs {
+    expect run.outcome(job) == :finished([
+      ints([1, 2, 3, 4]),
+      ints([1, 2, 3, 4, n]),
+      ints([1, 2, 3, 4, n, 8]),
+      ints([1, 2, 3, 4, n, 9]),
+    ])
+  }
+}
+
 test "what a job appends while it's looking ahead doesn't get into its list" {
   played = play([
     let("all", list_of([])),
@@ -194,6 +217,21 @@ test "a join is missing until all its parts are known" {
   expect played.outcome == finished([3, 2])
 }
 
+test "a join is the same key as an equal constant, and not the same as an int" {
+  var run = Run.new(0, number: 1)
+  keys = [join([text("sku"), int(-7)]), text("sku-7"), join([int(7)]), int(7)]
+  body = keys.map(key => emit(lookup("products", key)))
+  _ = run.start(run.load(Script { parameters: [], body }), [])
+  batches = run.next_round()
+  expect batches.map(batch => batch.keys) == [[:text("sku-7"), :text("7"), :int(7)]]
+  run.answer(batches[0], [:nothing, :nothing, :nothing])
+
+  sku = join([text("sk"), text("u-7")])
+  again = [emit(lookup("products", sku)), emit(sku.equals(text("sku-7")))]
+  late = run.start(run.load(Script { parameters: [], body: again }), [])
+  expect run.next_round().is_empty() and run.outcome(late) == :finished([:nothing, :bool(true)])
+}
+
 test "a joined key is sent once, however many jobs make it and however it's answered" {
   var run = Run.new(0, number: 1)
   key = join([text("n"), get("n").remainder(int(2))])
@@ -210,4 +248,20 @@ test "a joined key is sent once, however many jobs make it and however it's answ
   for job in [jobs[1], jobs[2499], early, late] {
     expect run.outcome(job) == :faulted(:lookup_failed("length", :text("n1")))
   }
+}
+
+test "empty values and counts that are out of range" {
+  pair = list_of([int(1), int(2)])
+  body =
+    [emit(join([])), emit(list_of([]).sort_by("n"))] + [-1, 0, 9].map(n => emit(pair.first(int(n))))
+  expect play(body).outcome == :finished([:text(""), ints([]), ints([]), ints([]), ints([1, 2])])
+}
+
+fn fault_of(take expr: Expr) -> Text { fault_text(outcome_of(expr)) }
+
+test "operands of the wrong kind" {
+  expect fault_of(join([text("a"), bool(true)])) == "needed a text or an int, but found bool"
+  expect fault_of(nothing().append(int(1))) == "needed a list, but found nothing"
+  rows = list_of([record_of([("n", int(1))]), record_of([]), int(5)])
+  expect fault_of(rows.sort_by("n")) == "needed an int, but found nothing"
 }

@@ -2,8 +2,8 @@
 
 import lookahead { Key, Run, Value }
 import lookahead/script {
-  Expr, Script, Statement, assign, bool, emit, for_each, get, int, join, let, list_of, lookup,
-  nothing, record_of, text, when,
+  Expr, Script, Statement, assign, emit, for_each, get, int, join, let, list_of, lookup, record_of,
+  text, when,
 }
 import ./host { finish, ints, play }
 
@@ -80,61 +80,4 @@ test "a sort only waits for the field that it sorts by" {
   expect rounds_to_rank(int(9), int(4)) == ["couriers 1 2, bags 2"]
   expect rounds_to_rank(lookup("travel", text("north/a")), lookup("travel", text("north/b")))
     == ["travel north/a north/b, couriers 1 2", "bags 2"]
-}
-
-test "appending changes neither an answer, nor a variable, nor another job's list" {
-  var run = Run.new(0, number: 1)
-  lists = [
-    let("a", lookup("stores", text("north"))),
-    let("b", get("a").append(get("n"))),
-    let("c", get("b").append(int(8))),
-    let("d", get("b").append(int(9))),
-  ]
-
-  body = lists + ["a", "b", "c", "d"].map(name => emit(get(name)))
-  script = run.load(Script { parameters: ["n"], body })
-  jobs = [5, 6].map(n => (n, run.start(script, [:int(n)])))
-  _ = finish(edit run, fetch)
-  for (n, job) in jobs {
-    expect run.outcome(job) == :finished([
-      ints([1, 2, 3, 4]),
-      ints([1, 2, 3, 4, n]),
-      ints([1, 2, 3, 4, n, 8]),
-      ints([1, 2, 3, 4, n, 9]),
-    ])
-  }
-}
-
-test "a join is the same key as an equal constant, and not the same as an int" {
-  var run = Run.new(0, number: 1)
-  keys = [join([text("sku"), int(-7)]), text("sku-7"), join([int(7)]), int(7)]
-  body = keys.map(key => emit(lookup("products", key)))
-  _ = run.start(run.load(Script { parameters: [], body }), [])
-  batches = run.next_round()
-  expect batches.map(batch => batch.keys) == [[:text("sku-7"), :text("7"), :int(7)]]
-  run.answer(batches[0], [:nothing, :nothing, :nothing])
-
-  sku = join([text("sk"), text("u-7")])
-  again = [emit(lookup("products", sku)), emit(sku.equals(text("sku-7")))]
-  late = run.start(run.load(Script { parameters: [], body: again }), [])
-  expect run.next_round().is_empty() and run.outcome(late) == :finished([:nothing, :bool(true)])
-}
-
-test "empty values and counts that are out of range" {
-  pair = list_of([int(1), int(2)])
-  body =
-    [emit(join([])), emit(list_of([]).sort_by("n"))] + [-1, 0, 9].map(n => emit(pair.first(int(n))))
-  expect play(body).outcome == :finished([:text(""), ints([]), ints([]), ints([]), ints([1, 2])])
-}
-
-fn fault_of(take expr: Expr) -> Text {
-  :faulted(fault) = play([emit(expr)]).outcome else return "no fault"
-  "{fault}"
-}
-
-test "operands of the wrong kind" {
-  expect fault_of(join([text("a"), bool(true)])) == "needed a text or an int, but found bool"
-  expect fault_of(nothing().append(int(1))) == "needed a list, but found nothing"
-  rows = list_of([record_of([("n", int(1))]), record_of([]), int(5)])
-  expect fault_of(rows.sort_by("n")) == "needed an int, but found nothing"
 }
