@@ -174,7 +174,7 @@ fn Machine.give_item(edit self, op: Op, take result: Item) {
   @place.at += 1
 }
 
-// Drops what it has from the jobs that it has run.
+// Drops what it has from the tasks that it has run.
 pub fn Machine.forget(edit self) {
   @registers.sweep(in_use: 0)
   @scales = Scales.new()

@@ -11,7 +11,7 @@ import ./texts { TextId }
 import ./values { Value }
 import ./words { Word }
 
-// Any value. While a job is looking ahead, it or any of its parts may be a placeholder.
+// Any value. While a task is looking ahead, it or any of its parts may be a placeholder.
 pub type Item =
   | plain(Word)
   | text(Frozen<Text>)

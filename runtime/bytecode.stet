@@ -9,7 +9,7 @@ pub type Register = u32
 // A position in the code.
 pub type Address = u32
 
-// How far a job has got.
+// How far a task has got.
 pub data Place { at: Address, passes_left: Int }
 
 pub type Opcode =
@@ -123,7 +123,7 @@ pub fn Op.successors(self, at: Address) -> List<Address> {
 // may write, and go on from the first op that's sure to run whichever way it goes.
 pub data Skip { to: Address, unknown: List<Register> }
 
-// A `for_each` or a `for_range` that's in no other loop, so a job runs it at most once.
+// A `for_each` or a `for_range` that's in no other loop, so a task runs it at most once.
 pub data OuterLoop {
   head: Address,
   // The address of its `repeat`.

@@ -250,7 +250,7 @@ fn Compiler.compute(edit self, expr: Expr, to: Register, edit world: World) fail
       @compute(otherwise, to, edit world)
       @land(over)
     }
-    // As a constant, this takes no memory in a job that's parked before its first append.
+    // As a constant, this takes no memory in a task that's parked before its first append.
     :list_of([]) => @code.push(Op { code: :move, to, left: @constant(world.store(:list([]))) })
     :list_of(items) => @on_parts(:list, items, to, edit world)
     :join(parts) => @on_parts(:join, parts, to, edit world)

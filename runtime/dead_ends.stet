@@ -1,12 +1,13 @@
-// Keeps a job from looking ahead over the same barren ground in every round.
+// Keeps a task from looking ahead over the same barren ground in every round.
 //
 // If each pass of a loop needs the answer from the one before, n passes take n rounds. Looking
 // ahead to the end in each of them would take about n * n / 2 passes, and find nothing. So such a
-// job remembers a state from which that found nothing, and turns back when it gets there again.
-// All that follows it is barren too, so each turn moves it on, to keep it ahead of the job.
+// task remembers a state from which that found nothing, and turns back when it gets there again.
+// All that follows it is barren too, so each turn moves it on, to keep it ahead of the task.
 //
 // It only has the outlines of built values, so it still matches once a list's missing items have
 // come. That's sound as long as the look ahead used no more than their outlines from there on.
+// Rule 4 in NOTES.md rests on this, since a wrong dead end would put a key off to a later round.
 
 import ./bytecode { Place }
 import ./faults { Fault }
@@ -16,12 +17,12 @@ import ./words { Word }
 // A shorter stretch isn't worth a second frame's memory.
 const min_barren_passes = 64
 
-// How far ahead a job keeps its dead end, until that has proved too near.
+// How far ahead a task keeps its dead end, until that has proved too near.
 const first_distance = 8
 
 // A state from which looking ahead meets only keys that have been settled. Answers are final, so
 // that's true for the rest of the run. If it ends because it runs out of passes, that's only known
-// for a job that has no more of them left.
+// for a task that has no more of them left.
 pub type DeadEnd {
   place: Place,
   frame: List<Word>,
@@ -30,6 +31,7 @@ pub type DeadEnd {
   may_read: Bool,
   // How many passes the stretch had, when it was last gone through to its end.
   length: Int,
+  // The next Trail's `distance`, which sets how far ahead of the task this is moved.
   next_distance: Int,
 }
 
@@ -43,7 +45,12 @@ pub type Trail {
   distance: Int,
   noted_place: Place = Place { at: 0, passes_left: 0 },
   noted_frame: List<Word> = [],
+  // Whether the noted frame has a built value, of which it only keeps the outline. If so, reading
+  // any built value begins a new stretch. Without that, a later turn could turn back at the same
+  // outline, and miss a key in a part that has come since.
   has_noted_outline: Bool = false,
+  // Whether a built value may have been read since the state was noted. It becomes the dead end's
+  // `may_read`, which keeps that from being moved on to a state that has an outline.
   has_read_since: Bool = false,
   pub readonly has_jumped: Bool = false,
 }
@@ -62,7 +69,7 @@ pub fn Trail.jump(edit self, passes_left: Int) {
   @has_jumped = true
 }
 
-// Notes a step that may go another way for another built value with the same outline.
+// Notes an op that may go another way for another built value with the same outline.
 pub fn Trail.note_reading(edit self, passes_left: Int) {
   if @has_noted_outline { @restart(passes_left) }
   (@has_noted_outline, @has_read_since) = (false, true)

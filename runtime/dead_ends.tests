@@ -1,4 +1,4 @@
-// How far a job looks ahead over a whole run. It's counted in passes, so it's the same on any
+// How far a task looks ahead over a whole run. It's counted in passes, so it's the same on any
 // machine.
 
 import ../script {
@@ -8,13 +8,15 @@ import ../script {
 import random
 import ../tests/data { Data, requests_in }
 import ../tests/scripts { building_chain, random_chain }
+import ./built { Item }
+import ./bulk { Scales }
 import ./compiler
 import ./machine { Machine }
 import ./parked { Parked }
 import ./words { Cells }
 import ./world { World }
 
-// Runs one job with no notes, answering each batch at once. Its arguments are all 1.
+// Runs one task with no notes, answering each batch at once. Its arguments are all 1.
 fn passes_looked_ahead(script: Script, data: Data, max_passes: Int) -> Int {
   var world = World.new(run_number: 1), saved = Cells.new(), passes = 0
   program = compiler.compile(script, edit world)
@@ -137,12 +139,13 @@ fn walk(take known: Box<DeadEnd>?, first: Int, end: Int, has_used_notes: Bool) -
   var world = World.new(run_number: 1), trail = Trail.new(known)
   var registers =
     Registers.new(compiler.compile(Script { parameters: ["n"], body: [] }, edit world))
-  registers.put(0, :text(Frozen.of("built")))
-  var passes_left = 1000
+  var passes_left = 1000, scales = Scales.new()
   if has_used_notes { trail.jump(passes_left) } else { trail.restart(passes_left) }
   for pass in first..end {
     passes_left -= 1
-    registers.set(0, if pass < 10 { words.int(pass) } else { words.outline(:list, pass) })
+    number = Item.plain(words.int(pass))
+    list = built.list_of(List.filled(pass, number), world.heap, edit scales)
+    registers.put(0, if pass < 10 { number } else { list })
     if trail.note_pass(Place { at: 0, passes_left }, registers, frame_size: 1) { break }
   }
 

@@ -100,7 +100,7 @@ pub const left_to_find: Packed = unpackable
 pub inline fn is_packed_value(found: Packed) -> Bool { tag_of(found) < Int(Tag.placeholder) }
 
 // The same as `find`, but it may give up. `guess` is where to look first, and is left just
-// after the key. Jobs come back for their keys in the order that they first asked, so that's often
+// after the key. Tasks come back for their keys in the order that they first asked, so that's often
 // right, and it saves a hash and a cache miss.
 pub inline fn Ledger.find_packed(self, key: Packed, edit guess: u32) -> Packed {
   claim if is_key(key) {

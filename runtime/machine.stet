@@ -26,7 +26,7 @@ pub type Pause = finished | blocked | pass_ended
 // The requests aren't searched for repeats until there are this many.
 const first_request_limit = 1 << 14
 
-// Runs one script's jobs, one after another.
+// Runs one script's tasks, one after another.
 pub type Machine {
   pub registers: Registers,
   pub place: Place = Place { at: 0, passes_left: 0 },
@@ -71,7 +71,7 @@ pub fn Machine.new(program: Program) -> Machine {
   Machine { registers: Registers.new(program), steps: quick.steps_of(program) }
 }
 
-// Takes up a job whose frame begins at the cell `first`.
+// Takes up a task whose frame begins at the cell `first`.
 pub fn Machine.resume(edit self, place: Place, saved: Cells, first: Size, frame_size: Size) {
   @registers.restore(0, frame_size, saved, first)
   @place = place

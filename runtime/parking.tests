@@ -16,7 +16,7 @@ fn Rig.round(edit self, edit lot: Lot, room: u32 = 0) {
   @alarms.end_round()
 }
 
-// Parks one job in a loop that looks up `key` in each pass, and keeps the answer in "last".
+// Parks one task in a loop that looks up `key` in each pass, and keeps the answer in "last".
 fn park(edit rig: Rig, passes: Int, take key: Expr, room: u32 = 0) -> Lot {
   body = [
     let("last", int(0)),
