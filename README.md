@@ -1,8 +1,8 @@
 # lookahead
-A bytecode runtime for scripts that batch their lookups. You write a script as if every lookup were answered at once. The runtime keeps going past the ones that aren't, and gives you one batch of keys for each data source in each round. It does no input or output itself, so fetch the batches however you like.
+This package runs small scripts that look things up, such as a store, then each of its couriers, and then each courier's bag. You write a script as if every lookup were answered at once. The runtime keeps going past the ones that aren't, and in each round gives you one batch of keys for each data source. It does no input or output itself, so your program, the *host*, fetches the batches however it likes.
 
 ## Using it
-Add the package with `stet add PATH_TO_THIS_FOLDER grocer/lookahead`.
+In your project, run `stet add PATH_TO_THIS_FOLDER grocer/lookahead`. Put this in src/main.stet, and run it with `stet run src/main.stet`.
 
 ```stet
 import grocer/lookahead { Key, Run, Value }
@@ -43,90 +43,38 @@ fn main() {
   }
 }
 ```
+It prints:
 ```
 stores: ["north"]
 couriers: [1, 2]
 result: ["Courier 1", "Courier 2"]
 ```
-demo/main.stet is a fuller dispatch script. Build it with `stet build demo/main.stet -o tmp/demo`.
+For a fuller script, run `stet run demo/main.stet` in this folder.
+
+A *job* is a script with its arguments, and a *run* is a set of jobs that share their lookups. Jobs with the same loaded script and arguments are *alike*, and are run only once, unless an argument is a list or a record. A run keeps every argument, answer and result until it's dropped, so begin a new one for each wave of work.
 
 | The host's call | What it does |
 |-|-|
-| `Run.new(max_loop_passes, number)` | Begins a run. A job faults if its loops complete more than `max_loop_passes` passes, in all. The run's `number` is any int, such as its wave's. |
+| `Run.new(max_loop_passes, number)` | Begins a run. A job faults if its loops complete more than `max_loop_passes` passes, in all. |
 | `load(script)` | Compiles a script. Load it once, and share it among its jobs. |
 | `start(script, arguments)` | Adds a job, at any time. |
-| `next_round()` | Runs every job as far as it can go, and returns the new batches. Slow batches may still be out. |
+| `next_round()` | Runs every job as far as it can go, parks it there, and returns the new batches. Slow batches may still be out. |
 | `answer(batch, values)` | Returns a batch, with a value for each key. Use `:nothing` for a key that has no row. |
 | `give_up(batch)` | Returns a batch that you couldn't fetch. Only the jobs that need it fault. |
-| `cancel(job)` | Cancels a job and returns true, if it's still running. Otherwise it returns false, and changes nothing. |
-| `is_done()`, `outcome(job)` | Whether every job has ended, and whether one is running, finished, faulted or cancelled. `is_done` takes the same time in a run of any size. |
+| `cancel(job)` | Cancels a job at once and returns true, if it's still running. Other jobs carry on, even alike ones. A batch that's out can still be returned, even once the run is done. |
+| `is_done()` | Says whether every job has ended. |
+| `outcome(job)` | Says whether a job is running, finished, faulted or cancelled. A finished job's result is the values that it emitted. |
 
-A value is nothing, a bool, an int, a text, a list or a record, and a key is an int or a text. A job's result is the list of values that it emitted. script.stet describes the calls that build a script:
+**Give each run a number of its own,** which may be any int. A run refuses a batch or an id from a run with another number, with `Refusal.not_from_this_run` before any other reason, and `batch.run_number` says where a late batch belongs. Runs with the same number can't always be told apart. One may accept the other's batch or id, and so run the wrong script, cancel the wrong jobs, give the wrong result or say that it's done too soon.
 
-- **Statements:** `let`, `assign`, `emit`, `when`, `for_each`, `for_range`, `repeat_while`, `next_pass`, `leave_loop` and `stop`.
-- **Expressions:** `nothing`, `bool`, `int`, `text`, `get`, `lookup`, `choose`, `list_of`, `record_of` and `join`.
-- **Their methods:** `field`, `item`, `size`, `plus`, `minus`, `times`, `divided_by`, `remainder`, `less_than`, `at_most`, `greater_than`, `at_least`, `equals`, `is_nothing`, `is_false`, `and_also`, `or_else`, `append`, `first` and `sort_by`.
+## Writing a script
+A value is nothing, a bool, an int, a text, a list or a record, and a key is an int or a text. script.stet describes the calls that make a script.
 
-## Building lists, records and texts
-This script finds a store's three nearest couriers. Their travel times have keys like "north/a".
+- The statements are `let`, `assign`, `emit`, `when`, `for_each`, `for_range`, `repeat_while`, `next_pass`, `leave_loop` and `stop`.
+- Expressions begin with `nothing`, `bool`, `int`, `text`, `get`, `lookup` or `choose`. Their methods, such as `field`, `item`, `plus` and `less_than`, read parts, calculate and compare.
+- A script builds new values with `list_of`, `record_of`, `join`, `append`, `first` and `sort_by`. For example, `get("rows").sort_by("minutes").first(int(3))` gives the three rows with the fewest minutes.
 
-```stet
-import grocer/lookahead/script {
-  Script, assign, emit, for_each, get, int, join, let, list_of, lookup, record_of, text,
-}
-
-const nearest = Script {
-  parameters: ["store"],
-  body: [
-    let("rows", list_of([])),
-    for_each("id", lookup("stores", get("store")), [
-      let("courier", lookup("couriers", get("id"))),
-      let("route", join([get("store"), text("/"), get("courier").field("zone")])),
-      assign("rows", get("rows").append(record_of([
-        ("name", get("courier").field("name")),
-        ("minutes", lookup("travel", get("route"))),
-      ]))),
-    ]),
-    emit(get("rows").sort_by("minutes").first(int(3))),
-  ],
-}
-```
-Say that Ada, Ben, Cal and Dee are in the zones "a", "b", "a" and "c", which are 9, 4 and 12 minutes away. A job that's given "north" takes three rounds:
-```
-stores: ["north"]
-couriers: [1, 2, 3, 4]
-travel: ["north/a", "north/b", "north/c"]
-result: [[{name: "Ben", minutes: 4}, {name: "Ada", minutes: 9}, {name: "Cal", minutes: 9}]]
-```
-
-| Expression | What it gives |
-|-|-|
-| `list_of(items)` | A list of those items. |
-| `record_of(fields)` | A record of those fields, in that order. `load` refuses a script that repeats a name in one. |
-| `list.append(item)` | The list with one more item at its end. |
-| `list.first(count)` | Its first so many items: all if it has fewer, and none if the count is 0 or less. |
-| `list.sort_by(name)` | Its records in the order of that int field, least first. Ties keep their order. |
-| `join(parts)` | One text from texts and ints, with nothing between them. An int is written as in -7. |
-
-They work on answers and arguments too, and never change their operands. All operands are worked out, left to right, and then checked in that order. A built value behaves just as an equal one from the host would, also as a key.
-
-**Limits.** A job ends in the fault `too_large` if one of those would give a value that **weighs over 1,000,000** or is **over 100 deep**.
-- Any value weighs 1, plus a text's bytes, or plus the weights of a list's items or a record's values. Names weigh nothing.
-- A list or a record is one level deeper than its deepest part, so [] and [1] have depth 1.
-- Answers, arguments and constants have no such limit, but count in full inside a built value.
-- The limits are for each value. Only `max_loop_passes` bounds how many a job emits or looks up.
-
-## Cancelling a job
-Call `run.cancel(job)` at any time. If the job's outcome is `:running`, it becomes `:cancelled` at once, and stays so. What the job had emitted is dropped, it no longer keeps the run from being done, and no later round sends a key for its sake. Other jobs carry on, even one with the same script and arguments. A batch that's already out can still be answered or given up on, even once the run is done.
-
-A call only searches a sorted list for the job, so it takes much the same time in a run of any size. Cancelling 200,000 jobs one at a time takes about 0.02 s in order, or 0.1 s shuffled (test/cancelling.stet). What was parked for a job is freed by the end of the next round, unless an alike job still needs it. The run keeps its arguments, and about 32 bytes more if an alike job was still running or had ended.
-
-## Keeping runs apart
-Give each run a number of its own. Its batches and ids carry that number, and `batch.run_number` says which run to pass a late batch to. `answer` and `give_up` refuse a batch from a run with another number, `start` refuses its ScriptId, and `cancel` and `outcome` its JobId. Each fails with `Refusal.not_from_this_run`, which comes before any other reason, and changes nothing. The number has no other effect.
-
-**Runs that have the same number can't always be told apart.** One accepts the other's batch if it has the same source, keys and place in the order of batches as one of its own. It may take the other's id for one of its own scripts or jobs, and so run the wrong script, cancel the wrong jobs, give the wrong result or say that it's done too soon. An id that names none of them is refused in the same way as above, and nothing panics.
-
-## What shares a round
+### What shares a round
 A lookup is sent as soon as its key is known and no undecided branch holds it up.
 
 | If an undecided branch | Then it holds up |
@@ -138,54 +86,38 @@ A lookup is sent as soon as its key is known and no undecided branch holds it up
 
 A variable that the held code may assign isn't known either. Held code isn't run, so any of its branches may go either way. If it has `when(get("first_only"), [leave_loop()])`, each pass takes a round of its own, even if that setting is false. So test a setting first, outside any held code, as in `when(get("first_only").and_also(is_free), [leave_loop()])`.
 
-A built list or record is known even while some of its parts are missing, so gathering rows in one loop and using them in the next costs no extra round. Its size and its known parts can be used, a loop over it goes ahead, `append` and `first` work on it, and a missing value can be appended. A join is missing until all its parts are known, and a sort until every record's sort field is. A list that held code may append to is missing as a whole.
+A built list or record can be used while some of its parts are missing, so gathering rows in one loop and using them in the next costs no extra round. A join is missing until all its parts are known, and a sort until every record's sort field is. A list that held code may append to is missing as a whole.
 
 A fault that might happen holds nothing up, so a job that ends in a fault may have asked for keys that come after it.
 
-## How it works
-In each round, a job runs exactly as it would alone, up to its first unanswered lookup, and is parked there. Then a copy of its registers runs on, with placeholders for what's missing, only to find more keys. That copy is thrown away, with all that it has built except its keys. So a parked job is a place, a few registers and the values in them, however many lookups it's waiting for. A round may cost a job as much as running the rest of its script once, but these usually make it much less:
+## Limits and costs
+A job ends in the fault `too_large` if it would build a value that **weighs over 1,000,000** or is **over 100 deep**. A value weighs 1, plus a text's bytes or the weights of a list's items or a record's values. A list or a record is one level deeper than its deepest part, so [] and [1] have depth 1. Answers, arguments and constants have no such limit, but count in full inside a built value. Only `max_loop_passes` bounds how many values a job emits or looks up.
 
-- **Jobs with the same script and arguments are run once,** unless an argument is a list or a record.
-- **A job sleeps** until a batch that it's waiting for is returned, if it's waiting for 64 or fewer. A round doesn't go through the jobs that are asleep, so a source that's down doesn't slow your other work.
-- **A job remembers where looking ahead found nothing,** and turns back when it gets there again. So a chain of lookups only looks a few passes ahead in each round.
-- **Only the open passes of a `for_each` or a `for_range` are looked at again,** if it's the outermost loop and its passes don't depend on each other. The notes that this takes are paid for by the run's keys: in each round, the jobs get equal shares of 16 packed words for each key, and go without the notes that don't fit. A sleeping job loses its notes if its share shrinks below them.
-- **`next_round` and `answer` use every idle core** when they have enough to do. The batches are the same on any number of cores. Set `STET_CORES=1` to use one.
+The times below were measured on 4 cores, and leave out the host's fetching. `next_round` and `answer` use every idle core unless you set `STET_CORES=1`, and the batches are the same either way.
 
-These times are on 4 cores, and leave out the host's fetching. The first three are from test/waves.stet, the next three from test/large.stet, and the last two from test/sleeping.stet and test/chains.stet.
+| Load | Cost |
+|-|-|
+| 30,000 jobs that want 640,000 keys over 20 rounds | 0.18 s, or 0.41 s if no two are alike. Three such waves peak at 86 MB. |
+| A million parked jobs, all different | About 105 bytes each, besides the 24 of your JobId. An alike job takes only its JobId. |
+| 1,000 jobs, each a chain of 1,000 lookups | 0.20 s |
+| A chain of 50,000 lookups, while 200,000 other jobs wait for one batch | 0.2 s |
+| Appending 999,999 ints to a list | 0.2 s and 19 MB |
+| Cancelling 200,000 jobs, one at a time | 0.02 s in order, or 0.1 s shuffled |
+| Loading a script with 20,000 branches | 0.02 s |
 
-| Load | Rounds | Keys | Time |
-|-|-:|-:|-:|
-| A wave of 30,000 jobs of three scripts over 2,000 stores, with late batches | 20 | 640,000 | 0.18 s, or 0.33 s on one core |
-| The same, with large ids that are far apart | 20 | 640,000 | 0.29 s |
-| The same, with no two jobs alike | 20 | 640,000 | 0.41 s |
-| 100,000 dispatch jobs over 100 stores, each with 50 couriers | 3 | 9,100 | 0.006 s |
-| 10,000 of them, each with a store of its own | 3 | 910,000 | 0.13 s |
-| 1,000 jobs, each a chain of 1,000 lookups | 1,000 | 1,000,000 | 0.20 s |
-| A chain of 50,000 lookups, while 200,000 jobs wait for one batch | 50,000 | 50,050 | 0.2 s |
-| A route that goes 1,000 times to the nearest of 1,000 stops, and counts its steps | 1,000 | 1,000 | 0.15 s |
+A run also keeps 16 bytes for each batch, up to 8 for each different job, and about 32 for a job that's cancelled while an alike one is running or has ended. A built list takes about 16 bytes an item. A value that a job has dropped is freed by the end of the round, or sooner if the job builds another 1,000,000 of weight.
 
-Three of those waves peak at 86 MB, with the host's own answers. A million dispatch jobs, all parked and all different, take about 105 bytes each, besides the 24 of the JobId that you hold. A job that's like another takes only its JobId. Counting those takes at most 4 bytes for each of the script's different jobs. A run keeps every argument, answer and result, 16 bytes for each batch and about 4 more for each different job, until it's dropped, so begin a new one for each wave of work.
+A *chain* is a loop in which each lookup needs the answer to the one before. These shapes give the right results, but cost more:
 
-A built value is freed once no job or result holds it. One that a job has dropped goes by the end of the round, or sooner if the job builds another 1,000,000 of weight. A built list takes about 16 bytes an item, and shares them with the lists that were made from it by appending. Appending takes about the same time however long the list is, but `first`, `sort_by`, `join` and an append to a list from the host each copy what they give. These are from test/building.stet:
-
-| Load | Time | Peak memory |
-|-|-:|-:|
-| Appending 999,999 ints | 0.2 s | 19 MB |
-| Parking 20,000 jobs that each append the same 2,000 answers | 1.3 s, or 0.2 s to add them up | 9 MB either way |
-| Joining and dropping 1,000,000 texts of 1,000 bytes | 0.15 s | under 2 MB |
-| Gathering a chain of 50,000 lookups, in as many rounds | 0.15 s | |
-
-A script with 20,000 branches loads in about 20 ms (test/loading.stet). It takes longer, up to the square of its size, if thousands of branches each hold up thousands of variables, or the same thousands of statements.
-
-## What's slow or large
-These give the right results, at a cost. They were measured by hand, on 4 cores.
-
-- **A long chain in a script that reads a value that it built** may look ahead through the rest of the script in each round, so its time grows with the square of its length. Gathering a chain of 10,000 lookups, and then looking up each item, takes 10 s.
-- **Two long chains in one script** grow in the same way, since each round goes through the rest of the first to reach the second. Two of 50,000 lookups take 30 s, where one takes 0.05 s.
-- **A very large answer that's put inside a built value** is weighed again in each round, even if it's never read. If 30,000 jobs each put one list of 100,000 records in a record, in each of 20 rounds, that takes 6 s, against 0.2 s for a list of one.
-- **A round's peak memory grows when many jobs want the same new keys.** 1,024 different jobs that each want the same 200,000 joined keys peak at 610 MB, against 41 MB for one.
-- **A job that's waiting for more than 64 batches at once** doesn't keep a list of them, so that it stays small. It's run again whenever any batch is returned. 10,000 jobs that each wait for 65 add about 5 ms to each such round.
+- **A chain in a script that reads a value that it built** may take time that grows with the square of its length. Gathering a chain of 10,000 lookups, and then looking up each item, takes 10 s.
+- **Two chains in one script** grow in the same way. Two of 50,000 lookups take 30 s, where one takes 0.05 s.
+- **So does a chain whose own job is waiting for a slow key.** With 20,000 lookups, it takes about 4.5 s if that key comes before the loop, and 1.6 s if it comes after a loop that counts its steps.
+- **A very large answer inside a built value** is weighed again in each round. If 30,000 jobs each put one list of 100,000 records in a record, in each of 20 rounds, that takes 6 s, against 0.2 s for a list of one.
+- **Many jobs that want the same new keys** raise a round's peak memory. 1,024 different jobs that each want the same 200,000 joined keys peak at 610 MB, against 41 MB for one.
+- **A job that's waiting for more than 64 batches** is run again whenever any batch is returned. 10,000 jobs that each wait for 65 add about 5 ms to each such round.
 - **Each round looks at every data source** that a loaded script names. With 10,000 of them, that takes about 0.2 ms.
+- **Loading** can grow with the square of a script's size, if thousands of branches each hold up thousands of variables or statements.
+- **`first`, `sort_by`, `join` and an append to a list from the host** each copy what they give.
 
 ## What's proved, and what's only tested
 `stet prove --thorough` checks the proofs, and `stet test --thorough --scripts` runs the tests. The proofs are about calls that return, so they don't rule out a panic or an endless loop. They assume that work on several cores gives what a plain loop would.
@@ -221,3 +153,6 @@ Everything else is only tested, including these promises about whole scripts. Th
 - A parked job stays small, and one that's waiting for up to 64 batches is run again just when one of them is returned. What a job drops or builds while it's looking ahead is freed, and so is what was parked for a cancelled job.
 
 The runtime also checks its indexes, its counts and the keys of each batch as it runs. A failed check panics.
+
+## Changing it
+INTERNALS.md explains how the runtime works and where its tests are. NOTES.md has the rules that it must keep, and its finer points.
