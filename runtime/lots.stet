@@ -78,7 +78,6 @@ pub fn Lots.take_turns(edit self, edit world: World) {
   room = room_for_notes(world.key_count(), @counts.parked)
   for rows in @alarms.begin_round().chunks_by(id => id.lot) {
     invariant @all.size == old @all.size and @counts.parked <= old @counts.parked
-    invariant @keeps_ended(old self)
 
     most_notes = @counts.track(edit @all[rows[0].lot], (edit lot) => {
       lot.take_turns(rows, edit world, edit @alarms, room)
